@@ -1,0 +1,89 @@
+// Tracks which erase blocks may be written. It's never saved, since a checkpoint's tree shows which
+// blocks it uses.
+
+pub type Use =
+  | free
+  | fresh    // Only the working tree uses it.
+  | common   // The working tree and the last checkpoint both use it.
+  | retired  // Only the last checkpoint uses it.
+
+pub type Space {
+  pub readonly blocks: List<Use>,
+  pub readonly free_count: Size,
+  pub readonly retired_count: Size = 0,
+  next: Size = 0,
+}
+  claim @free_count == @blocks.count(use => use == :free)
+  claim @retired_count == @blocks.count(use => use == :retired)
+
+pub fn Space.new(block_count: Size) -> Space {
+  claim result.blocks.size == block_count and result.free_count == block_count
+
+  Space { blocks: List.filled(block_count, Use.free), free_count: block_count }
+}
+
+// Whether the last checkpoint needs a block.
+pub spec fn Space.protects(self, block: Int) -> Bool {
+  0 <= block < @blocks.size and @blocks[block] is :common | :retired
+}
+
+// Whether the working tree needs a block.
+pub spec fn Space.holds_node(self, block: Int) -> Bool {
+  0 <= block < @blocks.size and @blocks[block] is :fresh | :common
+}
+
+// Hands out the free blocks in turn, so that they wear evenly.
+pub fn Space.allocate(edit self) -> Size {
+  require @free_count > 0
+  claim not (old self).protects(result) and not (old self).holds_node(result)
+  claim every block: Int {
+    @protects(block) == (old self).protects(block)
+      and @holds_node(block) == (block == result or (old self).holds_node(block))
+  }
+
+  block = if @blocks[@next..].find(:free) is some(offset) {
+    @next + offset
+  } else {
+    @blocks.find(:free) else panic("a block is free if the count says so")
+  }
+
+  @blocks[block] = :fresh
+  @free_count -= 1
+  @next = block + 1
+  block
+}
+
+// Notes that the working tree is done with a block.
+pub fn Space.release(edit self, block: Size) {
+  require @blocks[block] is :fresh | :common
+  claim every other: Int {
+    @protects(other) == (old self).protects(other)
+      and @holds_node(other) == (other != block and (old self).holds_node(other))
+  }
+
+  if @blocks[block] == :fresh {
+    @blocks[block] = :free
+    @free_count += 1
+  } else {
+    @blocks[block] = :retired
+    @retired_count += 1
+  }
+}
+
+// Notes that the working tree has become the last checkpoint.
+pub fn Space.commit(edit self) {
+  claim @free_count == old @free_count + old @retired_count
+  claim every block: Int {
+    @protects(block) == (old self).holds_node(block)
+      and @holds_node(block) == (old self).holds_node(block)
+  }
+
+  @blocks = @blocks.map(use => after_checkpoint(use))
+  @free_count += @retired_count
+  @retired_count = 0
+}
+
+table after_checkpoint(use: Use) -> Use {
+  :fresh or :common => :common
+  :free or :retired => :free
+}

@@ -1,0 +1,22 @@
+test "blocks are used in turn, even if one comes free sooner" {
+  var space = Space.new(3), used = List<Size>()
+  for _ in 0..7 {
+    block = space.allocate()
+    used.push(block)
+    space.release(block)
+  }
+
+  expect used == [0, 1, 2, 0, 1, 2, 0]
+}
+
+test "a checkpoint's block comes free only at the next checkpoint" {
+  var space = Space.new(2)
+  first = space.allocate()
+  space.commit()
+  space.release(first)
+  second = space.allocate()
+  expect second != first and space.free_count == 0 and space.retired_count == 1
+
+  space.commit()
+  expect space.allocate() == first
+}
