@@ -1,0 +1,17 @@
+pub type Error =
+  // The flash didn't finish an operation.
+  | flash_fault
+  // An earlier write failed, so the index has to be opened again.
+  | must_reopen
+  // This block doesn't hold what was written to it.
+  | damaged(Size)
+
+Error is Shown {
+  fn text(self) -> Text {
+    match self {
+      :flash_fault => "the flash didn't finish an operation"
+      :must_reopen => "a write to the flash failed, so the index has to be opened again"
+      :damaged(block) => "block {block} of the flash is damaged"
+    }
+  }
+}

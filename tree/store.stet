@@ -1,0 +1,97 @@
+// Puts each node in an erase block of its own, and makes checkpoints durable. No other module
+// writes to the flash.
+
+import crc
+import ../flash { Flash, Geometry, erased }
+import ./errors { Error }
+import ./record { Link, Record }
+import ./space { Space }
+
+pub type Store {
+  pub readonly geometry: Geometry,
+  pub readonly space: Space,
+  pub readonly bytes_written: Size = 0,
+  pub readonly blocks_erased: Size = 0,
+  sequence: Size = 0,
+
+  // A record whose write failed may still have landed. Then it's unknown which checkpoint has to be
+  // protected, so nothing more is written.
+  pub readonly has_failed: Bool = false,
+}
+
+// Returns a store that takes every block to be free.
+pub fn Store.new() -> Store {
+  geometry = Flash.geometry()
+  Store { geometry, space: Space.new(geometry.blocks) }
+}
+
+// A block's last page is left for a checkpoint's record.
+pub fn max_node_size(geometry: Geometry) -> Int { geometry.block_size() - geometry.page_size }
+
+// Writes a node to a free block.
+pub fn Store.write(edit self, bytes: [u8]) -> Link {
+  require bytes.size <= max_node_size(@geometry)
+
+  if @has_failed { fail Error.must_reopen }
+  block = @space.allocate()
+  Flash.erase(block) catch _ { fail @stop() }
+  @blocks_erased += 1
+
+  page_size = @geometry.page_size
+  whole_pages = bytes.size / page_size
+  for page in 0..whole_pages { @program(block, page, bytes.chunk(page, page_size)) }
+  if whole_pages * page_size < bytes.size {
+    var padded = copy bytes[whole_pages * page_size..]
+    padded.grow_to(page_size, erased)
+    @program(block, whole_pages, padded)
+  }
+
+  Link { block: u32(block), size: u32(bytes.size), checksum: crc.crc32c(0, bytes) }
+}
+
+// Writes a root whose children are all on the flash, and then the record that makes it the last
+// checkpoint.
+pub fn Store.commit(edit self, root_bytes: [u8], changes: Size) -> Link {
+  root = @write(root_bytes)
+  page = record.encode(Record { sequence: @sequence + 1, changes, root }, @geometry.page_size)
+  @program(root.block, @geometry.pages_per_block - 1, page)
+  @sequence += 1
+  @space.commit()
+  root
+}
+
+fn Store.program(edit self, block: Size, page: Size, bytes: [u8]) {
+  Flash.program(block, page, bytes) catch _ { fail @stop() }
+  @bytes_written += bytes.size
+}
+
+fn Store.stop(edit self) -> Error {
+  @has_failed = true
+  :flash_fault
+}
+
+// Notes that the working tree no longer has the node at `link`.
+pub fn Store.release(edit self, link: Link) { @space.release(link.block) }
+
+pub fn Store.read(self, link: Link) -> List<u8> {
+  if link.block >= @geometry.blocks or link.size > max_node_size(@geometry) {
+    fail Error.damaged(link.block)
+  }
+
+  var bytes = List.filled(link.size, u8(0))
+  Flash.read(link.block, 0, edit bytes) catch _ { fail Error.flash_fault }
+  if crc.crc32c(0, bytes) != link.checksum { fail Error.damaged(link.block) }
+  bytes
+}
+
+// Reads the last page of every block, to find the record of the last checkpoint.
+pub fn Store.last_record(self) -> Record? {
+  var page = List.filled(@geometry.page_size, u8(0)), last: Record? = none
+  for block in 0..@geometry.blocks {
+    Flash.read(block, max_node_size(@geometry), edit page) catch _ { fail Error.flash_fault }
+    found = record.decode(page) else continue
+    if found.sequence > (last?.sequence else 0) { last = found }
+  }
+
+  last
+}
