@@ -24,6 +24,19 @@ pub type Messages {
 
 pub fn Messages.new() -> Messages { Messages {} }
 
+// Returns none if either list is out of order.
+pub fn Messages.of(take entries: List<Entry>, take deletions: List<Span>) -> Messages? {
+  for i in 1..entries.size {
+    if entries[i - 1].key >= entries[i].key { return none }
+  }
+
+  for i in 1..deletions.size {
+    if deletions[i - 1].last >= deletions[i].first { return none }
+  }
+
+  Messages { entries, deletions }
+}
+
 pub fn Messages.size(self) -> Int { @entries.size + @deletions.size }
 
 pub fn Messages.answer(self, key: u64) -> Answer {

@@ -1,0 +1,95 @@
+// How a node is laid out on the flash. All numbers are little-endian.
+//
+//     header     level, and the numbers of children, entries and deletions, as u32s
+//     children   for each, its link as three u32s, and the u64 pivot before it (0 for the first)
+//     entries    for each, its key and value as u64s
+//     deletions  for each, its first and last keys as u64s
+
+import ./messages { Entry, Messages, Span }
+import ./node { Limits, Node }
+import ./record { Link }
+
+const header_size = 16
+const child_size = 20
+const message_size = 16
+
+// An insert's share of a flush grows with the fanout, and the number of flushes that it goes
+// through shrinks only with the logarithm, so a wider node would write more.
+const max_fanout = 16
+
+// Returns what fits in a node of this many bytes. In a small one, the fanout is the square root of
+// the number of messages, which is an epsilon of 1/2.
+pub fn limits_for(node_size: Size) -> Limits {
+  children = min((node_size / message_size).isqrt(), max_fanout)
+  Limits { children, messages: (node_size - header_size - children * child_size) / message_size }
+}
+
+// `links` says where each of the node's children is.
+pub fn encode(node: Node, links: [Link]) -> List<u8> {
+  entries = node.messages.entries
+  deletions = node.messages.deletions
+
+  var bytes = List<u8>()
+  bytes.put_le32(node.level)
+  for count in [links.size, entries.size, deletions.size] { bytes.put_le32(u32(count)) }
+  for index, link in links {
+    for number in [link.block, link.size, link.checksum] { bytes.put_le32(number) }
+    bytes.put_le64(node.child_span(index).first)
+  }
+
+  bytes.reserve(node.messages.size() * message_size)
+  for entry in entries {
+    bytes.put_le64(entry.key)
+    bytes.put_le64(entry.value)
+  }
+
+  for span in deletions {
+    bytes.put_le64(span.first)
+    bytes.put_le64(span.last)
+  }
+
+  bytes
+}
+
+// Returns none if the bytes aren't a node.
+pub fn decode(bytes: [u8]) -> Node? {
+  if bytes.size < header_size { return none }
+  entries_start = header_size + Int(bytes.load_le32(4)) * child_size
+  deletions_start = entries_start + Int(bytes.load_le32(8)) * message_size
+  if bytes.size != deletions_start + Int(bytes.load_le32(12)) * message_size { return none }
+
+  var node = Node { level: bytes.load_le32(0) }
+  for at in header_size..entries_start by child_size {
+    if at > header_size { node.pivots.push(bytes.load_le64(at + 12)) }
+    node.children.push(:stored(Link {
+      block: bytes.load_le32(at),
+      size: bytes.load_le32(at + 4),
+      checksum: bytes.load_le32(at + 8),
+    }))
+  }
+
+  if node.is_leaf() != node.children.is_empty() { return none }
+  node.messages = try Messages.of(
+    decode_entries(bytes[entries_start..deletions_start]),
+    try decode_spans(bytes[deletions_start..]),
+  )
+  node
+}
+
+fn decode_entries(bytes: [u8]) -> List<Entry> {
+  List.filled_by(bytes.size / message_size, index => {
+    at = index * message_size
+    Entry { key: bytes.load_le64(at), value: bytes.load_le64(at + 8) }
+  })
+}
+
+fn decode_spans(bytes: [u8]) -> List<Span>? {
+  var spans = List<Span>()
+  for at in 0..bytes.size by message_size {
+    (first, last) = (bytes.load_le64(at), bytes.load_le64(at + 8))
+    if first > last { return none }
+    spans.push(Span { first, last })
+  }
+
+  spans
+}

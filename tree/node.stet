@@ -1,0 +1,64 @@
+// A node of the tree as it's held in memory. It owns those of its children that are cached.
+
+import ./messages { Messages, Span, all_keys }
+import ./record { Link }
+
+pub type Child = stored(Link) | cached(Node)
+
+pub data Node {
+  level: u32 = 0,  // A leaf is at level 0.
+
+  // These are newer than any message about the same key in a child.
+  messages: Messages = Messages.new(),
+
+  // Child i + 1 has the keys from pivot i on.
+  pivots: List<u64> = [],
+  children: List<Child> = [],
+
+  // Where the flash has this node as it is now. A node with none is dirty, and so is its parent.
+  link: Link? = none,
+}
+
+// The most that a node can hold.
+pub data Limits { messages: Size, children: Size }
+
+pub fn Node.is_leaf(self) -> Bool { @level == 0 }
+
+pub fn Node.child_index(self, key: u64) -> Size { @pivots.partition_point(pivot => pivot <= key) }
+
+// Returns the keys that belong to a child, given those that belong to this node.
+pub fn Node.child_span(self, index: Size, own: Span = all_keys) -> Span {
+  Span {
+    first: if index == 0 { own.first } else { @pivots[index - 1] },
+    last: if index == @pivots.size { own.last } else { @pivots[index] - 1 },
+  }
+}
+
+// Returns the child that the most messages are waiting for, and how many they are.
+pub fn Node.busiest_child(self) -> (Size, Int) {
+  var busiest: Size = 0, most = 0
+  for index in 0..@children.size {
+    count = @messages.count_within(@child_span(index))
+    if count > most { (busiest, most) = (index, count) }
+  }
+
+  (busiest, most)
+}
+
+// Moves the upper half of this node to a new one, and returns that with the pivot between them.
+pub fn Node.split(edit self) -> (u64, Node) {
+  var right = Node { level: @level }
+  pivot = if @is_leaf() {
+    @messages.entries[@messages.entries.size / 2].key
+  } else {
+    half = @children.size / 2
+    right.children = @children.split_off(half)
+    right.pivots = @pivots.split_off(half)
+    @pivots.remove(half - 1)
+  }
+
+  upper = Span { first: pivot, last: all_keys.last }
+  right.messages = @messages.within(upper)
+  @messages.forget(upper)
+  (pivot, right)
+}
