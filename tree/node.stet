@@ -17,6 +17,7 @@ pub data Node {
 
   // Where the flash has this node as it is now. A node with none is dirty, and so is its parent.
   link: Link? = none,
+  last_used: Size = 0,
 }
 
 // The most that a node can hold.

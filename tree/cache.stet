@@ -1,0 +1,113 @@
+// Moves nodes between memory and the flash. The cached nodes are the top of the tree, since each is
+// owned by its parent, so this holds only the counts.
+
+import ./errors { Error }
+import ./layout
+import ./node { Child, Node }
+import ./record { Link }
+import ./store { Store }
+
+pub type Cache {
+  pub readonly store: Store,
+  pub readonly node_count: Size = 0,
+  pub readonly peak_node_count: Size = 0,
+  pub readonly dirty_count: Size = 0,
+  pub readonly nodes_read: Size = 0,
+  clock: Size = 0,
+}
+
+pub fn Cache.new(take store: Store) -> Cache { Cache { store } }
+
+// Returns a child's node, after reading it from the flash if it isn't cached.
+pub fn load(edit child: Child, edit cache: Cache) -> edit Node fails Error {
+  if child is :stored(link) {
+    child = :cached(cache.read(link))
+    cache.count_node()
+  }
+
+  :cached(node) = edit child else panic("the child has just been cached")
+  cache.clock += 1
+  node.last_used = cache.clock
+  node
+}
+
+fn Cache.read(edit self, link: Link) -> Node {
+  var node = layout.decode(@store.read(link)) else fail Error.damaged(link.block)
+  node.link = link
+  @nodes_read += 1
+  node
+}
+
+fn Cache.count_node(edit self) {
+  @node_count += 1
+  @peak_node_count = max(@peak_node_count, @node_count)
+}
+
+// Counts a node that has just been made.
+pub fn Cache.adopt(edit self, take node: Node) -> Node {
+  require node.link is none
+
+  @count_node()
+  @dirty_count += 1
+  Node { ..node, last_used: @clock }
+}
+
+// Call this before changing a node, and for its parent before that.
+pub fn Cache.make_dirty(edit self, edit node: Node) {
+  link = node.link.take() else return
+  @store.release(link)
+  @dirty_count += 1
+}
+
+// Evicts nodes until there are at most `limit`, least recently used first. The root stays.
+pub fn Cache.trim(edit self, edit root: Node, limit: Size) {
+  require limit >= 1
+
+  while @node_count > limit { @evict_below(edit root) }
+}
+
+fn Cache.evict_below(edit self, edit parent: Node) {
+  (index, _) = oldest_below(parent) else panic("every cached node is under the root")
+  :cached(node) = edit parent.children[index] else panic("the oldest child is cached")
+  if node.children.any(child => child is :cached(_)) { return @evict_below(edit node) }
+
+  link = @write_back(edit node)
+  parent.children[index] = :stored(link)
+  @node_count -= 1
+}
+
+// Finds the least recently used of the nodes that have no cached children. Returns the child that
+// leads to it, and when it was used.
+fn oldest_below(parent: Node) -> (Size, Size)? {
+  var oldest: (Size, Size)? = none
+  for index, child in parent.children {
+    :cached(node) = child else continue
+    (_, used) = oldest_below(node) else (index, node.last_used)
+    if oldest is some((_, earliest)) and earliest <= used { continue }
+    oldest = (index, used)
+  }
+
+  oldest
+}
+
+// Writes a node if it's dirty, after its dirty descendants.
+fn Cache.write_back(edit self, edit node: Node) -> Link {
+  if node.link is some(link) { return link }
+  links = @write_children(edit node)
+  link = @store.write(layout.encode(node, links))
+  node.link = link
+  @dirty_count -= 1
+  link
+}
+
+fn Cache.write_children(edit self, edit parent: Node) -> List<Link> {
+  var links = List<Link>()
+  for edit child in parent.children {
+    links.push(match edit child {
+      :stored(link) => link
+      :cached(node) => @write_back(edit node)
+    })
+  }
+
+  links
+}
