@@ -74,6 +74,9 @@ pub fn Messages.absorb(edit self, newer: Messages) {
   if not newer.entries.is_empty() { @entries = merge(@entries, newer.entries) }
 }
 
+// A deletion's work is done when there's nothing older for it to hide.
+pub fn Messages.drop_deletions(edit self) { @deletions.clear() }
+
 fn count_below(entries: [Entry], key: u64) -> Size {
   entries.partition_point(entry => entry.key < key)
 }

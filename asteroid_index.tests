@@ -1,0 +1,84 @@
+import ./simulated_flash { Chip }
+import ./tests/model { Model, Workload, apply, changes_for, key_at, key_count, tiny_blocks }
+import ./tree/messages { all_keys }
+
+with Flash = Chip.new(tiny_blocks(400))
+
+data Census { nodes: Int = 0, cached: Int = 0, dirty: Int = 0 }
+
+// Checks the shape of the whole tree, and the counts that are kept about it.
+fn Index.audit(self) {
+  var census = Census { cached: 1 }
+  @audit_node(@root, all_keys, edit census)
+  expect @root_room() >= 0 and not @root.is_leaf()
+  expect census.cached == @cache.node_count and census.dirty == @cache.dirty_count
+
+  space = @cache.store.space
+  expect census.nodes - census.dirty == space.blocks.count(use => use is :fresh | :common)
+}
+
+fn Index.audit_node(self, node: Node, span: Span, edit census: Census) {
+  census.nodes += 1
+  if node.link is none { census.dirty += 1 }
+  expect node.messages.size() <= @limits.messages and node.children.size <= @limits.children
+  expect node.messages.within(span) == node.messages
+  expect if node.is_leaf() {
+    node.children.is_empty() and node.messages.deletions.is_empty()
+  } else {
+    node.children.size == node.pivots.size + 1
+  }
+
+  for index, child in node.children {
+    below = match child {
+      :cached(cached) => copy cached
+      :stored(link) => Node {
+        ..layout.decode(@cache.store.read(link)) else panic("not a node"),
+        link,
+      }
+    }
+
+    if child is :cached(_) { census.cached += 1 }
+    expect below.level == node.level - 1 and (below.link is not none or node.link is none)
+    @audit_node(below, node.child_span(index, span), edit census)
+  }
+}
+
+test "a range deletion hides older entries and spares newer ones, at every depth" {
+  var index = create(Options { cache_nodes: 3 })
+  for key in 0..300 { index.insert(u64(key), 1) }
+  index.delete_range(100, 199)
+  index.insert(150, 2)
+
+  // These push the deletion and the newer entry down to the leaves.
+  for step in 0..1000 {
+    expect [99, 100, 150, 199, 200].map(key => index.get(u64(key))) == [1, none, 2, none, 1]
+    index.insert(u64(step * 7 % 99 + 201 * (step % 2)), 1)
+  }
+}
+
+test "a range that ends before it starts deletes nothing" {
+  var index = create()
+  index.insert(5, 50)
+  index.delete_range(6, 4)
+  expect index.get(5) == 50
+}
+
+test "queries agree with a sorted map" (seed: u16) {
+  set_time_limit(120s)
+  cache_nodes = 1 + Int(seed) % 12
+  for workload in Workload.all {
+    with Flash = Chip.new(tiny_blocks(400)) {
+      var index = create(Options { cache_nodes }), model = Model {}
+      for step, change in changes_for(workload, 1200, seed) {
+        apply(edit index, change)
+        model.apply(change)
+        key = key_at(step * 37 % key_count)
+        expect index.get(key) == model.get(key)
+        expect index.stats().cached_nodes <= cache_nodes
+        if step % 100 == 0 { index.audit() }
+      }
+
+      for key in List.filled_by(key_count, key_at) { expect index.get(key) == model.get(key) }
+    }
+  }
+}

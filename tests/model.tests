@@ -1,0 +1,67 @@
+// The simple sorted map that an index has to agree with, and random changes to try on both.
+
+import random
+import ../asteroid_index { Entry, Index }
+import ../flash { BlockCount, Geometry }
+
+// A node here has at most 18 messages and 4 children, so a few hundred entries make a tall tree.
+pub fn tiny_blocks(blocks: BlockCount) -> Geometry {
+  Geometry { blocks, page_size: 128, pages_per_block: 4 }
+}
+
+pub type Change = insert(u64, u64) | delete(u64, u64)
+
+pub data Model { entries: List<Entry> = [] }
+
+pub fn Model.apply(edit self, change: Change) {
+  match change {
+    :insert(key, value) => {
+      @entries.retain(entry => entry.key != key)
+      @entries.insert(@entries.count(entry => entry.key < key), Entry { key, value })
+    }
+    :delete(first, last) => @entries.retain(entry => not first <= entry.key <= last)
+  }
+}
+
+pub fn Model.get(self, key: u64) -> u64? { @entries.first_where(entry => entry.key == key)?.value }
+
+pub fn apply(edit index: Index, change: Change) {
+  match change {
+    :insert(key, value) => index.insert(key, value)
+    :delete(first, last) => index.delete_range(first, last)
+  }
+}
+
+// Few enough that changes often meet.
+pub const key_count = 1000
+
+// The upper half of the keys ends at the largest u64.
+pub fn key_at(position: Int) -> u64 {
+  if position < key_count / 2 {
+    u64(position)
+  } else {
+    u64.max_value() - u64(key_count - 1 - position)
+  }
+}
+
+pub type Workload = scattered | rising | falling | cloudy | stormy
+
+pub fn changes_for(workload: Workload, count: Size, seed: Int) -> List<Change> {
+  var rng = random.new(seed)
+  List.filled_by(count, step => {
+    anywhere = rng.below(key_count)
+    (position, deletion_chance, widest) = match workload {
+      :scattered => (anywhere, 0.03, 30)
+      :rising => (step % key_count, 0.02, 10)
+      :falling => (key_count - 1 - step % key_count, 0.02, 10)
+      :cloudy => (anywhere, 0.4, 3)
+      :stormy => (anywhere, 0.01, key_count)
+    }
+
+    if rng.chance(deletion_chance) {
+      :delete(key_at(anywhere), key_at(min(anywhere + rng.below(widest), key_count - 1)))
+    } else {
+      :insert(key_at(position), rng.next())
+    }
+  })
+}

@@ -1,0 +1,51 @@
+// Moves messages down the tree. Each step follows one path and makes one change, which leaves every
+// node within its limits and every answer as it was. So the work can stop after any step, for an
+// eviction, a checkpoint or a failure.
+
+import ./cache { Cache, load }
+import ./node { Limits, Node }
+
+// Takes one step toward making room in the root's buffer.
+pub fn step(edit root: Node, edit cache: Cache, limits: Limits) {
+  cache.make_dirty(edit root)
+  if root.children.size < limits.children {
+    step_below(edit root, edit cache, limits)
+  } else {
+    grow(edit root, edit cache)
+  }
+}
+
+fn step_below(edit parent: Node, edit cache: Cache, limits: Limits) {
+  require parent.children.size < limits.children  // There has to be room for a child to split.
+
+  (index, batch_size) = parent.busiest_child()
+  span = parent.child_span(index)
+  edit child = load(edit parent.children[index], edit cache)
+  cache.make_dirty(edit child)
+
+  // A batch always fits in a leaf, once that has been split.
+  if child.is_leaf() or child.messages.size() + batch_size <= limits.messages {
+    child.messages.absorb(parent.messages.within(span))
+    parent.messages.forget(span)
+    if child.is_leaf() { child.messages.drop_deletions() }
+    if child.messages.size() > limits.messages { split_child(edit parent, index, edit cache) }
+  } else if child.children.size == limits.children {
+    split_child(edit parent, index, edit cache)
+  } else {
+    step_below(edit child, edit cache, limits)
+  }
+}
+
+fn split_child(edit parent: Node, index: Size, edit cache: Cache) {
+  (pivot, right) = load(edit parent.children[index], edit cache).split()
+  parent.pivots.insert(index, pivot)
+  parent.children.insert(index + 1, :cached(cache.adopt(right)))
+}
+
+// Puts a new root above the two halves of the old one.
+fn grow(edit root: Node, edit cache: Cache) {
+  new_root = cache.adopt(Node { level: root.level + 1 })
+  old_root = replace(edit root, new_root)
+  root.children.push(:cached(old_root))
+  split_child(edit root, 0, edit cache)
+}
