@@ -77,6 +77,44 @@ pub fn Index.get(edit self, key: u64) -> u64? fails Error uses Flash {
   if answer is :found(value) { value } else { none }
 }
 
+// Returns the entries from `first` to `last`, both included, in the order of their keys. With a
+// limit, it returns only that many of the first ones.
+pub fn Index.scan(edit self, first: u64, last: u64, limit: Size? = none) -> List<Entry> fails Error
+    uses Flash {
+  var entries = List<Entry>()
+  @each_run(first, last, run => {
+    entries.extend(if limit is some(most) { run.first_items(most - entries.size) } else { run })
+    entries.size != limit
+  })
+
+  entries
+}
+
+// Visits the same entries as `scan`, but holds only about a leaf of them at a time. It stops if
+// `visit` fails.
+pub fn Index.each<E>(edit self, first: u64, last: u64, visit: fn(Entry) fails E) fails Error | E
+    uses Flash {
+  @each_run(first, last, run => {
+    for entry in run { visit(entry) }
+    true
+  })
+}
+
+// Calls `wants_more` with each run of entries in turn, until it returns false.
+fn Index.each_run<E>(edit self, first: u64, last: u64, wants_more: fn([Entry]) -> Bool fails E)
+    fails Error | E {
+  @begin_call()
+  var next = first
+  while next <= last {
+    wanted = Span { first: next, last }
+    var run = query.hidden_run(@inbox, wanted) else query.first_run(edit @root, wanted, edit @cache)
+    run.apply(@inbox, next)
+    @trim_cache()
+    if not wants_more(run.found.entries) or run.last == last { return }
+    next = run.last + 1
+  }
+}
+
 pub fn Index.stats(self) -> Stats {
   Stats {
     bytes_written: @cache.store.bytes_written,

@@ -1,5 +1,7 @@
 import ./simulated_flash { Chip }
-import ./tests/model { Model, Workload, apply, changes_for, key_at, key_count, tiny_blocks }
+import ./tests/model {
+  Model, Workload, apply, changes_for, everything, key_at, key_count, tiny_blocks,
+}
 import ./tree/messages { all_keys }
 
 with Flash = Chip.new(tiny_blocks(400))
@@ -63,6 +65,31 @@ test "a range that ends before it starts deletes nothing" {
   expect index.get(5) == 50
 }
 
+test "a scan doesn't read the leaves of a span that's waiting to be deleted" {
+  var index = create(Options { cache_nodes: 1 })
+  for key in 0..1000 { index.insert(u64(key), 1) }
+  index.delete_range(0, 989)
+  for later in [u64(500), 501, 502] {
+    index.insert(later, 2)
+    reads_before = index.stats().nodes_read
+    expect index.scan(0, 989, limit: 1) == [Entry { key: 500, value: 2 }]
+    expect index.stats().nodes_read == reads_before
+  }
+}
+
+data Enough {}
+
+test "each visits entries in order, until its closure fails" {
+  var index = create(), seen = List<u64>()
+  for step in 0..100 { index.insert(u64(step * 37 % 100), 0) }
+  expect index.each(10, 90, entry => {
+    if entry.key == 60 { fail Enough {} }
+    seen.push(entry.key)
+  }) fails Enough {}
+
+  expect seen == List.filled_by(50, i => u64(10 + i))
+}
+
 test "queries agree with a sorted map" (seed: u16) {
   set_time_limit(120s)
   cache_nodes = 1 + Int(seed) % 12
@@ -74,10 +101,18 @@ test "queries agree with a sorted map" (seed: u16) {
         model.apply(change)
         key = key_at(step * 37 % key_count)
         expect index.get(key) == model.get(key)
+        if step % 10 == 0 {
+          last = key_at(step * 53 % key_count)
+          expect index.scan(key, last) == model.scan(key, last)
+          expect index.scan(key, last, limit: step % 70)
+            == model.scan(key, last).first_items(step % 70)
+        }
+
         expect index.stats().cached_nodes <= cache_nodes
         if step % 100 == 0 { index.audit() }
       }
 
+      expect everything(edit index) == model.entries
       for key in List.filled_by(key_count, key_at) { expect index.get(key) == model.get(key) }
     }
   }

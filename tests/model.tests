@@ -25,6 +25,12 @@ pub fn Model.apply(edit self, change: Change) {
 
 pub fn Model.get(self, key: u64) -> u64? { @entries.first_where(entry => entry.key == key)?.value }
 
+pub fn Model.scan(self, first: u64, last: u64) -> List<Entry> {
+  @entries.filter(entry => first <= entry.key <= last)
+}
+
+pub fn everything(edit index: Index) -> List<Entry> { index.scan(0, u64.max_value()) }
+
 pub fn apply(edit index: Index, change: Change) {
   match change {
     :insert(key, value) => index.insert(key, value)
