@@ -44,21 +44,47 @@ pub unique type Index {
 
   // The newest part of the root's buffer. It's kept small, so that an insert moves few entries.
   inbox: Messages = Messages.new(),
+
+  // The number of inserts and range deletions since the index was created, and how many of them the
+  // last checkpoint has. After a crash, that says where to resume their feed.
+  pub readonly changes: Size = 0,
+  pub readonly durable_changes: Size = 0,
 }
 
-// Makes an empty index.
-pub fn create(options: Options = Options {}) -> Index uses Flash {
+// Makes an empty index, which is its first checkpoint. It writes over anything but another index.
+pub fn create(options: Options = Options {}) -> Index fails Error uses Flash {
   var cache = Cache.new(Store.new())
+  if cache.store.last_record() is not none { fail :already_exists }
+
   leaf = cache.adopt(Node {})
-  root = cache.adopt(Node { level: 1, children: [:cached(leaf)] })
-  limits = layout.limits_for(store.max_node_size(cache.store.geometry))
-  Index { options, limits, cache, root }
+  var root = cache.adopt(Node { level: 1, children: [:cached(leaf)] })
+  cache.checkpoint(edit root, 0)
+  cache.trim(edit root, options.cache_nodes)
+  Index { options, limits: node_limits(), cache, root }
 }
+
+// Recovers the last completed checkpoint. It writes nothing.
+pub fn open(options: Options = Options {}) -> Index fails Error uses Flash {
+  var cache = Cache.new(Store.new())
+  last = cache.store.last_record() else fail :no_index
+  root = cache.recover(last)
+  Index {
+    options,
+    limits: node_limits(),
+    cache,
+    root,
+    changes: last.changes,
+    durable_changes: last.changes,
+  }
+}
+
+fn node_limits() -> Limits { layout.limits_for(store.max_node_size(Flash.geometry())) }
 
 // Sets a key's value, in place of any that it had. If this fails, the change wasn't made.
 pub fn Index.insert(edit self, key: u64, value: u64) fails Error uses Flash {
   @make_room()
   @inbox.insert(Entry { key, value })
+  @changes += 1
 }
 
 // Deletes the keys from `first` to `last`, both included. It takes one message, however many keys
@@ -66,6 +92,16 @@ pub fn Index.insert(edit self, key: u64, value: u64) fails Error uses Flash {
 pub fn Index.delete_range(edit self, first: u64, last: u64) fails Error uses Flash {
   @make_room()
   if first <= last { @inbox.delete(Span { first, last }) }
+  @changes += 1
+}
+
+// Makes every change so far durable. Buffered messages are saved where they are, and not flushed.
+pub fn Index.checkpoint(edit self) fails Error uses Flash {
+  @begin_call()
+  if @durable_changes == @changes and @root.link is not none { return }
+  @empty_inbox()
+  @cache.checkpoint(edit @root, @changes)
+  @durable_changes = @changes
 }
 
 // This edits the index only to update its cache.

@@ -90,6 +90,39 @@ test "each visits entries in order, until its closure fails" {
   expect seen == List.filled_by(50, i => u64(10 + i))
 }
 
+test "opening gives the last checkpoint, without the changes after it" {
+  var index = create()
+  index.insert(1, 10)
+  index.insert(2, 20)
+  index.checkpoint()
+  index.delete_range(1, 1)
+  index.insert(3, 30)
+  expect index.changes == 4 and index.durable_changes == 2
+
+  var reopened = open()
+  expect everything(edit reopened) == [Entry { key: 1, value: 10 }, Entry { key: 2, value: 20 }]
+  expect reopened.changes == 2
+}
+
+test "a checkpoint with nothing new writes nothing" {
+  var index = create()
+  index.insert(1, 10)
+  index.checkpoint()
+  written = Flash.bytes_programmed
+  index.checkpoint()
+  var reopened = open()
+  reopened.checkpoint()
+  expect Flash.bytes_programmed == written
+}
+
+test "a blank chip can't be opened, and an index can't be created over another" {
+  expect open() fails :no_index
+  _ = create()
+  expect create() fails :already_exists
+  var index = open()
+  expect everything(edit index).is_empty()
+}
+
 test "queries agree with a sorted map" (seed: u16) {
   set_time_limit(120s)
   cache_nodes = 1 + Int(seed) % 12
@@ -108,6 +141,8 @@ test "queries agree with a sorted map" (seed: u16) {
             == model.scan(key, last).first_items(step % 70)
         }
 
+        if step % 170 == 0 { index.checkpoint() }
+        if step % 340 == 0 { index = open(Options { cache_nodes }) }
         expect index.stats().cached_nodes <= cache_nodes
         if step % 100 == 0 { index.audit() }
       }

@@ -4,7 +4,7 @@
 import ./errors { Error }
 import ./layout
 import ./node { Child, Node }
-import ./record { Link }
+import ./record { Link, Record }
 import ./store { Store }
 
 pub type Cache {
@@ -17,6 +17,24 @@ pub type Cache {
 }
 
 pub fn Cache.new(take store: Store) -> Cache { Cache { store } }
+
+// Returns a checkpoint's root, and marks the blocks of its tree as in use.
+pub fn Cache.recover(edit self, last: Record) -> Node {
+  root = @read(last.root)
+  var blocks = List<Size>()
+  for child in root.children { @add_blocks(child, root.level - 1, edit blocks) }
+  @store.restore(last, blocks)
+  @count_node()
+  root
+}
+
+// Lists the blocks of a subtree. It caches nothing, and has no need to read a leaf.
+fn Cache.add_blocks(edit self, child: Child, level: u32, edit blocks: List<Size>) {
+  :stored(link) = child else panic("a node that's just been read has no cached children")
+  blocks.push(link.block)
+  if level == 0 { return }
+  for below in @read(link).children { @add_blocks(below, level - 1, edit blocks) }
+}
 
 // Returns a child's node, after reading it from the flash if it isn't cached.
 pub fn load(edit child: Child, edit cache: Cache) -> edit Node fails Error {
@@ -88,6 +106,14 @@ fn oldest_below(parent: Node) -> (Size, Size)? {
   }
 
   oldest
+}
+
+// Writes every dirty node, and makes the tree the last checkpoint.
+pub fn Cache.checkpoint(edit self, edit root: Node, changes: Size) {
+  @make_dirty(edit root)  // The record needs a fresh block, even if the root hasn't changed.
+  links = @write_children(edit root)
+  root.link = @store.commit(layout.encode(root, links), changes)
+  @dirty_count -= 1
 }
 
 // Writes a node if it's dirty, after its dirty descendants.

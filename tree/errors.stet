@@ -5,6 +5,10 @@ pub type Error =
   | must_reopen
   // This block doesn't hold what was written to it.
   | damaged(Size)
+  // `open` found no checkpoint on the flash.
+  | no_index
+  // `create` found one.
+  | already_exists
 
 Error is Shown {
   fn text(self) -> Text {
@@ -12,6 +16,8 @@ Error is Shown {
       :flash_fault => "the flash didn't finish an operation"
       :must_reopen => "a write to the flash failed, so the index has to be opened again"
       :damaged(block) => "block {block} of the flash is damaged"
+      :no_index => "the flash has no index"
+      :already_exists => "the flash already has an index"
     }
   }
 }

@@ -32,6 +32,21 @@ pub spec fn Space.holds_node(self, block: Int) -> Bool {
   0 <= block < @blocks.size and @blocks[block] is :fresh | :common
 }
 
+// Notes that a checkpoint which has just been recovered uses a block. Returns false if there's no
+// such block, or it's already in use. Allocation will go on from the last block that's noted.
+pub fn Space.restore(edit self, block: Size) -> Bool {
+  claim result == (block < old @blocks.size and old @blocks[block] == :free)
+  claim every other: Int {
+    @protects(other) == ((result and other == block) or (old self).protects(other))
+  }
+
+  if @blocks.get(block) != :free { return false }
+  @blocks[block] = :common
+  @free_count -= 1
+  @next = block + 1
+  true
+}
+
 // Hands out the free blocks in turn, so that they wear evenly.
 pub fn Space.allocate(edit self) -> Size {
   require @free_count > 0

@@ -25,6 +25,16 @@ pub fn Store.new() -> Store {
   Store { geometry, space: Space.new(geometry.blocks) }
 }
 
+// Carries on from a checkpoint, given the blocks of the nodes under its root.
+pub fn Store.restore(edit self, last: Record, blocks: [Size]) {
+  // The root comes last, so that wear goes on from where it had got to.
+  for block in blocks + [Size(last.root.block)] {
+    if not @space.restore(block) { fail Error.damaged(block) }
+  }
+
+  @sequence = last.sequence
+}
+
 // A block's last page is left for a checkpoint's record.
 pub fn max_node_size(geometry: Geometry) -> Int { geometry.block_size() - geometry.page_size }
 
