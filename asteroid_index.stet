@@ -17,11 +17,15 @@ import ./tree/store { Store }
 
 pub type Entry = messages.Entry
 pub type Error = errors.Error
-pub type NodeCount = Size where it >= 1
+pub type Positive = Size where it >= 1
 
 pub data Options {
   // The most nodes that stay in memory between calls. Each takes up to about one erase block.
-  cache_nodes: NodeCount = 64,
+  cache_nodes: Positive = 64,
+
+  // Once this many changes aren't durable, the next one begins with a checkpoint. With none, only
+  // a call of `checkpoint` makes one, so that a group of changes survives whole or not at all.
+  checkpoint_every: Positive? = 250_000,
 }
 
 // What an index has done since it was created or opened.
@@ -82,7 +86,7 @@ fn node_limits() -> Limits { layout.limits_for(store.max_node_size(Flash.geometr
 
 // Sets a key's value, in place of any that it had. If this fails, the change wasn't made.
 pub fn Index.insert(edit self, key: u64, value: u64) fails Error uses Flash {
-  @make_room()
+  @prepare_change()
   @inbox.insert(Entry { key, value })
   @changes += 1
 }
@@ -90,7 +94,7 @@ pub fn Index.insert(edit self, key: u64, value: u64) fails Error uses Flash {
 // Deletes the keys from `first` to `last`, both included. It takes one message, however many keys
 // that is. If this fails, the change wasn't made.
 pub fn Index.delete_range(edit self, first: u64, last: u64) fails Error uses Flash {
-  @make_room()
+  @prepare_change()
   if first <= last { @inbox.delete(Span { first, last }) }
   @changes += 1
 }
@@ -169,9 +173,18 @@ fn Index.begin_call(edit self) {
 
 fn Index.trim_cache(edit self) { @cache.trim(edit @root, @options.cache_nodes) }
 
+// Does all the work of a change that can fail, so that a failure leaves the change unmade.
+fn Index.prepare_change(edit self) {
+  @begin_call()
+  if @options.checkpoint_every is some(period) and @changes - @durable_changes >= period {
+    @checkpoint()
+  }
+
+  @make_room()
+}
+
 // Flushes until the root's buffer can take another message.
 fn Index.make_room(edit self) {
-  @begin_call()
   if @inbox.size() >= @inbox_limit() or @root_room() == 0 { @empty_inbox() }
   while @root_room() == 0 {
     flush.step(edit @root, edit @cache, @limits)

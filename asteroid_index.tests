@@ -104,6 +104,14 @@ test "opening gives the last checkpoint, without the changes after it" {
   expect reopened.changes == 2
 }
 
+test "checkpoints come periodically, unless they're turned off" {
+  (checkpoint_every, durable) = each((some(Positive(40)), 80), (none, 0))
+  var index = create(Options { checkpoint_every })
+  for key in 0..120 { index.insert(u64(key), 0) }
+  var reopened = open()
+  expect index.durable_changes == durable and everything(edit reopened).size == durable
+}
+
 test "a checkpoint with nothing new writes nothing" {
   var index = create()
   index.insert(1, 10)

@@ -92,11 +92,11 @@ test "a crash at any write recovers the last completed checkpoint, whose blocks 
   workload = each(Workload.all)
   shape = tiny_blocks(80)
   with Flash = Saboteur { shape, chip: Chip.new(shape) } {
-    var index = create(Options { cache_nodes: 3 })
+    var index = create(Options { cache_nodes: 3, checkpoint_every: 40 })
     for step, change in changes_for(workload, 700, 1) {
       apply(edit index, change)
       Flash.current.apply(change)
-      if step % 57 == 0 { index.checkpoint() }
+      if step % 97 == 0 { index.checkpoint() }
     }
 
     // The blocks have been reused, and the tree has interior nodes under its root.
@@ -108,7 +108,7 @@ test "a feed that resumes after each of many crashes ends as if there were none"
   set_time_limit(120s)
   var rng = random.new(seed), crashes = 0
   feed = changes_for(Workload.all[rng.below(Workload.all.size)], 600, seed)
-  options = Options { cache_nodes: 1 + rng.below(6) }
+  options = Options { cache_nodes: 1 + rng.below(6), checkpoint_every: 25 }
   with Flash = Chip.new(tiny_blocks(150)) {
     var index = create(options)
     while index.durable_changes < feed.size {
@@ -116,7 +116,7 @@ test "a feed that resumes after each of many crashes ends as if there were none"
       {
         for change in feed[index.changes..] {
           apply(edit index, change)
-          if rng.chance(0.05) { index.checkpoint() }
+          if rng.chance(0.02) { index.checkpoint() }
         }
 
         index.checkpoint()
