@@ -9,7 +9,7 @@ with Flash = Chip.new(tiny_blocks(400))
 data Census { nodes: Int = 0, cached: Int = 0, dirty: Int = 0 }
 
 // Checks the shape of the whole tree, and the counts that are kept about it.
-fn Index.audit(self) {
+fn Index.audit(self) -> ignorable Census {
   var census = Census { cached: 1 }
   @audit_node(@root, all_keys, edit census)
   expect @root_room() >= 0 and not @root.is_leaf()
@@ -17,6 +17,7 @@ fn Index.audit(self) {
 
   space = @cache.store.space
   expect census.nodes - census.dirty == space.blocks.count(use => use is :fresh | :common)
+  census
 }
 
 fn Index.audit_node(self, node: Node, span: Span, edit census: Census) {
@@ -63,6 +64,19 @@ test "a range that ends before it starts deletes nothing" {
   index.insert(5, 50)
   index.delete_range(6, 4)
   expect index.get(5) == 50
+}
+
+test "the tree shrinks as deletions reach its leaves" {
+  var index = create(Options { cache_nodes: 3 })
+  for key in 0..1000 { index.insert(u64(key), 1) }
+  before = index.audit()
+
+  // Deletions that don't touch can't be joined, so they fill the buffers and are flushed.
+  for round in 0..12 {
+    for key in round % 2..1000 by 2 { index.delete_range(u64(key), u64(key)) }
+  }
+
+  expect index.audit().nodes < before.nodes / 4 and everything(edit index).is_empty()
 }
 
 test "a scan doesn't read the leaves of a span that's waiting to be deleted" {

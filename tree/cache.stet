@@ -70,6 +70,17 @@ pub fn Cache.adopt(edit self, take node: Node) -> Node {
   Node { ..node, last_used: @clock }
 }
 
+// Stops counting a cached child that has been taken out of the tree, and returns its node. That
+// node's own children still count, so they have to go back in.
+pub fn Cache.disown(edit self, take child: Child) -> Node {
+  :cached(taken) = take child else panic("only a cached child is merged")
+  var node = taken
+  @make_dirty(edit node)
+  @dirty_count -= 1
+  @node_count -= 1
+  node
+}
+
 // Call this before changing a node, and for its parent before that.
 pub fn Cache.make_dirty(edit self, edit node: Node) {
   link = node.link.take() else return

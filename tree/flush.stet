@@ -4,14 +4,16 @@
 
 import ./cache { Cache, load }
 import ./node { Limits, Node }
+import ./shape
 
 // Takes one step toward making room in the root's buffer.
 pub fn step(edit root: Node, edit cache: Cache, limits: Limits) {
   cache.make_dirty(edit root)
   if root.children.size < limits.children {
     step_below(edit root, edit cache, limits)
+    shape.shrink(edit root, edit cache, limits)
   } else {
-    grow(edit root, edit cache)
+    shape.grow(edit root, edit cache)
   }
 }
 
@@ -28,24 +30,14 @@ fn step_below(edit parent: Node, edit cache: Cache, limits: Limits) {
     child.messages.absorb(parent.messages.within(span))
     parent.messages.forget(span)
     if child.is_leaf() { child.messages.drop_deletions() }
-    if child.messages.size() > limits.messages { split_child(edit parent, index, edit cache) }
+    if child.messages.size() > limits.messages {
+      return shape.split_child(edit parent, index, edit cache)
+    }
   } else if child.children.size == limits.children {
-    split_child(edit parent, index, edit cache)
+    return shape.split_child(edit parent, index, edit cache)
   } else {
     step_below(edit child, edit cache, limits)
   }
-}
 
-fn split_child(edit parent: Node, index: Size, edit cache: Cache) {
-  (pivot, right) = load(edit parent.children[index], edit cache).split()
-  parent.pivots.insert(index, pivot)
-  parent.children.insert(index + 1, :cached(cache.adopt(right)))
-}
-
-// Puts a new root above the two halves of the old one.
-fn grow(edit root: Node, edit cache: Cache) {
-  new_root = cache.adopt(Node { level: root.level + 1 })
-  old_root = replace(edit root, new_root)
-  root.children.push(:cached(old_root))
-  split_child(edit root, 0, edit cache)
+  shape.merge_if_sparse(edit parent, index, edit cache, limits)
 }

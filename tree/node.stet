@@ -63,3 +63,12 @@ pub fn Node.split(edit self) -> (u64, Node) {
   @messages.forget(upper)
   (pivot, right)
 }
+
+// Undoes a split.
+pub fn Node.join(edit self, pivot: u64, take right: Node) {
+  @messages.absorb(right.messages)  // They have no keys in common, so neither hides the other.
+  if @is_leaf() { return }
+  @pivots.push(pivot)
+  @pivots.extend(right.pivots)
+  @children.append(take right.children)
+}

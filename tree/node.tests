@@ -26,7 +26,7 @@ test "the busiest child is the one with the most inserts and deletions waiting" 
   expect node.busiest_child() == (1, 4)
 }
 
-test "a split cuts a deletion that crosses its pivot" {
+test "a split cuts a deletion that crosses its pivot, and a join mends it" {
   var left = node_with([10, 20, 30], [5, 35])
   left.messages.delete(Span { first: 15, last: 25 })
   (pivot, right) = left.split()
@@ -35,4 +35,9 @@ test "a split cuts a deletion that crosses its pivot" {
   expect left.messages.deletions == [Span { first: 15, last: 19 }]
   expect right.messages.deletions == [Span { first: 20, last: 25 }]
   expect left.messages.entries.size == 1 and right.messages.answer(35) == :found(35)
+
+  left.join(pivot, right)
+  var whole = node_with([10, 20, 30], [5, 35])
+  whole.messages.delete(Span { first: 15, last: 25 })
+  expect left == whole
 }

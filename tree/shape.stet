@@ -1,0 +1,62 @@
+// Splits and merges nodes. None of this changes an answer. Each function's `parent` or `root` has
+// to be dirty already.
+
+import ./cache { Cache, load }
+import ./node { Limits, Node }
+
+pub fn split_child(edit parent: Node, index: Size, edit cache: Cache) {
+  (pivot, right) = load(edit parent.children[index], edit cache).split()
+  parent.pivots.insert(index, pivot)
+  parent.children.insert(index + 1, :cached(cache.adopt(right)))
+}
+
+// Merges a child that's at most a quarter full with its neighbor, if they fit in one node.
+pub fn merge_if_sparse(edit parent: Node, index: Size, edit cache: Cache, limits: Limits) {
+  if parent.children.size == 1 { return }
+  if not is_sparse(load(edit parent.children[index], edit cache), limits) { return }
+
+  left_index = if index == 0 { 0 } else { index - 1 }
+  var messages = 0, children = 0
+  for edit child in parent.children[left_index..left_index + 2] {
+    edit node = load(edit child, edit cache)
+    messages += node.messages.size()
+    children += node.children.size
+  }
+
+  // A node with the most children would only be split again.
+  if messages > limits.messages or children >= limits.children { return }
+
+  right = cache.disown(parent.children.remove(left_index + 1))
+  pivot = parent.pivots.remove(left_index)
+  edit left = load(edit parent.children[left_index], edit cache)
+  cache.make_dirty(edit left)
+  left.join(pivot, right)
+}
+
+fn is_sparse(node: Node, limits: Limits) -> Bool {
+  if node.is_leaf() {
+    node.messages.size() <= limits.messages / 4
+  } else {
+    node.children.size <= limits.children / 4
+  }
+}
+
+// Puts a new root above the two halves of the old one.
+pub fn grow(edit root: Node, edit cache: Cache) {
+  new_root = cache.adopt(Node { level: root.level + 1 })
+  old_root = replace(edit root, new_root)
+  root.children.push(:cached(old_root))
+  split_child(edit root, 0, edit cache)
+}
+
+// Merges the root with its only child, while their buffers fit in one with room to spare.
+pub fn shrink(edit root: Node, edit cache: Cache, limits: Limits) {
+  while root.children.size == 1 and root.level > 1 {
+    below = load(edit root.children[0], edit cache).messages.size()
+    if below + root.messages.size() >= limits.messages { return }
+
+    var child = cache.disown(root.children.remove(0))
+    child.messages.absorb(root.messages)
+    root = child
+  }
+}
