@@ -13,6 +13,8 @@ import ./tree/layout
 import ./tree/messages { Messages, Span }
 import ./tree/node { Limits, Node }
 import ./tree/query
+import ./tree/reclaim
+import ./tree/space_policy { Supply }
 import ./tree/store { Store }
 
 pub type Entry = messages.Entry
@@ -23,8 +25,9 @@ pub data Options {
   // The most nodes that stay in memory between calls. Each takes up to about one erase block.
   cache_nodes: Positive = 64,
 
-  // Once this many changes aren't durable, the next one begins with a checkpoint. With none, only
-  // a call of `checkpoint` makes one, so that a group of changes survives whole or not at all.
+  // Once this many changes aren't durable, the next one begins with a checkpoint, or sooner if the
+  // flash is short of space. With none, only a call of `checkpoint` makes one, so that a group of
+  // changes survives whole or not at all.
   checkpoint_every: Positive? = 250_000,
 }
 
@@ -32,6 +35,7 @@ pub data Options {
 pub data Stats {
   bytes_written: Size,  // This includes the padding of each node's last page.
   blocks_erased: Size,
+  free_blocks: Size,  // This is how many will be free after the next checkpoint.
   nodes_read: Size,
   cached_nodes: Size,
   peak_cached_nodes: Size,  // This includes what a call holds beyond the cache's limit.
@@ -86,7 +90,9 @@ fn node_limits() -> Limits { layout.limits_for(store.max_node_size(Flash.geometr
 
 // Sets a key's value, in place of any that it had. If this fails, the change wasn't made.
 pub fn Index.insert(edit self, key: u64, value: u64) fails Error uses Flash {
-  @prepare_change()
+  // An insert never takes the root's last slot. So a full root has a deletion in it, which can be
+  // reclaimed to make way for the next one, even if the flash is too full for a flush.
+  @prepare_change(slots: 2)
   @inbox.insert(Entry { key, value })
   @changes += 1
 }
@@ -94,7 +100,7 @@ pub fn Index.insert(edit self, key: u64, value: u64) fails Error uses Flash {
 // Deletes the keys from `first` to `last`, both included. It takes one message, however many keys
 // that is. If this fails, the change wasn't made.
 pub fn Index.delete_range(edit self, first: u64, last: u64) fails Error uses Flash {
-  @prepare_change()
+  @prepare_change(slots: 1)
   if first <= last { @inbox.delete(Span { first, last }) }
   @changes += 1
 }
@@ -159,10 +165,11 @@ pub fn Index.stats(self) -> Stats {
   Stats {
     bytes_written: @cache.store.bytes_written,
     blocks_erased: @cache.store.blocks_erased,
+    free_blocks: @cache.spare_blocks() + @cache.store.space.retired_count,
     nodes_read: @cache.nodes_read,
     cached_nodes: @cache.node_count,
     peak_cached_nodes: @cache.peak_node_count,
-    levels: Int(@root.level) + 1,
+    levels: @levels(),
   }
 }
 
@@ -174,23 +181,41 @@ fn Index.begin_call(edit self) {
 fn Index.trim_cache(edit self) { @cache.trim(edit @root, @options.cache_nodes) }
 
 // Does all the work of a change that can fail, so that a failure leaves the change unmade.
-fn Index.prepare_change(edit self) {
+fn Index.prepare_change(edit self, slots: Size) {
   @begin_call()
   if @options.checkpoint_every is some(period) and @changes - @durable_changes >= period {
     @checkpoint()
   }
 
-  @make_room()
+  @make_room(slots)
 }
 
-// Flushes until the root's buffer can take another message.
-fn Index.make_room(edit self) {
-  if @inbox.size() >= @inbox_limit() or @root_room() == 0 { @empty_inbox() }
-  while @root_room() == 0 {
-    flush.step(edit @root, edit @cache, @limits)
+// Flushes until the root's buffer can take this many more messages.
+fn Index.make_room(edit self, slots: Size) {
+  if @inbox.size() >= @inbox_limit() or @root_room() < slots { @empty_inbox() }
+  while @root_room() < slots {
+    match space_policy.next_step(@supply()) {
+      :flush => flush.step(edit @root, edit @cache, @limits)
+      :reclaim => reclaim.step(edit @root, edit @cache, @limits)
+      :checkpoint if @options.checkpoint_every is none => fail Error.needs_checkpoint
+      :checkpoint => @checkpoint()
+      :refuse => fail Error.full
+    }
+
     @trim_cache()
   }
 }
+
+fn Index.supply(self) -> Supply {
+  Supply {
+    levels: @levels(),
+    spare_blocks: @cache.spare_blocks(),
+    retired_blocks: @cache.store.space.retired_count,
+    has_deletions: @root.has_deletions(),
+  }
+}
+
+fn Index.levels(self) -> Size { Int(@root.level) + 1 }
 
 // The inbox counts against the root's buffer, so it always fits there.
 fn Index.root_room(self) -> Int { @limits.messages - @root.messages.size() - @inbox.size() }

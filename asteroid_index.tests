@@ -3,6 +3,7 @@ import ./tests/model {
   Model, Workload, apply, changes_for, everything, key_at, key_count, tiny_blocks,
 }
 import ./tree/messages { all_keys }
+import ./tree/node { Stub }
 
 with Flash = Chip.new(tiny_blocks(400))
 
@@ -12,6 +13,7 @@ data Census { nodes: Int = 0, cached: Int = 0, dirty: Int = 0 }
 fn Index.audit(self) -> ignorable Census {
   var census = Census { cached: 1 }
   @audit_node(@root, all_keys, edit census)
+  expect @cache.spare_blocks() >= 0 and @stats().free_blocks >= space_policy.step_budget(@levels())
   expect @root_room() >= 0 and not @root.is_leaf()
   expect census.cached == @cache.node_count and census.dirty == @cache.dirty_count
 
@@ -34,13 +36,14 @@ fn Index.audit_node(self, node: Node, span: Span, edit census: Census) {
   for index, child in node.children {
     below = match child {
       :cached(cached) => copy cached
-      :stored(link) => Node {
+      :stored(Stub { link, .. }) => Node {
         ..layout.decode(@cache.store.read(link)) else panic("not a node"),
         link,
       }
     }
 
     if child is :cached(_) { census.cached += 1 }
+    expect child.has_deletions() == below.has_deletions()
     expect below.level == node.level - 1 and (below.link is not none or node.link is none)
     @audit_node(below, node.child_span(index, span), edit census)
   }
@@ -77,6 +80,37 @@ test "the tree shrinks as deletions reach its leaves" {
   }
 
   expect index.audit().nodes < before.nodes / 4 and everything(edit index).is_empty()
+}
+
+test "reclaiming changes no answer, and keeps to its budget of blocks" (seed: u16) {
+  set_time_limit(120s)
+  for workload in Workload.all {
+    with Flash = Chip.new(tiny_blocks(400)) {
+      var index = create(Options { cache_nodes: 1 + Int(seed) % 12 }), model = Model {}
+      for change in changes_for(workload, 800, seed) {
+        apply(edit index, change)
+        model.apply(change)
+      }
+
+      while index.root.has_deletions() {
+        index.checkpoint()
+        levels = index.levels()
+        reclaim.step(edit index.root, edit index.cache, index.limits)
+        expect index.audit().dirty <= space_policy.step_budget(levels)
+        expect everything(edit index) == model.entries
+      }
+    }
+  }
+}
+
+test "reclaiming a deletion of everything leaves an empty tree, and reads few leaves" {
+  var index = create(Options { cache_nodes: 1 })
+  for key in 0..1000 { index.insert(u64(key), 1) }
+  index.delete_range(0, u64.max_value())
+  index.checkpoint()
+  (nodes, reads) = (index.audit().nodes, index.stats().nodes_read)
+  reclaim.step(edit index.root, edit index.cache, index.limits)
+  expect index.audit().nodes == 2 and index.stats().nodes_read - reads < nodes / 2
 }
 
 test "a scan doesn't read the leaves of a span that's waiting to be deleted" {

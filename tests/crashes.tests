@@ -81,7 +81,7 @@ fn blocks_under(store: Store, link: Link) -> List<Int> {
   node = layout.decode(store.read(link)) else panic("not a node")
   var blocks: List<Int> = [link.block]
   for child in node.children {
-    if child is :stored(below) { blocks.append(blocks_under(store, below)) }
+    if child is :stored(below) { blocks.append(blocks_under(store, below.link)) }
   }
 
   blocks
@@ -94,7 +94,7 @@ test "a crash at any write recovers the last completed checkpoint, whose blocks 
   with Flash = Saboteur { shape, chip: Chip.new(shape) } {
     var index = create(Options { cache_nodes: 3, checkpoint_every: 40 })
     for step, change in changes_for(workload, 700, 1) {
-      apply(edit index, change)
+      apply(edit index, change) catch :full { continue }
       Flash.current.apply(change)
       if step % 97 == 0 { index.checkpoint() }
     }

@@ -4,7 +4,7 @@ import random
 import ../asteroid_index { Entry, Index }
 import ../flash { BlockCount, Geometry }
 
-// A node here has at most 18 messages and 4 children, so a few hundred entries make a tall tree.
+// A node here has at most 17 messages and 4 children, so a few hundred entries make a tall tree.
 pub fn tiny_blocks(blocks: BlockCount) -> Geometry {
   Geometry { blocks, page_size: 128, pages_per_block: 4 }
 }

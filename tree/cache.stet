@@ -3,7 +3,7 @@
 
 import ./errors { Error }
 import ./layout
-import ./node { Child, Node }
+import ./node { Child, Node, Stub }
 import ./record { Link, Record }
 import ./store { Store }
 
@@ -18,28 +18,51 @@ pub type Cache {
 
 pub fn Cache.new(take store: Store) -> Cache { Cache { store } }
 
+// The free blocks that would be left if every dirty node were written.
+pub fn Cache.spare_blocks(self) -> Int { @store.space.free_count - @dirty_count }
+
 // Returns a checkpoint's root, and marks the blocks of its tree as in use.
 pub fn Cache.recover(edit self, last: Record) -> Node {
   root = @read(last.root)
-  var blocks = List<Size>()
-  for child in root.children { @add_blocks(child, root.level - 1, edit blocks) }
-  @store.restore(last, blocks)
+  var tally = Tally {}
+  for child in root.children { @add_up(child, root.level - 1, edit tally) }
+  @store.restore(last, tally.blocks)
   @count_node()
   root
 }
 
-// Lists the blocks of a subtree. It caches nothing, and has no need to read a leaf.
-fn Cache.add_blocks(edit self, child: Child, level: u32, edit blocks: List<Size>) {
-  :stored(link) = child else panic("a node that's just been read has no cached children")
-  blocks.push(link.block)
-  if level == 0 { return }
-  for below in @read(link).children { @add_blocks(below, level - 1, edit blocks) }
+// What a subtree takes up.
+data Tally { blocks: List<Size> = [], cached: Size = 0, dirty: Size = 0 }
+
+// This caches nothing, and has no need to read a leaf.
+fn Cache.add_up(edit self, child: Child, level: u32, edit tally: Tally) {
+  match child {
+    :stored(stub) => {
+      tally.blocks.push(stub.link.block)
+      if level == 0 { return }
+      for below in @read(stub.link).children { @add_up(below, level - 1, edit tally) }
+    }
+    :cached(node) => {
+      tally.cached += 1
+      if node.link is some(link) { tally.blocks.push(link.block) } else { tally.dirty += 1 }
+      for below in node.children { @add_up(below, level - 1, edit tally) }
+    }
+  }
+}
+
+// Gives up a whole subtree that's about to be removed. If this fails, it has given up nothing.
+pub fn Cache.discard(edit self, child: Child, level: u32) {
+  var tally = Tally {}
+  @add_up(child, level, edit tally)
+  for block in tally.blocks { @store.release(block) }
+  @node_count -= tally.cached
+  @dirty_count -= tally.dirty
 }
 
 // Returns a child's node, after reading it from the flash if it isn't cached.
 pub fn load(edit child: Child, edit cache: Cache) -> edit Node fails Error {
-  if child is :stored(link) {
-    child = :cached(cache.read(link))
+  if child is :stored(stub) {
+    child = :cached(cache.read(stub.link))
     cache.count_node()
   }
 
@@ -84,7 +107,7 @@ pub fn Cache.disown(edit self, take child: Child) -> Node {
 // Call this before changing a node, and for its parent before that.
 pub fn Cache.make_dirty(edit self, edit node: Node) {
   link = node.link.take() else return
-  @store.release(link)
+  @store.release(link.block)
   @dirty_count += 1
 }
 
@@ -101,7 +124,7 @@ fn Cache.evict_below(edit self, edit parent: Node) {
   if node.children.any(child => child is :cached(_)) { return @evict_below(edit node) }
 
   link = @write_back(edit node)
-  parent.children[index] = :stored(link)
+  parent.children[index] = :stored(Stub { link, has_deletions: node.has_deletions() })
   @node_count -= 1
 }
 
@@ -141,7 +164,7 @@ fn Cache.write_children(edit self, edit parent: Node) -> List<Link> {
   var links = List<Link>()
   for edit child in parent.children {
     links.push(match edit child {
-      :stored(link) => link
+      :stored(stub) => stub.link
       :cached(node) => @write_back(edit node)
     })
   }

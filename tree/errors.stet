@@ -5,6 +5,10 @@ pub type Error =
   | must_reopen
   // This block doesn't hold what was written to it.
   | damaged(Size)
+  // There's no room for an insert. Queries, deletions and checkpoints still work.
+  | full
+  // There's no room until the last checkpoint's blocks are freed, and periodic checkpoints are off.
+  | needs_checkpoint
   // `open` found no checkpoint on the flash.
   | no_index
   // `create` found one.
@@ -16,6 +20,8 @@ Error is Shown {
       :flash_fault => "the flash didn't finish an operation"
       :must_reopen => "a write to the flash failed, so the index has to be opened again"
       :damaged(block) => "block {block} of the flash is damaged"
+      :full => "the flash is full"
+      :needs_checkpoint => "the flash has no room until a checkpoint is made"
       :no_index => "the flash has no index"
       :already_exists => "the flash already has an index"
     }

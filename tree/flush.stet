@@ -6,7 +6,7 @@ import ./cache { Cache, load }
 import ./node { Limits, Node }
 import ./shape
 
-// Takes one step toward making room in the root's buffer.
+// Takes one step toward making room in the root's buffer. This makes at most two new nodes.
 pub fn step(edit root: Node, edit cache: Cache, limits: Limits) {
   cache.make_dirty(edit root)
   if root.children.size < limits.children {

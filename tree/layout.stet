@@ -1,16 +1,17 @@
 // How a node is laid out on the flash. All numbers are little-endian.
 //
 //     header     level, and the numbers of children, entries and deletions, as u32s
-//     children   for each, its link as three u32s, and the u64 pivot before it (0 for the first)
+//     children   for each, its link as three u32s, a u32 that's 1 if its subtree has deletions,
+//                and the u64 pivot before it (0 for the first)
 //     entries    for each, its key and value as u64s
 //     deletions  for each, its first and last keys as u64s
 
 import ./messages { Entry, Messages, Span }
-import ./node { Limits, Node }
+import ./node { Limits, Node, Stub }
 import ./record { Link }
 
 const header_size = 16
-const child_size = 20
+const child_size = 24
 const message_size = 16
 
 // An insert's share of a flush grows with the fanout, and the number of flushes that it goes
@@ -34,6 +35,7 @@ pub fn encode(node: Node, links: [Link]) -> List<u8> {
   for count in [links.size, entries.size, deletions.size] { bytes.put_le32(u32(count)) }
   for index, link in links {
     for number in [link.block, link.size, link.checksum] { bytes.put_le32(number) }
+    bytes.put_le32(if node.children[index].has_deletions() { 1 } else { 0 })
     bytes.put_le64(node.child_span(index).first)
   }
 
@@ -60,12 +62,14 @@ pub fn decode(bytes: [u8]) -> Node? {
 
   var node = Node { level: bytes.load_le32(0) }
   for at in header_size..entries_start by child_size {
-    if at > header_size { node.pivots.push(bytes.load_le64(at + 12)) }
-    node.children.push(:stored(Link {
+    if at > header_size { node.pivots.push(bytes.load_le64(at + 16)) }
+    link = Link {
       block: bytes.load_le32(at),
       size: bytes.load_le32(at + 4),
       checksum: bytes.load_le32(at + 8),
-    }))
+    }
+
+    node.children.push(:stored(Stub { link, has_deletions: bytes.load_le32(at + 12) != 0 }))
   }
 
   if node.is_leaf() != node.children.is_empty() { return none }

@@ -3,7 +3,11 @@ fn links_for(count: Size) -> List<Link> {
 }
 
 fn node_with(children: Size, entries: [Entry], deletions: [Span]) -> Node {
-  var node = Node { level: u32(children), children: links_for(children).map(link => :stored(link)) }
+  var node = Node { level: u32(children) }
+  for index, link in links_for(children) {
+    node.children.push(:stored(Stub { link, has_deletions: index % 3 == 1 }))
+  }
+
   for index in 1..children { node.pivots.push(u64(index) << 40) }
   for span in deletions { node.messages.delete(span) }
   for entry in entries { node.messages.insert(entry) }

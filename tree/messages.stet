@@ -13,6 +13,8 @@ pub const all_keys = Span { first: 0, last: u64.max_value() }
 
 pub fn Span.has(self, key: u64) -> Bool { @first <= key <= @last }
 
+pub fn Span.covers(self, other: Span) -> Bool { @has(other.first) and @has(other.last) }
+
 // What a batch says about a key. If it's `unknown`, older messages decide.
 pub type Answer = found(u64) | deleted | unknown
 
@@ -76,6 +78,8 @@ pub fn Messages.absorb(edit self, newer: Messages) {
 
 // A deletion's work is done when there's nothing older for it to hide.
 pub fn Messages.drop_deletions(edit self) { @deletions.clear() }
+
+pub fn Messages.drop_last_deletion(edit self) { @deletions.pop() }
 
 fn count_below(entries: [Entry], key: u64) -> Size {
   entries.partition_point(entry => entry.key < key)

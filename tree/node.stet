@@ -3,7 +3,10 @@
 import ./messages { Messages, Span, all_keys }
 import ./record { Link }
 
-pub type Child = stored(Link) | cached(Node)
+pub type Child = stored(Stub) | cached(Node)
+
+// What a parent knows of a child that isn't cached.
+pub data Stub { link: Link, has_deletions: Bool = false }
 
 pub data Node {
   level: u32 = 0,  // A leaf is at level 0.
@@ -25,6 +28,18 @@ pub data Limits { messages: Size, children: Size }
 
 pub fn Node.is_leaf(self) -> Bool { @level == 0 }
 
+// Whether a deletion is waiting anywhere in this subtree.
+pub fn Node.has_deletions(self) -> Bool {
+  not @messages.deletions.is_empty() or @children.any(child => child.has_deletions())
+}
+
+pub fn Child.has_deletions(self) -> Bool {
+  match self {
+    :stored(stub) => stub.has_deletions
+    :cached(node) => node.has_deletions()
+  }
+}
+
 pub fn Node.child_index(self, key: u64) -> Size { @pivots.partition_point(pivot => pivot <= key) }
 
 // Returns the keys that belong to a child, given those that belong to this node.
@@ -44,6 +59,12 @@ pub fn Node.busiest_child(self) -> (Size, Int) {
   }
 
   (busiest, most)
+}
+
+// Its keys go to the child on its left, or on its right if it's the first.
+pub fn Node.remove_child(edit self, index: Size) {
+  @children.remove(index)
+  @pivots.remove(if index == 0 { 0 } else { index - 1 })
 }
 
 // Moves the upper half of this node to a new one, and returns that with the pivot between them.

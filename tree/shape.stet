@@ -2,7 +2,7 @@
 // to be dirty already.
 
 import ./cache { Cache, load }
-import ./node { Limits, Node }
+import ./node { Child, Limits, Node }
 
 pub fn split_child(edit parent: Node, index: Size, edit cache: Cache) {
   (pivot, right) = load(edit parent.children[index], edit cache).split()
@@ -15,22 +15,36 @@ pub fn merge_if_sparse(edit parent: Node, index: Size, edit cache: Cache, limits
   if parent.children.size == 1 { return }
   if not is_sparse(load(edit parent.children[index], edit cache), limits) { return }
 
-  left_index = if index == 0 { 0 } else { index - 1 }
-  var messages = 0, children = 0
-  for edit child in parent.children[left_index..left_index + 2] {
+  // Merging this would leave its empty leaf in the neighbor, where nothing may ever visit it.
+  if is_hollow(parent.children[index]) {
+    cache.discard(parent.children[index], parent.level - 1)
+    return parent.remove_child(index)
+  }
+
+  merge_pair(edit parent, if index == 0 { 0 } else { index - 1 }, edit cache, limits)
+}
+
+// Merges the child at `index` with the next one, if either is sparse and they fit.
+fn merge_pair(edit parent: Node, index: Size, edit cache: Cache, limits: Limits) {
+  var messages = 0, children = 0, any_sparse = false
+  for edit child in parent.children[index..index + 2] {
     edit node = load(edit child, edit cache)
     messages += node.messages.size()
     children += node.children.size
+    if is_sparse(node, limits) { any_sparse = true }
   }
 
-  // A node with the most children would only be split again.
-  if messages > limits.messages or children >= limits.children { return }
+  if not any_sparse or messages > limits.messages or children > limits.children { return }
 
-  right = cache.disown(parent.children.remove(left_index + 1))
-  pivot = parent.pivots.remove(left_index)
-  edit left = load(edit parent.children[left_index], edit cache)
+  right = cache.disown(parent.children.remove(index + 1))
+  pivot = parent.pivots.remove(index)
+  edit left = load(edit parent.children[index], edit cache)
   cache.make_dirty(edit left)
+  seam = left.children.size
   left.join(pivot, right)
+
+  // The children that have just become siblings had no chance to merge before.
+  if not left.is_leaf() { merge_pair(edit left, seam - 1, edit cache, limits) }
 }
 
 fn is_sparse(node: Node, limits: Limits) -> Bool {
@@ -41,6 +55,11 @@ fn is_sparse(node: Node, limits: Limits) -> Bool {
   }
 }
 
+// Whether a subtree is known to hold no messages at all.
+fn is_hollow(child: Child) -> Bool {
+  child is :cached(node) and node.messages.size() == 0 and node.children.all(is_hollow)
+}
+
 // Puts a new root above the two halves of the old one.
 pub fn grow(edit root: Node, edit cache: Cache) {
   new_root = cache.adopt(Node { level: root.level + 1 })
@@ -49,7 +68,8 @@ pub fn grow(edit root: Node, edit cache: Cache) {
   split_child(edit root, 0, edit cache)
 }
 
-// Merges the root with its only child, while their buffers fit in one with room to spare.
+// Merges the root with its only child, while their buffers fit in one with a slot to spare for a
+// deletion.
 pub fn shrink(edit root: Node, edit cache: Cache, limits: Limits) {
   while root.children.size == 1 and root.level > 1 {
     below = load(edit root.children[0], edit cache).messages.size()

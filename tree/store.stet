@@ -62,6 +62,8 @@ pub fn Store.write(edit self, bytes: [u8]) -> Link {
 // Writes a root whose children are all on the flash, and then the record that makes it the last
 // checkpoint.
 pub fn Store.commit(edit self, root_bytes: [u8], changes: Size) -> Link {
+  require root_bytes.size <= max_node_size(@geometry)
+
   root = @write(root_bytes)
   page = record.encode(Record { sequence: @sequence + 1, changes, root }, @geometry.page_size)
   @program(root.block, @geometry.pages_per_block - 1, page)
@@ -80,8 +82,8 @@ fn Store.stop(edit self) -> Error {
   :flash_fault
 }
 
-// Notes that the working tree no longer has the node at `link`.
-pub fn Store.release(edit self, link: Link) { @space.release(link.block) }
+// Notes that the working tree no longer has the node in a block.
+pub fn Store.release(edit self, block: Size) { @space.release(block) }
 
 pub fn Store.read(self, link: Link) -> List<u8> {
   if link.block >= @geometry.blocks or link.size > max_node_size(@geometry) {

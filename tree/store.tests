@@ -26,7 +26,7 @@ test "the last record is found wherever it is" {
   for changes in 0..20 {
     root = store.commit("root {changes}", changes)
     expect store.last_record() == Record { sequence: changes + 1, changes, root }
-    store.release(root)
+    store.release(root.block)
   }
 }
 
@@ -34,7 +34,7 @@ test "a commit that's cut off counts only if its record landed" {
   writes = each(0..3)  // It erases a block, and then programs the root and the record.
   tear = each(Tear.all)
   var store = Store.new()
-  store.release(store.commit("old", 1))
+  store.release(store.commit("old", 1).block)
   Flash.cut_power(writes, tear)
   expect store.commit("new", 2) fails :flash_fault
 

@@ -1,0 +1,101 @@
+import ../asteroid_index { Index, Options, create, open }
+import ../flash { Flash }
+import ../simulated_flash { Chip }
+import ./model { Change, Model, Workload, apply, changes_for, everything, tiny_blocks }
+
+// About 30 of these are held back for the tree's own work.
+with Flash = Chip.new(tiny_blocks(90))
+
+// Inserts rising keys until the flash is full, and returns how many fitted.
+fn fill(edit index: Index, first: u64) -> Int {
+  var count = 0
+  loop {
+    index.insert(first + u64(count), 1) catch :full { return count }
+    count += 1
+  }
+}
+
+test "a full flash keeps what it has, and takes as much again once that's deleted" {
+  var index = create()
+  count = fill(edit index, 0)
+  expect count > 400 and everything(edit index).size == count
+
+  index.checkpoint()
+  index = open()
+  expect everything(edit index).size == count
+
+  index.delete_range(0, u64(count))
+  expect fill(edit index, 10_000) >= count
+}
+
+test "a window of keys can slide on for ever, though no flush goes near the old ones" {
+  var index = create(Options { cache_nodes: 4 })
+  for key in 0..20_000 {
+    index.insert(u64(key), 1)
+    if key >= 200 and key % 50 == 49 { index.delete_range(u64(key - 249), u64(key - 200)) }
+  }
+
+  expect everything(edit index).map(entry => Int(entry.key)) == List.filled_by(200, i => 19_800 + i)
+}
+
+test "the few entries that deletions spare are packed together" {
+  var index = create(Options { cache_nodes: 4 })
+  for key in 0..10_000 {
+    index.insert(u64(key), 1)
+    if key >= 100 and key % 50 == 49 { index.delete_range(u64(key - 149), u64(key - 101)) }
+  }
+
+  expect everything(edit index).size == 198 + 100
+}
+
+// Returns false if the flash is full.
+fn apply_with_checkpoints(edit index: Index, change: Change) -> Bool {
+  for _ in 0..100 {
+    apply(edit index, change) catch e {
+      expect e is :needs_checkpoint or (e is :full and change is :insert(_, _))
+      if e is :full { return false }
+      index.checkpoint()
+      continue
+    }
+
+    return true
+  }
+
+  panic("checkpoints don't make room")
+}
+
+test "on a small flash, only inserts are refused, and a refusal changes nothing" (seed: u16) {
+  set_time_limit(120s)
+  var refusals = 0
+  for workload in Workload.all {
+    with Flash = Chip.new(tiny_blocks(8 + Int(seed) % 50)) {
+      checkpoint_every = if seed / 2 % 2 == 0 { some(100) } else { none }
+      var index = create(Options { cache_nodes: 1 + Int(seed) % 7, checkpoint_every })
+      var model = Model {}
+      for step, change in changes_for(workload, 1000, seed) {
+        if apply_with_checkpoints(edit index, change) { model.apply(change) } else { refusals += 1 }
+        if step % 20 == 0 { expect everything(edit index) == model.entries }
+      }
+
+      index.checkpoint()
+      index = open()
+      expect everything(edit index) == model.entries
+    }
+  }
+
+  expect refusals > 0
+}
+
+fn set_500_keys(edit index: Index, value: u64) {
+  for key in 0..500 { index.insert(u64(key), value) }
+}
+
+test "with periodic checkpoints off, a shortage of space doesn't make one" {
+  var index = create(Options { checkpoint_every: none })
+  set_500_keys(edit index, 1)
+  index.checkpoint()
+  expect set_500_keys(edit index, 2) fails :needs_checkpoint
+
+  var reopened = open()
+  expect everything(edit reopened).map(entry => entry.value) == List.filled(500, u64(1))
+}
