@@ -1,0 +1,75 @@
+import random
+import ../asteroid_index { Options, create, open }
+import ../flash { Fault, Flash }
+import ../simulated_flash { Chip }
+import ./model { Model, apply, changes_for, everything, tiny_blocks }
+
+const geometry = tiny_blocks(100)
+
+with Flash = Chip.new(geometry)
+
+// Leaves older checkpoints on the flash too, for a careless recovery to fall back on.
+fn write_index() -> Model {
+  var index = create(Options { cache_nodes: 3, checkpoint_every: 100 }), model = Model {}
+  for change in changes_for(:scattered, 450, 1) {
+    apply(edit index, change)
+    model.apply(change)
+  }
+
+  index.checkpoint()
+  model
+}
+
+test "a flipped bit anywhere is either harmless or reported" {
+  set_time_limit(120s)
+  model = write_index()
+  var reports = 0
+  for block in 0..geometry.blocks {
+    for bit in block..8 * geometry.block_size() by 199 {
+      Flash.flip_bit(block, bit)
+      {
+        var index = open()
+        found = everything(edit index)
+        expect found == model.entries
+      } catch e {
+        expect e == :damaged(block)
+        reports += 1
+      }
+
+      Flash.flip_bit(block, bit)
+    }
+  }
+
+  expect reports > 100
+}
+
+// Fails some of the reads that pass through it.
+type FlakyReads { rng: random.Rng, chance: F64 }
+
+FlakyReads is Flash {
+  forward geometry, program, erase
+
+  fn read(edit self, block: Size, offset: Size, edit out: [u8]) {
+    if @rng.chance(@chance) { fail Fault {} }
+    Flash.read(block, offset, edit out)
+  }
+}
+
+test "a failed read changes no answer, and the index carries on" (seed: u16) {
+  set_time_limit(120s)
+  var flaky = FlakyReads { rng: random.new(seed), chance: 0.2 }, failures = 0
+  var index = create(Options { cache_nodes: 2 }), model = Model {}
+  for step, change in changes_for(:scattered, 1500, seed) {
+    {
+      with Flash = edit flaky { apply(edit index, change) }
+      model.apply(change)
+    } catch e {
+      expect e is :flash_fault | :full
+      if e is :flash_fault { failures += 1 }
+    }
+
+    if step % 10 == 0 { expect everything(edit index) == model.entries }
+  }
+
+  expect failures > 0
+}
