@@ -22,7 +22,7 @@ pub type Error = errors.Error
 pub type Positive = Size where it >= 1
 
 pub data Options {
-  // The most nodes that stay in memory between calls. Each takes up to about one erase block.
+  // The most nodes that stay in memory between calls. A node is about the size of an erase block.
   cache_nodes: Positive = 64,
 
   // Once this many changes aren't durable, the next one begins with a checkpoint, or sooner if the

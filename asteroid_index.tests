@@ -138,6 +138,18 @@ test "each visits entries in order, until its closure fails" {
   expect seen == List.filled_by(50, i => u64(10 + i))
 }
 
+test "wear is spread over the blocks, even with a checkpoint and a restart at every change" {
+  _ = create()
+  for step in 0..1200 {
+    var index = open()
+    index.insert(u64(step % 5), 0)
+    index.checkpoint()
+  }
+
+  erases = Flash.erase_counts()
+  expect erases.max() == 4 and erases.count(count => count < 3) == 1  // That one has the only leaf.
+}
+
 test "opening gives the last checkpoint, without the changes after it" {
   var index = create()
   index.insert(1, 10)
@@ -200,6 +212,7 @@ test "queries agree with a sorted map" (seed: u16) {
         if step % 170 == 0 { index.checkpoint() }
         if step % 340 == 0 { index = open(Options { cache_nodes }) }
         expect index.stats().cached_nodes <= cache_nodes
+        expect index.stats().peak_cached_nodes <= cache_nodes + index.levels().pow(2)
         if step % 100 == 0 { index.audit() }
       }
 
