@@ -17,6 +17,9 @@ import ./tree/reclaim
 import ./tree/space_policy { Supply }
 import ./tree/store { Store }
 
+// With this, the claims of the store's two writing functions cover every erase and program.
+claim never uses Flash except [Store.write, Store.commit, Flash.read, Flash.geometry]
+
 pub type Entry = messages.Entry
 pub type Error = errors.Error
 pub type Positive = Size where it >= 1
@@ -73,6 +76,8 @@ pub fn create(options: Options = Options {}) -> Index fails Error uses Flash {
 
 // Recovers the last completed checkpoint. It writes nothing.
 pub fn open(options: Options = Options {}) -> Index fails Error uses Flash {
+  claim never uses Flash except [Flash.read, Flash.geometry]
+
   var cache = Cache.new(Store.new())
   last = cache.store.last_record() else fail :no_index
   root = cache.recover(last)

@@ -18,6 +18,12 @@ pub type Store {
   // protected, so nothing more is written.
   pub readonly has_failed: Bool = false,
 }
+  // Only a commit that succeeds lets go of a checkpoint's blocks.
+  claim every pub method except [commit] {
+    every block: Int {
+      if (old @space).protects(block) { @space.protects(block) }
+    }
+  }
 
 // Returns a store that takes every block to be free.
 pub fn Store.new() -> Store {
@@ -38,9 +44,21 @@ pub fn Store.restore(edit self, last: Record, blocks: [Size]) {
 // A block's last page is left for a checkpoint's record.
 pub fn max_node_size(geometry: Geometry) -> Int { geometry.block_size() - geometry.page_size }
 
+// Neither the last checkpoint nor the working tree needs the block, and no write has failed.
+spec fn Store.may_write(self, block: Int) -> Bool {
+  not @space.protects(block) and not @space.holds_node(block) and not @has_failed
+}
+
 // Writes a node to a free block.
 pub fn Store.write(edit self, bytes: [u8]) -> Link {
   require bytes.size <= max_node_size(@geometry)
+  claim before Flash.erase(block) { (old self).may_write(block) }
+  claim before Flash.program(block, _, _) { (old self).may_write(block) }
+  claim if fails { @has_failed }
+  claim if succeeds { @space.holds_node(result.block) }
+  claim if succeeds {
+    @bytes_written == old @bytes_written + Flash.program.calls.sum(call => call.args.bytes.size)
+  }
 
   if @has_failed { fail Error.must_reopen }
   block = @space.allocate()
@@ -63,6 +81,25 @@ pub fn Store.write(edit self, bytes: [u8]) -> Link {
 // checkpoint.
 pub fn Store.commit(edit self, root_bytes: [u8], changes: Size) -> Link {
   require root_bytes.size <= max_node_size(@geometry)
+  claim before Flash.erase(block) { (old self).may_write(block) }
+  claim before Flash.program(block, _, _) { (old self).may_write(block) }
+  claim if fails { @has_failed }
+
+  // The new checkpoint's blocks take the place of the old one's, but only once it has a record.
+  claim if succeeds {
+    last Flash.program(block, page, _) returned _
+      and block == result.block
+      and page == @geometry.pages_per_block - 1
+  }
+
+  claim every block: Int {
+    @space.protects(block)
+      == if succeeds {
+        block == result.block or (old @space).holds_node(block)
+      } else {
+        (old @space).protects(block)
+      }
+  }
 
   root = @write(root_bytes)
   page = record.encode(Record { sequence: @sequence + 1, changes, root }, @geometry.page_size)
