@@ -18,10 +18,30 @@ pub fn Span.covers(self, other: Span) -> Bool { @has(other.first) and @has(other
 // What a batch says about a key. If it's `unknown`, older messages decide.
 pub type Answer = found(u64) | deleted | unknown
 
-// Both lists are in rising order, with no repeats or overlaps.
 pub type Messages {
   pub readonly entries: List<Entry> = [],
   pub readonly deletions: List<Span> = [],
+}
+  claim keys_rise(@entries) and spans_rise(@deletions)
+
+spec fn keys_rise(entries: [Entry]) -> Bool {
+  every j in 0..entries.size {
+    every i in 0..j { entries[i].key < entries[j].key }
+  }
+}
+
+spec fn spans_rise(spans: [Span]) -> Bool {
+  every j in 0..spans.size {
+    every i in 0..j { spans[i].last < spans[j].first }
+  }
+}
+
+spec fn has_key(entries: [Entry], key: Int) -> Bool {
+  any entry in entries { entry.key == key }
+}
+
+spec fn hides(spans: [Span], key: Int) -> Bool {
+  any span in spans { span.first <= key <= span.last }
 }
 
 pub fn Messages.new() -> Messages { Messages {} }
@@ -42,6 +62,12 @@ pub fn Messages.of(take entries: List<Entry>, take deletions: List<Span>) -> Mes
 pub fn Messages.size(self) -> Int { @entries.size + @deletions.size }
 
 pub fn Messages.answer(self, key: u64) -> Answer {
+  claim match result {
+    :found(value) => @entries.has(Entry { key, value })
+    :deleted => not has_key(@entries, key) and hides(@deletions, key)
+    :unknown => not has_key(@entries, key) and not hides(@deletions, key)
+  }
+
   if @entries.get(count_below(@entries, key)) is some(entry) and entry.key == key {
     return :found(entry.value)
   }
@@ -51,11 +77,24 @@ pub fn Messages.answer(self, key: u64) -> Answer {
 
 // Returns the deletion that covers a key, whether or not the key was inserted again after it.
 pub fn Messages.deletion_at(self, key: u64) -> Span? {
+  claim if result is some(span) {
+    @deletions.has(span) and span.has(key)
+  } else {
+    not hides(@deletions, key)
+  }
+
   span = try @deletions.get(@deletions.partition_point(each => each.last < key))
   if span.first <= key { span } else { none }
 }
 
 pub fn Messages.insert(edit self, entry: Entry) {
+  claim every other: Entry {
+    @entries.has(other)
+      == if other.key == entry.key { other == entry } else { (old @entries).has(other) }
+  }
+
+  claim @deletions == old @deletions
+
   at = count_below(@entries, entry.key)
   if at < @entries.size and @entries[at].key == entry.key {
     @entries[at] = entry
@@ -64,10 +103,33 @@ pub fn Messages.insert(edit self, entry: Entry) {
   }
 }
 
-pub fn Messages.delete(edit self, span: Span) { @absorb(Messages { deletions: [span] }) }
+pub fn Messages.delete(edit self, span: Span) {
+  claim every entry: Entry {
+    @entries.has(entry) == ((old @entries).has(entry) and not span.has(entry.key))
+  }
+
+  claim every key: u64 {
+    hides(@deletions, key) == (span.has(key) or hides(old @deletions, key))
+  }
+
+  @absorb(Messages { deletions: [span] })
+}
 
 // Adds a batch of messages that are all newer than these.
 pub fn Messages.absorb(edit self, newer: Messages) {
+  // Every newer entry is spared. An older one stays unless it's been replaced or deleted.
+  claim every entry: Entry {
+    @entries.has(entry)
+      == (newer.entries.has(entry)
+        or ((old @entries).has(entry)
+          and not has_key(newer.entries, entry.key)
+          and not hides(newer.deletions, entry.key)))
+  }
+
+  claim every key: u64 {
+    hides(@deletions, key) == (hides(old @deletions, key) or hides(newer.deletions, key))
+  }
+
   if not newer.deletions.is_empty() {
     @entries = entries_outside(@entries, newer.deletions)
     @deletions = union(@deletions, newer.deletions)
@@ -82,14 +144,41 @@ pub fn Messages.drop_deletions(edit self) { @deletions.clear() }
 pub fn Messages.drop_last_deletion(edit self) { @deletions.pop() }
 
 fn count_below(entries: [Entry], key: u64) -> Size {
+  proved require keys_rise(entries)
+  claim result <= entries.size and every i, entry in entries { (i < result) == (entry.key < key) }
+
   entries.partition_point(entry => entry.key < key)
 }
 
 fn entries_outside(entries: [Entry], spans: [Span]) -> List<Entry> {
+  proved require keys_rise(entries) and spans_rise(spans)
+  claim keys_rise(result)
+  claim every entry: Entry {
+    result.has(entry) == (entries.has(entry) and not hides(spans, entry.key))
+  }
+
   var kept = List<Entry>(), at = 0
   kept.reserve(entries.size)
-  for entry in entries {
-    while at < spans.size and spans[at].last < entry.key { at += 1 }
+  for done, entry in entries {
+    invariant 0 <= at <= spans.size and keys_rise(kept)
+    invariant every each: Entry {
+      kept.has(each) == (entries[..done].has(each) and not hides(spans, each.key))
+    }
+
+    invariant every later in entries[done..] {
+      every i in 0..at { spans[i].last < later.key }
+    }
+
+    invariant every later in entries[done..] {
+      every each in kept { each.key < later.key }
+    }
+
+    while at < spans.size and spans[at].last < entry.key {
+      invariant every i in 0..at { spans[i].last < entry.key }
+
+      at += 1
+    }
+
     if at == spans.size or entry.key < spans[at].first { kept.push(entry) }
   }
 
@@ -98,11 +187,35 @@ fn entries_outside(entries: [Entry], spans: [Span]) -> List<Entry> {
 
 // A batch is usually far smaller than the node that it joins, so older entries are copied in runs.
 fn merge(older: [Entry], newer: [Entry]) -> List<Entry> {
+  proved require keys_rise(older) and keys_rise(newer)
+  claim keys_rise(result)
+  claim every entry: Entry {
+    result.has(entry) == (newer.has(entry) or (older.has(entry) and not has_key(newer, entry.key)))
+  }
+
   var merged = List<Entry>(), at = 0
   merged.reserve(older.size + newer.size)
-  for entry in newer {
+  for done, entry in newer {
+    invariant 0 <= at <= older.size and keys_rise(merged)
+    invariant if done == 0 {
+      at == 0 and merged.is_empty()
+    } else {
+      (every i, each in older { (i < at) == (each.key <= newer[done - 1].key) })
+        and every each in merged { each.key <= newer[done - 1].key }
+    }
+
+    invariant every each: Entry {
+      merged.has(each)
+        == (newer[..done].has(each) or (older[..at].has(each) and not has_key(newer, each.key)))
+    }
+
     start = at
-    while at < older.size and older[at].key < entry.key { at += 1 }
+    while at < older.size and older[at].key < entry.key {
+      invariant start <= at <= older.size and every i in 0..at { older[i].key < entry.key }
+
+      at += 1
+    }
+
     merged.extend(older[start..at])
     merged.push(entry)
     if at < older.size and older[at].key == entry.key { at += 1 }
@@ -113,22 +226,44 @@ fn merge(older: [Entry], newer: [Entry]) -> List<Entry> {
 }
 
 fn union(left: [Span], right: [Span]) -> List<Span> {
-  var spans = List<Span>(), at = 0
-  for span in right {
-    while at < left.size and left[at].first < span.first {
-      push_joining(edit spans, left[at])
-      at += 1
-    }
-
-    push_joining(edit spans, span)
+  proved require spans_rise(left) and spans_rise(right)
+  claim spans_rise(result)
+  claim every key: u64 {
+    hides(result, key) == (hides(left, key) or hides(right, key))
   }
 
-  for span in left[at..] { push_joining(edit spans, span) }
+  var spans = List<Span>(), at = 0, other = 0
+  while at < left.size or other < right.size {
+    invariant 0 <= at <= left.size and 0 <= other <= right.size and spans_rise(spans)
+    invariant every key: u64 {
+      hides(spans, key) == (hides(left[..at], key) or hides(right[..other], key))
+    }
+
+    invariant every span in spans {
+      (at == left.size or span.first <= left[at].first)
+        and (other == right.size or span.first <= right[other].first)
+    }
+
+    if other == right.size or (at < left.size and left[at].first < right[other].first) {
+      push_joining(edit spans, left[at])
+      at += 1
+    } else {
+      push_joining(edit spans, right[other])
+      other += 1
+    }
+  }
+
   spans
 }
 
 // Adds a span that starts no earlier than the last one, and joins the two if they touch.
 fn push_joining(edit spans: List<Span>, span: Span) {
+  proved require spans_rise(spans) and every each in spans { each.first <= span.first }
+  claim spans_rise(spans) and every each in spans { each.first <= span.first }
+  claim every key: u64 {
+    hides(spans, key) == (hides(old spans, key) or span.has(key))
+  }
+
   if edit spans.last() is some(top) and (span.first <= top.last or span.first - 1 == top.last) {
     top.last = max(top.last, span.last)
   } else {
@@ -145,6 +280,14 @@ pub fn Messages.count_within(self, span: Span) -> Int {
 
 // Returns a copy of the messages that concern a span, with the deletions trimmed to it.
 pub fn Messages.within(self, span: Span) -> Messages {
+  claim every entry: Entry {
+    result.entries.has(entry) == (@entries.has(entry) and span.has(entry.key))
+  }
+
+  claim every key: u64 {
+    hides(result.deletions, key) == (hides(@deletions, key) and span.has(key))
+  }
+
   (entries_start, entries_end) = entry_positions(@entries, span)
   (deletions_start, deletions_end) = overlap_positions(@deletions, span)
   Messages {
@@ -157,34 +300,85 @@ pub fn Messages.within(self, span: Span) -> Messages {
 
 // Drops the messages that concern a span. A deletion that sticks out at both ends leaves two.
 pub fn Messages.forget(edit self, span: Span) {
+  claim every entry: Entry {
+    @entries.has(entry) == ((old @entries).has(entry) and not span.has(entry.key))
+  }
+
+  claim every key: u64 {
+    hides(@deletions, key) == (hides(old @deletions, key) and not span.has(key))
+  }
+
   @remove_entries(span)
 
   (start, end) = overlap_positions(@deletions, span)
   if start == end { return }
-  first = @deletions[start].first
-  last = @deletions[end - 1].last
-  @deletions.remove_range(start, end)
-  if last > span.last {
-    @deletions.insert(start, Span { first: span.last + 1, last })
+  ends = parts_outside(@deletions[start..end], span)
+  spec (before, inside, after) = (@deletions[..start], @deletions[start..end], @deletions[end..])
+  proof hides_in_parts(before, inside, after)
+  proof hides_in_parts(before, ends, after)
+  prove @deletions == before + inside + after
+  prove every key: u64 {
+    if span.has(key) { not hides(before, key) and not hides(after, key) }
   }
 
-  if first < span.first {
-    @deletions.insert(start, Span { first, last: span.first - 1 })
+  @deletions.replace_range(start, end, ends)
+}
+
+// Returns what sticks out of `span`, of some spans that all overlap it.
+fn parts_outside(spans: [Span], span: Span) -> List<Span> {
+  require not spans.is_empty()
+  proved require spans_rise(spans)
+    and every each in spans { each.first <= span.last and span.first <= each.last }
+  claim spans_rise(result)
+  claim every each in result {
+    spans[0].first <= each.first and each.last <= spans[spans.size - 1].last
+  }
+
+  claim every key: u64 {
+    hides(result, key) == (hides(spans, key) and not span.has(key))
+  }
+
+  (first, last) = (spans[0].first, spans[spans.size - 1].last)
+  var parts = List<Span>()
+  if first < span.first { parts.push(Span { first, last: span.first - 1 }) }
+  if last > span.last { parts.push(Span { first: span.last + 1, last }) }
+  parts
+}
+
+proof fn hides_in_parts(a: [Span], b: [Span], c: [Span]) {
+  claim every key: u64 {
+    hides(a + b + c, key) == (hides(a, key) or hides(b, key) or hides(c, key))
   }
 }
 
 // Removes the entries in a span, and leaves no deletion in their place.
 pub fn Messages.remove_entries(edit self, span: Span) {
+  claim every entry: Entry {
+    @entries.has(entry) == ((old @entries).has(entry) and not span.has(entry.key))
+  }
+
+  claim @deletions == old @deletions
+
   (start, end) = entry_positions(@entries, span)
   @entries.remove_range(start, end)
 }
 
 fn entry_positions(entries: [Entry], span: Span) -> (Size, Size) {
+  proved require keys_rise(entries)
+  claim result.0 <= result.1 <= entries.size
+  claim every i, entry in entries { (result.0 <= i < result.1) == span.has(entry.key) }
+
   start = count_below(entries, span.first)
   (start, start + entries[start..].partition_point(entry => entry.key <= span.last))
 }
 
 fn overlap_positions(spans: [Span], span: Span) -> (Size, Size) {
+  proved require spans_rise(spans)
+  claim result.0 <= result.1 <= spans.size
+  claim every i, each in spans {
+    (i < result.0) == (each.last < span.first) and (i < result.1) == (each.first <= span.last)
+  }
+
   start = spans.partition_point(each => each.last < span.first)
   (start, start + spans[start..].partition_point(each => each.first <= span.last))
 }
