@@ -24,8 +24,9 @@ pub fn Cache.spare_blocks(self) -> Int { @store.space.free_count - @dirty_count 
 // Returns a checkpoint's root, and marks the blocks of its tree as in use.
 pub fn Cache.recover(edit self, last: Record) -> Node {
   root = @read(last.root)
+  if root.is_leaf() { fail Error.damaged(last.root.block) }
   var tally = Tally {}
-  for child in root.children { @add_up(child, root.level - 1, edit tally) }
+  for child in root.children { @add_up(child, edit tally) }
   @store.restore(last, tally.blocks)
   @count_node()
   root
@@ -35,25 +36,27 @@ pub fn Cache.recover(edit self, last: Record) -> Node {
 data Tally { blocks: List<Size> = [], cached: Size = 0, dirty: Size = 0 }
 
 // This caches nothing, and has no need to read a leaf.
-fn Cache.add_up(edit self, child: Child, level: u32, edit tally: Tally) {
+fn Cache.add_up(edit self, child: Child, edit tally: Tally) {
   match child {
     :stored(stub) => {
       tally.blocks.push(stub.link.block)
-      if level == 0 { return }
-      for below in @read(stub.link).children { @add_up(below, level - 1, edit tally) }
+      if stub.level == 0 { return }
+
+      // allow(may-not-terminate): each call is one level lower.
+      for below in @read_child(stub).children { @add_up(below, edit tally) }
     }
     :cached(node) => {
       tally.cached += 1
       if node.link is some(link) { tally.blocks.push(link.block) } else { tally.dirty += 1 }
-      for below in node.children { @add_up(below, level - 1, edit tally) }
+      for below in node.children { @add_up(below, edit tally) }
     }
   }
 }
 
 // Gives up a whole subtree that's about to be removed. If this fails, it has given up nothing.
-pub fn Cache.discard(edit self, child: Child, level: u32) {
+pub fn Cache.discard(edit self, child: Child) {
   var tally = Tally {}
-  @add_up(child, level, edit tally)
+  @add_up(child, edit tally)
   for block in tally.blocks { @store.release(block) }
   @node_count -= tally.cached
   @dirty_count -= tally.dirty
@@ -62,13 +65,20 @@ pub fn Cache.discard(edit self, child: Child, level: u32) {
 // Returns a child's node, after reading it from the flash if it isn't cached.
 pub fn load(edit child: Child, edit cache: Cache) -> edit Node fails Error {
   if child is :stored(stub) {
-    child = :cached(cache.read(stub.link))
+    child = :cached(cache.read_child(stub))
     cache.count_node()
   }
 
   :cached(node) = edit child else panic("the child has just been cached")
   cache.clock += 1
   node.last_used = cache.clock
+  node
+}
+
+// A child is exactly one level below its parent, so no contents of the flash can make a cycle.
+fn Cache.read_child(edit self, stub: Stub) -> Node {
+  node = @read(stub.link)
+  if node.level != stub.level { fail Error.damaged(stub.link.block) }
   node
 }
 
@@ -124,7 +134,8 @@ fn Cache.evict_below(edit self, edit parent: Node) {
   if node.children.any(child => child is :cached(_)) { return @evict_below(edit node) }
 
   link = @write_back(edit node)
-  parent.children[index] = :stored(Stub { link, has_deletions: node.has_deletions() })
+  parent.children[index] =
+    :stored(Stub { link, level: node.level, has_deletions: node.has_deletions() })
   @node_count -= 1
 }
 
@@ -153,6 +164,8 @@ pub fn Cache.checkpoint(edit self, edit root: Node, changes: Size) {
 // Writes a node if it's dirty, after its dirty descendants.
 fn Cache.write_back(edit self, edit node: Node) -> Link {
   if node.link is some(link) { return link }
+
+  // allow(may-not-terminate): each call is one level lower.
   links = @write_children(edit node)
   link = @store.write(layout.encode(node, links))
   node.link = link

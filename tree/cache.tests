@@ -52,3 +52,10 @@ test "a parent is evicted after its children" {
   edit reloaded = load(edit root.children[0], edit cache)
   expect load(edit reloaded.children[2], edit cache).messages.answer(2) == :found(7)
 }
+
+test "a node at the wrong level is damaged, even if its checksum is right" {
+  var cache = Cache.new(Store.new()), root = root_of_three_leaves(edit cache)
+  cache.trim(edit root, 1)
+  if edit root.children[0] is :stored(stub) { stub.level = 1 }
+  expect load(edit root.children[0], edit cache) fails :damaged(0)
+}

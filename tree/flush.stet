@@ -36,6 +36,7 @@ fn step_below(edit parent: Node, edit cache: Cache, limits: Limits) {
   } else if child.children.size == limits.children {
     return shape.split_child(edit parent, index, edit cache)
   } else {
+    // allow(may-not-terminate): each call is one level lower.
     step_below(edit child, edit cache, limits)
   }
 

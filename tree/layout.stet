@@ -61,6 +61,7 @@ pub fn decode(bytes: [u8]) -> Node? {
   if bytes.size != deletions_start + Int(bytes.load_le32(12)) * message_size { return none }
 
   var node = Node { level: bytes.load_le32(0) }
+  if node.is_leaf() != (entries_start == header_size) { return none }
   for at in header_size..entries_start by child_size {
     if at > header_size { node.pivots.push(bytes.load_le64(at + 16)) }
     link = Link {
@@ -69,10 +70,13 @@ pub fn decode(bytes: [u8]) -> Node? {
       checksum: bytes.load_le32(at + 8),
     }
 
-    node.children.push(:stored(Stub { link, has_deletions: bytes.load_le32(at + 12) != 0 }))
+    node.children.push(:stored(Stub {
+      link,
+      level: node.level - 1,
+      has_deletions: bytes.load_le32(at + 12) != 0,
+    }))
   }
 
-  if node.is_leaf() != node.children.is_empty() { return none }
   node.messages = try Messages.of(
     decode_entries(bytes[entries_start..deletions_start]),
     try decode_spans(bytes[deletions_start..]),

@@ -5,7 +5,7 @@ fn links_for(count: Size) -> List<Link> {
 fn node_with(children: Size, entries: [Entry], deletions: [Span]) -> Node {
   var node = Node { level: u32(children) }
   for index, link in links_for(children) {
-    node.children.push(:stored(Stub { link, has_deletions: index % 3 == 1 }))
+    node.children.push(:stored(Stub { link, level: node.level - 1, has_deletions: index % 3 == 1 }))
   }
 
   for index in 1..children { node.pivots.push(u64(index) << 40) }

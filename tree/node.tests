@@ -3,7 +3,10 @@ import ./messages { Entry }
 fn node_with(pivots: [u64], keys: [u64]) -> Node {
   var node = Node { level: 1, pivots }
   for block in 0..=pivots.size {
-    node.children.push(:stored(Stub { link: Link { block: u32(block), size: 0, checksum: 0 } }))
+    node.children.push(:stored(Stub {
+      link: Link { block: u32(block), size: 0, checksum: 0 },
+      level: 0,
+    }))
   }
 
   for key in keys { node.messages.insert(Entry { key, value: key }) }

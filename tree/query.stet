@@ -9,6 +9,8 @@ pub fn answer(edit node: Node, key: u64, edit cache: Cache) -> Answer {
   own = node.messages.answer(key)
   if own is not :unknown or node.is_leaf() { return own }
   index = node.child_index(key)
+
+  // allow(may-not-terminate): each call is one level lower.
   answer(edit load(edit node.children[index], edit cache), key, edit cache)
 }
 
@@ -24,6 +26,8 @@ pub fn first_run(edit node: Node, wanted: Span, edit cache: Cache) -> Run {
   var run = hidden_run(node.messages, wanted) else {
     index = node.child_index(wanted.first)
     in_child = Span { first: wanted.first, last: min(wanted.last, node.child_span(index).last) }
+
+    // allow(may-not-terminate): each call is one level lower.
     first_run(edit load(edit node.children[index], edit cache), in_child, edit cache)
   }
 

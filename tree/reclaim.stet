@@ -27,6 +27,8 @@ fn step_below(edit node: Node, own: Span, edit cache: Cache, limits: Limits) {
   index = node.children.find_where(child => child.has_deletions())
     else panic("a subtree's deletions are in its root or under it")
   child_span = node.child_span(index, own)
+
+  // allow(may-not-terminate): each call is one level lower.
   step_below(edit load(edit node.children[index], edit cache), child_span, edit cache, limits)
   shape.merge_if_sparse(edit node, index, edit cache, limits)
 }
@@ -39,13 +41,14 @@ fn purge_children(edit node: Node, own: Span, span: Span, edit cache: Cache, lim
   for index in reverse first..node.child_index(span.last) + 1 {
     child_span = node.child_span(index, own)
     if span.covers(child_span) and node.children.size > 1 {
-      cache.discard(node.children[index], node.level - 1)
+      cache.discard(node.children[index])
       node.remove_child(index)
     } else {
       edit child = load(edit node.children[index], edit cache)
       cache.make_dirty(edit child)
       child.messages.remove_entries(span)
       if not child.is_leaf() {
+        // allow(may-not-terminate): each call is one level lower.
         purge_children(edit child, child_span, span, edit cache, limits)
       }
 

@@ -17,7 +17,7 @@ pub fn merge_if_sparse(edit parent: Node, index: Size, edit cache: Cache, limits
 
   // Merging this would leave its empty leaf in the neighbor, where nothing may ever visit it.
   if is_hollow(parent.children[index]) {
-    cache.discard(parent.children[index], parent.level - 1)
+    cache.discard(parent.children[index])
     return parent.remove_child(index)
   }
 
@@ -44,6 +44,7 @@ fn merge_pair(edit parent: Node, index: Size, edit cache: Cache, limits: Limits)
   left.join(pivot, right)
 
   // The children that have just become siblings had no chance to merge before.
+  // allow(may-not-terminate): each call is one level lower.
   if not left.is_leaf() { merge_pair(edit left, seam - 1, edit cache, limits) }
 }
 
