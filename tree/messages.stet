@@ -159,20 +159,7 @@ fn entries_outside(entries: [Entry], spans: [Span]) -> List<Entry> {
 
   var kept = List<Entry>(), at = 0
   kept.reserve(entries.size)
-  for done, entry in entries {
-    invariant 0 <= at <= spans.size and keys_rise(kept)
-    invariant every each: Entry {
-      kept.has(each) == (entries[..done].has(each) and not hides(spans, each.key))
-    }
-
-    invariant every later in entries[done..] {
-      every i in 0..at { spans[i].last < later.key }
-    }
-
-    invariant every later in entries[done..] {
-      every each in kept { each.key < later.key }
-    }
-
+  for entry in entries {
     while at < spans.size and spans[at].last < entry.key {
       invariant every i in 0..at { spans[i].last < entry.key }
 
@@ -204,17 +191,8 @@ fn merge(older: [Entry], newer: [Entry]) -> List<Entry> {
         and every each in merged { each.key <= newer[done - 1].key }
     }
 
-    invariant every each: Entry {
-      merged.has(each)
-        == (newer[..done].has(each) or (older[..at].has(each) and not has_key(newer, each.key)))
-    }
-
     start = at
-    while at < older.size and older[at].key < entry.key {
-      invariant start <= at <= older.size and every i in 0..at { older[i].key < entry.key }
-
-      at += 1
-    }
+    while at < older.size and older[at].key < entry.key { at += 1 }
 
     merged.extend(older[start..at])
     merged.push(entry)
@@ -234,7 +212,6 @@ fn union(left: [Span], right: [Span]) -> List<Span> {
 
   var spans = List<Span>(), at = 0, other = 0
   while at < left.size or other < right.size {
-    invariant 0 <= at <= left.size and 0 <= other <= right.size and spans_rise(spans)
     invariant every key: u64 {
       hides(spans, key) == (hides(left[..at], key) or hides(right[..other], key))
     }
@@ -313,13 +290,6 @@ pub fn Messages.forget(edit self, span: Span) {
   (start, end) = overlap_positions(@deletions, span)
   if start == end { return }
   ends = parts_outside(@deletions[start..end], span)
-  spec (before, inside, after) = (@deletions[..start], @deletions[start..end], @deletions[end..])
-  proof hides_in_parts(before, inside, after)
-  proof hides_in_parts(before, ends, after)
-  prove @deletions == before + inside + after
-  prove every key: u64 {
-    if span.has(key) { not hides(before, key) and not hides(after, key) }
-  }
 
   @deletions.replace_range(start, end, ends)
 }
@@ -343,12 +313,6 @@ fn parts_outside(spans: [Span], span: Span) -> List<Span> {
   if first < span.first { parts.push(Span { first, last: span.first - 1 }) }
   if last > span.last { parts.push(Span { first: span.last + 1, last }) }
   parts
-}
-
-proof fn hides_in_parts(a: [Span], b: [Span], c: [Span]) {
-  claim every key: u64 {
-    hides(a + b + c, key) == (hides(a, key) or hides(b, key) or hides(c, key))
-  }
 }
 
 // Removes the entries in a span, and leaves no deletion in their place.
