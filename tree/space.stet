@@ -13,6 +13,7 @@ pub type Space {
   pub readonly retired_count: Size = 0,
   next: Size = 0,
 }
+  claim @next <= @blocks.size
   claim @free_count == @blocks.count(use => use == :free)
   claim @retired_count == @blocks.count(use => use == :retired)
 

@@ -18,6 +18,10 @@ pub type Store {
   // protected, so nothing more is written.
   pub readonly has_failed: Bool = false,
 }
+  claim every pub method {
+    if old @has_failed { @has_failed }
+  }
+
   // Only a commit that succeeds lets go of a checkpoint's blocks.
   claim every pub method except [commit] {
     every block: Int {
