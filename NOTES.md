@@ -14,3 +14,20 @@
 5. The cache stays within its bound, however large the index grows.
 6. Scattered inserts write far fewer bytes than a leaf each would, and the count that I'm told is true.
 7. A full or damaged flash gives me a failure, and never a wrong answer.
+
+## Other rules that a user would notice
+- A range whose first key is above its last is empty. Deleting it still counts as a change.
+- A call may hold a few nodes beyond `cache_nodes`, at most the square of the tree's levels. They're
+  evicted before it returns, or by the next call if it fails.
+- A query may write, since it can evict a changed node.
+- A periodic checkpoint is made just before a change, and doesn't include it. One also comes early if
+  the flash is short of space. With periodic checkpoints off, that change fails with
+  `needs_checkpoint` instead, and may do so again after one.
+- A deleted span's space comes back when its deletion reaches the leaves, or when space is short.
+- Some blocks are held back so that deletions and checkpoints always fit: 10 for a tree of 2 levels,
+  24 for 4 and 34 for 5. Leaves are seldom full, so allow twice the 16 bytes that an entry takes.
+- After a failed write, every call but `stats` fails with `must_reopen`. After a failed read, the
+  index carries on. Bad blocks aren't remembered.
+- `create` refuses a chip that has an index, and writes over anything else.
+- A record is kept twice in its page. If both copies are destroyed, that looks like a torn write, so
+  `open` goes back to the checkpoint before, or reports damage if its blocks have been reused.
