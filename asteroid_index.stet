@@ -7,6 +7,7 @@ pub module
 
 import ./flash { Flash }
 import ./tree/cache { Cache }
+import ./tree/entries { Part }
 import ./tree/errors
 import ./tree/flush
 import ./tree/layout
@@ -20,7 +21,7 @@ import ./tree/store { Store }
 // With this, the claims of the store's two writing functions cover every erase and program.
 claim never uses Flash except [Store.write, Store.commit, Flash.read, Flash.geometry]
 
-pub type Entry = messages.Entry
+pub type Entry = entries.Entry
 pub type Error = errors.Error
 pub type Positive = Size where it >= 1
 
@@ -132,13 +133,14 @@ pub fn Index.get(edit self, key: u64) -> u64? fails Error uses Flash {
 // limit, it returns only that many of the first ones.
 pub fn Index.scan(edit self, first: u64, last: u64, limit: Size? = none) -> List<Entry> fails Error
     uses Flash {
-  var entries = List<Entry>()
+  var found = List<Entry>()
   @each_run(first, last, run => {
-    entries.extend(if limit is some(most) { run.first_items(most - entries.size) } else { run })
-    entries.size != limit
+    count = if limit is some(most) { min(run.size(), most - found.size) } else { run.size() }
+    found.append(run.part(0, count).list())
+    found.size != limit
   })
 
-  entries
+  found
 }
 
 // Visits the same entries as `scan`, but holds only about a leaf of them at a time. It stops if
@@ -146,13 +148,13 @@ pub fn Index.scan(edit self, first: u64, last: u64, limit: Size? = none) -> List
 pub fn Index.each<E>(edit self, first: u64, last: u64, visit: fn(Entry) fails E) fails Error | E
     uses Flash {
   @each_run(first, last, run => {
-    for entry in run { visit(entry) }
+    for index in 0..run.size() { visit(run.at(index)) }
     true
   })
 }
 
 // Calls `wants_more` with each run of entries in turn, until it returns false.
-fn Index.each_run<E>(edit self, first: u64, last: u64, wants_more: fn([Entry]) -> Bool fails E)
+fn Index.each_run<E>(edit self, first: u64, last: u64, wants_more: fn(Part) -> Bool fails E)
     fails Error | E {
   @begin_call()
   var next = first
@@ -161,7 +163,7 @@ fn Index.each_run<E>(edit self, first: u64, last: u64, wants_more: fn([Entry]) -
     var run = query.hidden_run(@inbox, wanted) else query.first_run(edit @root, wanted, edit @cache)
     run.apply(@inbox, next)
     @trim_cache()
-    if not wants_more(run.found.entries) or run.last == last { return }
+    if not wants_more(run.found.entries.whole()) or run.last == last { return }
     next = run.last + 1
   }
 }

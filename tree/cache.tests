@@ -1,6 +1,6 @@
 import ../flash { Flash, Geometry }
 import ../simulated_flash { Chip }
-import ./messages { Entry }
+import ./entries { Entry }
 
 with Flash = Chip.new(Geometry { blocks: 8, page_size: 128, pages_per_block: 4 })
 

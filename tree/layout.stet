@@ -6,7 +6,8 @@
 //     entries    for each, its key and value as u64s
 //     deletions  for each, its first and last keys as u64s
 
-import ./messages { Entry, Messages, Span }
+import ./entries { Entries }
+import ./messages { Messages, Span }
 import ./node { Limits, Node, Stub }
 import ./record { Link }
 
@@ -32,19 +33,16 @@ pub fn encode(node: Node, links: [Link]) -> List<u8> {
 
   var bytes = List<u8>()
   bytes.put_le32(node.level)
-  for count in [links.size, entries.size, deletions.size] { bytes.put_le32(u32(count)) }
+  for count in [links.size, entries.size(), deletions.size] { bytes.put_le32(u32(count)) }
   for index, link in links {
     for number in [link.block, link.size, link.checksum] { bytes.put_le32(number) }
     bytes.put_le32(if node.children[index].has_deletions() { 1 } else { 0 })
     bytes.put_le64(node.child_span(index).first)
   }
 
-  bytes.reserve(node.messages.size() * message_size)
-  for entry in entries {
-    bytes.put_le64(entry.key)
-    bytes.put_le64(entry.value)
-  }
-
+  start = bytes.size
+  bytes.grow_by(entries.size() * message_size, 0)
+  encode_entries(entries, edit bytes[start..])
   for span in deletions {
     bytes.put_le64(span.first)
     bytes.put_le64(span.last)
@@ -84,11 +82,21 @@ pub fn decode(bytes: [u8]) -> Node? {
   node
 }
 
-fn decode_entries(bytes: [u8]) -> List<Entry> {
-  List.filled_by(bytes.size / message_size, index => {
-    at = index * message_size
-    Entry { key: bytes.load_le64(at), value: bytes.load_le64(at + 8) }
-  })
+simd fn encode_entries(entries: Entries, edit bytes: [u8]) {
+  require entries.values.size == entries.keys.size, bytes.size == entries.keys.size * message_size
+
+  for index, key in entries.keys {
+    bytes.store_le64(index * message_size, key)
+    bytes.store_le64(index * message_size + 8, entries.values[index])
+  }
+}
+
+simd fn decode_entries(bytes: [u8]) -> Entries {
+  count = bytes.size / message_size
+  Entries {
+    keys: List.filled_by(count, index => bytes.load_le64(index * message_size)),
+    values: List.filled_by(count, index => bytes.load_le64(index * message_size + 8)),
+  }
 }
 
 fn decode_spans(bytes: [u8]) -> List<Span>? {

@@ -1,3 +1,5 @@
+import ./entries { Entry }
+
 fn links_for(count: Size) -> List<Link> {
   List.filled_by(count, i => Link { block: u32(i), size: u32(100 + i), checksum: u32(200 + i) })
 }

@@ -4,7 +4,8 @@
 // Messages need no timestamps. A deletion removes the batch's own entries as it arrives, so any
 // entry that's inside one is newer than it, and a deletion only hides what's lower in the tree.
 
-pub data Entry { key: u64, value: u64 }
+import ./entries { Entries, Entry, count_below, is_rising, keys_rise }
+import ./merge { merge }
 
 // Both ends are included, so that a span can reach the largest key.
 pub data Span { first: u64, last: u64 } where first <= last
@@ -19,25 +20,16 @@ pub fn Span.covers(self, other: Span) -> Bool { @has(other.first) and @has(other
 pub type Answer = found(u64) | deleted | unknown
 
 pub type Messages {
-  pub readonly entries: List<Entry> = [],
+  pub readonly entries: Entries = Entries {},
   pub readonly deletions: List<Span> = [],
 }
-  claim keys_rise(@entries) and spans_rise(@deletions)
-
-spec fn keys_rise(entries: [Entry]) -> Bool {
-  every j in 0..entries.size {
-    every i in 0..j { entries[i].key < entries[j].key }
-  }
-}
+  claim @entries.keys.size == @entries.values.size
+  claim keys_rise(@entries.keys) and spans_rise(@deletions)
 
 spec fn spans_rise(spans: [Span]) -> Bool {
   every j in 0..spans.size {
     every i in 0..j { spans[i].last < spans[j].first }
   }
-}
-
-spec fn has_key(entries: [Entry], key: Int) -> Bool {
-  any entry in entries { entry.key == key }
 }
 
 spec fn hides(spans: [Span], key: Int) -> Bool {
@@ -47,11 +39,10 @@ spec fn hides(spans: [Span], key: Int) -> Bool {
 pub fn Messages.new() -> Messages { Messages {} }
 
 // Returns none if either list is out of order.
-pub fn Messages.of(take entries: List<Entry>, take deletions: List<Span>) -> Messages? {
-  for i in 1..entries.size {
-    if entries[i - 1].key >= entries[i].key { return none }
-  }
+pub fn Messages.of(take entries: Entries, take deletions: List<Span>) -> Messages? {
+  require entries.keys.size == entries.values.size
 
+  if not is_rising(entries.keys) { return none }
   for i in 1..deletions.size {
     if deletions[i - 1].last >= deletions[i].first { return none }
   }
@@ -59,19 +50,17 @@ pub fn Messages.of(take entries: List<Entry>, take deletions: List<Span>) -> Mes
   Messages { entries, deletions }
 }
 
-pub fn Messages.size(self) -> Int { @entries.size + @deletions.size }
+pub fn Messages.size(self) -> Int { @entries.size() + @deletions.size }
 
 pub fn Messages.answer(self, key: u64) -> Answer {
   claim match result {
     :found(value) => @entries.has(Entry { key, value })
-    :deleted => not has_key(@entries, key) and hides(@deletions, key)
-    :unknown => not has_key(@entries, key) and not hides(@deletions, key)
+    :deleted => not @entries.keys.has(key) and hides(@deletions, key)
+    :unknown => not @entries.keys.has(key) and not hides(@deletions, key)
   }
 
-  if @entries.get(count_below(@entries, key)) is some(entry) and entry.key == key {
-    return :found(entry.value)
-  }
-
+  at = count_below(@entries.keys, key)
+  if @entries.keys.get(at) == key { return :found(@entries.values[at]) }
   if @deletion_at(key) is none { :unknown } else { :deleted }
 }
 
@@ -95,9 +84,9 @@ pub fn Messages.insert(edit self, entry: Entry) {
 
   claim @deletions == old @deletions
 
-  at = count_below(@entries, entry.key)
-  if at < @entries.size and @entries[at].key == entry.key {
-    @entries[at] = entry
+  at = count_below(@entries.keys, entry.key)
+  if @entries.keys.get(at) == entry.key {
+    @entries.values[at] = entry.value
   } else {
     @entries.insert(at, entry)
   }
@@ -122,7 +111,7 @@ pub fn Messages.absorb(edit self, newer: Messages) {
     @entries.has(entry)
       == (newer.entries.has(entry)
         or ((old @entries).has(entry)
-          and not has_key(newer.entries, entry.key)
+          and not newer.entries.keys.has(entry.key)
           and not hides(newer.deletions, entry.key)))
   }
 
@@ -131,11 +120,16 @@ pub fn Messages.absorb(edit self, newer: Messages) {
   }
 
   if not newer.deletions.is_empty() {
-    @entries = entries_outside(@entries, newer.deletions)
+    remove_spans(edit @entries, newer.deletions)
     @deletions = union(@deletions, newer.deletions)
   }
 
-  if not newer.entries.is_empty() { @entries = merge(@entries, newer.entries) }
+  (least, greatest) = (newer.entries.keys.first() else return, @entries.keys.last())
+  if greatest is some(key) and key >= least {
+    @entries = merge(@entries.whole(), newer.entries.whole())
+  } else {
+    @entries.extend(newer.entries.whole())
+  }
 }
 
 // A deletion's work is done when there's nothing older for it to hide.
@@ -143,64 +137,21 @@ pub fn Messages.drop_deletions(edit self) { @deletions.clear() }
 
 pub fn Messages.drop_last_deletion(edit self) { @deletions.pop() }
 
-fn count_below(entries: [Entry], key: u64) -> Size {
-  proved require keys_rise(entries)
-  claim result <= entries.size and every i, entry in entries { (i < result) == (entry.key < key) }
-
-  entries.partition_point(entry => entry.key < key)
-}
-
-fn entries_outside(entries: [Entry], spans: [Span]) -> List<Entry> {
-  proved require keys_rise(entries) and spans_rise(spans)
-  claim keys_rise(result)
-  claim every entry: Entry {
-    result.has(entry) == (entries.has(entry) and not hides(spans, entry.key))
-  }
-
-  var kept = List<Entry>(), at = 0
-  kept.reserve(entries.size)
-  for entry in entries {
-    while at < spans.size and spans[at].last < entry.key {
-      invariant every i in 0..at { spans[i].last < entry.key }
-
-      at += 1
+// Moves each run of survivors down once, however many spans there are.
+fn remove_spans(edit entries: Entries, spans: [Span]) {
+  var kept: Size = 0, at: Size = 0
+  for span in spans {
+    (start, end) = entry_positions(entries.keys[at..], span)
+    if kept < at {
+      entries.keys.copy_items(at, kept, start)
+      entries.values.copy_items(at, kept, start)
     }
 
-    if at == spans.size or entry.key < spans[at].first { kept.push(entry) }
+    kept += start
+    at += end
   }
 
-  kept
-}
-
-// A batch is usually far smaller than the node that it joins, so older entries are copied in runs.
-fn merge(older: [Entry], newer: [Entry]) -> List<Entry> {
-  proved require keys_rise(older) and keys_rise(newer)
-  claim keys_rise(result)
-  claim every entry: Entry {
-    result.has(entry) == (newer.has(entry) or (older.has(entry) and not has_key(newer, entry.key)))
-  }
-
-  var merged = List<Entry>(), at = 0
-  merged.reserve(older.size + newer.size)
-  for done, entry in newer {
-    invariant 0 <= at <= older.size and keys_rise(merged)
-    invariant if done == 0 {
-      at == 0 and merged.is_empty()
-    } else {
-      (every i, each in older { (i < at) == (each.key <= newer[done - 1].key) })
-        and every each in merged { each.key <= newer[done - 1].key }
-    }
-
-    start = at
-    while at < older.size and older[at].key < entry.key { at += 1 }
-
-    merged.extend(older[start..at])
-    merged.push(entry)
-    if at < older.size and older[at].key == entry.key { at += 1 }
-  }
-
-  merged.extend(older[at..])
-  merged
+  if kept < at { entries.remove_range(kept, at) }
 }
 
 fn union(left: [Span], right: [Span]) -> List<Span> {
@@ -250,7 +201,7 @@ fn push_joining(edit spans: List<Span>, span: Span) {
 
 // Returns the number of messages that concern a span, which is the size of `within(span)`.
 pub fn Messages.count_within(self, span: Span) -> Int {
-  (entries_start, entries_end) = entry_positions(@entries, span)
+  (entries_start, entries_end) = entry_positions(@entries.keys, span)
   (deletions_start, deletions_end) = overlap_positions(@deletions, span)
   entries_end - entries_start + deletions_end - deletions_start
 }
@@ -265,10 +216,10 @@ pub fn Messages.within(self, span: Span) -> Messages {
     hides(result.deletions, key) == (hides(@deletions, key) and span.has(key))
   }
 
-  (entries_start, entries_end) = entry_positions(@entries, span)
+  (entries_start, entries_end) = entry_positions(@entries.keys, span)
   (deletions_start, deletions_end) = overlap_positions(@deletions, span)
   Messages {
-    entries: copy @entries[entries_start..entries_end],
+    entries: @entries.part(entries_start, entries_end).owned(),
     deletions: @deletions[deletions_start..deletions_end].map(each => {
       Span { first: max(each.first, span.first), last: min(each.last, span.last) }
     }),
@@ -323,17 +274,18 @@ pub fn Messages.remove_entries(edit self, span: Span) {
 
   claim @deletions == old @deletions
 
-  (start, end) = entry_positions(@entries, span)
+  (start, end) = entry_positions(@entries.keys, span)
   @entries.remove_range(start, end)
 }
 
-fn entry_positions(entries: [Entry], span: Span) -> (Size, Size) {
-  proved require keys_rise(entries)
-  claim result.0 <= result.1 <= entries.size
-  claim every i, entry in entries { (result.0 <= i < result.1) == span.has(entry.key) }
+fn entry_positions(keys: [u64], span: Span) -> (Size, Size) {
+  claim result.0 <= result.1 <= keys.size
+  claim if keys_rise(keys) {
+    every i, key in keys { (result.0 <= i < result.1) == span.has(key) }
+  }
 
-  start = count_below(entries, span.first)
-  (start, start + entries[start..].partition_point(entry => entry.key <= span.last))
+  start = count_below(keys, span.first)
+  (start, start + keys[start..].partition_point(key => key <= span.last))
 }
 
 fn overlap_positions(spans: [Span], span: Span) -> (Size, Size) {

@@ -71,7 +71,7 @@ pub fn Node.remove_child(edit self, index: Size) {
 pub fn Node.split(edit self) -> (u64, Node) {
   var right = Node { level: @level }
   pivot = if @is_leaf() {
-    @messages.entries[@messages.entries.size / 2].key
+    @messages.entries.keys[@messages.entries.size() / 2]
   } else {
     half = @children.size / 2
     right.children = @children.split_off(half)

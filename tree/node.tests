@@ -1,4 +1,4 @@
-import ./messages { Entry }
+import ./entries { Entry }
 
 fn node_with(pivots: [u64], keys: [u64]) -> Node {
   var node = Node { level: 1, pivots }
@@ -37,7 +37,7 @@ test "a split cuts a deletion that crosses its pivot, and a join mends it" {
   expect left.children + right.children == node_with([10, 20, 30], []).children
   expect left.messages.deletions == [Span { first: 15, last: 19 }]
   expect right.messages.deletions == [Span { first: 20, last: 25 }]
-  expect left.messages.entries.size == 1 and right.messages.answer(35) == :found(35)
+  expect left.messages.entries.size() == 1 and right.messages.answer(35) == :found(35)
 
   left.join(pivot, right)
   var whole = node_with([10, 20, 30], [5, 35])
