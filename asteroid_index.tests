@@ -3,7 +3,7 @@ import ./tests/model {
   Model, Workload, apply, changes_for, everything, key_at, key_count, tiny_blocks,
 }
 import ./tree/messages { all_keys }
-import ./tree/node { Stub }
+import ./tree/stored { read_node, read_outline }
 
 with Flash = Chip.new(tiny_blocks(400))
 
@@ -36,10 +36,7 @@ fn Index.audit_node(self, node: Node, span: Span, edit census: Census) {
   for index, child in node.children {
     below = match child {
       :cached(cached) => copy cached
-      :stored(Stub { link, .. }) => Node {
-        ..layout.decode(@cache.store.read(link)) else panic("not a node"),
-        link,
-      }
+      :stored(stub) => read_node(@cache.store, read_outline(@cache.store, stub.link))
     }
 
     if child is :cached(_) { census.cached += 1 }

@@ -2,9 +2,9 @@ import random
 import ../asteroid_index { Options, create, open }
 import ../flash { Flash, Geometry }
 import ../simulated_flash { Chip, Tear }
-import ../tree/layout
 import ../tree/record { Link }
 import ../tree/store { Store }
+import ../tree/stored { read_node, read_outline }
 import ./model { Model, Workload, apply, changes_for, everything, tiny_blocks }
 
 type Write = erase(Size) | program(Size, Size, List<u8>)
@@ -78,7 +78,7 @@ fn checkpoint_blocks() -> List<Int> {
 }
 
 fn blocks_under(store: Store, link: Link) -> List<Int> {
-  node = layout.decode(store.read(link)) else panic("not a node")
+  node = read_node(store, read_outline(store, link))
   var blocks: List<Int> = [link.block]
   for child in node.children {
     if child is :stored(below) { blocks.append(blocks_under(store, below.link)) }

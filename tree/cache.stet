@@ -2,10 +2,11 @@
 // owned by its parent, so this holds only the counts.
 
 import ./errors { Error }
-import ./layout
+import ./layout { Image, Outline }
 import ./node { Child, Node, Stub }
 import ./record { Link, Record }
-import ./store { Store }
+import ./store { Store, max_node_size }
+import ./stored
 
 pub type Cache {
   pub readonly store: Store,
@@ -23,7 +24,8 @@ pub fn Cache.spare_blocks(self) -> Int { @store.space.free_count - @dirty_count 
 
 // Returns a checkpoint's root, and marks the blocks of its tree as in use.
 pub fn Cache.recover(edit self, last: Record) -> Node {
-  root = @read(last.root)
+  @nodes_read += 1
+  root = stored.read_node(@store, stored.read_outline(@store, last.root))
   if root.is_leaf() { fail Error.damaged(last.root.block) }
   var tally = Tally {}
   for child in root.children { @add_up(child, edit tally) }
@@ -35,15 +37,17 @@ pub fn Cache.recover(edit self, last: Record) -> Node {
 // What a subtree takes up.
 data Tally { blocks: List<Size> = [], cached: Size = 0, dirty: Size = 0 }
 
-// This caches nothing, and has no need to read a leaf.
+// This caches nothing, and has no need to read a leaf or a chunk.
 fn Cache.add_up(edit self, child: Child, edit tally: Tally) {
   match child {
     :stored(stub) => {
       tally.blocks.push(stub.link.block)
       if stub.level == 0 { return }
 
+      outline = @read_outline(stub)
+
       // allow(may-not-terminate): each call is one level lower.
-      for below in @read_child(stub).children { @add_up(below, edit tally) }
+      for index in 0..outline.child_count { @add_up(:stored(outline.child(index)), edit tally) }
     }
     :cached(node) => {
       tally.cached += 1
@@ -65,7 +69,8 @@ pub fn Cache.discard(edit self, child: Child) {
 // Returns a child's node, after reading it from the flash if it isn't cached.
 pub fn load(edit child: Child, edit cache: Cache) -> edit Node fails Error {
   if child is :stored(stub) {
-    child = :cached(cache.read_child(stub))
+    outline = cache.read_outline(stub)
+    child = :cached(stored.read_node(cache.store, outline))
     cache.count_node()
   }
 
@@ -75,18 +80,14 @@ pub fn load(edit child: Child, edit cache: Cache) -> edit Node fails Error {
   node
 }
 
-// A child is exactly one level below its parent, so no contents of the flash can make a cycle.
-fn Cache.read_child(edit self, stub: Stub) -> Node {
-  node = @read(stub.link)
-  if node.level != stub.level { fail Error.damaged(stub.link.block) }
-  node
+pub fn Cache.read_outline(edit self, stub: Stub) -> Outline {
+  outline = stored.read_child_outline(@store, stub)
+  @nodes_read += 1
+  outline
 }
 
-fn Cache.read(edit self, link: Link) -> Node {
-  var node = layout.decode(@store.read(link)) else fail Error.damaged(link.block)
-  node.link = link
-  @nodes_read += 1
-  node
+fn Cache.encode(self, node: Node, links: [Link]) -> Image {
+  layout.encode(node, links, max_node_size(@store.geometry))
 }
 
 fn Cache.count_node(edit self) {
@@ -157,7 +158,7 @@ fn oldest_below(parent: Node) -> (Size, Size)? {
 pub fn Cache.checkpoint(edit self, edit root: Node, changes: Size) {
   @make_dirty(edit root)  // The record needs a fresh block, even if the root hasn't changed.
   links = @write_children(edit root)
-  root.link = @store.commit(layout.encode(root, links), changes)
+  root.link = @store.commit(@encode(root, links), changes)
   @dirty_count -= 1
 }
 
@@ -167,7 +168,7 @@ fn Cache.write_back(edit self, edit node: Node) -> Link {
 
   // allow(may-not-terminate): each call is one level lower.
   links = @write_children(edit node)
-  link = @store.write(layout.encode(node, links))
+  link = @store.write(@encode(node, links))
   node.link = link
   @dirty_count -= 1
   link

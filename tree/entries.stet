@@ -69,12 +69,22 @@ pub fn Part.list(self) -> List<Entry> { List.filled_by(@size(), index => @at(ind
 
 // Whether each key is above the one before it.
 pub simd fn is_rising(keys: [u64]) -> Bool {
-  var falls: u64 = 0
-  for i in 1..keys.size {
-    falls |= if keys[i - 1] >= keys[i] { 1 } else { 0 }
+  var at: Size = 0, falls = [u64(0); 8]
+  while at + 8 < keys.size {
+    for k in 0..8 {
+      falls[k] |= if keys[at + k] >= keys[at + k + 1] { 1 } else { 0 }
+    }
+
+    at += 8
   }
 
-  falls == 0
+  var any_falls: u64 = 0
+  for k in 0..8 { any_falls |= falls[k] }
+  for i in at + 1..keys.size {
+    any_falls |= if keys[i - 1] >= keys[i] { 1 } else { 0 }
+  }
+
+  any_falls == 0
 }
 
 pub spec fn keys_rise(keys: [u64]) -> Bool {

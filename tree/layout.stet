@@ -1,11 +1,19 @@
-// How a node is laid out on the flash. All numbers are little-endian.
+// How a node is laid out on the flash. All numbers are little-endian. A node starts with its
+// outline, which is all that its link covers:
 //
 //     header     level, and the numbers of children, entries and deletions, as u32s
 //     children   for each, its link as three u32s, a u32 that's 1 if its subtree has deletions,
 //                and the u64 pivot before it (0 for the first)
-//     entries    for each, its key and value as u64s
+//     rows       for each entry, its key and value as u64s
 //     deletions  for each, its first and last keys as u64s
+//
+// A node is packed if it has more than a chunk of entries, and fits its block that way. Its number
+// of entries then has the top bit set, its entries follow the outline in chunks, and each row is
+// for a chunk: its first key as a u64, and where it ends and its checksum as u32s. So a query can
+// read and check just the outline and the chunks that it needs.
 
+import crc
+import ./chunk
 import ./entries { Entries }
 import ./messages { Messages, Span }
 import ./node { Limits, Node, Stub }
@@ -14,6 +22,7 @@ import ./record { Link }
 const header_size = 16
 const child_size = 24
 const message_size = 16
+const packed_bit: u32 = 1 << 31
 
 // An insert's share of a flush grows with the fanout, and the number of flushes that it goes
 // through shrinks only with the logarithm, so a wider node would write more.
@@ -26,23 +35,64 @@ pub fn limits_for(node_size: Size) -> Limits {
   Limits { children, messages: (node_size - header_size - children * child_size) / message_size }
 }
 
-// `links` says where each of the node's children is.
-pub fn encode(node: Node, links: [Link]) -> List<u8> {
-  entries = node.messages.entries
-  deletions = node.messages.deletions
+// A node's bytes.
+pub data Image { bytes: List<u8>, outline_size: Size }
 
+// `links` says where each of the node's children is, and `room` is the most that a block holds.
+pub fn encode(node: Node, links: [Link], room: Size) -> Image {
+  if node.messages.entries.size() > chunk.capacity {
+    image = encode_packed(node, links)
+    if image.bytes.size <= room { return image }
+  }
+
+  encode_plain(node, links)
+}
+
+fn encode_plain(node: Node, links: [Link]) -> Image {
+  entries = node.messages.entries
+  var bytes = outline_without_rows(node, links, u32(entries.size()), entries.size())
+  start = header_size + links.size * child_size
+  encode_rows(entries, edit bytes[start..start + entries.size() * message_size])
+  Image { outline_size: bytes.size, bytes }
+}
+
+fn encode_packed(node: Node, links: [Link]) -> Image {
+  entries = node.messages.entries
+  chunks = entries.size().ceil_div(chunk.capacity)
+  var bytes = outline_without_rows(node, links, u32(entries.size()) | packed_bit, chunks)
+  outline_size = bytes.size
+  bytes.reserve_exact(chunks * chunk.max_size)
+  for index in 0..chunks {
+    (first, start) = (index * chunk.capacity, bytes.size)
+    chunk.pack(entries.part(first, min(first + chunk.capacity, entries.size())), edit bytes)
+
+    row = header_size + links.size * child_size + index * message_size
+    bytes.store_le64(row, entries.keys[first])
+    bytes.store_le32(row + 8, u32(bytes.size))
+    bytes.store_le32(row + 12, crc.crc32c(0, bytes[start..]))
+  }
+
+  Image { bytes, outline_size }
+}
+
+// Leaves zeros where the rows go.
+fn outline_without_rows(node: Node, links: [Link], entries_word: u32, rows: Size) -> List<u8> {
+  deletions = node.messages.deletions
   var bytes = List<u8>()
-  bytes.put_le32(node.level)
-  for count in [links.size, entries.size(), deletions.size] { bytes.put_le32(u32(count)) }
+  bytes.reserve_exact(
+    header_size + links.size * child_size + (rows + deletions.size) * message_size
+  )
+  for word in [node.level, u32(links.size), entries_word, u32(deletions.size)] {
+    bytes.put_le32(word)
+  }
+
   for index, link in links {
     for number in [link.block, link.size, link.checksum] { bytes.put_le32(number) }
     bytes.put_le32(if node.children[index].has_deletions() { 1 } else { 0 })
     bytes.put_le64(node.child_span(index).first)
   }
 
-  start = bytes.size
-  bytes.grow_by(entries.size() * message_size, 0)
-  encode_entries(entries, edit bytes[start..])
+  bytes.grow_by(rows * message_size, 0)
   for span in deletions {
     bytes.put_le64(span.first)
     bytes.put_le64(span.last)
@@ -51,38 +101,7 @@ pub fn encode(node: Node, links: [Link]) -> List<u8> {
   bytes
 }
 
-// Returns none if the bytes aren't a node.
-pub fn decode(bytes: [u8]) -> Node? {
-  if bytes.size < header_size { return none }
-  entries_start = header_size + Int(bytes.load_le32(4)) * child_size
-  deletions_start = entries_start + Int(bytes.load_le32(8)) * message_size
-  if bytes.size != deletions_start + Int(bytes.load_le32(12)) * message_size { return none }
-
-  var node = Node { level: bytes.load_le32(0) }
-  if node.is_leaf() != (entries_start == header_size) { return none }
-  for at in header_size..entries_start by child_size {
-    if at > header_size { node.pivots.push(bytes.load_le64(at + 16)) }
-    link = Link {
-      block: bytes.load_le32(at),
-      size: bytes.load_le32(at + 4),
-      checksum: bytes.load_le32(at + 8),
-    }
-
-    node.children.push(:stored(Stub {
-      link,
-      level: node.level - 1,
-      has_deletions: bytes.load_le32(at + 12) != 0,
-    }))
-  }
-
-  node.messages = try Messages.of(
-    decode_entries(bytes[entries_start..deletions_start]),
-    try decode_spans(bytes[deletions_start..]),
-  )
-  node
-}
-
-simd fn encode_entries(entries: Entries, edit bytes: [u8]) {
+simd fn encode_rows(entries: Entries, edit bytes: [u8]) {
   require entries.values.size == entries.keys.size, bytes.size == entries.keys.size * message_size
 
   for index, key in entries.keys {
@@ -91,7 +110,92 @@ simd fn encode_entries(entries: Entries, edit bytes: [u8]) {
   }
 }
 
-simd fn decode_entries(bytes: [u8]) -> Entries {
+// An outline that has been read. Most of it stays as bytes, since a lookup needs little of it.
+pub type Outline {
+  pub readonly link: Link,
+  pub readonly level: u32,
+  pub readonly child_count: Size,
+  pub readonly entry_count: Size,
+  pub readonly chunk_count: Size,  // This is 0 if the node isn't packed.
+
+  // The node's deletions, and its entries too if it isn't packed.
+  pub readonly messages: Messages,
+  bytes: List<u8>,
+}
+
+// Returns none if the bytes aren't an outline.
+pub fn Outline.of(link: Link, take bytes: List<u8>) -> Outline? {
+  if bytes.size < header_size { return none }
+  (level, child_count) = (bytes.load_le32(0), Size(bytes.load_le32(4)))
+  if (level == 0) != (child_count == 0) { return none }
+
+  entry_count = Size(bytes.load_le32(8) & ~packed_bit)
+  is_packed = bytes.load_le32(8) & packed_bit != 0
+  chunk_count = if is_packed { entry_count.ceil_div(chunk.capacity) } else { 0 }
+  rows_start = header_size + child_count * child_size
+  rows_end = rows_start + (if is_packed { chunk_count } else { entry_count }) * message_size
+  if bytes.size != rows_end + Int(bytes.load_le32(12)) * message_size { return none }
+
+  entries = if is_packed { Entries {} } else { decode_rows(bytes[rows_start..rows_end]) }
+  messages = try Messages.of(entries, try decode_spans(bytes[rows_end..]))
+  Outline { link, level, child_count, entry_count, chunk_count, messages, bytes }
+}
+
+pub fn Outline.child(self, index: Size) -> Stub {
+  require index < @child_count
+
+  at = header_size + index * child_size
+  Stub {
+    link: Link {
+      block: @bytes.load_le32(at),
+      size: @bytes.load_le32(at + 4),
+      checksum: @bytes.load_le32(at + 8),
+    },
+    level: @level - 1,
+    has_deletions: @bytes.load_le32(at + 12) != 0,
+  }
+}
+
+// Returns the pivot before a child.
+pub fn Outline.child_start(self, index: Size) -> u64 {
+  @bytes.load_le64(header_size + index * child_size + 16)
+}
+
+// What a row says of its chunk. `start` and `end` are offsets in the block.
+pub data Place { first_key: u64, start: Size, end: Size, checksum: u32 }
+
+pub fn Outline.place(self, index: Size) -> Place {
+  require index < @chunk_count
+
+  row = header_size + @child_count * child_size + index * message_size
+  Place {
+    first_key: @bytes.load_le64(row),
+    start: if index == 0 { @bytes.size } else { Size(@bytes.load_le32(row - 8)) },
+    end: @bytes.load_le32(row + 8),
+    checksum: @bytes.load_le32(row + 12),
+  }
+}
+
+// Returns the number of chunks that start at or before a key.
+pub fn Outline.chunks_through(self, key: u64) -> Size {
+  rows_start = header_size + @child_count * child_size
+  count_through(@bytes[rows_start..], @chunk_count, message_size, key)
+}
+
+// Searches `count` rising u64s, which are `stride` bytes apart, for how many are at most `key`.
+inline fn count_through(bytes: [u8], count: Size, stride: Size, key: u64) -> Size {
+  if count == 0 { return 0 }
+  var low: Size = 0, left = count
+  while left > 1 {
+    half = left / 2
+    low += half * Int(bytes.load_le64((low + half) * stride) <= key)
+    left -= half
+  }
+
+  low + Int(bytes.load_le64(low * stride) <= key)
+}
+
+simd fn decode_rows(bytes: [u8]) -> Entries {
   count = bytes.size / message_size
   Entries {
     keys: List.filled_by(count, index => bytes.load_le64(index * message_size)),

@@ -5,7 +5,7 @@
 import crc
 import ../flash { PageSize, erased }
 
-// Where a node is, and enough to tell whether it's still intact.
+// Where a node is, and enough to tell whether its outline is still intact.
 pub data Link { block: u32, size: u32, checksum: u32 }
 
 pub data Record {

@@ -4,6 +4,7 @@
 import crc
 import ../flash { Flash, Geometry, erased }
 import ./errors { Error }
+import ./layout { Image }
 import ./record { Link, Record }
 import ./space { Space }
 
@@ -54,8 +55,8 @@ spec fn Store.may_write(self, block: Int) -> Bool {
 }
 
 // Writes a node to a free block.
-pub fn Store.write(edit self, bytes: [u8]) -> Link {
-  require bytes.size <= max_node_size(@geometry)
+pub fn Store.write(edit self, node: Image) -> Link {
+  require node.bytes.size <= max_node_size(@geometry)
   claim before Flash.erase(block) { (old self).may_write(block) }
   claim before Flash.program(block, _, _) { (old self).may_write(block) }
   claim if fails { @has_failed }
@@ -69,7 +70,7 @@ pub fn Store.write(edit self, bytes: [u8]) -> Link {
   Flash.erase(block) catch _ { fail @stop() }
   @blocks_erased += 1
 
-  page_size = @geometry.page_size
+  (bytes, page_size) = (node.bytes[..], @geometry.page_size)
   whole_pages = bytes.size / page_size
   for page in 0..whole_pages { @program(block, page, bytes.chunk(page, page_size)) }
   if whole_pages * page_size < bytes.size {
@@ -78,13 +79,14 @@ pub fn Store.write(edit self, bytes: [u8]) -> Link {
     @program(block, whole_pages, padded)
   }
 
-  Link { block: u32(block), size: u32(bytes.size), checksum: crc.crc32c(0, bytes) }
+  outline = bytes[..node.outline_size]
+  Link { block: u32(block), size: u32(outline.size), checksum: crc.crc32c(0, outline) }
 }
 
 // Writes a root whose children are all on the flash, and then the record that makes it the last
 // checkpoint.
-pub fn Store.commit(edit self, root_bytes: [u8], changes: Size) -> Link {
-  require root_bytes.size <= max_node_size(@geometry)
+pub fn Store.commit(edit self, root_node: Image, changes: Size) -> Link {
+  require root_node.bytes.size <= max_node_size(@geometry)
   claim before Flash.erase(block) { (old self).may_write(block) }
   claim before Flash.program(block, _, _) { (old self).may_write(block) }
   claim if fails { @has_failed }
@@ -105,7 +107,7 @@ pub fn Store.commit(edit self, root_bytes: [u8], changes: Size) -> Link {
       }
   }
 
-  root = @write(root_bytes)
+  root = @write(root_node)
   page = record.encode(Record { sequence: @sequence + 1, changes, root }, @geometry.page_size)
   @program(root.block, @geometry.pages_per_block - 1, page)
   @sequence += 1
@@ -126,6 +128,7 @@ fn Store.stop(edit self) -> Error {
 // Notes that the working tree no longer has the node in a block.
 pub fn Store.release(edit self, block: Size) { @space.release(block) }
 
+// Reads the part of a node that its link covers.
 pub fn Store.read(self, link: Link) -> List<u8> {
   if link.block >= @geometry.blocks or link.size > max_node_size(@geometry) {
     fail Error.damaged(link.block)
@@ -135,6 +138,12 @@ pub fn Store.read(self, link: Link) -> List<u8> {
   Flash.read(link.block, 0, edit bytes) catch _ { fail Error.flash_fault }
   if crc.crc32c(0, bytes) != link.checksum { fail Error.damaged(link.block) }
   bytes
+}
+
+// Reads more of a node whose link has been read. The caller has the checksums for this.
+pub fn Store.read_unchecked(self, block: Size, offset: Size, edit out: [u8]) {
+  if offset + out.size > max_node_size(@geometry) { fail Error.damaged(block) }
+  Flash.read(block, offset, edit out) catch _ { fail Error.flash_fault }
 }
 
 // Reads the last page of every block, to find the record of the last checkpoint.
