@@ -134,10 +134,9 @@ pub fn Index.get(edit self, key: u64) -> u64? fails Error uses Flash {
 pub fn Index.scan(edit self, first: u64, last: u64, limit: Size? = none) -> List<Entry> fails Error
     uses Flash {
   var found = List<Entry>()
-  @each_run(first, last, run => {
-    count = if limit is some(most) { min(run.size(), most - found.size) } else { run.size() }
-    found.append(run.part(0, count).list())
-    found.size != limit
+  @each_run(first, last, limit, run => {
+    found.reserve(run.size())
+    for index in 0..run.size() { found.push(run.at(index)) }
   })
 
   found
@@ -147,24 +146,30 @@ pub fn Index.scan(edit self, first: u64, last: u64, limit: Size? = none) -> List
 // `visit` fails.
 pub fn Index.each<E>(edit self, first: u64, last: u64, visit: fn(Entry) fails E) fails Error | E
     uses Flash {
-  @each_run(first, last, run => {
+  @each_run(first, last, none, run => {
     for index in 0..run.size() { visit(run.at(index)) }
-    true
   })
 }
 
-// Calls `wants_more` with each run of entries in turn, until it returns false.
-fn Index.each_run<E>(edit self, first: u64, last: u64, wants_more: fn(Part) -> Bool fails E)
+// Calls `visit` with each run of entries in turn, until it has had as many entries as the limit.
+fn Index.each_run<E>(edit self, first: u64, last: u64, limit: Size?, visit: fn(Part) fails E)
     fails Error | E {
   @begin_call()
-  var next = first
-  while next <= last {
+  var next = first, left = limit else Size.largest()
+  while next <= last and left > 0 {
     wanted = Span { first: next, last }
-    var run = query.hidden_run(@inbox, wanted) else query.first_run(edit @root, wanted, edit @cache)
-    run.apply(@inbox, next)
+    var run =
+      query.hidden_run(@inbox, wanted) else query.first_run(edit @root, wanted, left, edit @cache)
+    covered = Span { first: next, last: run.last }
+    run.apply(@inbox.within(covered))
     @trim_cache()
-    if not wants_more(run.found.entries.whole()) or run.last == last { return }
-    next = run.last + 1
+
+    found = run.outcome()
+    count = min(found.entries.size(), left)
+    visit(found.entries.part(0, count))
+    left -= count
+    if covered.last == last { return }
+    next = covered.last + 1
   }
 }
 

@@ -66,6 +66,22 @@ pub fn Cache.discard(edit self, child: Child) {
   @dirty_count -= tally.dirty
 }
 
+// Returns the outline of a child that a query should consult on the flash, or else caches it. A
+// node is cached once queries have read about as many chunks of it as it has, so that a busy one
+// soon costs no reads, and scattered queries don't churn the cache.
+pub fn Cache.peek(edit self, edit child: Child) -> Outline? {
+  :stored(stub) = edit child else return none
+  outline = @read_outline(stub)
+  if stub.peeks < outline.chunk_count {
+    stub.peeks += 1
+    return outline
+  }
+
+  child = :cached(stored.read_node(@store, outline))
+  @count_node()
+  none
+}
+
 // Returns a child's node, after reading it from the flash if it isn't cached.
 pub fn load(edit child: Child, edit cache: Cache) -> edit Node fails Error {
   if child is :stored(stub) {

@@ -161,6 +161,13 @@ pub fn Outline.child_start(self, index: Size) -> u64 {
   @bytes.load_le64(header_size + index * child_size + 16)
 }
 
+pub fn Outline.child_index(self, key: u64) -> Size {
+  require @child_count > 0
+
+  if @child_count == 1 { return 0 }
+  count_through(@bytes[header_size + child_size + 16..], @child_count - 1, child_size, key)
+}
+
 // What a row says of its chunk. `start` and `end` are offsets in the block.
 pub data Place { first_key: u64, start: Size, end: Size, checksum: u32 }
 
@@ -180,6 +187,14 @@ pub fn Outline.place(self, index: Size) -> Place {
 pub fn Outline.chunks_through(self, key: u64) -> Size {
   rows_start = header_size + @child_count * child_size
   count_through(@bytes[rows_start..], @chunk_count, message_size, key)
+}
+
+// Cuts a span short where a chunk starts, once it's sure to have `count` of this node's entries.
+pub fn Outline.narrowed(self, span: Span, count: Size) -> Span {
+  if @chunk_count == 0 { return @messages.narrowed(span, count) }
+  beyond = @chunks_through(span.first) + count.ceil_div(chunk.capacity)
+  if beyond >= @chunk_count { return span }
+  Span { first: span.first, last: min(span.last, @place(beyond).first_key - 1) }
 }
 
 // Searches `count` rising u64s, which are `stride` bytes apart, for how many are at most `key`.

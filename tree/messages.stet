@@ -199,6 +199,13 @@ fn push_joining(edit spans: List<Span>, span: Span) {
   }
 }
 
+// Cuts a span short before its first entry beyond `count`, which keeps at least one key.
+pub fn Messages.narrowed(self, span: Span, count: Size) -> Span {
+  beyond =
+    @entries.keys.get(count_below(@entries.keys, span.first) + max(count, 1)) else return span
+  Span { first: span.first, last: min(span.last, beyond - 1) }
+}
+
 // Returns the number of messages that concern a span, which is the size of `within(span)`.
 pub fn Messages.count_within(self, span: Span) -> Int {
   (entries_start, entries_end) = entry_positions(@entries.keys, span)

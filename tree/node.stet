@@ -6,7 +6,12 @@ import ./record { Link }
 pub type Child = stored(Stub) | cached(Node)
 
 // What a parent knows of a child that isn't cached.
-pub data Stub { link: Link, level: u32, has_deletions: Bool = false }
+pub data Stub {
+  link: Link,
+  level: u32,
+  has_deletions: Bool = false,
+  peeks: Size = 0,  // How many queries have read part of it.
+}
 
 pub data Node {
   level: u32 = 0,  // A leaf is at level 0.

@@ -1,37 +1,80 @@
-// Answers queries from a subtree, with the messages that are still on their way down.
+// Answers queries from a subtree, with the messages that are still on their way down. A node that
+// isn't cached is usually consulted where it lies, by reading only its outline and a few chunks.
 
 import ./cache { Cache, load }
+import ./layout { Outline }
 import ./messages { Answer, Messages, Span }
 import ./node { Node }
+import ./stored
 
 // The highest message about a key is the newest, so the search stops there.
 pub fn answer(edit node: Node, key: u64, edit cache: Cache) -> Answer {
   own = node.messages.answer(key)
   if own is not :unknown or node.is_leaf() { return own }
-  index = node.child_index(key)
+  edit child = node.children[node.child_index(key)]
+  if cache.peek(edit child) is some(outline) { return stored_answer(outline, key, edit cache) }
 
   // allow(may-not-terminate): each call is one level lower.
-  answer(edit load(edit node.children[index], edit cache), key, edit cache)
+  answer(edit load(edit child, edit cache), key, edit cache)
 }
 
-// The start of a scan's answer: all the entries up to the key `last`.
-pub data Run { found: Messages, last: u64 }
+fn stored_answer(outline: Outline, key: u64, edit cache: Cache) -> Answer {
+  own = stored.answer(cache.store, outline, key)
+  if own is not :unknown or outline.level == 0 { return own }
 
-// Returns as much of the start of `wanted` as one leaf and the buffers above it can answer.
-pub fn first_run(edit node: Node, wanted: Span, edit cache: Cache) -> Run {
+  // allow(may-not-terminate): each call is one level lower.
+  stored_answer(cache.read_outline(outline.child(outline.child_index(key))), key, edit cache)
+}
+
+// The start of a scan's answer, up to the key `last`. The buffers' few messages are merged with
+// each other first, so that the leaf's many entries move only once.
+pub type Run {
+  in_leaf: Messages = Messages.new(),
+  waiting: Messages = Messages.new(),
+  pub last: u64,
+}
+
+// Returns as much of the start of `wanted` as one leaf and the buffers above it can answer. It may
+// stop sooner, where some node has `count` entries for it.
+pub fn first_run(edit node: Node, wanted: Span, count: Size, edit cache: Cache) -> Run {
+  var span = node.messages.narrowed(wanted, count)
   if node.is_leaf() {
-    return Run { found: node.messages.within(wanted), last: wanted.last }
+    return Run { in_leaf: node.messages.within(span), last: span.last }
   }
 
-  var run = hidden_run(node.messages, wanted) else {
-    index = node.child_index(wanted.first)
-    in_child = Span { first: wanted.first, last: min(wanted.last, node.child_span(index).last) }
+  var run = hidden_run(node.messages, span) else {
+    index = node.child_index(span.first)
+    span.last = min(span.last, node.child_span(index).last)
+    edit child = node.children[index]
+    if cache.peek(edit child) is some(outline) {
+      first_stored_run(outline, span, count, edit cache)
+    } else {
+      // allow(may-not-terminate): each call is one level lower.
+      first_run(edit load(edit child, edit cache), span, count, edit cache)
+    }
+  }
+
+  run.apply(node.messages.within(Span { first: span.first, last: run.last }))
+  run
+}
+
+fn first_stored_run(outline: Outline, wanted: Span, count: Size, edit cache: Cache) -> Run {
+  var span = outline.narrowed(wanted, count)
+  if outline.level == 0 {
+    return Run { in_leaf: stored.read_messages(cache.store, outline, span), last: span.last }
+  }
+
+  var run = hidden_run(outline.messages, span) else {
+    index = outline.child_index(span.first)
+    if index + 1 < outline.child_count {
+      span.last = min(span.last, outline.child_start(index + 1) - 1)
+    }
 
     // allow(may-not-terminate): each call is one level lower.
-    first_run(edit load(edit node.children[index], edit cache), in_child, edit cache)
+    first_stored_run(cache.read_outline(outline.child(index)), span, count, edit cache)
   }
 
-  run.apply(node.messages, wanted.first)
+  run.apply(stored.read_messages(cache.store, outline, Span { first: span.first, last: run.last }))
   run
 }
 
@@ -39,11 +82,15 @@ pub fn first_run(edit node: Node, wanted: Span, edit cache: Cache) -> Run {
 // a scan doesn't read the leaves of a span that's waiting to be deleted.
 pub fn hidden_run(buffer: Messages, wanted: Span) -> Run? {
   deletion = try buffer.deletion_at(wanted.first)
-  Run { found: Messages.new(), last: min(deletion.last, wanted.last) }
+  Run { last: min(deletion.last, wanted.last) }
 }
 
-// Applies a newer buffer's messages to a run that starts at `first`.
-pub fn Run.apply(edit self, buffer: Messages, first: u64) {
-  @found.absorb(buffer.within(Span { first, last: @last }))
-  @found.drop_deletions()
+// Adds the messages that the next buffer up has for this run.
+pub fn Run.apply(edit self, newer: Messages) { @waiting.absorb(newer) }
+
+// Its entries are the run's answer.
+pub fn Run.outcome(take self) -> Messages {
+  var found = take @in_leaf
+  found.absorb(@waiting)
+  found
 }

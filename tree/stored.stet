@@ -2,10 +2,10 @@
 
 import crc
 import ./chunk { Chunk, Numbers }
-import ./entries { Entries, count_below }
+import ./entries { Entries, count_below, is_rising }
 import ./errors { Error }
 import ./layout { Outline }
-import ./messages { Messages, Span, all_keys }
+import ./messages { Answer, Messages, Span, all_keys }
 import ./node { Node, Stub }
 import ./record { Link }
 import ./store { Store }
@@ -67,6 +67,28 @@ pub fn read_messages(store: Store, outline: Outline, span: Span) -> Messages {
   }
 
   Messages.of(found, in_outline.deletions) else fail Error.damaged(outline.link.block)
+}
+
+// Returns what a node's own messages say about a key. This reads at most one chunk.
+pub fn answer(store: Store, outline: Outline, key: u64) -> Answer {
+  through = outline.chunks_through(key)
+  if through > 0 {
+    place = outline.place(through - 1)
+    var bytes = List<u8>(), keys = [u64(0); chunk.capacity]
+    read_bytes(store, outline, place.start, place.end, edit bytes)
+    packed = checked_chunk(outline, through - 1, bytes, place.start)
+    count = unpack_keys(outline, through - 1, packed, edit keys)
+    if not is_rising(keys[..count]) { fail Error.damaged(outline.link.block) }
+
+    at = count_below(keys[..count], key)
+    if at < count and keys[at] == key {
+      var values = [u64(0); chunk.capacity]
+      packed.values.unpack(edit values)
+      return :found(values[at])
+    }
+  }
+
+  outline.messages.answer(key)
 }
 
 // Fills the start of `bytes` from the node's block, and lengthens it if it has to.
