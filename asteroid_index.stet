@@ -6,12 +6,14 @@
 pub module
 
 import ./flash { Flash }
+import ./tree/bucket
 import ./tree/cache { Cache }
 import ./tree/entries { Part }
 import ./tree/errors
 import ./tree/flush
+import ./tree/inbox { Inbox }
 import ./tree/layout
-import ./tree/messages { Messages, Span }
+import ./tree/messages { Span, all_keys }
 import ./tree/node { Limits, Node }
 import ./tree/query
 import ./tree/reclaim
@@ -54,8 +56,10 @@ pub unique type Index {
   cache: Cache,
   root: Node,  // This is never a leaf, so that it always has a buffer.
 
-  // The newest part of the root's buffer. It's kept small, so that an insert moves few entries.
-  inbox: Messages = Messages.new(),
+  inbox: Inbox,  // This is the newest part of the root's buffer.
+
+  // While `changes` is below this, an insert needs no checkpoint, eviction or flush before it.
+  ready_until: Size = 0,
 
   // The number of inserts and range deletions since the index was created, and how many of them the
   // last checkpoint has. After a crash, that says where to resume their feed.
@@ -72,7 +76,7 @@ pub fn create(options: Options = Options {}) -> Index fails Error uses Flash {
   var root = cache.adopt(Node { level: 1, children: [:cached(leaf)] })
   cache.checkpoint(edit root, 0)
   cache.trim(edit root, options.cache_nodes)
-  Index { options, limits: node_limits(), cache, root }
+  Index.of(options, cache, root, 0)
 }
 
 // Recovers the last completed checkpoint. It writes nothing.
@@ -82,25 +86,34 @@ pub fn open(options: Options = Options {}) -> Index fails Error uses Flash {
   var cache = Cache.new(Store.new())
   last = cache.store.last_record() else fail :no_index
   root = cache.recover(last)
-  Index {
-    options,
-    limits: node_limits(),
-    cache,
-    root,
-    changes: last.changes,
-    durable_changes: last.changes,
-  }
+  Index.of(options, cache, root, last.changes)
 }
 
-fn node_limits() -> Limits { layout.limits_for(store.max_node_size(Flash.geometry())) }
+fn Index.of(options: Options, take cache: Cache, take root: Node, changes: Size) -> Index {
+  limits = layout.limits_for(store.max_node_size(cache.store.geometry))
+  inbox = new_inbox(limits)
+  Index { options, limits, cache, root, inbox, changes, durable_changes: changes }
+}
+
+fn new_inbox(limits: Limits) -> Inbox {
+  Inbox.new(min(limits.messages / 4, bucket.max_size), limits.messages)
+}
 
 // Sets a key's value, in place of any that it had. If this fails, the change wasn't made.
-pub fn Index.insert(edit self, key: u64, value: u64) fails Error uses Flash {
+pub inline fn Index.insert(edit self, key: u64, value: u64) fails Error uses Flash {
+  entry = Entry { key, value }
+  if not (@changes < @ready_until and @inbox.try_insert(entry)) { @prepare_and_insert(entry) }
+  @changes += 1
+}
+
+fn Index.prepare_and_insert(edit self, entry: Entry) {
   // An insert never takes the root's last slot. So a full root has a deletion in it, which can be
   // reclaimed to make way for the next one, even if the flash is too full for a flush.
   @prepare_change(slots: 2)
-  @inbox.insert(Entry { key, value })
-  @changes += 1
+  @inbox.insert(entry)
+
+  period = @options.checkpoint_every else Size.largest()
+  @ready_until = @changes + min(@root_room(), period - (@changes - @durable_changes))
 }
 
 // Deletes the keys from `first` to `last`, both included. It takes one message, however many keys
@@ -157,9 +170,9 @@ fn Index.each_run<E>(edit self, first: u64, last: u64, limit: Size?, visit: fn(P
   @begin_call()
   var next = first, left = limit else Size.largest()
   while next <= last and left > 0 {
-    wanted = Span { first: next, last }
-    var run =
-      query.hidden_run(@inbox, wanted) else query.first_run(edit @root, wanted, left, edit @cache)
+    wanted = @inbox.narrowed(Span { first: next, last }, left)
+    var run = query.hidden_run(@inbox.deleted, wanted)
+      else query.first_run(edit @root, wanted, left, edit @cache)
     covered = Span { first: next, last: run.last }
     run.apply(@inbox.within(covered))
     @trim_cache()
@@ -186,6 +199,7 @@ pub fn Index.stats(self) -> Stats {
 }
 
 fn Index.begin_call(edit self) {
+  @ready_until = 0
   if @cache.store.has_failed { fail Error.must_reopen }
   @trim_cache()  // An earlier call may have failed before it could.
 }
@@ -204,7 +218,7 @@ fn Index.prepare_change(edit self, slots: Size) {
 
 // Flushes until the root's buffer can take this many more messages.
 fn Index.make_room(edit self, slots: Size) {
-  if @inbox.size() >= @inbox_limit() or @root_room() < slots { @empty_inbox() }
+  if @inbox.is_full() or @root_room() < slots { @empty_inbox() }
   while @root_room() < slots {
     match space_policy.next_step(@supply()) {
       :flush => flush.step(edit @root, edit @cache, @limits)
@@ -232,11 +246,11 @@ fn Index.levels(self) -> Size { Int(@root.level) + 1 }
 // The inbox counts against the root's buffer, so it always fits there.
 fn Index.root_room(self) -> Int { @limits.messages - @root.messages.size() - @inbox.size() }
 
-// This is half of the smallest batch that a full buffer flushes.
-fn Index.inbox_limit(self) -> Int { @limits.messages / @limits.children / 2 }
-
 fn Index.empty_inbox(edit self) {
-  if @inbox.size() == 0 { return }
-  @cache.make_dirty(edit @root)
-  @root.messages.absorb(replace(edit @inbox, Messages.new()))
+  if @inbox.size() > 0 {
+    @cache.make_dirty(edit @root)
+    @root.messages.absorb(@inbox.within(all_keys))
+  }
+
+  @inbox = new_inbox(@limits)
 }
