@@ -15,8 +15,10 @@ import ./tree/inbox { Inbox }
 import ./tree/layout
 import ./tree/messages { Span, all_keys }
 import ./tree/node { Limits, Node }
+import ./tree/pour { pour }
 import ./tree/query
 import ./tree/reclaim
+import ./tree/shape
 import ./tree/space_policy { Supply }
 import ./tree/store { Store }
 
@@ -29,6 +31,7 @@ pub type Positive = Size where it >= 1
 
 pub data Options {
   // The most nodes that stay in memory between calls. A node is about the size of an erase block.
+  // Up to two thirds of them hold new changes, so that those go down the tree in large batches.
   cache_nodes: Positive = 64,
 
   // Once this many changes aren't durable, the next one begins with a checkpoint, or sooner if the
@@ -54,9 +57,12 @@ pub unique type Index {
   options: Options,
   limits: Limits,
   cache: Cache,
-  root: Node,  // This is never a leaf, so that it always has a buffer.
-
+  root: Node,    // This is never a leaf, so that it always has a buffer.
   inbox: Inbox,  // This is the newest part of the root's buffer.
+
+  // How many messages the inbox may hold, since the flash has room to pour them. With 0, it only
+  // takes what fits in the root, which makes room by one small flush at a time.
+  pour_capacity: Size = 0,
 
   // While `changes` is below this, an insert needs no checkpoint, eviction or flush before it.
   ready_until: Size = 0,
@@ -91,12 +97,14 @@ pub fn open(options: Options = Options {}) -> Index fails Error uses Flash {
 
 fn Index.of(options: Options, take cache: Cache, take root: Node, changes: Size) -> Index {
   limits = layout.limits_for(store.max_node_size(cache.store.geometry))
-  inbox = new_inbox(limits)
-  Index { options, limits, cache, root, inbox, changes, durable_changes: changes }
+  inbox = new_inbox(limits, limits.messages - 1)
+  var index = Index { options, limits, cache, root, inbox, changes, durable_changes: changes }
+  index.plan_inbox()
+  index
 }
 
-fn new_inbox(limits: Limits) -> Inbox {
-  Inbox.new(min(limits.messages / 4, bucket.max_size), limits.messages)
+fn new_inbox(limits: Limits, max_footprint: Size) -> Inbox {
+  Inbox.new(min(limits.messages / 4, bucket.max_size), max_footprint)
 }
 
 // Sets a key's value, in place of any that it had. If this fails, the change wasn't made.
@@ -113,7 +121,7 @@ fn Index.prepare_and_insert(edit self, entry: Entry) {
   @inbox.insert(entry)
 
   period = @options.checkpoint_every else Size.largest()
-  @ready_until = @changes + min(@root_room(), period - (@changes - @durable_changes))
+  @ready_until = @changes + min(@room(), period - (@changes - @durable_changes))
 }
 
 // Deletes the keys from `first` to `last`, both included. It takes one message, however many keys
@@ -124,13 +132,14 @@ pub fn Index.delete_range(edit self, first: u64, last: u64) fails Error uses Fla
   @changes += 1
 }
 
-// Makes every change so far durable. Buffered messages are saved where they are, and not flushed.
+// Makes every change so far durable. Buffered messages are flushed only if they don't fit.
 pub fn Index.checkpoint(edit self) fails Error uses Flash {
   @begin_call()
   if @durable_changes == @changes and @root.link is not none { return }
   @empty_inbox()
   @cache.checkpoint(edit @root, @changes)
   @durable_changes = @changes
+  @plan_inbox()
 }
 
 // This edits the index only to update its cache.
@@ -192,7 +201,7 @@ pub fn Index.stats(self) -> Stats {
     blocks_erased: @cache.store.blocks_erased,
     free_blocks: @cache.spare_blocks() + @cache.store.space.retired_count,
     nodes_read: @cache.nodes_read,
-    cached_nodes: @cache.node_count,
+    cached_nodes: @cache.node_count + @cache.inbox_nodes,
     peak_cached_nodes: @cache.peak_node_count,
     levels: @levels(),
   }
@@ -204,7 +213,9 @@ fn Index.begin_call(edit self) {
   @trim_cache()  // An earlier call may have failed before it could.
 }
 
-fn Index.trim_cache(edit self) { @cache.trim(edit @root, @options.cache_nodes) }
+fn Index.trim_cache(edit self) {
+  @cache.trim(edit @root, @options.cache_nodes - @cache.inbox_nodes)
+}
 
 // Does all the work of a change that can fail, so that a failure leaves the change unmade.
 fn Index.prepare_change(edit self, slots: Size) {
@@ -213,13 +224,18 @@ fn Index.prepare_change(edit self, slots: Size) {
     @checkpoint()
   }
 
-  @make_room(slots)
+  if @inbox.is_full() or @room() < slots { @make_room(slots) }
+
+  inbox_nodes = @inbox.next_footprint() / @limits.messages
+  @cache.trim(edit @root, @options.cache_nodes - inbox_nodes)
+  @cache.set_inbox_nodes(inbox_nodes)
 }
 
 // Flushes until the root's buffer can take this many more messages.
 fn Index.make_room(edit self, slots: Size) {
-  if @inbox.is_full() or @root_room() < slots { @empty_inbox() }
-  while @root_room() < slots {
+  @empty_inbox()
+  @plan_inbox()
+  while @room() < slots {
     match space_policy.next_step(@supply()) {
       :flush => flush.step(edit @root, edit @cache, @limits)
       :reclaim => reclaim.step(edit @root, edit @cache, @limits)
@@ -243,14 +259,47 @@ fn Index.supply(self) -> Supply {
 
 fn Index.levels(self) -> Size { Int(@root.level) + 1 }
 
-// The inbox counts against the root's buffer, so it always fits there.
-fn Index.root_room(self) -> Int { @limits.messages - @root.messages.size() - @inbox.size() }
+// How many more messages the inbox can take.
+fn Index.room(self) -> Int {
+  max(@pour_capacity, @limits.messages - @root.messages.size()) - @inbox.size()
+}
+
+// Beyond this, an inbox has too many buckets for a processor's caches.
+const largest_useful_inbox = 1 << 19
+
+// The inbox leaves this much of the cache for the nodes that a pour is working on.
+const nodes_for_pouring = 6
+
+// Sizes an empty inbox. Nothing may take a spare block until it has been emptied again.
+fn Index.plan_inbox(edit self) {
+  // The root's own allowance covers anything short of a whole node.
+  nodes = min(@options.cache_nodes * 2 / 3, @options.cache_nodes - nodes_for_pouring)
+  memory = (nodes.clamp(0, largest_useful_inbox) + 1) * @limits.messages - 1
+
+  // Buckets of scattered keys can be about three quarters full before many of them split.
+  wanted =
+    min(memory / 4 * 3, min((@options.checkpoint_every else memory) + 1, largest_useful_inbox))
+  level_sizes = @cache.level_sizes[..@levels()]
+  @pour_capacity = space_policy.pour_capacity(wanted, @cache.spare_blocks(), level_sizes, @limits)
+  @inbox = new_inbox(@limits, min(memory, @pour_capacity / 3 * 4 + @limits.messages - 1))
+}
 
 fn Index.empty_inbox(edit self) {
-  if @inbox.size() > 0 {
+  var sparse_keys = List<u64>()
+  if @pour_capacity > 0
+      and @inbox.size() > 0
+      and @root.messages.size() + @inbox.size() >= @limits.messages {
+    sparse_keys = pour(@inbox, edit @root, edit @cache, @limits)
+  } else if @inbox.size() > 0 {
     @cache.make_dirty(edit @root)
     @root.messages.absorb(@inbox.within(all_keys))
   }
 
-  @inbox = new_inbox(@limits)
+  (@inbox, @pour_capacity) = (new_inbox(@limits, @limits.messages - 1), 0)
+  @cache.set_inbox_nodes(0)
+  for key in sparse_keys {
+    if space_policy.next_step(@supply()) is not :flush { return }
+    shape.tidy(edit @root, key, edit @cache, @limits)
+    @trim_cache()
+  }
 }

@@ -1,3 +1,4 @@
+import random
 import ./simulated_flash { Chip }
 import ./tests/model {
   Model, Workload, apply, changes_for, everything, key_at, key_count, tiny_blocks,
@@ -7,15 +8,21 @@ import ./tree/stored { read_node, read_outline }
 
 with Flash = Chip.new(tiny_blocks(400))
 
-data Census { nodes: Int = 0, cached: Int = 0, dirty: Int = 0 }
+data Census { nodes: Int = 0, cached: Int = 0, dirty: Int = 0, levels: List<u32> = [] }
 
 // Checks the shape of the whole tree, and the counts that are kept about it.
 fn Index.audit(self) -> ignorable Census {
   var census = Census { cached: 1 }
   @audit_node(@root, all_keys, edit census)
   expect @cache.spare_blocks() >= 0 and @stats().free_blocks >= space_policy.step_budget(@levels())
-  expect @root_room() >= 0 and not @root.is_leaf()
+  expect @room() >= 0 and not @root.is_leaf()
   expect census.cached == @cache.node_count and census.dirty == @cache.dirty_count
+  for level, size in @cache.level_sizes {
+    expect size == census.levels.count(each => each == level)
+  }
+
+  expect @cache.level_sizes.sum() == census.nodes
+  expect @inbox.footprint < (@cache.inbox_nodes + 1) * @limits.messages
 
   space = @cache.store.space
   expect census.nodes - census.dirty == space.blocks.count(use => use is :fresh | :common)
@@ -24,6 +31,7 @@ fn Index.audit(self) -> ignorable Census {
 
 fn Index.audit_node(self, node: Node, span: Span, edit census: Census) {
   census.nodes += 1
+  census.levels.push(node.level)
   if node.link is none { census.dirty += 1 }
   expect node.messages.size() <= @limits.messages and node.children.size <= @limits.children
   expect node.messages.within(span) == node.messages
@@ -89,12 +97,13 @@ test "reclaiming changes no answer, and keeps to its budget of blocks" (seed: u1
         model.apply(change)
       }
 
+      index.checkpoint()
       while index.root.has_deletions() {
-        index.checkpoint()
         levels = index.levels()
         reclaim.step(edit index.root, edit index.cache, index.limits)
         expect index.audit().dirty <= space_policy.step_budget(levels)
         expect everything(edit index) == model.entries
+        index.checkpoint()
       }
     }
   }
@@ -217,4 +226,60 @@ test "queries agree with a sorted map" (seed: u16) {
       for key in List.filled_by(key_count, key_at) { expect index.get(key) == model.get(key) }
     }
   }
+}
+
+// Pours are large next to these nodes, and the tree is tall.
+test "a pour changes no answer, and keeps to its budget of blocks" (seed: u16) {
+  set_time_limit(120s)
+  var rng = random.new(seed), pours = 0, model = Model {}
+  var index = create(Options { cache_nodes: 8 + rng.below(100), checkpoint_every: none })
+  for _ in 0..8 {
+    workload = Workload.all[rng.below(Workload.all.size)]
+    for change in changes_for(workload, rng.below(1 << (4 + rng.below(6))), rng.below(1000)) {
+      apply(edit index, change)
+      model.apply(change)
+    }
+
+    if index.pour_capacity == 0 { continue }
+    level_sizes = index.cache.level_sizes[..index.levels()]
+    budget = space_policy.pour_budget(index.inbox.size(), level_sizes, index.limits)
+    spare = index.cache.spare_blocks()
+    index.cache.trim(edit index.root, 1)
+    erased = index.stats().blocks_erased
+
+    _ = pour(index.inbox, edit index.root, edit index.cache, index.limits)
+    index.plan_inbox()
+    taken = index.stats().blocks_erased - erased + 1  // The root is still to be written.
+    expect taken + space_policy.step_budget(index.levels()) <= budget and budget <= spare
+    expect everything(edit index) == model.entries and index.room() > 0
+    index.audit()
+    pours += 1
+  }
+
+  expect pours > 0
+}
+
+test "a pour that can't read a node changes nothing" {
+  var index = create(Options { checkpoint_every: none }), model = Model {}
+  for step, change in changes_for(:scattered, 450, 1) {
+    apply(edit index, change)
+    model.apply(change)
+    if step == 300 { index.checkpoint() }
+  }
+
+  // A pour goes from right to left, so it has written nodes by the time that it needs this one.
+  index.cache.trim(edit index.root, 1)
+  :stored(stub) = index.root.children[0] else panic("it has just been evicted")
+  block = stub.link.block
+  before = index.stats()
+  Flash.flip_bit(block, 0)
+  expect index.checkpoint() fails :damaged(block)
+  expect index.stats().free_blocks == before.free_blocks
+  expect index.stats().blocks_erased > before.blocks_erased
+
+  Flash.flip_bit(block, 0)
+  index.audit()
+  index.checkpoint()
+  index = open()
+  expect everything(edit index) == model.entries
 }

@@ -139,3 +139,20 @@ test "a feed that resumes after each of many crashes ends as if there were none"
 
   expect crashes > 0
 }
+
+test "a crash at any write of a pour recovers the last completed checkpoint too" {
+  set_time_limit(120s)
+  workload = each(Workload.all)
+  shape = tiny_blocks(260)
+  with Flash = Saboteur { shape, chip: Chip.new(shape) } {
+    // The inbox is poured when it fills, as well as at each checkpoint.
+    var index = create(Options { cache_nodes: 12, checkpoint_every: 130 })
+    for change in changes_for(workload, 400, 1) {
+      apply(edit index, change)
+      Flash.current.apply(change)
+    }
+
+    index.checkpoint()
+    expect index.stats().levels >= 3
+  }
+}

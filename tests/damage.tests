@@ -2,7 +2,7 @@ import random
 import ../asteroid_index { Options, create, open }
 import ../flash { Fault, Flash }
 import ../simulated_flash { Chip }
-import ./model { Model, apply, changes_for, everything, tiny_blocks }
+import ./model { Model, Workload, apply, changes_for, everything, tiny_blocks }
 
 const geometry = tiny_blocks(100)
 
@@ -72,4 +72,20 @@ test "a failed read changes no answer, and the index carries on" (seed: u16) {
   }
 
   expect failures > 0
+}
+
+test "nor does one during a pour, or the merges after it" (seed: u16) {
+  set_time_limit(120s)
+  with Flash = Chip.new(tiny_blocks(600)) {
+    var flaky = FlakyReads { rng: random.new(seed), chance: 0.1 }
+    var index = create(Options { cache_nodes: 10 }), model = Model {}
+    for step, change in changes_for(Workload.all[seed % 5], 1000, seed) {
+      {
+        with Flash = edit flaky { apply(edit index, change) }
+        model.apply(change)
+      } catch :flash_fault {}
+
+      if step % 25 == 0 { expect everything(edit index) == model.entries }
+    }
+  }
 }

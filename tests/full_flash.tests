@@ -1,3 +1,4 @@
+import splitmix
 import ../asteroid_index { Index, Options, create, open }
 import ../flash { Flash }
 import ../simulated_flash { Chip }
@@ -98,4 +99,27 @@ test "with periodic checkpoints off, a shortage of space doesn't make one" {
 
   var reopened = open()
   expect everything(edit reopened).map(entry => entry.value) == List.filled(500, u64(1))
+}
+
+fn fill_scattered(edit index: Index) -> Int {
+  var count = 0
+  loop {
+    index.insert(splitmix.mix(u64(count)), 1) catch :full { return count }
+    count += 1
+  }
+}
+
+test "a flash that pours have filled keeps what it has, and gets all of its space back" {
+  set_time_limit(120s)
+  with Flash = Chip.new(tiny_blocks(400)) {
+    var index = create()
+    count = fill_scattered(edit index)
+    index.checkpoint()
+    index = open()
+    expect count > 3500 and everything(edit index).size == count
+
+    index.delete_range(0, u64.max_value())
+    for key in 0..20 { index.insert(u64(key), 1) }
+    expect index.stats().free_blocks >= 400 - 3 and fill_scattered(edit index) > 3500
+  }
 }

@@ -14,6 +14,12 @@ pub type Cache {
   pub readonly peak_node_count: Size = 0,
   pub readonly dirty_count: Size = 0,
   pub readonly nodes_read: Size = 0,
+
+  // The nodes' worth of memory that the root's inbox has, which counts against the cache's limit.
+  pub readonly inbox_nodes: Size = 0,
+
+  // How many nodes the tree has at each level, whether or not they're cached.
+  pub readonly level_sizes: List<Size> = [],
   clock: Size = 0,
 }
 
@@ -30,20 +36,22 @@ pub fn Cache.recover(edit self, last: Record) -> Node {
   var tally = Tally {}
   for child in root.children { @add_up(child, edit tally) }
   @store.restore(last, tally.blocks)
+  for level in tally.levels { @join_level(level) }
+  @join_level(root.level)
   @count_node()
   root
 }
 
 // What a subtree takes up.
-data Tally { blocks: List<Size> = [], cached: Size = 0, dirty: Size = 0 }
+data Tally { blocks: List<Size> = [], levels: List<u32> = [], cached: Size = 0, dirty: Size = 0 }
 
 // This caches nothing, and has no need to read a leaf or a chunk.
 fn Cache.add_up(edit self, child: Child, edit tally: Tally) {
   match child {
     :stored(stub) => {
       tally.blocks.push(stub.link.block)
+      tally.levels.push(stub.level)
       if stub.level == 0 { return }
-
       outline = @read_outline(stub)
 
       // allow(may-not-terminate): each call is one level lower.
@@ -51,6 +59,7 @@ fn Cache.add_up(edit self, child: Child, edit tally: Tally) {
     }
     :cached(node) => {
       tally.cached += 1
+      tally.levels.push(node.level)
       if node.link is some(link) { tally.blocks.push(link.block) } else { tally.dirty += 1 }
       for below in node.children { @add_up(below, edit tally) }
     }
@@ -62,6 +71,7 @@ pub fn Cache.discard(edit self, child: Child) {
   var tally = Tally {}
   @add_up(child, edit tally)
   for block in tally.blocks { @store.release(block) }
+  for level in tally.levels { @level_sizes[level] -= 1 }
   @node_count -= tally.cached
   @dirty_count -= tally.dirty
 }
@@ -108,7 +118,49 @@ fn Cache.encode(self, node: Node, links: [Link]) -> Image {
 
 fn Cache.count_node(edit self) {
   @node_count += 1
-  @peak_node_count = max(@peak_node_count, @node_count)
+  @note_held(0)
+}
+
+fn Cache.join_level(edit self, level: u32) {
+  @level_sizes.grow_to(Int(level) + 1, 0)
+  @level_sizes[level] += 1
+}
+
+// Notes that a call is holding this many nodes' worth of messages outside the cache.
+pub fn Cache.note_held(edit self, nodes: Size) {
+  @peak_node_count = max(@peak_node_count, @node_count + @inbox_nodes + nodes)
+}
+
+pub fn Cache.set_inbox_nodes(edit self, nodes: Size) {
+  @inbox_nodes = nodes
+  @note_held(0)
+}
+
+// Writes a node that isn't cached, and none of whose children are.
+pub fn Cache.write_loose(edit self, node: Node) -> Stub {
+  links = node.children.map(child => {
+    if child is :stored(stub) { stub.link } else { panic("a loose node has no cached children") }
+  })
+
+  link = @store.write(@encode(node, links))
+  @join_level(node.level)
+  Stub { link, level: node.level, has_deletions: node.has_deletions() }
+}
+
+// Gives up one node that isn't cached, and not its children.
+pub fn Cache.discard_loose(edit self, stub: Stub) {
+  @store.release(stub.link.block)
+  @level_sizes[stub.level] -= 1
+}
+
+// Gives up the root, and not its children, for a dirty node that hasn't been counted.
+pub fn Cache.replace_root(edit self, edit root: Node, take new_root: Node) {
+  require new_root.link is none
+
+  @make_dirty(edit root)
+  @level_sizes[root.level] -= 1
+  @join_level(new_root.level)
+  root = new_root
 }
 
 // Counts a node that has just been made.
@@ -116,6 +168,7 @@ pub fn Cache.adopt(edit self, take node: Node) -> Node {
   require node.link is none
 
   @count_node()
+  @join_level(node.level)
   @dirty_count += 1
   Node { ..node, last_used: @clock }
 }
@@ -126,6 +179,7 @@ pub fn Cache.disown(edit self, take child: Child) -> Node {
   :cached(taken) = take child else panic("only a cached child is merged")
   var node = taken
   @make_dirty(edit node)
+  @level_sizes[node.level] -= 1
   @dirty_count -= 1
   @node_count -= 1
   node

@@ -40,8 +40,8 @@ pub type Inbox {
 // The sample has this many buckets' worth of entries.
 const sample_buckets = 8
 
-// This keeps the time that a deletion takes to find its place short.
-const max_deletions = 1024
+// It takes this many buckets' worth of deletions, so that each finds its place quickly.
+const deletion_buckets = 4
 
 pub fn Inbox.new(bucket_size: BucketSize, max_footprint: Size) -> Inbox {
   require max_footprint >= bucket_size
@@ -53,7 +53,13 @@ pub fn Inbox.size(self) -> Size { @entry_count + @deleted.deletions.size }
 
 // Whether it has to be emptied before the next change.
 pub fn Inbox.is_full(self) -> Bool {
-  @footprint + @bucket_size > @max_footprint or @deleted.deletions.size >= max_deletions
+  @footprint + @bucket_size > @max_footprint
+    or @deleted.deletions.size >= deletion_buckets * @bucket_size
+}
+
+// The most that `footprint` can be after the next change.
+pub fn Inbox.next_footprint(self) -> Size {
+  if @zones_due() > 0 { @max_footprint } else { min(@footprint + @bucket_size, @max_footprint) }
 }
 
 inline fn Inbox.bucket_for(self, key: u64) -> Size {
@@ -77,7 +83,7 @@ pub inline fn Inbox.try_insert(edit self, entry: Entry) -> Bool {
 pub fn Inbox.insert(edit self, entry: Entry) {
   require not @is_full()
 
-  if @zone_starts.size == 2 and @entry_count >= sample_buckets * @bucket_size { @make_zones() }
+  if @zones_due() > 0 { @make_zones(@zones_due()) }
   @add(entry)
 }
 
@@ -118,11 +124,14 @@ fn Inbox.compact_or_split(edit self, index: Size) {
   for edit start in @zone_starts { start += u32(Int(start > index)) }
 }
 
-// Makes as many zones as there's memory for, after some that's kept for splits.
-fn Inbox.make_zones(edit self) {
+// Once there's a sample, that's as many as there's memory for, after some that's kept for splits.
+fn Inbox.zones_due(self) -> Size {
+  if @zone_starts.size > 2 or @entry_count < sample_buckets * @bucket_size { return 0 }
   zones = (@max_footprint - 2 * @entry_count) / @bucket_size - 2 * sample_buckets
-  if zones < 4 * sample_buckets { return }
+  if zones < 4 * sample_buckets { 0 } else { zones }
+}
 
+fn Inbox.make_zones(edit self, zones: Size) {
   sample = @buckets.flat_map(each => each.arrived)
   keys = sample.map(entry => entry.key)
   (least, greatest) = (keys.min() else return, keys.max() else return)

@@ -24,6 +24,23 @@ pub fn merge_if_sparse(edit parent: Node, index: Size, edit cache: Cache, limits
   merge_pair(edit parent, if index == 0 { 0 } else { index - 1 }, edit cache, limits)
 }
 
+// Merges each sparse node on the way to a key. This dirties no more nodes than a flush does.
+pub fn tidy(edit root: Node, key: u64, edit cache: Cache, limits: Limits) {
+  tidy_below(edit root, key, edit cache, limits)
+  shrink(edit root, edit cache, limits)
+}
+
+fn tidy_below(edit parent: Node, key: u64, edit cache: Cache, limits: Limits) {
+  cache.make_dirty(edit parent)
+  index = parent.child_index(key)
+  if parent.level > 1 {
+    // allow(may-not-terminate): each call is one level lower.
+    tidy_below(edit load(edit parent.children[index], edit cache), key, edit cache, limits)
+  }
+
+  merge_if_sparse(edit parent, index, edit cache, limits)
+}
+
 // Merges the child at `index` with the next one, if either is sparse and they fit.
 fn merge_pair(edit parent: Node, index: Size, edit cache: Cache, limits: Limits) {
   var messages = 0, children = 0, any_sparse = false
@@ -48,7 +65,7 @@ fn merge_pair(edit parent: Node, index: Size, edit cache: Cache, limits: Limits)
   if not left.is_leaf() { merge_pair(edit left, seam - 1, edit cache, limits) }
 }
 
-fn is_sparse(node: Node, limits: Limits) -> Bool {
+pub fn is_sparse(node: Node, limits: Limits) -> Bool {
   if node.is_leaf() {
     node.messages.size() <= limits.messages / 4
   } else {
@@ -78,6 +95,6 @@ pub fn shrink(edit root: Node, edit cache: Cache, limits: Limits) {
 
     var child = cache.disown(root.children.remove(0))
     child.messages.absorb(root.messages)
-    root = child
+    cache.replace_root(edit root, child)
   }
 }

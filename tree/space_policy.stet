@@ -1,6 +1,8 @@
 // Decides how to make room in the root. Work only starts if the flash has blocks for all that it
 // may dirty, so a write never runs out of space, and a checkpoint always fits.
 
+import ./node { Limits }
+
 pub data Supply {
   levels: Size,
   spare_blocks: Int,
@@ -26,4 +28,55 @@ pub fn next_step(supply: Supply) -> Step {
   } else {
     :refuse
   }
+}
+
+// The most blocks that pouring this many messages can take, whatever their keys, with those that
+// reclaiming would need after it. `level_sizes` counts the nodes from the leaves to the root.
+pub fn pour_budget(messages: Size, level_sizes: [Size], limits: Limits) -> Int {
+  // On the way down: a node's buffer fitted before, so all of its batches but the last come out of
+  // what it was given, and a busiest child's batch has at least an even share of a full buffer. A
+  // deletion counts once for each child that it reaches, and the root keeps a slot free.
+  least_batch = limits.messages / limits.children
+  var touched = List.filled(level_sizes.size, 1), arriving = messages + 1
+  for level in reverse 1..level_sizes.size {
+    batches = touched[level] + (arriving + touched[level] * limits.children) / least_batch
+    touched[level - 1] = min(batches, level_sizes[level - 1])
+    arriving += touched[level] * (limits.messages + limits.children)
+  }
+
+  // On the way up: each node that's touched may split once, and again for what it gains.
+  half_fanout = limits.children.ceil_div(2)
+  var added = touched[0] + arriving / limits.messages, blocks = touched[0] + added
+  for count in touched[1..] {
+    added = count + added.ceil_div(half_fanout)
+    blocks += count + added
+  }
+
+  var levels = level_sizes.size
+  while added > 0 {
+    added = if added < limits.children { 0 } else { added / half_fanout }
+    blocks += 1 + added
+    levels += 1
+  }
+
+  blocks + step_budget(levels)
+}
+
+// Pours leave this many blocks for merging the nodes that they thin. A flash that has hardly more
+// holds about as much as a default cache, and gains little from them.
+const pour_headroom = 64
+
+// Returns up to `wanted` messages that are sure to have room to be poured, or 0 if that's no more
+// than the root could hold anyway.
+pub fn pour_capacity(wanted: Size, spare_blocks: Int, level_sizes: [Size], limits: Limits) -> Size {
+  var messages = wanted
+  while messages > limits.messages {
+    if pour_budget(messages, level_sizes, limits) + pour_headroom <= spare_blocks {
+      return messages
+    }
+
+    messages = messages * 3 / 4
+  }
+
+  0
 }
