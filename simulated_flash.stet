@@ -5,6 +5,7 @@ pub module
 
 import random
 import ./flash { Fault, Flash, Geometry, erased }
+import ./chip/pool { Pool, Slot }
 
 // How far a write gets when the power fails during it.
 pub type Tear =
@@ -16,8 +17,8 @@ pub type Tear =
 type PowerCut { writes_left: Size, tear: Tear }
 
 type Block {
-  bytes: List<u8> = [],  // Anything past the end of these is erased.
-  next_page: Size = 0,   // The pages before this can't be programmed until the next erase.
+  pages: List<Slot?> = [],  // A page with no slot is erased, as are any past the end of these.
+  next_page: Size = 0,      // The pages before this can't be programmed until the next erase.
   erases: Size = 0,
 }
 
@@ -26,11 +27,16 @@ pub type Chip {
   pub readonly has_power: Bool = true,
   pub readonly bytes_programmed: Size = 0,
   blocks: List<Block>,
+  pool: Pool,
   cut: PowerCut? = none,
 }
 
 pub fn Chip.new(geometry: Geometry) -> Chip {
-  Chip { layout: geometry, blocks: List.filled(geometry.blocks, Block {}) }
+  Chip {
+    layout: geometry,
+    blocks: List.filled(geometry.blocks, Block {}),
+    pool: Pool.new(geometry.page_size),
+  }
 }
 
 // Lets this many more programs and erases succeed, and tears the next one. From then on, every
@@ -52,9 +58,12 @@ pub fn Chip.erase_counts(self) -> List<Size> { @blocks.map(block => block.erases
 pub fn Chip.flip_bit(edit self, block: Size, bit: Size) {
   require block < @blocks.size, bit / 8 < @layout.block_size()
 
-  edit bytes = @blocks[block].bytes
-  bytes.grow_to(bit / 8 + 1, erased)
-  bytes[bit / 8] ^= u8(1 << (bit % 8))
+  (page, byte) = (bit / 8 / @layout.page_size, bit / 8 % @layout.page_size)
+  edit pages = @blocks[block].pages
+  pages.grow_to(page + 1, none)
+  slot = pages[page] else @pool.store(List.filled(@layout.page_size, erased))
+  pages[page] = slot
+  @pool.page(slot)[byte] ^= u8(1 << (bit % 8))
 }
 
 pub Chip is Flash {
@@ -64,10 +73,19 @@ pub Chip is Flash {
     if offset + out.size > @layout.block_size() { panic("a read runs past its block") }
     if not @has_power { fail Fault {} }
 
-    bytes = @blocks[block].bytes
-    stored = bytes[min(offset, bytes.size)..].first_items(out.size)
-    out[..stored.size].copy_from(stored)
-    out[stored.size..].fill(erased)
+    (pages, page_size) = (@blocks[block].pages[..], @layout.page_size)
+    var page = offset / page_size, start = offset % page_size, done: Size = 0
+    while done < out.size {
+      edit part = out[done..].first_items(page_size - start)
+      if pages.get(page) is some(some(slot)) {
+        part.copy_from(@pool.page(slot)[start..][..part.size])
+      } else {
+        part.fill(erased)
+      }
+
+      done += part.size
+      (page, start) = (page + 1, 0)
+    }
   }
 
   fn program(edit self, block: Size, page: Size, bytes: [u8]) {
@@ -83,14 +101,14 @@ pub Chip is Flash {
     target.next_page = page + 1
     @bytes_programmed += bytes.size
 
-    start = page * bytes.size
-    target.bytes.truncate(start)
-    target.bytes.grow_to(start, erased)
-    target.bytes.extend(bytes)
+    release_pages(edit target.pages, page, edit @pool)
+    target.pages.grow_to(page, none)
+    slot = @pool.store(bytes)
+    target.pages.push(slot)
     match tear {
-      :not_begun => target.bytes.truncate(start)
-      :scrambled => raise_random_bits(edit target.bytes[start..])
-      :half_done => target.bytes.truncate(start + bytes.size / 2)
+      :not_begun => @pool.page(slot).fill(erased)
+      :scrambled => raise_random_bits(edit @pool.page(slot))
+      :half_done => @pool.page(slot)[bytes.size / 2..].fill(erased)
       :finished => {}
     }
 
@@ -102,16 +120,28 @@ pub Chip is Flash {
 
     edit target = @blocks[block]
     target.erases += 1
-    match tear {
-      :not_begun => {}
-      :scrambled => raise_random_bits(edit target.bytes)
-      :half_done => target.bytes.first_items(@layout.block_size() / 2).fill(erased)
-      :finished => target.bytes.clear()
+    for page, held in target.pages {
+      slot = held else continue
+      in_first_half = max(@layout.block_size() / 2 - page * @layout.page_size, 0)
+      match tear {
+        :not_begun | :finished => break
+        :scrambled => raise_random_bits(edit @pool.page(slot))
+        :half_done => @pool.page(slot).first_items(in_first_half).fill(erased)
+      }
     }
+
+    if tear is :finished { release_pages(edit target.pages, 0, edit @pool) }
 
     // A block whose erase failed has to be erased again, even if it looks blank.
     target.next_page = if @has_power { 0 } else { @layout.pages_per_block }
     if not @has_power { fail Fault {} }
+  }
+}
+
+// Erases the pages from `first` on. The pool will hand out their slots in the same order again.
+fn release_pages(edit pages: List<Slot?>, first: Size, edit pool: Pool) {
+  while pages.size > first {
+    if pages.pop() is some(some(slot)) { pool.release(slot) }
   }
 }
 
