@@ -233,8 +233,10 @@ fn Index.prepare_change(edit self, slots: Size) {
 
 // Flushes until the root's buffer can take this many more messages.
 fn Index.make_room(edit self, slots: Size) {
+  // Pours that small would write more than flushes that stay in the cache.
+  is_worth_pouring = not @inbox.is_dense_with_deletions()
   @empty_inbox()
-  @plan_inbox()
+  if is_worth_pouring { @plan_inbox() }
   while @room() < slots {
     match space_policy.next_step(@supply()) {
       :flush => flush.step(edit @root, edit @cache, @limits)

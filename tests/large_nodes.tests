@@ -3,7 +3,7 @@
 import random
 import splitmix
 import ../asteroid_index { Entry, Index, Options, create, open }
-import ../flash { Flash, Geometry }
+import ../flash { Fault, Flash, Geometry }
 import ../simulated_flash { Chip }
 import ./model { everything }
 
@@ -130,4 +130,27 @@ test "a flipped bit in a packed node is either harmless or reported" {
   }
 
   expect reports > 50
+}
+
+// Passes on the read of a node's outline, and fails that of its chunks.
+type UnreadableChunks {}
+
+UnreadableChunks is Flash {
+  forward geometry, program, erase
+
+  fn read(self, block: Size, offset: Size, edit out: [u8]) {
+    if offset > 0 { fail Fault {} }
+    Flash.read(block, offset, edit out)
+  }
+}
+
+test "a failed read of a chunk is reported, and the index carries on" {
+  expected = written_slots(4000).everything()
+  var index = open()
+  with Flash = UnreadableChunks {} {
+    expect index.get(expected[1000].key) fails :flash_fault
+    expect everything(edit index) fails :flash_fault
+  }
+
+  expect everything(edit index) == expected
 }

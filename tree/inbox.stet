@@ -57,6 +57,9 @@ pub fn Inbox.is_full(self) -> Bool {
     or @deleted.deletions.size >= deletion_buckets * @bucket_size
 }
 
+// Whether it will be full of deletions before it has a node's worth of messages, if this goes on.
+pub fn Inbox.is_dense_with_deletions(self) -> Bool { @deleted.deletions.size * 8 > @size() }
+
 // The most that `footprint` can be after the next change.
 pub fn Inbox.next_footprint(self) -> Size {
   if @zones_due() > 0 { @max_footprint } else { min(@footprint + @bucket_size, @max_footprint) }
@@ -66,7 +69,7 @@ inline fn Inbox.bucket_for(self, key: u64) -> Size {
   zone =
     Int(min((max(key, @zoning.least) - @zoning.least).mul_high(@zoning.scale), @zoning.last_zone))
   (start, end) = (Size(@zone_starts[zone]), Size(@zone_starts[zone + 1]))
-  if end == start + 1 { return start }
+  if end == start + 1 or @buckets[end - 1].first <= key { return end - 1 }
   start + @buckets[start + 1..end].partition_point(each => each.first <= key)
 }
 
@@ -121,7 +124,8 @@ fn Inbox.compact_or_split(edit self, index: Size) {
   for i in kept..sorted.size() { upper.arrived.push(sorted.at(i)) }
   @buckets.insert(index + 1, upper)
   @footprint += @bucket_size
-  for edit start in @zone_starts { start += u32(Int(start > index)) }
+  later_zones = @zone_starts.partition_point(start => start <= index)
+  for edit start in @zone_starts[later_zones..] { start += 1 }
 }
 
 // Once there's a sample, that's as many as there's memory for, after some that's kept for splits.

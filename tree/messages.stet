@@ -101,7 +101,18 @@ pub fn Messages.delete(edit self, span: Span) {
     hides(@deletions, key) == (span.has(key) or hides(old @deletions, key))
   }
 
-  @absorb(Messages { deletions: [span] })
+  @remove_entries(span)
+
+  // The span takes the place of those that it overlaps or touches.
+  reach = Span { first: max(span.first, 1) - 1, last: min(span.last, u64.max_value() - 1) + 1 }
+  (start, end) = overlap_positions(@deletions, reach)
+  if start == end { return @deletions.insert(start, span) }
+  @deletions[start] = Span {
+    first: min(span.first, @deletions[start].first),
+    last: max(span.last, @deletions[end - 1].last),
+  }
+
+  @deletions.remove_range(start + 1, end)
 }
 
 // Adds a batch of messages that are all newer than these.
