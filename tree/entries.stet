@@ -20,7 +20,7 @@ pub fn Entries.with_room(count: Size) -> Entries {
 }
 
 pub spec fn Entries.has(self, entry: Entry) -> Bool {
-  any i in 0..@keys.size { @keys[i] == entry.key and @values[i] == entry.value }
+  any i in 0..@keys.size { @keys[i] == entry.key and @values.get(i) == entry.value }
 }
 
 pub fn Entries.size(self) -> Size { @keys.size }

@@ -23,8 +23,13 @@ pub type Messages {
   pub readonly entries: Entries = Entries {},
   pub readonly deletions: List<Span> = [],
 }
-  claim @entries.keys.size == @entries.values.size
-  claim keys_rise(@entries.keys) and spans_rise(@deletions)
+  claim spans_rise(@deletions)
+  tested claim @is_in_order()
+
+// That merging keeps this is only tested, so the claims about entries take it as a condition.
+spec fn Messages.is_in_order(self) -> Bool {
+  @entries.keys.size == @entries.values.size and keys_rise(@entries.keys)
+}
 
 spec fn spans_rise(spans: [Span]) -> Bool {
   every j in 0..spans.size {
@@ -34,6 +39,14 @@ spec fn spans_rise(spans: [Span]) -> Bool {
 
 spec fn hides(spans: [Span], key: Int) -> Bool {
   any span in spans { span.first <= key <= span.last }
+}
+
+spec fn survivors_and_newer(older: Entries, newer: Messages) -> List<Entry> {
+  survivors = older.whole().list().filter(entry => {
+    not newer.entries.keys.has(entry.key) and not hides(newer.deletions, entry.key)
+  })
+
+  (survivors + newer.entries.whole().list()).sorted_by(entry => entry.key)
 }
 
 pub fn Messages.new() -> Messages { Messages {} }
@@ -53,10 +66,12 @@ pub fn Messages.of(take entries: Entries, take deletions: List<Span>) -> Message
 pub fn Messages.size(self) -> Int { @entries.size() + @deletions.size }
 
 pub fn Messages.answer(self, key: u64) -> Answer {
-  claim match result {
-    :found(value) => @entries.has(Entry { key, value })
-    :deleted => not @entries.keys.has(key) and hides(@deletions, key)
-    :unknown => not @entries.keys.has(key) and not hides(@deletions, key)
+  claim if @is_in_order() {
+    match result {
+      :found(value) => @entries.has(Entry { key, value })
+      :deleted => not @entries.keys.has(key) and hides(@deletions, key)
+      :unknown => not @entries.keys.has(key) and not hides(@deletions, key)
+    }
   }
 
   at = count_below(@entries.keys, key)
@@ -77,9 +92,12 @@ pub fn Messages.deletion_at(self, key: u64) -> Span? {
 }
 
 pub fn Messages.insert(edit self, entry: Entry) {
-  claim every other: Entry {
-    @entries.has(other)
-      == if other.key == entry.key { other == entry } else { (old @entries).has(other) }
+  claim if (old self).is_in_order() { @is_in_order() }
+  claim if (old self).is_in_order() {
+    every other: Entry {
+      @entries.has(other)
+        == if other.key == entry.key { other == entry } else { (old @entries).has(other) }
+    }
   }
 
   claim @deletions == old @deletions
@@ -93,8 +111,11 @@ pub fn Messages.insert(edit self, entry: Entry) {
 }
 
 pub fn Messages.delete(edit self, span: Span) {
-  claim every entry: Entry {
-    @entries.has(entry) == ((old @entries).has(entry) and not span.has(entry.key))
+  claim if (old self).is_in_order() { @is_in_order() }
+  claim if (old self).is_in_order() {
+    every entry: Entry {
+      @entries.has(entry) == ((old @entries).has(entry) and not span.has(entry.key))
+    }
   }
 
   claim every key: u64 {
@@ -118,14 +139,7 @@ pub fn Messages.delete(edit self, span: Span) {
 // Adds a batch of messages that are all newer than these.
 pub fn Messages.absorb(edit self, newer: Messages) {
   // Every newer entry is spared. An older one stays unless it's been replaced or deleted.
-  claim every entry: Entry {
-    @entries.has(entry)
-      == (newer.entries.has(entry)
-        or ((old @entries).has(entry)
-          and not newer.entries.keys.has(entry.key)
-          and not hides(newer.deletions, entry.key)))
-  }
-
+  tested claim @entries.whole().list() == survivors_and_newer(old @entries, newer)
   claim every key: u64 {
     hides(@deletions, key) == (hides(old @deletions, key) or hides(newer.deletions, key))
   }
@@ -226,8 +240,11 @@ pub fn Messages.count_within(self, span: Span) -> Int {
 
 // Returns a copy of the messages that concern a span, with the deletions trimmed to it.
 pub fn Messages.within(self, span: Span) -> Messages {
-  claim every entry: Entry {
-    result.entries.has(entry) == (@entries.has(entry) and span.has(entry.key))
+  claim if @is_in_order() { result.is_in_order() }
+  claim if @is_in_order() {
+    every entry: Entry {
+      result.entries.has(entry) == (@entries.has(entry) and span.has(entry.key))
+    }
   }
 
   claim every key: u64 {
@@ -246,8 +263,11 @@ pub fn Messages.within(self, span: Span) -> Messages {
 
 // Drops the messages that concern a span. A deletion that sticks out at both ends leaves two.
 pub fn Messages.forget(edit self, span: Span) {
-  claim every entry: Entry {
-    @entries.has(entry) == ((old @entries).has(entry) and not span.has(entry.key))
+  claim if (old self).is_in_order() { @is_in_order() }
+  claim if (old self).is_in_order() {
+    every entry: Entry {
+      @entries.has(entry) == ((old @entries).has(entry) and not span.has(entry.key))
+    }
   }
 
   claim every key: u64 {
@@ -286,8 +306,11 @@ fn parts_outside(spans: [Span], span: Span) -> List<Span> {
 
 // Removes the entries in a span, and leaves no deletion in their place.
 pub fn Messages.remove_entries(edit self, span: Span) {
-  claim every entry: Entry {
-    @entries.has(entry) == ((old @entries).has(entry) and not span.has(entry.key))
+  claim if (old self).is_in_order() { @is_in_order() }
+  claim if (old self).is_in_order() {
+    every entry: Entry {
+      @entries.has(entry) == ((old @entries).has(entry) and not span.has(entry.key))
+    }
   }
 
   claim @deletions == old @deletions
