@@ -1,5 +1,5 @@
-// Times five nights of a survey that are kept in one index, with the default options. It prints a
-// digest of every answer, so that two builds can be compared, and logs where the time went.
+// Times five nights of a survey that are kept in one index, with the default options. It logs where
+// the time went, and exits with 1 if a digest of every answer isn't what the first version gave.
 //
 // Its one optional argument is how keys are chosen: scattered (the default), rising or clustered.
 
@@ -15,7 +15,11 @@ const detections_per_cloud = 20_000
 const scans_per_night = 1000
 const entries_per_scan = 1000
 
-type Keys = scattered | rising | clustered
+table Keys  | digest: u64 {
+  scattered | 15904435514780380974
+  rising    | 1420911289938652970
+  clustered | 749936112049324337
+}
 
 // No two detections have the same key, and every key is even.
 fn Keys.of(self, number: Int) -> u64 {
@@ -90,5 +94,5 @@ fn main() -> u8 {
   }
 
   Log.line("{chip.bytes_programmed / (nights * detections_per_night)} bytes written an insert")
-  0
+  if digest.sum == keys.digest { 0 } else { 1 }
 }
