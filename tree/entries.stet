@@ -8,10 +8,6 @@ pub data Entries { keys: List<u64> = [], values: List<u64> = [] }
 // Some consecutive entries, which are borrowed.
 pub data Part { keys: [u64], values: [u64] }
 
-pub fn Entries.of(entries: [Entry]) -> Entries {
-  Entries { keys: entries.map(entry => entry.key), values: entries.map(entry => entry.value) }
-}
-
 pub fn Entries.with_room(count: Size) -> Entries {
   var entries = Entries {}
   entries.keys.reserve_exact(count)

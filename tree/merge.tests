@@ -17,9 +17,13 @@ fn plain_merge(older: [Entry], newer: [Entry]) -> List<Entry> {
   merged + older[at..]
 }
 
+fn columns(entries: [Entry]) -> Entries {
+  Entries { keys: entries.map(entry => entry.key), values: entries.map(entry => entry.value) }
+}
+
 fn expect_plain_result(older: [Entry], newer: [Entry]) {
-  merged = merge(Entries.of(older).whole(), Entries.of(newer).whole())
-  expect merged == Entries.of(plain_merge(older, newer))
+  merged = merge(columns(older).whole(), columns(newer).whole())
+  expect merged == columns(plain_merge(older, newer))
 }
 
 // Each key is drawn from a range that ends at the largest u64, and is narrow if `bits` is small.

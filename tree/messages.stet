@@ -91,6 +91,7 @@ pub fn Messages.deletion_at(self, key: u64) -> Span? {
   if span.first <= key { span } else { none }
 }
 
+// This is the plain version of an inbox's insert, which the tests compare it with.
 pub fn Messages.insert(edit self, entry: Entry) {
   claim if (old self).is_in_order() { @is_in_order() }
   claim if (old self).is_in_order() {
@@ -190,11 +191,6 @@ fn union(left: [Span], right: [Span]) -> List<Span> {
   while at < left.size or other < right.size {
     invariant every key: u64 {
       hides(spans, key) == (hides(left[..at], key) or hides(right[..other], key))
-    }
-
-    invariant every span in spans {
-      (at == left.size or span.first <= left[at].first)
-        and (other == right.size or span.first <= right[other].first)
     }
 
     if other == right.size or (at < left.size and left[at].first < right[other].first) {
