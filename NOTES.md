@@ -19,13 +19,20 @@
 - A range whose first key is above its last is empty. Deleting it still counts as a change.
 - A call may hold a few nodes beyond `cache_nodes`, at most the square of the tree's levels. They're
   evicted before it returns, or by the next call if it fails.
-- A query may write, since it can evict a changed node.
+- New changes count against `cache_nodes`, and in `cached_nodes`, by the memory that they take.
+- A query may write, since it can evict a changed node. A checkpoint may read, since it can flush, so
+  it can fail on a damaged node. That loses no change.
+- `free_blocks` doesn't allow for the blocks that changes still in memory will fill.
+- Damage is reported by the first call that reads it. `open` reads the root, and only the outlines of
+  the other interior nodes.
+- The first version's indexes open, but that version reports a packed node as damaged.
 - A periodic checkpoint is made just before a change, and doesn't include it. One also comes early if
   the flash is short of space. With periodic checkpoints off, that change fails with
   `needs_checkpoint` instead, and may do so again after one.
 - A deleted span's space comes back when its deletion reaches the leaves, or when space is short.
 - Some blocks are held back so that deletions and checkpoints always fit: 10 for a tree of 2 levels,
   24 for 4 and 34 for 5. Leaves are seldom full, so allow twice the 16 bytes that an entry takes.
+  Packing saves writes and not blocks, and just how many entries fit depends on how they arrived.
 - After a failed write, every call but `stats` fails with `must_reopen`. After a failed read, the
   index carries on. Bad blocks aren't remembered.
 - `create` refuses a chip that has an index, and writes over anything else.

@@ -44,9 +44,10 @@ pub data Options {
 pub data Stats {
   bytes_written: Size,  // This includes the padding of each node's last page.
   blocks_erased: Size,
-  free_blocks: Size,  // This is how many will be free after the next checkpoint.
-  nodes_read: Size,
-  cached_nodes: Size,
+  // This is how many will be free after the next checkpoint, less any that buffered changes fill.
+  free_blocks: Size,
+  nodes_read: Size,         // This includes those that were only read in part.
+  cached_nodes: Size,       // This includes the memory that new changes take.
   peak_cached_nodes: Size,  // This includes what a call holds beyond the cache's limit.
   levels: Size,
 }
@@ -274,7 +275,8 @@ const nodes_for_pouring = 6
 
 // Sizes an empty inbox. Nothing may take a spare block until it has been emptied again.
 fn Index.plan_inbox(edit self) {
-  // The root's own allowance covers anything short of a whole node.
+  // The root's own allowance covers anything short of a whole node. The upper bound is far beyond
+  // any use, and only keeps the product in range.
   nodes = min(@options.cache_nodes * 2 / 3, @options.cache_nodes - nodes_for_pouring)
   memory = (nodes.clamp(0, largest_useful_inbox) + 1) * @limits.messages - 1
 
