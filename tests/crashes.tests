@@ -1,11 +1,12 @@
 import random
+import splitmix
 import ../asteroid_index { Options, create, open }
 import ../flash { Flash, Geometry }
 import ../simulated_flash { Chip, Tear }
 import ../tree/record { Link }
 import ../tree/store { Store }
 import ../tree/stored { read_node, read_outline }
-import ./model { Model, Workload, apply, changes_for, everything, tiny_blocks }
+import ./model { Change, Model, Workload, apply, changes_for, everything, tiny_blocks }
 
 type Write = erase(Size) | program(Size, Size, List<u8>)
 
@@ -23,8 +24,11 @@ type Saboteur {
   chip: Chip,
   current: Model = Model {},  // The test keeps this up to date.
   durable: Model? = none,
-  durable_blocks: List<Int> = [],
+  durable_nodes: List<Written> = [],
+  packed_levels: Set<u32> = Set(),  // Those at which any checkpoint has had a packed node.
 }
+
+data Written { block: Size, level: u32, is_packed: Bool }
 
 Saboteur is Flash {
   fn geometry(self) -> Geometry { @shape }
@@ -41,7 +45,7 @@ Saboteur is Flash {
 }
 
 fn Saboteur.intercept(edit self, block: Size, write: Write, is_record: Bool) {
-  expect not @durable_blocks.has(block)
+  expect @durable_nodes.all(node => node.block != block)
   for tear in Tear.all {
     var torn = copy @chip
     torn.cut_power(0, tear)
@@ -55,8 +59,12 @@ fn Saboteur.intercept(edit self, block: Size, write: Write, is_record: Bool) {
   with Flash = edit @chip { perform(write) }
   if is_record {
     @durable = @current
-    @durable_blocks = with Flash = edit @chip {
-      checkpoint_blocks() catch e { panic("{e}") }
+    @durable_nodes = with Flash = edit @chip {
+      checkpoint_nodes() catch e { panic("{e}") }
+    }
+
+    for node in @durable_nodes {
+      if node.is_packed { @packed_levels.add(node.level) }
     }
   }
 }
@@ -72,19 +80,25 @@ fn recovered(edit chip: Chip) -> Model? {
   }
 }
 
-fn checkpoint_blocks() -> List<Int> {
+fn checkpoint_nodes() -> List<Written> {
   last = Store.new().last_record() else panic("a record has just been written")
-  blocks_under(Store.new(), last.root)
+  nodes_under(Store.new(), last.root)
 }
 
-fn blocks_under(store: Store, link: Link) -> List<Int> {
-  node = read_node(store, read_outline(store, link))
-  var blocks: List<Int> = [link.block]
-  for child in node.children {
-    if child is :stored(below) { blocks.append(blocks_under(store, below.link)) }
+fn nodes_under(store: Store, link: Link) -> List<Written> {
+  outline = read_outline(store, link)
+  var nodes: List<Written> = []
+  nodes.push(Written {
+    block: link.block,
+    level: outline.level,
+    is_packed: outline.chunk_count > 0,
+  })
+
+  for child in read_node(store, outline).children {
+    if child is :stored(below) { nodes.append(nodes_under(store, below.link)) }
   }
 
-  blocks
+  nodes
 }
 
 test "a crash at any write recovers the last completed checkpoint, whose blocks are untouched" {
@@ -104,25 +118,29 @@ test "a crash at any write recovers the last completed checkpoint, whose blocks 
   }
 }
 
-test "a feed that resumes after each of many crashes ends as if there were none" (seed: u16) {
-  set_time_limit(120s)
-  var rng = random.new(seed), crashes = 0
-  feed = changes_for(Workload.all[rng.below(Workload.all.size)], 600, seed)
-  options = Options { cache_nodes: 1 + rng.below(6), checkpoint_every: 25 }
-  with Flash = Chip.new(tiny_blocks(150)) {
-    var index = create(options)
-    while index.durable_changes < feed.size {
-      Flash.cut_power(rng.below(200), Tear.all[rng.below(Tear.all.size)])
-      {
-        for change in feed[index.changes..] {
-          apply(edit index, change)
-          if rng.chance(0.02) { index.checkpoint() }
-        }
+// Cuts the power at random until a whole feed is durable, and checks each recovery.
+fn crashes_to_finish(
+  feed: [Change],
+  options: Options,
+  checkpoint_chance: F64,
+  edit chip: Chip,
+  edit rng: random.Rng,
+) -> Int {
+  var index = with Flash = edit chip { create(options) }
+  var crashes = 0, model = Model {}, modeled: Size = 0
+  while index.durable_changes < feed.size {
+    chip.cut_power(rng.below(200), Tear.all[rng.below(Tear.all.size)])
+    with Flash = edit chip {
+      for change in feed[index.changes..] {
+        apply(edit index, change)
+        if rng.chance(checkpoint_chance) { index.checkpoint() }
+      }
 
-        index.checkpoint()
-      } catch :flash_fault {
-        crashes += 1
-        Flash.restore_power()
+      index.checkpoint()
+    } catch :flash_fault {
+      crashes += 1
+      chip.restore_power()
+      with Flash = edit chip {
         expect index.get(0) fails :must_reopen
         expect index.checkpoint() fails :must_reopen
 
@@ -130,14 +148,22 @@ test "a feed that resumes after each of many crashes ends as if there were none"
         index = open(options)
         expect possible.has(index.changes)
       }
-
-      var model = Model {}
-      for change in feed[..index.changes] { model.apply(change) }
-      expect everything(edit index) == model.entries
     }
+
+    for change in feed[modeled..index.changes] { model.apply(change) }
+    modeled = index.changes
+    with Flash = edit chip { expect everything(edit index) == model.entries }
   }
 
-  expect crashes > 0
+  crashes
+}
+
+test "a feed that resumes after each of many crashes ends as if there were none" (seed: u16) {
+  set_time_limit(120s)
+  var rng = random.new(seed), chip = Chip.new(tiny_blocks(150))
+  feed = changes_for(Workload.all[rng.below(Workload.all.size)], 600, seed)
+  options = Options { cache_nodes: 1 + rng.below(6), checkpoint_every: 25 }
+  expect crashes_to_finish(feed, options, 0.02, edit chip, edit rng) > 0
 }
 
 test "a crash at any write of a pour recovers the last completed checkpoint too" {
@@ -155,4 +181,42 @@ test "a crash at any write of a pour recovers the last completed checkpoint too"
     index.checkpoint()
     expect index.stats().levels >= 3
   }
+}
+
+// A node here has up to 170 messages and 13 children, and is packed if it has over 128 entries. Its
+// chunks start and end in the middle of pages.
+const packing_blocks = Geometry { blocks: 200, page_size: 1024, pages_per_block: 4 }
+
+// Scattered keys, with row numbers for values, and now and then a cloud.
+fn detections(count: Size) -> List<Change> {
+  List.filled_by(count, number => {
+    key = splitmix.mix(u64(number)) >> 24
+    if number % 200 == 199 { :delete(key, key + (1 << 33)) } else { :insert(key, u64(number)) }
+  })
+}
+
+test "a crash at any write of a packed node recovers the last completed checkpoint too" {
+  set_time_limit(120s)
+
+  // A small cache flushes and evicts one node at a time, and a larger one pours.
+  cache_nodes = each(4, 9)
+  with Flash = Saboteur { shape: packing_blocks, chip: Chip.new(packing_blocks) } {
+    var index = create(Options { cache_nodes, checkpoint_every: 330 })
+    for change in detections(3000) {
+      apply(edit index, change)
+      Flash.current.apply(change)
+    }
+
+    index.checkpoint()
+    expect index.stats().levels == 3 and Flash.packed_levels == Set.of([u32(0), 1, 2])
+  }
+}
+
+test "so does a feed of packed nodes that resumes after each of many crashes" (seed: u16) {
+  set_time_limit(120s)
+  var rng = random.new(seed)
+  var chip = Chip.new(Geometry { ..packing_blocks, blocks: [80, 160][seed % 2] })
+  options = Options { cache_nodes: 1 + rng.below(12), checkpoint_every: 300 }
+  expect crashes_to_finish(detections(3000), options, 0.001, edit chip, edit rng) > 0
+  with Flash = edit chip { expect checkpoint_nodes().any(node => node.is_packed) }
 }
