@@ -9,6 +9,8 @@ pub data Entries { keys: List<u64> = [], values: List<u64> = [] }
 pub data Part { keys: [u64], values: [u64] }
 
 pub fn Entries.with_room(count: Size) -> Entries {
+  claim result.keys.is_empty() and result.values.is_empty()
+
   var entries = Entries {}
   entries.keys.reserve_exact(count)
   entries.values.reserve_exact(count)
@@ -18,6 +20,8 @@ pub fn Entries.with_room(count: Size) -> Entries {
 pub spec fn Entries.has(self, entry: Entry) -> Bool {
   any i in 0..@keys.size { @keys[i] == entry.key and @values.get(i) == entry.value }
 }
+
+pub spec fn Entries.is_in_order(self) -> Bool { @keys.size == @values.size and keys_rise(@keys) }
 
 pub fn Entries.size(self) -> Size { @keys.size }
 
@@ -29,7 +33,12 @@ pub fn Entries.part(self, start: Size, end: Size) -> Part {
 
 pub fn Entries.whole(self) -> Part { Part { keys: @keys, values: @values } }
 
-pub fn Entries.push(edit self, entry: Entry) {
+pub inline fn Entries.push(edit self, entry: Entry) {
+  claim @keys == old @keys + [entry.key] and @values == old @values + [entry.value]
+  claim if old @keys.size == old @values.size {
+    every other: Entry { @has(other) == (other == entry or (old self).has(other)) }
+  }
+
   @keys.push(entry.key)
   @values.push(entry.value)
 }
@@ -39,15 +48,35 @@ pub fn Entries.insert(edit self, index: Size, entry: Entry) {
   @values.insert(index, entry.value)
 }
 
-pub fn Entries.extend(edit self, more: Part) {
-  @keys.extend(more.keys)
-  @values.extend(more.values)
+// Appends a part's entries from `start` up to `end`.
+pub fn Entries.add_run(edit self, more: Part, start: Size, end: Size) {
+  claim @keys == old @keys + more.keys[start..end]
+    and @values == old @values + more.values[start..end]
+  claim if old @keys.size == old @values.size {
+    every entry: Entry {
+      @has(entry) == ((old self).has(entry) or more.has_between(start, end, entry))
+    }
+  }
+
+  @keys.extend(more.keys[start..end])
+  @values.extend(more.values[start..end])
 }
 
 pub fn Entries.remove_range(edit self, start: Size, end: Size) {
   @keys.remove_range(start, end)
   @values.remove_range(start, end)
 }
+
+// Whether an entry is at one of the positions from `start` up to `end`.
+pub spec fn Part.has_between(self, start: Int, end: Int, entry: Entry) -> Bool {
+  any i in 0..@keys.size {
+    start <= i < end and @keys[i] == entry.key and @values.get(i) == entry.value
+  }
+}
+
+pub spec fn Part.has(self, entry: Entry) -> Bool { @has_between(0, @keys.size, entry) }
+
+pub spec fn Part.is_in_order(self) -> Bool { @keys.size == @values.size and keys_rise(@keys) }
 
 pub fn Part.size(self) -> Size { @keys.size }
 
@@ -57,18 +86,26 @@ pub fn Part.part(self, start: Size, end: Size) -> Part {
   Part { keys: @keys[start..end], values: @values[start..end] }
 }
 
-pub fn Part.rest(self, start: Size) -> Part { @part(start, @size()) }
-
 pub fn Part.owned(self) -> Entries { Entries { keys: @keys, values: @values } }
 
 pub fn Part.list(self) -> List<Entry> { List.filled_by(@size(), index => @at(index)) }
 
 // Whether each key is above the one before it.
 pub simd fn is_rising(keys: [u64]) -> Bool {
+  claim result == keys_rise(keys)
+
   var at: Size = 0, falls = [u64(0); 8]
   while at + 8 < keys.size {
+    invariant at == 0 or at < keys.size
+    invariant (every k in 0..8 { falls[k] == 0 }) == keys_rise_until(keys, at + 1)
+
+    spec before = falls
     for k in 0..8 {
       falls[k] |= if keys[at + k] >= keys[at + k + 1] { 1 } else { 0 }
+    }
+
+    prove every k in 0..8 {
+      (falls[k] == 0) == (before[k] == 0 and keys[at + k] < keys[at + k + 1])
     }
 
     at += 8
@@ -76,11 +113,23 @@ pub simd fn is_rising(keys: [u64]) -> Bool {
 
   var any_falls: u64 = 0
   for k in 0..8 { any_falls |= falls[k] }
+  prove (any_falls == 0) == every k in 0..8 { falls[k] == 0 }
   for i in at + 1..keys.size {
+    invariant (any_falls == 0) == keys_rise_until(keys, i)
+
     any_falls |= if keys[i - 1] >= keys[i] { 1 } else { 0 }
   }
 
+  proof neighbors_decide_order(keys)
   any_falls == 0
+}
+
+spec fn keys_rise_until(keys: [u64], end: Int) -> Bool {
+  every i in 1..keys.size { i >= end or keys[i - 1] < keys[i] }
+}
+
+pub proof fn neighbors_decide_order(keys: [u64]) {
+  claim keys_rise(keys) == every i in 1..keys.size { keys[i - 1] < keys[i] }
 }
 
 pub spec fn keys_rise(keys: [u64]) -> Bool {

@@ -23,13 +23,8 @@ pub type Messages {
   pub readonly entries: Entries = Entries {},
   pub readonly deletions: List<Span> = [],
 }
+  claim @entries.is_in_order()
   claim spans_rise(@deletions)
-  tested claim @is_in_order()
-
-// That merging keeps this is only tested, so the claims about entries take it as a condition.
-spec fn Messages.is_in_order(self) -> Bool {
-  @entries.keys.size == @entries.values.size and keys_rise(@entries.keys)
-}
 
 spec fn spans_rise(spans: [Span]) -> Bool {
   every j in 0..spans.size {
@@ -37,16 +32,8 @@ spec fn spans_rise(spans: [Span]) -> Bool {
   }
 }
 
-spec fn hides(spans: [Span], key: Int) -> Bool {
+pub spec fn hides(spans: [Span], key: Int) -> Bool {
   any span in spans { span.first <= key <= span.last }
-}
-
-spec fn survivors_and_newer(older: Entries, newer: Messages) -> List<Entry> {
-  survivors = older.whole().list().filter(entry => {
-    not newer.entries.keys.has(entry.key) and not hides(newer.deletions, entry.key)
-  })
-
-  (survivors + newer.entries.whole().list()).sorted_by(entry => entry.key)
 }
 
 pub fn Messages.new() -> Messages { Messages {} }
@@ -66,12 +53,10 @@ pub fn Messages.of(take entries: Entries, take deletions: List<Span>) -> Message
 pub fn Messages.size(self) -> Int { @entries.size() + @deletions.size }
 
 pub fn Messages.answer(self, key: u64) -> Answer {
-  claim if @is_in_order() {
-    match result {
-      :found(value) => @entries.has(Entry { key, value })
-      :deleted => not @entries.keys.has(key) and hides(@deletions, key)
-      :unknown => not @entries.keys.has(key) and not hides(@deletions, key)
-    }
+  claim match result {
+    :found(value) => @entries.has(Entry { key, value })
+    :deleted => not @entries.keys.has(key) and hides(@deletions, key)
+    :unknown => not @entries.keys.has(key) and not hides(@deletions, key)
   }
 
   at = count_below(@entries.keys, key)
@@ -93,12 +78,9 @@ pub fn Messages.deletion_at(self, key: u64) -> Span? {
 
 // This is the plain version of an inbox's insert, which the tests compare it with.
 pub fn Messages.insert(edit self, entry: Entry) {
-  claim if (old self).is_in_order() { @is_in_order() }
-  claim if (old self).is_in_order() {
-    every other: Entry {
-      @entries.has(other)
-        == if other.key == entry.key { other == entry } else { (old @entries).has(other) }
-    }
+  claim every other: Entry {
+    @entries.has(other)
+      == if other.key == entry.key { other == entry } else { (old @entries).has(other) }
   }
 
   claim @deletions == old @deletions
@@ -112,11 +94,8 @@ pub fn Messages.insert(edit self, entry: Entry) {
 }
 
 pub fn Messages.delete(edit self, span: Span) {
-  claim if (old self).is_in_order() { @is_in_order() }
-  claim if (old self).is_in_order() {
-    every entry: Entry {
-      @entries.has(entry) == ((old @entries).has(entry) and not span.has(entry.key))
-    }
+  claim every entry: Entry {
+    @entries.has(entry) == ((old @entries).has(entry) and not span.has(entry.key))
   }
 
   claim every key: u64 {
@@ -140,7 +119,14 @@ pub fn Messages.delete(edit self, span: Span) {
 // Adds a batch of messages that are all newer than these.
 pub fn Messages.absorb(edit self, newer: Messages) {
   // Every newer entry is spared. An older one stays unless it's been replaced or deleted.
-  tested claim @entries.whole().list() == survivors_and_newer(old @entries, newer)
+  claim every entry: Entry {
+    @entries.has(entry)
+      == (newer.entries.has(entry)
+        or ((old @entries).has(entry)
+          and not newer.entries.keys.has(entry.key)
+          and not hides(newer.deletions, entry.key)))
+  }
+
   claim every key: u64 {
     hides(@deletions, key) == (hides(old @deletions, key) or hides(newer.deletions, key))
   }
@@ -154,7 +140,7 @@ pub fn Messages.absorb(edit self, newer: Messages) {
   if greatest is some(key) and key >= least {
     @entries = merge(@entries.whole(), newer.entries.whole())
   } else {
-    @entries.extend(newer.entries.whole())
+    @entries.add_run(newer.entries.whole(), 0, newer.entries.size())
   }
 }
 
@@ -165,12 +151,53 @@ pub fn Messages.drop_last_deletion(edit self) { @deletions.pop() }
 
 // Moves each run of survivors down once, however many spans there are.
 fn remove_spans(edit entries: Entries, spans: [Span]) {
+  proved require entries.is_in_order() and spans_rise(spans)
+  claim entries.is_in_order()
+  claim every entry: Entry {
+    entries.has(entry) == ((old entries).has(entry) and not hides(spans, entry.key))
+  }
+
+  spec all = old entries
   var kept: Size = 0, at: Size = 0
-  for span in spans {
+  for done, span in spans {
+    invariant kept <= at <= all.keys.size
+      and entries.keys.size == all.keys.size
+      and entries.values.size == all.keys.size
+    invariant every i in at..all.keys.size {
+      entries.keys[i] == all.keys[i] and entries.values[i] == all.values[i]
+    }
+
+    invariant every i in 0..all.keys.size {
+      (i < at) == (done > 0 and all.keys[i] <= spans[done - 1].last)
+    }
+
+    invariant keys_rise(entries.keys[..kept])
+    invariant every i in 0..kept { done > 0 and entries.keys[i] <= spans[done - 1].last }
+    invariant every entry: Entry {
+      entries.whole().has_between(0, kept, entry)
+        == (all.whole().has_between(0, at, entry) and not hides(spans, entry.key))
+    }
+
     (start, end) = entry_positions(entries.keys[at..], span)
+    spec before = entries
+    prove every i in at..at + end { hides(spans, all.keys[i]) == (i >= at + start) }
     if kept < at {
       entries.keys.copy_items(at, kept, start)
       entries.values.copy_items(at, kept, start)
+    }
+
+    prove every i in 0..kept {
+      entries.keys[i] == before.keys[i] and entries.values[i] == before.values[i]
+    }
+
+    prove every i in at..at + start {
+      entries.keys[i - at + kept] == all.keys[i] and entries.values[i - at + kept] == all.values[i]
+    }
+
+    prove every entry: Entry {
+      entries.whole().has_between(0, kept + start, entry)
+        == (before.whole().has_between(0, kept, entry)
+          or all.whole().has_between(at, at + start, entry))
     }
 
     kept += start
@@ -236,11 +263,8 @@ pub fn Messages.count_within(self, span: Span) -> Int {
 
 // Returns a copy of the messages that concern a span, with the deletions trimmed to it.
 pub fn Messages.within(self, span: Span) -> Messages {
-  claim if @is_in_order() { result.is_in_order() }
-  claim if @is_in_order() {
-    every entry: Entry {
-      result.entries.has(entry) == (@entries.has(entry) and span.has(entry.key))
-    }
+  claim every entry: Entry {
+    result.entries.has(entry) == (@entries.has(entry) and span.has(entry.key))
   }
 
   claim every key: u64 {
@@ -259,11 +283,8 @@ pub fn Messages.within(self, span: Span) -> Messages {
 
 // Drops the messages that concern a span. A deletion that sticks out at both ends leaves two.
 pub fn Messages.forget(edit self, span: Span) {
-  claim if (old self).is_in_order() { @is_in_order() }
-  claim if (old self).is_in_order() {
-    every entry: Entry {
-      @entries.has(entry) == ((old @entries).has(entry) and not span.has(entry.key))
-    }
+  claim every entry: Entry {
+    @entries.has(entry) == ((old @entries).has(entry) and not span.has(entry.key))
   }
 
   claim every key: u64 {
@@ -302,11 +323,8 @@ fn parts_outside(spans: [Span], span: Span) -> List<Span> {
 
 // Removes the entries in a span, and leaves no deletion in their place.
 pub fn Messages.remove_entries(edit self, span: Span) {
-  claim if (old self).is_in_order() { @is_in_order() }
-  claim if (old self).is_in_order() {
-    every entry: Entry {
-      @entries.has(entry) == ((old @entries).has(entry) and not span.has(entry.key))
-    }
+  claim every entry: Entry {
+    @entries.has(entry) == ((old @entries).has(entry) and not span.has(entry.key))
   }
 
   claim @deletions == old @deletions
