@@ -4,7 +4,9 @@
 // A bucket that fills is split, so any keys will do. Once there's a sample of them, their range is
 // also cut into equal zones, with a bucket each. Scattered keys then need no search and no splits.
 
-import ./bucket
+part proofs/inbox
+
+import ./bucket { newest }
 import ./entries { Entries, Entry }
 import ./messages { Answer, Messages, Span }
 
@@ -36,6 +38,21 @@ pub type Inbox {
   zoning: Zoning = Zoning {},
   zone_starts: List<u32> = [0, 1],  // Each zone's first bucket, and then the number of buckets.
 }
+  claim is_laid_out(@buckets, @zone_starts, @zoning)
+  claim every index, home in @buckets {
+    every entry in home.arrived { belongs(@buckets, @zone_starts, @zoning, entry.key, index) }
+  }
+  claim every home in @buckets { home.arrived.size <= home.room <= @bucket_size }
+  claim @entry_count == @buckets.sum(home => home.arrived.size)
+  claim @footprint == @buckets.sum(home => home.room)
+  claim @deleted.entries.keys.is_empty()
+
+// What the inbox means, in the same terms as a batch.
+pub spec fn Inbox.says(self, key: u64) -> Answer {
+  if @value_of(key) is some(value) { :found(value) } else { @deleted.says(key) }
+}
+
+pub spec fn Inbox.value_of(self, key: u64) -> u64? { newest(@buckets[@home_of(key)].arrived, key) }
 
 // The sample has this many buckets' worth of entries.
 const sample_buckets = 8
@@ -45,11 +62,19 @@ const deletion_buckets = 4
 
 pub fn Inbox.new(bucket_size: BucketSize, max_footprint: Size) -> Inbox {
   require max_footprint >= bucket_size
+  claim every key: u64 { result.says(key) is :unknown }
+  claim result.footprint == 0 and result.size() == 0
 
   Inbox { bucket_size, max_footprint }
 }
 
-pub fn Inbox.size(self) -> Size { @entry_count + @deleted.deletions.size }
+pub fn Inbox.size(self) -> Size {
+  claim if result == 0 {
+    every key: u64 { @says(key) is :unknown }
+  }
+
+  @entry_count + @deleted.deletions.size
+}
 
 // Whether it has to be emptied before the next change.
 pub fn Inbox.is_full(self) -> Bool {
@@ -65,9 +90,16 @@ pub fn Inbox.next_footprint(self) -> Size {
   if @zones_due() > 0 { @max_footprint } else { min(@footprint + @bucket_size, @max_footprint) }
 }
 
+inline fn Zoning.zone_of(self, key: u64) -> Int {
+  claim result == @zone(key)
+
+  Int(min((max(key, @least) - @least).mul_high(@scale), @last_zone))
+}
+
 inline fn Inbox.bucket_for(self, key: u64) -> Size {
-  zone =
-    Int(min((max(key, @zoning.least) - @zoning.least).mul_high(@zoning.scale), @zoning.last_zone))
+  claim result == @home_of(key)
+
+  zone = @zoning.zone_of(key)
   (start, end) = (Size(@zone_starts[zone]), Size(@zone_starts[zone + 1]))
   if end == start + 1 or @buckets[end - 1].first <= key { return end - 1 }
   start + @buckets[start + 1..end].partition_point(each => each.first <= key)
@@ -75,22 +107,36 @@ inline fn Inbox.bucket_for(self, key: u64) -> Size {
 
 // Inserts an entry if that takes no more memory.
 pub inline fn Inbox.try_insert(edit self, entry: Entry) -> Bool {
+  claim if result { @has_added(entry, old self) } else { identical(self, old self) }
+  claim @footprint == old @footprint
+
   edit home = @buckets[@bucket_for(entry.key)]
   if home.arrived.size >= home.room { return false }
   home.arrived.prefetch(home.arrived.size + 4)
   home.arrived.push(entry)
   @entry_count += 1
+  prove every key: u64 { @home_of(key) == (old self).home_of(key) }
   true
+}
+
+// Whether this key has this value, and nothing else has changed.
+pub spec fn Inbox.has_added(self, entry: Entry, before: Inbox) -> Bool {
+  @deleted == before.deleted and every key: u64 {
+    @value_of(key) == if key == entry.key { some(entry.value) } else { before.value_of(key) }
+  }
 }
 
 pub fn Inbox.insert(edit self, entry: Entry) {
   require not @is_full()
+  claim @has_added(entry, old self)
 
   if @zones_due() > 0 { @make_zones(@zones_due()) }
   @add(entry)
 }
 
 fn Inbox.add(edit self, entry: Entry) {
+  claim @has_added(entry, old self)
+
   if @try_insert(entry) { return }
   index = @bucket_for(entry.key)
   edit home = @buckets[index]
@@ -102,6 +148,7 @@ fn Inbox.add(edit self, entry: Entry) {
     home.arrived.reserve_exact(room - home.arrived.size)
     @footprint += room - home.room
     home.room = room
+    prove every key: u64 { @home_of(key) == (old self).home_of(key) }
   }
 
   if not @try_insert(entry) { panic("the bucket has just been given room") }
@@ -109,23 +156,95 @@ fn Inbox.add(edit self, entry: Entry) {
 
 // Drops a full bucket's replaced entries, and splits it if it's still more than half full.
 fn Inbox.compact_or_split(edit self, index: Size) {
+  proved require index < @buckets.size and @buckets[index].room == @bucket_size
+  claim @deleted == old @deleted and every key: u64 { @value_of(key) == (old self).value_of(key) }
+
   var sorted = Entries.with_room(@bucket_size)
-  edit home = @buckets[index]
-  bucket.sort_onto(home.arrived, edit sorted)
-  @entry_count -= home.arrived.size - sorted.size()
+  bucket.sort_onto(@buckets[index].arrived, edit sorted)
+  @compact(index, sorted)
+  if sorted.size() > @bucket_size / 2 { @split(index, sorted.size() / 2) }
+}
 
-  kept = if sorted.size() > @bucket_size / 2 { sorted.size() / 2 } else { sorted.size() }
-  home.arrived.truncate(kept)
-  for i, edit entry in home.arrived { entry = sorted.at(i) }
-  if kept == sorted.size() { return }
+fn Inbox.compact(edit self, index: Size, sorted: Entries) {
+  proved require index < @buckets.size
+    and sorted.is_in_order()
+    and sorted.keys.size <= @buckets[index].arrived.size
+  proved require every entry: Entry {
+    sorted.has(entry) == (newest(@buckets[index].arrived, entry.key) == entry.value)
+  }
 
-  var upper = Bucket { first: sorted.keys[kept], room: @bucket_size }
+  claim @deleted == old @deleted and every key: u64 { @value_of(key) == (old self).value_of(key) }
+  claim @buckets.size == old @buckets.size
+    and is_rising(@buckets[index].arrived)
+    and @buckets[index].arrived.size == sorted.keys.size
+
+  edit arrived = @buckets[index].arrived
+  @entry_count -= arrived.size - sorted.size()
+  arrived.truncate(sorted.size())
+  for i, edit entry in arrived { entry = sorted.at(i) }
+  prove every i, entry in arrived {
+    entry.key == sorted.keys[i] and entry.value == sorted.values[i]
+  }
+
+  prove every entry in arrived { sorted.has(entry) }
+  prove every key: u64 {
+    newest(arrived, key) == newest((old @buckets)[index].arrived, key)
+  }
+
+  prove every key: u64 { @home_of(key) == (old self).home_of(key) }
+}
+
+// Moves all but the first entries of a sorted bucket to a new one.
+fn Inbox.split(edit self, index: Size, kept: Size) {
+  proved require index < @buckets.size
+    and is_rising(@buckets[index].arrived)
+    and 0 < kept < @buckets[index].arrived.size
+  claim @deleted == old @deleted and every key: u64 { @value_of(key) == (old self).value_of(key) }
+
+  spec whole = @buckets[index].arrived
+  edit lower = @buckets[index].arrived
+  var upper = Bucket { first: lower[kept].key, room: @bucket_size }
   upper.arrived.reserve_exact(@bucket_size)
-  for i in kept..sorted.size() { upper.arrived.push(sorted.at(i)) }
+  upper.arrived.extend(lower[kept..])
+  lower.truncate(kept)
+  spec pivot = upper.first
   @buckets.insert(index + 1, upper)
   @footprint += @bucket_size
-  later_zones = @zone_starts.partition_point(start => start <= index)
-  for edit start in @zone_starts[later_zones..] { start += 1 }
+  shift_starts(edit @zone_starts, index)
+  proof split_moves_homes(
+    old @buckets,
+    old @zone_starts,
+    @zoning,
+    index,
+    pivot,
+    @buckets,
+    @zone_starts,
+  )
+  prove every key: u64 {
+    newest(whole, key) == newest(if key < pivot { whole[..kept] } else { whole[kept..] }, key)
+  }
+
+  prove every at, home in @buckets {
+    every entry in home.arrived { belongs(@buckets, @zone_starts, @zoning, entry.key, at) }
+  }
+
+  prove every key: u64 {
+    @home_of(key) == moved((old self).home_of(key), key, index, pivot)
+  }
+}
+
+// Allows for a new bucket after the one at `index`.
+fn shift_starts(edit starts: [u32], index: Size) {
+  proved require every j in 0..starts.size {
+    every i in 0..j { starts[i] < starts[j] }
+  }
+
+  claim every zone, start in old starts {
+    starts[zone] == if start > index { start + 1 } else { start }
+  }
+
+  later_zones = starts.partition_point(start => start <= index)
+  for edit start in starts[later_zones..] { start += 1 }
 }
 
 // Once there's a sample, that's as many as there's memory for, after some that's kept for splits.
@@ -136,7 +255,13 @@ fn Inbox.zones_due(self) -> Size {
 }
 
 fn Inbox.make_zones(edit self, zones: Size) {
+  proved require zones > 0
+  claim @deleted == old @deleted and every key: u64 { @value_of(key) == (old self).value_of(key) }
+
   sample = @buckets.flat_map(each => each.arrived)
+  proof @sample_is_whole(@buckets.size)
+  prove @buckets[..@buckets.size] == @buckets
+  prove every key: u64 { newest(sample, key) == @value_of(key) }
   keys = sample.map(entry => entry.key)
   (least, greatest) = (keys.min() else return, keys.max() else return)
   width = max(i128(greatest - least), i128(zones) + 1)
@@ -144,15 +269,38 @@ fn Inbox.make_zones(edit self, zones: Size) {
   @zone_starts = List.filled_by(zones + 1, zone => u32(zone))
   @buckets = List.filled(zones, Bucket {})
   (@entry_count, @footprint) = (0, 0)
-  for entry in sample { @add(entry) }
+  for done, entry in sample {
+    invariant @deleted == old @deleted
+      and every key: u64 { @value_of(key) == newest(sample[..done], key) }
+
+    @add(entry)
+  }
 }
 
 pub fn Inbox.delete(edit self, span: Span) {
+  claim every key: u64 {
+    @says(key) == if span.has(key) { :deleted } else { (old self).says(key) }
+  }
+
+  claim @footprint == old @footprint
+
   (first, last) = (@bucket_for(span.first), @bucket_for(span.last))
-  for index in first..=last {
+  proof @homes_rise()
+  for index in first..last + 1 {
+    invariant @buckets.size == old @buckets.size
+      and @entry_count == @buckets.sum(home => home.arrived.size)
+    invariant @footprint == @buckets.sum(home => home.room)
+    invariant every at, home in old @buckets {
+      @buckets[at].first == home.first
+        and @buckets[at].room == home.room
+        and @buckets[at].arrived
+          == if first <= at < index { outside(home.arrived, span) } else { home.arrived }
+    }
+
     edit arrived = @buckets[index].arrived
     @entry_count -= arrived.size
     if first < index < last {
+      prove every entry in arrived { span.has(entry.key) }
       arrived.clear()
     } else {
       arrived.retain(each => not span.has(each.key))
@@ -162,11 +310,14 @@ pub fn Inbox.delete(edit self, span: Span) {
   }
 
   @deleted.delete(span)
+  prove every key: u64 { @home_of(key) == (old self).home_of(key) }
 }
 
 pub fn Inbox.answer(self, key: u64) -> Answer {
-  newest = @buckets[@bucket_for(key)].arrived.last_where(entry => entry.key == key)
-  if newest is some(entry) { :found(entry.value) } else { @deleted.answer(key) }
+  claim result == @says(key)
+
+  latest = @buckets[@bucket_for(key)].arrived.last_where(entry => entry.key == key)
+  if latest is some(entry) { :found(entry.value) } else { @deleted.answer(key) }
 }
 
 // This counts a repeated key as `entry_count` does.
@@ -187,27 +338,76 @@ pub fn Inbox.count_entries_within(self, span: Span) -> Size {
 
 // Returns the newest entry for each key in a span, in order, and none of the deletions.
 pub fn Inbox.entries_within(self, span: Span) -> Messages {
+  claim result.deletions.is_empty()
+  claim every key: u64 {
+    result.says(key)
+      == if span.has(key) and @value_of(key) is some(value) { :found(value) } else { :unknown }
+  }
+
   (first, last) = (@bucket_for(span.first), @bucket_for(span.last))
+  proof @homes_rise()
   var sorted = Entries.with_room(@buckets[first..last + 1].sum(each => each.arrived.size))
-  for index in first..=last {
+  for index in first..last + 1 {
+    invariant sorted.is_in_order() and every key in sorted.keys { @home_of(key) < index }
+    invariant every entry: Entry {
+      sorted.has(entry)
+        == (span.has(entry.key)
+          and @home_of(entry.key) < index
+          and @value_of(entry.key) == entry.value)
+    }
+
     arrived = @buckets[index].arrived
+    prove every entry in arrived { @home_of(entry.key) == index }
+    prove every key: u64 {
+      newest(arrived, key) == if @home_of(key) == index { @value_of(key) } else { none }
+    }
+
     if first < index < last {
       bucket.sort_onto(arrived, edit sorted)
     } else if not arrived.is_empty() {
-      var inside = copy arrived, count: Size = 0
-      for entry in arrived {
-        inside[count] = entry
-        count += Int(entry.key -% span.first <= span.last - span.first)
-      }
-
-      bucket.sort_onto(inside[..count], edit sorted)
+      bucket.sort_onto(inside(arrived, span), edit sorted)
     }
+
+    prove every at, key in sorted.keys { sorted.has(Entry { key, value: sorted.values[at] }) }
   }
 
-  Messages.of(sorted, []) else panic("the buckets are in order")
+  found = Messages.of(sorted, []) else panic("the buckets are in order")
+  proof found.says_its_entries()
+  found
+}
+
+// A filter with no branch to mispredict.
+inline fn inside(arrived: [Entry], span: Span) -> List<Entry> {
+  claim result == arrived.filter(entry => span.has(entry.key))
+  claim every key: u64 {
+    newest(result, key) == if span.has(key) { newest(arrived, key) } else { none }
+  }
+
+  var kept = copy arrived, count: Size = 0
+  for done, entry in arrived {
+    invariant count <= done
+      and kept.size == arrived.size
+      and kept[..count] == arrived[..done].filter(each => span.has(each.key))
+
+    kept[count] = entry
+    count += Int(entry.key -% span.first <= span.last - span.first)
+  }
+
+  kept.truncate(count)
+  prove every key: u64 {
+    if span.has(key) { newest(kept, key) == newest(arrived, key) }
+  } by {
+    bucket.filter_keeps_newest(arrived, key, entry => span.has(entry.key))
+  }
+
+  kept
 }
 
 pub fn Inbox.within(self, span: Span) -> Messages {
+  claim every key: u64 {
+    result.says(key) == if span.has(key) { @says(key) } else { :unknown }
+  }
+
   var found = @deleted.within(span)
   found.absorb(@entries_within(span))
   found
@@ -215,7 +415,10 @@ pub fn Inbox.within(self, span: Span) -> Messages {
 
 // Cuts a span short at the end of a bucket, once it's sure to have `count` entries.
 pub fn Inbox.narrowed(self, span: Span, count: Size) -> Span {
+  claim span.first == result.first and result.last <= span.last
+
   if count >= @entry_count { return span }
+  proof @homes_rise()
   var passed = 0
   for index in @bucket_for(span.first) + 1..@bucket_for(span.last) {
     arrived = @buckets[index].arrived

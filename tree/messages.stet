@@ -19,6 +19,10 @@ pub fn Span.covers(self, other: Span) -> Bool { @has(other.first) and @has(other
 // What a batch says about a key. If it's `unknown`, older messages decide.
 pub type Answer = found(u64) | deleted | unknown
 
+pub spec fn Answer.over(self, older: Answer) -> Answer {
+  if self is :unknown { older } else { self }
+}
+
 pub type Messages {
   pub readonly entries: Entries = Entries {},
   pub readonly deletions: List<Span> = [],
@@ -36,11 +40,35 @@ pub spec fn hides(spans: [Span], key: Int) -> Bool {
   any span in spans { span.first <= key <= span.last }
 }
 
-pub fn Messages.new() -> Messages { Messages {} }
+// What a batch means. The claims of other modules are in these terms.
+pub spec fn Messages.says(self, key: u64) -> Answer {
+  opaque
+
+  claim (result is :found(_)) == @entries.keys.has(key)
+  claim (result is :deleted) == (not @entries.keys.has(key) and hides(@deletions, key))
+  claim if result is :found(value) { @entries.has(Entry { key, value }) }
+
+  if @entries.keys.find(key) is some(at) { return :found(@entries.values[at]) }
+  if hides(@deletions, key) { :deleted } else { :unknown }
+}
+
+pub proof fn Messages.says_its_entries(self) {
+  claim every entry: Entry {
+    @entries.has(entry) == (@says(entry.key) == :found(entry.value))
+  }
+}
+
+pub fn Messages.new() -> Messages {
+  claim result.entries.keys.is_empty() and every key: u64 { result.says(key) is :unknown }
+
+  Messages {}
+}
 
 // Returns none if either list is out of order.
 pub fn Messages.of(take entries: Entries, take deletions: List<Span>) -> Messages? {
   require entries.keys.size == entries.values.size
+  claim (result is not none) == (keys_rise(entries.keys) and spans_rise(deletions))
+  claim if result is some(batch) { batch.entries == entries and batch.deletions == deletions }
 
   if not is_rising(entries.keys) { return none }
   for i in 1..deletions.size {
@@ -53,6 +81,7 @@ pub fn Messages.of(take entries: Entries, take deletions: List<Span>) -> Message
 pub fn Messages.size(self) -> Int { @entries.size() + @deletions.size }
 
 pub fn Messages.answer(self, key: u64) -> Answer {
+  claim result == @says(key)
   claim match result {
     :found(value) => @entries.has(Entry { key, value })
     :deleted => not @entries.keys.has(key) and hides(@deletions, key)
@@ -94,6 +123,10 @@ pub fn Messages.insert(edit self, entry: Entry) {
 }
 
 pub fn Messages.delete(edit self, span: Span) {
+  claim every key: u64 {
+    @says(key) == if span.has(key) { :deleted } else { (old self).says(key) }
+  }
+
   claim every entry: Entry {
     @entries.has(entry) == ((old @entries).has(entry) and not span.has(entry.key))
   }
@@ -118,6 +151,8 @@ pub fn Messages.delete(edit self, span: Span) {
 
 // Adds a batch of messages that are all newer than these.
 pub fn Messages.absorb(edit self, newer: Messages) {
+  claim every key: u64 { @says(key) == newer.says(key).over((old self).says(key)) }
+
   // Every newer entry is spared. An older one stays unless it's been replaced or deleted.
   claim every entry: Entry {
     @entries.has(entry)
@@ -263,6 +298,10 @@ pub fn Messages.count_within(self, span: Span) -> Int {
 
 // Returns a copy of the messages that concern a span, with the deletions trimmed to it.
 pub fn Messages.within(self, span: Span) -> Messages {
+  claim every key: u64 {
+    result.says(key) == if span.has(key) { @says(key) } else { :unknown }
+  }
+
   claim every entry: Entry {
     result.entries.has(entry) == (@entries.has(entry) and span.has(entry.key))
   }
@@ -283,6 +322,10 @@ pub fn Messages.within(self, span: Span) -> Messages {
 
 // Drops the messages that concern a span. A deletion that sticks out at both ends leaves two.
 pub fn Messages.forget(edit self, span: Span) {
+  claim every key: u64 {
+    @says(key) == if span.has(key) { :unknown } else { (old self).says(key) }
+  }
+
   claim every entry: Entry {
     @entries.has(entry) == ((old @entries).has(entry) and not span.has(entry.key))
   }
