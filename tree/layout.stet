@@ -12,11 +12,13 @@
 // for a chunk: its first key as a u64, and where it ends and its checksum as u32s. So a query can
 // read and check just the outline and the chunks that it needs.
 
+part proofs/layout
+
 import crc
 import ./chunk
-import ./entries { Entries }
+import ./entries { Entries, keys_rise }
 import ./messages { Messages, Span }
-import ./node { Limits, Node, Stub }
+import ./node { Contents, Limits, Node, Stub }
 import ./record { Link }
 
 const header_size = 16
@@ -40,6 +42,9 @@ pub data Image { bytes: List<u8>, outline_size: Size }
 
 // `links` says where each of the node's children is, and `room` is the most that a block holds.
 pub fn encode(node: Node, links: [Link], room: Size) -> Image {
+  require node.messages.entries.size() < packed_bit
+  claim if has_links(node, links) { spells(result.bytes, result.outline_size, node.contents()) }
+
   if node.messages.entries.size() > chunk.capacity {
     image = encode_packed(node, links)
     if image.bytes.size <= room { return image }
@@ -49,27 +54,55 @@ pub fn encode(node: Node, links: [Link], room: Size) -> Image {
 }
 
 fn encode_plain(node: Node, links: [Link]) -> Image {
+  proved require node.messages.entries.keys.size < packed_bit
+  claim if has_links(node, links) { spells(result.bytes, result.outline_size, node.contents()) }
+
   entries = node.messages.entries
   var bytes = outline_without_rows(node, links, u32(entries.size()), entries.size())
   start = header_size + links.size * child_size
+  spec frame = bytes
   encode_rows(entries, edit bytes[start..start + entries.size() * message_size])
+  proof if has_links(node, links) {
+    rows_spare_frame(frame, bytes, node.contents(), entries.keys.size)
+  }
+
   Image { outline_size: bytes.size, bytes }
 }
 
 fn encode_packed(node: Node, links: [Link]) -> Image {
+  proved require node.messages.entries.keys.size < packed_bit
+  claim if has_links(node, links) { spells(result.bytes, result.outline_size, node.contents()) }
+
   entries = node.messages.entries
   chunks = entries.size().ceil_div(chunk.capacity)
   var bytes = outline_without_rows(node, links, u32(entries.size()) | packed_bit, chunks)
   outline_size = bytes.size
   bytes.reserve_exact(chunks * chunk.max_size)
+  rows_start = header_size + links.size * child_size
+  spec frame = bytes
   for index in 0..chunks {
+    invariant bytes.size >= outline_size and differ_in_rows(frame, bytes, rows_start, chunks)
+    invariant chunk_start(bytes, outline_size, rows_start, index) == bytes.size
+    invariant every done in 0..index { has_chunk(bytes, outline_size, rows_start, entries, done) }
+
+    spec before = bytes
     (first, start) = (index * chunk.capacity, bytes.size)
     chunk.pack(entries.part(first, min(first + chunk.capacity, entries.size())), edit bytes)
+    spec packed = bytes
 
-    row = header_size + links.size * child_size + index * message_size
+    row = rows_start + index * message_size
     bytes.store_le64(row, entries.keys[first])
     bytes.store_le32(row + 8, u32(bytes.size))
     bytes.store_le32(row + 12, crc.crc32c(0, bytes[start..]))
+    prove bytes[start..] == packed[start..]
+    prove has_chunk(bytes, outline_size, rows_start, entries, index)
+    prove every done in 0..index { has_chunk(bytes, outline_size, rows_start, entries, done) } by {
+      chunk_stays(before, bytes, outline_size, rows_start, entries, done, index)
+    }
+  }
+
+  proof if has_links(node, links) {
+    rows_spare_frame(frame, bytes[..outline_size], node.contents(), chunks)
   }
 
   Image { bytes, outline_size }
@@ -77,34 +110,70 @@ fn encode_packed(node: Node, links: [Link]) -> Image {
 
 // Leaves zeros where the rows go.
 fn outline_without_rows(node: Node, links: [Link], entries_word: u32, rows: Size) -> List<u8> {
+  claim result.size
+    == header_size + links.size * child_size + (rows + node.messages.deletions.size) * message_size
+  claim result.load_le32(8) == entries_word
+  claim if has_links(node, links) { is_frame(result, node.contents(), rows) }
+
   deletions = node.messages.deletions
-  var bytes = List<u8>()
-  bytes.reserve_exact(
-    header_size + links.size * child_size + (rows + deletions.size) * message_size
-  )
-  for word in [node.level, u32(links.size), entries_word, u32(deletions.size)] {
-    bytes.put_le32(word)
+  spans_start = header_size + links.size * child_size + rows * message_size
+  var bytes = List.filled(spans_start + deletions.size * message_size, u8(0))
+  bytes.store_le32(0, node.level)
+  bytes.store_le32(4, u32(links.size))
+  bytes.store_le32(8, entries_word)
+  bytes.store_le32(12, u32(deletions.size))
+  encode_children(node, links, edit bytes[header_size..][..links.size * child_size])
+  encode_spans(deletions, edit bytes[spans_start..])
+  bytes
+}
+
+fn encode_children(node: Node, links: [Link], edit bytes: [u8]) {
+  require bytes.size == links.size * child_size
+  claim every index, link in links {
+    link_at(bytes, index * child_size) == link
+      and (index == 0 or node.pivots.get(index - 1) == bytes.load_le64(index * child_size + 16))
   }
 
   for index, link in links {
-    for number in [link.block, link.size, link.checksum] { bytes.put_le32(number) }
-    bytes.put_le32(if node.children[index].has_deletions() { 1 } else { 0 })
-    bytes.put_le64(node.child_span(index).first)
-  }
+    invariant every done in 0..index {
+      link_at(bytes, done * child_size) == links[done]
+        and (done == 0 or node.pivots.get(done - 1) == bytes.load_le64(done * child_size + 16))
+    }
 
-  bytes.grow_by(rows * message_size, 0)
-  for span in deletions {
-    bytes.put_le64(span.first)
-    bytes.put_le64(span.last)
+    at = index * child_size
+    bytes.store_le32(at, link.block)
+    bytes.store_le32(at + 4, link.size)
+    bytes.store_le32(at + 8, link.checksum)
+    bytes.store_le32(at + 12, if node.children[index].has_deletions() { 1 } else { 0 })
+    bytes.store_le64(at + 16, node.child_span(index).first)
   }
+}
 
-  bytes
+fn encode_spans(spans: [Span], edit bytes: [u8]) {
+  require bytes.size == spans.size * message_size
+  claim every index, span in spans { has_row(bytes, index * message_size, span.first, span.last) }
+
+  for index, span in spans {
+    invariant every done in 0..index {
+      has_row(bytes, done * message_size, spans[done].first, spans[done].last)
+    }
+
+    bytes.store_le64(index * message_size, span.first)
+    bytes.store_le64(index * message_size + 8, span.last)
+  }
 }
 
 simd fn encode_rows(entries: Entries, edit bytes: [u8]) {
   require entries.values.size == entries.keys.size, bytes.size == entries.keys.size * message_size
+  claim every index, key in entries.keys {
+    has_row(bytes, index * message_size, key, entries.values[index])
+  }
 
   for index, key in entries.keys {
+    invariant every done in 0..index {
+      has_row(bytes, done * message_size, entries.keys[done], entries.values[done])
+    }
+
     bytes.store_le64(index * message_size, key)
     bytes.store_le64(index * message_size + 8, entries.values[index])
   }

@@ -1,6 +1,7 @@
 import splitmix
 import ../flash { Flash, Geometry }
 import ../simulated_flash { Chip }
+import ../tests/nodes { Fields, fields }
 import ./entries { Entry }
 import ./store { Store, max_node_size }
 import ./stored { read_node, read_outline }
@@ -26,10 +27,10 @@ const room = max_node_size(geometry)
 
 with Flash = Chip.new(geometry)
 
-fn read_back(image: Image) -> Node {
+fn read_back(image: Image) -> Fields {
   var store = Store.new()
   link = store.write(image)
-  Node { ..read_node(store, read_outline(store, link)), link: none }
+  fields(Node { ..read_node(store, read_outline(store, link)), link: none })
 }
 
 fn scattered(count: Size) -> List<Entry> {
@@ -38,7 +39,7 @@ fn scattered(count: Size) -> List<Entry> {
 
 test "a node reads back as it was written" (children: u8, entries: [Entry], deletions: [Span]) {
   node = node_with(children, entries, deletions)
-  expect read_back(encode(node, links_for(children), room)) == node
+  expect read_back(encode(node, links_for(children), room)) == fields(node)
 }
 
 test "a node of more than one chunk is packed, and reads back as it was written" {
@@ -46,7 +47,7 @@ test "a node of more than one chunk is packed, and reads back as it was written"
   node = node_with(3, scattered(count), [Span { first: 5, last: 1 << 60 }])
   image = encode(node, links_for(3), room)
   expect (image.outline_size < image.bytes.size) == (count > chunk.capacity)
-  expect read_back(image) == node
+  expect read_back(image) == fields(node)
 }
 
 test "a full node fits its block, with no room for another message" {
@@ -66,7 +67,7 @@ test "a full node that packing would enlarge isn't packed" {
   node = node_with(limits.children, entries, [])
   links = links_for(limits.children)
   expect encode_packed(node, links).bytes.size > room
-  expect read_back(encode(node, links, room)) == node
+  expect read_back(encode(node, links, room)) == fields(node)
 }
 
 test "bytes that are cut short or out of order aren't a node" {

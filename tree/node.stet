@@ -10,7 +10,8 @@ pub data Stub {
   link: Link,
   level: u32,
   has_deletions: Bool = false,
-  peeks: Size = 0,  // How many queries have read part of it.
+  peeks: Size = 0,                              // How many queries have read part of it.
+  node: ProofOnly<Node> = proof_only(Node {}),  // The node that was written there.
 }
 
 pub data Node {
@@ -26,6 +27,27 @@ pub data Node {
   // Where the flash has this node as it is now. A node with none is dirty, and so is its parent.
   link: Link? = none,
   last_used: Size = 0,
+  bytes: ProofOnly<List<u8>> = proof_only([]),  // What was written at `link`.
+}
+
+// The part of a node that goes on the flash.
+pub spec data Contents { level: u32, messages: Messages, pivots: List<u64>, links: List<Link?> }
+
+pub spec fn Node.contents(self) -> Contents {
+  Contents {
+    level: @level,
+    messages: @messages,
+    pivots: @pivots,
+    links: @children.map(child => child.node().link),
+  }
+}
+
+// The node that a child stands for, whether or not it's cached.
+pub spec fn Child.node(self) -> Node {
+  match self {
+    :stored(stub) => stub.node
+    :cached(node) => node
+  }
 }
 
 // The most that a node can hold.

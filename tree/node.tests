@@ -1,3 +1,4 @@
+import ../tests/nodes { fields, stubs }
 import ./entries { Entry }
 
 fn node_with(pivots: [u64], keys: [u64]) -> Node {
@@ -34,7 +35,7 @@ test "a split cuts a deletion that crosses its pivot, and a join mends it" {
   left.messages.delete(Span { first: 15, last: 25 })
   (pivot, right) = left.split()
   expect pivot == 20 and left.pivots == [10] and right.pivots == [30]
-  expect left.children + right.children == node_with([10, 20, 30], []).children
+  expect stubs(left.children + right.children) == stubs(node_with([10, 20, 30], []).children)
   expect left.messages.deletions == [Span { first: 15, last: 19 }]
   expect right.messages.deletions == [Span { first: 20, last: 25 }]
   expect left.messages.entries.size() == 1 and right.messages.answer(35) == :found(35)
@@ -42,5 +43,5 @@ test "a split cuts a deletion that crosses its pivot, and a join mends it" {
   left.join(pivot, right)
   var whole = node_with([10, 20, 30], [5, 35])
   whole.messages.delete(Span { first: 15, last: 25 })
-  expect left == whole
+  expect fields(left) == fields(whole)
 }

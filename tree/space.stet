@@ -39,6 +39,7 @@ pub fn Space.restore(edit self, block: Size) -> Bool {
   claim result == (block < old @blocks.size and old @blocks[block] == :free)
   claim every other: Int {
     @protects(other) == ((result and other == block) or (old self).protects(other))
+      and @holds_node(other) == ((result and other == block) or (old self).holds_node(other))
   }
 
   if @blocks.get(block) != :free { return false }

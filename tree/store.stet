@@ -38,8 +38,22 @@ pub fn Store.new() -> Store {
 
 // Carries on from a checkpoint, given the blocks of the nodes under its root.
 pub fn Store.restore(edit self, last: Record, blocks: [Size]) {
+  claim every block: Size {
+    if succeeds {
+      is_given = block == last.root.block or blocks.has(block)
+      @space.protects(block) == (is_given or (old @space).protects(block))
+        and @space.holds_node(block) == (is_given or (old @space).holds_node(block))
+    }
+  }
+
   // The root comes last, so that wear goes on from where it had got to.
-  for block in blocks + [Size(last.root.block)] {
+  all = blocks + [Size(last.root.block)]
+  for done, block in all {
+    invariant every other: Size {
+      @space.protects(other) == (all[..done].has(other) or (old @space).protects(other))
+        and @space.holds_node(other) == (all[..done].has(other) or (old @space).holds_node(other))
+    }
+
     if not @space.restore(block) { fail Error.damaged(block) }
   }
 
@@ -54,13 +68,34 @@ spec fn Store.may_write(self, block: Int) -> Bool {
   not @space.protects(block) and not @space.holds_node(block) and not @has_failed
 }
 
+spec fn is_page_of(node: [u8], start: Int, page: [u8]) -> Bool {
+  start >= 0 and every at, byte in page {
+    byte == if start + at < node.size { node[start + at] } else { erased }
+  }
+}
+
 // Writes a node to a free block.
 pub fn Store.write(edit self, node: Image) -> Link {
   require node.bytes.size <= max_node_size(@geometry)
   claim before Flash.erase(block) { (old self).may_write(block) }
   claim before Flash.program(block, _, _) { (old self).may_write(block) }
   claim if fails { @has_failed }
-  claim if succeeds { @space.holds_node(result.block) }
+  claim if succeeds {
+    @space.holds_node(result.block) and result.size == node.outline_size
+  }
+
+  // The node's bytes are programmed into that block, a page at a time.
+  claim before Flash.program(_, page, bytes) {
+    page == Flash.program.calls.size
+      and is_page_of(node.bytes, page * old @geometry.page_size, bytes)
+      and bytes.size == old @geometry.page_size
+  }
+
+  claim if succeeds {
+    Flash.program.calls.size * @geometry.page_size >= node.bytes.size
+      and every Flash.program(block, _, _) returned _ { block == result.block }
+  }
+
   claim if succeeds {
     @bytes_written == old @bytes_written + Flash.program.calls.sum(call => call.args.bytes.size)
   }
