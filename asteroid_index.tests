@@ -4,11 +4,18 @@ import ./tests/model {
   Model, Workload, apply, changes_for, everything, key_at, key_count, tiny_blocks,
 }
 import ./tree/messages { all_keys }
+import ./tree/record { Link }
 import ./tree/stored { read_node, read_outline }
 
 with Flash = Chip.new(tiny_blocks(400))
 
 data Census { nodes: Int = 0, cached: Int = 0, dirty: Int = 0, levels: List<u32> = [] }
+
+fn read_whole(link: Link) -> Node {
+  var reader = Store.new()
+  outline = read_outline(edit reader, link)
+  read_node(edit reader, outline)
+}
 
 // Checks the shape of the whole tree, and the counts that are kept about it.
 fn Index.audit(self) -> ignorable Census {
@@ -44,7 +51,7 @@ fn Index.audit_node(self, node: Node, span: Span, edit census: Census) {
   for index, child in node.children {
     below = match child {
       :cached(cached) => copy cached
-      :stored(stub) => read_node(@cache.store, read_outline(@cache.store, stub.link))
+      :stored(stub) => read_whole(stub.link)
     }
 
     if child is :cached(_) { census.cached += 1 }

@@ -82,11 +82,12 @@ fn recovered(edit chip: Chip) -> Model? {
 
 fn checkpoint_nodes() -> List<Written> {
   last = Store.new().last_record() else panic("a record has just been written")
-  nodes_under(Store.new(), last.root)
+  var store = Store.new()
+  nodes_under(edit store, last.root)
 }
 
-fn nodes_under(store: Store, link: Link) -> List<Written> {
-  outline = read_outline(store, link)
+fn nodes_under(edit store: Store, link: Link) -> List<Written> {
+  outline = read_outline(edit store, link)
   var nodes: List<Written> = []
   nodes.push(Written {
     block: link.block,
@@ -94,8 +95,8 @@ fn nodes_under(store: Store, link: Link) -> List<Written> {
     is_packed: outline.chunk_count > 0,
   })
 
-  for child in read_node(store, outline).children {
-    if child is :stored(below) { nodes.append(nodes_under(store, below.link)) }
+  for child in read_node(edit store, outline).children {
+    if child is :stored(below) { nodes.append(nodes_under(edit store, below.link)) }
   }
 
   nodes

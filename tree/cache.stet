@@ -3,6 +3,7 @@
 
 import ./errors { Error }
 import ./layout { Image, Outline }
+import ./messages { Answer, Messages, Span }
 import ./node { Child, Node, Stub }
 import ./record { Link, Record }
 import ./store { Store, max_node_size }
@@ -31,7 +32,8 @@ pub fn Cache.spare_blocks(self) -> Int { @store.space.free_count - @dirty_count 
 // Returns a checkpoint's root, and marks the blocks of its tree as in use.
 pub fn Cache.recover(edit self, last: Record) -> Node {
   @nodes_read += 1
-  root = stored.read_node(@store, stored.read_outline(@store, last.root))
+  outline = stored.read_outline(edit @store, last.root)
+  root = @read_node(outline)
   if root.is_leaf() { fail Error.damaged(last.root.block) }
   var tally = Tally {}
   for child in root.children { @add_up(child, edit tally) }
@@ -87,7 +89,7 @@ pub fn Cache.peek(edit self, edit child: Child) -> Outline? {
     return outline
   }
 
-  child = :cached(stored.read_node(@store, outline))
+  child = :cached(@read_node(outline))
   @count_node()
   none
 }
@@ -96,7 +98,7 @@ pub fn Cache.peek(edit self, edit child: Child) -> Outline? {
 pub fn load(edit child: Child, edit cache: Cache) -> edit Node fails Error {
   if child is :stored(stub) {
     outline = cache.read_outline(stub)
-    child = :cached(stored.read_node(cache.store, outline))
+    child = :cached(cache.read_node(outline))
     cache.count_node()
   }
 
@@ -107,9 +109,21 @@ pub fn load(edit child: Child, edit cache: Cache) -> edit Node fails Error {
 }
 
 pub fn Cache.read_outline(edit self, stub: Stub) -> Outline {
-  outline = stored.read_child_outline(@store, stub)
+  outline = stored.read_child_outline(edit @store, stub)
   @nodes_read += 1
   outline
+}
+
+pub fn Cache.read_node(edit self, outline: Outline) -> Node {
+  stored.read_node(edit @store, outline)
+}
+
+pub fn Cache.read_messages(edit self, outline: Outline, span: Span) -> Messages {
+  stored.read_messages(edit @store, outline, span)
+}
+
+pub fn Cache.read_answer(edit self, outline: Outline, key: u64) -> Answer {
+  stored.answer(edit @store, outline, key)
 }
 
 fn Cache.encode(self, node: Node, links: [Link]) -> Image {

@@ -138,6 +138,19 @@ pub spec fn keys_rise(keys: [u64]) -> Bool {
   }
 }
 
+// How many of some rising keys are below a bound.
+pub spec fn rank(keys: [u64], bound: Int) -> Int {
+  opaque
+
+  claim 0 <= result <= keys.size
+  claim (result == 0 or keys[result - 1] < bound) and (result == keys.size or keys[result] >= bound)
+  claim if keys_rise(keys) {
+    every i, key in keys { (i < result) == (key < bound) }
+  }
+
+  keys.find_where(key => key >= bound) else keys.size
+}
+
 pub fn count_below(keys: [u64], key: u64) -> Size {
   claim result <= keys.size
   claim if keys_rise(keys) {

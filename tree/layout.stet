@@ -16,7 +16,7 @@ part proofs/layout
 
 import crc
 import ./chunk
-import ./entries { Entries, keys_rise }
+import ./entries { Entries, keys_rise, rank }
 import ./messages { Messages, Span }
 import ./node { Contents, Limits, Node, Stub }
 import ./record { Link }
@@ -190,10 +190,50 @@ pub type Outline {
   // The node's deletions, and its entries too if it isn't packed.
   pub readonly messages: Messages,
   bytes: List<u8>,
+  pub readonly node: ProofOnly<Node>,  // The node that was written at `link`.
+}
+
+// Whether the outline is that of its node.
+pub spec fn Outline.is_true(self) -> Bool {
+  entries = @node.messages.entries
+  @node.is_at(@link)
+    and @bytes.size == @link.size
+    and appears_at(@node.bytes, @bytes, 0)
+    and @level == @node.level
+    and @child_count == @node.children.size
+    and @entry_count == entries.keys.size
+    and @messages.deletions == @node.messages.deletions
+    and is_frame(
+      @bytes,
+      @node.contents(),
+      if @chunk_count == 0 { @entry_count } else { @chunk_count },
+    )
+    and if @chunk_count == 0 {
+      @messages == @node.messages
+    } else {
+      @messages.entries.keys.is_empty()
+        and @chunk_count == (@entry_count + chunk.capacity - 1) / chunk.capacity
+        and every index in 0..@chunk_count {
+          has_chunk(
+            @node.bytes,
+            @link.size,
+            header_size + @child_count * child_size,
+            entries,
+            index,
+          )
+        }
+    }
 }
 
 // Returns none if the bytes aren't an outline.
-pub fn Outline.of(link: Link, take bytes: List<u8>) -> Outline? {
+pub fn Outline.of(link: Link, take bytes: List<u8>, node: ProofOnly<Node>) -> Outline? {
+  claim if result is some(outline) {
+    outline.link == link
+      and outline.node == node
+      and (outline.is_true()
+        or not (node.is_at(link) and bytes.size == link.size and appears_at(node.bytes, bytes, 0)))
+  }
+
   if bytes.size < header_size { return none }
   (level, child_count) = (bytes.load_le32(0), Size(bytes.load_le32(4)))
   if (level == 0) != (child_count == 0) { return none }
@@ -207,11 +247,26 @@ pub fn Outline.of(link: Link, take bytes: List<u8>) -> Outline? {
 
   entries = if is_packed { Entries {} } else { decode_rows(bytes[rows_start..rows_end]) }
   messages = try Messages.of(entries, try decode_spans(bytes[rows_end..]))
-  Outline { link, level, child_count, entry_count, chunk_count, messages, bytes }
+  proof if node.is_at(link) and bytes.size == link.size and appears_at(node.bytes, bytes, 0) {
+    unfold spells(node.bytes, link.size, node.contents())
+    prove node.bytes[..link.size] == bytes
+    prove node.bytes.load_le32(8) == bytes.load_le32(8)
+    prove level == node.level
+      and child_count == node.children.size
+      and entry_count == node.messages.entries.keys.size
+    prove messages.deletions == node.messages.deletions
+    prove is_packed or messages.entries == node.messages.entries
+  }
+
+  Outline { link, level, child_count, entry_count, chunk_count, messages, bytes, node }
 }
 
 pub fn Outline.child(self, index: Size) -> Stub {
   require index < @child_count
+  claim result.level == @level - 1
+  claim if @is_true() {
+    result.node == @node.children[index].node() and result.node.link == result.link
+  }
 
   at = header_size + index * child_size
   Stub {
@@ -222,19 +277,34 @@ pub fn Outline.child(self, index: Size) -> Stub {
     },
     level: @level - 1,
     has_deletions: @bytes.load_le32(at + 12) != 0,
+    node: proof_only(
+      if index < @node.children.size { @node.children[index].node() } else { @node }
+    ),
   }
 }
 
 // Returns the pivot before a child.
 pub fn Outline.child_start(self, index: Size) -> u64 {
+  claim if @is_true() and 0 < index < @child_count { @node.pivots.get(index - 1) == result }
+
   @bytes.load_le64(header_size + index * child_size + 16)
 }
 
 pub fn Outline.child_index(self, key: u64) -> Size {
   require @child_count > 0
+  claim if @is_true() and @node.pivots.size + 1 == @child_count and keys_rise(@node.pivots) {
+    result == @node.route(key)
+  }
 
   if @child_count == 1 { return 0 }
-  count_through(@bytes[header_size + child_size + 16..], @child_count - 1, child_size, key)
+  pivots = @bytes[header_size + child_size + 16..]
+  prove if @is_true() and @node.pivots.size + 1 == @child_count {
+    every i, pivot in @node.pivots {
+      @node.contents().links.get(i + 1) is not none and pivots.le64(i * child_size) == pivot
+    }
+  }
+
+  count_through(pivots, @child_count - 1, child_size, key, proof_only(@node.pivots))
 }
 
 // What a row says of its chunk. `start` and `end` are offsets in the block.
@@ -242,6 +312,11 @@ pub data Place { first_key: u64, start: Size, end: Size, checksum: u32 }
 
 pub fn Outline.place(self, index: Size) -> Place {
   require index < @chunk_count
+  claim if @is_true() {
+    result.start <= result.end <= @node.bytes.size
+      and packs(@node.bytes[result.start..result.end], @node.messages.entries, index)
+      and @node.messages.entries.keys.get(index * chunk.capacity) == result.first_key
+  }
 
   row = header_size + @child_count * child_size + index * message_size
   Place {
@@ -254,12 +329,28 @@ pub fn Outline.place(self, index: Size) -> Place {
 
 // Returns the number of chunks that start at or before a key.
 pub fn Outline.chunks_through(self, key: u64) -> Size {
+  claim result <= @chunk_count
+  claim if @is_true() {
+    every index in 0..@chunk_count {
+      (index < result) == (@node.messages.entries.keys[index * chunk.capacity] <= key)
+    }
+  }
+
   rows_start = header_size + @child_count * child_size
-  count_through(@bytes[rows_start..], @chunk_count, message_size, key)
+  spec first_keys = range_list(0, @chunk_count)
+    .map(index => @node.messages.entries.keys.get(index * chunk.capacity) else 0)
+  prove if @is_true() {
+    keys_rise(first_keys)
+      and every i, each in first_keys { @bytes[rows_start..].le64(i * message_size) == each }
+  }
+
+  count_through(@bytes[rows_start..], @chunk_count, message_size, key, proof_only(first_keys))
 }
 
 // Cuts a span short where a chunk starts, once it's sure to have `count` of this node's entries.
 pub fn Outline.narrowed(self, span: Span, count: Size) -> Span {
+  claim result.first == span.first and result.last <= span.last
+
   if @chunk_count == 0 { return @messages.narrowed(span, count) }
   beyond = @chunks_through(span.first) + count.ceil_div(chunk.capacity)
   if beyond >= @chunk_count { return span }
@@ -267,19 +358,43 @@ pub fn Outline.narrowed(self, span: Span, count: Size) -> Span {
 }
 
 // Searches `count` rising u64s, which are `stride` bytes apart, for how many are at most `key`.
-inline fn count_through(bytes: [u8], count: Size, stride: Size, key: u64) -> Size {
+inline fn count_through(
+  bytes: [u8],
+  count: Size,
+  stride: Size,
+  key: u64,
+  numbers: ProofOnly<List<u64>>,
+) -> Size {
+  spec are_there = numbers.size == count
+    and keys_rise(numbers)
+    and every i, number in numbers { bytes.le64(i * stride) == number }
+  claim result <= count
+  claim if are_there { result == rank(numbers, key + 1) }
+
   if count == 0 { return 0 }
   var low: Size = 0, left = count
   while left > 1 {
+    invariant left >= 1 and low + left <= count
+    invariant if are_there {
+      (low == 0 or numbers[low] <= key) and (low + left == count or key < numbers[low + left])
+    }
+
     half = left / 2
+    prove if are_there { bytes.le64((low + half) * stride) == numbers[low + half] }
     low += half * Int(bytes.load_le64((low + half) * stride) <= key)
     left -= half
   }
 
+  prove if are_there { bytes.le64(low * stride) == numbers[low] }
   low + Int(bytes.load_le64(low * stride) <= key)
 }
 
 simd fn decode_rows(bytes: [u8]) -> Entries {
+  claim result.keys.size == bytes.size / message_size and result.values.size == result.keys.size
+  claim every index, key in result.keys {
+    has_row(bytes, index * message_size, key, result.values[index])
+  }
+
   count = bytes.size / message_size
   Entries {
     keys: List.filled_by(count, index => bytes.load_le64(index * message_size)),
@@ -288,8 +403,18 @@ simd fn decode_rows(bytes: [u8]) -> Entries {
 }
 
 fn decode_spans(bytes: [u8]) -> List<Span>? {
+  proved require bytes.size % message_size == 0
+  claim if result is some(spans) {
+    spans.size * message_size == bytes.size
+      and every index, span in spans { has_row(bytes, index * message_size, span.first, span.last) }
+  }
+
   var spans = List<Span>()
-  for at in 0..bytes.size by message_size {
+  for row in 0..bytes.size / message_size {
+    invariant spans.size == row
+      and every index, span in spans { has_row(bytes, index * message_size, span.first, span.last) }
+
+    at = row * message_size
     (first, last) = (bytes.load_le64(at), bytes.load_le64(at + 8))
     if first > last { return none }
     spans.push(Span { first, last })

@@ -30,7 +30,8 @@ with Flash = Chip.new(geometry)
 fn read_back(image: Image) -> Fields {
   var store = Store.new()
   link = store.write(image)
-  fields(Node { ..read_node(store, read_outline(store, link)), link: none })
+  outline = read_outline(edit store, link)
+  fields(Node { ..read_node(edit store, outline), link: none })
 }
 
 fn scattered(count: Size) -> List<Entry> {
@@ -74,10 +75,12 @@ test "bytes that are cut short or out of order aren't a node" {
   entries = [Entry { key: 1, value: 1 }, Entry { key: 2, value: 2 }]
   var bytes = encode(node_with(2, entries, [Span { first: 5, last: 6 }]), links_for(2), room).bytes
   link = links_for(1)[0]
-  for size in 0..bytes.size { expect Outline.of(link, bytes[..size]) is none }
+  for size in 0..bytes.size {
+    expect Outline.of(link, bytes[..size], Node.unknown()) is none
+  }
 
   bytes.store_le64(header_size + 2 * child_size, 2)
-  expect Outline.of(link, bytes) is none
+  expect Outline.of(link, bytes, Node.unknown()) is none
 }
 
 test "a changed row or chunk is reported, even if the outline's checksum agrees" {

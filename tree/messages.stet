@@ -284,6 +284,8 @@ fn push_joining(edit spans: List<Span>, span: Span) {
 
 // Cuts a span short before its first entry beyond `count`, which keeps at least one key.
 pub fn Messages.narrowed(self, span: Span, count: Size) -> Span {
+  claim result.first == span.first and result.last <= span.last
+
   beyond =
     @entries.keys.get(count_below(@entries.keys, span.first) + max(count, 1)) else return span
   Span { first: span.first, last: min(span.last, beyond - 1) }
@@ -298,6 +300,7 @@ pub fn Messages.count_within(self, span: Span) -> Int {
 
 // Returns a copy of the messages that concern a span, with the deletions trimmed to it.
 pub fn Messages.within(self, span: Span) -> Messages {
+  claim if span == all_keys { result == self }
   claim every key: u64 {
     result.says(key) == if span.has(key) { @says(key) } else { :unknown }
   }

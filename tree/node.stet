@@ -1,5 +1,7 @@
 // A node of the tree as it's held in memory. It owns those of its children that are cached.
 
+import ./entries { keys_rise, rank }
+import ./layout { spells }
 import ./messages { Messages, Span, all_keys }
 import ./record { Link }
 
@@ -30,6 +32,9 @@ pub data Node {
   bytes: ProofOnly<List<u8>> = proof_only([]),  // What was written at `link`.
 }
 
+// Stands in for a node that was written, where no claim is to be made about it.
+pub fn Node.unknown() -> ProofOnly<Node> { proof_only(Node {}) }
+
 // The part of a node that goes on the flash.
 pub spec data Contents { level: u32, messages: Messages, pivots: List<u64>, links: List<Link?> }
 
@@ -41,6 +46,14 @@ pub spec fn Node.contents(self) -> Contents {
     links: @children.map(child => child.node().link),
   }
 }
+
+// Whether this is just what was written at a link.
+pub spec fn Node.is_at(self, link: Link) -> Bool {
+  @link == link and spells(@bytes, link.size, @contents())
+}
+
+// The child that a key belongs to.
+pub spec fn Node.route(self, key: u64) -> Int { rank(@pivots, key + 1) }
 
 // The node that a child stands for, whether or not it's cached.
 pub spec fn Child.node(self) -> Node {
@@ -67,7 +80,11 @@ pub fn Child.has_deletions(self) -> Bool {
   }
 }
 
-pub fn Node.child_index(self, key: u64) -> Size { @pivots.partition_point(pivot => pivot <= key) }
+pub fn Node.child_index(self, key: u64) -> Size {
+  claim if keys_rise(@pivots) { result == @route(key) }
+
+  @pivots.partition_point(pivot => pivot <= key)
+}
 
 // Returns the keys that belong to a child, given those that belong to this node.
 pub fn Node.child_span(self, index: Size, own: Span = all_keys) -> Span {

@@ -9,7 +9,6 @@ import ./inbox { Inbox }
 import ./messages { Messages, Span, all_keys }
 import ./node { Limits, Node, Stub }
 import ./shape
-import ./stored
 
 type Pour {
   inbox: read Inbox,
@@ -113,7 +112,7 @@ fn Pour.rewrite(
   if with_inbox and not is_left_in_inbox { batch.absorb(@inbox.entries_within(own)) }
 
   outline = cache.read_outline(stub)
-  var node = Node { ..stored.read_node(cache.store, outline), link: none }
+  var node = Node { ..cache.read_node(outline), link: none }
   @replaced.push(stub)
   node.messages.absorb(batch)
   cache.note_held(@held + node.messages.size().ceil_div(@limits.messages))

@@ -5,7 +5,6 @@ import ./cache { Cache, load }
 import ./layout { Outline }
 import ./messages { Answer, Messages, Span }
 import ./node { Node }
-import ./stored
 
 // The highest message about a key is the newest, so the search stops there.
 pub fn answer(edit node: Node, key: u64, edit cache: Cache) -> Answer {
@@ -19,7 +18,7 @@ pub fn answer(edit node: Node, key: u64, edit cache: Cache) -> Answer {
 }
 
 fn stored_answer(outline: Outline, key: u64, edit cache: Cache) -> Answer {
-  own = stored.answer(cache.store, outline, key)
+  own = cache.read_answer(outline, key)
   if own is not :unknown or outline.level == 0 { return own }
 
   // allow(may-not-terminate): each call is one level lower.
@@ -61,7 +60,7 @@ pub fn first_run(edit node: Node, wanted: Span, count: Size, edit cache: Cache) 
 fn first_stored_run(outline: Outline, wanted: Span, count: Size, edit cache: Cache) -> Run {
   var span = outline.narrowed(wanted, count)
   if outline.level == 0 {
-    return Run { in_leaf: stored.read_messages(cache.store, outline, span), last: span.last }
+    return Run { in_leaf: cache.read_messages(outline, span), last: span.last }
   }
 
   var run = hidden_run(outline.messages, span) else {
@@ -74,7 +73,7 @@ fn first_stored_run(outline: Outline, wanted: Span, count: Size, edit cache: Cac
     first_stored_run(cache.read_outline(outline.child(index)), span, count, edit cache)
   }
 
-  run.apply(stored.read_messages(cache.store, outline, Span { first: span.first, last: run.last }))
+  run.apply(cache.read_messages(outline, Span { first: span.first, last: run.last }))
   run
 }
 

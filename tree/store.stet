@@ -18,7 +18,14 @@ pub type Store {
   // A record whose write failed may still have landed. Then it's unknown which checkpoint has to be
   // protected, so nothing more is written.
   pub readonly has_failed: Bool = false,
+
+  // All the bytes that have passed a checksum were the ones that had been written. That's all that
+  // the proofs take on trust about the flash.
+  pub readonly is_intact: ProofOnly<Bool> = proof_only(true),
 }
+  claim every pub method {
+    if @is_trusted() { (old self).is_trusted() }
+  }
   claim every pub method {
     if old @has_failed { @has_failed }
   }
@@ -29,6 +36,16 @@ pub type Store {
       if (old @space).protects(block) { @space.protects(block) }
     }
   }
+
+// The condition of every claim about what the tree holds. Once it's false, it stays false.
+pub spec fn Store.is_trusted(self) -> Bool { @is_intact and not @has_failed }
+
+// Notes that some bytes from an offset in a block have passed their checksum.
+pub inline fn Store.trust(edit self, _bytes: [u8], _offset: Size, _written: ProofOnly<List<u8>>) {
+  claim @is_intact == (old @is_intact and appears_at(_written, _bytes, _offset))
+
+  @is_intact = proof_only(@is_intact and appears_at(_written, _bytes, _offset))
+}
 
 // Returns a store that takes every block to be free.
 pub fn Store.new() -> Store {
@@ -165,6 +182,8 @@ pub fn Store.release(edit self, block: Size) { @space.release(block) }
 
 // Reads the part of a node that its link covers.
 pub fn Store.read(self, link: Link) -> List<u8> {
+  claim if succeeds { result.size == link.size }
+
   if link.block >= @geometry.blocks or link.size > max_node_size(@geometry) {
     fail Error.damaged(link.block)
   }
