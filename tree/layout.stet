@@ -293,7 +293,7 @@ pub fn Outline.child_start(self, index: Size) -> u64 {
 pub fn Outline.child_index(self, key: u64) -> Size {
   require @child_count > 0
   claim if @is_true() and @node.pivots.size + 1 == @child_count and keys_rise(@node.pivots) {
-    result == @node.route(key)
+    result == @node.row().route(key)
   }
 
   if @child_count == 1 { return 0 }

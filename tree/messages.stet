@@ -16,11 +16,27 @@ pub fn Span.has(self, key: u64) -> Bool { @first <= key <= @last }
 
 pub fn Span.covers(self, other: Span) -> Bool { @has(other.first) and @has(other.last) }
 
+// The two parts of a span, if the pivot leaves a key in each.
+pub spec fn Span.before(self, pivot: u64) -> Span {
+  Span { first: @first, last: u64(max(@first, pivot - 1)) }
+}
+
+pub spec fn Span.from(self, pivot: u64) -> Span { Span { first: min(pivot, @last), last: @last } }
+
 // What a batch says about a key. If it's `unknown`, older messages decide.
 pub type Answer = found(u64) | deleted | unknown
 
 pub spec fn Answer.over(self, older: Answer) -> Answer {
   if self is :unknown { older } else { self }
+}
+
+// A key's value, given the one that it has lower in the tree.
+pub spec fn Answer.value(self, lower: u64?) -> u64? {
+  match self {
+    :found(value) => value
+    :deleted => none
+    :unknown => lower
+  }
 }
 
 pub type Messages {
@@ -50,6 +66,10 @@ pub spec fn Messages.says(self, key: u64) -> Answer {
 
   if @entries.keys.find(key) is some(at) { return :found(@entries.values[at]) }
   if hides(@deletions, key) { :deleted } else { :unknown }
+}
+
+pub spec fn Messages.is_inside(self, span: Span) -> Bool {
+  every key: u64 { span.has(key) or @says(key) is :unknown }
 }
 
 pub proof fn Messages.says_its_entries(self) {
@@ -180,9 +200,29 @@ pub fn Messages.absorb(edit self, newer: Messages) {
 }
 
 // A deletion's work is done when there's nothing older for it to hide.
-pub fn Messages.drop_deletions(edit self) { @deletions.clear() }
+pub fn Messages.drop_deletions(edit self) {
+  claim @deletions.is_empty() and @entries == old @entries
+  claim every key: u64 {
+    @says(key) == if (old self).says(key) is :deleted { :unknown } else { (old self).says(key) }
+  }
 
-pub fn Messages.drop_last_deletion(edit self) { @deletions.pop() }
+  @deletions.clear()
+}
+
+pub fn Messages.drop_last_deletion(edit self) {
+  claim every key: u64 {
+    @says(key)
+      == if (old self).says(key) is :deleted
+          and (old @deletions).last() is some(span)
+          and span.has(key) {
+            :unknown
+          } else {
+            (old self).says(key)
+          }
+  }
+
+  _ = @deletions.pop()
+}
 
 // Moves each run of survivors down once, however many spans there are.
 fn remove_spans(edit entries: Entries, spans: [Span]) {
@@ -369,6 +409,17 @@ fn parts_outside(spans: [Span], span: Span) -> List<Span> {
 
 // Removes the entries in a span, and leaves no deletion in their place.
 pub fn Messages.remove_entries(edit self, span: Span) {
+  claim every key: u64 {
+    @says(key)
+      == if not span.has(key) {
+        (old self).says(key)
+      } else if hides(@deletions, key) {
+        :deleted
+      } else {
+        :unknown
+      }
+  }
+
   claim every entry: Entry {
     @entries.has(entry) == ((old @entries).has(entry) and not span.has(entry.key))
   }

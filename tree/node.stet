@@ -1,5 +1,7 @@
 // A node of the tree as it's held in memory. It owns those of its children that are cached.
 
+part meaning, proofs/node
+
 import ./entries { keys_rise, rank }
 import ./layout { spells }
 import ./messages { Messages, Span, all_keys }
@@ -35,34 +37,6 @@ pub data Node {
 // Stands in for a node that was written, where no claim is to be made about it.
 pub fn Node.unknown() -> ProofOnly<Node> { proof_only(Node {}) }
 
-// The part of a node that goes on the flash.
-pub spec data Contents { level: u32, messages: Messages, pivots: List<u64>, links: List<Link?> }
-
-pub spec fn Node.contents(self) -> Contents {
-  Contents {
-    level: @level,
-    messages: @messages,
-    pivots: @pivots,
-    links: @children.map(child => child.node().link),
-  }
-}
-
-// Whether this is just what was written at a link.
-pub spec fn Node.is_at(self, link: Link) -> Bool {
-  @link == link and spells(@bytes, link.size, @contents())
-}
-
-// The child that a key belongs to.
-pub spec fn Node.route(self, key: u64) -> Int { rank(@pivots, key + 1) }
-
-// The node that a child stands for, whether or not it's cached.
-pub spec fn Child.node(self) -> Node {
-  match self {
-    :stored(stub) => stub.node
-    :cached(node) => node
-  }
-}
-
 // The most that a node can hold.
 pub data Limits { messages: Size, children: Size }
 
@@ -81,13 +55,15 @@ pub fn Child.has_deletions(self) -> Bool {
 }
 
 pub fn Node.child_index(self, key: u64) -> Size {
-  claim if keys_rise(@pivots) { result == @route(key) }
+  claim if keys_rise(@pivots) { result == @row().route(key) }
 
   @pivots.partition_point(pivot => pivot <= key)
 }
 
 // Returns the keys that belong to a child, given those that belong to this node.
 pub fn Node.child_span(self, index: Size, own: Span = all_keys) -> Span {
+  claim index <= @pivots.size and result == @row().span_of(index, own)
+
   Span {
     first: if index == 0 { own.first } else { @pivots[index - 1] },
     last: if index == @pivots.size { own.last } else { @pivots[index] - 1 },
@@ -107,12 +83,54 @@ pub fn Node.busiest_child(self) -> (Size, Int) {
 
 // Its keys go to the child on its left, or on its right if it's the first.
 pub fn Node.remove_child(edit self, index: Size) {
+  require @children.size > 1
+  proved require @link is none
+  claim @has_shape_of(old self)
+  claim @children == (old @children).without(index)
+    and @pivots == (old @pivots).without(max(index - 1, 0))
+  claim if (old self).is_sound() {
+    every key: u64 {
+      @row().value_of(key)
+        == if (old self).row().route(key) == index { none } else { (old self).row().value_of(key) }
+    }
+  }
+
   @children.remove(index)
   @pivots.remove(if index == 0 { 0 } else { index - 1 })
+  proof removing_widens(old self, index, self)
+}
+
+// Moves the messages that are waiting for a cached child into it.
+pub fn Node.pass_batch(edit self, index: Size) {
+  proved require @link is none and index < @children.size and @children[index].node().link is none
+  claim @is_like(old self)
+
+  span = @child_span(index)
+  :cached(child) = edit @children[index] else panic("the child has been loaded")
+  child.messages.absorb(@messages.within(span))
+  @messages.forget(span)
+  if child.is_leaf() { child.messages.drop_deletions() }
+  proof batch_moves_down(old self, index, self)
 }
 
 // Moves the upper half of this node to a new one, and returns that with the pivot between them.
 pub fn Node.split(edit self) -> (u64, Node) {
+  require not @is_leaf() or @messages.entries.size() >= 2
+  proved require @link is none
+  claim @link is none
+    and result.1.link is none
+    and @level == old @level
+    and result.1.level == @level
+  claim @children + result.1.children == old @children or @level == 0
+  claim if (old self).is_whole() { @is_whole() and result.1.is_whole() }
+  claim every own: Span {
+    if (old self).is_whole() and (old self).is_inside(own) {
+      are_halves(self, result.0, result.1, own)
+    }
+  }
+
+  claim if (old self).is_sound() { is_joined(self, result.0, result.1, old self) }
+
   var right = Node { level: @level }
   pivot = if @is_leaf() {
     @messages.entries.keys[@messages.entries.size() / 2]
@@ -126,14 +144,29 @@ pub fn Node.split(edit self) -> (u64, Node) {
   upper = Span { first: pivot, last: all_keys.last }
   right.messages = @messages.within(upper)
   @messages.forget(upper)
+  proof halves_make_node(self, pivot, right, old self)
   (pivot, right)
 }
 
 // Undoes a split.
 pub fn Node.join(edit self, pivot: u64, take right: Node) {
+  proved require @link is none
+  spec are_whole =
+    (old self).is_whole() and (old right).is_whole() and old right.level == old @level
+  claim if are_whole { @is_whole() and @children == old @children + right.children }
+  claim every own: Span {
+    if are_whole and are_halves(old self, pivot, right, own) {
+      @is_inside(own) and is_joined(old self, pivot, right, self)
+    }
+  }
+
+  spec upper = right
   @messages.absorb(right.messages)  // They have no keys in common, so neither hides the other.
-  if @is_leaf() { return }
-  @pivots.push(pivot)
-  @pivots.extend(right.pivots)
-  @children.append(take right.children)
+  if not @is_leaf() {
+    @pivots.push(pivot)
+    @pivots.extend(right.pivots)
+    @children.append(take right.children)
+  }
+
+  proof node_is_halves(old self, pivot, upper, self)
 }
