@@ -3,7 +3,7 @@
 
 import ./errors { Error }
 import ./layout { Image, Outline }
-import ./messages { Answer, Messages, Span }
+import ./messages { Answer, Messages, Span, all_keys }
 import ./node { Child, Node, Stub }
 import ./record { Link, Record }
 import ./store { Store, max_node_size }
@@ -23,8 +23,32 @@ pub type Cache {
   pub readonly level_sizes: List<Size> = [],
   clock: Size = 0,
 }
+  claim every method {
+    if @is_trusted() { (old self).is_trusted() }
+  }
 
-pub fn Cache.new(take store: Store) -> Cache { Cache { store } }
+pub spec fn Cache.is_trusted(self) -> Bool { @store.is_trusted() }
+
+// What any work on a subtree has to leave true, even if it fails partway.
+pub spec fn Cache.keeps(self, before: Cache, node: Node, was: Node) -> Bool {
+  if @is_trusted() { before.is_trusted() and node.is_like(was) } else { true }
+}
+
+pub spec fn Cache.keeps_child(self, before: Cache, child: Child, was: Child) -> Bool {
+  if @is_trusted() { before.is_trusted() and child.is_like(was) } else { true }
+}
+
+// Moving a child between memory and the flash leaves its link, so its parent stays as it was
+// written.
+pub spec fn Cache.only_moves(self, before: Cache, child: Child, was: Child) -> Bool {
+  @keeps_child(before, child, was) and (not was.is_whole() or child.node().link == was.node().link)
+}
+
+pub fn Cache.new(take store: Store) -> Cache {
+  claim result.store == store
+
+  Cache { store }
+}
 
 // The free blocks that would be left if every dirty node were written.
 pub fn Cache.spare_blocks(self) -> Int { @store.space.free_count - @dirty_count }
@@ -82,6 +106,11 @@ pub fn Cache.discard(edit self, child: Child) {
 // node is cached once queries have read about as many chunks of it as it has, so that a busy one
 // soon costs no reads, and scattered queries don't churn the cache.
 pub fn Cache.peek(edit self, edit child: Child) -> Outline? {
+  claim @only_moves(old self, child, old child)
+  claim if succeeds and result is some(outline) and @is_trusted() and (old child).is_whole() {
+    outline.is_true() and outline.node == child.node()
+  }
+
   :stored(stub) = edit child else return none
   outline = @read_outline(stub)
   if stub.peeks < outline.chunk_count {
@@ -96,33 +125,72 @@ pub fn Cache.peek(edit self, edit child: Child) -> Outline? {
 
 // Returns a child's node, after reading it from the flash if it isn't cached.
 pub fn load(edit child: Child, edit cache: Cache) -> edit Node fails Error {
-  if child is :stored(stub) {
-    outline = cache.read_outline(stub)
-    child = :cached(cache.read_node(outline))
-    cache.count_node()
-  }
-
+  cache.fetch(edit child)
   :cached(node) = edit child else panic("the child has just been cached")
-  cache.clock += 1
-  node.last_used = cache.clock
   node
 }
 
+fn Cache.fetch(edit self, edit child: Child) {
+  claim @only_moves(old self, child, old child)
+  claim if succeeds { child is :cached(_) }
+  claim if old child is :cached(was) {
+    succeeds and child is :cached(node) and node == Node { ..was, last_used: node.last_used }
+  }
+
+  if child is :stored(stub) {
+    outline = @read_outline(stub)
+    child = :cached(@read_node(outline))
+    @count_node()
+  }
+
+  @clock += 1
+  if edit child is :cached(node) { node.last_used = @clock }
+}
+
 pub fn Cache.read_outline(edit self, stub: Stub) -> Outline {
+  claim if succeeds {
+    result.link == stub.link and result.level == stub.level and result.node == stub.node
+  }
+
+  claim if succeeds and @is_trusted() and Child.stored(stub).is_whole() { result.is_true() }
+
   outline = stored.read_child_outline(edit @store, stub)
   @nodes_read += 1
   outline
 }
 
 pub fn Cache.read_node(edit self, outline: Outline) -> Node {
-  stored.read_node(edit @store, outline)
+  claim if succeeds {
+    result.link == outline.link and result.level == outline.level
+  }
+
+  claim if succeeds and @is_trusted() and outline.is_true() and outline.node.is_whole() {
+    result.is_like(outline.node)
+  }
+
+  node = stored.read_node(edit @store, outline)
+  prove if @is_trusted() and outline.is_true() and outline.node.is_whole() {
+    every index, child in outline.node.children { node.children[index].is_like(child) }
+  }
+
+  node
 }
 
 pub fn Cache.read_messages(edit self, outline: Outline, span: Span) -> Messages {
+  claim if succeeds and @is_trusted() and outline.is_true() {
+    every key: u64 {
+      result.says(key) == if span.has(key) { outline.node.messages.says(key) } else { :unknown }
+    }
+  }
+
   stored.read_messages(edit @store, outline, span)
 }
 
 pub fn Cache.read_answer(edit self, outline: Outline, key: u64) -> Answer {
+  claim if succeeds and @is_trusted() and outline.is_true() {
+    result == outline.node.messages.says(key)
+  }
+
   stored.answer(edit @store, outline, key)
 }
 
@@ -201,6 +269,8 @@ pub fn Cache.disown(edit self, take child: Child) -> Node {
 
 // Call this before changing a node, and for its parent before that.
 pub fn Cache.make_dirty(edit self, edit node: Node) {
+  claim node == Node { ..old node, link: none } and @keeps(old self, node, old node)
+
   link = node.link.take() else return
   @store.release(link.block)
   @dirty_count += 1
@@ -209,18 +279,32 @@ pub fn Cache.make_dirty(edit self, edit node: Node) {
 // Evicts nodes until there are at most `limit`, least recently used first. The root stays.
 pub fn Cache.trim(edit self, edit root: Node, limit: Size) {
   require limit >= 1
+  claim if fails { @store.has_failed }
+  claim @keeps(old self, root, old root) and root.link == old root.link
 
-  while @node_count > limit { @evict_below(edit root) }
+  while @node_count > limit {
+    invariant @keeps(old self, root, old root) and root.link == old root.link
+
+    @evict_below(edit root)
+  }
 }
 
 fn Cache.evict_below(edit self, edit parent: Node) {
+  claim if fails { @store.has_failed }
+  claim @keeps(old self, parent, old parent) and parent.link == old parent.link
+
   (index, _) = oldest_below(parent) else panic("every cached node is under the root")
   :cached(node) = edit parent.children[index] else panic("the oldest child is cached")
   if node.children.any(child => child is :cached(_)) { return @evict_below(edit node) }
 
   link = @write_back(edit node)
-  parent.children[index] =
-    :stored(Stub { link, level: node.level, has_deletions: node.has_deletions() })
+  parent.children[index] = :stored(Stub {
+    link,
+    level: node.level,
+    has_deletions: node.has_deletions(),
+    node: proof_only(node),
+  })
+
   @node_count -= 1
 }
 
@@ -240,31 +324,69 @@ fn oldest_below(parent: Node) -> (Size, Size)? {
 
 // Writes every dirty node, and makes the tree the last checkpoint.
 pub fn Cache.checkpoint(edit self, edit root: Node, changes: Size) {
+  claim if fails { @store.has_failed }
+  claim @keeps(old self, root, old root)
+  claim if succeeds { root.link is not none }
+
   @make_dirty(edit root)  // The record needs a fresh block, even if the root hasn't changed.
   links = @write_children(edit root)
-  root.link = @store.commit(@encode(root, links), changes)
+  image = @encode(root, links)
+  link = @store.commit(image, changes)
+  mark_written(edit root, link, image)
   @dirty_count -= 1
+}
+
+fn mark_written(edit node: Node, link: Link, image: Image) {
+  claim node == Node { ..old node, link, bytes: node.bytes }
+  claim if layout.spells(image.bytes, link.size, (old node).contents())
+      and every child in node.children { child.node().link is not none } {
+    node.is_like(old node)
+  }
+
+  (node.link, node.bytes) = (link, proof_only(image.bytes))
 }
 
 // Writes a node if it's dirty, after its dirty descendants.
 fn Cache.write_back(edit self, edit node: Node) -> Link {
+  claim if fails { @store.has_failed }
+  claim @keeps(old self, node, old node)
+  claim if succeeds { node.link == result }
+  claim if old node.link is not none { succeeds and node == old node }
+
   if node.link is some(link) { return link }
 
   // allow(may-not-terminate): each call is one level lower.
   links = @write_children(edit node)
-  link = @store.write(@encode(node, links))
-  node.link = link
+  image = @encode(node, links)
+  link = @store.write(image)
+  mark_written(edit node, link, image)
   @dirty_count -= 1
   link
 }
 
 fn Cache.write_children(edit self, edit parent: Node) -> List<Link> {
+  proved require parent.link is none
+  claim if fails { @store.has_failed }
+  claim @keeps(old self, parent, old parent) and parent.link is none
+  claim if succeeds and @is_trusted() and (old parent).is_whole() {
+    layout.has_links(parent, result)
+  }
+
   var links = List<Link>()
-  for edit child in parent.children {
-    links.push(match edit child {
+  for index in 0..parent.children.size {
+    invariant @keeps(old self, parent, old parent) and parent.link is none
+    invariant links.size == index and parent.children.size == old parent.children.size
+    invariant if @is_trusted() and (old parent).is_whole() {
+      every done, link in links { parent.children[done].node().link == link }
+    }
+
+    spec before = parent
+    links.push(match edit parent.children[index] {
       :stored(stub) => stub.link
       :cached(node) => @write_back(edit node)
     })
+
+    prove if @is_trusted() { parent.is_like(before) }
   }
 
   links

@@ -139,6 +139,7 @@ pub fn Store.write(edit self, node: Image) -> Link {
 // checkpoint.
 pub fn Store.commit(edit self, root_node: Image, changes: Size) -> Link {
   require root_node.bytes.size <= max_node_size(@geometry)
+  claim if succeeds { result.size == root_node.outline_size }
   claim before Flash.erase(block) { (old self).may_write(block) }
   claim before Flash.program(block, _, _) { (old self).may_write(block) }
   claim if fails { @has_failed }

@@ -29,6 +29,11 @@ pub proof fn Row.fits_anywhere(self, own: Span) {
   @widens(own, all_keys)
 }
 
+pub proof fn likeness_is_reflexive(node: Node, was: Node) {
+  about node.is_like(was)
+  claim if node == was { node.is_like(was) }
+}
+
 pub proof fn likeness_is_transitive(last: Node, middle: Node, first: Node) {
   about last.is_like(middle), middle.is_like(first)
   claim if last.is_like(middle) and middle.is_like(first) { last.is_like(first) }
