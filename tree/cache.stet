@@ -34,6 +34,28 @@ pub spec fn Cache.keeps(self, before: Cache, node: Node, was: Node) -> Bool {
   if @is_trusted() { before.is_trusted() and node.is_like(was) } else { true }
 }
 
+// The same for work on a dirty node's children, which leaves its own buffer alone.
+pub spec fn Cache.keeps_row(self, before: Cache, node: Node, was: Node) -> Bool {
+  @keeps(before, node, was)
+    and node.link is none
+    and node.messages == was.messages
+    and if @is_trusted() and was.is_sound() {
+      every key: u64 { node.row().value_of(key) == was.row().value_of(key) }
+    }
+}
+
+// The same for the whole tree, whose height may change.
+pub spec fn Cache.keeps_root(self, before: Cache, root: Node, was: Node) -> Bool {
+  if @is_trusted() {
+    before.is_trusted()
+      and if was.is_sound() {
+        root.is_sound() and every key: u64 { root.value_of(key) == was.value_of(key) }
+      }
+  } else {
+    true
+  }
+}
+
 pub spec fn Cache.keeps_child(self, before: Cache, child: Child, was: Child) -> Bool {
   if @is_trusted() { before.is_trusted() and child.is_like(was) } else { true }
 }
@@ -238,6 +260,7 @@ pub fn Cache.discard_loose(edit self, stub: Stub) {
 // Gives up the root, and not its children, for a dirty node that hasn't been counted.
 pub fn Cache.replace_root(edit self, edit root: Node, take new_root: Node) {
   require new_root.link is none
+  claim root == new_root
 
   @make_dirty(edit root)
   @level_sizes[root.level] -= 1
@@ -248,6 +271,7 @@ pub fn Cache.replace_root(edit self, edit root: Node, take new_root: Node) {
 // Counts a node that has just been made.
 pub fn Cache.adopt(edit self, take node: Node) -> Node {
   require node.link is none
+  claim result == Node { ..node, last_used: result.last_used }
 
   @count_node()
   @join_level(node.level)
@@ -258,6 +282,8 @@ pub fn Cache.adopt(edit self, take node: Node) -> Node {
 // Stops counting a cached child that has been taken out of the tree, and returns its node. That
 // node's own children still count, so they have to go back in.
 pub fn Cache.disown(edit self, take child: Child) -> Node {
+  claim child is :cached(was) and result == Node { ..was, link: none }
+
   :cached(taken) = take child else panic("only a cached child is merged")
   var node = taken
   @make_dirty(edit node)

@@ -8,6 +8,8 @@ import ./shape
 
 // Takes one step toward making room in the root's buffer. This makes at most two new nodes.
 pub fn step(edit root: Node, edit cache: Cache, limits: Limits) {
+  claim cache.keeps_root(old cache, root, old root) and root.link is none
+
   cache.make_dirty(edit root)
   if root.children.size < limits.children {
     step_below(edit root, edit cache, limits)
@@ -19,18 +21,17 @@ pub fn step(edit root: Node, edit cache: Cache, limits: Limits) {
 
 fn step_below(edit parent: Node, edit cache: Cache, limits: Limits) {
   require parent.children.size < limits.children  // There has to be room for a child to split.
+  proved require parent.link is none
+  claim cache.keeps(old cache, parent, old parent) and parent.link is none
 
   (index, batch_size) = parent.busiest_child()
-  span = parent.child_span(index)
   edit child = load(edit parent.children[index], edit cache)
   cache.make_dirty(edit child)
+  prove cache.keeps(old cache, parent, old parent)
 
   // A batch always fits in a leaf, once that has been split.
   if child.is_leaf() or child.messages.size() + batch_size <= limits.messages {
-    child.messages.absorb(parent.messages.within(span))
-    parent.messages.forget(span)
-    if child.is_leaf() { child.messages.drop_deletions() }
-    if child.messages.size() > limits.messages {
+    if parent.pass_batch(index) > limits.messages {
       return shape.split_child(edit parent, index, edit cache)
     }
   } else if child.children.size == limits.children {
@@ -40,5 +41,6 @@ fn step_below(edit parent: Node, edit cache: Cache, limits: Limits) {
     step_below(edit child, edit cache, limits)
   }
 
+  prove cache.keeps(old cache, parent, old parent)
   shape.merge_if_sparse(edit parent, index, edit cache, limits)
 }

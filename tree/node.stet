@@ -100,10 +100,10 @@ pub fn Node.remove_child(edit self, index: Size) {
   proof removing_widens(old self, index, self)
 }
 
-// Moves the messages that are waiting for a cached child into it.
-pub fn Node.pass_batch(edit self, index: Size) {
+// Moves the messages that are waiting for a cached child into it. Returns how many it then has.
+pub fn Node.pass_batch(edit self, index: Size) -> Int {
   proved require @link is none and index < @children.size and @children[index].node().link is none
-  claim @is_like(old self)
+  claim @is_like(old self) and @children.get(index) is some(:cached(child)) and child.link is none
 
   span = @child_span(index)
   :cached(child) = edit @children[index] else panic("the child has been loaded")
@@ -111,6 +111,7 @@ pub fn Node.pass_batch(edit self, index: Size) {
   @messages.forget(span)
   if child.is_leaf() { child.messages.drop_deletions() }
   proof batch_moves_down(old self, index, self)
+  child.messages.size()
 }
 
 // Moves the upper half of this node to a new one, and returns that with the pivot between them.

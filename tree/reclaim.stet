@@ -10,15 +10,20 @@ import ./shape
 // nodes. space_policy.step_budget says how many it may dirty.
 pub fn step(edit root: Node, edit cache: Cache, limits: Limits) {
   require root.has_deletions()
+  claim cache.keeps_root(old cache, root, old root) and root.link is none
 
   step_below(edit root, all_keys, edit cache, limits)
   shape.shrink(edit root, edit cache, limits)
 }
 
 fn step_below(edit node: Node, own: Span, edit cache: Cache, limits: Limits) {
+  claim if (old node).is_inside(own) { cache.keeps(old cache, node, old node) }
+  claim node.link is none and if cache.is_trusted() { (old cache).is_trusted() }
+
   cache.make_dirty(edit node)
   if node.messages.deletions.last() is some(span) {
     // The deletion stays until its work is done, so that a failed read changes no answer.
+    prove every key: u64 { not span.has(key) or node.messages.says(key) is not :unknown }
     purge_children(edit node, own, span, edit cache, limits)
     node.messages.drop_last_deletion()
     return
@@ -30,33 +35,159 @@ fn step_below(edit node: Node, own: Span, edit cache: Cache, limits: Limits) {
 
   // allow(may-not-terminate): each call is one level lower.
   step_below(edit load(edit node.children[index], edit cache), child_span, edit cache, limits)
+  prove if (old node).is_inside(own) { cache.keeps(old cache, node, old node) }
   shape.merge_if_sparse(edit node, index, edit cache, limits)
 }
 
 // Removes every entry in `span` that's below a node. A child that's wholly inside it is dropped
 // without reading its leaves, so only the two at its ends are visited.
 fn purge_children(edit node: Node, own: Span, span: Span, edit cache: Cache, limits: Limits) {
+  proved require node.link is none
+  spec is_valid = (old node).is_whole() and (old node).is_inside(own)
+  claim node.link is none and node.messages == old node.messages and node.level == old node.level
+  claim if cache.is_trusted() {
+    (old cache).is_trusted() and if is_valid { spares_rest(node, old node, span) }
+  }
+
+  claim if succeeds and cache.is_trusted() and is_valid {
+    every key: u64 { not span.has(key) or node.row().value_of(key) is none }
+  }
+
   first = node.child_index(span.first)
   var survivors = 0
   for index in reverse first..node.child_index(span.last) + 1 {
+    invariant node.link is none
+      and node.messages == old node.messages
+      and node.level == old node.level
+    invariant if cache.is_trusted() {
+      (old cache).is_trusted() and if is_valid { spares_rest(node, old node, span) }
+    }
+
+    invariant if cache.is_trusted() and is_valid {
+      every key: u64 {
+        not span.has(key)
+          or node.row().value_of(key) is none
+          or first <= node.row().route(key) < index
+      }
+    }
+
+    spec before = node
     child_span = node.child_span(index, own)
     if span.covers(child_span) and node.children.size > 1 {
       cache.discard(node.children[index])
-      node.remove_child(index)
-    } else {
-      edit child = load(edit node.children[index], edit cache)
-      cache.make_dirty(edit child)
-      child.messages.remove_entries(span)
-      if not child.is_leaf() {
-        // allow(may-not-terminate): each call is one level lower.
-        purge_children(edit child, child_span, span, edit cache, limits)
+      prove every key: u64 {
+        if node.is_inside(own) and node.row().route(key) == index {
+          span.has(key) or node.row().value_of(key) is none
+        }
+      } by {
+        node.row().has_nothing_outside(own, key)
       }
 
+      node.remove_child(index)
+      prove if before.is_sound() {
+        every key: u64 {
+          before.row().route(key) >= index or node.row().route(key) == before.row().route(key)
+        }
+      }
+    } else {
+      purge_child(edit node, index, child_span, span, edit cache, limits)
       survivors += 1
     }
   }
 
+  spec purged = node
   for index in reverse first..first + survivors {
+    invariant node.link is none
+      and node.messages == old node.messages
+      and node.level == old node.level
+    invariant if cache.is_trusted() {
+      (old cache).is_trusted() and if is_valid { spares_rest(node, old node, span) }
+    }
+
+    invariant if cache.is_trusted() and is_valid {
+      every key: u64 { not span.has(key) or node.row().value_of(key) is none }
+    }
+
     shape.merge_if_sparse(edit node, index, edit cache, limits)
+  }
+}
+
+// Whether a node is still valid, and its children give the same values outside a span.
+spec fn spares_rest(node: Node, was: Node, span: Span) -> Bool {
+  node.has_shape_of(was) and every key: u64 {
+    span.has(key) or node.row().value_of(key) == was.row().value_of(key)
+  }
+}
+
+proof fn children_spare_rest(node: Node, was: Node, span: Span) {
+  about spares_rest(node, was, span)
+  spec are_spared = was.is_sound()
+    and node == Node { ..was, children: node.children }
+    and node.link is none
+    and node.children.size == was.children.size
+    and every index, child in was.children {
+      now = node.children[index]
+      now == child
+        or (now.is_labeled() and now.node().has_shape_of(child.node()) and every key: u64 {
+          span.has(key) or now.node().value_of(key) == child.node().value_of(key)
+        })
+    }
+
+  claim if are_spared { spares_rest(node, was, span) }
+
+  if are_spared {
+    prove every index, child in was.children {
+      node.children[index].node().has_shape_of(child.node())
+    }
+
+    prove node.is_whole()
+    prove every own: Span {
+      if was.is_inside(own) { node.is_inside(own) }
+    }
+  }
+}
+
+fn purge_child(
+  edit parent: Node,
+  index: Size,
+  own: Span,
+  span: Span,
+  edit cache: Cache,
+  limits: Limits,
+) {
+  proved require parent.link is none
+  spec is_valid = (old parent).is_sound()
+    and index < old parent.children.size
+    and (old parent).children[index].node().is_inside(own)
+  claim parent == Node { ..old parent, children: parent.children }
+  claim if cache.is_trusted() {
+    (old cache).is_trusted() and if is_valid { spares_rest(parent, old parent, span) }
+  }
+
+  claim if succeeds and cache.is_trusted() and is_valid {
+    every key: u64 {
+      parent.row().value_of(key)
+        == if span.has(key) and parent.row().route(key) == index {
+          none
+        } else {
+          (old parent).row().value_of(key)
+        }
+    }
+  }
+
+  edit child = load(edit parent.children[index], edit cache)
+  cache.make_dirty(edit child)
+  spec loaded = child
+  spec was = (old parent).children[index].node()
+  prove if cache.is_trusted() and is_valid { loaded.is_like(was) and was.is_sound() }
+  child.messages.remove_entries(span)
+  prove if cache.is_trusted() and is_valid {
+    child.has_shape_of(was)
+      and every key: u64 { span.has(key) or child.value_of(key) == was.value_of(key) }
+  }
+
+  if not child.is_leaf() {
+    // allow(may-not-terminate): each call is one level lower.
+    purge_children(edit child, own, span, edit cache, limits)
   }
 }

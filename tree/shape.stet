@@ -1,24 +1,40 @@
 // Splits and merges nodes. None of this changes an answer. Each function's `parent` or `root` has
 // to be dirty already.
 
+part proofs/shape
+
 import ./cache { Cache, load }
-import ./node { Child, Limits, Node }
+import ./messages { Span, all_keys }
+import ./node { Child, Limits, Node, Row, are_halves, is_joined, rows_join, splicing_keeps_rest }
 
 pub fn split_child(edit parent: Node, index: Size, edit cache: Cache) {
+  proved require index < parent.children.size
+    and parent.children[index] is :cached(child)
+    and child.link is none
+  proved require parent.link is none
+  claim cache.keeps(old cache, parent, old parent) and parent.link is none
+
   (pivot, right) = load(edit parent.children[index], edit cache).split()
   parent.pivots.insert(index, pivot)
   parent.children.insert(index + 1, :cached(cache.adopt(right)))
+  proof splitting_keeps_likeness(old parent, index, parent)
 }
 
 // Merges a child that's at most a quarter full with its neighbor, if they fit in one node.
 pub fn merge_if_sparse(edit parent: Node, index: Size, edit cache: Cache, limits: Limits) {
+  proved require parent.link is none
+  claim cache.keeps_row(old cache, parent, old parent)
+
   if parent.children.size == 1 { return }
   if not is_sparse(load(edit parent.children[index], edit cache), limits) { return }
 
   // Merging this would leave its empty leaf in the neighbor, where nothing may ever visit it.
   if is_hollow(parent.children[index]) {
+    spec before = parent
     cache.discard(parent.children[index])
-    return parent.remove_child(index)
+    parent.remove_child(index)
+    prove parent.is_like(before)
+    return
   }
 
   merge_pair(edit parent, if index == 0 { 0 } else { index - 1 }, edit cache, limits)
@@ -26,11 +42,15 @@ pub fn merge_if_sparse(edit parent: Node, index: Size, edit cache: Cache, limits
 
 // Merges each sparse node on the way to a key. This dirties no more nodes than a flush does.
 pub fn tidy(edit root: Node, key: u64, edit cache: Cache, limits: Limits) {
+  claim cache.keeps_root(old cache, root, old root)
+
   tidy_below(edit root, key, edit cache, limits)
   shrink(edit root, edit cache, limits)
 }
 
 fn tidy_below(edit parent: Node, key: u64, edit cache: Cache, limits: Limits) {
+  claim cache.keeps(old cache, parent, old parent) and parent.link is none
+
   cache.make_dirty(edit parent)
   index = parent.child_index(key)
   if parent.level > 1 {
@@ -43,26 +63,61 @@ fn tidy_below(edit parent: Node, key: u64, edit cache: Cache, limits: Limits) {
 
 // Merges the child at `index` with the next one, if either is sparse and they fit.
 fn merge_pair(edit parent: Node, index: Size, edit cache: Cache, limits: Limits) {
-  var messages = 0, children = 0, any_sparse = false
-  for edit child in parent.children[index..index + 2] {
-    edit node = load(edit child, edit cache)
-    messages += node.messages.size()
-    children += node.children.size
-    if is_sparse(node, limits) { any_sparse = true }
+  proved require parent.link is none
+  claim cache.keeps_row(old cache, parent, old parent)
+
+  lower = fullness(load(edit parent.children[index], edit cache), limits)
+  prove cache.keeps_row(old cache, parent, old parent)
+  spec between = parent
+  upper = fullness(load(edit parent.children[index + 1], edit cache), limits)
+  prove not cache.is_trusted() or parent.is_like(between)
+  if not (lower.is_sparse or upper.is_sparse)
+      or lower.messages + upper.messages > limits.messages
+      or lower.children + upper.children > limits.children {
+    return
   }
 
-  if not any_sparse or messages > limits.messages or children > limits.children { return }
+  join_children(edit parent, index, edit cache)
+  prove cache.keeps_row(old cache, parent, old parent)
+  merge_seam(edit parent, index, lower.children, edit cache, limits)
+}
+
+// The children that a join has just made siblings had no chance to merge before.
+fn merge_seam(edit parent: Node, index: Size, seam: Size, edit cache: Cache, limits: Limits) {
+  proved require parent.link is none
+    and parent.children.get(index) is some(:cached(child))
+    and child.link is none
+  claim cache.keeps_row(old cache, parent, old parent)
+
+  edit joined = load(edit parent.children[index], edit cache)
+
+  // allow(may-not-terminate): each call is one level lower.
+  if not joined.is_leaf() { merge_pair(edit joined, seam - 1, edit cache, limits) }
+}
+
+data Fullness { messages: Int, children: Size, is_sparse: Bool }
+
+fn fullness(node: Node, limits: Limits) -> Fullness {
+  Fullness {
+    messages: node.messages.size(),
+    children: node.children.size,
+    is_sparse: is_sparse(node, limits),
+  }
+}
+
+// Joins the cached child at `index` with the next one.
+fn join_children(edit parent: Node, index: Size, edit cache: Cache) {
+  proved require parent.link is none
+  claim cache.keeps_row(old cache, parent, old parent)
+  claim parent.children.get(index) is some(:cached(child)) and child.link is none
 
   right = cache.disown(parent.children.remove(index + 1))
   pivot = parent.pivots.remove(index)
-  edit left = load(edit parent.children[index], edit cache)
+  :cached(left) = edit parent.children[index] else panic("only a cached child is merged")
   cache.make_dirty(edit left)
-  seam = left.children.size
+  spec (dirty_left, dirty_right) = (left, right)
   left.join(pivot, right)
-
-  // The children that have just become siblings had no chance to merge before.
-  // allow(may-not-terminate): each call is one level lower.
-  if not left.is_leaf() { merge_pair(edit left, seam - 1, edit cache, limits) }
+  proof joining_keeps_likeness(old parent, index, dirty_left, dirty_right, parent)
 }
 
 pub fn is_sparse(node: Node, limits: Limits) -> Bool {
@@ -75,24 +130,52 @@ pub fn is_sparse(node: Node, limits: Limits) -> Bool {
 
 // Whether a subtree is known to hold no messages at all.
 fn is_hollow(child: Child) -> Bool {
-  child is :cached(node) and node.messages.size() == 0 and node.children.all(is_hollow)
+  claim if result {
+    every key: u64 { child.node().value_of(key) is none }
+  }
+
+  :cached(node) = child else return false
+  if node.messages.size() > 0 { return false }
+  for index, below in node.children {
+    invariant every done in 0..index {
+      every key: u64 { node.children[done].node().value_of(key) is none }
+    }
+
+    if not is_hollow(below) { return false }
+  }
+
+  true
 }
 
 // Puts a new root above the two halves of the old one.
 pub fn grow(edit root: Node, edit cache: Cache) {
+  proved require root.link is none
+  claim cache.keeps_root(old cache, root, old root)
+    and root.link is none
+    and root.level == old root.level + 1
+
   new_root = cache.adopt(Node { level: root.level + 1 })
   old_root = replace(edit root, new_root)
   root.children.push(:cached(old_root))
+  proof only_child_decides(root)
   split_child(edit root, 0, edit cache)
 }
 
 // Merges the root with its only child, while their buffers fit in one with a slot to spare for a
 // deletion.
 pub fn shrink(edit root: Node, edit cache: Cache, limits: Limits) {
+  proved require root.link is none
+  claim cache.keeps_root(old cache, root, old root) and root.link is none
+
   while root.children.size == 1 and root.level > 1 {
+    invariant cache.keeps_root(old cache, root, old root) and root.link is none
+
+    spec before = root
     below = load(edit root.children[0], edit cache).messages.size()
+    prove not cache.is_trusted() or root.is_like(before)
     if below + root.messages.size() >= limits.messages { return }
 
+    proof only_child_decides(root)
     var child = cache.disown(root.children.remove(0))
     child.messages.absorb(root.messages)
     cache.replace_root(edit root, child)

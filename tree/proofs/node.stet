@@ -58,6 +58,9 @@ pub proof fn children_keep_likeness(node: Node, was: Node) {
               or node.children[index].node().link == child.node().link
           })) {
     node.is_like(was)
+      and if was.is_sound() {
+        every key: u64 { node.row().value_of(key) == was.row().value_of(key) }
+      }
   }
 
   if was.is_whole()
