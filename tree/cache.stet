@@ -242,13 +242,21 @@ pub fn Cache.set_inbox_nodes(edit self, nodes: Size) {
 
 // Writes a node that isn't cached, and none of whose children are.
 pub fn Cache.write_loose(edit self, node: Node) -> Stub {
+  claim if fails { @store.has_failed }
+  claim if succeeds {
+    Child.stored(result).is_labeled() and result.node.is_like(node)
+  }
+
   links = node.children.map(child => {
     if child is :stored(stub) { stub.link } else { panic("a loose node has no cached children") }
   })
 
-  link = @store.write(@encode(node, links))
+  image = @encode(node, links)
+  link = @store.write(image)
   @join_level(node.level)
-  Stub { link, level: node.level, has_deletions: node.has_deletions() }
+  spec written = Node { ..node, link, bytes: proof_only(image.bytes) }
+  prove written.contents() == node.contents()
+  Stub { link, level: node.level, has_deletions: node.has_deletions(), node: proof_only(written) }
 }
 
 // Gives up one node that isn't cached, and not its children.

@@ -13,14 +13,14 @@ pub spec fn Node.value_of(self, key: u64) -> u64? {
 }
 
 // A node's children, and the pivots between them.
-pub spec data Row { level: u32, pivots: List<u64>, children: List<Child> }
+pub spec data Row { level: Int, pivots: List<u64>, children: List<Child> }
 
 pub spec fn Node.row(self) -> Row { Row { level: @level, pivots: @pivots, children: @children } }
 
 pub spec fn Row.value_of(self, key: u64) -> u64? {
   opaque
 
-  decreases (@level, 0)
+  decreases (max(@level, 0), 0)
 
   child = try @children.get(@route(key))
   if child.node().level < @level { child.node().value_of(key) } else { none }
@@ -59,7 +59,7 @@ pub spec fn Node.is_whole(self) -> Bool {
 pub spec fn Row.is_whole(self) -> Bool {
   opaque
 
-  decreases (@level, 0)
+  decreases (max(@level, 0), 0)
 
   if @level == 0 { return @pivots.is_empty() and @children.is_empty() }
   @children.size == @pivots.size + 1 and every child in @children {
@@ -105,7 +105,7 @@ pub spec fn Node.is_inside(self, own: Span) -> Bool {
 pub spec fn Row.is_inside(self, own: Span) -> Bool {
   opaque
 
-  decreases (@level, 0)
+  decreases (max(@level, 0), 0)
 
   keys_rise(@pivots)
     and (every pivot in @pivots { own.first < pivot <= own.last })

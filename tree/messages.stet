@@ -171,6 +171,7 @@ pub fn Messages.delete(edit self, span: Span) {
 
 // Adds a batch of messages that are all newer than these.
 pub fn Messages.absorb(edit self, newer: Messages) {
+  claim if newer.deletions.is_empty() { @deletions == old @deletions }
   claim every key: u64 { @says(key) == newer.says(key).over((old self).says(key)) }
 
   // Every newer entry is spared. An older one stays unless it's been replaced or deleted.
@@ -340,6 +341,7 @@ pub fn Messages.count_within(self, span: Span) -> Int {
 
 // Returns a copy of the messages that concern a span, with the deletions trimmed to it.
 pub fn Messages.within(self, span: Span) -> Messages {
+  claim result.deletions.size <= @deletions.size
   claim if span == all_keys { result == self }
   claim every key: u64 {
     result.says(key) == if span.has(key) { @says(key) } else { :unknown }

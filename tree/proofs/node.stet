@@ -3,7 +3,7 @@
 part of node
 
 pub proof fn Row.widens(self, own: Span, wider: Span) {
-  decreases @level
+  decreases max(@level, 0)
   claim if @is_inside(own) and wider.covers(own) { @is_inside(wider) }
 
   if @is_inside(own) and wider.covers(own) {
@@ -14,7 +14,7 @@ pub proof fn Row.widens(self, own: Span, wider: Span) {
 }
 
 pub proof fn Row.has_nothing_outside(self, own: Span, key: u64) {
-  decreases @level
+  decreases max(@level, 0)
   claim if @is_inside(own) and not own.has(key) { @value_of(key) is none }
 
   if @is_inside(own) and @children.get(@route(key)) is some(child) {
