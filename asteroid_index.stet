@@ -8,7 +8,7 @@ pub module
 import ./flash { Flash }
 import ./tree/bucket
 import ./tree/cache { Cache }
-import ./tree/entries { Part }
+import ./tree/entries { Entries }
 import ./tree/errors
 import ./tree/flush
 import ./tree/inbox { Inbox }
@@ -73,14 +73,57 @@ pub unique type Index {
   pub readonly changes: Size = 0,
   pub readonly durable_changes: Size = 0,
 }
+  claim if @cache.is_trusted() { @root.is_sound() }
+
+  // Nothing but an insert or a deletion changes any key's value, even if it fails partway.
+  claim every method except [insert, prepare_and_insert, delete_range] { @keeps(old self) }
+
+// The value that an index gives a key. Its claims say how that changes, and that queries report it.
+pub spec fn Index.value_of(self, key: u64) -> u64? { @inbox.says(key).value(@root.value_of(key)) }
+
+// No write has failed, and all that was read and passed its checksum was what had been written.
+pub spec fn Index.is_trusted(self) -> Bool { @cache.is_trusted() }
+
+pub spec fn Index.keeps(self, before: Index) -> Bool {
+  @changes == before.changes
+    and if @is_trusted() {
+      before.is_trusted() and every key: u64 { @value_of(key) == before.value_of(key) }
+    }
+}
+
+// Whether the keys in a span now have this value, or none, and all the others are as they were.
+pub spec fn Index.has_set(self, first: u64, last: u64, value: u64?, before: Index) -> Bool {
+  if @is_trusted() {
+    before.is_trusted() and every key: u64 {
+      @value_of(key) == if first <= key <= last { value } else { before.value_of(key) }
+    }
+  } else {
+    true
+  }
+}
+
+// Whether some entries are in order, and are all that an index has from `first` up to `end`.
+pub spec fn Index.lists(self, entries: [Entry], first: Int, end: Int) -> Bool {
+  (every j in 0..entries.size {
+    every i in 0..j { entries[i].key < entries[j].key }
+  })
+    and every entry: Entry {
+      entries.has(entry) == (first <= entry.key < end and @value_of(entry.key) == entry.value)
+    }
+}
 
 // Makes an empty index, which is its first checkpoint. It writes over anything but another index.
 pub fn create(options: Options = Options {}) -> Index fails Error uses Flash {
+  claim if succeeds {
+    result.is_trusted() and every key: u64 { result.value_of(key) is none }
+  }
+
   var cache = Cache.new(Store.new())
   if cache.store.last_record() is not none { fail :already_exists }
 
   leaf = cache.adopt(Node {})
   var root = cache.adopt(Node { level: 1, children: [:cached(leaf)] })
+  prove root.is_sound() and every key: u64 { root.value_of(key) is none }
   cache.checkpoint(edit root, 0)
   cache.trim(edit root, options.cache_nodes)
   Index.of(options, cache, root, 0)
@@ -90,13 +133,27 @@ pub fn create(options: Options = Options {}) -> Index fails Error uses Flash {
 pub fn open(options: Options = Options {}) -> Index fails Error uses Flash {
   claim never uses Flash except [Flash.read, Flash.geometry]
 
+  recover(options, Node.unknown())
+}
+
+// `saved` is the tree of the last checkpoint. Only proofs can read it, so the code does the same
+// whatever it's given, and this claim covers `open` for any tree that the flash may hold.
+fn recover(options: Options, saved: ProofOnly<Node>) -> Index fails Error {
+  proved require saved.is_sound()
+  claim if succeeds and result.is_trusted() {
+    every key: u64 { result.value_of(key) == saved.value_of(key) }
+  }
+
   var cache = Cache.new(Store.new())
   last = cache.store.last_record() else fail :no_index
-  root = cache.recover(last)
+  root = cache.recover(last, saved)
   Index.of(options, cache, root, last.changes)
 }
 
 fn Index.of(options: Options, take cache: Cache, take root: Node, changes: Size) -> Index {
+  proved require if cache.is_trusted() { root.is_sound() }
+  claim result.cache == cache and every key: u64 { result.value_of(key) == root.value_of(key) }
+
   limits = layout.limits_for(store.max_node_size(cache.store.geometry))
   inbox = new_inbox(limits, limits.messages - 1)
   var index = Index { options, limits, cache, root, inbox, changes, durable_changes: changes }
@@ -105,17 +162,31 @@ fn Index.of(options: Options, take cache: Cache, take root: Node, changes: Size)
 }
 
 fn new_inbox(limits: Limits, max_footprint: Size) -> Inbox {
+  claim every key: u64 { result.says(key) is :unknown }
+
   Inbox.new(min(limits.messages / 4, bucket.max_size), max_footprint)
 }
 
 // Sets a key's value, in place of any that it had. If this fails, the change wasn't made.
 pub inline fn Index.insert(edit self, key: u64, value: u64) fails Error uses Flash {
+  claim if succeeds {
+    @has_set(key, key, value, old self) and @changes == old @changes + 1
+  } else {
+    @keeps(old self)
+  }
+
   entry = Entry { key, value }
   if not (@changes < @ready_until and @inbox.try_insert(entry)) { @prepare_and_insert(entry) }
   @changes += 1
 }
 
 fn Index.prepare_and_insert(edit self, entry: Entry) {
+  claim if succeeds {
+    @has_set(entry.key, entry.key, entry.value, old self) and @changes == old @changes
+  } else {
+    @keeps(old self)
+  }
+
   // An insert never takes the root's last slot. So a full root has a deletion in it, which can be
   // reclaimed to make way for the next one, even if the flash is too full for a flush.
   @prepare_change(slots: 2)
@@ -128,6 +199,12 @@ fn Index.prepare_and_insert(edit self, entry: Entry) {
 // Deletes the keys from `first` to `last`, both included. It takes one message, however many keys
 // that is. If this fails, the change wasn't made.
 pub fn Index.delete_range(edit self, first: u64, last: u64) fails Error uses Flash {
+  claim if succeeds {
+    @has_set(first, last, none, old self) and @changes == old @changes + 1
+  } else {
+    @keeps(old self)
+  }
+
   @prepare_change(slots: 1)
   if first <= last { @inbox.delete(Span { first, last }) }
   @changes += 1
@@ -145,6 +222,8 @@ pub fn Index.checkpoint(edit self) fails Error uses Flash {
 
 // This edits the index only to update its cache.
 pub fn Index.get(edit self, key: u64) -> u64? fails Error uses Flash {
+  claim if succeeds and @is_trusted() { result == @value_of(key) }
+
   @begin_call()
   var answer = @inbox.answer(key)
   if answer is :unknown { answer = query.answer(edit @root, key, edit @cache) }
@@ -156,44 +235,99 @@ pub fn Index.get(edit self, key: u64) -> u64? fails Error uses Flash {
 // limit, it returns only that many of the first ones.
 pub fn Index.scan(edit self, first: u64, last: u64, limit: Size? = none) -> List<Entry> fails Error
     uses Flash {
-  var found = List<Entry>()
-  @each_run(first, last, limit, run => {
-    found.reserve(run.size())
-    for index in 0..run.size() { found.push(run.at(index)) }
-  })
+  claim if succeeds and limit is some(most) { result.size <= most }
+  claim if succeeds and @is_trusted() {
+    @lists(result, first, if result.size != limit { last + 1 } else { end_of(result, first) })
+      and every entry in result { entry.key <= last }
+  }
+
+  @begin_call()
+  var found = List<Entry>(), next = first
+  while next <= last and found.size != limit {
+    invariant @keeps(old self) and first <= next and found.size <= (limit else found.size)
+    invariant if @is_trusted() {
+      @lists(found, first, if found.size != limit { next } else { end_of(found, first) })
+        and every entry in found { entry.key <= last }
+    }
+
+    invariant next <= last or next == first
+
+    left = if limit is some(most) { most - found.size } else { Size.largest() }
+    (run, reached) = @first_run(Span { first: next, last }, left)
+    spec before = found
+    append_first(run, min(run.size(), left), edit found)
+    if reached == last { break }
+    next = reached + 1
+  }
 
   found
+}
+
+// The key after the last of some entries.
+pub spec fn end_of(entries: [Entry], otherwise: Int) -> Int {
+  if entries.last() is some(entry) { entry.key + 1 } else { otherwise }
+}
+
+fn append_first(run: Entries, count: Size, edit found: List<Entry>) {
+  proved require run.is_in_order() and count <= run.keys.size
+  claim found.size == old found.size + count and found[..old found.size] == old found
+  claim every at in 0..count {
+    found[old found.size + at] == Entry { key: run.keys[at], value: run.values[at] }
+  }
+
+  claim every entry: Entry {
+    found.has(entry)
+      == ((old found).has(entry)
+        or (run.has(entry) and count > 0 and entry.key <= run.keys[count - 1]))
+  }
+
+  found.reserve(count)
+  for index in 0..count { found.push(run.at(index)) }
 }
 
 // Visits the same entries as `scan`, but holds only about a leaf of them at a time. It stops if
 // `visit` fails.
 pub fn Index.each<E>(edit self, first: u64, last: u64, visit: fn(Entry) fails E) fails Error | E
     uses Flash {
-  @each_run(first, last, none, run => {
+  @begin_call()
+  var next = first
+  while next <= last {
+    invariant @keeps(old self)
+
+    (run, reached) = @first_run(Span { first: next, last }, Size.largest())
     for index in 0..run.size() { visit(run.at(index)) }
-  })
+    if reached == last { return }
+    next = reached + 1
+  }
 }
 
-// Calls `visit` with each run of entries in turn, until it has had as many entries as the limit.
-fn Index.each_run<E>(edit self, first: u64, last: u64, limit: Size?, visit: fn(Part) fails E)
-    fails Error | E {
-  @begin_call()
-  var next = first, left = limit else Size.largest()
-  while next <= last and left > 0 {
-    wanted = @inbox.narrowed(Span { first: next, last }, left)
-    var run = query.hidden_run(@inbox.deleted, wanted)
-      else query.first_run(edit @root, wanted, left, edit @cache)
-    covered = Span { first: next, last: run.last }
-    run.apply(@inbox.within(covered))
-    @trim_cache()
-
-    found = run.outcome()
-    count = min(found.entries.size(), left)
-    visit(found.entries.part(0, count))
-    left -= count
-    if covered.last == last { return }
-    next = covered.last + 1
+// Returns the entries of some first keys of a span, and the last of those keys. That's at most
+// about a leaf of entries, and may be fewer once there are `count`.
+fn Index.first_run(edit self, span: Span, count: Size) -> (Entries, u64) {
+  claim if succeeds { result.0.is_in_order() and span.has(result.1) }
+  claim if succeeds and @is_trusted() {
+    every entry: Entry {
+      result.0.has(entry)
+        == (span.first <= entry.key <= result.1 and @value_of(entry.key) == entry.value)
+    }
   }
+
+  wanted = @inbox.narrowed(span, count)
+  var run = query.hidden_run(@inbox.deleted, wanted)
+    else query.first_run(edit @root, wanted, count, edit @cache)
+  covered = Span { first: span.first, last: run.last }
+  run.apply(@inbox.within(covered))
+  prove if @cache.is_trusted() {
+    every key: u64 {
+      run.value_of(key) == if covered.has(key) { (old self).value_of(key) } else { none }
+    }
+  }
+
+  @trim_cache()
+
+  found = run.outcome()
+  proof found.says_its_entries()
+  (found.into_entries(), covered.last)
 }
 
 pub fn Index.stats(self) -> Stats {
@@ -239,6 +373,8 @@ fn Index.make_room(edit self, slots: Size) {
   @empty_inbox()
   if is_worth_pouring { @plan_inbox() }
   while @room() < slots {
+    invariant @keeps(old self)
+
     match space_policy.next_step(@supply()) {
       :flush => flush.step(edit @root, edit @cache, @limits)
       :reclaim => reclaim.step(edit @root, edit @cache, @limits)
@@ -275,6 +411,9 @@ const nodes_for_pouring = 6
 
 // Sizes an empty inbox. Nothing may take a spare block until it has been emptied again.
 fn Index.plan_inbox(edit self) {
+  proved require every key: u64 { @inbox.says(key) is :unknown }
+  claim every key: u64 { @inbox.says(key) is :unknown }
+
   // The root's own allowance covers anything short of a whole node. The upper bound is far beyond
   // any use, and only keeps the product in range.
   nodes = min(@options.cache_nodes * 2 / 3, @options.cache_nodes - nodes_for_pouring)
@@ -289,6 +428,10 @@ fn Index.plan_inbox(edit self) {
 }
 
 fn Index.empty_inbox(edit self) {
+  claim if succeeds {
+    every key: u64 { @inbox.says(key) is :unknown }
+  }
+
   var sparse_keys = List<u64>()
   if @pour_capacity > 0
       and @inbox.size() > 0
@@ -302,6 +445,8 @@ fn Index.empty_inbox(edit self) {
   (@inbox, @pour_capacity) = (new_inbox(@limits, @limits.messages - 1), 0)
   @cache.set_inbox_nodes(0)
   for key in sparse_keys {
+    invariant @keeps(old self) and every other: u64 { @inbox.says(other) is :unknown }
+
     if space_policy.next_step(@supply()) is not :flush { return }
     shape.tidy(edit @root, key, edit @cache, @limits)
     @trim_cache()

@@ -76,9 +76,12 @@ pub fn Cache.new(take store: Store) -> Cache {
 pub fn Cache.spare_blocks(self) -> Int { @store.space.free_count - @dirty_count }
 
 // Returns a checkpoint's root, and marks the blocks of its tree as in use.
-pub fn Cache.recover(edit self, last: Record) -> Node {
+pub fn Cache.recover(edit self, last: Record, saved: ProofOnly<Node>) -> Node {
+  claim if succeeds and @is_trusted() and saved.is_whole() { result.is_like(saved) }
+
   @nodes_read += 1
-  outline = stored.read_outline(edit @store, last.root)
+  @store.trust_record(last, proof_only(saved.link))
+  outline = stored.read_outline(edit @store, last.root, saved)
   root = @read_node(outline)
   if root.is_leaf() { fail Error.damaged(last.root.block) }
   var tally = Tally {}
@@ -313,7 +316,7 @@ pub fn Cache.make_dirty(edit self, edit node: Node) {
 // Evicts nodes until there are at most `limit`, least recently used first. The root stays.
 pub fn Cache.trim(edit self, edit root: Node, limit: Size) {
   require limit >= 1
-  claim if fails { @store.has_failed }
+  claim @is_trusted() == (succeeds and (old self).is_trusted())
   claim @keeps(old self, root, old root) and root.link == old root.link
 
   while @node_count > limit {
@@ -324,7 +327,7 @@ pub fn Cache.trim(edit self, edit root: Node, limit: Size) {
 }
 
 fn Cache.evict_below(edit self, edit parent: Node) {
-  claim if fails { @store.has_failed }
+  claim @is_trusted() == (succeeds and (old self).is_trusted())
   claim @keeps(old self, parent, old parent) and parent.link == old parent.link
 
   (index, _) = oldest_below(parent) else panic("every cached node is under the root")
@@ -358,7 +361,7 @@ fn oldest_below(parent: Node) -> (Size, Size)? {
 
 // Writes every dirty node, and makes the tree the last checkpoint.
 pub fn Cache.checkpoint(edit self, edit root: Node, changes: Size) {
-  claim if fails { @store.has_failed }
+  claim @is_trusted() == (succeeds and (old self).is_trusted())
   claim @keeps(old self, root, old root)
   claim if succeeds { root.link is not none }
 
@@ -382,7 +385,7 @@ fn mark_written(edit node: Node, link: Link, image: Image) {
 
 // Writes a node if it's dirty, after its dirty descendants.
 fn Cache.write_back(edit self, edit node: Node) -> Link {
-  claim if fails { @store.has_failed }
+  claim @is_trusted() == (succeeds and (old self).is_trusted())
   claim @keeps(old self, node, old node)
   claim if succeeds { node.link == result }
   claim if old node.link is not none { succeeds and node == old node }
@@ -400,7 +403,7 @@ fn Cache.write_back(edit self, edit node: Node) -> Link {
 
 fn Cache.write_children(edit self, edit parent: Node) -> List<Link> {
   proved require parent.link is none
-  claim if fails { @store.has_failed }
+  claim @is_trusted() == (succeeds and (old self).is_trusted())
   claim @keeps(old self, parent, old parent) and parent.link is none
   claim if succeeds and @is_trusted() and (old parent).is_whole() {
     layout.has_links(parent, result)

@@ -100,6 +100,8 @@ pub fn Messages.of(take entries: Entries, take deletions: List<Span>) -> Message
 
 pub fn Messages.size(self) -> Int { @entries.size() + @deletions.size }
 
+pub fn Messages.into_entries(take self) -> Entries { take @entries }
+
 pub fn Messages.answer(self, key: u64) -> Answer {
   claim result == @says(key)
   claim match result {

@@ -35,7 +35,11 @@ pub data Node {
 }
 
 // Stands in for a node that was written, where no claim is to be made about it.
-pub fn Node.unknown() -> ProofOnly<Node> { proof_only(Node {}) }
+pub fn Node.unknown() -> ProofOnly<Node> {
+  claim result.is_sound()
+
+  proof_only(Node {})
+}
 
 // The most that a node can hold.
 pub data Limits { messages: Size, children: Size }

@@ -26,7 +26,9 @@ pub fn merge_if_sparse(edit parent: Node, index: Size, edit cache: Cache, limits
   claim cache.keeps_row(old cache, parent, old parent)
 
   if parent.children.size == 1 { return }
-  if not is_sparse(load(edit parent.children[index], edit cache), limits) { return }
+  is_thin = is_sparse(load(edit parent.children[index], edit cache), limits)
+  prove cache.keeps_row(old cache, parent, old parent)
+  if not is_thin { return }
 
   // Merging this would leave its empty leaf in the neighbor, where nothing may ever visit it.
   if is_hollow(parent.children[index]) {

@@ -18,6 +18,7 @@ pub type Space {
   claim @retired_count == @blocks.count(use => use == :retired)
 
 pub fn Space.new(block_count: Size) -> Space {
+  claim every use in result.blocks { use == :free }
   claim result.blocks.size == block_count and result.free_count == block_count
 
   Space { blocks: List.filled(block_count, Use.free), free_count: block_count }

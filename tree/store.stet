@@ -19,8 +19,8 @@ pub type Store {
   // protected, so nothing more is written.
   pub readonly has_failed: Bool = false,
 
-  // All the bytes that have passed a checksum were the ones that had been written. That's all that
-  // the proofs take on trust about the flash.
+  // All the bytes that have passed a checksum were the ones that had been written, and the record
+  // that was recovered was the last checkpoint's. That's all that the proofs take on trust.
   pub readonly is_intact: ProofOnly<Bool> = proof_only(true),
 }
   claim every pub method {
@@ -47,8 +47,19 @@ pub inline fn Store.trust(edit self, _bytes: [u8], _offset: Size, _written: Proo
   @is_intact = proof_only(@is_intact and appears_at(_written, _bytes, _offset))
 }
 
+// Notes that a record has been taken for the last checkpoint's, whose root was written at `link`.
+pub fn Store.trust_record(edit self, _last: Record, _link: ProofOnly<Link?>) {
+  claim @is_intact == (old @is_intact and _link == _last.root)
+
+  @is_intact = proof_only(@is_intact and _link == _last.root)
+}
+
 // Returns a store that takes every block to be free.
 pub fn Store.new() -> Store {
+  claim result.is_trusted() and every block: Int {
+    not result.space.holds_node(block) and not result.space.protects(block)
+  }
+
   geometry = Flash.geometry()
   Store { geometry, space: Space.new(geometry.blocks) }
 }
