@@ -73,7 +73,7 @@ pub unique type Index {
   pub readonly changes: Size = 0,
   pub readonly durable_changes: Size = 0,
 }
-  claim if @cache.is_trusted() { @root.is_sound() }
+  claim if @cache.is_trusted() { @root.is_sound() and @cache.matches(@root) }
 
   // Nothing but an insert or a deletion changes any key's value, even if it fails partway.
   claim every method except [insert, prepare_and_insert, delete_range] { @keeps(old self) }
@@ -151,7 +151,7 @@ fn recover(options: Options, saved: ProofOnly<Node>) -> Index fails Error {
 }
 
 fn Index.of(options: Options, take cache: Cache, take root: Node, changes: Size) -> Index {
-  proved require if cache.is_trusted() { root.is_sound() }
+  proved require if cache.is_trusted() { root.is_sound() and cache.matches(root) }
   claim result.cache == cache and every key: u64 { result.value_of(key) == root.value_of(key) }
 
   limits = layout.limits_for(store.max_node_size(cache.store.geometry))

@@ -4,7 +4,7 @@
 import ./errors { Error }
 import ./layout { Image, Outline }
 import ./messages { Answer, Messages, Span, all_keys }
-import ./node { Child, Node, Stub }
+import ./node { Child, Cost, Node, Stub, children_count_alike }
 import ./record { Link, Record }
 import ./store { Store, max_node_size }
 import ./stored
@@ -22,16 +22,53 @@ pub type Cache {
   // How many nodes the tree has at each level, whether or not they're cached.
   pub readonly level_sizes: List<Size> = [],
   clock: Size = 0,
+
+  // The tree of the last checkpoint.
+  pub readonly saved: ProofOnly<Node> = proof_only(Node {}),
 }
+  // The blocks that a store never erases or programs are just those of that tree.
+  claim if @is_trusted() {
+    every block: Int {
+      @store.space.protects(block) == (@saved.count(:block(block)) > 0)
+    }
+  }
   claim every method {
     if @is_trusted() { (old self).is_trusted() }
   }
 
 pub spec fn Cache.is_trusted(self) -> Bool { @store.is_trusted() }
 
+pub spec fn Cache.count(self, cost: Cost) -> Int {
+  match cost {
+    :cached => @node_count
+    :dirty => @dirty_count
+    :block(block) => Int(@store.space.holds_node(block))
+  }
+}
+
+// Whether the counts, and the marks on the blocks, are those of a whole tree.
+pub spec fn Cache.matches(self, root: Node) -> Bool {
+  every cost: Cost { @count(cost) == root.count(cost) }
+}
+
+// Whether they've changed by just as much as a subtree has.
+pub spec fn Cache.follows(self, before: Cache, node: Node, was: Node) -> Bool {
+  every cost: Cost {
+    @count(cost) - node.count(cost) == before.count(cost) - was.count(cost)
+  }
+}
+
+pub spec fn Cache.counts_same(self, before: Cache) -> Bool {
+  every cost: Cost { @count(cost) == before.count(cost) }
+}
+
 // What any work on a subtree has to leave true, even if it fails partway.
 pub spec fn Cache.keeps(self, before: Cache, node: Node, was: Node) -> Bool {
-  if @is_trusted() { before.is_trusted() and node.is_like(was) } else { true }
+  if @is_trusted() {
+    before.is_trusted() and node.is_like(was) and if was.is_whole() { @follows(before, node, was) }
+  } else {
+    true
+  }
 }
 
 // The same for work on a dirty node's children, which leaves its own buffer alone.
@@ -49,7 +86,9 @@ pub spec fn Cache.keeps_root(self, before: Cache, root: Node, was: Node) -> Bool
   if @is_trusted() {
     before.is_trusted()
       and if was.is_sound() {
-        root.is_sound() and every key: u64 { root.value_of(key) == was.value_of(key) }
+        root.is_sound()
+          and @follows(before, root, was)
+          and every key: u64 { root.value_of(key) == was.value_of(key) }
       }
   } else {
     true
@@ -57,7 +96,17 @@ pub spec fn Cache.keeps_root(self, before: Cache, root: Node, was: Node) -> Bool
 }
 
 pub spec fn Cache.keeps_child(self, before: Cache, child: Child, was: Child) -> Bool {
-  if @is_trusted() { before.is_trusted() and child.is_like(was) } else { true }
+  if @is_trusted() {
+    before.is_trusted()
+      and child.is_like(was)
+      and if was.is_whole() {
+        every cost: Cost {
+          @count(cost) - child.count(cost) == before.count(cost) - was.count(cost)
+        }
+      }
+  } else {
+    true
+  }
 }
 
 // Moving a child between memory and the flash leaves its link, so its parent stays as it was
@@ -67,7 +116,11 @@ pub spec fn Cache.only_moves(self, before: Cache, child: Child, was: Child) -> B
 }
 
 pub fn Cache.new(take store: Store) -> Cache {
+  proved require every block: Int { not store.space.protects(block) }
   claim result.store == store
+    and result.node_count == 0
+    and result.dirty_count == 0
+    and result.inbox_nodes == 0
 
   Cache { store }
 }
@@ -77,7 +130,15 @@ pub fn Cache.spare_blocks(self) -> Int { @store.space.free_count - @dirty_count 
 
 // Returns a checkpoint's root, and marks the blocks of its tree as in use.
 pub fn Cache.recover(edit self, last: Record, saved: ProofOnly<Node>) -> Node {
-  claim if succeeds and @is_trusted() and saved.is_whole() { result.is_like(saved) }
+  proved require saved.is_whole() and @node_count == 0 and @dirty_count == 0
+  proved require every block: Int {
+    not @store.space.protects(block) and not @store.space.holds_node(block)
+  }
+
+  claim if succeeds { @node_count == 1 and @inbox_nodes == old @inbox_nodes }
+  claim if succeeds and @is_trusted() {
+    result.is_like(saved) and @matches(result) and @saved == saved
+  }
 
   @nodes_read += 1
   @store.trust_record(last, proof_only(saved.link))
@@ -85,8 +146,15 @@ pub fn Cache.recover(edit self, last: Record, saved: ProofOnly<Node>) -> Node {
   root = @read_node(outline)
   if root.is_leaf() { fail Error.damaged(last.root.block) }
   var tally = Tally {}
-  for child in root.children { @add_up(child, edit tally) }
+  @add_up_row(root, edit tally)
   @store.restore(last, tally.blocks)
+  @saved = saved
+  prove if @is_trusted() {
+    every block: Int {
+      Int(@store.space.holds_node(block)) == root.count(:block(block))
+    }
+  }
+
   for level in tally.levels { @join_level(level) }
   @join_level(root.level)
   @count_node()
@@ -96,32 +164,101 @@ pub fn Cache.recover(edit self, last: Record, saved: ProofOnly<Node>) -> Node {
 // What a subtree takes up.
 data Tally { blocks: List<Size> = [], levels: List<u32> = [], cached: Size = 0, dirty: Size = 0 }
 
+spec fn Tally.count(self, cost: Cost) -> Int {
+  match cost {
+    :cached => @cached
+    :dirty => @dirty
+    :block(block) => @blocks.count(each => each == block)
+  }
+}
+
 // This caches nothing, and has no need to read a leaf or a chunk.
 fn Cache.add_up(edit self, child: Child, edit tally: Tally) {
+  claim @node_count == old @node_count
+    and @dirty_count == old @dirty_count
+    and @store.space == old @store.space
+    and if @is_trusted() { (old self).is_trusted() }
+  claim if succeeds and @is_trusted() and child.is_whole() {
+    every cost: Cost {
+      tally.count(cost) == (old tally).count(cost) + child.count(cost)
+    }
+  }
+
   match child {
     :stored(stub) => {
       tally.blocks.push(stub.link.block)
       tally.levels.push(stub.level)
       if stub.level == 0 { return }
       outline = @read_outline(stub)
+      spec before = tally
+      for index in 0..outline.child_count {
+        invariant @node_count == old @node_count
+          and @dirty_count == old @dirty_count
+          and @store.space == old @store.space
+          and if @is_trusted() { (old self).is_trusted() }
+        invariant if @is_trusted() and child.is_whole() {
+          outline.is_true() and every cost: Cost {
+            tally.count(cost)
+              == before.count(cost)
+                + if cost is :block(_) {
+                  stub.node.children[..index].sum(below => below.count(cost))
+                } else {
+                  0
+                }
+          }
+        }
 
-      // allow(may-not-terminate): each call is one level lower.
-      for index in 0..outline.child_count { @add_up(:stored(outline.child(index)), edit tally) }
+        // allow(may-not-terminate): each call is one level lower.
+        @add_up(:stored(outline.child(index)), edit tally)
+      }
     }
     :cached(node) => {
       tally.cached += 1
       tally.levels.push(node.level)
       if node.link is some(link) { tally.blocks.push(link.block) } else { tally.dirty += 1 }
-      for below in node.children { @add_up(below, edit tally) }
+      @add_up_row(node, edit tally)
     }
+  }
+}
+
+fn Cache.add_up_row(edit self, node: Node, edit tally: Tally) {
+  claim @node_count == old @node_count
+    and @dirty_count == old @dirty_count
+    and @store.space == old @store.space
+    and if @is_trusted() { (old self).is_trusted() }
+  claim if succeeds and @is_trusted() and node.is_whole() {
+    every cost: Cost {
+      tally.count(cost) == (old tally).count(cost) + node.row().count(cost)
+    }
+  }
+
+  for index, child in node.children {
+    invariant @node_count == old @node_count
+      and @dirty_count == old @dirty_count
+      and @store.space == old @store.space
+      and if @is_trusted() { (old self).is_trusted() }
+    invariant if @is_trusted() and node.is_whole() {
+      every cost: Cost {
+        tally.count(cost)
+          == (old tally).count(cost) + node.children[..index].sum(each => each.count(cost))
+      }
+    }
+
+    // allow(may-not-terminate): each call is one level lower.
+    @add_up(child, edit tally)
   }
 }
 
 // Gives up a whole subtree that's about to be removed. If this fails, it has given up nothing.
 pub fn Cache.discard(edit self, child: Child) {
+  claim if fails { @counts_same(old self) }
+  claim if succeeds and @is_trusted() and child.is_whole() {
+    every cost: Cost { @count(cost) == (old self).count(cost) - child.count(cost) }
+  }
+
   var tally = Tally {}
   @add_up(child, edit tally)
-  for block in tally.blocks { @store.release(block) }
+  @store.release_all(tally.blocks)
   for level in tally.levels { @level_sizes[level] -= 1 }
   @node_count -= tally.cached
   @dirty_count -= tally.dirty
@@ -190,12 +327,23 @@ pub fn Cache.read_node(edit self, outline: Outline) -> Node {
   }
 
   claim if succeeds and @is_trusted() and outline.is_true() and outline.node.is_whole() {
-    result.is_like(outline.node)
+    result.is_like(outline.node) and every cost: Cost {
+      result.count(cost)
+        == if cost is :block(_) { outline.node.count(cost) } else { Int(cost is :cached) }
+    }
   }
 
   node = stored.read_node(edit @store, outline)
   prove if @is_trusted() and outline.is_true() and outline.node.is_whole() {
     every index, child in outline.node.children { node.children[index].is_like(child) }
+  }
+
+  prove every cost: Cost {
+    if @is_trusted() and outline.is_true() and outline.node.is_whole() and cost is :block(_) {
+      node.row().count(cost) == outline.node.row().count(cost)
+    }
+  } by {
+    children_count_alike(node.children, outline.node.children, cost)
   }
 
   node
@@ -245,6 +393,17 @@ pub fn Cache.set_inbox_nodes(edit self, nodes: Size) {
 
 // Writes a node that isn't cached, and none of whose children are.
 pub fn Cache.write_loose(edit self, node: Node) -> Stub {
+  claim if succeeds {
+    result.node == Node { ..node, link: result.link, bytes: result.node.bytes }
+      and every child in node.children { child is :stored(_) }
+  }
+
+  claim if succeeds {
+    every cost: Cost {
+      @count(cost) == (old self).count(cost) + Int(cost == :block(result.link.block))
+    }
+  }
+
   claim if fails { @store.has_failed }
   claim if succeeds {
     Child.stored(result).is_labeled() and result.node.is_like(node)
@@ -264,6 +423,10 @@ pub fn Cache.write_loose(edit self, node: Node) -> Stub {
 
 // Gives up one node that isn't cached, and not its children.
 pub fn Cache.discard_loose(edit self, stub: Stub) {
+  claim every cost: Cost {
+    @count(cost) == (old self).count(cost) - Int(cost == :block(stub.link.block))
+  }
+
   @store.release(stub.link.block)
   @level_sizes[stub.level] -= 1
 }
@@ -271,6 +434,10 @@ pub fn Cache.discard_loose(edit self, stub: Stub) {
 // Gives up the root, and not its children, for a dirty node that hasn't been counted.
 pub fn Cache.replace_root(edit self, edit root: Node, take new_root: Node) {
   require new_root.link is none
+  claim every cost: Cost {
+    @count(cost) - root.own_count(cost) == (old self).count(cost) - (old root).own_count(cost)
+  }
+
   claim root == new_root
 
   @make_dirty(edit root)
@@ -282,6 +449,10 @@ pub fn Cache.replace_root(edit self, edit root: Node, take new_root: Node) {
 // Counts a node that has just been made.
 pub fn Cache.adopt(edit self, take node: Node) -> Node {
   require node.link is none
+  claim every cost: Cost {
+    @count(cost) == (old self).count(cost) + result.own_count(cost)
+  }
+
   claim result == Node { ..node, last_used: result.last_used }
 
   @count_node()
@@ -293,6 +464,10 @@ pub fn Cache.adopt(edit self, take node: Node) -> Node {
 // Stops counting a cached child that has been taken out of the tree, and returns its node. That
 // node's own children still count, so they have to go back in.
 pub fn Cache.disown(edit self, take child: Child) -> Node {
+  claim every cost: Cost {
+    @count(cost) == (old self).count(cost) - child.node().own_count(cost)
+  }
+
   claim child is :cached(was) and result == Node { ..was, link: none }
 
   :cached(taken) = take child else panic("only a cached child is merged")
@@ -306,6 +481,7 @@ pub fn Cache.disown(edit self, take child: Child) -> Node {
 
 // Call this before changing a node, and for its parent before that.
 pub fn Cache.make_dirty(edit self, edit node: Node) {
+  claim @follows(old self, node, old node)
   claim node == Node { ..old node, link: none } and @keeps(old self, node, old node)
 
   link = node.link.take() else return
@@ -331,11 +507,21 @@ fn Cache.evict_below(edit self, edit parent: Node) {
   claim @keeps(old self, parent, old parent) and parent.link == old parent.link
 
   (index, _) = oldest_below(parent) else panic("every cached node is under the root")
-  :cached(node) = edit parent.children[index] else panic("the oldest child is cached")
-  if node.children.any(child => child is :cached(_)) { return @evict_below(edit node) }
+  @evict_from(edit parent.children[index])
+}
+
+// Evicts a child, or if it has cached children, a node under it.
+fn Cache.evict_from(edit self, edit child: Child) {
+  claim @keeps_child(old self, child, old child)
+  claim @is_trusted() == (succeeds and (old self).is_trusted())
+  claim (old child).node().link is none or child.node().link == (old child).node().link
+
+  :cached(node) = edit child else panic("the oldest child is cached")
+  if node.children.any(below => below is :cached(_)) { return @evict_below(edit node) }
 
   link = @write_back(edit node)
-  parent.children[index] = :stored(Stub {
+  prove every cost: Cost { cost is :block(_) or node.row().count(cost) == 0 }
+  child = :stored(Stub {
     link,
     level: node.level,
     has_deletions: node.has_deletions(),
@@ -361,6 +547,8 @@ fn oldest_below(parent: Node) -> (Size, Size)? {
 
 // Writes every dirty node, and makes the tree the last checkpoint.
 pub fn Cache.checkpoint(edit self, edit root: Node, changes: Size) {
+  proved require if @is_trusted() { root.is_whole() and @matches(root) }
+  claim if succeeds { @saved == root } else { @saved == old @saved }
   claim @is_trusted() == (succeeds and (old self).is_trusted())
   claim @keeps(old self, root, old root)
   claim if succeeds { root.link is not none }
@@ -371,6 +559,7 @@ pub fn Cache.checkpoint(edit self, edit root: Node, changes: Size) {
   link = @store.commit(image, changes)
   mark_written(edit root, link, image)
   @dirty_count -= 1
+  @saved = proof_only(root)
 }
 
 fn mark_written(edit node: Node, link: Link, image: Image) {
@@ -385,6 +574,10 @@ fn mark_written(edit node: Node, link: Link, image: Image) {
 
 // Writes a node if it's dirty, after its dirty descendants.
 fn Cache.write_back(edit self, edit node: Node) -> Link {
+  claim node.children.size == old node.children.size and every index, child in node.children {
+    (child is :stored(_)) == ((old node).children[index] is :stored(_))
+  }
+
   claim @is_trusted() == (succeeds and (old self).is_trusted())
   claim @keeps(old self, node, old node)
   claim if succeeds { node.link == result }
@@ -403,6 +596,10 @@ fn Cache.write_back(edit self, edit node: Node) -> Link {
 
 fn Cache.write_children(edit self, edit parent: Node) -> List<Link> {
   proved require parent.link is none
+  claim parent.children.size == old parent.children.size and every index, child in parent.children {
+    (child is :stored(_)) == ((old parent).children[index] is :stored(_))
+  }
+
   claim @is_trusted() == (succeeds and (old self).is_trusted())
   claim @keeps(old self, parent, old parent) and parent.link is none
   claim if succeeds and @is_trusted() and (old parent).is_whole() {
@@ -412,19 +609,32 @@ fn Cache.write_children(edit self, edit parent: Node) -> List<Link> {
   var links = List<Link>()
   for index in 0..parent.children.size {
     invariant @keeps(old self, parent, old parent) and parent.link is none
+    invariant every at, child in parent.children {
+      (child is :stored(_)) == ((old parent).children.get(at) is some(:stored(_)))
+    }
+
     invariant links.size == index and parent.children.size == old parent.children.size
     invariant if @is_trusted() and (old parent).is_whole() {
       every done, link in links { parent.children[done].node().link == link }
     }
 
     spec before = parent
-    links.push(match edit parent.children[index] {
-      :stored(stub) => stub.link
-      :cached(node) => @write_back(edit node)
-    })
-
-    prove if @is_trusted() { parent.is_like(before) }
+    spec cache_before = self
+    links.push(@write_child(edit parent.children[index]))
+    prove @keeps(cache_before, parent, before)
   }
 
   links
+}
+
+fn Cache.write_child(edit self, edit child: Child) -> Link {
+  claim @keeps_child(old self, child, old child)
+    and (child is :stored(_)) == (old child is :stored(_))
+  claim @is_trusted() == (succeeds and (old self).is_trusted())
+  claim if succeeds and (old child).is_whole() { child.node().link == result }
+
+  match edit child {
+    :stored(stub) => stub.link
+    :cached(node) => @write_back(edit node)
+  }
 }

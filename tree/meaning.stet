@@ -168,3 +168,30 @@ pub spec fn Row.spliced(self, index: Int, part: Row) -> Row {
     children: @children[..index] + part.children + @children[index + 1..],
   }
 }
+
+// What a subtree takes up: nodes in memory, nodes that have to be written, and uses of each block.
+pub spec type Cost = cached | dirty | block(Int)
+
+pub spec fn Node.count(self, cost: Cost) -> Int { @own_count(cost) + @row().count(cost) }
+
+pub spec fn Node.own_count(self, cost: Cost) -> Int {
+  match cost {
+    :cached => 1
+    :dirty => Int(@link is none)
+    :block(block) => Int(@link is some(link) and link.block == block)
+  }
+}
+
+pub spec fn Row.count(self, cost: Cost) -> Int { @children.sum(child => child.count(cost)) }
+
+pub spec fn Child.count(self, cost: Cost) -> Int {
+  opaque
+
+  claim result >= 0
+
+  if self is :stored(_) and cost is not :block(_) { return 0 }
+  match self {
+    :stored(stub) => stub.node.own_count(cost) + stub.node.children.sum(child => child.count(cost))
+    :cached(node) => node.own_count(cost) + node.children.sum(child => child.count(cost))
+  }
+}

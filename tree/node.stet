@@ -107,6 +107,7 @@ pub fn Node.remove_child(edit self, index: Size) {
 // Moves the messages that are waiting for a cached child into it. Returns how many it then has.
 pub fn Node.pass_batch(edit self, index: Size) -> Int {
   proved require @link is none and index < @children.size and @children[index].node().link is none
+  claim every cost: Cost { @count(cost) == (old self).count(cost) }
   claim @is_like(old self) and @children.get(index) is some(:cached(child)) and child.link is none
 
   span = @child_span(index)
@@ -122,6 +123,10 @@ pub fn Node.pass_batch(edit self, index: Size) -> Int {
 pub fn Node.split(edit self) -> (u64, Node) {
   require not @is_leaf() or @messages.entries.size() >= 2
   proved require @link is none
+  claim every cost: Cost {
+    @row().count(cost) + result.1.row().count(cost) == (old self).row().count(cost)
+  }
+
   claim @link is none
     and result.1.link is none
     and @level == old @level

@@ -9,7 +9,7 @@ part proofs/pour
 import ./cache { Cache }
 import ./inbox { Inbox }
 import ./messages { Answer, Messages, Span, all_keys }
-import ./node { Child, Limits, Node, Row, Stub, rows_join, splicing_keeps_rest }
+import ./node { Child, Cost, Limits, Node, Row, Stub, rows_join, splicing_keeps_rest }
 import ./shape
 
 type Pour {
@@ -44,7 +44,7 @@ pub fn pour(inbox: Inbox, edit root: Node, edit cache: Cache, limits: Limits) ->
   claim if succeeds and cache.is_trusted() {
     (old cache).is_trusted()
       and if (old root).is_sound() {
-        root.is_sound() and every key: u64 {
+        root.is_sound() and cache.follows(old cache, root, old root) and every key: u64 {
           root.value_of(key) == inbox.says(key).value((old root).value_of(key))
         }
       }
@@ -63,16 +63,25 @@ pub fn pour(inbox: Inbox, edit root: Node, edit cache: Cache, limits: Limits) ->
 }
 
 fn discard_all(stubs: [Stub], edit cache: Cache) {
-  claim if cache.is_trusted() { (old cache).is_trusted() }
+  claim cache.is_trusted() == (old cache).is_trusted()
+  claim every cost: Cost {
+    cache.count(cost) == (old cache).count(cost) - uses(stubs, cost)
+  }
 
-  for stub in stubs { cache.discard_loose(stub) }
+  for done, stub in stubs {
+    invariant every cost: Cost {
+      cache.count(cost) == (old cache).count(cost) - uses(stubs[..done], cost)
+    }
+
+    cache.discard_loose(stub)
+  }
 }
 
 fn Pour.new_root(edit self, old_root: Node, edit cache: Cache) -> Node {
-  claim if cache.is_trusted() { (old cache).is_trusted() }
+  claim @is_noted(cache, old self, old cache)
   claim if succeeds { result.link is none }
   claim if succeeds and cache.is_trusted() and old_root.is_sound() {
-    result.is_sound() and every key: u64 {
+    result.is_sound() and @explains(old self, result.row(), old_root.row()) and every key: u64 {
       result.value_of(key) == @inbox.says(key).value(old_root.value_of(key))
     }
   }
@@ -83,9 +92,9 @@ fn Pour.new_root(edit self, old_root: Node, edit cache: Cache) -> Node {
   root.messages.absorb(@inbox.deleted)
   @flush(edit root, all_keys, with_inbox: true, room: @limits.messages - 1, edit cache)
   while root.children.size > @limits.children {
-    invariant root.link is none and if cache.is_trusted() { (old cache).is_trusted() }
+    invariant root.link is none and @is_noted(cache, old self, old cache)
     invariant if cache.is_trusted() and old_root.is_sound() {
-      root.is_sound() and every key: u64 {
+      root.is_sound() and @explains(old self, root.row(), old_root.row()) and every key: u64 {
         root.value_of(key) == @inbox.says(key).value(old_root.value_of(key))
       }
     }
@@ -114,12 +123,15 @@ fn Pour.flush(
   proved require node.link is none
   spec was = old node
   spec is_valid = was.is_whole() and was.is_inside(own)
-  claim if cache.is_trusted() { (old cache).is_trusted() }
+  claim @is_noted(cache, old self, old cache)
   claim node.link is none and node.level == was.level
   claim if succeeds and cache.is_trusted() and is_valid {
-    node.is_whole() and node.is_inside(own) and every key: u64 {
-      node.value_of(key) == poured(@inbox, own, with_inbox, key).value(was.value_of(key))
-    }
+    node.is_whole()
+      and @explains(old self, node.row(), was.row())
+      and node.is_inside(own)
+      and every key: u64 {
+        node.value_of(key) == poured(@inbox, own, with_inbox, key).value(was.value_of(key))
+      }
   }
 
   spans = List.filled_by(node.children.size, index => node.child_span(index, own))
@@ -137,9 +149,10 @@ fn Pour.flush(
   for index in reverse 0..spans.size {
     invariant node.link is none
       and node.level == was.level
-      and if cache.is_trusted() { (old cache).is_trusted() }
+      and @is_noted(cache, old self, old cache)
     invariant if cache.is_trusted() and is_valid {
       node.is_whole()
+        and @explains(old self, node.row(), was.row())
         and node.is_inside(own)
         and node.children.size >= index
         and (every at in 0..index { node.row().span_of(at, own) == spans[at] })
@@ -216,10 +229,11 @@ fn Pour.flush_child(
   proved require node.link is none
   spec was = old node
   spec is_valid = was.is_whole() and was.is_inside(own) and span == was.row().span_of(index, own)
-  claim if cache.is_trusted() { (old cache).is_trusted() }
+  claim @is_noted(cache, old self, old cache)
   claim node.link is none and node.level == was.level
   claim if succeeds and cache.is_trusted() and is_valid {
     node.is_whole()
+      and @explains(old self, node.row(), was.row())
       and node.is_inside(own)
       and node.children.size >= was.children.size
       and (every at in 0..index { node.row().span_of(at, own) == was.row().span_of(at, own) })
@@ -251,17 +265,22 @@ fn Pour.rewrite(
   with_inbox: Bool,
   edit cache: Cache,
 ) -> List<Piece> {
-  claim if cache.is_trusted() { (old cache).is_trusted() }
+  claim @is_noted(cache, old self, old cache)
   claim if succeeds
       and cache.is_trusted()
       and Child.stored(stub).is_whole()
       and stub.node.is_inside(own)
       and (old batch).is_inside(own) {
     row = row_of(result, Int(stub.level) + 1)
-    row.is_whole() and row.is_inside(own) and every key: u64 {
-      row.value_of(key) == poured(@inbox, own, with_inbox, key)
-        .value((old batch).says(key).value(stub.node.value_of(key)))
-    }
+    row.is_whole()
+      and (every cost: Cost {
+        row.count(cost) - @gain(cost) == Child.stored(stub).count(cost) - (old self).gain(cost)
+      })
+      and row.is_inside(own)
+      and every key: u64 {
+        row.value_of(key) == poured(@inbox, own, with_inbox, key)
+          .value((old batch).says(key).value(stub.node.value_of(key)))
+      }
   }
 
   is_left_in_inbox = with_inbox and @inbox.count_entries_within(own) > @limits.messages
@@ -269,6 +288,13 @@ fn Pour.rewrite(
 
   outline = cache.read_outline(stub)
   var node = cache.read_node(outline)
+  prove if cache.is_trusted() and Child.stored(stub).is_whole() {
+    every cost: Cost {
+      node.row().count(cost) + Int(cost == :block(stub.link.block))
+        == Child.stored(stub).count(cost)
+    }
+  }
+
   node.link = none
   prove if cache.is_trusted() and Child.stored(stub).is_whole() and stub.node.is_inside(own) {
     node.is_whole()
@@ -294,7 +320,8 @@ fn Pour.rewrite_leaf(
   with_inbox: Bool,
   edit cache: Cache,
 ) -> List<Piece> {
-  claim if cache.is_trusted() { (old cache).is_trusted() }
+  claim if succeeds { @explains(old self, row_of(result, 1), no_children()) }
+  claim @is_noted(cache, old self, old cache)
   claim if succeeds and (old leaf).is_inside(own) {
     row = row_of(result, 1)
     row.is_whole() and row.is_inside(own) and every key: u64 {
@@ -310,9 +337,8 @@ fn Pour.rewrite_leaf(
     var rest = own
     older = replace(edit leaf, Messages.new())
     loop {
-      invariant own.covers(rest)
-        and rest.last == own.last
-        and if cache.is_trusted() { (old cache).is_trusted() }
+      invariant @explains(old self, row_of(pieces, 1), no_children())
+      invariant own.covers(rest) and rest.last == own.last and @is_noted(cache, old self, old cache)
       invariant if (old leaf).is_inside(own) {
         is_cut(pieces, leaf, own) and every key: u64 {
           cut_value(pieces, leaf, key)
@@ -363,7 +389,11 @@ fn Pour.write_full_leaves(
   own: ProofOnly<Span>,
   edit cache: Cache,
 ) {
-  claim if cache.is_trusted() { (old cache).is_trusted() }
+  claim if succeeds {
+    @explains(old self, row_of(pieces, 1), row_of(old pieces, 1))
+  }
+
+  claim @is_noted(cache, old self, old cache)
   claim if succeeds and is_cut(old pieces, old leaf, own) {
     is_cut(pieces, leaf, own) and every key: u64 {
       cut_value(pieces, leaf, key) == cut_value(old pieces, old leaf, key)
@@ -371,7 +401,8 @@ fn Pour.write_full_leaves(
   }
 
   while leaf.size() > 2 * @limits.messages {
-    invariant if cache.is_trusted() { (old cache).is_trusted() }
+    invariant @explains(old self, row_of(pieces, 1), row_of(old pieces, 1))
+    invariant @is_noted(cache, old self, old cache)
     invariant if is_cut(old pieces, old leaf, own) {
       is_cut(pieces, leaf, own) and every key: u64 {
         cut_value(pieces, leaf, key) == cut_value(old pieces, old leaf, key)
@@ -392,7 +423,11 @@ fn Pour.write_first(
   edit cache: Cache,
 ) {
   require 0 < count < leaf.size()
-  claim if cache.is_trusted() { (old cache).is_trusted() }
+  claim if succeeds {
+    @explains(old self, row_of(pieces, 1), row_of(old pieces, 1))
+  }
+
+  claim @is_noted(cache, old self, old cache)
   claim if succeeds and is_cut(old pieces, old leaf, own) {
     is_cut(pieces, leaf, own) and every key: u64 {
       cut_value(pieces, leaf, key) == cut_value(old pieces, old leaf, key)
@@ -413,7 +448,8 @@ fn Pour.write_first(
 
 fn Pour.write_interior(edit self, take node: Node, first: u64, edit cache: Cache) -> List<Piece> {
   proved require node.link is none
-  claim if cache.is_trusted() { (old cache).is_trusted() }
+  claim if succeeds { @explains(old self, row_of(result, 1), (old node).row()) }
+  claim @is_noted(cache, old self, old cache)
   claim if succeeds { result.size > 0 and result[0].first == first }
   claim if succeeds and (old node).is_whole() {
     row = row_of(result, Int(old node.level) + 1)
@@ -446,7 +482,14 @@ fn Pour.write_interior(edit self, take node: Node, first: u64, edit cache: Cache
 }
 
 fn Pour.write(edit self, node: Node, first: u64, edit cache: Cache) -> Piece {
-  claim if cache.is_trusted() { (old cache).is_trusted() }
+  claim if succeeds {
+    every cost: Cost {
+      Child.stored(result.stub).count(cost) - @gain(cost)
+        == node.row().count(cost) - (old self).gain(cost)
+    }
+  }
+
+  claim @is_noted(cache, old self, old cache)
   claim if succeeds {
     result.first == first
       and Child.stored(result.stub).is_labeled()

@@ -4,7 +4,7 @@
 import ./cache { Cache, load }
 import ./layout { Outline }
 import ./messages { Answer, Messages, Span }
-import ./node { Node }
+import ./node { Child, Node }
 
 // The highest message about a key is the newest, so the search stops there.
 pub fn answer(edit node: Node, key: u64, edit cache: Cache) -> Answer {
@@ -77,17 +77,29 @@ pub fn first_run(edit node: Node, wanted: Span, count: Size, edit cache: Cache) 
       }
     }
 
-    edit child = node.children[index]
-    if cache.peek(edit child) is some(outline) {
-      first_stored_run(outline, span, count, edit cache)
-    } else {
-      // allow(may-not-terminate): each call is one level lower.
-      first_run(edit load(edit child, edit cache), span, count, edit cache)
-    }
+    // allow(may-not-terminate): each call is one level lower.
+    first_child_run(edit node.children[index], span, count, edit cache)
   }
 
   run.apply(node.messages.within(Span { first: span.first, last: run.last }))
   run
+}
+
+fn first_child_run(edit child: Child, wanted: Span, count: Size, edit cache: Cache) -> Run {
+  claim cache.only_moves(old cache, child, old child)
+  claim if succeeds { wanted.has(result.last) }
+  claim if succeeds
+      and cache.is_trusted()
+      and (old child).is_labeled()
+      and (old child).node().is_sound() {
+    result.starts(wanted, (old child).node())
+  }
+
+  if cache.peek(edit child) is some(outline) {
+    return first_stored_run(outline, wanted, count, edit cache)
+  }
+
+  first_run(edit load(edit child, edit cache), wanted, count, edit cache)
 }
 
 fn first_stored_run(outline: Outline, wanted: Span, count: Size, edit cache: Cache) -> Run {

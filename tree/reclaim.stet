@@ -46,7 +46,10 @@ fn purge_children(edit node: Node, own: Span, span: Span, edit cache: Cache, lim
   spec is_valid = (old node).is_whole() and (old node).is_inside(own)
   claim node.link is none and node.messages == old node.messages and node.level == old node.level
   claim if cache.is_trusted() {
-    (old cache).is_trusted() and if is_valid { spares_rest(node, old node, span) }
+    (old cache).is_trusted()
+      and if is_valid {
+        spares_rest(node, old node, span) and cache.follows(old cache, node, old node)
+      }
   }
 
   claim if succeeds and cache.is_trusted() and is_valid {
@@ -60,7 +63,10 @@ fn purge_children(edit node: Node, own: Span, span: Span, edit cache: Cache, lim
       and node.messages == old node.messages
       and node.level == old node.level
     invariant if cache.is_trusted() {
-      (old cache).is_trusted() and if is_valid { spares_rest(node, old node, span) }
+      (old cache).is_trusted()
+        and if is_valid {
+          spares_rest(node, old node, span) and cache.follows(old cache, node, old node)
+        }
     }
 
     invariant if cache.is_trusted() and is_valid {
@@ -101,7 +107,10 @@ fn purge_children(edit node: Node, own: Span, span: Span, edit cache: Cache, lim
       and node.messages == old node.messages
       and node.level == old node.level
     invariant if cache.is_trusted() {
-      (old cache).is_trusted() and if is_valid { spares_rest(node, old node, span) }
+      (old cache).is_trusted()
+        and if is_valid {
+          spares_rest(node, old node, span) and cache.follows(old cache, node, old node)
+        }
     }
 
     invariant if cache.is_trusted() and is_valid {
@@ -155,13 +164,17 @@ fn purge_child(
   edit cache: Cache,
   limits: Limits,
 ) {
+  require index < parent.children.size
   proved require parent.link is none
   spec is_valid = (old parent).is_sound()
     and index < old parent.children.size
     and (old parent).children[index].node().is_inside(own)
   claim parent == Node { ..old parent, children: parent.children }
   claim if cache.is_trusted() {
-    (old cache).is_trusted() and if is_valid { spares_rest(parent, old parent, span) }
+    (old cache).is_trusted()
+      and if is_valid {
+        spares_rest(parent, old parent, span) and cache.follows(old cache, parent, old parent)
+      }
   }
 
   claim if succeeds and cache.is_trusted() and is_valid {

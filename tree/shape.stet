@@ -5,7 +5,9 @@ part proofs/shape
 
 import ./cache { Cache, load }
 import ./messages { Span, all_keys }
-import ./node { Child, Limits, Node, Row, are_halves, is_joined, rows_join, splicing_keeps_rest }
+import ./node {
+  Child, Cost, Limits, Node, Row, are_halves, is_joined, rows_join, splicing_keeps_rest,
+}
 
 pub fn split_child(edit parent: Node, index: Size, edit cache: Cache) {
   proved require index < parent.children.size

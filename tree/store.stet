@@ -66,23 +66,30 @@ pub fn Store.new() -> Store {
 
 // Carries on from a checkpoint, given the blocks of the nodes under its root.
 pub fn Store.restore(edit self, last: Record, blocks: [Size]) {
-  claim every block: Size {
+  // It marks every block that it's given, and no other. It fails if one is given twice.
+  claim every block: Int {
     if succeeds {
-      is_given = block == last.root.block or blocks.has(block)
-      @space.protects(block) == (is_given or (old @space).protects(block))
-        and @space.holds_node(block) == (is_given or (old @space).holds_node(block))
+      times = blocks.count(each => each == block) + Int(block == last.root.block)
+      @space.protects(block) == (times > 0 or (old @space).protects(block))
+        and Int(@space.holds_node(block)) == times + Int((old @space).holds_node(block))
     }
   }
+
+  claim if fails { @has_failed }
 
   // The root comes last, so that wear goes on from where it had got to.
   all = blocks + [Size(last.root.block)]
   for done, block in all {
-    invariant every other: Size {
-      @space.protects(other) == (all[..done].has(other) or (old @space).protects(other))
-        and @space.holds_node(other) == (all[..done].has(other) or (old @space).holds_node(other))
+    invariant every other: Int {
+      times = all[..done].count(each => each == other)
+      @space.protects(other) == (times > 0 or (old @space).protects(other))
+        and Int(@space.holds_node(other)) == times + Int((old @space).holds_node(other))
     }
 
-    if not @space.restore(block) { fail Error.damaged(block) }
+    if not @space.restore(block) {
+      @has_failed = true  // Some of the checkpoint's blocks would look free.
+      fail Error.damaged(block)
+    }
   }
 
   @sequence = last.sequence
@@ -105,6 +112,14 @@ spec fn is_page_of(node: [u8], start: Int, page: [u8]) -> Bool {
 // Writes a node to a free block.
 pub fn Store.write(edit self, node: Image) -> Link {
   require node.bytes.size <= max_node_size(@geometry)
+  claim every block: Int {
+    @space.protects(block) == (old @space).protects(block)
+      and if succeeds {
+        Int(@space.holds_node(block))
+          == Int((old @space).holds_node(block)) + Int(block == result.block)
+      }
+  }
+
   claim before Flash.erase(block) { (old self).may_write(block) }
   claim before Flash.program(block, _, _) { (old self).may_write(block) }
   claim if fails { @has_failed }
@@ -150,6 +165,13 @@ pub fn Store.write(edit self, node: Image) -> Link {
 // checkpoint.
 pub fn Store.commit(edit self, root_node: Image, changes: Size) -> Link {
   require root_node.bytes.size <= max_node_size(@geometry)
+  claim every block: Int {
+    if succeeds {
+      Int(@space.holds_node(block))
+        == Int((old @space).holds_node(block)) + Int(block == result.block)
+    }
+  }
+
   claim if succeeds { result.size == root_node.outline_size }
   claim before Flash.erase(block) { (old self).may_write(block) }
   claim before Flash.program(block, _, _) { (old self).may_write(block) }
@@ -191,6 +213,24 @@ fn Store.stop(edit self) -> Error {
 
 // Notes that the working tree no longer has the node in a block.
 pub fn Store.release(edit self, block: Size) { @space.release(block) }
+
+pub fn Store.release_all(edit self, blocks: [Size]) {
+  claim every block: Int {
+    @space.protects(block) == (old @space).protects(block)
+      and Int(@space.holds_node(block))
+        == Int((old @space).holds_node(block)) - blocks.count(each => each == block)
+  }
+
+  for done, block in blocks {
+    invariant every other: Int {
+      @space.protects(other) == (old @space).protects(other)
+        and Int(@space.holds_node(other))
+          == Int((old @space).holds_node(other)) - blocks[..done].count(each => each == other)
+    }
+
+    @space.release(block)
+  }
+}
 
 // Reads the part of a node that its link covers.
 pub fn Store.read(self, link: Link) -> List<u8> {

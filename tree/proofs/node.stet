@@ -342,3 +342,9 @@ proof fn node_is_halves(left: Node, pivot: u64, right: Node, both: Node) {
     }
   }
 }
+
+pub proof fn children_count_alike(children: [Child], others: [Child], cost: Cost) {
+  require children.size == others.size
+    and every index, child in children { child.count(cost) == others[index].count(cost) }
+  claim children.sum(child => child.count(cost)) == others.sum(child => child.count(cost))
+}

@@ -103,3 +103,31 @@ proof fn leaf_joins_row(pieces: [Piece], piece: Piece, leaf: Messages, own: Span
     }
   }
 }
+
+spec fn uses(stubs: [Stub], cost: Cost) -> Int {
+  stubs.count(stub => cost == :block(stub.link.block))
+}
+
+// Whether the cache has gained just the blocks that have been written since.
+spec fn Pour.is_noted(self, cache: Cache, before: Pour, cache_before: Cache) -> Bool {
+  if cache.is_trusted() {
+    cache_before.is_trusted() and every cost: Cost {
+      cache.count(cost) - uses(@written, cost)
+        == cache_before.count(cost) - uses(before.written, cost)
+    }
+  } else {
+    true
+  }
+}
+
+// What the tree will have gained, once the replaced nodes are given up.
+spec fn Pour.gain(self, cost: Cost) -> Int { uses(@written, cost) - uses(@replaced, cost) }
+
+// Whether one row of children has grown into another by what's been written and replaced since.
+spec fn Pour.explains(self, before: Pour, row: Row, was: Row) -> Bool {
+  every cost: Cost {
+    row.count(cost) - @gain(cost) == was.count(cost) - before.gain(cost)
+  }
+}
+
+spec fn no_children() -> Row { row_of([], 0) }
