@@ -74,12 +74,33 @@ pub unique type Index {
   pub readonly durable_changes: Size = 0,
 }
   claim if @cache.is_trusted() { @root.is_sound() and @cache.matches(@root) }
+  claim if @cache.is_trusted() { @cache.saved.is_sound() }
+  claim @durable_changes <= @changes
+  claim if @cache.is_trusted() and @durable_changes == @changes {
+    every key: u64 {
+      @cache.saved.value_of(key) == @inbox.says(key).value(@root.value_of(key))
+    }
+  }
+
+  // A call leaves the last checkpoint as it was, or else makes one of the index as the call found
+  // it.
+  claim every method { @keeps_checkpoint(old self) }
 
   // Nothing but an insert or a deletion changes any key's value, even if it fails partway.
   claim every method except [insert, prepare_and_insert, delete_range] { @keeps(old self) }
 
 // The value that an index gives a key. Its claims say how that changes, and that queries report it.
 pub spec fn Index.value_of(self, key: u64) -> u64? { @inbox.says(key).value(@root.value_of(key)) }
+
+// The value that the last checkpoint gives it.
+pub spec fn Index.saved_value_of(self, key: u64) -> u64? { @cache.saved.value_of(key) }
+
+pub spec fn Index.keeps_checkpoint(self, before: Index) -> Bool {
+  if not @is_trusted() { return true }
+  (@durable_changes == before.durable_changes and @cache.saved == before.cache.saved)
+    or (@durable_changes == before.changes
+      and every key: u64 { @saved_value_of(key) == before.value_of(key) })
+}
 
 // No write has failed, and all that was read and passed its checksum was what had been written.
 pub spec fn Index.is_trusted(self) -> Bool { @cache.is_trusted() }
@@ -152,6 +173,10 @@ fn recover(options: Options, saved: ProofOnly<Node>) -> Index fails Error {
 
 fn Index.of(options: Options, take cache: Cache, take root: Node, changes: Size) -> Index {
   proved require if cache.is_trusted() { root.is_sound() and cache.matches(root) }
+  proved require if cache.is_trusted() {
+    cache.saved.is_sound() and every key: u64 { cache.saved.value_of(key) == root.value_of(key) }
+  }
+
   claim result.cache == cache and every key: u64 { result.value_of(key) == root.value_of(key) }
 
   limits = layout.limits_for(store.max_node_size(cache.store.geometry))
@@ -176,13 +201,16 @@ pub inline fn Index.insert(edit self, key: u64, value: u64) fails Error uses Fla
   }
 
   entry = Entry { key, value }
-  if not (@changes < @ready_until and @inbox.try_insert(entry)) { @prepare_and_insert(entry) }
-  @changes += 1
+  if @changes < @ready_until and @inbox.try_insert(entry) {
+    @changes += 1
+  } else {
+    @prepare_and_insert(entry)
+  }
 }
 
 fn Index.prepare_and_insert(edit self, entry: Entry) {
   claim if succeeds {
-    @has_set(entry.key, entry.key, entry.value, old self) and @changes == old @changes
+    @has_set(entry.key, entry.key, entry.value, old self) and @changes == old @changes + 1
   } else {
     @keeps(old self)
   }
@@ -191,9 +219,10 @@ fn Index.prepare_and_insert(edit self, entry: Entry) {
   // reclaimed to make way for the next one, even if the flash is too full for a flush.
   @prepare_change(slots: 2)
   @inbox.insert(entry)
+  @changes += 1
 
   period = @options.checkpoint_every else Size.largest()
-  @ready_until = @changes + min(@room(), period - (@changes - @durable_changes))
+  @ready_until = min(@changes - 1 + @room(), @durable_changes + period)
 }
 
 // Deletes the keys from `first` to `last`, both included. It takes one message, however many keys
@@ -212,6 +241,11 @@ pub fn Index.delete_range(edit self, first: u64, last: u64) fails Error uses Fla
 
 // Makes every change so far durable. Buffered messages are flushed only if they don't fit.
 pub fn Index.checkpoint(edit self) fails Error uses Flash {
+  claim if succeeds { @durable_changes == @changes }
+  claim if succeeds and @is_trusted() {
+    every key: u64 { @saved_value_of(key) == @value_of(key) }
+  }
+
   @begin_call()
   if @durable_changes == @changes and @root.link is not none { return }
   @empty_inbox()
@@ -244,7 +278,10 @@ pub fn Index.scan(edit self, first: u64, last: u64, limit: Size? = none) -> List
   @begin_call()
   var found = List<Entry>(), next = first
   while next <= last and found.size != limit {
-    invariant @keeps(old self) and first <= next and found.size <= (limit else found.size)
+    invariant @keeps(old self)
+      and @keeps_checkpoint(old self)
+      and first <= next
+      and found.size <= (limit else found.size)
     invariant if @is_trusted() {
       @lists(found, first, if found.size != limit { next } else { end_of(found, first) })
         and every entry in found { entry.key <= last }
@@ -292,7 +329,7 @@ pub fn Index.each<E>(edit self, first: u64, last: u64, visit: fn(Entry) fails E)
   @begin_call()
   var next = first
   while next <= last {
-    invariant @keeps(old self)
+    invariant @keeps(old self) and @keeps_checkpoint(old self)
 
     (run, reached) = @first_run(Span { first: next, last }, Size.largest())
     for index in 0..run.size() { visit(run.at(index)) }
@@ -373,7 +410,7 @@ fn Index.make_room(edit self, slots: Size) {
   @empty_inbox()
   if is_worth_pouring { @plan_inbox() }
   while @room() < slots {
-    invariant @keeps(old self)
+    invariant @keeps(old self) and @keeps_checkpoint(old self)
 
     match space_policy.next_step(@supply()) {
       :flush => flush.step(edit @root, edit @cache, @limits)
@@ -445,7 +482,9 @@ fn Index.empty_inbox(edit self) {
   (@inbox, @pour_capacity) = (new_inbox(@limits, @limits.messages - 1), 0)
   @cache.set_inbox_nodes(0)
   for key in sparse_keys {
-    invariant @keeps(old self) and every other: u64 { @inbox.says(other) is :unknown }
+    invariant @keeps(old self)
+      and @keeps_checkpoint(old self)
+      and every other: u64 { @inbox.says(other) is :unknown }
 
     if space_policy.next_step(@supply()) is not :flush { return }
     shape.tidy(edit @root, key, edit @cache, @limits)

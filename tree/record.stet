@@ -20,6 +20,8 @@ const checked_size = 44  // The record's own checksum follows these bytes.
 // Each half of the page gets a copy. With only one, a flipped bit would look like a torn write,
 // and recovery would quietly go back to an older checkpoint.
 pub fn encode(record: Record, page_size: PageSize) -> List<u8> {
+  claim decode(result) == record
+
   var bytes = copy magic.bytes
   bytes.put_le_i64(record.sequence)
   bytes.put_le_i64(record.changes)

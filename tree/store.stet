@@ -66,6 +66,8 @@ pub fn Store.new() -> Store {
 
 // Carries on from a checkpoint, given the blocks of the nodes under its root.
 pub fn Store.restore(edit self, last: Record, blocks: [Size]) {
+  claim if succeeds { @sequence == last.sequence }
+
   // It marks every block that it's given, and no other. It fails if one is given twice.
   claim every block: Int {
     if succeeds {
@@ -179,7 +181,8 @@ pub fn Store.commit(edit self, root_node: Image, changes: Size) -> Link {
 
   // The new checkpoint's blocks take the place of the old one's, but only once it has a record.
   claim if succeeds {
-    last Flash.program(block, page, _) returned _
+    last Flash.program(block, page, bytes) returned _
+      and record.decode(bytes) == Record { sequence: old @sequence + 1, changes, root: result }
       and block == result.block
       and page == @geometry.pages_per_block - 1
   }
