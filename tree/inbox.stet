@@ -57,6 +57,9 @@ pub spec fn Inbox.value_of(self, key: u64) -> u64? { newest(@buckets[@home_of(ke
 // The sample has this many buckets' worth of entries.
 const sample_buckets = 8
 
+// The most memory that an entry can lead to by splits. A bucket of 3 splits at each rising key.
+const room_per_entry = 3
+
 // It takes this many buckets' worth of deletions, so that each finds its place quickly.
 const deletion_buckets = 4
 
@@ -107,6 +110,7 @@ inline fn Inbox.bucket_for(self, key: u64) -> Size {
 
 // Inserts an entry if that takes no more memory.
 pub inline fn Inbox.try_insert(edit self, entry: Entry) -> Bool {
+  claim @commitment() <= (old self).commitment() + room_per_entry
   claim if result { @has_added(entry, old self) } else { identical(self, old self) }
   claim @footprint == old @footprint
 
@@ -128,6 +132,7 @@ pub spec fn Inbox.has_added(self, entry: Entry, before: Inbox) -> Bool {
 
 pub fn Inbox.insert(edit self, entry: Entry) {
   require not @is_full()
+  claim @footprint <= (old self).next_footprint()
   claim @has_added(entry, old self)
 
   if @zones_due() > 0 { @make_zones(@zones_due()) }
@@ -135,6 +140,8 @@ pub fn Inbox.insert(edit self, entry: Entry) {
 }
 
 fn Inbox.add(edit self, entry: Entry) {
+  claim @footprint <= old @footprint + @bucket_size
+  claim @commitment() <= (old self).commitment() + room_per_entry
   claim @has_added(entry, old self)
 
   if @try_insert(entry) { return }
@@ -157,6 +164,8 @@ fn Inbox.add(edit self, entry: Entry) {
 // Drops a full bucket's replaced entries, and splits it if it's still more than half full.
 fn Inbox.compact_or_split(edit self, index: Size) {
   proved require index < @buckets.size and @buckets[index].room == @bucket_size
+  proved require @buckets[index].arrived.size == @bucket_size
+  claim @footprint <= old @footprint + @bucket_size and @commitment() <= (old self).commitment()
   claim @deleted == old @deleted and every key: u64 { @value_of(key) == (old self).value_of(key) }
 
   var sorted = Entries.with_room(@bucket_size)
@@ -173,6 +182,11 @@ fn Inbox.compact(edit self, index: Size, sorted: Entries) {
     sorted.has(entry) == (newest(@buckets[index].arrived, entry.key) == entry.value)
   }
 
+  claim @footprint == old @footprint
+  claim @commitment()
+    == (old self).commitment()
+      + weight(sorted.keys.size, @bucket_size)
+      - weight((old @buckets)[index].arrived.size, @bucket_size)
   claim @deleted == old @deleted and every key: u64 { @value_of(key) == (old self).value_of(key) }
   claim @buckets.size == old @buckets.size
     and is_rising(@buckets[index].arrived)
@@ -199,6 +213,13 @@ fn Inbox.split(edit self, index: Size, kept: Size) {
   proved require index < @buckets.size
     and is_rising(@buckets[index].arrived)
     and 0 < kept < @buckets[index].arrived.size
+  spec size = (old @buckets)[index].arrived.size
+  claim @footprint == old @footprint + @bucket_size
+  claim @commitment()
+    == (old self).commitment()
+      + weight(kept, @bucket_size)
+      + weight(size - kept, @bucket_size)
+      - weight(size, @bucket_size)
   claim @deleted == old @deleted and every key: u64 { @value_of(key) == (old self).value_of(key) }
 
   spec whole = @buckets[index].arrived
@@ -250,12 +271,13 @@ fn shift_starts(edit starts: [u32], index: Size) {
 // Once there's a sample, that's as many as there's memory for, after some that's kept for splits.
 fn Inbox.zones_due(self) -> Size {
   if @zone_starts.size > 2 or @entry_count < sample_buckets * @bucket_size { return 0 }
-  zones = (@max_footprint - 2 * @entry_count) / @bucket_size - 2 * sample_buckets
+  zones = (@max_footprint - room_per_entry * @entry_count) / @bucket_size - 2 * sample_buckets
   if zones < 4 * sample_buckets { 0 } else { zones }
 }
 
 fn Inbox.make_zones(edit self, zones: Size) {
   proved require zones > 0
+  claim @footprint <= max(old @footprint, zones * @bucket_size + room_per_entry * old @entry_count)
   claim @deleted == old @deleted and every key: u64 { @value_of(key) == (old self).value_of(key) }
 
   sample = @buckets.flat_map(each => each.arrived)
@@ -269,12 +291,16 @@ fn Inbox.make_zones(edit self, zones: Size) {
   @zone_starts = List.filled_by(zones + 1, zone => u32(zone))
   @buckets = List.filled(zones, Bucket {})
   (@entry_count, @footprint) = (0, 0)
+  prove sample.size == old @entry_count
   for done, entry in sample {
+    invariant @commitment() <= zones * @bucket_size + room_per_entry * done
     invariant @deleted == old @deleted
       and every key: u64 { @value_of(key) == newest(sample[..done], key) }
 
     @add(entry)
   }
+
+  prove @footprint <= @commitment()
 }
 
 pub fn Inbox.delete(edit self, span: Span) {

@@ -61,3 +61,25 @@ test "scattered keys fill most of the inbox's memory, with few splits" {
   for _ in 0..32_000 { inbox.insert(Entry { key: rng.next() >> 20, value: 0 }) }
   expect inbox.buckets.size - (inbox.zone_starts.size - 1) < 5
 }
+
+// Rising keys leave a bucket of 5 with only 2 entries when it splits.
+test "making zones keeps within the inbox's memory, even if every entry lands in one of them" {
+  max_footprint = each(2800, 3100, 4600)
+  var inbox = Inbox.new(5, max_footprint)
+
+  // Deletions keep the sample too small for zones, and leave many empty buckets.
+  for number in 0..570 {
+    inbox.insert(Entry { key: u64(number) << 10, value: 0 })
+    if number % 38 == 37 { inbox.delete(all_keys) }
+  }
+
+  // These take no more memory, so they're let in without a look at whether zones are due.
+  expect inbox.try_insert(Entry { key: u64.max_value(), value: 0 })
+  for number in 0..570 * 3 {
+    _ = inbox.try_insert(Entry { key: u64(number * 1024 / 3), value: 0 })
+  }
+
+  allowed = inbox.next_footprint()
+  inbox.insert(Entry { key: 5, value: 0 })
+  expect inbox.footprint <= allowed <= max_footprint
+}

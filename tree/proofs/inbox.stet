@@ -163,3 +163,13 @@ proof fn Inbox.sample_is_whole(self, count: Int) {
     }
   }
 }
+
+// The most memory that the buckets can come to have without any more entries. A bucket that's more
+// than half full has started to pay for its split.
+spec fn Inbox.commitment(self) -> Int {
+  @buckets.sum(home => weight(home.arrived.size, @bucket_size))
+}
+
+spec fn weight(size: Int, bucket_size: Int) -> Int {
+  bucket_size + room_per_entry * max(size - (bucket_size + 1) / 2, 0)
+}
