@@ -86,6 +86,15 @@ pub unique type Index {
   // it.
   claim every method { @keeps_checkpoint(old self) }
 
+  // The cache's bound. With `matches` above, the count is of the nodes that really are in memory.
+  claim @inbox.is_within_memory() and @inbox.footprint < (@cache.inbox_nodes + 1) * @limits.messages
+  claim if @changes < @ready_until {
+    @cache.node_count + @cache.inbox_nodes <= @options.cache_nodes
+  }
+  claim every pub method {
+    if succeeds { @is_within_cache() }
+  }
+
   // Nothing but an insert or a deletion changes any key's value, even if it fails partway.
   claim every method except [insert, prepare_and_insert, delete_range] { @keeps(old self) }
 
@@ -104,6 +113,10 @@ pub spec fn Index.keeps_checkpoint(self, before: Index) -> Bool {
 
 // No write has failed, and all that was read and passed its checksum was what had been written.
 pub spec fn Index.is_trusted(self) -> Bool { @cache.is_trusted() }
+
+pub spec fn Index.is_within_cache(self) -> Bool {
+  @cache.node_count + @cache.inbox_nodes <= @options.cache_nodes
+}
 
 pub spec fn Index.keeps(self, before: Index) -> Bool {
   @changes == before.changes
@@ -135,6 +148,7 @@ pub spec fn Index.lists(self, entries: [Entry], first: Int, end: Int) -> Bool {
 
 // Makes an empty index, which is its first checkpoint. It writes over anything but another index.
 pub fn create(options: Options = Options {}) -> Index fails Error uses Flash {
+  claim if succeeds { result.is_within_cache() }
   claim if succeeds {
     result.is_trusted() and every key: u64 { result.value_of(key) is none }
   }
@@ -152,6 +166,7 @@ pub fn create(options: Options = Options {}) -> Index fails Error uses Flash {
 
 // Recovers the last completed checkpoint. It writes nothing.
 pub fn open(options: Options = Options {}) -> Index fails Error uses Flash {
+  claim if succeeds { result.is_within_cache() }
   claim never uses Flash except [Flash.read, Flash.geometry]
 
   recover(options, Node.unknown())
@@ -161,6 +176,7 @@ pub fn open(options: Options = Options {}) -> Index fails Error uses Flash {
 // whatever it's given, and this claim covers `open` for any tree that the flash may hold.
 fn recover(options: Options, saved: ProofOnly<Node>) -> Index fails Error {
   proved require saved.is_sound()
+  claim if succeeds { result.is_within_cache() }
   claim if succeeds and result.is_trusted() {
     every key: u64 { result.value_of(key) == saved.value_of(key) }
   }
@@ -177,7 +193,9 @@ fn Index.of(options: Options, take cache: Cache, take root: Node, changes: Size)
     cache.saved.is_sound() and every key: u64 { cache.saved.value_of(key) == root.value_of(key) }
   }
 
-  claim result.cache == cache and every key: u64 { result.value_of(key) == root.value_of(key) }
+  claim result.options == options
+    and result.cache == cache
+    and every key: u64 { result.value_of(key) == root.value_of(key) }
 
   limits = layout.limits_for(store.max_node_size(cache.store.geometry))
   inbox = new_inbox(limits, limits.messages - 1)
@@ -187,6 +205,7 @@ fn Index.of(options: Options, take cache: Cache, take root: Node, changes: Size)
 }
 
 fn new_inbox(limits: Limits, max_footprint: Size) -> Inbox {
+  claim result.footprint == 0 and result.is_within_memory()
   claim every key: u64 { result.says(key) is :unknown }
 
   Inbox.new(min(limits.messages / 4, bucket.max_size), max_footprint)
@@ -209,6 +228,7 @@ pub inline fn Index.insert(edit self, key: u64, value: u64) fails Error uses Fla
 }
 
 fn Index.prepare_and_insert(edit self, entry: Entry) {
+  claim if succeeds { @is_within_cache() }
   claim if succeeds {
     @has_set(entry.key, entry.key, entry.value, old self) and @changes == old @changes + 1
   } else {
@@ -241,6 +261,7 @@ pub fn Index.delete_range(edit self, first: u64, last: u64) fails Error uses Fla
 
 // Makes every change so far durable. Buffered messages are flushed only if they don't fit.
 pub fn Index.checkpoint(edit self) fails Error uses Flash {
+  claim @ready_until == 0
   claim if succeeds { @durable_changes == @changes }
   claim if succeeds and @is_trusted() {
     every key: u64 { @saved_value_of(key) == @value_of(key) }
@@ -278,6 +299,7 @@ pub fn Index.scan(edit self, first: u64, last: u64, limit: Size? = none) -> List
   @begin_call()
   var found = List<Entry>(), next = first
   while next <= last and found.size != limit {
+    invariant @is_within_cache()
     invariant @keeps(old self)
       and @keeps_checkpoint(old self)
       and first <= next
@@ -329,6 +351,7 @@ pub fn Index.each<E>(edit self, first: u64, last: u64, visit: fn(Entry) fails E)
   @begin_call()
   var next = first
   while next <= last {
+    invariant @is_within_cache()
     invariant @keeps(old self) and @keeps_checkpoint(old self)
 
     (run, reached) = @first_run(Span { first: next, last }, Size.largest())
@@ -341,6 +364,8 @@ pub fn Index.each<E>(edit self, first: u64, last: u64, visit: fn(Entry) fails E)
 // Returns the entries of some first keys of a span, and the last of those keys. That's at most
 // about a leaf of entries, and may be fewer once there are `count`.
 fn Index.first_run(edit self, span: Span, count: Size) -> (Entries, u64) {
+  proved require @ready_until == 0
+  claim if succeeds { @is_within_cache() }
   claim if succeeds { result.0.is_in_order() and span.has(result.1) }
   claim if succeeds and @is_trusted() {
     every entry: Entry {
@@ -380,17 +405,28 @@ pub fn Index.stats(self) -> Stats {
 }
 
 fn Index.begin_call(edit self) {
+  claim if succeeds { @is_within_cache() }
+  claim @ready_until == 0
+
   @ready_until = 0
   if @cache.store.has_failed { fail Error.must_reopen }
   @trim_cache()  // An earlier call may have failed before it could.
 }
 
 fn Index.trim_cache(edit self) {
+  proved require @ready_until == 0
+  claim if succeeds { @is_within_cache() }
+
   @cache.trim(edit @root, @options.cache_nodes - @cache.inbox_nodes)
 }
 
 // Does all the work of a change that can fail, so that a failure leaves the change unmade.
 fn Index.prepare_change(edit self, slots: Size) {
+  claim if succeeds { @is_within_cache() }
+  claim if succeeds {
+    @ready_until == 0 and @inbox.next_footprint() < (@cache.inbox_nodes + 1) * @limits.messages
+  }
+
   @begin_call()
   if @options.checkpoint_every is some(period) and @changes - @durable_changes >= period {
     @checkpoint()
@@ -405,11 +441,15 @@ fn Index.prepare_change(edit self, slots: Size) {
 
 // Flushes until the root's buffer can take this many more messages.
 fn Index.make_room(edit self, slots: Size) {
+  proved require @ready_until == 0
+  claim @ready_until == 0
+
   // Pours that small would write more than flushes that stay in the cache.
   is_worth_pouring = not @inbox.is_dense_with_deletions()
   @empty_inbox()
   if is_worth_pouring { @plan_inbox() }
   while @room() < slots {
+    invariant @ready_until == 0
     invariant @keeps(old self) and @keeps_checkpoint(old self)
 
     match space_policy.next_step(@supply()) {
@@ -465,6 +505,8 @@ fn Index.plan_inbox(edit self) {
 }
 
 fn Index.empty_inbox(edit self) {
+  proved require @ready_until == 0
+  claim if succeeds and (old self).is_within_cache() { @is_within_cache() }
   claim if succeeds {
     every key: u64 { @inbox.says(key) is :unknown }
   }
@@ -482,6 +524,7 @@ fn Index.empty_inbox(edit self) {
   (@inbox, @pour_capacity) = (new_inbox(@limits, @limits.messages - 1), 0)
   @cache.set_inbox_nodes(0)
   for key in sparse_keys {
+    invariant if (old self).is_within_cache() { @is_within_cache() }
     invariant @keeps(old self)
       and @keeps_checkpoint(old self)
       and every other: u64 { @inbox.says(other) is :unknown }

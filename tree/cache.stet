@@ -492,17 +492,21 @@ pub fn Cache.make_dirty(edit self, edit node: Node) {
 // Evicts nodes until there are at most `limit`, least recently used first. The root stays.
 pub fn Cache.trim(edit self, edit root: Node, limit: Size) {
   require limit >= 1
+  claim @node_count <= old @node_count and if succeeds { @node_count <= limit }
   claim @is_trusted() == (succeeds and (old self).is_trusted())
   claim @keeps(old self, root, old root) and root.link == old root.link
 
   while @node_count > limit {
-    invariant @keeps(old self, root, old root) and root.link == old root.link
+    invariant @node_count <= old @node_count
+      and @keeps(old self, root, old root)
+      and root.link == old root.link
 
     @evict_below(edit root)
   }
 }
 
 fn Cache.evict_below(edit self, edit parent: Node) {
+  claim @node_count <= old @node_count
   claim @is_trusted() == (succeeds and (old self).is_trusted())
   claim @keeps(old self, parent, old parent) and parent.link == old parent.link
 
@@ -512,6 +516,7 @@ fn Cache.evict_below(edit self, edit parent: Node) {
 
 // Evicts a child, or if it has cached children, a node under it.
 fn Cache.evict_from(edit self, edit child: Child) {
+  claim @node_count <= old @node_count
   claim @keeps_child(old self, child, old child)
   claim @is_trusted() == (succeeds and (old self).is_trusted())
   claim (old child).node().link is none or child.node().link == (old child).node().link

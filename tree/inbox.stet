@@ -46,6 +46,11 @@ pub type Inbox {
   claim @entry_count == @buckets.sum(home => home.arrived.size)
   claim @footprint == @buckets.sum(home => home.room)
   claim @deleted.entries.keys.is_empty()
+  claim every pub method {
+    if (old self).is_within_memory() { @is_within_memory() }
+  }
+
+pub spec fn Inbox.is_within_memory(self) -> Bool { @footprint <= @max_footprint }
 
 // What the inbox means, in the same terms as a batch.
 pub spec fn Inbox.says(self, key: u64) -> Answer {
@@ -90,6 +95,8 @@ pub fn Inbox.is_dense_with_deletions(self) -> Bool { @deleted.deletions.size * 8
 
 // The most that `footprint` can be after the next change.
 pub fn Inbox.next_footprint(self) -> Size {
+  claim if @is_within_memory() { @footprint <= result <= @max_footprint }
+
   if @zones_due() > 0 { @max_footprint } else { min(@footprint + @bucket_size, @max_footprint) }
 }
 

@@ -42,7 +42,7 @@ pub fn Node.unknown() -> ProofOnly<Node> {
 }
 
 // The most that a node can hold.
-pub data Limits { messages: Size, children: Size }
+pub data Limits { messages: Size, children: Size } where messages > 0
 
 pub fn Node.is_leaf(self) -> Bool { @level == 0 }
 

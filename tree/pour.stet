@@ -39,6 +39,7 @@ fn children_of(pieces: [Piece]) -> List<Child> {
 // Adds the inbox's messages to the tree, and leaves the root with a slot to spare. Returns a key
 // of each node that's left sparse.
 pub fn pour(inbox: Inbox, edit root: Node, edit cache: Cache, limits: Limits) -> List<u64> {
+  claim if succeeds { cache.node_count <= 1 }
   claim if fails { cache.keeps(old cache, root, old root) }
   claim if succeeds { root.link is none }
   claim if succeeds and cache.is_trusted() {

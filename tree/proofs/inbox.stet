@@ -146,6 +146,8 @@ spec fn outside(arrived: [Entry], span: Span) -> [Entry] {
 
 proof fn Inbox.sample_is_whole(self, count: Int) {
   require 0 <= count <= @buckets.size
+  claim @buckets[..count].flat_map(each => each.arrived).size
+    == @buckets[..count].sum(home => home.arrived.size)
   claim every key: u64 {
     newest(@buckets[..count].flat_map(each => each.arrived), key)
       == if @home_of(key) < count { @value_of(key) } else { none }
