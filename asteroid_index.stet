@@ -74,6 +74,7 @@ pub unique type Index {
   pub readonly durable_changes: Size = 0,
 }
   claim if @cache.is_trusted() { @root.is_sound() and @cache.matches(@root) }
+  claim @cache.can_checkpoint(@root)
   claim if @cache.is_trusted() { @cache.saved.is_sound() }
   claim @durable_changes <= @changes
   claim if @cache.is_trusted() and @durable_changes == @changes {
@@ -193,6 +194,7 @@ fn Index.of(options: Options, take cache: Cache, take root: Node, changes: Size)
     cache.saved.is_sound() and every key: u64 { cache.saved.value_of(key) == root.value_of(key) }
   }
 
+  proved require cache.can_checkpoint(root)
   claim result.options == options
     and result.cache == cache
     and every key: u64 { result.value_of(key) == root.value_of(key) }

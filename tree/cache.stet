@@ -112,7 +112,9 @@ pub spec fn Cache.keeps_child(self, before: Cache, child: Child, was: Child) -> 
 // Moving a child between memory and the flash leaves its link, so its parent stays as it was
 // written.
 pub spec fn Cache.only_moves(self, before: Cache, child: Child, was: Child) -> Bool {
-  @keeps_child(before, child, was) and (not was.is_whole() or child.node().link == was.node().link)
+  @keeps_child(before, child, was)
+    and @has_spent(before, 0)
+    and (not was.is_whole() or child.node().link == was.node().link)
 }
 
 pub fn Cache.new(take store: Store) -> Cache {
@@ -128,6 +130,42 @@ pub fn Cache.new(take store: Store) -> Cache {
 // The free blocks that would be left if every dirty node were written.
 pub fn Cache.spare_blocks(self) -> Int { @store.space.free_count - @dirty_count }
 
+// How many there would be after a checkpoint.
+pub spec fn Cache.unused_blocks(self) -> Int { @spare_blocks() + @store.space.retired_count }
+
+// Whether at most so many spare blocks have been taken, all of which a checkpoint would give back.
+pub spec fn Cache.has_spent(self, before: Cache, blocks: Int) -> Bool {
+  @has_grown(before, blocks, 0)
+}
+
+// The same, except for those that new nodes keep.
+pub spec fn Cache.has_grown(self, before: Cache, blocks: Int, new_nodes: Int) -> Bool {
+  if @is_trusted() {
+    @spare_blocks() >= before.spare_blocks() - blocks
+      and @unused_blocks() >= before.unused_blocks() - new_nodes
+  } else {
+    true
+  }
+}
+
+// Whether there's a free block for each dirty node, and those include this subtree's.
+pub spec fn Cache.can_write(self, node: Node) -> Bool {
+  if @is_trusted() {
+    node.is_whole() and @dirty_count >= node.count(:dirty) and @spare_blocks() >= 0
+  } else {
+    true
+  }
+}
+
+// Whether a checkpoint would fit, and so would the one after it.
+pub spec fn Cache.can_checkpoint(self, root: Node) -> Bool {
+  if @is_trusted() {
+    @spare_blocks() >= Int(root.link is not none) and @unused_blocks() >= 1
+  } else {
+    true
+  }
+}
+
 // Returns a checkpoint's root, and marks the blocks of its tree as in use.
 pub fn Cache.recover(edit self, last: Record, saved: ProofOnly<Node>) -> Node {
   proved require saved.is_whole() and @node_count == 0 and @dirty_count == 0
@@ -135,6 +173,7 @@ pub fn Cache.recover(edit self, last: Record, saved: ProofOnly<Node>) -> Node {
     not @store.space.protects(block) and not @store.space.holds_node(block)
   }
 
+  claim if succeeds { @can_checkpoint(result) }
   claim if succeeds { @node_count == 1 and @inbox_nodes == old @inbox_nodes }
   claim if succeeds and @is_trusted() {
     result.is_like(saved) and @matches(result) and @saved == saved
@@ -158,6 +197,9 @@ pub fn Cache.recover(edit self, last: Record, saved: ProofOnly<Node>) -> Node {
   for level in tally.levels { @join_level(level) }
   @join_level(root.level)
   @count_node()
+
+  // No checkpoint is made that would leave no block for the next one.
+  if @spare_blocks() < 1 { fail Error.damaged(last.root.block) }
   root
 }
 
@@ -251,6 +293,7 @@ fn Cache.add_up_row(edit self, node: Node, edit tally: Tally) {
 
 // Gives up a whole subtree that's about to be removed. If this fails, it has given up nothing.
 pub fn Cache.discard(edit self, child: Child) {
+  claim @has_spent(old self, 0)
   claim if fails { @counts_same(old self) }
   claim if succeeds and @is_trusted() and child.is_whole() {
     every cost: Cost { @count(cost) == (old self).count(cost) - child.count(cost) }
@@ -268,6 +311,7 @@ pub fn Cache.discard(edit self, child: Child) {
 // node is cached once queries have read about as many chunks of it as it has, so that a busy one
 // soon costs no reads, and scattered queries don't churn the cache.
 pub fn Cache.peek(edit self, edit child: Child) -> Outline? {
+  claim @has_spent(old self, 0)
   claim @only_moves(old self, child, old child)
   claim if succeeds and result is some(outline) and @is_trusted() and (old child).is_whole() {
     outline.is_true() and outline.node == child.node()
@@ -293,6 +337,7 @@ pub fn load(edit child: Child, edit cache: Cache) -> edit Node fails Error {
 }
 
 fn Cache.fetch(edit self, edit child: Child) {
+  claim @has_spent(old self, 0)
   claim @only_moves(old self, child, old child)
   claim if succeeds { child is :cached(_) }
   claim if old child is :cached(was) {
@@ -393,6 +438,8 @@ pub fn Cache.set_inbox_nodes(edit self, nodes: Size) {
 
 // Writes a node that isn't cached, and none of whose children are.
 pub fn Cache.write_loose(edit self, node: Node) -> Stub {
+  require @spare_blocks() >= 2  // This is pour_budget's job. The other block is for the root.
+  claim @has_grown(old self, 1, 1)
   claim if succeeds {
     result.node == Node { ..node, link: result.link, bytes: result.node.bytes }
       and every child in node.children { child is :stored(_) }
@@ -423,6 +470,7 @@ pub fn Cache.write_loose(edit self, node: Node) -> Stub {
 
 // Gives up one node that isn't cached, and not its children.
 pub fn Cache.discard_loose(edit self, stub: Stub) {
+  claim @has_spent(old self, 0)
   claim every cost: Cost {
     @count(cost) == (old self).count(cost) - Int(cost == :block(stub.link.block))
   }
@@ -434,6 +482,7 @@ pub fn Cache.discard_loose(edit self, stub: Stub) {
 // Gives up the root, and not its children, for a dirty node that hasn't been counted.
 pub fn Cache.replace_root(edit self, edit root: Node, take new_root: Node) {
   require new_root.link is none
+  claim @has_spent(old self, Int(old root.link is not none))
   claim every cost: Cost {
     @count(cost) - root.own_count(cost) == (old self).count(cost) - (old root).own_count(cost)
   }
@@ -449,6 +498,7 @@ pub fn Cache.replace_root(edit self, edit root: Node, take new_root: Node) {
 // Counts a node that has just been made.
 pub fn Cache.adopt(edit self, take node: Node) -> Node {
   require node.link is none
+  claim @has_grown(old self, 1, 1)
   claim every cost: Cost {
     @count(cost) == (old self).count(cost) + result.own_count(cost)
   }
@@ -464,6 +514,7 @@ pub fn Cache.adopt(edit self, take node: Node) -> Node {
 // Stops counting a cached child that has been taken out of the tree, and returns its node. That
 // node's own children still count, so they have to go back in.
 pub fn Cache.disown(edit self, take child: Child) -> Node {
+  claim @has_spent(old self, -Int(child.node().link is none))
   claim every cost: Cost {
     @count(cost) == (old self).count(cost) - child.node().own_count(cost)
   }
@@ -481,6 +532,7 @@ pub fn Cache.disown(edit self, take child: Child) -> Node {
 
 // Call this before changing a node, and for its parent before that.
 pub fn Cache.make_dirty(edit self, edit node: Node) {
+  claim @has_spent(old self, Int(old node.link is not none))
   claim @follows(old self, node, old node)
   claim node == Node { ..old node, link: none } and @keeps(old self, node, old node)
 
@@ -492,11 +544,14 @@ pub fn Cache.make_dirty(edit self, edit node: Node) {
 // Evicts nodes until there are at most `limit`, least recently used first. The root stays.
 pub fn Cache.trim(edit self, edit root: Node, limit: Size) {
   require limit >= 1
+  proved require @can_write(root)
+  claim @has_spent(old self, 0)
   claim @node_count <= old @node_count and if succeeds { @node_count <= limit }
   claim @is_trusted() == (succeeds and (old self).is_trusted())
   claim @keeps(old self, root, old root) and root.link == old root.link
 
   while @node_count > limit {
+    invariant @has_spent(old self, 0) and @can_write(root)
     invariant @node_count <= old @node_count
       and @keeps(old self, root, old root)
       and root.link == old root.link
@@ -506,6 +561,8 @@ pub fn Cache.trim(edit self, edit root: Node, limit: Size) {
 }
 
 fn Cache.evict_below(edit self, edit parent: Node) {
+  proved require @can_write(parent)
+  claim @has_spent(old self, 0)
   claim @node_count <= old @node_count
   claim @is_trusted() == (succeeds and (old self).is_trusted())
   claim @keeps(old self, parent, old parent) and parent.link == old parent.link
@@ -516,6 +573,8 @@ fn Cache.evict_below(edit self, edit parent: Node) {
 
 // Evicts a child, or if it has cached children, a node under it.
 fn Cache.evict_from(edit self, edit child: Child) {
+  proved require if child is :cached(node) { @can_write(node) }
+  claim @has_spent(old self, 0)
   claim @node_count <= old @node_count
   claim @keeps_child(old self, child, old child)
   claim @is_trusted() == (succeeds and (old self).is_trusted())
@@ -553,6 +612,8 @@ fn oldest_below(parent: Node) -> (Size, Size)? {
 // Writes every dirty node, and makes the tree the last checkpoint.
 pub fn Cache.checkpoint(edit self, edit root: Node, changes: Size) {
   proved require if @is_trusted() { root.is_whole() and @matches(root) }
+  proved require @can_checkpoint(root)
+  claim @can_checkpoint(root)
   claim if succeeds { @saved == root } else { @saved == old @saved }
   claim @is_trusted() == (succeeds and (old self).is_trusted())
   claim @keeps(old self, root, old root)
@@ -579,6 +640,8 @@ fn mark_written(edit node: Node, link: Link, image: Image) {
 
 // Writes a node if it's dirty, after its dirty descendants.
 fn Cache.write_back(edit self, edit node: Node) -> Link {
+  proved require @can_write(node)
+  claim @has_spent(old self, 0)
   claim node.children.size == old node.children.size and every index, child in node.children {
     (child is :stored(_)) == ((old node).children[index] is :stored(_))
   }
@@ -601,6 +664,8 @@ fn Cache.write_back(edit self, edit node: Node) -> Link {
 
 fn Cache.write_children(edit self, edit parent: Node) -> List<Link> {
   proved require parent.link is none
+  proved require @can_write(parent)
+  claim @has_spent(old self, 0)
   claim parent.children.size == old parent.children.size and every index, child in parent.children {
     (child is :stored(_)) == ((old parent).children[index] is :stored(_))
   }
@@ -613,6 +678,7 @@ fn Cache.write_children(edit self, edit parent: Node) -> List<Link> {
 
   var links = List<Link>()
   for index in 0..parent.children.size {
+    invariant @has_spent(old self, 0) and @can_write(parent)
     invariant @keeps(old self, parent, old parent) and parent.link is none
     invariant every at, child in parent.children {
       (child is :stored(_)) == ((old parent).children.get(at) is some(:stored(_)))
@@ -623,6 +689,8 @@ fn Cache.write_children(edit self, edit parent: Node) -> List<Link> {
       every done, link in links { parent.children[done].node().link == link }
     }
 
+    prove parent.children[index].count(:dirty) <= parent.row().count(:dirty)
+    prove if @is_trusted() { parent.children[index].is_whole() }
     spec before = parent
     spec cache_before = self
     links.push(@write_child(edit parent.children[index]))
@@ -633,6 +701,8 @@ fn Cache.write_children(edit self, edit parent: Node) -> List<Link> {
 }
 
 fn Cache.write_child(edit self, edit child: Child) -> Link {
+  proved require if child is :cached(node) { @can_write(node) }
+  claim @has_spent(old self, 0)
   claim @keeps_child(old self, child, old child)
     and (child is :stored(_)) == (old child is :stored(_))
   claim @is_trusted() == (succeeds and (old self).is_trusted())

@@ -59,3 +59,22 @@ test "a node at the wrong level is damaged, even if its checksum is right" {
   if edit root.children[0] is :stored(stub) { stub.level = 1 }
   expect load(edit root.children[0], edit cache) fails :damaged(0)
 }
+
+test "a checkpoint that leaves no block for the next one is damaged" {
+  var cache = Cache.new(Store.new()), root = root_of_three_leaves(edit cache)
+  leaves = each(6, 7)
+  for key in 3..leaves {
+    root.pivots.push(u64(key))
+    root.children.push(:cached(cache.adopt(Node {})))
+  }
+
+  cache.checkpoint(edit root, 0)
+  var reopened = Cache.new(Store.new())
+  last = try reopened.store.last_record()
+  if leaves == 7 {
+    expect reopened.recover(last, Node.unknown()) fails :damaged(7)
+  } else {
+    expect reopened.recover(last, Node.unknown()).children.size == 6
+      and reopened.spare_blocks() == 1
+  }
+}

@@ -5,9 +5,15 @@
 import ./cache { Cache, load }
 import ./node { Limits, Node }
 import ./shape
+import ./space_policy { path_budget, step_budget }
 
 // Takes one step toward making room in the root's buffer. This makes at most two new nodes.
 pub fn step(edit root: Node, edit cache: Cache, limits: Limits) {
+  require not root.is_leaf()
+  claim if (old root).is_whole() {
+    cache.has_grown(old cache, step_budget(Int(old root.level) + 1), 2)
+  }
+
   claim cache.keeps_root(old cache, root, old root) and root.link is none
 
   cache.make_dirty(edit root)
@@ -22,6 +28,10 @@ pub fn step(edit root: Node, edit cache: Cache, limits: Limits) {
 fn step_below(edit parent: Node, edit cache: Cache, limits: Limits) {
   require parent.children.size < limits.children  // There has to be room for a child to split.
   proved require parent.link is none
+  claim if (old parent).is_whole() {
+    cache.has_grown(old cache, 1 + 2 * path_budget(old parent.level), 1)
+  }
+
   claim cache.keeps(old cache, parent, old parent) and parent.link is none
 
   (index, batch_size) = parent.busiest_child()

@@ -39,6 +39,8 @@ fn children_of(pieces: [Piece]) -> List<Child> {
 // Adds the inbox's messages to the tree, and leaves the root with a slot to spare. Returns a key
 // of each node that's left sparse.
 pub fn pour(inbox: Inbox, edit root: Node, edit cache: Cache, limits: Limits) -> List<u64> {
+  proved require cache.can_write(root) and cache.can_checkpoint(root)
+  claim cache.can_checkpoint(root)
   claim if succeeds { cache.node_count <= 1 }
   claim if fails { cache.keeps(old cache, root, old root) }
   claim if succeeds { root.link is none }
@@ -64,12 +66,14 @@ pub fn pour(inbox: Inbox, edit root: Node, edit cache: Cache, limits: Limits) ->
 }
 
 fn discard_all(stubs: [Stub], edit cache: Cache) {
+  claim cache.has_spent(old cache, 0)
   claim cache.is_trusted() == (old cache).is_trusted()
   claim every cost: Cost {
     cache.count(cost) == (old cache).count(cost) - uses(stubs, cost)
   }
 
   for done, stub in stubs {
+    invariant cache.has_spent(old cache, 0)
     invariant every cost: Cost {
       cache.count(cost) == (old cache).count(cost) - uses(stubs[..done], cost)
     }
@@ -248,6 +252,11 @@ fn Pour.flush_child(
   node.messages.forget(span)
   node.children.replace_range(index, index + 1, children_of(pieces))
   node.pivots.replace_range(index, index, pivots_of(pieces))
+  prove every cost: Cost {
+    node.row().count(cost)
+      == was.row().count(cost) - Child.stored(stub).count(cost) + row_of(pieces, 0).count(cost)
+  }
+
   proof if cache.is_trusted() and is_valid {
     splicing_keeps_rest(was.row(), index, row_of(pieces, was.level), own)
     prove node.row() == was.row().spliced(index, row_of(pieces, was.level))

@@ -8,6 +8,7 @@ import ./node { Child, Node }
 
 // The highest message about a key is the newest, so the search stops there.
 pub fn answer(edit node: Node, key: u64, edit cache: Cache) -> Answer {
+  claim cache.has_spent(old cache, 0)
   claim cache.keeps(old cache, node, old node) and node.link == old node.link
   claim if succeeds and cache.is_trusted() and (old node).is_sound() {
     result.value(none) == (old node).value_of(key)
@@ -23,6 +24,7 @@ pub fn answer(edit node: Node, key: u64, edit cache: Cache) -> Answer {
 }
 
 fn stored_answer(outline: Outline, key: u64, edit cache: Cache) -> Answer {
+  claim cache.has_spent(old cache, 0)
   claim if cache.is_trusted() { (old cache).is_trusted() }
   claim if succeeds and cache.is_trusted() and outline.is_true() and outline.node.is_sound() {
     result.value(none) == outline.node.value_of(key)
@@ -57,6 +59,7 @@ pub spec fn Run.starts(self, wanted: Span, node: Node) -> Bool {
 // Returns as much of the start of `wanted` as one leaf and the buffers above it can answer. It may
 // stop sooner, where some node has `count` entries for it.
 pub fn first_run(edit node: Node, wanted: Span, count: Size, edit cache: Cache) -> Run {
+  claim cache.has_spent(old cache, 0)
   claim cache.keeps(old cache, node, old node) and node.link == old node.link
   claim if succeeds { wanted.has(result.last) }
   claim if succeeds and cache.is_trusted() and (old node).is_sound() {
@@ -103,6 +106,7 @@ fn first_child_run(edit child: Child, wanted: Span, count: Size, edit cache: Cac
 }
 
 fn first_stored_run(outline: Outline, wanted: Span, count: Size, edit cache: Cache) -> Run {
+  claim cache.has_spent(old cache, 0)
   claim if cache.is_trusted() { (old cache).is_trusted() }
   claim if succeeds { wanted.has(result.last) }
   claim if succeeds and cache.is_trusted() and outline.is_true() and outline.node.is_sound() {

@@ -4,12 +4,17 @@
 import ./cache { Cache, load }
 import ./messages { Span, all_keys }
 import ./node { Limits, Node }
-import ./shape
+import ./shape { is_clean }
+import ./space_policy { path_budget, step_budget }
 
 // Carries out one of the tree's deletions, and one of the root's if it has any. This makes no new
 // nodes. space_policy.step_budget says how many it may dirty.
 pub fn step(edit root: Node, edit cache: Cache, limits: Limits) {
   require root.has_deletions()
+  claim if (old root).is_sound() {
+    cache.has_spent(old cache, step_budget(Int(old root.level) + 1))
+  }
+
   claim cache.keeps_root(old cache, root, old root) and root.link is none
 
   step_below(edit root, all_keys, edit cache, limits)
@@ -17,6 +22,10 @@ pub fn step(edit root: Node, edit cache: Cache, limits: Limits) {
 }
 
 fn step_below(edit node: Node, own: Span, edit cache: Cache, limits: Limits) {
+  claim if (old node).is_whole() and (old node).is_inside(own) {
+    cache.has_spent(old cache, 1 + 2 * path_budget(old node.level))
+  }
+
   claim if (old node).is_inside(own) { cache.keeps(old cache, node, old node) }
   claim node.link is none and if cache.is_trusted() { (old cache).is_trusted() }
 
@@ -42,8 +51,13 @@ fn step_below(edit node: Node, own: Span, edit cache: Cache, limits: Limits) {
 // Removes every entry in `span` that's below a node. A child that's wholly inside it is dropped
 // without reading its leaves, so only the two at its ends are visited.
 fn purge_children(edit node: Node, own: Span, span: Span, edit cache: Cache, limits: Limits) {
+  require not node.is_leaf()
   proved require node.link is none
   spec is_valid = (old node).is_whole() and (old node).is_inside(own)
+  claim if is_valid {
+    cache.has_spent(old cache, times(paths(own, span), path_budget(old node.level)))
+  }
+
   claim node.link is none and node.messages == old node.messages and node.level == old node.level
   claim if cache.is_trusted() {
     (old cache).is_trusted()
@@ -58,7 +72,28 @@ fn purge_children(edit node: Node, own: Span, span: Span, edit cache: Cache, lim
 
   first = node.child_index(span.first)
   var survivors = 0
-  for index in reverse first..node.child_index(span.last) + 1 {
+  spec var followed = 0
+  end = node.child_index(span.last) + 1
+  for index in reverse first..end {
+    invariant 0 <= survivors <= followed
+    invariant if cache.is_trusted() and is_valid {
+      cache.has_spent(old cache, survivors + times(followed, path_budget(node.level - 1)))
+        and index + survivors <= node.children.size
+        and (every at in index..index + survivors { not is_clean(node, at) })
+        and followed
+          <= if index > first {
+            Int(index < end and span.last < own.last)
+          } else {
+            paths(own, span)
+          }
+    }
+
+    invariant if cache.is_trusted() and is_valid and index > first {
+      (every at in first..index - 1 {
+        node.pivots.get(at) is some(pivot) and span.first < pivot <= span.last
+      }) and (index == end or node.row().span_of(index - 1, own).last <= span.last)
+    }
+
     invariant node.link is none
       and node.messages == old node.messages
       and node.level == old node.level
@@ -98,11 +133,21 @@ fn purge_children(edit node: Node, own: Span, span: Span, edit cache: Cache, lim
     } else {
       purge_child(edit node, index, child_span, span, edit cache, limits)
       survivors += 1
+      spec followed += paths(child_span, span)
     }
   }
 
   spec purged = node
   for index in reverse first..first + survivors {
+    invariant if cache.is_trusted() and is_valid {
+      cache.has_spent(
+        old cache,
+        survivors
+          + times(followed, path_budget(node.level - 1))
+          + times(first + survivors - index, node.level - 1),
+      ) and every at in first..index { not is_clean(node, at) }
+    }
+
     invariant node.link is none
       and node.messages == old node.messages
       and node.level == old node.level
@@ -119,6 +164,16 @@ fn purge_children(edit node: Node, own: Span, span: Span, edit cache: Cache, lim
 
     shape.merge_if_sparse(edit node, index, edit cache, limits)
   }
+}
+
+// How many paths a purge follows down from a node: one for each end of the span that's inside it.
+spec fn paths(own: Span, span: Span) -> Int {
+  max(1, Int(span.first > own.first) + Int(span.last < own.last))
+}
+
+// There are at most two paths, so this needs no multiplication, which is harder to prove.
+spec fn times(count: Int, cost: Int) -> Int {
+  if count <= 0 { 0 } else if count == 1 { cost } else { 2 * cost }
 }
 
 // Whether a node is still valid, and its children give the same values outside a span.
@@ -169,6 +224,16 @@ fn purge_child(
   spec is_valid = (old parent).is_sound()
     and index < old parent.children.size
     and (old parent).children[index].node().is_inside(own)
+  claim if is_valid {
+    cache.has_spent(old cache, 1 + times(paths(own, span), path_budget(old parent.level - 1)))
+  }
+
+  claim parent.children.size == old parent.children.size
+  claim if succeeds {
+    not is_clean(parent, index)
+      and every at, child in old parent.children { at == index or parent.children[at] == child }
+  }
+
   claim parent == Node { ..old parent, children: parent.children }
   claim if cache.is_trusted() {
     (old cache).is_trusted()

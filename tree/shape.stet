@@ -8,11 +8,13 @@ import ./messages { Span, all_keys }
 import ./node {
   Child, Cost, Limits, Node, Row, are_halves, is_joined, rows_join, splicing_keeps_rest,
 }
+import ./space_policy { path_budget }
 
 pub fn split_child(edit parent: Node, index: Size, edit cache: Cache) {
   proved require index < parent.children.size
     and parent.children[index] is :cached(child)
     and child.link is none
+  claim cache.has_grown(old cache, 1, 1)
   proved require parent.link is none
   claim cache.keeps(old cache, parent, old parent) and parent.link is none
 
@@ -22,9 +24,26 @@ pub fn split_child(edit parent: Node, index: Size, edit cache: Cache) {
   proof splitting_keeps_likeness(old parent, index, parent)
 }
 
+pub spec fn is_clean(parent: Node, index: Int) -> Bool {
+  parent.children.get(index) is some(child) and child.node().link is not none
+}
+
+// Whether the dirty children before `index` are still there, and still dirty.
+pub spec fn keeps_dirt(parent: Node, was: Node, index: Int) -> Bool {
+  every at in 0..index { is_clean(was, at) or not is_clean(parent, at) }
+}
+
 // Merges a child that's at most a quarter full with its neighbor, if they fit in one node.
 pub fn merge_if_sparse(edit parent: Node, index: Size, edit cache: Cache, limits: Limits) {
   proved require parent.link is none
+  claim if (old parent).is_whole() {
+    cache.has_spent(old cache, old parent.level - 1 + Int(is_clean(old parent, index)))
+  }
+
+  claim if succeeds and (old parent).is_whole() and cache.is_trusted() {
+    keeps_dirt(parent, old parent, index)
+  }
+
   claim cache.keeps_row(old cache, parent, old parent)
 
   if parent.children.size == 1 { return }
@@ -46,6 +65,11 @@ pub fn merge_if_sparse(edit parent: Node, index: Size, edit cache: Cache, limits
 
 // Merges each sparse node on the way to a key. This dirties no more nodes than a flush does.
 pub fn tidy(edit root: Node, key: u64, edit cache: Cache, limits: Limits) {
+  claim if (old root).is_whole() {
+    cache.has_spent(old cache, 1 + 2 * path_budget(old root.level))
+  }
+
+  claim root.link is none
   claim cache.keeps_root(old cache, root, old root)
 
   tidy_below(edit root, key, edit cache, limits)
@@ -53,6 +77,10 @@ pub fn tidy(edit root: Node, key: u64, edit cache: Cache, limits: Limits) {
 }
 
 fn tidy_below(edit parent: Node, key: u64, edit cache: Cache, limits: Limits) {
+  claim if (old parent).is_whole() {
+    cache.has_spent(old cache, 1 + 2 * path_budget(old parent.level))
+  }
+
   claim cache.keeps(old cache, parent, old parent) and parent.link is none
 
   cache.make_dirty(edit parent)
@@ -68,6 +96,17 @@ fn tidy_below(edit parent: Node, key: u64, edit cache: Cache, limits: Limits) {
 // Merges the child at `index` with the next one, if either is sparse and they fit.
 fn merge_pair(edit parent: Node, index: Size, edit cache: Cache, limits: Limits) {
   proved require parent.link is none
+  claim if (old parent).is_whole() {
+    cache.has_spent(
+      old cache,
+      old parent.level - 1 + Int(is_clean(old parent, index) and is_clean(old parent, index + 1)),
+    )
+  }
+
+  claim if succeeds and (old parent).is_whole() and cache.is_trusted() {
+    keeps_dirt(parent, old parent, index + 1)
+  }
+
   claim cache.keeps_row(old cache, parent, old parent)
 
   lower = fullness(load(edit parent.children[index], edit cache), limits)
@@ -91,6 +130,11 @@ fn merge_seam(edit parent: Node, index: Size, seam: Size, edit cache: Cache, lim
   proved require parent.link is none
     and parent.children.get(index) is some(:cached(child))
     and child.link is none
+  claim if (old parent).is_whole() { cache.has_spent(old cache, old parent.level - 1) }
+  claim if succeeds and (old parent).is_whole() and cache.is_trusted() {
+    keeps_dirt(parent, old parent, index + 1)
+  }
+
   claim cache.keeps_row(old cache, parent, old parent)
 
   edit joined = load(edit parent.children[index], edit cache)
@@ -112,6 +156,11 @@ fn fullness(node: Node, limits: Limits) -> Fullness {
 // Joins the cached child at `index` with the next one.
 fn join_children(edit parent: Node, index: Size, edit cache: Cache) {
   proved require parent.link is none
+  claim cache.has_spent(
+    old cache,
+    Int(is_clean(old parent, index) and is_clean(old parent, index + 1)),
+  )
+  claim keeps_dirt(parent, old parent, index + 1)
   claim cache.keeps_row(old cache, parent, old parent)
   claim parent.children.get(index) is some(:cached(child)) and child.link is none
 
@@ -154,6 +203,7 @@ fn is_hollow(child: Child) -> Bool {
 // Puts a new root above the two halves of the old one.
 pub fn grow(edit root: Node, edit cache: Cache) {
   proved require root.link is none
+  claim cache.has_grown(old cache, 2, 2)
   claim cache.keeps_root(old cache, root, old root)
     and root.link is none
     and root.level == old root.level + 1
@@ -169,9 +219,11 @@ pub fn grow(edit root: Node, edit cache: Cache) {
 // deletion.
 pub fn shrink(edit root: Node, edit cache: Cache, limits: Limits) {
   proved require root.link is none
+  claim cache.has_spent(old cache, 0)
   claim cache.keeps_root(old cache, root, old root) and root.link is none
 
   while root.children.size == 1 and root.level > 1 {
+    invariant cache.has_spent(old cache, 0)
     invariant cache.keeps_root(old cache, root, old root) and root.link is none
 
     spec before = root

@@ -15,9 +15,28 @@ pub type Step = flush | reclaim | checkpoint | refuse
 // The most nodes that reclaiming a deletion can dirty. It visits two at each level, and if it
 // merges one that's k levels above the leaves, it may merge k more along the seam. A flush follows
 // just one path, and so dirties fewer.
-pub fn step_budget(levels: Size) -> Int { 2 * levels + (levels - 1) * (levels - 2) }
+pub fn step_budget(levels: Size) -> Int {
+  claim if levels > 0 { result == 2 + 2 * path_budget(levels - 1) }
+
+  2 * levels + (levels - 1) * (levels - 2)
+}
+
+// The most that one path down from a node at this level can dirty, with the merges along it.
+pub spec fn path_budget(level: Int) -> Int {
+  opaque
+
+  claim result >= 0 and if level >= 0 { 2 * result == level * (level + 1) }
+
+  if level <= 0 { 0 } else { level + path_budget(level - 1) }
+}
 
 pub fn next_step(supply: Supply) -> Step {
+  claim if result is :flush and supply.levels > 0 {
+    supply.spare_blocks >= 3 + step_budget(supply.levels)
+  }
+
+  claim if result is :reclaim { supply.spare_blocks >= step_budget(supply.levels) }
+
   // A flush may add two nodes and a level, and reclaiming has to stay possible after that.
   if supply.spare_blocks >= 2 + step_budget(supply.levels + 1) {
     :flush

@@ -56,6 +56,7 @@ pub fn Store.trust_record(edit self, _last: Record, _link: ProofOnly<Link?>) {
 
 // Returns a store that takes every block to be free.
 pub fn Store.new() -> Store {
+  claim result.space.free_count >= 8
   claim result.is_trusted() and every block: Int {
     not result.space.holds_node(block) and not result.space.protects(block)
   }
@@ -114,6 +115,12 @@ spec fn is_page_of(node: [u8], start: Int, page: [u8]) -> Bool {
 // Writes a node to a free block.
 pub fn Store.write(edit self, node: Image) -> Link {
   require node.bytes.size <= max_node_size(@geometry)
+  proved require if @is_trusted() { @space.free_count > 0 }
+  claim if succeeds {
+    @space.free_count == old @space.free_count - 1
+      and @space.retired_count == old @space.retired_count
+  }
+
   claim every block: Int {
     @space.protects(block) == (old @space).protects(block)
       and if succeeds {
@@ -167,6 +174,12 @@ pub fn Store.write(edit self, node: Image) -> Link {
 // checkpoint.
 pub fn Store.commit(edit self, root_node: Image, changes: Size) -> Link {
   require root_node.bytes.size <= max_node_size(@geometry)
+  proved require if @is_trusted() { @space.free_count > 0 }
+  claim if succeeds {
+    @space.free_count == old @space.free_count - 1 + old @space.retired_count
+      and @space.retired_count == 0
+  }
+
   claim every block: Int {
     if succeeds {
       Int(@space.holds_node(block))
@@ -218,6 +231,8 @@ fn Store.stop(edit self) -> Error {
 pub fn Store.release(edit self, block: Size) { @space.release(block) }
 
 pub fn Store.release_all(edit self, blocks: [Size]) {
+  claim @space.free_count >= old @space.free_count
+    and @space.retired_count >= old @space.retired_count
   claim every block: Int {
     @space.protects(block) == (old @space).protects(block)
       and Int(@space.holds_node(block))
@@ -225,6 +240,8 @@ pub fn Store.release_all(edit self, blocks: [Size]) {
   }
 
   for done, block in blocks {
+    invariant @space.free_count >= old @space.free_count
+      and @space.retired_count >= old @space.retired_count
     invariant every other: Int {
       @space.protects(other) == (old @space).protects(other)
         and Int(@space.holds_node(other))

@@ -111,7 +111,7 @@ spec fn uses(stubs: [Stub], cost: Cost) -> Int {
 // Whether the cache has gained just the blocks that have been written since.
 spec fn Pour.is_noted(self, cache: Cache, before: Pour, cache_before: Cache) -> Bool {
   if cache.is_trusted() {
-    cache_before.is_trusted() and every cost: Cost {
+    cache_before.is_trusted() and leaves_a_block(cache, cache_before) and every cost: Cost {
       cache.count(cost) - uses(@written, cost)
         == cache_before.count(cost) - uses(before.written, cost)
     }
@@ -131,3 +131,8 @@ spec fn Pour.explains(self, before: Pour, row: Row, was: Row) -> Bool {
 }
 
 spec fn no_children() -> Row { row_of([], 0) }
+
+spec fn leaves_a_block(cache: Cache, before: Cache) -> Bool {
+  cache.spare_blocks() >= min(before.spare_blocks(), 1)
+    and cache.unused_blocks() >= min(before.unused_blocks(), 1)
+}
