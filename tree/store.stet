@@ -252,8 +252,22 @@ pub fn Store.release_all(edit self, blocks: [Size]) {
   }
 }
 
+// Whether each read of a block so far has given these bytes.
+pub spec fn reads_give(block: Int, written: [u8]) -> Bool {
+  every Flash.read(from, offset, bytes) returned _ {
+    from != block or appears_at(written, bytes, offset)
+  }
+}
+
 // Reads the part of a node that its link covers.
 pub fn Store.read(self, link: Link) -> List<u8> {
+  claim if succeeds {
+    last Flash.read(block, offset, bytes) returned _
+      and block == link.block
+      and offset == 0
+      and bytes == result
+  }
+
   claim if succeeds { result.size == link.size }
 
   if link.block >= @geometry.blocks or link.size > max_node_size(@geometry) {
@@ -274,6 +288,21 @@ pub fn Store.read_unchecked(self, block: Size, offset: Size, edit out: [u8]) {
 
 // Reads the last page of every block, to find the record of the last checkpoint.
 pub fn Store.last_record(self) -> Record? {
+  claim if succeeds { Flash.read.calls.size == @geometry.blocks }
+  claim before Flash.read(block, offset, _) {
+    block == Flash.read.calls.size and offset == max_node_size(@geometry)
+  }
+
+  claim if succeeds {
+    every Flash.read(_, _, page) returned _ {
+      (record.decode(page)?.sequence else 0) <= (result?.sequence else 0)
+    }
+  }
+
+  claim if succeeds and result is some(found) {
+    any Flash.read(_, _, page) returned _ { record.decode(page) == found }
+  }
+
   var page = List.filled(@geometry.page_size, u8(0)), last: Record? = none
   for block in 0..@geometry.blocks {
     Flash.read(block, max_node_size(@geometry), edit page) catch _ { fail Error.flash_fault }

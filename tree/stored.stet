@@ -8,7 +8,10 @@ import ./layout { Outline, packs }
 import ./messages { Answer, Messages, Span, all_keys, hides }
 import ./node { Node, Stub }
 import ./record { Link }
-import ./store { Store }
+import ./store { Store, reads_give }
+
+// Each of the reading functions here claims that a store stays trusted as long as the flash gives
+// back what was written. So the claims that depend on that trust aren't empty.
 
 // This many chunks fit in a processor's nearest cache.
 const chunks_per_read = 8
@@ -19,6 +22,7 @@ pub fn read_outline(
   link: Link,
   node: ProofOnly<Node> = Node.unknown(),
 ) -> Outline {
+  claim if reads_give(link.block, node.bytes) { store.is_intact == old store.is_intact }
   claim if store.is_trusted() { (old store).is_trusted() }
   claim if succeeds { result.link == link and result.node == node }
   claim if succeeds and store.is_trusted() and node.is_at(link) { result.is_true() }
@@ -78,6 +82,10 @@ pub fn read_node(edit store: Store, outline: Outline) -> Node {
 
 // Returns a node's messages that concern a span, with the deletions trimmed to it.
 pub fn read_messages(edit store: Store, outline: Outline, span: Span) -> Messages {
+  claim if reads_give(outline.link.block, outline.node.bytes) {
+    store.is_intact == old store.is_intact
+  }
+
   spec written = outline.node.messages
   claim if store.is_trusted() { (old store).is_trusted() }
   claim if succeeds and store.is_trusted() and outline.is_true() {
@@ -98,6 +106,10 @@ pub fn read_messages(edit store: Store, outline: Outline, span: Span) -> Message
   var keys = [u64(0); chunk.capacity], values = [u64(0); chunk.capacity]
   var first = start
   while first < end {
+    invariant if reads_give(outline.link.block, outline.node.bytes) {
+      store.is_intact == old store.is_intact
+    }
+
     invariant first <= end and (not store.is_trusted() or (old store).is_trusted())
     invariant if store.is_trusted() and outline.is_true() {
       is_share(found, written.entries, span, first * chunk.capacity)
@@ -105,14 +117,18 @@ pub fn read_messages(edit store: Store, outline: Outline, span: Span) -> Message
 
     next = min(first + chunks_per_read, end)
     offset = outline.place(first).start
-    read_bytes(store, outline, offset, outline.place(next - 1).end, edit bytes)
+    size = read_bytes(store, outline, offset, outline.place(next - 1).end, edit bytes)
     for index in first..next {
+      invariant if reads_give(outline.link.block, outline.node.bytes) {
+        store.is_intact == old store.is_intact
+      }
+
       invariant not store.is_trusted() or (old store).is_trusted()
       invariant if store.is_trusted() and outline.is_true() {
         is_share(found, written.entries, span, index * chunk.capacity)
       }
 
-      packed = checked_chunk(edit store, outline, index, bytes, offset)
+      packed = checked_chunk(edit store, outline, index, bytes[..size], offset)
       count = unpack_keys(outline, index, packed, edit keys)
       packed.values.unpack(edit values)
       add_within(
@@ -204,6 +220,10 @@ proof fn whole_share_is_within(found: Messages, all: Messages, span: Span, count
 
 // Returns what a node's own messages say about a key. This reads at most one chunk.
 pub fn answer(edit store: Store, outline: Outline, key: u64) -> Answer {
+  claim if reads_give(outline.link.block, outline.node.bytes) {
+    store.is_intact == old store.is_intact
+  }
+
   claim if store.is_trusted() { (old store).is_trusted() }
   claim if succeeds and store.is_trusted() and outline.is_true() {
     result == outline.node.messages.says(key)
@@ -213,8 +233,8 @@ pub fn answer(edit store: Store, outline: Outline, key: u64) -> Answer {
   if through > 0 {
     place = outline.place(through - 1)
     var bytes = List<u8>(), keys = [u64(0); chunk.capacity]
-    read_bytes(store, outline, place.start, place.end, edit bytes)
-    packed = checked_chunk(edit store, outline, through - 1, bytes, place.start)
+    size = read_bytes(store, outline, place.start, place.end, edit bytes)
+    packed = checked_chunk(edit store, outline, through - 1, bytes[..size], place.start)
     count = unpack_keys(outline, through - 1, packed, edit keys)
     if not is_rising(keys[..count]) { fail Error.damaged(outline.link.block) }
 
@@ -243,14 +263,22 @@ pub fn answer(edit store: Store, outline: Outline, key: u64) -> Answer {
   outline.messages.answer(key)
 }
 
-// Fills the start of `bytes` from the node's block, and lengthens it if it has to.
-fn read_bytes(store: Store, outline: Outline, start: Size, end: Size, edit bytes: List<u8>) {
+// Fills the start of `bytes` from the node's block, and lengthens it if it has to. Returns how many
+// it read.
+fn read_bytes(
+  store: Store,
+  outline: Outline,
+  start: Size,
+  end: Size,
+  edit bytes: List<u8>,
+) -> Size {
   if not 0 <= end - start <= chunks_per_read * chunk.max_size {
     fail Error.damaged(outline.link.block)
   }
 
   bytes.grow_to(end - start, 0)
   store.read_unchecked(outline.link.block, start, edit bytes[..end - start])
+  end - start
 }
 
 // Finds a chunk among bytes that were read from `offset` on.
@@ -262,6 +290,7 @@ fn checked_chunk(
   offset: Size,
 ) -> Chunk {
   from bytes
+  claim if appears_at(outline.node.bytes, bytes, offset) { store.is_intact == old store.is_intact }
   claim if store.is_trusted() { (old store).is_trusted() }
   claim if succeeds and store.is_trusted() and outline.is_true() {
     written = outline.node.messages.entries
