@@ -73,8 +73,13 @@ pub unique type Index {
   pub readonly changes: Size = 0,
   pub readonly durable_changes: Size = 0,
 }
+  // The tree is valid, and the cache's counts and the blocks' marks are true of it.
   claim if @cache.is_trusted() { @root.is_sound() and @cache.matches(@root) }
+
+  // There are always blocks for a checkpoint.
   claim @cache.can_checkpoint(@root)
+
+  // If every change is said to be durable, the last checkpoint has them all.
   claim if @cache.is_trusted() { @cache.saved.is_sound() }
   claim @durable_changes <= @changes
   claim if @cache.is_trusted() and @durable_changes == @changes {
@@ -179,7 +184,10 @@ fn recover(options: Options, saved: ProofOnly<Node>) -> Index fails Error {
   proved require saved.is_sound()
   claim if succeeds { result.is_within_cache() }
   claim if succeeds and result.is_trusted() {
-    every key: u64 { result.value_of(key) == saved.value_of(key) }
+    every key: u64 {
+      result.value_of(key) == saved.value_of(key)
+        and result.saved_value_of(key) == saved.value_of(key)
+    }
   }
 
   var cache = Cache.new(Store.new())
@@ -292,6 +300,7 @@ pub fn Index.get(edit self, key: u64) -> u64? fails Error uses Flash {
 // limit, it returns only that many of the first ones.
 pub fn Index.scan(edit self, first: u64, last: u64, limit: Size? = none) -> List<Entry> fails Error
     uses Flash {
+  // It has every entry in the range, or if it reached the limit, every one up to its last.
   claim if succeeds and limit is some(most) { result.size <= most }
   claim if succeeds and @is_trusted() {
     @lists(result, first, if result.size != limit { last + 1 } else { end_of(result, first) })
@@ -301,7 +310,6 @@ pub fn Index.scan(edit self, first: u64, last: u64, limit: Size? = none) -> List
   @begin_call()
   var found = List<Entry>(), next = first
   while next <= last and found.size != limit {
-    invariant @is_within_cache()
     invariant @keeps(old self)
       and @keeps_checkpoint(old self)
       and first <= next
@@ -310,8 +318,6 @@ pub fn Index.scan(edit self, first: u64, last: u64, limit: Size? = none) -> List
       @lists(found, first, if found.size != limit { next } else { end_of(found, first) })
         and every entry in found { entry.key <= last }
     }
-
-    invariant next <= last or next == first
 
     left = if limit is some(most) { most - found.size } else { Size.largest() }
     (run, reached) = @first_run(Span { first: next, last }, left)
@@ -353,9 +359,6 @@ pub fn Index.each<E>(edit self, first: u64, last: u64, visit: fn(Entry) fails E)
   @begin_call()
   var next = first
   while next <= last {
-    invariant @is_within_cache()
-    invariant @keeps(old self) and @keeps_checkpoint(old self)
-
     (run, reached) = @first_run(Span { first: next, last }, Size.largest())
     for index in 0..run.size() { visit(run.at(index)) }
     if reached == last { return }
@@ -381,11 +384,6 @@ fn Index.first_run(edit self, span: Span, count: Size) -> (Entries, u64) {
     else query.first_run(edit @root, wanted, count, edit @cache)
   covered = Span { first: span.first, last: run.last }
   run.apply(@inbox.within(covered))
-  prove if @cache.is_trusted() {
-    every key: u64 {
-      run.value_of(key) == if covered.has(key) { (old self).value_of(key) } else { none }
-    }
-  }
 
   @trim_cache()
 
@@ -451,7 +449,6 @@ fn Index.make_room(edit self, slots: Size) {
   @empty_inbox()
   if is_worth_pouring { @plan_inbox() }
   while @room() < slots {
-    invariant @ready_until == 0
     invariant @keeps(old self) and @keeps_checkpoint(old self)
 
     match space_policy.next_step(@supply()) {

@@ -50,11 +50,7 @@ pub simd fn sort_onto(arrived: [Entry], edit out: Entries) {
   // Vectors sort those far faster than whole entries.
   shift: Shift = max((greatest - least).bit_width() - 24, 0)
   var tags = [u32(0); max_size]
-  for i, entry in arrived {
-    invariant every done in 0..i { tags[done] == tag(arrived[done].key, least, shift, done) }
-
-    tags[i] = tag(entry.key, least, shift, i)
-  }
+  for i, entry in arrived { tags[i] = tag(entry.key, least, shift, i) }
 
   spec unsorted = tags[..arrived.size]
   sort_u32s(edit tags[..arrived.size])
@@ -67,18 +63,11 @@ pub simd fn sort_onto(arrived: [Entry], edit out: Entries) {
   edit keys = out.keys[start..][..arrived.size]
   edit values = out.values[start..][..arrived.size]
   for i in 0..arrived.size {
-    invariant every done in 0..i {
-      keys[done] == gathered[done].key and values[done] == gathered[done].value
-    }
-
     entry = arrived[tags[i] & 0xff]
     (keys[i], values[i]) = (entry.key, entry.value)
   }
 
-  is_done = is_rising(keys)
-  prove out.keys[..start] == old out.keys and out.values[..start] == old out.values
-  prove is_tail(out, start, gathered)
-  if not is_done {
+  if not is_rising(keys) {
     return finish_sort(edit out, start, proof_only(old out), proof_only(gathered))
   }
 
@@ -121,10 +110,6 @@ fn finish_sort(
     filter_keeps_newest(tail, key, entry => entry.key == key)
   }
 
-  prove every j in 0..nearly.size {
-    every i in 0..j { nearly[i].key <= nearly[j].key }
-  }
-
   out.remove_range(start, out.size())
   for i, entry in nearly {
     invariant out.is_in_order() and out.keys.size <= start + i
@@ -136,7 +121,6 @@ fn finish_sort(
             and (i == nearly.size or other.key < nearly[i].key)))
     }
 
-    prove if nearly.get(i + 1)?.key != entry.key { newest(nearly, entry.key) == entry.value }
     if nearly.get(i + 1)?.key != entry.key { out.push(entry) }
   }
 }

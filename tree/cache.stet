@@ -188,11 +188,6 @@ pub fn Cache.recover(edit self, last: Record, saved: ProofOnly<Node>) -> Node {
   @add_up_row(root, edit tally)
   @store.restore(last, tally.blocks)
   @saved = saved
-  prove if @is_trusted() {
-    every block: Int {
-      Int(@store.space.holds_node(block)) == root.count(:block(block))
-    }
-  }
 
   for level in tally.levels { @join_level(level) }
   @join_level(root.level)
@@ -234,10 +229,6 @@ fn Cache.add_up(edit self, child: Child, edit tally: Tally) {
       outline = @read_outline(stub)
       spec before = tally
       for index in 0..outline.child_count {
-        invariant @node_count == old @node_count
-          and @dirty_count == old @dirty_count
-          and @store.space == old @store.space
-          and if @is_trusted() { (old self).is_trusted() }
         invariant if @is_trusted() and child.is_whole() {
           outline.is_true() and every cost: Cost {
             tally.count(cost)
@@ -275,10 +266,6 @@ fn Cache.add_up_row(edit self, node: Node, edit tally: Tally) {
   }
 
   for index, child in node.children {
-    invariant @node_count == old @node_count
-      and @dirty_count == old @dirty_count
-      and @store.space == old @store.space
-      and if @is_trusted() { (old self).is_trusted() }
     invariant if @is_trusted() and node.is_whole() {
       every cost: Cost {
         tally.count(cost)
@@ -532,6 +519,7 @@ pub fn Cache.disown(edit self, take child: Child) -> Node {
 
 // Call this before changing a node, and for its parent before that.
 pub fn Cache.make_dirty(edit self, edit node: Node) {
+  claim @is_trusted() == (old self).is_trusted()
   claim @has_spent(old self, Int(old node.link is not none))
   claim @follows(old self, node, old node)
   claim node == Node { ..old node, link: none } and @keeps(old self, node, old node)
@@ -550,14 +538,7 @@ pub fn Cache.trim(edit self, edit root: Node, limit: Size) {
   claim @is_trusted() == (succeeds and (old self).is_trusted())
   claim @keeps(old self, root, old root) and root.link == old root.link
 
-  while @node_count > limit {
-    invariant @has_spent(old self, 0) and @can_write(root)
-    invariant @node_count <= old @node_count
-      and @keeps(old self, root, old root)
-      and root.link == old root.link
-
-    @evict_below(edit root)
-  }
+  while @node_count > limit { @evict_below(edit root) }
 }
 
 fn Cache.evict_below(edit self, edit parent: Node) {
@@ -679,15 +660,8 @@ fn Cache.write_children(edit self, edit parent: Node) -> List<Link> {
   var links = List<Link>()
   for index in 0..parent.children.size {
     invariant @has_spent(old self, 0) and @can_write(parent)
-    invariant @keeps(old self, parent, old parent) and parent.link is none
-    invariant every at, child in parent.children {
-      (child is :stored(_)) == ((old parent).children.get(at) is some(:stored(_)))
-    }
 
     invariant links.size == index and parent.children.size == old parent.children.size
-    invariant if @is_trusted() and (old parent).is_whole() {
-      every done, link in links { parent.children[done].node().link == link }
-    }
 
     prove parent.children[index].count(:dirty) <= parent.row().count(:dirty)
     prove if @is_trusted() { parent.children[index].is_whole() }

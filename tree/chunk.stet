@@ -70,13 +70,8 @@ simd fn pack_whole(keys: [u64], values: [u64], edit out: List<u8>) {
   for k in 0..8 { least = min(least, lows[k]) }
   for k in 0..8 { greatest = max(greatest, highs[k]) }
   prove every k in 0..8 { least <= lows[k] and highs[k] <= greatest }
-  prove every i in 0..capacity { lows[i % 8] <= values[8 * (i / 8) + i % 8] <= highs[i % 8] }
   pack_column(keys, keys[0], keys[capacity - 1], edit out)
-  spec first = out[(old out).size..]
-  spec middle = out.size
   pack_column(values, least, greatest, edit out)
-  prove out[(old out).size..][..first.size] == first
-    and out[(old out).size..][first.size..] == out[middle..]
 }
 
 // No number is outside `least` to `greatest`, so no subtraction here wraps.
@@ -131,7 +126,6 @@ inline fn pack_rows(numbers: [u64], least: u64, width: Width, edit rows: [u8]) {
       // The bits that didn't fit start the next words. Two shifts can drop all 64.
       shift = 4 * width - filled - 1
       for k in 0..8 { words[k] = excess[k] >> 1 >> shift }
-      prove every k in 0..8 { words[k] == excess[k] >> 1 >> (63 - filled_before) }
     }
 
     prove every k in 0..8 {

@@ -96,16 +96,10 @@ pub simd fn is_rising(keys: [u64]) -> Bool {
 
   var at: Size = 0, falls = [u64(0); 8]
   while at + 8 < keys.size {
-    invariant at == 0 or at < keys.size
     invariant (every k in 0..8 { falls[k] == 0 }) == keys_rise_until(keys, at + 1)
 
-    spec before = falls
     for k in 0..8 {
       falls[k] |= if keys[at + k] >= keys[at + k + 1] { 1 } else { 0 }
-    }
-
-    prove every k in 0..8 {
-      (falls[k] == 0) == (before[k] == 0 and keys[at + k] < keys[at + k + 1])
     }
 
     at += 8
@@ -120,7 +114,6 @@ pub simd fn is_rising(keys: [u64]) -> Bool {
     any_falls |= if keys[i - 1] >= keys[i] { 1 } else { 0 }
   }
 
-  proof neighbors_decide_order(keys)
   any_falls == 0
 }
 

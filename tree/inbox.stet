@@ -126,7 +126,6 @@ pub inline fn Inbox.try_insert(edit self, entry: Entry) -> Bool {
   home.arrived.prefetch(home.arrived.size + 4)
   home.arrived.push(entry)
   @entry_count += 1
-  prove every key: u64 { @home_of(key) == (old self).home_of(key) }
   true
 }
 
@@ -162,7 +161,6 @@ fn Inbox.add(edit self, entry: Entry) {
     home.arrived.reserve_exact(room - home.arrived.size)
     @footprint += room - home.room
     home.room = room
-    prove every key: u64 { @home_of(key) == (old self).home_of(key) }
   }
 
   if not @try_insert(entry) { panic("the bucket has just been given room") }
@@ -229,7 +227,6 @@ fn Inbox.split(edit self, index: Size, kept: Size) {
       - weight(size, @bucket_size)
   claim @deleted == old @deleted and every key: u64 { @value_of(key) == (old self).value_of(key) }
 
-  spec whole = @buckets[index].arrived
   edit lower = @buckets[index].arrived
   var upper = Bucket { first: lower[kept].key, room: @bucket_size }
   upper.arrived.reserve_exact(@bucket_size)
@@ -248,16 +245,9 @@ fn Inbox.split(edit self, index: Size, kept: Size) {
     @buckets,
     @zone_starts,
   )
-  prove every key: u64 {
-    newest(whole, key) == newest(if key < pivot { whole[..kept] } else { whole[kept..] }, key)
-  }
 
   prove every at, home in @buckets {
     every entry in home.arrived { belongs(@buckets, @zone_starts, @zoning, entry.key, at) }
-  }
-
-  prove every key: u64 {
-    @home_of(key) == moved((old self).home_of(key), key, index, pivot)
   }
 }
 
@@ -322,7 +312,6 @@ pub fn Inbox.delete(edit self, span: Span) {
   for index in first..last + 1 {
     invariant @buckets.size == old @buckets.size
       and @entry_count == @buckets.sum(home => home.arrived.size)
-    invariant @footprint == @buckets.sum(home => home.room)
     invariant every at, home in old @buckets {
       @buckets[at].first == home.first
         and @buckets[at].room == home.room
@@ -390,10 +379,6 @@ pub fn Inbox.entries_within(self, span: Span) -> Messages {
     }
 
     arrived = @buckets[index].arrived
-    prove every entry in arrived { @home_of(entry.key) == index }
-    prove every key: u64 {
-      newest(arrived, key) == if @home_of(key) == index { @value_of(key) } else { none }
-    }
 
     if first < index < last {
       bucket.sort_onto(arrived, edit sorted)
@@ -417,21 +402,12 @@ inline fn inside(arrived: [Entry], span: Span) -> List<Entry> {
   }
 
   var kept = copy arrived, count: Size = 0
-  for done, entry in arrived {
-    invariant count <= done
-      and kept.size == arrived.size
-      and kept[..count] == arrived[..done].filter(each => span.has(each.key))
-
+  for entry in arrived {
     kept[count] = entry
     count += Int(entry.key -% span.first <= span.last - span.first)
   }
 
   kept.truncate(count)
-  prove every key: u64 {
-    if span.has(key) { newest(kept, key) == newest(arrived, key) }
-  } by {
-    bucket.filter_keeps_newest(arrived, key, entry => span.has(entry.key))
-  }
 
   kept
 }

@@ -60,11 +60,7 @@ fn encode_plain(node: Node, links: [Link]) -> Image {
   entries = node.messages.entries
   var bytes = outline_without_rows(node, links, u32(entries.size()), entries.size())
   start = header_size + links.size * child_size
-  spec frame = bytes
   encode_rows(entries, edit bytes[start..start + entries.size() * message_size])
-  proof if has_links(node, links) {
-    rows_spare_frame(frame, bytes, node.contents(), entries.keys.size)
-  }
 
   Image { outline_size: bytes.size, bytes }
 }
@@ -88,13 +84,11 @@ fn encode_packed(node: Node, links: [Link]) -> Image {
     spec before = bytes
     (first, start) = (index * chunk.capacity, bytes.size)
     chunk.pack(entries.part(first, min(first + chunk.capacity, entries.size())), edit bytes)
-    spec packed = bytes
 
     row = rows_start + index * message_size
     bytes.store_le64(row, entries.keys[first])
     bytes.store_le32(row + 8, u32(bytes.size))
     bytes.store_le32(row + 12, crc.crc32c(0, bytes[start..]))
-    prove bytes[start..] == packed[start..]
     prove has_chunk(bytes, outline_size, rows_start, entries, index)
     prove every done in 0..index { has_chunk(bytes, outline_size, rows_start, entries, done) } by {
       chunk_stays(before, bytes, outline_size, rows_start, entries, done, index)
@@ -255,7 +249,6 @@ pub fn Outline.of(link: Link, take bytes: List<u8>, node: ProofOnly<Node>) -> Ou
       and child_count == node.children.size
       and entry_count == node.messages.entries.keys.size
     prove messages.deletions == node.messages.deletions
-    prove is_packed or messages.entries == node.messages.entries
   }
 
   Outline { link, level, child_count, entry_count, chunk_count, messages, bytes, node }
@@ -298,11 +291,6 @@ pub fn Outline.child_index(self, key: u64) -> Size {
 
   if @child_count == 1 { return 0 }
   pivots = @bytes[header_size + child_size + 16..]
-  prove if @is_true() and @node.pivots.size + 1 == @child_count {
-    every i, pivot in @node.pivots {
-      @node.contents().links.get(i + 1) is not none and pivots.le64(i * child_size) == pivot
-    }
-  }
 
   count_through(pivots, @child_count - 1, child_size, key, proof_only(@node.pivots))
 }
@@ -374,18 +362,15 @@ inline fn count_through(
   if count == 0 { return 0 }
   var low: Size = 0, left = count
   while left > 1 {
-    invariant left >= 1 and low + left <= count
     invariant if are_there {
       (low == 0 or numbers[low] <= key) and (low + left == count or key < numbers[low + left])
     }
 
     half = left / 2
-    prove if are_there { bytes.le64((low + half) * stride) == numbers[low + half] }
     low += half * Int(bytes.load_le64((low + half) * stride) <= key)
     left -= half
   }
 
-  prove if are_there { bytes.le64(low * stride) == numbers[low] }
   low + Int(bytes.load_le64(low * stride) <= key)
 }
 
@@ -411,9 +396,6 @@ fn decode_spans(bytes: [u8]) -> List<Span>? {
 
   var spans = List<Span>()
   for row in 0..bytes.size / message_size {
-    invariant spans.size == row
-      and every index, span in spans { has_row(bytes, index * message_size, span.first, span.last) }
-
     at = row * message_size
     (first, last) = (bytes.load_le64(at), bytes.load_le64(at + 8))
     if first > last { return none }

@@ -13,6 +13,7 @@ pub fn merge(older: Part, newer: Part) -> Entries {
 
   var merged = Entries.with_room(older.size() + newer.size()), i: Size = 0, j: Size = 0
   while not is_lopsided(older.size() - i, newer.size() - j) {
+    // Each of the three ways of merging keeps this, so they can take turns.
     invariant is_merged(older, i, newer, j, merged)
 
     (i, j) = merge_by_network(older, i, newer, j, edit merged)
@@ -77,7 +78,6 @@ fn merge_runs(
   }
 
   merged.add_run(older, i, older.size())
-  prove is_merged(older, older.keys.size, newer, j, merged)
   merged.add_run(newer, j, newer.size())
 }
 
@@ -94,8 +94,6 @@ fn merge_a_few(
 
   var i = older_start, j = newer_start
   for _ in 0..64 {
-    invariant is_merged(older, i, newer, j, merged)
-
     if i == older.size() or j == newer.size() { break }
     (left, right) = (older.at(i), newer.at(j))
     merged.push(Entry {
@@ -147,7 +145,6 @@ simd fn merge_by_network(
     }
 
     prove lanes_have(keys, values, Entry { key: lane(keys, 15), value: lane(values, 15) })
-    prove lane(keys, 15) < min(older.keys[next_i], newer.keys[next_j])
 
     spec before = merged
     append(keys, values, edit merged)
@@ -209,10 +206,6 @@ inline fn append(keys: Rows, values: Rows, edit merged: Entries) {
   merged.keys.extend(keys[1])
   merged.values.extend(values[0])
   merged.values.extend(values[1])
-  spec start = (old merged).keys.size
-  prove every n in 0..16 {
-    merged.keys[start + n] == lane(keys, n) and merged.values[start + n] == lane(values, n)
-  }
 }
 
 // Ordering the pairs that are 8, 4, 2 and then 1 apart sorts keys that rise and then fall. Each

@@ -238,9 +238,6 @@ fn remove_spans(edit entries: Entries, spans: [Span]) {
   spec all = old entries
   var kept: Size = 0, at: Size = 0
   for done, span in spans {
-    invariant kept <= at <= all.keys.size
-      and entries.keys.size == all.keys.size
-      and entries.values.size == all.keys.size
     invariant every i in at..all.keys.size {
       entries.keys[i] == all.keys[i] and entries.values[i] == all.values[i]
     }
@@ -257,25 +254,13 @@ fn remove_spans(edit entries: Entries, spans: [Span]) {
     }
 
     (start, end) = entry_positions(entries.keys[at..], span)
-    spec before = entries
-    prove every i in at..at + end { hides(spans, all.keys[i]) == (i >= at + start) }
     if kept < at {
       entries.keys.copy_items(at, kept, start)
       entries.values.copy_items(at, kept, start)
     }
 
-    prove every i in 0..kept {
-      entries.keys[i] == before.keys[i] and entries.values[i] == before.values[i]
-    }
-
     prove every i in at..at + start {
       entries.keys[i - at + kept] == all.keys[i] and entries.values[i - at + kept] == all.values[i]
-    }
-
-    prove every entry: Entry {
-      entries.whole().has_between(0, kept + start, entry)
-        == (before.whole().has_between(0, kept, entry)
-          or all.whole().has_between(at, at + start, entry))
     }
 
     kept += start

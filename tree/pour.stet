@@ -72,14 +72,7 @@ fn discard_all(stubs: [Stub], edit cache: Cache) {
     cache.count(cost) == (old cache).count(cost) - uses(stubs, cost)
   }
 
-  for done, stub in stubs {
-    invariant cache.has_spent(old cache, 0)
-    invariant every cost: Cost {
-      cache.count(cost) == (old cache).count(cost) - uses(stubs[..done], cost)
-    }
-
-    cache.discard_loose(stub)
-  }
+  for stub in stubs { cache.discard_loose(stub) }
 }
 
 fn Pour.new_root(edit self, old_root: Node, edit cache: Cache) -> Node {
@@ -97,7 +90,6 @@ fn Pour.new_root(edit self, old_root: Node, edit cache: Cache) -> Node {
   root.messages.absorb(@inbox.deleted)
   @flush(edit root, all_keys, with_inbox: true, room: @limits.messages - 1, edit cache)
   while root.children.size > @limits.children {
-    invariant root.link is none and @is_noted(cache, old self, old cache)
     invariant if cache.is_trusted() and old_root.is_sound() {
       root.is_sound() and @explains(old self, root.row(), old_root.row()) and every key: u64 {
         root.value_of(key) == @inbox.says(key).value(old_root.value_of(key))
@@ -107,7 +99,6 @@ fn Pour.new_root(edit self, old_root: Node, edit cache: Cache) -> Node {
     var above = Node { level: root.level + 1 }
     pieces = @write_interior(root, all_keys.first, edit cache)
     (above.pivots, above.children) = (pivots_of(pieces), children_of(pieces))
-    prove above.row() == row_of(pieces, above.level)
     root = above
   }
 
@@ -152,9 +143,6 @@ fn Pour.flush(
   held = node.messages.size().ceil_div(@limits.messages)
   @held += held
   for index in reverse 0..spans.size {
-    invariant node.link is none
-      and node.level == was.level
-      and @is_noted(cache, old self, old cache)
     invariant if cache.is_trusted() and is_valid {
       node.is_whole()
         and @explains(old self, node.row(), was.row())
@@ -411,14 +399,6 @@ fn Pour.write_full_leaves(
   }
 
   while leaf.size() > 2 * @limits.messages {
-    invariant @explains(old self, row_of(pieces, 1), row_of(old pieces, 1))
-    invariant @is_noted(cache, old self, old cache)
-    invariant if is_cut(old pieces, old leaf, own) {
-      is_cut(pieces, leaf, own) and every key: u64 {
-        cut_value(pieces, leaf, key) == cut_value(old pieces, old leaf, key)
-      }
-    }
-
     @write_first(@limits.messages, edit leaf, edit pieces, own, edit cache)
   }
 }

@@ -1,6 +1,8 @@
 // Frees the space that a buffered deletion hides. A deletion is one message however much it covers,
 // so a flush may never choose it, as when no new keys arrive near it.
 
+part proofs/reclaim
+
 import ./cache { Cache, load }
 import ./messages { Span, all_keys }
 import ./node { Limits, Node }
@@ -59,12 +61,7 @@ fn purge_children(edit node: Node, own: Span, span: Span, edit cache: Cache, lim
   }
 
   claim node.link is none and node.messages == old node.messages and node.level == old node.level
-  claim if cache.is_trusted() {
-    (old cache).is_trusted()
-      and if is_valid {
-        spares_rest(node, old node, span) and cache.follows(old cache, node, old node)
-      }
-  }
+  claim is_purging(cache, old cache, node, old node, span, is_valid)
 
   claim if succeeds and cache.is_trusted() and is_valid {
     every key: u64 { not span.has(key) or node.row().value_of(key) is none }
@@ -75,6 +72,7 @@ fn purge_children(edit node: Node, own: Span, span: Span, edit cache: Cache, lim
   spec var followed = 0
   end = node.child_index(span.last) + 1
   for index in reverse first..end {
+    // Only the last child can reach past the span, and only the first can start before it.
     invariant 0 <= survivors <= followed
     invariant if cache.is_trusted() and is_valid {
       cache.has_spent(old cache, survivors + times(followed, path_budget(node.level - 1)))
@@ -94,15 +92,7 @@ fn purge_children(edit node: Node, own: Span, span: Span, edit cache: Cache, lim
       }) and (index == end or node.row().span_of(index - 1, own).last <= span.last)
     }
 
-    invariant node.link is none
-      and node.messages == old node.messages
-      and node.level == old node.level
-    invariant if cache.is_trusted() {
-      (old cache).is_trusted()
-        and if is_valid {
-          spares_rest(node, old node, span) and cache.follows(old cache, node, old node)
-        }
-    }
+    invariant is_purging(cache, old cache, node, old node, span, is_valid)
 
     invariant if cache.is_trusted() and is_valid {
       every key: u64 {
@@ -112,7 +102,6 @@ fn purge_children(edit node: Node, own: Span, span: Span, edit cache: Cache, lim
       }
     }
 
-    spec before = node
     child_span = node.child_span(index, own)
     if span.covers(child_span) and node.children.size > 1 {
       cache.discard(node.children[index])
@@ -125,11 +114,6 @@ fn purge_children(edit node: Node, own: Span, span: Span, edit cache: Cache, lim
       }
 
       node.remove_child(index)
-      prove if before.is_sound() {
-        every key: u64 {
-          before.row().route(key) >= index or node.row().route(key) == before.row().route(key)
-        }
-      }
     } else {
       purge_child(edit node, index, child_span, span, edit cache, limits)
       survivors += 1
@@ -137,7 +121,6 @@ fn purge_children(edit node: Node, own: Span, span: Span, edit cache: Cache, lim
     }
   }
 
-  spec purged = node
   for index in reverse first..first + survivors {
     invariant if cache.is_trusted() and is_valid {
       cache.has_spent(
@@ -148,69 +131,13 @@ fn purge_children(edit node: Node, own: Span, span: Span, edit cache: Cache, lim
       ) and every at in first..index { not is_clean(node, at) }
     }
 
-    invariant node.link is none
-      and node.messages == old node.messages
-      and node.level == old node.level
-    invariant if cache.is_trusted() {
-      (old cache).is_trusted()
-        and if is_valid {
-          spares_rest(node, old node, span) and cache.follows(old cache, node, old node)
-        }
-    }
-
-    invariant if cache.is_trusted() and is_valid {
-      every key: u64 { not span.has(key) or node.row().value_of(key) is none }
-    }
+    invariant is_purging(cache, old cache, node, old node, span, is_valid)
 
     shape.merge_if_sparse(edit node, index, edit cache, limits)
   }
 }
 
-// How many paths a purge follows down from a node: one for each end of the span that's inside it.
-spec fn paths(own: Span, span: Span) -> Int {
-  max(1, Int(span.first > own.first) + Int(span.last < own.last))
-}
-
-// There are at most two paths, so this needs no multiplication, which is harder to prove.
-spec fn times(count: Int, cost: Int) -> Int {
-  if count <= 0 { 0 } else if count == 1 { cost } else { 2 * cost }
-}
-
-// Whether a node is still valid, and its children give the same values outside a span.
-spec fn spares_rest(node: Node, was: Node, span: Span) -> Bool {
-  node.has_shape_of(was) and every key: u64 {
-    span.has(key) or node.row().value_of(key) == was.row().value_of(key)
-  }
-}
-
-proof fn children_spare_rest(node: Node, was: Node, span: Span) {
-  about spares_rest(node, was, span)
-  spec are_spared = was.is_sound()
-    and node == Node { ..was, children: node.children }
-    and node.link is none
-    and node.children.size == was.children.size
-    and every index, child in was.children {
-      now = node.children[index]
-      now == child
-        or (now.is_labeled() and now.node().has_shape_of(child.node()) and every key: u64 {
-          span.has(key) or now.node().value_of(key) == child.node().value_of(key)
-        })
-    }
-
-  claim if are_spared { spares_rest(node, was, span) }
-
-  if are_spared {
-    prove every index, child in was.children {
-      node.children[index].node().has_shape_of(child.node())
-    }
-
-    prove node.is_whole()
-    prove every own: Span {
-      if was.is_inside(own) { node.is_inside(own) }
-    }
-  }
-}
-
+// Does the same for one child, whose keys are `own`, and for that child's buffer.
 fn purge_child(
   edit parent: Node,
   index: Size,
@@ -221,9 +148,7 @@ fn purge_child(
 ) {
   require index < parent.children.size
   proved require parent.link is none
-  spec is_valid = (old parent).is_sound()
-    and index < old parent.children.size
-    and (old parent).children[index].node().is_inside(own)
+  spec is_valid = (old parent).is_sound() and (old parent).children[index].node().is_inside(own)
   claim if is_valid {
     cache.has_spent(old cache, 1 + times(paths(own, span), path_budget(old parent.level - 1)))
   }
@@ -235,12 +160,7 @@ fn purge_child(
   }
 
   claim parent == Node { ..old parent, children: parent.children }
-  claim if cache.is_trusted() {
-    (old cache).is_trusted()
-      and if is_valid {
-        spares_rest(parent, old parent, span) and cache.follows(old cache, parent, old parent)
-      }
-  }
+  claim is_purging(cache, old cache, parent, old parent, span, is_valid)
 
   claim if succeeds and cache.is_trusted() and is_valid {
     every key: u64 {

@@ -14,8 +14,8 @@ pub fn split_child(edit parent: Node, index: Size, edit cache: Cache) {
   proved require index < parent.children.size
     and parent.children[index] is :cached(child)
     and child.link is none
-  claim cache.has_grown(old cache, 1, 1)
   proved require parent.link is none
+  claim cache.has_grown(old cache, 1, 1)
   claim cache.keeps(old cache, parent, old parent) and parent.link is none
 
   (pivot, right) = load(edit parent.children[index], edit cache).split()
@@ -189,11 +189,7 @@ fn is_hollow(child: Child) -> Bool {
 
   :cached(node) = child else return false
   if node.messages.size() > 0 { return false }
-  for index, below in node.children {
-    invariant every done in 0..index {
-      every key: u64 { node.children[done].node().value_of(key) is none }
-    }
-
+  for below in node.children {
     if not is_hollow(below) { return false }
   }
 

@@ -191,6 +191,7 @@ pub fn Store.commit(edit self, root_node: Image, changes: Size) -> Link {
   claim before Flash.erase(block) { (old self).may_write(block) }
   claim before Flash.program(block, _, _) { (old self).may_write(block) }
   claim if fails { @has_failed }
+  claim @is_trusted() == (succeeds and (old self).is_trusted())
 
   // The new checkpoint's blocks take the place of the old one's, but only once it has a record.
   claim if succeeds {
@@ -239,14 +240,9 @@ pub fn Store.release_all(edit self, blocks: [Size]) {
         == Int((old @space).holds_node(block)) - blocks.count(each => each == block)
   }
 
-  for done, block in blocks {
+  for block in blocks {
     invariant @space.free_count >= old @space.free_count
       and @space.retired_count >= old @space.retired_count
-    invariant every other: Int {
-      @space.protects(other) == (old @space).protects(other)
-        and Int(@space.holds_node(other))
-          == Int((old @space).holds_node(other)) - blocks[..done].count(each => each == other)
-    }
 
     @space.release(block)
   }

@@ -171,13 +171,6 @@ inline fn add_within(
   (keys, count) = (part.keys, part.size())
   from = if keys[0] >= span.first { 0 } else { count_below(keys, span.first) }
   to = if keys[count - 1] <= span.last { count } else { count_below(keys, span.last + 1) }
-  prove if all.is_in_order()
-      and 0 <= at
-      and at + count <= all.keys.size
-      and keys == all.keys[at..at + count] {
-    from == min(max(rank(all.keys, span.first) - at, 0), count)
-      and to == min(max(rank(all.keys, span.last + 1) - at, 0), count)
-  }
 
   if from < to { found.add_run(part, from, to) }
 }
@@ -202,20 +195,6 @@ proof fn whole_share_is_within(found: Messages, all: Messages, span: Span, count
   claim every key: u64 {
     found.says(key) == if span.has(key) { all.says(key) } else { :unknown }
   }
-
-  start = rank(all.entries.keys, span.first)
-  prove every at, key in all.entries.keys {
-    not span.has(key)
-      or (found.entries.keys.get(at - start) == key
-        and found.entries.values.get(at - start) == all.entries.values[at])
-  }
-
-  prove every entry: Entry {
-    found.entries.has(entry) == (all.entries.has(entry) and span.has(entry.key))
-  }
-
-  found.says_its_entries()
-  all.says_its_entries()
 }
 
 // Returns what a node's own messages say about a key. This reads at most one chunk.

@@ -9,11 +9,6 @@ pub proof fn filter_keeps_newest(arrived: [Entry], key: u64, keep: fn(Entry) -> 
   if arrived.last() is some(last) {
     rest = arrived[..arrived.size - 1]
     filter_keeps_newest(rest, key, keep)
-    join_prefers_later(rest, [last], key)
-    join_prefers_later(rest.filter(keep), [last], key)
-    prove arrived == rest + [last]
-    prove arrived.filter(keep)
-      == if keep(last) { rest.filter(keep) + [last] } else { rest.filter(keep) }
   }
 }
 
@@ -43,17 +38,6 @@ proof fn rising_tail_is_newest(head: Entries, out: Entries, tail: [Entry]) {
   claim every entry: Entry {
     out.has(entry) == (head.has(entry) or newest(tail, entry.key) == entry.value)
   }
-
-  start = head.keys.size
-  prove every at in start..out.keys.size {
-    out.keys[at] == tail[at - start].key and out.values[at] == tail[at - start].value
-  }
-
-  prove every j in 0..tail.size {
-    every i in 0..j { tail[i].key < tail[j].key }
-  }
-
-  prove every entry in tail { newest(tail, entry.key) == entry.value }
 }
 
 // Two entries with one key have tags that differ only in their positions, so they keep their order.
@@ -75,9 +59,6 @@ proof fn tags_keep_newest(
   claim every entry in gathered { arrived.has(entry) }
   claim every key: u64 { newest(gathered, key) == newest(arrived, key) }
 
-  prove every i, each in unsorted { each & 0xff == i }
-  prove every each in tags { unsorted.has(each) }
-  prove every each in unsorted { tags.has(each) }
   prove every i, each in tags {
     each & 0xff < arrived.size
       and unsorted[each & 0xff] == each
@@ -94,16 +75,5 @@ proof fn tags_keep_newest(
     }
   }
 
-  prove every key: u64 { newest(gathered, key) == newest(arrived, key) } by {
-    if arrived.find_last_where(entry => entry.key == key) is some(last) {
-      prove is_last(arrived, last, key)
-      prove tags.has(unsorted[last])
-      if tags.find(unsorted[last]) is some(moved) {
-        prove gathered[moved] == arrived[last]
-        prove every later in moved..tags.size {
-          gathered[later].key != key or tags[later] & 0xff == last
-        }
-      }
-    }
-  }
+  prove every key: u64 { newest(gathered, key) == newest(arrived, key) }
 }

@@ -97,11 +97,9 @@ proof fn fills_on(done: [u64], last: u64, numbers: [u64], width: Width, row: Int
   claim is_filled(after, numbers, width, row + 1)
 
   new_field_reads_back(last, numbers[row], filled, width)
-  prove field_in(after, width, row) == numbers[row]
   prove every earlier in 0..row {
     field_in(after, width, earlier) == field_in(done + [last], width, earlier)
   } by {
-    scaling_keeps_order(earlier, row, 4 * width)
     start = earlier * 4 * width
     old_field_stays((done + [last])[start / 64], last, numbers[row], filled, start % 64, width)
   }
@@ -116,26 +114,11 @@ proof fn new_field_reads_back(last: u64, number: u64, filled: Int, width: Width)
   claim found == number
   claim (if filled + 4 * width < 64 { joined } else { spilled }) >> ((filled + 4 * width) % 64) == 0
 
-  shifted_bits(last, filled)
-  shifted_bits(number, filled)
-  shifted_bits(number, 1)
-  shifted_bits(number >> 1, 63 - filled)
   prove every j in 0..64 { j < 4 * width or not has_bit(number, j) }
-  prove every j in 0..64 { j < filled or not has_bit(last, j) }
-  prove every j in 0..64 {
-    has_bit(joined, j) == if j < filled { has_bit(last, j) } else { has_bit(number, j - filled) }
-  }
 
-  prove every j in 0..64 {
-    has_bit(spilled, j) == (j < filled and has_bit(number, j + 64 - filled))
-  }
-
-  field_bits(joined, if filled + 4 * width <= 64 { joined } else { spilled }, filled, width)
   same_bits_are_equal(found, number)
 
   top = if filled + 4 * width < 64 { joined } else { spilled }
-  shifted_bits(top, (filled + 4 * width) % 64)
-  zero_has_no_bits()
   same_bits_are_equal(top >> ((filled + 4 * width) % 64), 0)
 }
 
@@ -151,16 +134,10 @@ proof fn old_field_stays(low: u64, last: u64, number: u64, filled: Int, shift: I
     field(low, joined, shift, width) == field(low, last, shift, width)
   }
 
-  shifted_bits(number, filled)
-  prove every j in 0..filled { has_bit(joined, j) == has_bit(last, j) }
   if shift + 4 * width <= filled {
-    field_bits(joined, joined, shift, width)
-    field_bits(last, last, shift, width)
     same_bits_are_equal(field(joined, joined, shift, width), field(last, last, shift, width))
   } else {
     if 64 < shift + 4 * width <= 64 + filled {
-      field_bits(low, joined, shift, width)
-      field_bits(low, last, shift, width)
       same_bits_are_equal(field(low, joined, shift, width), field(low, last, shift, width))
     }
   }
@@ -176,30 +153,5 @@ proof fn reads_back(rows: [u8], last: u64, numbers: [u64], least: u64, width: Wi
   )
   claim number_in(rows, least, width, index) == numbers[index]
 
-  scaling_keeps_order(index / 8, 16, 4 * width)
   prove field_in(lane(rows, index % 8, width) + [last], width, index / 8) == numbers[index] -% least
-}
-
-proof fn shifted_bits(bits: u64, count: Int) {
-  require 0 <= count < 64
-  claim every j in 0..64 {
-    has_bit(bits >> count, j) == (j + count < 64 and has_bit(bits, j + count))
-  }
-
-  claim every j in 0..64 {
-    has_bit(bits <<% count, j) == (j >= count and has_bit(bits, j - count))
-  }
-}
-
-proof fn field_bits(low: u64, high: u64, shift: Int, width: Width) {
-  require width > 0 and 0 <= shift < 64 and (shift > 0 or low == high)
-  claim every j in 0..64 {
-    has_bit(field(low, high, shift, width), j)
-      == (j < 4 * width
-        and if shift + j < 64 { has_bit(low, shift + j) } else { has_bit(high, shift + j - 64) })
-  }
-
-  shifted_bits(low, shift)
-  shifted_bits(high, -shift & 63)
-  prove every j in 0..64 { has_bit(mask_of(width), j) == (j < 4 * width) }
 }

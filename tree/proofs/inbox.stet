@@ -10,12 +10,6 @@ spec fn Zoning.zone(self, key: u64) -> Int {
   min((max(key, @least) - @least) * @scale / (1 << 64), @last_zone)
 }
 
-proof fn Zoning.keeps_order(self, lower: u64, upper: u64) {
-  claim if lower <= upper { @zone(lower) <= @zone(upper) }
-
-  scaling_keeps_order(max(lower, @least) - @least, max(upper, @least) - @least, @scale)
-}
-
 // Every zone has a bucket, and its others start at rising keys.
 spec fn is_laid_out(buckets: [Bucket], starts: [u32], zoning: Zoning) -> Bool {
   starts.size == zoning.last_zone + 2
@@ -65,14 +59,6 @@ proof fn Inbox.homes_rise(self) {
     every upper: u64 {
       if lower <= upper { @home_of(lower) <= @home_of(upper) }
     }
-  }
-
-  prove every lower: u64 {
-    every upper: u64 {
-      if lower <= upper { @home_of(lower) <= @home_of(upper) }
-    }
-  } by {
-    @zoning.keeps_order(lower, upper)
   }
 }
 
@@ -153,17 +139,7 @@ proof fn Inbox.sample_is_whole(self, count: Int) {
       == if @home_of(key) < count { @value_of(key) } else { none }
   }
 
-  if count > 0 {
-    @sample_is_whole(count - 1)
-    earlier = @buckets[..count - 1].flat_map(each => each.arrived)
-    arrived = @buckets[count - 1].arrived
-    prove @buckets[..count].flat_map(each => each.arrived) == earlier + arrived
-    prove every key: u64 {
-      newest(earlier + arrived, key) == (newest(arrived, key) else newest(earlier, key))
-    } by {
-      bucket.join_prefers_later(earlier, arrived, key)
-    }
-  }
+  if count > 0 { @sample_is_whole(count - 1) }
 }
 
 // The most memory that the buckets can come to have without any more entries. A bucket that's more

@@ -128,10 +128,4 @@ proof fn chunk_stays(
   require rows_start + (later + 1) * message_size <= outline_size and after.size <= 1 << 48
   require differ_in_rows(before, after, rows_start + later * message_size, 1)
   claim has_chunk(after, outline_size, rows_start, entries, index)
-
-  start = chunk_start(before, outline_size, rows_start, index)
-  end = chunk_start(before, outline_size, rows_start, index + 1)
-  prove chunk_start(after, outline_size, rows_start, index) == start
-  prove chunk_start(after, outline_size, rows_start, index + 1) == end
-  prove after[start..end] == before[start..end]
 }

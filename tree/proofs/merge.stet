@@ -92,14 +92,6 @@ proof fn lesser_are_least(
       every q in j..j + taken { older.keys[p] != newer.keys[q] }
     }
   }
-
-  prove every p in i..i + 16 - taken {
-    lane(keys, p - i) == older.keys[p] and lane(values, p - i) == older.values[p]
-  }
-
-  prove every q in j..j + taken {
-    lane(keys, j + 15 - q) == newer.keys[q] and lane(values, j + 15 - q) == newer.values[q]
-  }
 }
 
 // Once those are in order with no key repeated, they can be appended.
@@ -135,17 +127,10 @@ proof fn merges_on(
   claim is_merged(older, next_i, newer, next_j, after)
 
   prove lanes_have(keys, values, Entry { key: lane(keys, 0), value: lane(values, 0) })
-  prove every key in before.keys { key < lane(keys, 0) }
-  prove every p in i..next_i { older.keys[p] <= lane(keys, 15) } by {
-    prove lanes_have(keys, values, Entry { key: older.keys[p], value: older.values[p] })
-  }
 
   prove every q in j..next_j { newer.keys[q] <= lane(keys, 15) } by {
     prove lanes_have(keys, values, Entry { key: newer.keys[q], value: newer.values[q] })
   }
-
-  prove every p in i..next_i { not newer.keys.has(older.keys[p]) }
-  prove after.is_in_order()
 }
 
 // By the zero-one principle: keys are in order if those that reach any one threshold come last, and

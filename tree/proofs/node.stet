@@ -116,28 +116,6 @@ pub proof fn rows_join(left: Row, pivot: u64, right: Row, own: Span) {
       both.value_of(key) == if key < pivot { left.value_of(key) } else { right.value_of(key) }
     }
   }
-
-  count = left.children.size
-  prove both.pivots[count - 1] == pivot
-  prove every index, each in left.pivots { both.pivots[index] == each }
-  prove every index, each in right.pivots { both.pivots[count + index] == each }
-  prove every index, child in left.children { both.children[index] == child }
-  prove every index, child in right.children { both.children[count + index] == child }
-  if own.first < pivot <= own.last {
-    prove every index in 0..count {
-      both.span_of(index, own) == left.span_of(index, own.before(pivot))
-    }
-
-    prove every index in 0..right.children.size {
-      both.span_of(count + index, own) == right.span_of(index, own.from(pivot))
-    }
-  }
-
-  prove if both.is_inside(own) {
-    every key: u64 {
-      both.route(key) == if key < pivot { left.route(key) } else { count + right.route(key) }
-    }
-  }
 }
 
 pub proof fn splicing_keeps_rest(row: Row, index: Int, part: Row, own: Span) {
@@ -157,7 +135,6 @@ pub proof fn splicing_keeps_rest(row: Row, index: Int, part: Row, own: Span) {
 
   added = part.pivots.size
   if row.is_inside(own) and part.is_inside(row.span_of(index, own)) {
-    prove keys_rise(after.pivots)
     prove every at in 0..after.children.size {
       after.span_of(at, own)
         == if at < index {
@@ -167,19 +144,6 @@ pub proof fn splicing_keeps_rest(row: Row, index: Int, part: Row, own: Span) {
         } else {
           row.span_of(at - added, own)
         }
-    }
-
-    prove after.is_inside(own)
-    prove every key: u64 {
-      after.route(key)
-        == row.route(key)
-          + if row.route(key) < index {
-            0
-          } else if row.route(key) == index {
-            part.route(key)
-          } else {
-            added
-          }
     }
   }
 }
@@ -300,7 +264,6 @@ proof fn halves_make_node(left: Node, pivot: u64, right: Node, was: Node) {
   claim if was.is_sound() { is_joined(left, pivot, right, was) }
 
   if was.is_whole() and was.level > 0 {
-    rows_join(left.row(), pivot, right.row(), all_keys)
     prove every own: Span {
       if was.is_inside(own) { are_halves(left, pivot, right, own) }
     } by {
@@ -332,7 +295,6 @@ proof fn node_is_halves(left: Node, pivot: u64, right: Node, both: Node) {
   }
 
   if are_whole and left.level > 0 {
-    rows_join(left.row(), pivot, right.row(), all_keys)
     prove every own: Span {
       if are_halves(left, pivot, right, own) {
         both.is_inside(own) and is_joined(left, pivot, right, both)

@@ -35,7 +35,6 @@ proof fn pieces_join(lower: [Piece], upper: [Piece], level: Int, own: Span) {
 
   prove both.pivots == left.pivots + [pivot] + right.pivots
     and both.children == left.children + right.children
-  prove both == left.then(pivot, right)
   rows_join(left, pivot, right, own)
 }
 
@@ -69,9 +68,7 @@ proof fn later_keys_keep_cut(
 
   if before.entries.keys.first() is some(least) {
     prove cut_value(pieces, before, least) is not none
-    prove rest.says(least) is :found(_)
     prove rest.says(rest.entries.keys[0]) is :found(_)
-    prove rest.entries.keys[0] == least
   }
 }
 
@@ -91,16 +88,11 @@ proof fn leaf_joins_row(pieces: [Piece], piece: Piece, leaf: Messages, own: Span
     and every key: u64 { row.value_of(key) == cut_value(pieces, leaf, key) }
 
   alone = row_of([piece], 1)
-  prove Node { messages: leaf }.is_sound()
   prove alone.is_whole() and every key: u64 { alone.value_of(key) == leaf.says(key).value(none) }
-  if pieces.is_empty() {
-    prove pieces + [piece] == [piece]
-  } else {
+  if pieces.is_empty() {} else {
     prove alone.is_inside(own.from(piece.first))
     pieces_join(pieces, [piece], 1, own)
-    prove every key: u64 { key < piece.first or row_of(pieces, 1).value_of(key) is none } by {
-      row_of(pieces, 1).has_nothing_outside(own.before(piece.first), key)
-    }
+    prove every key: u64 { key < piece.first or row_of(pieces, 1).value_of(key) is none }
   }
 }
 

@@ -30,7 +30,6 @@ proof fn splitting_keeps_likeness(was: Node, index: Int, node: Node) {
   claim node.is_like(was)
 
   if was.is_whole() {
-    prove part.is_whole()
     prove every own: Span {
       if was.is_inside(own) { part.is_inside(was.row().span_of(index, own)) }
     }
@@ -40,10 +39,6 @@ proof fn splitting_keeps_likeness(was: Node, index: Int, node: Node) {
       if was.is_inside(own) { node.is_inside(own) }
     } by {
       splicing_keeps_rest(was.row(), index, part, own)
-    }
-
-    prove if was.is_sound() {
-      every key: u64 { part.value_of(key) == child.value_of(key) }
     }
   }
 }
@@ -82,9 +77,6 @@ proof fn joining_keeps_likeness(was: Node, index: Int, left: Node, right: Node, 
     prove are_whole and row.is_whole()
     prove every own: Span {
       if before.is_inside(own) { are_halves(left, pivot, right, row.span_of(index, own)) }
-    } by {
-      prove row.span_of(index, own).before(pivot) == before.span_of(index, own)
-        and row.span_of(index, own).from(pivot) == before.span_of(index + 1, own)
     }
 
     prove every own: Span {
@@ -97,10 +89,7 @@ proof fn joining_keeps_likeness(was: Node, index: Int, left: Node, right: Node, 
     }
 
     if was.is_sound() {
-      prove is_joined(left, pivot, right, both)
-      prove every key: u64 { row.value_of(key) == before.value_of(key) } by {
-        prove row.route(key) == before.route(key) - Int(key >= pivot)
-      }
+      prove every key: u64 { row.value_of(key) == before.value_of(key) }
     }
   }
 }
