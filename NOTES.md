@@ -24,7 +24,7 @@
   it can fail on a damaged node. That loses no change.
 - `free_blocks` doesn't allow for the blocks that changes still in memory will fill.
 - Damage is reported by the first call that reads it. `open` reads the root, and only the outlines of
-  the other interior nodes.
+  the other interior nodes. It also reports a tree that leaves no block for another checkpoint.
 - The first version's indexes open, but that version reports a packed node as damaged.
 - A periodic checkpoint is made just before a change, and doesn't include it. One also comes early if
   the flash is short of space. With periodic checkpoints off, that change fails with

@@ -85,27 +85,50 @@ way, and checks the recovered index against a plain list:
   block.
 
 ## What's proved, and what's tested
+The proofs are about calls that return or fail, so they don't rule out a panic. Nor do they say that
+a call succeeds, which is only tested. Those about what the index holds last until a write fails,
+and take two things on trust:
+- Bytes that are read from a node's block, and pass their checksum, are the ones written there.
+- The record that `open` finds is the last checkpoint's.
+
+The main claims are in asteroid_index.stet, and tree/meaning.stet defines their terms.
+
 Proved:
-- A buffer's deletions cover exactly the keys that were deleted there, as batches are merged in and
-  spans are taken out. If its entries are in order, taking a span out loses nothing else, invents
-  nothing and keeps the order, and a lookup in that buffer gives what it holds.
-- The index never erases or programs a block that's marked as the last checkpoint's, and those marks
-  are lifted only after the write of a new record has succeeded. That the marks match the tree is
-  only tested.
-- After a write fails, that index writes nothing more. `open` writes nothing.
+- **It's a sorted map.** A new index is empty. An insert sets its key, and a range deletion removes
+  the keys that are in its span then, so it spares later inserts. Nothing else changes a value, and
+  nor does a change that's refused or can't read a node. `get` returns a key's value, and `scan`
+  just the entries in its span, in order, up to its limit. That covers the inbox, the vector sort
+  and merge, pours, flushes, splits, joins, reclaiming and eviction. `each` takes its entries from
+  the same proved function as `scan`, but its own loop is only tested.
+- **A node reads back as it was written,** packed or plain, whole or a chunk at a time. That leaves
+  out its hint that there are deletions below it, which affects only when space comes back.
+- **A checkpoint saves what the index holds,** and `open` gives those values back. Any other call
+  leaves the last checkpoint alone, or makes one of the index as that call found it. A record reads
+  back as it was written, and `open` takes the one with the highest number. What a crash leaves on
+  the chip, and that `changes` is recovered, are only tested.
+- **The last checkpoint's blocks are never erased or programmed.** The marked blocks are exactly
+  those of its tree, after `open` too, and the marks are lifted only once the write of a new record
+  has succeeded. After a write fails, that index writes nothing more. `open` writes nothing.
+- **An eviction or a checkpoint always has a free block for each node that it writes.** A flush, a
+  reclaiming step and the merges after a pour each keep to their budget. A pour's own budget isn't
+  proved.
+- **The cache is within `cache_nodes` after every call that succeeds.** That counts the nodes that
+  really are in memory, and the memory that the inbox has for entries, rounded down to whole nodes.
+  It leaves out the inbox's deletions, and how large a node is.
 
 Only tested:
-- A range deletion hides the older entries and spares the newer ones, both as a batch is merged into
-  a buffer and in the inbox, where new changes collect. Merged entries stay in order.
-- Lookups and scans of the whole tree agree with a sorted map, through flushes, splits, merges,
-  evictions and restarts.
-- A crash recovers exactly the last completed checkpoint. A test tears every write of several runs
-  in four ways, and recovers from each.
-- Packed entries read back as they were written, and an index in the first format still opens.
-- A pass down the tree never needs more blocks than were kept for it.
-- The cache's bound, the wear, and that `bytes_written` equals the chip's own count.
+- A crash recovers exactly the last completed checkpoint. Tests tear every write of several runs in
+  four ways, with plain nodes and with packed ones at every level, and recover from each.
+- A pour never needs more blocks than were kept for it, even into a tree whose every node is full.
+  That needs the count of nodes at each level to be right, which is also only tested.
+- No node outgrows its limits, and a call holds only a few nodes beyond the cache's bound.
 - A full flash refuses only inserts, deleted spans give their space back, and a flipped bit is
   harmless or reported.
+- The wear, and that `bytes_written` equals the chip's own count.
+- An index in the first format still opens.
 
-Checked at run time: the checksum of each outline and chunk as it's read, a node's level, the order
-of the keys that are read, and any index or sum that the compiler couldn't prove safe.
+Checked at run time:
+- Each outline's and chunk's checksum as it's read, a node's level, the order of the keys that are
+  read, and that a recovered tree uses no block twice and leaves one free. These fail as `damaged`.
+- That a node fits its block, that a pour leaves a block for the root, and any index or sum that the
+  compiler couldn't prove safe. These panic, and the last checkpoint is still there to open.

@@ -321,7 +321,6 @@ pub fn Index.scan(edit self, first: u64, last: u64, limit: Size? = none) -> List
 
     left = if limit is some(most) { most - found.size } else { Size.largest() }
     (run, reached) = @first_run(Span { first: next, last }, left)
-    spec before = found
     append_first(run, min(run.size(), left), edit found)
     if reached == last { break }
     next = reached + 1
