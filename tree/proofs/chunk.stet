@@ -2,8 +2,6 @@
 
 part of chunk
 
-import lemmas { same_bits_are_equal }
-
 spec fn column_size(bytes: [u8]) -> Int {
   require bytes.size > 8
 
@@ -116,10 +114,10 @@ proof fn new_field_reads_back(last: u64, number: u64, filled: Int, width: Width)
 
   prove every j in 0..64 { j < 4 * width or not has_bit(number, j) }
 
-  same_bits_are_equal(found, number)
+  bits_decide(found, number)
 
   top = if filled + 4 * width < 64 { joined } else { spilled }
-  same_bits_are_equal(top >> ((filled + 4 * width) % 64), 0)
+  bits_decide(top >> ((filled + 4 * width) % 64), 0)
 }
 
 proof fn old_field_stays(low: u64, last: u64, number: u64, filled: Int, shift: Int, width: Width) {
@@ -135,10 +133,10 @@ proof fn old_field_stays(low: u64, last: u64, number: u64, filled: Int, shift: I
   }
 
   if shift + 4 * width <= filled {
-    same_bits_are_equal(field(joined, joined, shift, width), field(last, last, shift, width))
+    bits_decide(field(joined, joined, shift, width), field(last, last, shift, width))
   } else {
     if 64 < shift + 4 * width <= 64 + filled {
-      same_bits_are_equal(field(low, joined, shift, width), field(low, last, shift, width))
+      bits_decide(field(low, joined, shift, width), field(low, last, shift, width))
     }
   }
 }
@@ -154,4 +152,10 @@ proof fn reads_back(rows: [u8], last: u64, numbers: [u64], least: u64, width: Wi
   claim number_in(rows, least, width, index) == numbers[index]
 
   prove field_in(lane(rows, index % 8, width) + [last], width, index / 8) == numbers[index] -% least
+}
+
+// Shifts by a variable are far easier to compare a bit at a time.
+proof fn bits_decide(left: u64, right: u64) {
+  require every j in 0..64 { has_bit(left, j) == has_bit(right, j) }
+  claim left == right
 }
