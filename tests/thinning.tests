@@ -1,0 +1,50 @@
+// Deletions that are narrower than a leaf free no block by themselves. Their space comes back only
+// when the leaves that they thin are merged.
+
+import ../asteroid_index { Index, create }
+import ../flash { Flash, Geometry }
+import ../simulated_flash { Chip }
+import ./model { everything }
+
+// A leaf here holds up to 479 entries.
+const geometry = Geometry { blocks: 120, page_size: 128, pages_per_block: 64 }
+const exposure_size = 100
+
+// What NOTES.md tells a user to count on: twice an entry's 16 bytes, in the blocks that a tree of 3
+// levels doesn't hold back.
+const promised_entries = (geometry.blocks - 16) * geometry.block_size() / 32
+
+with Flash = Chip.new(geometry)
+
+// Inserts rising keys until the flash is full, and returns the first that didn't fit.
+fn fill(edit index: Index, first: Int) -> Int {
+  var key = first
+  loop {
+    index.insert(u64(key), 1) catch :full { return key }
+    key += 1
+  }
+}
+
+// Deletes all but some last keys of an exposure.
+fn spoil(edit index: Index, exposure: Int, kept: Int) {
+  first = exposure * exposure_size
+  index.delete_range(u64(first), u64(first + exposure_size - kept - 1))
+}
+
+// Reclaiming takes a buffer's deletions from the highest down, so each leaf's left neighbor is
+// still full when that leaf is thinned.
+test "leaves that waiting deletions thin are merged when space is short" {
+  var index = create()
+  for key in 0..36_000 { index.insert(u64(key), 1) }
+  for exposure in 0..360 { spoil(edit index, exposure, kept: 20) }
+  _ = fill(edit index, 36_000)
+  expect everything(edit index).size >= promised_entries
+}
+
+test "a full flash takes inserts again once most of each exposure is discarded" {
+  var index = create()
+  end = fill(edit index, 0)
+  for exposure in 0..end / exposure_size { spoil(edit index, exposure, kept: 35) }
+  _ = fill(edit index, end)
+  expect everything(edit index).size >= promised_entries
+}
