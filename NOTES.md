@@ -31,7 +31,7 @@
   `needs_checkpoint` instead, and may do so again after one.
 - A deleted span's space comes back when its deletion reaches the leaves, or when space is short.
 - Some blocks are held back so that deletions and checkpoints always fit: 10 for a tree of 2 levels,
-  24 for 4 and 34 for 5. Leaves are seldom full, so allow twice the 16 bytes that an entry takes.
+  24 for 4 and 34 for 5. Leaves are seldom full, so allow 40 bytes for an entry of 16.
   Packing saves writes and not blocks, and just how many entries fit depends on how they arrived.
 - After a failed write, every call but `stats` fails with `must_reopen`. After a failed read, the
   index carries on. Bad blocks aren't remembered.

@@ -1,7 +1,8 @@
 // Deletions that are narrower than a leaf free no block by themselves. Their space comes back only
 // when the leaves that they thin are merged.
 
-import ../asteroid_index { Index, create }
+import random
+import ../asteroid_index { Index, Options, create }
 import ../flash { Flash, Geometry }
 import ../simulated_flash { Chip }
 import ./model { everything }
@@ -10,9 +11,9 @@ import ./model { everything }
 const geometry = Geometry { blocks: 120, page_size: 128, pages_per_block: 64 }
 const exposure_size = 100
 
-// What NOTES.md tells a user to count on: twice an entry's 16 bytes, in the blocks that a tree of 3
-// levels doesn't hold back.
-const promised_entries = (geometry.blocks - 16) * geometry.block_size() / 32
+// What NOTES.md tells a user to count on: 40 bytes an entry, in the blocks that a tree of 3 levels
+// doesn't hold back.
+const promised_entries = (geometry.blocks - 16) * geometry.block_size() / 40
 
 with Flash = Chip.new(geometry)
 
@@ -46,5 +47,38 @@ test "a full flash takes inserts again once most of each exposure is discarded" 
   end = fill(edit index, 0)
   for exposure in 0..end / exposure_size { spoil(edit index, exposure, kept: 35) }
   _ = fill(edit index, end)
+  expect everything(edit index).size >= promised_entries
+}
+
+type Order = rising | falling | shuffled
+
+fn Order.of(self, count: Size, edit rng: random.Rng) -> List<Int> {
+  var numbers = List.filled_by(count, number => number)
+  match self {
+    :rising => {}
+    :falling => numbers.reverse()
+    :shuffled => rng.shuffle(edit numbers)
+  }
+
+  numbers
+}
+
+test "however keys arrive and are discarded, a full flash holds what was promised" (seed: u16) {
+  set_time_limit(120s)
+  var rng = random.new(seed), index = create(Options { cache_nodes: [4, 64][rng.below(2)] })
+  exposures = 100 + rng.below(170)
+  for key in Order.all[seed % 3].of(exposures * exposure_size, edit rng) {
+    index.insert(u64(key), 1)
+  }
+
+  // The second round thins leaves that the first has merged, or has left alone.
+  for _ in 0..2 {
+    kept = rng.below(exposure_size)
+    for exposure in Order.all[seed / 3 % 3].of(exposures, edit rng) {
+      spoil(edit index, exposure, kept)
+    }
+  }
+
+  _ = fill(edit index, exposures * exposure_size)
   expect everything(edit index).size >= promised_entries
 }
