@@ -33,7 +33,7 @@ pub spec fn keeps_dirt(parent: Node, was: Node, index: Int) -> Bool {
   every at in 0..index { is_clean(was, at) or not is_clean(parent, at) }
 }
 
-// Merges a child that's at most a quarter full with its neighbor, if they fit in one node.
+// Merges a sparse child with a neighbor on either side, if they fit in one node.
 pub fn merge_if_sparse(edit parent: Node, index: Size, edit cache: Cache, limits: Limits) {
   proved require parent.link is none
   claim if (old parent).is_whole() {
@@ -60,7 +60,9 @@ pub fn merge_if_sparse(edit parent: Node, index: Size, edit cache: Cache, limits
     return
   }
 
-  merge_pair(edit parent, if index == 0 { 0 } else { index - 1 }, edit cache, limits)
+  if index > 0 and merge_pair(edit parent, index - 1, edit cache, limits) { return }
+  prove cache.keeps_row(old cache, parent, old parent)
+  if index + 1 < parent.children.size { merge_pair(edit parent, index, edit cache, limits) }
 }
 
 // Merges each sparse node on the way to a key. This dirties no more nodes than a flush does.
@@ -93,8 +95,9 @@ fn tidy_below(edit parent: Node, key: u64, edit cache: Cache, limits: Limits) {
   merge_if_sparse(edit parent, index, edit cache, limits)
 }
 
-// Merges the child at `index` with the next one, if either is sparse and they fit.
-fn merge_pair(edit parent: Node, index: Size, edit cache: Cache, limits: Limits) {
+// Merges the child at `index` with the next one, if either is sparse and they fit. Returns whether
+// it did.
+fn merge_pair(edit parent: Node, index: Size, edit cache: Cache, limits: Limits) -> ignorable Bool {
   proved require parent.link is none
   claim if (old parent).is_whole() {
     cache.has_spent(
@@ -107,6 +110,10 @@ fn merge_pair(edit parent: Node, index: Size, edit cache: Cache, limits: Limits)
     keeps_dirt(parent, old parent, index + 1)
   }
 
+  claim if succeeds and not result and (old parent).is_whole() {
+    cache.has_spent(old cache, 0) and keeps_dirt(parent, old parent, index + 2)
+  }
+
   claim cache.keeps_row(old cache, parent, old parent)
 
   lower = fullness(load(edit parent.children[index], edit cache), limits)
@@ -117,12 +124,13 @@ fn merge_pair(edit parent: Node, index: Size, edit cache: Cache, limits: Limits)
   if not (lower.is_sparse or upper.is_sparse)
       or lower.messages + upper.messages > limits.messages
       or lower.children + upper.children > limits.children {
-    return
+    return false
   }
 
   join_children(edit parent, index, edit cache)
   prove cache.keeps_row(old cache, parent, old parent)
   merge_seam(edit parent, index, lower.children, edit cache, limits)
+  true
 }
 
 // The children that a join has just made siblings had no chance to merge before.
@@ -173,9 +181,10 @@ fn join_children(edit parent: Node, index: Size, edit cache: Cache) {
   proof joining_keeps_likeness(old parent, index, dirty_left, dirty_right, parent)
 }
 
+// A leaf is sparse if it has less than a split would leave it, so only deletions make one so.
 pub fn is_sparse(node: Node, limits: Limits) -> Bool {
   if node.is_leaf() {
-    node.messages.size() <= limits.messages / 4
+    node.messages.size() < limits.messages / 2
   } else {
     node.children.size <= limits.children / 4
   }
