@@ -1,0 +1,32 @@
+// When a flash fills, one insert may have to carry out every deletion that's waiting in the tree.
+
+import splitmix
+import ../asteroid_index { Options, create }
+import ../flash { BlockCount, Flash, Geometry }
+import ../simulated_flash { Chip }
+
+// Inserts scattered keys, and deletes every fourth one singly, until the flash is full. No insert
+// may erase more than a path of nodes for each block.
+fn fill_with_deletions_waiting(blocks: BlockCount, options: Options) {
+  // A buffer here holds about 2,000 messages, so dozens of deletions wait for each leaf.
+  with Flash = Chip.new(Geometry { blocks, page_size: 128, pages_per_block: 256 }) {
+    var index = create(options), number = 0, is_full = false
+    while not is_full {
+      before = index.stats()
+      index.insert(splitmix.mix(u64(number)), 1) catch :full { is_full = true }
+      expect index.stats().blocks_erased - before.blocks_erased <= before.levels * blocks
+
+      spoiled = splitmix.mix(u64(number / 2))
+      if number % 4 == 0 { index.delete_range(spoiled, spoiled) }
+      number += 1
+    }
+  }
+}
+
+test "with a cache that's smaller than a path, a leaf isn't written for each of its deletions" {
+  fill_with_deletions_waiting(60, Options { cache_nodes: 1 })
+}
+
+test "nor is it if the tree gains a level just as the flash fills" {
+  fill_with_deletions_waiting(27, Options {})
+}
