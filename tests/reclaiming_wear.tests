@@ -30,3 +30,9 @@ test "with a cache that's smaller than a path, a leaf isn't written for each of 
 test "nor is it if the tree gains a level just as the flash fills" {
   fill_with_deletions_waiting(27, Options {})
 }
+
+test "on a flash of any size, and with any cache, no insert wears it out" {
+  set_time_limit(120s)
+  cache_nodes = each(1, 2, 3, 64)
+  for blocks in 8..48 { fill_with_deletions_waiting(blocks, Options { cache_nodes }) }
+}
