@@ -17,8 +17,9 @@
 
 ## Other rules that a user would notice
 - A range whose first key is above its last is empty. Deleting it still counts as a change.
-- A call may hold a few nodes beyond `cache_nodes`, at most the square of the tree's levels. They're
-  evicted before it returns, or by the next call if it fails.
+- A call may hold a few nodes beyond `cache_nodes`, at most the square of the tree's levels. While it
+  reclaims space, the cache counts as at least three nodes a level. The extra ones are evicted before
+  it returns, or by the next call if it fails.
 - New changes count against `cache_nodes`, and in `cached_nodes`, by the memory that they take.
 - A query may write, since it can evict a changed node. A checkpoint may read, since it can flush, so
   it can fail on a damaged node. That loses no change.
@@ -31,8 +32,10 @@
   `needs_checkpoint` instead, and may do so again after one.
 - A deleted span's space comes back when its deletion reaches the leaves, or when space is short.
 - Some blocks are held back so that deletions and checkpoints always fit: 10 for a tree of 2 levels,
-  24 for 4 and 34 for 5. Leaves are seldom full, so allow 40 bytes for an entry of 16.
-  Packing saves writes and not blocks, and just how many entries fit depends on how they arrived.
+  24 for 4 and 34 for 5. A tree whose root is about to split counts as a level taller.
+- Leaves are seldom full, so allow 40 bytes for an entry of 16. A leaf that deletions leave under half
+  full is merged with a neighbor if they fit. Packing saves writes and not blocks, and just how many
+  entries fit depends on how they arrived.
 - After a failed write, every call but `stats` fails with `must_reopen`. After a failed read, the
   index carries on. Bad blocks aren't remembered.
 - `create` refuses a chip that has an index, and writes over anything else.

@@ -450,7 +450,8 @@ fn Index.make_room(edit self, slots: Size) {
   while @room() < slots {
     invariant @keeps(old self) and @keeps_checkpoint(old self)
 
-    match space_policy.next_step(@supply()) {
+    step = space_policy.next_step(@supply())
+    match step {
       :flush => flush.step(edit @root, edit @cache, @limits)
       :reclaim => reclaim.step(edit @root, edit @cache, @limits)
       :checkpoint if @options.checkpoint_every is none => fail Error.needs_checkpoint
@@ -458,7 +459,10 @@ fn Index.make_room(edit self, slots: Size) {
       :refuse => fail Error.full
     }
 
-    @trim_cache()
+    // The next deletion is often for the same leaf. So however small the cache is, it keeps a path
+    // and the neighbors on both sides, or that leaf would be written again for each one.
+    least = if step is :reclaim { 3 * @levels() } else { 1 }
+    @cache.trim(edit @root, max(@options.cache_nodes - @cache.inbox_nodes, least))
   }
 }
 
@@ -468,6 +472,7 @@ fn Index.supply(self) -> Supply {
     spare_blocks: @cache.spare_blocks(),
     retired_blocks: @cache.store.space.retired_count,
     has_deletions: @root.has_deletions(),
+    must_grow: flush.must_grow(@root, @limits),
   }
 }
 

@@ -20,6 +20,9 @@ fn fill_with_deletions_waiting(blocks: BlockCount, options: Options) {
       if number % 4 == 0 { index.delete_range(spoiled, spoiled) }
       number += 1
     }
+
+    levels = index.stats().levels
+    expect index.stats().peak_cached_nodes <= max(options.cache_nodes, 3 * levels) + levels.pow(2)
   }
 }
 

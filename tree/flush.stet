@@ -17,13 +17,16 @@ pub fn step(edit root: Node, edit cache: Cache, limits: Limits) {
   claim cache.keeps_root(old cache, root, old root) and root.link is none
 
   cache.make_dirty(edit root)
-  if root.children.size < limits.children {
+  if must_grow(root, limits) {
+    shape.grow(edit root, edit cache)
+  } else {
     step_below(edit root, edit cache, limits)
     shape.shrink(edit root, edit cache, limits)
-  } else {
-    shape.grow(edit root, edit cache)
   }
 }
+
+// Whether the root has no room for a child to split.
+pub fn must_grow(root: Node, limits: Limits) -> Bool { root.children.size >= limits.children }
 
 fn step_below(edit parent: Node, edit cache: Cache, limits: Limits) {
   require parent.children.size < limits.children  // There has to be room for a child to split.

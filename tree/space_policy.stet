@@ -8,6 +8,7 @@ pub data Supply {
   spare_blocks: Int,
   retired_blocks: Size,  // The next checkpoint frees these.
   has_deletions: Bool,
+  must_grow: Bool,  // The next flush would add a level.
 }
 
 pub type Step = flush | reclaim | checkpoint | refuse
@@ -37,8 +38,9 @@ pub fn next_step(supply: Supply) -> Step {
 
   claim if result is :reclaim { supply.spare_blocks >= step_budget(supply.levels) }
 
-  // A flush may add two nodes and a level, and reclaiming has to stay possible after that.
-  if supply.spare_blocks >= 2 + step_budget(supply.levels + 1) {
+  // A flush may add two nodes, and has to leave more than reclaiming needs, so this allows for an
+  // extra level. With nothing over, each deletion that's reclaimed would take a checkpoint.
+  if supply.spare_blocks >= 2 + step_budget(supply.levels + Int(supply.must_grow) + 1) {
     :flush
   } else if supply.has_deletions and supply.spare_blocks >= step_budget(supply.levels) {
     :reclaim
