@@ -151,6 +151,24 @@ test "each visits entries in order, until its closure fails" {
   expect seen == List.filled_by(50, i => u64(10 + i))
 }
 
+// The most entries that `each` holds at a time, on its way through the whole index.
+fn Index.longest_run(edit self) -> Size {
+  @begin_call()
+  var next: u64 = 0, longest: Size = 0
+  loop {
+    (run, reached) = @first_run(Span { first: next, last: all_keys.last }, Size.largest())
+    longest = max(longest, run.size())
+    if reached == all_keys.last { return longest }
+    next = reached + 1
+  }
+}
+
+test "each doesn't copy all of the new changes at once, even if they're for one leaf" {
+  var index = create()
+  for key in 0..300 { index.insert(u64(key), 1) }
+  expect index.inbox.size() == 300 and index.longest_run() <= 2 * index.limits.messages
+}
+
 test "wear is spread over the blocks, even with a checkpoint and a restart at every change" {
   _ = create()
   for step in 0..1200 {
