@@ -169,6 +169,28 @@ test "each doesn't copy all of the new changes at once, even if they're for one 
   expect index.inbox.size() == 300 and index.longest_run() <= 2 * index.limits.messages
 }
 
+// That's a leaf, what the buffers above it have for it, and up to two nodes' worth of the inbox.
+test "each agrees with a sorted map, and holds only a path's worth of entries" (seed: u16) {
+  set_time_limit(120s)
+  var rng = random.new(seed), model = Model {}
+  var index = create(Options { cache_nodes: 1 + rng.below(100) })
+  for _ in 0..4 {
+    workload = Workload.all[rng.below(Workload.all.size)]
+    for change in changes_for(workload, rng.below(400), rng.below(1000)) {
+      apply(edit index, change)
+      model.apply(change)
+    }
+
+    expect index.longest_run() <= (index.levels() + 2) * index.limits.messages
+    first = key_at(rng.below(key_count))
+    for last in [first, key_at(rng.below(key_count)), all_keys.last] {
+      var seen = List<Entry>()
+      index.each(first, last, entry => seen.push(entry))
+      expect seen == model.scan(first, last)
+    }
+  }
+}
+
 test "wear is spread over the blocks, even with a checkpoint and a restart at every change" {
   _ = create()
   for step in 0..1200 {
