@@ -366,7 +366,7 @@ pub fn Index.each<E>(edit self, first: u64, last: u64, visit: fn(Entry) fails E)
 }
 
 // Returns the entries of some first keys of a span, and the last of those keys. That's at most
-// about a leaf of entries, and may be fewer once there are `count`.
+// about a leaf of entries with what waits above it, and may be fewer once there are `count`.
 fn Index.first_run(edit self, span: Span, count: Size) -> (Entries, u64) {
   proved require @ready_until == 0
   claim if succeeds { @is_within_cache() }
@@ -378,7 +378,7 @@ fn Index.first_run(edit self, span: Span, count: Size) -> (Entries, u64) {
     }
   }
 
-  wanted = @inbox.narrowed(span, count)
+  wanted = @inbox.narrowed(span, min(count, @limits.messages))
   var run = query.hidden_run(@inbox.deleted, wanted)
     else query.first_run(edit @root, wanted, count, edit @cache)
   covered = Span { first: span.first, last: run.last }
