@@ -92,6 +92,16 @@ pub unique type Index {
   // it.
   claim every method { @keeps_checkpoint(old self) }
 
+  // No call succeeds during or after a failed write. The other claims say nothing once a write has
+  // failed, so without this, `checkpoint` could hide one and call the changes durable.
+  claim if @changes < @ready_until { not @cache.store.has_failed }
+  claim every method {
+    if succeeds { @cache.no_write_failed(old @cache) }
+  }
+  claim every pub method except [stats] {
+    if succeeds { not @cache.store.has_failed }
+  }
+
   // The cache's bound. With `matches` above, the count is of the nodes that really are in memory.
   claim @inbox.is_within_memory() and @inbox.footprint < (@cache.inbox_nodes + 1) * @limits.messages
   claim if @changes < @ready_until {
@@ -310,6 +320,7 @@ pub fn Index.scan(edit self, first: u64, last: u64, limit: Size? = none) -> List
   @begin_call()
   var found = List<Entry>(), next = first
   while next <= last and found.size != limit {
+    invariant not @cache.store.has_failed
     invariant @keeps(old self)
       and @keeps_checkpoint(old self)
       and first <= next
@@ -404,7 +415,7 @@ pub fn Index.stats(self) -> Stats {
 }
 
 fn Index.begin_call(edit self) {
-  claim if succeeds { @is_within_cache() }
+  claim if succeeds { @is_within_cache() and not @cache.store.has_failed }
   claim @ready_until == 0
 
   @ready_until = 0
@@ -421,7 +432,7 @@ fn Index.trim_cache(edit self) {
 
 // Does all the work of a change that can fail, so that a failure leaves the change unmade.
 fn Index.prepare_change(edit self, slots: Size) {
-  claim if succeeds { @is_within_cache() }
+  claim if succeeds { @is_within_cache() and not @cache.store.has_failed }
   claim if succeeds {
     @ready_until == 0 and @inbox.next_footprint() < (@cache.inbox_nodes + 1) * @limits.messages
   }
@@ -527,6 +538,7 @@ fn Index.empty_inbox(edit self) {
   (@inbox, @pour_capacity) = (new_inbox(@limits, @limits.messages - 1), 0)
   @cache.set_inbox_nodes(0)
   for key in sparse_keys {
+    invariant @cache.no_write_failed(old @cache)
     invariant if (old self).is_within_cache() { @is_within_cache() }
     invariant @keeps(old self)
       and @keeps_checkpoint(old self)

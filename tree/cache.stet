@@ -35,8 +35,15 @@ pub type Cache {
   claim every method {
     if @is_trusted() { (old self).is_trusted() }
   }
+  claim every method {
+    if succeeds { @no_write_failed(old self) }
+  }
 
 pub spec fn Cache.is_trusted(self) -> Bool { @store.is_trusted() }
+
+pub spec fn Cache.no_write_failed(self, since: Cache) -> Bool {
+  @store.has_failed == since.store.has_failed
+}
 
 pub spec fn Cache.count(self, cost: Cost) -> Int {
   match cost {

@@ -41,7 +41,7 @@ fn children_of(pieces: [Piece]) -> List<Child> {
 pub fn pour(inbox: Inbox, edit root: Node, edit cache: Cache, limits: Limits) -> List<u64> {
   proved require cache.can_write(root) and cache.can_checkpoint(root)
   claim cache.can_checkpoint(root)
-  claim if succeeds { cache.node_count <= 1 }
+  claim if succeeds { cache.node_count <= 1 and cache.no_write_failed(old cache) }
   claim if fails { cache.keeps(old cache, root, old root) }
   claim if succeeds { root.link is none }
   claim if succeeds and cache.is_trusted() {
@@ -77,6 +77,7 @@ fn discard_all(stubs: [Stub], edit cache: Cache) {
 
 fn Pour.new_root(edit self, old_root: Node, edit cache: Cache) -> Node {
   claim @is_noted(cache, old self, old cache)
+  claim if succeeds { cache.no_write_failed(old cache) }
   claim if succeeds { result.link is none }
   claim if succeeds and cache.is_trusted() and old_root.is_sound() {
     result.is_sound() and @explains(old self, result.row(), old_root.row()) and every key: u64 {
@@ -120,6 +121,7 @@ fn Pour.flush(
   spec was = old node
   spec is_valid = was.is_whole() and was.is_inside(own)
   claim @is_noted(cache, old self, old cache)
+  claim if succeeds { cache.no_write_failed(old cache) }
   claim node.link is none and node.level == was.level
   claim if succeeds and cache.is_trusted() and is_valid {
     node.is_whole()
@@ -223,6 +225,7 @@ fn Pour.flush_child(
   spec was = old node
   spec is_valid = was.is_whole() and was.is_inside(own) and span == was.row().span_of(index, own)
   claim @is_noted(cache, old self, old cache)
+  claim if succeeds { cache.no_write_failed(old cache) }
   claim node.link is none and node.level == was.level
   claim if succeeds and cache.is_trusted() and is_valid {
     node.is_whole()
@@ -264,6 +267,7 @@ fn Pour.rewrite(
   edit cache: Cache,
 ) -> List<Piece> {
   claim @is_noted(cache, old self, old cache)
+  claim if succeeds { cache.no_write_failed(old cache) }
   claim if succeeds
       and cache.is_trusted()
       and Child.stored(stub).is_whole()
@@ -320,6 +324,7 @@ fn Pour.rewrite_leaf(
 ) -> List<Piece> {
   claim if succeeds { @explains(old self, row_of(result, 1), no_children()) }
   claim @is_noted(cache, old self, old cache)
+  claim if succeeds { cache.no_write_failed(old cache) }
   claim if succeeds and (old leaf).is_inside(own) {
     row = row_of(result, 1)
     row.is_whole() and row.is_inside(own) and every key: u64 {
@@ -392,6 +397,7 @@ fn Pour.write_full_leaves(
   }
 
   claim @is_noted(cache, old self, old cache)
+  claim if succeeds { cache.no_write_failed(old cache) }
   claim if succeeds and is_cut(old pieces, old leaf, own) {
     is_cut(pieces, leaf, own) and every key: u64 {
       cut_value(pieces, leaf, key) == cut_value(old pieces, old leaf, key)
@@ -418,6 +424,7 @@ fn Pour.write_first(
   }
 
   claim @is_noted(cache, old self, old cache)
+  claim if succeeds { cache.no_write_failed(old cache) }
   claim if succeeds and is_cut(old pieces, old leaf, own) {
     is_cut(pieces, leaf, own) and every key: u64 {
       cut_value(pieces, leaf, key) == cut_value(old pieces, old leaf, key)
@@ -440,6 +447,7 @@ fn Pour.write_interior(edit self, take node: Node, first: u64, edit cache: Cache
   proved require node.link is none
   claim if succeeds { @explains(old self, row_of(result, 1), (old node).row()) }
   claim @is_noted(cache, old self, old cache)
+  claim if succeeds { cache.no_write_failed(old cache) }
   claim if succeeds { result.size > 0 and result[0].first == first }
   claim if succeeds and (old node).is_whole() {
     row = row_of(result, Int(old node.level) + 1)
@@ -480,6 +488,7 @@ fn Pour.write(edit self, node: Node, first: u64, edit cache: Cache) -> Piece {
   }
 
   claim @is_noted(cache, old self, old cache)
+  claim if succeeds { cache.no_write_failed(old cache) }
   claim if succeeds {
     result.first == first
       and Child.stored(result.stub).is_labeled()

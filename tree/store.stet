@@ -29,6 +29,9 @@ pub type Store {
   claim every pub method {
     if old @has_failed { @has_failed }
   }
+  claim every pub method {
+    if succeeds { @has_failed == old @has_failed }
+  }
 
   // Only a commit that succeeds lets go of a checkpoint's blocks.
   claim every pub method except [commit] {
