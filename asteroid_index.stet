@@ -92,6 +92,16 @@ pub unique type Index {
   // it.
   claim every method { @keeps_checkpoint(old self) }
 
+  // With periodic checkpoints, no more than a period's changes are ever waiting for one. Without,
+  // only `checkpoint` makes one, so that none can fall in the middle of a group of changes.
+  claim if @options.checkpoint_every is some(period) {
+    max(@changes, @ready_until) <= @durable_changes + period
+  }
+  claim every method except [checkpoint] {
+    if @options.checkpoint_every is none { @durable_changes == old @durable_changes }
+  }
+  claim every method { @durable_changes >= old @durable_changes }
+
   // No call succeeds during or after a failed write. The other claims say nothing once a write has
   // failed, so without this, `checkpoint` could hide one and call the changes durable.
   claim if @changes < @ready_until { not @cache.store.has_failed }
@@ -433,6 +443,10 @@ fn Index.trim_cache(edit self) {
 // Does all the work of a change that can fail, so that a failure leaves the change unmade.
 fn Index.prepare_change(edit self, slots: Size) {
   claim if succeeds { @is_within_cache() and not @cache.store.has_failed }
+  claim if succeeds and @options.checkpoint_every is some(period) {
+    @changes < @durable_changes + period
+  }
+
   claim if succeeds {
     @ready_until == 0 and @inbox.next_footprint() < (@cache.inbox_nodes + 1) * @limits.messages
   }
@@ -443,6 +457,16 @@ fn Index.prepare_change(edit self, slots: Size) {
   }
 
   if @inbox.is_full() or @room() < slots { @make_room(slots) }
+  @reserve_inbox_memory()
+}
+
+// Evicts nodes to make way for what the next change may add to the inbox.
+fn Index.reserve_inbox_memory(edit self) {
+  proved require @ready_until == 0
+  claim if succeeds { @is_within_cache() }
+  claim if succeeds {
+    @inbox.next_footprint() < (@cache.inbox_nodes + 1) * @limits.messages
+  }
 
   inbox_nodes = @inbox.next_footprint() / @limits.messages
   @cache.trim(edit @root, @options.cache_nodes - inbox_nodes)

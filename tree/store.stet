@@ -190,7 +190,10 @@ pub fn Store.commit(edit self, root_node: Image, changes: Size) -> Link {
     }
   }
 
-  claim if succeeds { result.size == root_node.outline_size }
+  claim if succeeds {
+    result.size == root_node.outline_size and @sequence == old @sequence + 1
+  }
+
   claim before Flash.erase(block) { (old self).may_write(block) }
   claim before Flash.program(block, _, _) { (old self).may_write(block) }
   claim if fails { @has_failed }
