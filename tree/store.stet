@@ -139,6 +139,10 @@ pub fn Store.write(edit self, node: Image) -> Link {
     @space.holds_node(result.block) and result.size == node.outline_size
   }
 
+  // It succeeds only if the chip did all that it was asked to, starting with the erase.
+  claim before Flash.program(block, _, _) { Flash.erase(block) returned _ }
+  claim if succeeds { Flash.erase never failed and Flash.program never failed }
+
   // The node's bytes are programmed into that block, a page at a time.
   claim before Flash.program(_, page, bytes) {
     page == Flash.program.calls.size
@@ -197,6 +201,7 @@ pub fn Store.commit(edit self, root_node: Image, changes: Size) -> Link {
   claim before Flash.erase(block) { (old self).may_write(block) }
   claim before Flash.program(block, _, _) { (old self).may_write(block) }
   claim if fails { @has_failed }
+  claim if succeeds { Flash.erase never failed and Flash.program never failed }
   claim @is_trusted() == (succeeds and (old self).is_trusted())
 
   // The new checkpoint's blocks take the place of the old one's, but only once it has a record.
