@@ -5,6 +5,18 @@
   its row in a catalog. The survey lays out its keys so that an exposure is one span of them.
 - **When has a checkpoint completed?** Here, when its record is on the flash. If the power fails
   between that and the call's return, the new checkpoint is the one that's recovered.
+- **Must a checkpoint survive the loss of its record?** A record is kept twice in one page. With no
+  good copy it looks like a torn write, so `open` quietly goes back to the checkpoint before, or
+  reports damage if its blocks have been reused. Only `changes` shows it. One flipped bit is enough
+  if a crash had cut off the second copy. A copy in another block would cost a write per checkpoint,
+  and a new format.
+- **Can the chip have bad blocks?** Here, no: a provider of `Flash` has to hide them. A block that
+  never erases is tried again after each reopening, so no later checkpoint gets past it. One whose
+  last page can't be read stops `open`, even if it's free. The index could keep a list and skip them.
+- **Should an index carry on past a damaged node?** Here, once a batch has to go to that node, every
+  change and checkpoint that needs the batch moved fails, even a deletion of its keys. Each try may
+  write much of the tree again, so don't retry after `damaged`. Other keys can still be read. The
+  alternative is a call that gives up the node's entries.
 
 ## Rules that must always hold
 1. Every lookup and scan gives what a plain sorted map would, after the same changes.
@@ -13,7 +25,7 @@
 4. The last checkpoint's space isn't erased or written until another checkpoint is durable.
 5. The cache stays within its bound, however large the index grows.
 6. Scattered inserts write far fewer bytes than a leaf each would, and the count that I'm told is true.
-7. A full or damaged flash gives me a failure, and never a wrong answer.
+7. A full or damaged flash gives me a failure, and never a wrong answer, but for a lost record.
 
 ## Other rules that a user would notice
 - A range whose first key is above its last is empty. Deleting it still counts as a change.
@@ -21,6 +33,8 @@
   reclaims space, the cache counts as at least three nodes a level. The extra ones are evicted before
   it returns, or by the next call if it fails.
 - New changes count against `cache_nodes`, and in `cached_nodes`, by the memory that they take.
+- An eviction looks at every cached node, and a pour empties the cache. With tens of thousands of
+  nodes cached, that takes seconds.
 - A query may write, since it can evict a changed node. A checkpoint may read, since it can flush, so
   it can fail on a damaged node. That loses no change.
 - `free_blocks` doesn't allow for the blocks that changes still in memory will fill.
@@ -31,13 +45,12 @@
   the flash is short of space. With periodic checkpoints off, that change fails with
   `needs_checkpoint` instead, and may do so again after one.
 - A deleted span's space comes back when its deletion reaches the leaves, or when space is short.
+  While the flash is full, each deletion may write a leaf.
 - Some blocks are held back so that deletions and checkpoints always fit: 10 for a tree of 2 levels,
   24 for 4 and 34 for 5. A tree whose root is about to split counts as a level taller.
 - Leaves are seldom full, so allow 40 bytes for an entry of 16. A leaf that deletions leave under half
   full is merged with a neighbor if they fit. Packing saves writes and not blocks, and just how many
   entries fit depends on how they arrived.
 - After a failed write, every call but `stats` fails with `must_reopen`. After a failed read, the
-  index carries on. Bad blocks aren't remembered.
+  index carries on.
 - `create` refuses a chip that has an index, and writes over anything else.
-- A record is kept twice in its page. If both copies are destroyed, that looks like a torn write, so
-  `open` goes back to the checkpoint before, or reports damage if its blocks have been reused.

@@ -57,7 +57,7 @@ a cloud and a power cut:
 
 That keeps five nights of two million scattered detections in one index, with lookups, discarded
 spans, reopenings and scans. On one core with AVX-512, it takes about 0.9 s and 250 MB, nearly all
-of which is the simulated chip. It writes 49 bytes an insert. bench/unusual.stet times other loads.
+of which is the simulated chip. It writes 51 bytes an insert. bench/unusual.stet times other loads.
 
     stet build test/night.stet -o tmp/night && tmp/night
 
@@ -67,9 +67,9 @@ way, and checks the recovered index against a plain list:
 | | 2 million | 50 million |
 |-|-:|-:|
 | Time to index | 0.1 s | 6 s |
-| Bytes written for each insert | 27 | 73 |
+| Bytes written for each insert | 27 | 75 |
 | The same for a half-full leaf per insert | 65,536 | 65,536 |
-| Most nodes in memory | 49 | 64 |
+| Most nodes in memory | 49 | 69 |
 | A scattered lookup | 1.2 µs | 3.3 µs |
 
 - New changes collect in up to two thirds of the cache, and then go down the tree in one pass. That
@@ -106,6 +106,10 @@ Proved:
   leaves the last checkpoint alone, or makes one of the index as that call found it. A record reads
   back as it was written, and `open` takes the one with the highest number. What a crash leaves on
   the chip, and that `changes` is recovered, are only tested.
+- **Checkpoints come when they should.** No more than `checkpoint_every` changes are ever waiting for
+  one. With that turned off, only a call of `checkpoint` makes one.
+- **A failed write is never hidden.** If an erase or a program fails, so does that call, and every
+  later one on that index but `stats`.
 - **The last checkpoint's blocks are never erased or programmed.** The marked blocks are exactly
   those of its tree, after `open` too, and the marks are lifted only once the write of a new record
   has succeeded. After a write fails, that index writes nothing more. `open` writes nothing.
@@ -121,10 +125,12 @@ Only tested:
   four ways, with plain nodes and with packed ones at every level, and recover from each.
 - A pour never needs more blocks than were kept for it, even into a tree whose every node is full.
   That needs the count of nodes at each level to be right, which is also only tested.
-- No node outgrows its limits, and a call holds only a few nodes beyond the cache's bound.
-- A full flash refuses only inserts, deleted spans give their space back, and a flipped bit is
-  harmless or reported.
-- The wear, and that `bytes_written` equals the chip's own count.
+- No node outgrows its limits, a call holds only a few nodes beyond the cache's bound, and `each`
+  holds only about a path's worth of entries.
+- A full flash refuses only inserts, and deleted spans give their space back, even narrow ones.
+- A flipped bit is harmless or reported, unless it spoils a record's last good copy (see NOTES.md).
+- The wear, including that of an insert which has to reclaim space, and that `bytes_written` equals
+  the chip's own count.
 - An index in the first format still opens.
 
 Checked at run time:
