@@ -29,9 +29,9 @@
 
 ## Other rules that a user would notice
 - A range whose first key is above its last is empty. Deleting it still counts as a change.
-- A call may hold a few nodes beyond `cache_nodes`, at most the square of the tree's levels. While it
-  reclaims space, the cache counts as at least three nodes a level. The extra ones are evicted before
-  it returns, or by the next call if it fails.
+- A call may hold a few nodes beyond `cache_nodes`, at most the square of the tree's levels. While
+  it reclaims space, the cache counts as at least three nodes a level. The extra ones are evicted
+  before it returns, or by the next call if it fails.
 - New changes count against `cache_nodes`, and in `cached_nodes`, by the memory that they take.
 - An eviction looks at every cached node, and a pour empties the cache. With tens of thousands of
   nodes cached, that takes seconds.
@@ -48,9 +48,9 @@
   While the flash is full, each deletion may write a leaf.
 - Some blocks are held back so that deletions and checkpoints always fit: 10 for a tree of 2 levels,
   24 for 4 and 34 for 5. A tree whose root is about to split counts as a level taller.
-- Leaves are seldom full, so allow 40 bytes for an entry of 16. A leaf that deletions leave under half
-  full is merged with a neighbor if they fit. Packing saves writes and not blocks, and just how many
-  entries fit depends on how they arrived.
+- Leaves are seldom full, so allow 40 bytes for an entry of 16. A leaf that deletions leave under
+  half full is merged with a neighbor if they fit. Packing saves writes and not blocks, and just how
+  many entries fit depends on how they arrived.
 - After a failed write, every call but `stats` fails with `must_reopen`. After a failed read, the
   index carries on.
 - `create` refuses a chip that has an index, and writes over anything else.

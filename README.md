@@ -106,8 +106,8 @@ Proved:
   leaves the last checkpoint alone, or makes one of the index as that call found it. A record reads
   back as it was written, and `open` takes the one with the highest number. What a crash leaves on
   the chip, and that `changes` is recovered, are only tested.
-- **Checkpoints come when they should.** No more than `checkpoint_every` changes are ever waiting for
-  one. With that turned off, only a call of `checkpoint` makes one.
+- **Checkpoints come when they should.** No more than `checkpoint_every` changes are ever waiting
+  for one. With that turned off, only a call of `checkpoint` makes one.
 - **A failed write is never hidden.** If an erase or a program fails, so does that call, and every
   later one on that index but `stats`.
 - **The last checkpoint's blocks are never erased or programmed.** The marked blocks are exactly
