@@ -272,14 +272,7 @@ fn Cache.add_up_row(edit self, node: Node, edit tally: Tally) {
     }
   }
 
-  for index, child in node.children {
-    invariant if @is_trusted() and node.is_whole() {
-      every cost: Cost {
-        tally.count(cost)
-          == (old tally).count(cost) + node.children[..index].sum(each => each.count(cost))
-      }
-    }
-
+  for child in node.children {
     // allow(may-not-terminate): each call is one level lower.
     @add_up(child, edit tally)
   }

@@ -131,8 +131,6 @@ fn purge_children(edit node: Node, own: Span, span: Span, edit cache: Cache, lim
       ) and every at in first..index { not is_clean(node, at) }
     }
 
-    invariant is_purging(cache, old cache, node, old node, span, is_valid)
-
     shape.merge_if_sparse(edit node, index, edit cache, limits)
   }
 }

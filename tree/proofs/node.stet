@@ -133,6 +133,7 @@ pub proof fn splicing_keeps_rest(row: Row, index: Int, part: Row, own: Span) {
     }
   }
 
+  // Every other child keeps its span, and the new ones share the span of the one that they replace.
   added = part.pivots.size
   if row.is_inside(own) and part.is_inside(row.span_of(index, own)) {
     prove every at in 0..after.children.size {
@@ -263,6 +264,7 @@ proof fn halves_make_node(left: Node, pivot: u64, right: Node, was: Node) {
 
   claim if was.is_sound() { is_joined(left, pivot, right, was) }
 
+  // The two halves' rows join to make the old one.
   if was.is_whole() and was.level > 0 {
     prove every own: Span {
       if was.is_inside(own) { are_halves(left, pivot, right, own) }
@@ -294,6 +296,7 @@ proof fn node_is_halves(left: Node, pivot: u64, right: Node, both: Node) {
     }
   }
 
+  // Their rows join to make the new one.
   if are_whole and left.level > 0 {
     prove every own: Span {
       if are_halves(left, pivot, right, own) {

@@ -82,6 +82,7 @@ proof fn joining_keeps_likeness(was: Node, index: Int, left: Node, right: Node, 
     prove every own: Span {
       if before.is_inside(own) { row.is_inside(own) }
     } by {
+      // Only the joined child's span changes.
       prove every at in 0..row.children.size {
         at == index
           or row.span_of(at, own) == before.span_of(if at < index { at } else { at + 1 }, own)
