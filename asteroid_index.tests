@@ -280,7 +280,8 @@ test "a pour changes no answer, and keeps to its budget of blocks" (seed: u16) {
   set_time_limit(120s)
   var rng = random.new(seed), pours = 0, model = Model {}
   var index = create(Options { cache_nodes: 8 + rng.below(100), checkpoint_every: none })
-  for _ in 0..8 {
+  for round in 0..40 {
+    if round >= 8 and pours > 0 { break }  // A load that's dense with deletions isn't poured.
     workload = Workload.all[rng.below(Workload.all.size)]
     for change in changes_for(workload, rng.below(1 << (4 + rng.below(6))), rng.below(1000)) {
       apply(edit index, change)
