@@ -128,9 +128,10 @@ fn crashes_to_finish(
   edit rng: random.Rng,
 ) -> Int {
   var index = with Flash = edit chip { create(options) }
-  var crashes = 0, model = Model {}, modeled: Size = 0
+  var crashes = 0, stalls = 0, model = Model {}, modeled: Size = 0
   while index.durable_changes < feed.size {
-    chip.cut_power(rng.below(200), Tear.all[rng.below(Tear.all.size)])
+    // With a small cache, one change can take hundreds of writes, so a stalled feed gets longer.
+    chip.cut_power(rng.below(200 + 10 * stalls), Tear.all[rng.below(Tear.all.size)])
     with Flash = edit chip {
       for change in feed[index.changes..] {
         apply(edit index, change)
@@ -152,6 +153,7 @@ fn crashes_to_finish(
     }
 
     for change in feed[modeled..index.changes] { model.apply(change) }
+    stalls = if index.changes == modeled { stalls + 1 } else { 0 }
     modeled = index.changes
     with Flash = edit chip { expect everything(edit index) == model.entries }
   }
