@@ -14,9 +14,8 @@
   never erases is tried again after each reopening, so no later checkpoint gets past it. One whose
   last page can't be read stops `open`, even if it's free. The index could keep a list and skip them.
 - **Should an index carry on past a damaged node?** Here, once a batch has to go to that node, every
-  change and checkpoint that needs the batch moved fails, even a deletion of its keys. Each try may
-  write much of the tree again, so don't retry after `damaged`. Other keys can still be read. The
-  alternative is a call that gives up the node's entries.
+  change and checkpoint that needs the batch moved fails, even a deletion of its keys. Other keys
+  can still be read. The alternative is a call that gives up the node's entries.
 
 ## Rules that must always hold
 1. Every lookup and scan gives what a plain sorted map would, after the same changes.
@@ -40,6 +39,8 @@
 - `free_blocks` doesn't allow for the blocks that changes still in memory will fill.
 - Damage is reported by the first call that reads it. `open` reads the root, and only the outlines of
   the other interior nodes. It also reports a tree that leaves no block for another checkpoint.
+- Once a damaged node has stopped a batch, no batch moves until that node reads well again. Until
+  then, a call that needs one moved fails with the same `damaged`, and writes nothing.
 - The first version's indexes open, but that version reports a packed node as damaged.
 - A periodic checkpoint is made just before a change, and doesn't include it. One also comes early if
   the flash is short of space. With periodic checkpoints off, that change fails with

@@ -8,6 +8,7 @@ pub module
 import ./flash { Flash }
 import ./tree/bucket
 import ./tree/cache { Cache }
+import ./tree/damage
 import ./tree/entries { Entries }
 import ./tree/errors
 import ./tree/flush
@@ -67,6 +68,9 @@ pub unique type Index {
 
   // While `changes` is below this, an insert needs no checkpoint, eviction or flush before it.
   ready_until: Size = 0,
+
+  // The block of the damaged node that last stopped a pour, a flush or reclaiming.
+  obstacle: Size? = none,
 
   // The number of inserts and range deletions since the index was created, and how many of them the
   // last checkpoint has. After a crash, that says where to resume their feed.
@@ -485,10 +489,11 @@ fn Index.make_room(edit self, slots: Size) {
   while @room() < slots {
     invariant @keeps(old self) and @keeps_checkpoint(old self)
 
+    @check_obstacle()
     step = space_policy.next_step(@supply())
     match step {
-      :flush => flush.step(edit @root, edit @cache, @limits)
-      :reclaim => reclaim.step(edit @root, edit @cache, @limits)
+      :flush => flush.step(edit @root, edit @cache, @limits) catch e { fail @noted(e) }
+      :reclaim => reclaim.step(edit @root, edit @cache, @limits) catch e { fail @noted(e) }
       :checkpoint if @options.checkpoint_every is none => fail Error.needs_checkpoint
       :checkpoint => @checkpoint()
       :refuse => fail Error.full
@@ -499,6 +504,20 @@ fn Index.make_room(edit self, slots: Size) {
     least = if step is :reclaim { 3 * @levels() } else { 1 }
     @cache.trim(edit @root, max(@options.cache_nodes - @cache.inbox_nodes, least))
   }
+}
+
+// Remembers the damaged node, if that's why some messages couldn't be moved.
+fn Index.noted(edit self, error: Error) -> Error {
+  if error is :damaged(block) { @obstacle = block }
+  error
+}
+
+// Fails for as long as that node is in the tree and damaged. Otherwise each retry would write the
+// nodes on the way to it again.
+fn Index.check_obstacle(edit self) {
+  block = @obstacle else return
+  if damage.find(@root, block, edit @cache) is not none { fail Error.damaged(block) }
+  @obstacle = none
 }
 
 fn Index.supply(self) -> Supply {
@@ -553,7 +572,8 @@ fn Index.empty_inbox(edit self) {
   if @pour_capacity > 0
       and @inbox.size() > 0
       and @root.messages.size() + @inbox.size() >= @limits.messages {
-    sparse_keys = pour(@inbox, edit @root, edit @cache, @limits)
+    @check_obstacle()
+    sparse_keys = pour(@inbox, edit @root, edit @cache, @limits) catch e { fail @noted(e) }
   } else if @inbox.size() > 0 {
     @cache.make_dirty(edit @root)
     @root.messages.absorb(@inbox.within(all_keys))
