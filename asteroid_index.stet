@@ -14,7 +14,7 @@ import ./tree/errors
 import ./tree/flush
 import ./tree/inbox { Inbox }
 import ./tree/layout
-import ./tree/messages { Span, all_keys }
+import ./tree/messages { all_keys }
 import ./tree/node { Limits, Node }
 import ./tree/pour { pour }
 import ./tree/query
@@ -28,6 +28,7 @@ claim never uses Flash except [Store.write, Store.commit, Flash.read, Flash.geom
 
 pub type Entry = entries.Entry
 pub type Error = errors.Error
+pub type Span = messages.Span
 pub type Positive = Size where it >= 1
 
 pub data Options {
@@ -35,9 +36,9 @@ pub data Options {
   // Up to two thirds of them hold new changes, so that those go down the tree in large batches.
   cache_nodes: Positive = 64,
 
-  // Once this many changes aren't durable, the next one begins with a checkpoint, or sooner if the
-  // flash is short of space. With none, only a call of `checkpoint` makes one, so that a group of
-  // changes survives whole or not at all.
+  // Once this many changes aren't durable, the next insert or deletion begins with a checkpoint, or
+  // sooner if the flash is short of space. With none, only a call of `checkpoint` makes one, so
+  // that a group of changes survives whole or not at all.
   checkpoint_every: Positive? = 250_000,
 }
 
@@ -72,8 +73,8 @@ pub unique type Index {
   // The block of the damaged node that last stopped a pour, a flush or reclaiming.
   obstacle: Size? = none,
 
-  // The number of inserts and range deletions since the index was created, and how many of them the
-  // last checkpoint has. After a crash, that says where to resume their feed.
+  // The number of inserts, range deletions and nodes given up since the index was created, and how
+  // many of them the last checkpoint has. After a crash, that says where to resume their feed.
   pub readonly changes: Size = 0,
   pub readonly durable_changes: Size = 0,
 }
@@ -96,10 +97,14 @@ pub unique type Index {
   // it.
   claim every method { @keeps_checkpoint(old self) }
 
-  // With periodic checkpoints, no more than a period's changes are ever waiting for one. Without,
-  // only `checkpoint` makes one, so that none can fall in the middle of a group of changes.
-  claim if @options.checkpoint_every is some(period) {
-    max(@changes, @ready_until) <= @durable_changes + period
+  // With periodic checkpoints, no insert or deletion leaves more than a period's changes waiting
+  // for one. Without, only `checkpoint` makes one, so that none can fall in the middle of a group
+  // of changes.
+  claim if @options.checkpoint_every is some(period) { @ready_until <= @durable_changes + period }
+  claim every method except [give_up] {
+    if @options.checkpoint_every is some(period) {
+      @changes == old @changes or @changes <= @durable_changes + period
+    }
   }
   claim every method except [checkpoint] {
     if @options.checkpoint_every is none { @durable_changes == old @durable_changes }
@@ -125,8 +130,8 @@ pub unique type Index {
     if succeeds { @is_within_cache() }
   }
 
-  // Nothing but an insert or a deletion changes any key's value, even if it fails partway.
-  claim every method except [insert, prepare_and_insert, delete_range] { @keeps(old self) }
+  // Nothing but an insert, a deletion or `give_up` changes a value, even if it fails partway.
+  claim every method except [insert, prepare_and_insert, delete_range, give_up] { @keeps(old self) }
 
 // The value that an index gives a key. Its claims say how that changes, and that queries report it.
 pub spec fn Index.value_of(self, key: u64) -> u64? { @inbox.says(key).value(@root.value_of(key)) }
@@ -291,6 +296,23 @@ pub fn Index.delete_range(edit self, first: u64, last: u64) fails Error uses Fla
   @prepare_change(slots: 1)
   if first <= last { @inbox.delete(Span { first, last }) }
   @changes += 1
+}
+
+// Drops the damaged node in a block, with all that's below it, and returns its span of keys.
+// In that span, only the changes that were waiting above it are left. It returns none, and changes
+// nothing, if the block has no damaged node of this index. If this fails, nothing was given up.
+pub fn Index.give_up(edit self, block: Size) -> Span? fails Error uses Flash {
+  @begin_call()
+  site = try damage.find(@root, block, edit @cache)
+
+  // A periodic checkpoint has to wait, since this node may be what stops it.
+  if @cache.spare_blocks() < @levels() { @checkpoint_for_space() }
+  if @cache.spare_blocks() < @levels() { fail :full }
+
+  span = damage.drop(edit @root, site, edit @cache)
+  @changes += 1
+  @trim_cache()
+  span
 }
 
 // Makes every change so far durable. Buffered messages are flushed only if they don't fit.
@@ -494,8 +516,7 @@ fn Index.make_room(edit self, slots: Size) {
     match step {
       :flush => flush.step(edit @root, edit @cache, @limits) catch e { fail @noted(e) }
       :reclaim => reclaim.step(edit @root, edit @cache, @limits) catch e { fail @noted(e) }
-      :checkpoint if @options.checkpoint_every is none => fail Error.needs_checkpoint
-      :checkpoint => @checkpoint()
+      :checkpoint => @checkpoint_for_space()
       :refuse => fail Error.full
     }
 
@@ -504,6 +525,12 @@ fn Index.make_room(edit self, slots: Size) {
     least = if step is :reclaim { 3 * @levels() } else { 1 }
     @cache.trim(edit @root, max(@options.cache_nodes - @cache.inbox_nodes, least))
   }
+}
+
+// Frees the blocks that only the last checkpoint uses.
+fn Index.checkpoint_for_space(edit self) {
+  if @options.checkpoint_every is none { fail Error.needs_checkpoint }
+  @checkpoint()
 }
 
 // Remembers the damaged node, if that's why some messages couldn't be moved.

@@ -1,8 +1,12 @@
 // Whole nights on a chip of the default geometry, with a bit flipped in some of their leaves.
 
-import ../asteroid_index { Entry, Index, create, open }
+import ../asteroid_index { Entry, Index, Span, create, open }
 import ../flash { Flash, Geometry }
 import ../simulated_flash { Chip }
+import ./model { everything }
+import ./saved_tree { Saved, saved_nodes }
+
+with Flash = Chip.new(Geometry { blocks: 1024 })
 
 fn detection(number: Int) -> Entry {
   Entry { key: u64(number) *% 0x9e37_79b9_7f4a_7c15, value: u64(number) }
@@ -13,28 +17,60 @@ fn observe(edit index: Index, number: Int) {
   index.insert(entry.key, entry.value)
 }
 
-// Its last checkpoint has the first 300,000 detections.
-fn chip_with_damage(blocks: [Size]) -> Chip {
-  var chip = Chip.new(Geometry { blocks: 1024 })
-  with Flash = edit chip {
-    var index = create()
-    for number in 0..300_000 { observe(edit index, number) }
-    index.checkpoint()
-  }
-
-  for block in blocks { chip.flip_bit(block, 99_999) }
-  chip
+// Saves the first 300,000 detections, and returns the nodes in some blocks.
+fn save_evening(blocks: [Size]) -> List<Saved> {
+  var index = create()
+  for number in 0..300_000 { observe(edit index, number) }
+  index.checkpoint()
+  saved_nodes().filter(node => blocks.has(node.block))
 }
 
-test "retrying a checkpoint that a damaged leaf stops doesn't wear the flash" {
-  set_time_limit(120s)
-  with Flash = chip_with_damage([10]) {
-    var index = open()
-    for number in 300_000..500_000 { observe(edit index, number) }
-    expect index.checkpoint() fails :damaged(10)
+// The detections below `count` in the order of their keys, less those that some nodes held.
+fn survivors(count: Size, lost: [Saved]) -> List<Entry> {
+  List.filled_by(count, detection)
+    .filter(entry => entry.value >= 300_000 or lost.all(node => node.spares(entry.key)))
+    .sorted_by(entry => entry.key)
+}
 
-    erased = Flash.erase_counts().sum()
-    for _ in 0..100 { expect index.checkpoint() fails :damaged(10) }
-    expect Flash.erase_counts().sum() - erased < 10
+test "retrying a checkpoint doesn't wear the flash, and giving up the leaf saves the night" {
+  set_time_limit(120s)
+  leaf = save_evening([10])[0]
+  Flash.flip_bit(10, 99_999)
+  var index = open()
+  for number in 300_000..500_000 { observe(edit index, number) }
+  expect index.checkpoint() fails :damaged(10)
+
+  erased = Flash.erase_counts().sum()
+  for _ in 0..100 { expect index.checkpoint() fails :damaged(10) }
+  expect Flash.erase_counts().sum() - erased < 10
+
+  expect index.give_up(10) == leaf.span
+  index.checkpoint()
+  index = open()
+  expect index.changes == 500_001 and everything(edit index) == survivors(500_000, [leaf])
+
+  for number in 0..300_000 {
+    if leaf.span.has(detection(number).key) { observe(edit index, number) }
   }
+
+  expect everything(edit index) == survivors(500_000, [])
+}
+
+test "a night carries on past three damaged leaves, though a periodic checkpoint is due" {
+  set_time_limit(120s)
+  leaves = save_evening([10, 46, 58])
+  for leaf in leaves { Flash.flip_bit(leaf.block, 99_999) }
+  var index = open(), spans = List<Span>(), number = 300_000
+  while number <= 900_000 {
+    {
+      if number < 900_000 { observe(edit index, number) } else { index.checkpoint() }
+      number += 1
+    } catch :damaged(block) {
+      spans.push(try index.give_up(block))
+    }
+  }
+
+  expect spans.sorted_by(span => span.first) == leaves.map(leaf => leaf.span)
+  index = open()
+  expect index.changes == 900_003 and everything(edit index) == survivors(900_000, leaves)
 }

@@ -1,6 +1,7 @@
-// Finds a damaged node from its block.
+// Finds a damaged node from its block, and takes it out of the tree.
 
-import ./cache { Cache }
+import ./cache { Cache, load }
+import ./messages { Span, all_keys }
 import ./node { Child, Node, Stub }
 
 // The node at this level on the way to this key.
@@ -19,12 +20,8 @@ fn find_below(parent: Node, first: u64, block: Size, edit cache: Cache) -> Site?
     found = match child {
       :stored(stub) => find_stored(stub, key, block, edit cache)
       :cached(node) if node.link is some(link) and link.block == block => {
-        find_stored(
-          Stub { link, level: node.level, node: proof_only(node) },
-          key,
-          block,
-          edit cache,
-        )
+        stub = Stub { link, level: node.level, node: proof_only(node) }
+        find_stored(stub, key, block, edit cache)
       }
       :cached(node) => find_below(node, key, block, edit cache)
     }
@@ -55,4 +52,33 @@ fn find_stored(stub: Stub, first: u64, block: Size, edit cache: Cache) -> Site? 
   }
 
   none
+}
+
+// Puts an empty subtree in the place of a node, and returns the keys that it covered. That dirties
+// one node at each level. If this fails, no key's value has changed.
+pub fn drop(edit root: Node, site: Site, edit cache: Cache) -> Span {
+  drop_below(edit root, all_keys, site, edit cache)
+}
+
+fn drop_below(edit parent: Node, own: Span, site: Site, edit cache: Cache) -> Span {
+  cache.make_dirty(edit parent)
+  index = parent.child_index(site.key)
+  span = parent.child_span(index, own)
+  if parent.level - 1 > site.level {
+    // allow(may-not-terminate): each call is one level lower.
+    return drop_below(edit load(edit parent.children[index], edit cache), span, site, edit cache)
+  }
+
+  cache.discard(parent.children[index])
+  parent.children[index] = :cached(empty_subtree(parent.level - 1, edit cache))
+  span
+}
+
+fn empty_subtree(level: u32, edit cache: Cache) -> Node {
+  var node = Node { level }
+  if level > 0 {
+    node.children.push(:cached(empty_subtree(level - 1, edit cache)))
+  }
+
+  cache.adopt(node)
 }

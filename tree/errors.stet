@@ -3,7 +3,7 @@ pub type Error =
   | flash_fault
   // An earlier write failed, so the index has to be opened again.
   | must_reopen
-  // This block doesn't hold what was written to it.
+  // This block doesn't hold what was written to it. `give_up` gets an index past it.
   | damaged(Size)
   // There's no room for an insert. Queries, deletions and checkpoints still work.
   | full

@@ -1,0 +1,38 @@
+// Reads the last checkpoint's tree, so that a test can choose a node to damage, and know what
+// giving it up should do.
+
+import ../tree/messages { Span, all_keys }
+import ../tree/record { Link }
+import ../tree/store { Store }
+import ../tree/stored { read_node, read_outline }
+
+pub data Saved {
+  block: Size,
+  level: u32,
+  span: Span,
+  waiting: List<u64>,  // The keys in its span that have an entry in a buffer above it.
+}
+
+// Whether a key keeps its value when this node is given up.
+pub fn Saved.spares(self, key: u64) -> Bool { not @span.has(key) or @waiting.has(key) }
+
+// A parent comes before its children.
+pub fn saved_nodes() -> List<Saved> {
+  var store = Store.new()
+  last = store.last_record() else panic("the chip has an index")
+  nodes_under(edit store, last.root, all_keys, [])
+}
+
+fn nodes_under(edit store: Store, link: Link, span: Span, above: [u64]) -> List<Saved> {
+  outline = read_outline(edit store, link)
+  node = read_node(edit store, outline)
+  waiting = above.filter(key => span.has(key))
+  var nodes: List<Saved> = [Saved { block: link.block, level: node.level, span, waiting }]
+  for index, child in node.children {
+    :stored(stub) = child else panic("a node that was just read has no cached children")
+    keys = waiting + node.messages.entries.keys
+    nodes.append(nodes_under(edit store, stub.link, node.child_span(index, span), keys))
+  }
+
+  nodes
+}
