@@ -2,7 +2,7 @@ import ../asteroid_index { Entry, Index, Options, Positive, Span, create, open }
 import ../flash { Fault, Flash, Geometry }
 import ../simulated_flash { Chip, Tear }
 import ./model { everything, tiny_blocks }
-import ./saved_tree { saved_nodes }
+import ./saved_tree { Saved, saved_nodes }
 
 // Each key is its own value.
 fn save_keys(count: Size, options: Options = Options {}) {
@@ -87,5 +87,89 @@ test "every leaf of a full flash can be given up, with checkpoints as a deletion
     }
 
     expect (refusals > 0) == (checkpoint_every is none)
+  }
+}
+
+// Fails every read after the first few.
+type FailingReads { left: Size }
+
+FailingReads is Flash {
+  forward geometry, program, erase
+
+  fn read(edit self, block: Size, offset: Size, edit out: [u8]) {
+    if @left == 0 { fail Fault {} }
+    @left -= 1
+    Flash.read(block, offset, edit out)
+  }
+}
+
+// A node here holds up to 479 messages, and is packed if it has over 128 entries.
+const packing_blocks = Geometry { blocks: 500, page_size: 128, pages_per_block: 64 }
+
+// Saves a tree whose first leaf has keys 1 and 2, under a packed node that deletes 1 and sets 2.
+// Returns that node.
+fn save_with_changes_waiting() -> Saved {
+  save_keys(12_000)
+  var index = open()
+  index.delete_range(1, 1)
+  index.insert(2, 99)
+  for key in 1000..1250 { index.insert(u64(key), 99) }
+  for key in 11_000..11_240 { index.insert(u64(key), 99) }
+  index.checkpoint()
+
+  [_, middle, leaf, ..] = saved_nodes() else panic("the tree has three levels")
+  expect middle.messages.answer(1) is :deleted and middle.messages.answer(2) == :found(99)
+  expect leaf.messages.answer(1) == :found(1) and leaf.messages.answer(2) == :found(2)
+  middle
+}
+
+test "what a lost buffer had deleted or overwritten doesn't come back" {
+  with Flash = Chip.new(packing_blocks) {
+    middle = save_with_changes_waiting()
+    Flash.flip_bit(middle.block, middle.chunk_bit(0))
+    var index = open()
+    expect index.get(2) fails :damaged(middle.block)
+    expect index.give_up(middle.block) == middle.span and middle.span.has(1) and middle.span.has(2)
+    expect index.get(1) is none and index.get(2) is none
+  }
+}
+
+test "whichever read fails, nothing is given up" {
+  with Flash = Chip.new(packing_blocks) {
+    middle = save_with_changes_waiting()
+    node = each(middle, saved_nodes()[2])
+    var index = open(Options { cache_nodes: 1 })
+    (changes, entries) = (index.changes, everything(edit index))
+    for left in 0..100 {
+      Flash.flip_bit(node.block, node.chunk_bit(0))
+      var reads = FailingReads { left }
+      span = with Flash = edit reads { index.give_up(node.block) } catch :flash_fault {
+        Flash.flip_bit(node.block, node.chunk_bit(0))
+        expect index.changes == changes and everything(edit index) == entries
+        continue
+      }
+
+      expect span == node.span and left > 2
+      break
+    }
+
+    expect index.changes == changes + 1
+  }
+}
+
+test "the blocks under damaged outlines come back once they've all been given up" {
+  with Flash = Chip.new(tiny_blocks(300)) {
+    save_keys(600)
+    var index = open()
+    nodes = saved_nodes().filter(node => node.level == 1).first_items(each(1, 2, 5))
+    for node in nodes { Flash.flip_bit(node.block, 0) }
+    for node in nodes {
+      index.checkpoint()
+      expect index.give_up(node.block) == node.span
+    }
+
+    free_blocks = index.stats().free_blocks
+    index.checkpoint()
+    expect open().stats().free_blocks == free_blocks
   }
 }

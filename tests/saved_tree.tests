@@ -1,7 +1,7 @@
 // Reads the last checkpoint's tree, so that a test can choose a node to damage, and know what
 // giving it up should do.
 
-import ../tree/messages { Span, all_keys }
+import ../tree/messages { Messages, Span, all_keys }
 import ../tree/record { Link }
 import ../tree/store { Store }
 import ../tree/stored { read_node, read_outline }
@@ -10,11 +10,16 @@ pub data Saved {
   block: Size,
   level: u32,
   span: Span,
+  messages: Messages,
+  chunk_starts: List<Size>,
   waiting: List<u64>,  // The keys in its span that have an entry in a buffer above it.
 }
 
 // Whether a key keeps its value when this node is given up.
 pub fn Saved.spares(self, key: u64) -> Bool { not @span.has(key) or @waiting.has(key) }
+
+// The first bit of one of a packed node's chunks, which `open` doesn't read.
+pub fn Saved.chunk_bit(self, index: Size) -> Size { 8 * @chunk_starts[index] }
 
 // A parent comes before its children.
 pub fn saved_nodes() -> List<Saved> {
@@ -27,7 +32,16 @@ fn nodes_under(edit store: Store, link: Link, span: Span, above: [u64]) -> List<
   outline = read_outline(edit store, link)
   node = read_node(edit store, outline)
   waiting = above.filter(key => span.has(key))
-  var nodes: List<Saved> = [Saved { block: link.block, level: node.level, span, waiting }]
+  var nodes = List<Saved>()
+  nodes.push(Saved {
+    block: link.block,
+    level: node.level,
+    span,
+    messages: node.messages,
+    chunk_starts: List.filled_by(outline.chunk_count, index => outline.place(index).start),
+    waiting,
+  })
+
   for index, child in node.children {
     :stored(stub) = child else panic("a node that was just read has no cached children")
     keys = waiting + node.messages.entries.keys

@@ -25,11 +25,18 @@ pub type Cache {
 
   // The tree of the last checkpoint.
   pub readonly saved: ProofOnly<Node> = proof_only(Node {}),
+
+  // Nodes that were given up with a damaged outline, whose descendants' blocks haven't been found
+  // and freed yet. The second list is the first as of the last checkpoint.
+  abandoned: ProofOnly<List<Stub>> = proof_only([]),
+  saved_abandoned: ProofOnly<List<Stub>> = proof_only([]),
 }
-  // The blocks that a store never erases or programs are just those of that tree.
+  // The blocks that a store never erases or programs are just those of that tree, and any that were
+  // stranded when it was saved.
   claim if @is_trusted() {
     every block: Int {
-      @store.space.protects(block) == (@saved.count(:block(block)) > 0)
+      @store.space.protects(block)
+        == (@saved.count(:block(block)) + uses_below(@saved_abandoned, block) > 0)
     }
   }
   claim every method {
@@ -49,8 +56,17 @@ pub spec fn Cache.count(self, cost: Cost) -> Int {
   match cost {
     :cached => @node_count
     :dirty => @dirty_count
-    :block(block) => Int(@store.space.holds_node(block))
+    :block(block) => Int(@store.space.holds_node(block)) - uses_below(@abandoned, block)
   }
+}
+
+// How many of the nodes under some stubs are in a block.
+spec fn uses_below(stubs: [Stub], block: Int) -> Int {
+  opaque
+
+  claim result >= 0 and if stubs.is_empty() { result == 0 }
+
+  stubs.sum(stub => stub.node.row().count(:block(block)))
 }
 
 // Whether the counts, and the marks on the blocks, are those of a whole tree.
@@ -130,6 +146,7 @@ pub fn Cache.new(take store: Store) -> Cache {
     and result.node_count == 0
     and result.dirty_count == 0
     and result.inbox_nodes == 0
+    and result.abandoned.is_empty()
 
   Cache { store }
 }
@@ -176,6 +193,7 @@ pub spec fn Cache.can_checkpoint(self, root: Node) -> Bool {
 // Returns a checkpoint's root, and marks the blocks of its tree as in use.
 pub fn Cache.recover(edit self, last: Record, saved: ProofOnly<Node>) -> Node {
   proved require saved.is_whole() and @node_count == 0 and @dirty_count == 0
+  proved require @abandoned.is_empty()
   proved require every block: Int {
     not @store.space.protects(block) and not @store.space.holds_node(block)
   }
@@ -193,8 +211,9 @@ pub fn Cache.recover(edit self, last: Record, saved: ProofOnly<Node>) -> Node {
   if root.is_leaf() { fail Error.damaged(last.root.block) }
   var tally = Tally {}
   @add_up_row(root, edit tally)
+  tally.check_complete()
   @store.restore(last, tally.blocks)
-  @saved = saved
+  (@saved, @saved_abandoned) = (saved, @abandoned)
 
   for level in tally.levels { @join_level(level) }
   @join_level(root.level)
@@ -205,19 +224,29 @@ pub fn Cache.recover(edit self, last: Record, saved: ProofOnly<Node>) -> Node {
   root
 }
 
-// What a subtree takes up.
-data Tally { blocks: List<Size> = [], levels: List<u32> = [], cached: Size = 0, dirty: Size = 0 }
+// What some subtrees take up.
+pub data Tally {
+  blocks: List<Size> = [],
+  levels: List<u32> = [],
+  cached: Size = 0,
+  dirty: Size = 0,
+  unread: List<Stub> = [],  // These have damaged outlines, so the nodes under them are left out.
+}
 
-spec fn Tally.count(self, cost: Cost) -> Int {
+fn Tally.check_complete(self) {
+  if @unread.first() is some(stub) { fail Error.damaged(stub.link.block) }
+}
+
+pub spec fn Tally.count(self, cost: Cost) -> Int {
   match cost {
     :cached => @cached
     :dirty => @dirty
-    :block(block) => @blocks.count(each => each == block)
+    :block(block) => @blocks.count(each => each == block) + uses_below(@unread, block)
   }
 }
 
 // This caches nothing, and has no need to read a leaf or a chunk.
-fn Cache.add_up(edit self, child: Child, edit tally: Tally) {
+pub fn Cache.add_up(edit self, child: Child, edit tally: Tally) {
   claim @node_count == old @node_count
     and @dirty_count == old @dirty_count
     and @store.space == old @store.space
@@ -233,7 +262,7 @@ fn Cache.add_up(edit self, child: Child, edit tally: Tally) {
       tally.blocks.push(stub.link.block)
       tally.levels.push(stub.level)
       if stub.level == 0 { return }
-      outline = @read_outline(stub)
+      outline = @read_outline(stub) catch :damaged(_) { return tally.unread.push(stub) }
       spec before = tally
       for index in 0..outline.child_count {
         invariant if @is_trusted() and child.is_whole() {
@@ -288,7 +317,39 @@ pub fn Cache.discard(edit self, child: Child) {
 
   var tally = Tally {}
   @add_up(child, edit tally)
+  tally.check_complete()
+  @release(tally)
+}
+
+// The same for one whose outlines may be damaged. The blocks under those can only be told by not
+// being in `rest`, which is all the rest of the tree. If that has a damaged outline too, they're
+// stranded until it's abandoned in its turn.
+pub fn Cache.abandon(edit self, child: Child, rest: Tally) {
+  claim @has_spent(old self, 0)
+  claim if fails { @counts_same(old self) }
+  claim if succeeds and @is_trusted() and child.is_whole() and every block: Int {
+    (old self).count(:block(block)) == rest.count(:block(block)) + child.count(:block(block))
+  } {
+    every cost: Cost { @count(cost) == (old self).count(cost) - child.count(cost) }
+  }
+
+  var tally = Tally {}
+  @add_up(child, edit tally)
+  @release(tally)
+  if not rest.unread.is_empty() { return }
+
+  @store.release_all_but(Set.of(rest.blocks))
+  @abandoned = proof_only([])
+  @level_sizes.fill(0)
+  for level in rest.levels { @join_level(level) }
+}
+
+fn Cache.release(edit self, tally: Tally) {
+  claim @has_spent(old self, 0)
+  claim every cost: Cost { @count(cost) == (old self).count(cost) - tally.count(cost) }
+
   @store.release_all(tally.blocks)
+  @abandoned = proof_only(@abandoned + tally.unread)
   for level in tally.levels { @level_sizes[level] -= 1 }
   @node_count -= tally.cached
   @dirty_count -= tally.dirty
@@ -606,7 +667,7 @@ pub fn Cache.checkpoint(edit self, edit root: Node, changes: Size) {
   link = @store.commit(image, changes)
   mark_written(edit root, link, image)
   @dirty_count -= 1
-  @saved = proof_only(root)
+  (@saved, @saved_abandoned) = (proof_only(root), @abandoned)
 }
 
 fn mark_written(edit node: Node, link: Link, image: Image) {

@@ -1,6 +1,6 @@
 // Finds a damaged node from its block, and takes it out of the tree.
 
-import ./cache { Cache, load }
+import ./cache { Cache, Tally, load }
 import ./messages { Span, all_keys }
 import ./node { Child, Node, Stub }
 
@@ -57,28 +57,41 @@ fn find_stored(stub: Stub, first: u64, block: Size, edit cache: Cache) -> Site? 
 // Puts an empty subtree in the place of a node, and returns the keys that it covered. That dirties
 // one node at each level. If this fails, no key's value has changed.
 pub fn drop(edit root: Node, site: Site, edit cache: Cache) -> Span {
-  drop_below(edit root, all_keys, site, edit cache)
+  drop_below(edit root, all_keys, site, Tally {}, edit cache)
 }
 
-fn drop_below(edit parent: Node, own: Span, site: Site, edit cache: Cache) -> Span {
+// `rest` is all of the tree that's outside `parent`.
+fn drop_below(
+  edit parent: Node,
+  own: Span,
+  site: Site,
+  take rest: Tally,
+  edit cache: Cache,
+) -> Span {
   cache.make_dirty(edit parent)
   index = parent.child_index(site.key)
   span = parent.child_span(index, own)
-  if parent.level - 1 > site.level {
-    // allow(may-not-terminate): each call is one level lower.
-    return drop_below(edit load(edit parent.children[index], edit cache), span, site, edit cache)
+  rest.levels.push(parent.level)
+  for at, sibling in parent.children {
+    if at != index { cache.add_up(sibling, edit rest) }
   }
 
-  cache.discard(parent.children[index])
+  if parent.level - 1 > site.level {
+    edit child = load(edit parent.children[index], edit cache)
+
+    // allow(may-not-terminate): each call is one level lower.
+    return drop_below(edit child, span, site, rest, edit cache)
+  }
+
+  cache.abandon(parent.children[index], rest)
   parent.children[index] = :cached(empty_subtree(parent.level - 1, edit cache))
   span
 }
 
 fn empty_subtree(level: u32, edit cache: Cache) -> Node {
-  var node = Node { level }
-  if level > 0 {
-    node.children.push(:cached(empty_subtree(level - 1, edit cache)))
-  }
+  if level == 0 { return cache.adopt(Node {}) }
 
-  cache.adopt(node)
+  // allow(may-not-terminate): each call is one level lower.
+  child = empty_subtree(level - 1, edit cache)
+  cache.adopt(Node { level, children: [:cached(child)] })
 }

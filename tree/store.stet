@@ -259,6 +259,20 @@ pub fn Store.release_all(edit self, blocks: [Size]) {
   }
 }
 
+// Notes that the working tree has no nodes in any other blocks.
+pub fn Store.release_all_but(edit self, kept: Set<Size>) {
+  claim @space.free_count >= old @space.free_count
+    and @space.retired_count >= old @space.retired_count
+  claim every block: Int {
+    @space.protects(block) == (old @space).protects(block)
+      and @space.holds_node(block) == ((old @space).holds_node(block) and kept.has(block))
+  }
+
+  for block in 0..@space.blocks.size {
+    if @space.blocks[block] is :fresh | :common and not kept.has(block) { @space.release(block) }
+  }
+}
+
 // Whether each read of a block so far has given these bytes.
 pub spec fn reads_give(block: Int, written: [u8]) -> Bool {
   every Flash.read(from, offset, bytes) returned _ {
