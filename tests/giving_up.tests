@@ -173,3 +173,36 @@ test "the blocks under damaged outlines come back once they've all been given up
     expect open().stats().free_blocks == free_blocks
   }
 }
+
+test "of two damaged nodes on one path, a query names the upper, which can be given up" {
+  with Flash = Chip.new(packing_blocks) {
+    (middle, leaf) = (save_with_changes_waiting(), saved_nodes()[2])
+    Flash.flip_bit(middle.block, middle.chunk_bit(1))  // Key 3 doesn't need this chunk.
+    Flash.flip_bit(leaf.block, 0)
+    var index = open()
+    expect index.get(3) fails :damaged(middle.block)
+    expect index.scan(3, 3) fails :damaged(middle.block)
+
+    expect index.give_up(leaf.block) fails :damaged(middle.block)
+    index.checkpoint()
+    expect index.stats().blocks_erased == 0
+
+    expect index.give_up(middle.block) == middle.span and index.give_up(leaf.block) is none
+  }
+}
+
+test "a block is judged by what's on the flash, even if its node is cached" {
+  with Flash = Chip.new(tiny_blocks(300)) {
+    save_keys(200)
+    var index = open()
+    entries = everything(edit index)
+    node = saved_nodes()[each(1, 2)]
+    expect index.give_up(node.block) is none
+
+    Flash.flip_bit(node.block, 0)
+    expect everything(edit index) == entries and index.give_up(node.block) == node.span
+    index.checkpoint()
+    index = open()
+    expect everything(edit index) == entries.filter(entry => node.spares(entry.key))
+  }
+}

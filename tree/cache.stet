@@ -442,6 +442,13 @@ pub fn Cache.read_node(edit self, outline: Outline) -> Node {
   node
 }
 
+// Returns the failure for a damaged block under a node that has only been read in part. Giving up
+// that block rewrites this node, so if this one is damaged too, it's the one to name.
+pub fn Cache.highest_damage(edit self, outline: Outline, below: Size) -> Error {
+  _ = @read_node(outline) catch e { return e }
+  :damaged(below)
+}
+
 pub fn Cache.read_messages(edit self, outline: Outline, span: Span) -> Messages {
   claim if succeeds and @is_trusted() and outline.is_true() {
     every key: u64 {

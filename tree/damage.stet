@@ -8,7 +8,8 @@ import ./node { Child, Node, Stub }
 pub data Site { key: u64, level: u32 }
 
 // Returns none unless a block holds a node under the root that can't be read back whole. Nothing
-// under a damaged outline can be found, since only that says where its children are.
+// under a damaged outline can be found, since only that says where its children are. This
+// fails if a node above it is damaged too, since `drop` couldn't rewrite that.
 pub fn find(root: Node, block: Size, edit cache: Cache) -> Site? {
   find_below(root, 0, block, edit cache)
 }
@@ -47,8 +48,13 @@ fn find_stored(stub: Stub, first: u64, block: Size, edit cache: Cache) -> Site? 
     key = if index == 0 { first } else { outline.child_start(index) }
 
     // allow(may-not-terminate): each call is one level lower.
-    found = find_stored(outline.child(index), key, block, edit cache)
-    if found is not none { return found }
+    found = find_stored(outline.child(index), key, block, edit cache) catch :damaged(below) {
+      fail cache.highest_damage(outline, below)
+    }
+
+    if found is none { continue }
+    _ = cache.read_node(outline)
+    return found
   }
 
   none

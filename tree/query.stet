@@ -33,8 +33,12 @@ fn stored_answer(outline: Outline, key: u64, edit cache: Cache) -> Answer {
   own = cache.read_answer(outline, key)
   if own is not :unknown or outline.level == 0 { return own }
 
+  child = outline.child(outline.child_index(key))
+
   // allow(may-not-terminate): each call is one level lower.
-  stored_answer(cache.read_outline(outline.child(outline.child_index(key))), key, edit cache)
+  stored_answer(cache.read_outline(child), key, edit cache) catch :damaged(block) {
+    fail cache.highest_damage(outline, block)
+  }
 }
 
 // The start of a scan's answer, up to the key `last`. The buffers' few messages are merged with
@@ -132,7 +136,14 @@ fn first_stored_run(outline: Outline, wanted: Span, count: Size, edit cache: Cac
     }
 
     // allow(may-not-terminate): each call is one level lower.
-    first_stored_run(cache.read_outline(outline.child(index)), span, count, edit cache)
+    first_stored_run(
+      cache.read_outline(outline.child(index)),
+      span,
+      count,
+      edit cache,
+    ) catch :damaged(block) {
+      fail cache.highest_damage(outline, block)
+    }
   }
 
   run.apply(cache.read_messages(outline, Span { first: span.first, last: run.last }))
