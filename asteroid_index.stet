@@ -303,16 +303,55 @@ pub fn Index.delete_range(edit self, first: u64, last: u64) fails Error uses Fla
 // nothing, if the block has no damaged node of this index. If this fails, nothing was given up.
 pub fn Index.give_up(edit self, block: Size) -> Span? fails Error uses Flash {
   @begin_call()
-  site = try damage.find(@root, block, edit @cache)
+  var site = try damage.find(@root, block, edit @cache)
 
   // A periodic checkpoint has to wait, since this node may be what stops it.
-  if @cache.spare_blocks() < @levels() { @checkpoint_for_space() }
-  if @cache.spare_blocks() < @levels() { fail :full }
+  if @unreserved_blocks() < @levels() {
+    @free_blocks_to_give_up(block)
+    site = try damage.find(@root, block, edit @cache)
+  }
 
-  span = damage.drop(edit @root, site, edit @cache)
+  span = damage.drop(edit @root, site, @vacancy(), edit @cache)
   @changes += 1
   @trim_cache()
   span
+}
+
+// The spare blocks that aren't being kept for the inbox's pour.
+fn Index.unreserved_blocks(self) -> Int {
+  if @pour_capacity == 0 { return @cache.spare_blocks() }
+  level_sizes = @cache.level_sizes[..@levels()]
+  @cache.spare_blocks() - space_policy.pour_budget(@pour_capacity, level_sizes, @limits)
+}
+
+// Finds a block for each level, as a deletion would.
+fn Index.free_blocks_to_give_up(edit self, block: Size) {
+  proved require @ready_until == 0
+  claim @ready_until == 0
+  claim if succeeds { @cache.spare_blocks() >= @levels() }
+
+  @empty_inbox() catch :damaged(obstacle) {
+    // If it was only a merge after the pour that failed, nothing is reserved any more.
+    if @pour_capacity > 0 {
+      // Only a node that stops the pour may use its blocks, and then the inbox can't grow.
+      if obstacle != block { fail Error.damaged(obstacle) }
+      @pour_capacity = @inbox.size()
+    }
+  }
+
+  if @cache.spare_blocks() < @levels() { @checkpoint_for_space() }
+  if @cache.spare_blocks() < @levels() { fail Error.full }
+}
+
+// An empty subtree takes blocks, so none is made near to those that a pour or a deletion needs.
+fn Index.vacancy(self) -> damage.Vacancy {
+  is_short = if @pour_capacity > 0 {
+    @unreserved_blocks() < space_policy.pour_headroom / 2
+  } else {
+    @stats().free_blocks < space_policy.step_budget(@levels()) + @levels()
+  }
+
+  if is_short { :closed } else { :kept }
 }
 
 // Makes every change so far durable. Buffered messages are flushed only if they don't fit.

@@ -1,8 +1,10 @@
 import random
+import ./flash { Geometry }
 import ./simulated_flash { Chip }
 import ./tests/model {
   Model, Workload, apply, changes_for, everything, key_at, key_count, tiny_blocks,
 }
+import ./tests/saved_tree { saved_nodes }
 import ./tree/messages { all_keys }
 import ./tree/record { Link }
 import ./tree/stored { read_node, read_outline }
@@ -330,4 +332,37 @@ test "a pour that can't read a node changes nothing" {
   index.checkpoint()
   index = open()
   expect everything(edit index) == model.entries
+}
+
+test "only the node that stops a pour is given up with the blocks that are kept for it" {
+  set_time_limit(120s)
+
+  // This is just enough for the least pour.
+  with Flash = Chip.new(Geometry { blocks: 2035, page_size: 128, pages_per_block: 33 }) {
+    var index = create()
+    for key in 0..200_000 { index.insert(u64(key), 0) }
+    index.checkpoint()
+    index = open(Options { cache_nodes: 7 })
+    for key in 0..250 { index.insert(u64(key), 1) }
+
+    // The pour needs the first leaf, and not the third.
+    leaves = saved_nodes().filter(node => node.level == 0).map(node => node.block)
+    first_damaged = each(0, 2)
+    var named = List<Size>()
+    for at in first_damaged..leaves.size by 8 { Flash.flip_bit(leaves[at], 0) }
+    for at in first_damaged + 8..leaves.size by 8 {
+      span = index.give_up(leaves[at]) catch :damaged(other) {
+        named.push(other)
+        expect index.unreserved_blocks() >= 0 and index.give_up(other) is not none
+        index.give_up(leaves[at])
+      }
+
+      expect span is not none
+    }
+
+    expect named == if first_damaged == 0 { leaves[..1] } else { [] }
+    index.checkpoint()
+    index = open()
+    expect index.scan(0, 249).map(entry => entry.value) == List.filled(250, u64(1))
+  }
 }

@@ -206,3 +206,21 @@ test "a block is judged by what's on the flash, even if its node is cached" {
     expect everything(edit index) == entries.filter(entry => node.spares(entry.key))
   }
 }
+
+test "stranded blocks don't use up those that a full flash holds back" {
+  set_time_limit(120s)
+  with Flash = Chip.new(tiny_blocks(400)) {
+    expect save_keys(10_000, Options { checkpoint_every: 10 }) fails :full
+    var index = open()
+    nodes = saved_nodes().filter(node => node.level == 1)
+    expected = everything(edit index).filter(entry => nodes.all(node => node.spares(entry.key)))
+    for node in nodes { Flash.flip_bit(node.block, 0) }
+    for node in nodes {
+      expect index.give_up(node.block) is some(span) and span.covers(node.span)
+    }
+
+    index.checkpoint()
+    index = open()
+    expect everything(edit index) == expected
+  }
+}

@@ -60,10 +60,15 @@ fn find_stored(stub: Stub, first: u64, block: Size, edit cache: Cache) -> Site? 
   none
 }
 
-// Puts an empty subtree in the place of a node, and returns the keys that it covered. That dirties
-// one node at each level. If this fails, no key's value has changed.
-pub fn drop(edit root: Node, site: Site, edit cache: Cache) -> Span {
-  drop_below(edit root, all_keys, site, Tally {}, edit cache)
+// What becomes of a dropped node's place.
+pub type Vacancy =
+  | kept    // An empty subtree takes it, so that its neighbors' spans stay as they are.
+  | closed  // A sibling takes its span, if it has one.
+
+// Takes a node out of the tree, and returns the keys that it covered. That dirties at most one node
+// at each level. If this fails, no key's value has changed.
+pub fn drop(edit root: Node, site: Site, vacancy: Vacancy, edit cache: Cache) -> Span {
+  drop_below(edit root, all_keys, site, vacancy, Tally {}, edit cache)
 }
 
 // `rest` is all of the tree that's outside `parent`.
@@ -71,6 +76,7 @@ fn drop_below(
   edit parent: Node,
   own: Span,
   site: Site,
+  vacancy: Vacancy,
   take rest: Tally,
   edit cache: Cache,
 ) -> Span {
@@ -86,11 +92,16 @@ fn drop_below(
     edit child = load(edit parent.children[index], edit cache)
 
     // allow(may-not-terminate): each call is one level lower.
-    return drop_below(edit child, span, site, rest, edit cache)
+    return drop_below(edit child, span, site, vacancy, rest, edit cache)
   }
 
   cache.abandon(parent.children[index], rest)
-  parent.children[index] = :cached(empty_subtree(parent.level - 1, edit cache))
+  if vacancy is :closed and parent.children.size > 1 {
+    parent.remove_child(index)
+  } else {
+    parent.children[index] = :cached(empty_subtree(parent.level - 1, edit cache))
+  }
+
   span
 }
 

@@ -83,9 +83,9 @@ pub fn pour_budget(messages: Size, level_sizes: [Size], limits: Limits) -> Int {
   blocks + step_budget(levels)
 }
 
-// Pours leave this many blocks for merging the nodes that they thin. A flash that has hardly more
-// holds about as much as a default cache, and gains little from them.
-const pour_headroom = 64
+// Pours leave this many blocks for merging the nodes that they thin, and for `give_up`.
+// A flash that has hardly more holds about as much as a default cache, and gains little from them.
+pub const pour_headroom = 64
 
 // Returns up to `wanted` messages that are sure to have room to be poured, or 0 if that's no more
 // than the root could hold anyway.
