@@ -2,7 +2,7 @@ import random
 import ./flash { Geometry }
 import ./simulated_flash { Chip }
 import ./tests/model {
-  Model, Workload, apply, changes_for, everything, key_at, key_count, tiny_blocks,
+  Change, Model, Workload, apply, changes_for, everything, key_at, key_count, tiny_blocks,
 }
 import ./tests/saved_tree { saved_nodes }
 import ./tree/messages { all_keys }
@@ -364,5 +364,115 @@ test "only the node that stops a pour is given up with the blocks that are kept 
     index.checkpoint()
     index = open()
     expect index.scan(0, 249).map(entry => entry.value) == List.filled(250, u64(1))
+  }
+}
+
+// A feed that gives up each node that it's told of.
+data Survey {
+  model: Model = Model {},   // Every change that was accepted.
+  recent: Model = Model {},  // Those since the damage happened.
+  lost: List<Span> = [],
+  changes: Size = 0,
+}
+
+type Call = change(Change) | scan(u64, u64) | checkpoint
+
+fn Survey.attempt(edit self, edit index: Index, call: Call) {
+  match call {
+    :change(change) => {
+      apply(edit index, change)
+      @model.apply(change)
+      @recent.apply(change)
+      @changes += 1
+    }
+    :scan(first, last) => {
+      found = index.scan(first, last)
+      expect found == @model.scan(first, last).filter(entry => {
+        found.has(entry) or @recent.entries.has(entry) or not @lost.any(span => span.has(entry.key))
+      })
+    }
+    :checkpoint => index.checkpoint()
+  }
+}
+
+fn Survey.carry_on(edit self, edit index: Index, call: Call) {
+  for _ in 0..1000 {
+    @attempt(edit index, call) catch e {
+      match e {
+        :damaged(block) => @give_up(edit index, block)
+        :needs_checkpoint => index.checkpoint()
+        :full if call is :change(:insert(_, _)) => return
+        else => panic("{e}")
+      }
+
+      continue
+    }
+
+    return
+  }
+
+  panic("the call never gets through")
+}
+
+fn Survey.give_up(edit self, edit index: Index, block: Size) {
+  span = index.give_up(block) catch e {
+    if e is :damaged(above) { return @give_up(edit index, above) }
+    expect e is :needs_checkpoint
+    index.checkpoint()
+    index.give_up(block)
+  }
+
+  @lost.push(span else panic("a failure named block {block}"))
+  @changes += 1
+}
+
+test "past any damage, every later change is saved, and all that's lost is in a span" (seed: u16) {
+  set_time_limit(120s)
+  var rng = random.new(seed)
+
+  // These are too full to flush, too full to pour, and roomy.
+  blocks = [45, 90, 400][seed % 3]
+  with Flash = Chip.new(tiny_blocks(blocks)) {
+    checkpoint_every = if rng.chance(0.5) { some(60) } else { none }
+    var index = create(Options { cache_nodes: [1, 3, 12][rng.below(3)], checkpoint_every })
+    var survey = Survey {}
+    for step, change in changes_for(Workload.all[rng.below(Workload.all.size)], 700, seed) {
+      if step == 400 {
+        // Damage to a cached node's block may never be read, and so never told of.
+        index.begin_call()
+        index.cache.trim(edit index.root, 1)
+        chance = [0.05, 0.2, 0.9][rng.below(3)]
+        for block in 0..blocks {
+          if rng.chance(chance) and index.root.link?.block != u32(block) {
+            Flash.flip_bit(block, rng.below(128))
+          }
+        }
+
+        survey.recent = Model {}
+      }
+
+      survey.carry_on(edit index, :change(change))
+      if step % 50 == 0 {
+        survey.carry_on(edit index, :scan(key_at(step), key_at(step + 40)))
+      }
+
+      if step % 130 == 0 { survey.carry_on(edit index, :checkpoint) }
+    }
+
+    survey.carry_on(edit index, :scan(0, all_keys.last))
+    survey.carry_on(edit index, :checkpoint)
+
+    // Any damage that's left is hidden by a deletion, but may still stop `open`.
+    for block in 0..blocks {
+      if damage.find(index.root, block, edit index.cache) is not none {
+        survey.give_up(edit index, block)
+      }
+    }
+
+    index.checkpoint()
+    index.audit()
+    index = open()
+    survey.attempt(edit index, :scan(0, all_keys.last))
+    expect index.changes == survey.changes
   }
 }
