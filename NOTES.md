@@ -5,11 +5,6 @@
   its row in a catalog. The survey lays out its keys so that an exposure is one span of them.
 - **When has a checkpoint completed?** Here, when its record is on the flash. If the power fails
   between that and the call's return, the new checkpoint is the one that's recovered.
-- **Must a checkpoint survive the loss of its record?** A record is kept twice in one page. With no
-  good copy it looks like a torn write, so `open` quietly goes back to the checkpoint before, or
-  reports damage if its blocks have been reused. Only `changes` shows it. One flipped bit is enough
-  if a crash had cut off the second copy. A copy in another block would cost a write per checkpoint,
-  and a new format.
 - **Can the chip have bad blocks?** Here, no: a provider of `Flash` has to hide them. A block that
   never erases is tried again after each reopening, so no later checkpoint gets past it. One whose
   last page can't be read stops `open`, even if it's free. The index could keep a list and skip them.
@@ -24,7 +19,9 @@
 4. The last checkpoint's space isn't erased or written until another checkpoint is durable.
 5. The cache stays within its bound, however large the index grows.
 6. Scattered inserts write far fewer bytes than a leaf each would, and the count that I'm told is true.
-7. A full or damaged flash gives me a failure, and never a wrong answer, but for a lost record.
+7. A full or damaged flash gives me a failure, and never a wrong answer. The one exception is a
+   record with two or more flipped bits in every copy that was written whole, which may pass for a
+   torn write.
 
 ## Other rules that a user would notice
 - A range whose first key is above its last is empty. Deleting it still counts as a change.

@@ -128,7 +128,7 @@ Only tested:
 - No node outgrows its limits, a call holds only a few nodes beyond the cache's bound, and `each`
   holds only about a path's worth of entries.
 - A full flash refuses only inserts, and deleted spans give their space back, even narrow ones.
-- A flipped bit is harmless or reported, unless it spoils a record's last good copy (see NOTES.md).
+- A flipped bit is harmless or reported, and a record survives one in each of its whole copies.
 - The wear, including that of an insert which has to reclaim space, and that `bytes_written` equals
   the chip's own count.
 - An index in the first format still opens.

@@ -16,9 +16,10 @@ pub data Record {
 
 const magic = "asteroid index 1"
 const checked_size = 44  // The record's own checksum follows these bytes.
+const copy_size = checked_size + 4
 
-// Each half of the page gets a copy. With only one, a flipped bit would look like a torn write,
-// and recovery would quietly go back to an older checkpoint.
+// Each half of the page gets a copy. A record that can't be read looks like a torn write, and
+// recovery would quietly go back to an older checkpoint.
 pub fn encode(record: Record, page_size: PageSize) -> List<u8> {
   claim decode(result) == record
 
@@ -36,7 +37,29 @@ pub fn encode(record: Record, page_size: PageSize) -> List<u8> {
   page
 }
 
-pub fn decode(page: [u8]) -> Record? { decode_copy(page) else decode_copy(page[page.size / 2..]) }
+// Either copy will do, even with a flipped bit.
+pub fn decode(page: [u8]) -> Record? {
+  decode_intact(page) else mend_copy(page) else mend_copy(page[page.size / 2..])
+}
+
+pub fn decode_intact(page: [u8]) -> Record? {
+  decode_copy(page) else decode_copy(page[page.size / 2..])
+}
+
+// Tries each bit in turn. Copies that pass their checksum are too far apart for two tries to pass.
+fn mend_copy(bytes: [u8]) -> Record? {
+  // One bit can't spoil both halves of the magic, so a page with no record costs no search.
+  found = try bytes.slice(0, copy_size)
+  if found[..8] != magic.bytes[..8] and found[8..16] != magic.bytes[8..] { return none }
+
+  for bit in 0..8 * copy_size {
+    var mended = copy found
+    mended[bit / 8] ^= u8(1 << (bit % 8))
+    if decode_copy(mended) is some(record) { return record }
+  }
+
+  none
+}
 
 fn decode_copy(bytes: [u8]) -> Record? {
   checksum = try bytes.le32(checked_size)

@@ -12,11 +12,15 @@ test "a record survives any one flipped bit" {
   }
 }
 
-test "a page isn't a record until a whole copy has been written" {
+test "a page isn't a record until a whole copy has been written, but for one bit" {
   whole = encode(sample, 128)
   for written in 0..=128 {
     page = whole[..written] + List.filled(128 - written, erased)
-    expect decode(page) == if written < 48 { none } else { some(sample) }
+    expect decode_intact(page) == if written < 48 { none } else { some(sample) }
+
+    // A copy that lacks one bit is the very same as a whole one in which that bit has flipped.
+    missing_bits = whole[min(written, 48)..48].sum(byte => Int((~byte).count_ones()))
+    expect decode(page) == if missing_bits > 1 { none } else { some(sample) }
   }
 }
 

@@ -328,7 +328,12 @@ pub fn Store.last_record(self) -> Record? {
   for block in 0..@geometry.blocks {
     Flash.read(block, max_node_size(@geometry), edit page) catch _ { fail Error.flash_fault }
     found = record.decode(page) else continue
-    if found.sequence > (last?.sequence else 0) { last = found }
+    highest = last?.sequence else 0
+
+    // Earlier versions passed over a record that needs mending, and used its number again.
+    wins_tie =
+      last is not none and found.sequence == highest and record.decode_intact(page) is not none
+    if found.sequence > highest or wins_tie { last = found }
   }
 
   last

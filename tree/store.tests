@@ -45,3 +45,14 @@ test "a commit that's cut off counts only if its record landed" {
   has_landed = writes == 2 and tear is :half_done | :finished
   expect store.read((try store.last_record()).root).utf8() == if has_landed { "new" } else { "old" }
 }
+
+test "an intact record wins over a mended one with the same number" {
+  (stale, current) = each((2, 5), (5, 2))
+  for block in [stale, current] {
+    root = Link { block: u32(block), size: 0, checksum: 0 }
+    Flash.program(block, 3, record.encode(Record { sequence: 9, changes: 0, root }, 128))
+  }
+
+  for start in [384, 448] { Flash.flip_bit(stale, 8 * start) }
+  expect Store.new().last_record()?.root.block == u32(current)
+}
