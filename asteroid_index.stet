@@ -171,6 +171,14 @@ pub spec fn Index.has_set(self, first: u64, last: u64, value: u64?, before: Inde
   }
 }
 
+// Whether each key is as it was, or else is in a span and is absent. So no old value has come back.
+pub spec fn Index.has_lost_only(self, span: Span, before: Index) -> Bool {
+  if not @is_trusted() { return true }
+  before.is_trusted() and every key: u64 {
+    @value_of(key) == before.value_of(key) or (span.has(key) and @value_of(key) is none)
+  }
+}
+
 // Whether some entries are in order, and are all that an index has from `first` up to `end`.
 pub spec fn Index.lists(self, entries: [Entry], first: Int, end: Int) -> Bool {
   (every j in 0..entries.size {
@@ -302,6 +310,12 @@ pub fn Index.delete_range(edit self, first: u64, last: u64) fails Error uses Fla
 // In that span, only the changes that were waiting above it are left. It returns none, and changes
 // nothing, if the block has no damaged node of this index. If this fails, nothing was given up.
 pub fn Index.give_up(edit self, block: Size) -> Span? fails Error uses Flash {
+  claim if succeeds and result is some(span) {
+    @has_lost_only(span, old self) and @changes == old @changes + 1
+  } else {
+    @keeps(old self)
+  }
+
   @begin_call()
   var site = try damage.find(@root, block, edit @cache)
 
@@ -312,8 +326,10 @@ pub fn Index.give_up(edit self, block: Size) -> Span? fails Error uses Flash {
   }
 
   span = damage.drop(edit @root, site, @vacancy(), edit @cache)
+
+  // This only fails if a write does, and then the drop can never become durable.
+  @cache.trim(edit @root, @options.cache_nodes - @cache.inbox_nodes)
   @changes += 1
-  @trim_cache()
   span
 }
 
@@ -326,9 +342,10 @@ fn Index.unreserved_blocks(self) -> Int {
 
 // Finds a block for each level, as a deletion would.
 fn Index.free_blocks_to_give_up(edit self, block: Size) {
-  proved require @ready_until == 0
+  proved require @ready_until == 0 and not @cache.store.has_failed
   claim @ready_until == 0
   claim if succeeds { @cache.spare_blocks() >= @levels() }
+  claim if succeeds { @is_within_cache() }
 
   @empty_inbox() catch :damaged(obstacle) {
     // If it was only a merge after the pour that failed, nothing is reserved any more.
@@ -339,6 +356,7 @@ fn Index.free_blocks_to_give_up(edit self, block: Size) {
     }
   }
 
+  @begin_call()  // This carries on from that failure as a new call would.
   if @cache.spare_blocks() < @levels() { @checkpoint_for_space() }
   if @cache.spare_blocks() < @levels() { fail Error.full }
 }
@@ -568,6 +586,9 @@ fn Index.make_room(edit self, slots: Size) {
 
 // Frees the blocks that only the last checkpoint uses.
 fn Index.checkpoint_for_space(edit self) {
+  proved require @ready_until == 0
+  claim @ready_until == 0 and if succeeds { @is_within_cache() }
+
   if @options.checkpoint_every is none { fail Error.needs_checkpoint }
   @checkpoint()
 }

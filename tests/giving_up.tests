@@ -224,3 +224,14 @@ test "stranded blocks don't use up those that a full flash holds back" {
     expect everything(edit index) == expected
   }
 }
+
+test "a give-up whose eviction fails isn't counted" {
+  var chip = chip_with_damaged_leaf()
+  chip.cut_power(after_writes: 0)
+  with Flash = edit chip {
+    var index = open(Options { cache_nodes: 1 })
+    expect index.give_up(3) fails :flash_fault
+    expect index.changes == 100_000
+    expect index.give_up(3) fails :must_reopen
+  }
+}

@@ -85,6 +85,10 @@ pub spec fn Cache.counts_same(self, before: Cache) -> Bool {
   every cost: Cost { @count(cost) == before.count(cost) }
 }
 
+pub spec fn Cache.has_only_read(self, before: Cache) -> Bool {
+  @counts_same(before) and @has_spent(before, 0) and if @is_trusted() { before.is_trusted() }
+}
+
 // What any work on a subtree has to leave true, even if it fails partway.
 pub spec fn Cache.keeps(self, before: Cache, node: Node, was: Node) -> Bool {
   if @is_trusted() {
@@ -327,8 +331,8 @@ pub fn Cache.discard(edit self, child: Child) {
 pub fn Cache.abandon(edit self, child: Child, rest: Tally) {
   claim @has_spent(old self, 0)
   claim if fails { @counts_same(old self) }
-  claim if succeeds and @is_trusted() and child.is_whole() and every block: Int {
-    (old self).count(:block(block)) == rest.count(:block(block)) + child.count(:block(block))
+  claim if succeeds and @is_trusted() and child.is_whole() and every cost: Cost {
+    cost is not :block(_) or (old self).count(cost) == rest.count(cost) + child.count(cost)
   } {
     every cost: Cost { @count(cost) == (old self).count(cost) - child.count(cost) }
   }
@@ -336,12 +340,23 @@ pub fn Cache.abandon(edit self, child: Child, rest: Tally) {
   var tally = Tally {}
   @add_up(child, edit tally)
   @release(tally)
-  if not rest.unread.is_empty() { return }
+  if rest.unread.is_empty() { @keep_only(rest) }
+}
 
-  @store.release_all_but(Set.of(rest.blocks))
-  @abandoned = proof_only([])
+// Frees every block that isn't in a tally of the whole tree, and counts its levels afresh.
+fn Cache.keep_only(edit self, tree: Tally) {
+  proved require tree.unread.is_empty()
+  claim @has_spent(old self, 0)
+  claim every cost: Cost {
+    if cost is not :block(_) or (old self).count(cost) == tree.count(cost) {
+      @count(cost) == (old self).count(cost)
+    }
+  }
+
   @level_sizes.fill(0)
-  for level in rest.levels { @join_level(level) }
+  for level in tree.levels { @join_level(level) }
+  @store.release_all_but(Set.of(tree.blocks))
+  @abandoned = proof_only([])
 }
 
 fn Cache.release(edit self, tally: Tally) {

@@ -1,8 +1,10 @@
 // Finds a damaged node from its block, and takes it out of the tree.
 
+part proofs/damage
+
 import ./cache { Cache, Tally, load }
 import ./messages { Span, all_keys }
-import ./node { Child, Node, Stub }
+import ./node { Child, Cost, Node, Stub }
 
 // The node at this level on the way to this key.
 pub data Site { key: u64, level: u32 }
@@ -11,11 +13,15 @@ pub data Site { key: u64, level: u32 }
 // under a damaged outline can be found, since only that says where its children are. This
 // fails if a node above it is damaged too, since `drop` couldn't rewrite that.
 pub fn find(root: Node, block: Size, edit cache: Cache) -> Site? {
+  claim cache.has_only_read(old cache)
+
   find_below(root, 0, block, edit cache)
 }
 
 // In each of these, `first` is the subtree's first key.
 fn find_below(parent: Node, first: u64, block: Size, edit cache: Cache) -> Site? {
+  claim cache.has_only_read(old cache)
+
   for index, child in parent.children {
     key = if index == 0 { first } else { parent.pivots[index - 1] }
     found = match child {
@@ -34,6 +40,8 @@ fn find_below(parent: Node, first: u64, block: Size, edit cache: Cache) -> Site?
 }
 
 fn find_stored(stub: Stub, first: u64, block: Size, edit cache: Cache) -> Site? {
+  claim cache.has_only_read(old cache)
+
   if stub.link.block == block {
     _ = cache.read_node(cache.read_outline(stub)) catch :damaged(_) {
       return Site { key: first, level: stub.level }
@@ -68,7 +76,27 @@ pub type Vacancy =
 // Takes a node out of the tree, and returns the keys that it covered. That dirties at most one node
 // at each level. If this fails, no key's value has changed.
 pub fn drop(edit root: Node, site: Site, vacancy: Vacancy, edit cache: Cache) -> Span {
+  claim if (old root).is_whole() {
+    cache.has_grown(old cache, Int(old root.level) + 1, old root.level)
+  }
+
+  claim root.link is none and if cache.is_trusted() { (old cache).is_trusted() }
+  claim if fails { cache.keeps(old cache, root, old root) }
+  claim if succeeds
+      and cache.is_trusted()
+      and (old root).is_sound()
+      and (old cache).matches(old root) {
+    has_lost_only(root, old root, result) and cache.matches(root)
+  }
+
   drop_below(edit root, all_keys, site, vacancy, Tally {}, edit cache)
+}
+
+// Whether a node is still valid, and each key is as it was, or else is in a span and is absent.
+pub spec fn has_lost_only(node: Node, was: Node, span: Span) -> Bool {
+  node.has_shape_of(was) and every key: u64 {
+    node.value_of(key) == was.value_of(key) or (span.has(key) and node.value_of(key) is none)
+  }
 }
 
 // `rest` is all of the tree that's outside `parent`.
@@ -80,22 +108,83 @@ fn drop_below(
   take rest: Tally,
   edit cache: Cache,
 ) -> Span {
+  claim if (old parent).is_whole() {
+    cache.has_grown(old cache, Int(old parent.level) + 1, old parent.level)
+  }
+
+  claim parent.link is none and if cache.is_trusted() { (old cache).is_trusted() }
+  claim if fails { cache.keeps(old cache, parent, old parent) }
+  claim if succeeds
+      and cache.is_trusted()
+      and (old parent).is_whole()
+      and (old parent).is_inside(own) {
+    has_lost_only(parent, old parent, result)
+  }
+
+  claim if succeeds and cache.is_trusted() and (old parent).is_whole() and every cost: Cost {
+    cost is not :block(_)
+      or (old cache).count(cost) == (old rest).count(cost) + (old parent).count(cost)
+  } {
+    cache.follows(old cache, parent, old parent)
+  }
+
   cache.make_dirty(edit parent)
   index = parent.child_index(site.key)
   span = parent.child_span(index, own)
   rest.levels.push(parent.level)
+  spec (dirty, cache_before) = (parent, cache)
   for at, sibling in parent.children {
+    invariant cache.has_only_read(cache_before)
+    invariant if cache.is_trusted() and parent.is_whole() {
+      every cost: Cost {
+        cost is not :block(_)
+          or rest.count(cost) + (if at > index { parent.children[index].count(cost) } else { 0 })
+            == (old rest).count(cost) + parent.children[..at].sum(child => child.count(cost))
+      }
+    }
+
     if at != index { cache.add_up(sibling, edit rest) }
+  }
+
+  prove if cache.is_trusted() and parent.is_whole() and index < parent.children.size {
+    every cost: Cost {
+      cost is not :block(_)
+        or rest.count(cost) + parent.children[index].count(cost)
+          == (old rest).count(cost) + parent.count(cost)
+    }
   }
 
   if parent.level - 1 > site.level {
     edit child = load(edit parent.children[index], edit cache)
+    spec (loaded, was) = (child, dirty.children[index].node())
+    prove if cache.is_trusted() and dirty.is_whole() {
+      loaded.is_like(was) and loaded.is_whole() and every cost: Cost {
+        cost is not :block(_)
+          or cache.count(cost) - rest.count(cost) - loaded.count(cost)
+            == (old cache).count(cost) - (old rest).count(cost) - (old parent).count(cost)
+      }
+    }
 
     // allow(may-not-terminate): each call is one level lower.
-    return drop_below(edit child, span, site, vacancy, rest, edit cache)
+    lost = drop_below(edit child, span, site, vacancy, rest, edit cache)
+    proof if cache.is_trusted() and dirty.is_whole() and dirty.is_inside(own) {
+      prove was.is_sound() and loaded.is_inside(span)
+      prove has_lost_only(parent.children[index].node(), was, lost)
+      loss_reaches_parent(parent, dirty, index, lost)
+    }
+
+    return lost
   }
 
   cache.abandon(parent.children[index], rest)
+  prove every key: u64 {
+    if parent.is_inside(own) and parent.row().route(key) == index {
+      span.has(key) or parent.row().value_of(key) is none
+    }
+  } by {
+    parent.row().has_nothing_outside(own, key)
+  }
+
   if vacancy is :closed and parent.children.size > 1 {
     parent.remove_child(index)
   } else {
@@ -106,6 +195,14 @@ fn drop_below(
 }
 
 fn empty_subtree(level: u32, edit cache: Cache) -> Node {
+  claim cache.has_grown(old cache, Int(level) + 1, Int(level) + 1)
+  claim every cost: Cost {
+    cache.count(cost) == (old cache).count(cost) + result.count(cost)
+  }
+
+  claim result.level == level and result.is_whole() and every own: Span { result.is_inside(own) }
+  claim every key: u64 { result.value_of(key) is none }
+
   if level == 0 { return cache.adopt(Node {}) }
 
   // allow(may-not-terminate): each call is one level lower.

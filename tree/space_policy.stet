@@ -53,7 +53,7 @@ pub fn next_step(supply: Supply) -> Step {
 
 // The most blocks that pouring this many messages can take, whatever their keys, with those that
 // reclaiming would need after it. `level_sizes` counts the nodes from the leaves to the root.
-pub fn pour_budget(messages: Size, level_sizes: [Size], limits: Limits) -> Int {
+pub fn pour_budget(messages: Size, level_sizes: [Size], limits: Limits) -> Size {
   // On the way down: a node's buffer fitted before, so all of its batches but the last come out of
   // what it was given, and a busiest child's batch has at least an even share of a full buffer. A
   // deletion counts once for each child that it reaches, and the root keeps a slot free.
