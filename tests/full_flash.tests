@@ -123,3 +123,20 @@ test "a flash that pours have filled keeps what it has, and gets all of its spac
     expect index.stats().free_blocks >= 400 - 3 and fill_scattered(edit index) > 3500
   }
 }
+
+test "a refused change leaves the cache within its bound" {
+  with Flash = Chip.new(tiny_blocks(8)) {
+    var index = create(Options { cache_nodes: 1, checkpoint_every: none }), refusals = 0
+    for key in List.filled_by(21, key => u64(key)) {
+      index.insert(key, key) catch _ { refusals += 1 }
+      expect index.stats().cached_nodes == 1
+      if key is 9 | 19 {
+        index.delete_range(key, key) catch _ { refusals += 1 }
+      }
+
+      expect index.stats().cached_nodes == 1
+    }
+
+    expect refusals > 0
+  }
+}
