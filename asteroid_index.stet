@@ -130,6 +130,11 @@ pub unique type Index {
     if succeeds { @is_within_cache() }
   }
 
+  // A change that fails keeps to it too, unless the chip has failed, since an eviction may write.
+  claim every pub method except [checkpoint, get, scan, each, stats] {
+    @is_within_cache() or not @is_trusted() or fails Error.flash_fault
+  }
+
   // Nothing but an insert, a deletion or `give_up` changes a value, even if it fails partway.
   claim every method except [insert, prepare_and_insert, delete_range, give_up] { @keeps(old self) }
 
