@@ -27,7 +27,8 @@
 - A range whose first key is above its last is empty. Deleting it still counts as a change.
 - A call may hold a few nodes beyond `cache_nodes`, at most the square of the tree's levels. While
   it reclaims space, the cache counts as at least three nodes a level. The extra ones are evicted
-  before it returns, or by the next call if it fails.
+  before it returns, even if it's a change that's refused. After `flash_fault`, or a query or
+  checkpoint that fails, the next call evicts them.
 - New changes count against `cache_nodes`, and in `cached_nodes`, by the memory that they take.
 - An eviction looks at every cached node, and a pour empties the cache. With tens of thousands of
   nodes cached, that takes seconds.

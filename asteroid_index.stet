@@ -281,6 +281,7 @@ pub inline fn Index.insert(edit self, key: u64, value: u64) fails Error uses Fla
 
 fn Index.prepare_and_insert(edit self, entry: Entry) {
   claim if succeeds { @is_within_cache() }
+  claim @is_within_cache() or not @is_trusted() or fails Error.flash_fault
   claim if succeeds {
     @has_set(entry.key, entry.key, entry.value, old self) and @changes == old @changes + 1
   } else {
@@ -289,7 +290,7 @@ fn Index.prepare_and_insert(edit self, entry: Entry) {
 
   // An insert never takes the root's last slot. So a full root has a deletion in it, which can be
   // reclaimed to make way for the next one, even if the flash is too full for a flush.
-  @prepare_change(slots: 2)
+  @prepare_change(slots: 2) catch e { fail @refusal(e) }
   @inbox.insert(entry)
   @changes += 1
 
@@ -306,7 +307,7 @@ pub fn Index.delete_range(edit self, first: u64, last: u64) fails Error uses Fla
     @keeps(old self)
   }
 
-  @prepare_change(slots: 1)
+  @prepare_change(slots: 1) catch e { fail @refusal(e) }
   if first <= last { @inbox.delete(Span { first, last }) }
   @changes += 1
 }
@@ -326,11 +327,11 @@ pub fn Index.give_up(edit self, block: Size) -> Span? fails Error uses Flash {
 
   // A periodic checkpoint has to wait, since this node may be what stops it.
   if @unreserved_blocks() < @levels() {
-    @free_blocks_to_give_up(block)
+    @free_blocks_to_give_up(block) catch e { fail @refusal(e) }
     site = try damage.find(@root, block, edit @cache)
   }
 
-  span = damage.drop(edit @root, site, @vacancy(), edit @cache)
+  span = damage.drop(edit @root, site, @vacancy(), edit @cache) catch e { fail @refusal(e) }
 
   // This only fails if a write does, and then the drop can never become durable.
   @cache.trim(edit @root, @options.cache_nodes - @cache.inbox_nodes)
@@ -528,15 +529,27 @@ fn Index.trim_cache(edit self) {
   @cache.trim(edit @root, @options.cache_nodes - @cache.inbox_nodes)
 }
 
+// Evicts what a failed change has left over the cache's bound, and returns its failure. The next
+// call would begin by evicting the same nodes, so this adds no wear.
+fn Index.refusal(edit self, error: Error) -> Error {
+  proved require @ready_until == 0
+  claim if succeeds { result == error }
+  claim @is_within_cache() or not @is_trusted() or (succeeds and error is :flash_fault)
+
+  if error is not :flash_fault and not @cache.store.has_failed { @trim_cache() }
+  error
+}
+
 // Does all the work of a change that can fail, so that a failure leaves the change unmade.
 fn Index.prepare_change(edit self, slots: Size) {
+  claim @ready_until == 0
   claim if succeeds { @is_within_cache() and not @cache.store.has_failed }
   claim if succeeds and @options.checkpoint_every is some(period) {
     @changes < @durable_changes + period
   }
 
   claim if succeeds {
-    @ready_until == 0 and @inbox.next_footprint() < (@cache.inbox_nodes + 1) * @limits.messages
+    @inbox.next_footprint() < (@cache.inbox_nodes + 1) * @limits.messages
   }
 
   @begin_call()

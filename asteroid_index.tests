@@ -398,6 +398,10 @@ fn Survey.attempt(edit self, edit index: Index, call: Call) {
 fn Survey.carry_on(edit self, edit index: Index, call: Call) {
   for _ in 0..1000 {
     @attempt(edit index, call) catch e {
+      if call is :change(_) {
+        expect index.stats().cached_nodes <= index.options.cache_nodes
+      }
+
       match e {
         :damaged(block) => @give_up(edit index, block)
         :needs_checkpoint => index.checkpoint()
