@@ -1,29 +1,38 @@
 # Notes
 
 ## Open questions about the spec
-- **What is a detection?** The spec doesn't say. Here it's a 64-bit key and a 64-bit value, such as
-  its row in a catalog. The survey lays out its keys so that an exposure is one span of them.
-- **When has a checkpoint completed?** Here, when its record is on the flash. If the power fails
-  between that and the call's return, the new checkpoint is the one that's recovered.
-- **Can the chip have bad blocks?** Here, no: a provider of `Flash` has to hide them. A block that
-  never erases is tried again after each reopening, so no later checkpoint gets past it. One whose
-  last page can't be read stops `open`, even if it's free. The index could keep a list and skip them.
-- **Should an index carry on past a damaged node?** Here, once a batch has to go to that node, every
-  change and checkpoint that needs the batch moved fails, even a deletion of its keys. Other keys
-  can still be read. The alternative is a call that gives up the node's entries.
+- **May `give_up` ask for another node to go first?** Here it fails as `damaged`, naming the other,
+  in two cases. One is a damaged node above it, which it would have to rewrite or lose unasked.
+  That's rare, since a query names the highest on its path. The other is when dozens of give-ups in
+  a row have left only the blocks that accepted changes need, and the other node stops those being
+  poured.
+- **Should `give_up` rescue a damaged root?** Here it returns none for the root's block, since the
+  root is always in memory. The next checkpoint with a change writes it afresh. Until then `open`
+  would fail.
 
 ## Rules that must always hold
-1. Every lookup and scan gives what a plain sorted map would, after the same changes.
+1. Every lookup and scan gives what a plain sorted map would, after the same changes. Giving up a
+   node is a change, and never brings back a deleted or overwritten value.
 2. A range deletion hides all that I inserted there before it, and nothing that I insert after it.
-3. After a crash at any point, I get back exactly the last completed checkpoint.
+3. After a crash at any point, I get back exactly the last completed checkpoint. One has completed
+   once its record is on the flash, even if the power fails before the call returns.
 4. The last checkpoint's space isn't erased or written until another checkpoint is durable.
-5. The cache stays within its bound, however large the index grows.
-6. Scattered inserts write far fewer bytes than a leaf each would, and the count that I'm told is true.
+5. The cache stays within its bound, however large the index grows, and after a refused change too.
+6. Scattered inserts write far fewer bytes than a leaf each would, and the count that I'm told is
+   true.
 7. A full or damaged flash gives me a failure, and never a wrong answer. The one exception is a
    record with two or more flipped bits in every copy that was written whole, which may pass for a
    torn write.
+8. Once I've given up the damaged nodes that I'm told of, a checkpoint succeeds, and saves every
+   change accepted since the damage happened. Until then, retrying doesn't wear the flash.
+9. I never lose an entry to a damaged node without being told a span that holds its key.
+10. One flipped bit never makes `open` give an older checkpoint in place of one with a whole copy of
+    its record.
 
 ## Other rules that a user would notice
+- A detection is a 64-bit key and a 64-bit value, such as its row in a catalog. The survey lays out
+  its keys so that an exposure is one span of them.
+- A provider of `Flash` has to hide any block that won't erase, program or read.
 - A range whose first key is above its last is empty. Deleting it still counts as a change.
 - A call may hold a few nodes beyond `cache_nodes`, at most the square of the tree's levels. While
   it reclaims space, the cache counts as at least three nodes a level. The extra ones are evicted
@@ -32,16 +41,24 @@
 - New changes count against `cache_nodes`, and in `cached_nodes`, by the memory that they take.
 - An eviction looks at every cached node, and a pour empties the cache. With tens of thousands of
   nodes cached, that takes seconds.
-- A query may write, since it can evict a changed node. A checkpoint may read, since it can flush, so
-  it can fail on a damaged node. That loses no change.
+- A query may write, since it can evict a changed node. A checkpoint may read, since it can flush,
+  so it can fail on a damaged node. That loses no change.
 - `free_blocks` doesn't allow for the blocks that changes still in memory will fill.
-- Damage is reported by the first call that reads it. `open` reads the root, and only the outlines of
-  the other interior nodes. It also reports a tree that leaves no block for another checkpoint.
-- Once a damaged node has stopped a batch, no batch moves until that node reads well again. Until
-  then, a call that needs one moved fails with the same `damaged`, and writes nothing.
+- Damage is reported by the first call that reads it. `open` reads the root, and only the outlines
+  of the other interior nodes. It also reports a tree that leaves no block for another checkpoint.
+- Once a damaged node has stopped a batch, no batch moves until that node is given up or reads well
+  again. Until then, a call that needs one moved fails as `damaged`.
+- `give_up` judges a block by what's on the flash, even if its node is cached. It returns none for a
+  block under a damaged outline, since it's that outline which calls fail on. It reads the outline
+  of every interior node.
+- A node that's given up leaves an empty one in its place. If blocks are short, a neighbor takes its
+  span instead.
+- The blocks under a damaged outline come back when it's given up. If another interior outline is
+  damaged too, they're stranded until that's given up as well.
+- A record that a crash left just one bit short of a whole copy counts as written.
 - The first version's indexes open, but that version reports a packed node as damaged.
-- A periodic checkpoint is made just before a change, and doesn't include it. One also comes early if
-  the flash is short of space. With periodic checkpoints off, that change fails with
+- A periodic checkpoint is made just before a change, and doesn't include it. One also comes early
+  if the flash is short of space. With periodic checkpoints off, that change fails with
   `needs_checkpoint` instead, and may do so again after one.
 - A deleted span's space comes back when its deletion reaches the leaves, or when space is short.
   While the flash is full, each deletion may write a leaf.

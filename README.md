@@ -40,6 +40,7 @@ fn main() {
 | `scan(first, last, limit)` | Returns a span's entries in order. The limit is optional. |
 | `each(first, last, visit)` | Visits them without holding them all in memory. |
 | `checkpoint()` | Makes every change so far durable. |
+| `give_up(block)` | Drops a damaged node, and returns the `Span` of keys that it covered, or none. |
 | `changes`, `durable_changes` | Count the changes so far, and those in the last checkpoint. After `open`, resume your feed from `changes`. |
 | `stats()` | Reports bytes written, blocks erased, free blocks and the cache's size. |
 
@@ -51,6 +52,47 @@ count erases, flip bits and lose power in the middle of a write. demo/main.stet 
 a cloud and a power cut:
 
     stet build demo/main.stet -o tmp/demo && tmp/demo
+
+## Carrying on after `damaged`
+A call that needs a damaged node fails with `damaged(block)`. That loses nothing, and trying it
+again doesn't wear the flash. Don't reopen, which would lose the changes since the last checkpoint.
+Give up the block, and make the call again, whether it's a checkpoint, a change or a query:
+
+```stet
+// Adds to `lost` each span that has to be fed again.
+fn checkpoint_past_damage(edit index: Index, edit lost: List<Span>) {
+  loop {
+    index.checkpoint() catch :damaged(block) {
+      if give_up_named(edit index, block) is some(span) { lost.push(span) }
+      continue
+    }
+
+    return
+  }
+}
+
+// `give_up` may itself name another node, which has to go first.
+fn give_up_named(edit index: Index, block: Size) -> Span? {
+  // allow(may-not-terminate): it names a node above this one, or the one that stops a pour.
+  index.give_up(block) catch :damaged(other) { give_up_named(edit index, other) }
+}
+```
+
+`give_up` drops the node and everything below it. From the span's `first` key to its `last`, the
+changes that were waiting above the node are kept, and every other key is absent, so feed the span
+again from your catalog. It returns none, and changes nothing, if the block has no damaged node.
+
+It counts in `changes`, so allow for that when you resume a feed. It's durable with the next
+checkpoint, and a crash before then brings back the damage. The index keeps no list of the spans, so
+note each one before your next change. On a full flash it may need a checkpoint, as a deletion may.
+
+There are two limits:
+- **Some damage stops `open`,** and then there's no index to call `give_up` on. That's damage to the
+  root, or to the outline of any other interior node, which is its list of children, deletions and
+  chunks, or all of it if it isn't packed. A checkpoint doesn't look for such damage.
+- **A badly spoiled record may pass for a torn write.** A checkpoint survives one flipped bit in
+  each copy of its record that was written whole. With two or more in every such copy, `open` may
+  give the checkpoint before, and only `changes` shows it.
 
 ## Speed and wear
     stet build test/survey.stet -o tmp/survey && tmp/survey
@@ -95,42 +137,52 @@ The main claims are in asteroid_index.stet, and tree/meaning.stet defines their 
 
 Proved:
 - **It's a sorted map.** A new index is empty. An insert sets its key, and a range deletion removes
-  the keys that are in its span then, so it spares later inserts. Nothing else changes a value, and
-  nor does a change that's refused or can't read a node. `get` returns a key's value, and `scan`
-  just the entries in its span, in order, up to its limit. That covers the inbox, the vector sort
-  and merge, pours, flushes, splits, joins, reclaiming and eviction. `each` takes its entries from
-  the same proved function as `scan`, but its own loop is only tested.
+  the keys that are in its span then, so it spares later inserts. Nothing else but `give_up` changes
+  a value, and nor does a change that's refused or can't read a node. `get` returns a key's value,
+  and `scan` just the entries in its span, in order, up to its limit. That covers the inbox, the
+  vector sort and merge, pours, flushes, splits, joins, reclaiming and eviction. `each` takes its
+  entries from the same proved function as `scan`, but its own loop is only tested.
+- **`give_up` loses only keys in the span that it returns.** Each of those is as it was or absent,
+  so no old value comes back. It counts as one change, and if it fails or returns none, no value has
+  changed. That it picks the right node, that the span is no wider than that node's, and that the
+  changes above it are kept, are only tested.
 - **A node reads back as it was written,** packed or plain, whole or a chunk at a time. That leaves
   out its hint that there are deletions below it, which affects only when space comes back.
 - **A checkpoint saves what the index holds,** and `open` gives those values back. Any other call
   leaves the last checkpoint alone, or makes one of the index as that call found it. A record reads
   back as it was written, and `open` takes the one with the highest number. What a crash leaves on
   the chip, and that `changes` is recovered, are only tested.
-- **Checkpoints come when they should.** No more than `checkpoint_every` changes are ever waiting
-  for one. With that turned off, only a call of `checkpoint` makes one.
+- **Checkpoints come when they should.** No insert or deletion leaves more than `checkpoint_every`
+  changes waiting for one, though `give_up` may. With that turned off, only a call of `checkpoint`
+  makes one.
 - **A failed write is never hidden.** If an erase or a program fails, so does that call, and every
   later one on that index but `stats`.
 - **The last checkpoint's blocks are never erased or programmed.** The marked blocks are exactly
-  those of its tree, after `open` too, and the marks are lifted only once the write of a new record
-  has succeeded. After a write fails, that index writes nothing more. `open` writes nothing.
+  those of its tree, after `open` too, and any that `give_up` has had to strand (see NOTES.md). The
+  marks are lifted only once the write of a new record has succeeded. After a write fails, that
+  index writes nothing more. `open` writes nothing.
 - **An eviction or a checkpoint always has a free block for each node that it writes.** A flush, a
   reclaiming step and the merges after a pour each keep to their budget. A pour's own budget isn't
   proved.
-- **The cache is within `cache_nodes` after every call that succeeds.** That counts the nodes that
-  really are in memory, and the memory that the inbox has for entries, rounded down to whole nodes.
-  It leaves out the inbox's deletions, and how large a node is.
+- **The cache is within `cache_nodes` after every call that succeeds,** and after a change that
+  fails, unless a read or a write did. That counts the nodes that really are in memory, and the
+  memory that the inbox has for entries, rounded down to whole nodes. It leaves out the inbox's
+  deletions, and how large a node is.
 
 Only tested:
 - A crash recovers exactly the last completed checkpoint. Tests tear every write of several runs in
   four ways, with plain nodes and with packed ones at every level, and recover from each.
 - A pour never needs more blocks than were kept for it, even into a tree whose every node is full.
-  That needs the count of nodes at each level to be right, which is also only tested.
+  That needs the count of nodes at each level to be right, which is also only tested. So is
+  its having enough left after `give_up` has used some, for a node that stopped it.
 - No node outgrows its limits, a call holds only a few nodes beyond the cache's bound, and `each`
   holds only about a path's worth of entries.
 - A full flash refuses only inserts, and deleted spans give their space back, even narrow ones.
 - A flipped bit is harmless or reported, and a record survives one in each of its whole copies.
-- The wear, including that of an insert which has to reclaim space, and that `bytes_written` equals
-  the chip's own count.
+- Once the nodes that failures name have been given up, a checkpoint succeeds, and saves every
+  change since the damage. The blocks under those nodes come back.
+- The wear, including that of an insert which has to reclaim space and of retries after `damaged`,
+  and that `bytes_written` equals the chip's own count.
 - An index in the first format still opens.
 
 Checked at run time:

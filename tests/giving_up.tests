@@ -235,3 +235,34 @@ test "a give-up whose eviction fails isn't counted" {
     expect index.give_up(3) fails :must_reopen
   }
 }
+
+// These two are README.md's example.
+fn checkpoint_past_damage(edit index: Index, edit lost: List<Span>) {
+  loop {
+    index.checkpoint() catch :damaged(block) {
+      if give_up_named(edit index, block) is some(span) { lost.push(span) }
+      continue
+    }
+
+    return
+  }
+}
+
+// `give_up` may itself name another node, which has to go first.
+fn give_up_named(edit index: Index, block: Size) -> Span? {
+  // allow(may-not-terminate): it names a node above this one, or the one that stops a pour.
+  index.give_up(block) catch :damaged(other) { give_up_named(edit index, other) }
+}
+
+test "the README's loop saves the changes, and lists each damaged neighbor's own span" {
+  var chip = chip_with_damaged_leaf()
+  chip.flip_bit(4, 80)
+  with Flash = edit chip {
+    var index = open(), lost = List<Span>()
+    for key in 0..100_000 { index.insert(u64(key), 1) }
+    checkpoint_past_damage(edit index, edit lost)
+    expect lost == [Span { first: 16_078, last: 24_116 }, Span { first: 8039, last: 16_077 }]
+    index = open()
+    expect everything(edit index).map(entry => entry.value) == List.filled(100_000, u64(1))
+  }
+}
