@@ -48,6 +48,7 @@
   of the other interior nodes. It also reports a tree that leaves no block for another checkpoint.
 - Once a damaged node has stopped a batch, no batch moves until that node is given up or reads well
   again. Until then, a call that needs one moved fails as `damaged`.
+- Damaged nodes are found one at a time, and each may cost the writes of one unfinished pour.
 - `give_up` judges a block by what's on the flash, even if its node is cached. It returns none for a
   block under a damaged outline, since it's that outline which calls fail on. It reads the outline
   of every interior node.

@@ -10,8 +10,8 @@ import ./node { Child, Cost, Node, Stub }
 pub data Site { key: u64, level: u32 }
 
 // Returns none unless a block holds a node under the root that can't be read back whole. Nothing
-// under a damaged outline can be found, since only that says where its children are. This
-// fails if a node above it is damaged too, since `drop` couldn't rewrite that.
+// under a damaged outline can be found, since only that says where its children are. This fails if
+// a node above it is damaged too, since `drop` couldn't rewrite that.
 pub fn find(root: Node, block: Size, edit cache: Cache) -> Site? {
   claim cache.has_only_read(old cache)
 
@@ -132,9 +132,8 @@ fn drop_below(
   index = parent.child_index(site.key)
   span = parent.child_span(index, own)
   rest.levels.push(parent.level)
-  spec (dirty, cache_before) = (parent, cache)
+  spec dirty = parent
   for at, sibling in parent.children {
-    invariant cache.has_only_read(cache_before)
     invariant if cache.is_trusted() and parent.is_whole() {
       every cost: Cost {
         cost is not :block(_)
@@ -168,8 +167,6 @@ fn drop_below(
     // allow(may-not-terminate): each call is one level lower.
     lost = drop_below(edit child, span, site, vacancy, rest, edit cache)
     proof if cache.is_trusted() and dirty.is_whole() and dirty.is_inside(own) {
-      prove was.is_sound() and loaded.is_inside(span)
-      prove has_lost_only(parent.children[index].node(), was, lost)
       loss_reaches_parent(parent, dirty, index, lost)
     }
 

@@ -133,9 +133,9 @@ pub proof fn splicing_keeps_rest(row: Row, index: Int, part: Row, own: Span) {
     }
   }
 
-  // Every other child keeps its span, and the new ones share the span of the one that they replace.
   added = part.pivots.size
   if row.is_inside(own) and part.is_inside(row.span_of(index, own)) {
+    // Every other child keeps its span, and the new ones share that of the one that they replace.
     prove every at in 0..after.children.size {
       after.span_of(at, own)
         == if at < index {
