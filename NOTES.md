@@ -1,14 +1,14 @@
 # Notes
 
 ## Open questions about the spec
-- **May `give_up` ask for another node to go first?** Here it fails as `damaged`, naming the other,
-  in two cases. One is a damaged node above it, which it would have to rewrite or lose unasked.
-  That's rare, since a query names the highest on its path. The other is when dozens of give-ups in
-  a row have left only the blocks that accepted changes need, and the other node stops those being
-  poured.
-- **Should `give_up` rescue a damaged root?** Here it returns none for the root's block, since the
-  root is always in memory. The next checkpoint with a change writes it afresh. Until then `open`
-  would fail.
+- **Which blocks do "deletions and checkpoints need"?** Here `open` leaves the least with which they
+  always work: 4 for a tree of 2 levels, 14 for 4 and 22 for 5. So even a chip that was filled with
+  no replacements gets some. The price is that, until space comes back, each deletion there may take
+  a checkpoint.
+- **Is the block that causes `worn_out` set aside?** Here `bad_blocks()` lists it, so that I know of
+  it. No checkpoint can save it, so it's found again after reopening.
+- **Should `create` ignore a record in a block on the maker's list?** Here it fails with
+  `already_exists` if it can read one, since that may be the last checkpoint of a live index.
 
 ## Rules that must always hold
 1. Every lookup and scan gives what a plain sorted map would, after the same changes. Giving up a
@@ -28,11 +28,24 @@
 9. I never lose an entry to a damaged node without being told a span that holds its key.
 10. One flipped bit never makes `open` give an older checkpoint in place of one with a whole copy of
     its record.
+11. While there's a replacement left, a block going bad fails no call and loses no change.
+12. A block that's set aside is never erased or programmed again, nor after reopening, once a
+    checkpoint has saved it. A checkpoint saves them all, even those that it finds itself.
+13. Whichever blocks go bad, and whenever the power fails, I get back exactly the last completed
+    checkpoint. A record that lands whole counts, even if its block went bad at that write.
+14. `open` never passes over a block that it can't read, unless that's on the saved list.
 
 ## Other rules that a user would notice
 - A detection is a 64-bit key and a 64-bit value, such as its row in a catalog. The survey lays out
   its keys so that an exposure is one span of them.
-- A provider of `Flash` has to hide any block that won't erase, program or read.
+- Only a failed erase or program gets a block set aside. A failed read never does.
+- `create` holds back as many replacements as it can, as `open` does. Neither adds any later, when
+  deletions free some space.
+- Two more blocks are held back for the saved list, if there's a replacement or a bad block.
+- With a maker's list, `create` needs 8 good blocks.
+- `create` also passes over a block that it can't read if an index on the chip has it on its saved
+  list, and so fails with `already_exists`.
+- If the saved list is damaged and some block can't be read, `open` fails with `flash_fault`.
 - A range whose first key is above its last is empty. Deleting it still counts as a change.
 - A call may hold a few nodes beyond `cache_nodes`, at most the square of the tree's levels. While
   it reclaims space, the cache counts as at least three nodes a level. The extra ones are evicted
@@ -52,12 +65,18 @@
 - `give_up` judges a block by what's on the flash, even if its node is cached. It returns none for a
   block under a damaged outline, since it's that outline which calls fail on. It reads the outline
   of every interior node.
+- `give_up` may fail as `damaged`, naming another node to go first. That's a damaged node above it,
+  or one that stops a pour when dozens of give-ups have left only the blocks that the pour needs.
+- `give_up` returns none for the root's block, since the root is always in memory. The next
+  checkpoint with a change writes it afresh. Until then `open` would fail.
 - A node that's given up leaves an empty one in its place. If blocks are short, a neighbor takes its
   span instead.
 - The blocks under a damaged outline come back when it's given up. If another interior outline is
   damaged too, they're stranded until that's given up as well.
 - A record that a crash left just one bit short of a whole copy counts as written.
 - The first version's indexes open, but that version reports a packed node as damaged.
+- A chip with a saved list mustn't go back to an earlier version, which would write over the list
+  and the last checkpoint's record.
 - A periodic checkpoint is made just before a change, and doesn't include it. One also comes early
   if the flash is short of space. With periodic checkpoints off, that change fails with
   `needs_checkpoint` instead, and may do so again after one.
@@ -68,6 +87,6 @@
 - Leaves are seldom full, so allow 40 bytes for an entry of 16. A leaf that deletions leave under
   half full is merged with a neighbor if they fit. Packing saves writes and not blocks, and just how
   many entries fit depends on how they arrived.
-- After a failed write, every call but `stats` fails with `must_reopen`. After a failed read, the
-  index carries on.
+- After `worn_out`, or a write that fails for another reason than a bad block, every call but
+  `stats` and `bad_blocks` fails with `must_reopen`. After a failed read, the index carries on.
 - `create` refuses a chip that has an index, and writes over anything else.
