@@ -28,6 +28,14 @@ Fault is Shown {
   fn text(self) -> Text { "the flash didn't finish an operation" }
 }
 
+// An erase or a program failed because its block is bad, so another block may still work. That
+// write may be torn, as with a Fault.
+pub data BadBlock {}
+
+BadBlock is Shown {
+  fn text(self) -> Text { "a block of the flash is bad" }
+}
+
 // Raw NAND flash. A write is durable once it returns.
 pub port Flash {
   geometry() readonly -> Geometry
@@ -37,7 +45,7 @@ pub port Flash {
 
   // Writes one whole page. After a block is erased, its pages can each be programmed once, in
   // rising order, and any may be skipped.
-  program(block: Size, page: Size, bytes: [u8]) fails Fault
+  program(block: Size, page: Size, bytes: [u8]) fails Fault | BadBlock
 
-  erase(block: Size) fails Fault
+  erase(block: Size) fails Fault | BadBlock
 }

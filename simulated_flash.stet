@@ -1,25 +1,29 @@
-// A NAND chip in memory, which counts its wear and can lose power in the middle of a write.
-// It panics if it's used in a way that a real chip forbids.
+// A NAND chip in memory, which counts its wear, and can have bad blocks or lose power in the middle
+// of a write. It panics if it's used in a way that a real chip forbids.
 
 pub module
 
 import random
-import ./flash { Fault, Flash, Geometry, erased }
+import ./flash { BadBlock, Fault, Flash, Geometry, erased }
 import ./chip/pool { Pool, Slot }
 
-// How far a write gets when the power fails during it.
+// How far a write gets when the power fails during it, or its block goes bad.
 pub type Tear =
   | not_begun
   | scrambled  // Its bits have changed at random.
   | half_done  // The first half of the page or block is done, and the rest is as it was.
   | finished   // It's all done, but the caller is told that it failed.
 
-type PowerCut { writes_left: Size, tear: Tear }
+// A failure that's still to come.
+type Countdown { writes_left: Size, tear: Tear }
 
 type Block {
   pages: List<Slot?> = [],  // A page with no slot is erased, as are any past the end of these.
   next_page: Size = 0,      // The pages before this can't be programmed until the next erase.
   erases: Size = 0,
+  decay: Countdown? = none,
+  is_bad: Bool = false,
+  is_readable: Bool = true,
 }
 
 pub type Chip {
@@ -28,7 +32,7 @@ pub type Chip {
   pub readonly bytes_programmed: Size = 0,
   blocks: List<Block>,
   pool: Pool,
-  cut: PowerCut? = none,
+  cut: Countdown? = none,
 }
 
 pub fn Chip.new(geometry: Geometry) -> Chip {
@@ -39,10 +43,10 @@ pub fn Chip.new(geometry: Geometry) -> Chip {
   }
 }
 
-// Lets this many more programs and erases succeed, and tears the next one. From then on, every
+// Lets this many more programs and erases through, and tears the next one. From then on, every
 // operation fails until the power is restored.
 pub fn Chip.cut_power(edit self, after_writes: Size, tear: Tear = :scrambled) {
-  @cut = PowerCut { writes_left: after_writes, tear }
+  @cut = Countdown { writes_left: after_writes, tear }
 }
 
 // This also cancels a cut that hasn't happened yet.
@@ -51,7 +55,22 @@ pub fn Chip.restore_power(edit self) {
   @cut = none
 }
 
-// Returns the number of times that each block has been erased.
+// Lets this many more programs and erases of a block through, and tears the next one. That fails
+// because the block is bad, and so does every later one, which changes nothing.
+pub fn Chip.make_bad(edit self, block: Size, after_writes: Size = 0, tear: Tear = :scrambled) {
+  require block < @blocks.size
+
+  @blocks[block].decay = Countdown { writes_left: after_writes, tear }
+}
+
+// From now on, every read of a block fails.
+pub fn Chip.make_unreadable(edit self, block: Size) {
+  require block < @blocks.size
+
+  @blocks[block].is_readable = false
+}
+
+// Returns the number of times that each block has been erased, including the attempts that failed.
 pub fn Chip.erase_counts(self) -> List<Size> { @blocks.map(block => block.erases) }
 
 // Damages one bit, as age or radiation might.
@@ -71,7 +90,7 @@ pub Chip is Flash {
 
   fn read(self, block: Size, offset: Size, edit out: [u8]) {
     if offset + out.size > @layout.block_size() { panic("a read runs past its block") }
-    if not @has_power { fail Fault {} }
+    if not @has_power or not @blocks[block].is_readable { fail Fault {} }
 
     (pages, page_size) = (@blocks[block].pages[..], @layout.page_size)
     var page = offset / page_size, start = offset % page_size, done: Size = 0
@@ -91,7 +110,10 @@ pub Chip is Flash {
   fn program(edit self, block: Size, page: Size, bytes: [u8]) {
     if bytes.size != @layout.page_size { panic("only a whole page can be programmed") }
     if page >= @layout.pages_per_block { panic("a page is past the end of its block") }
-    tear = @begin_write()
+    was_bad = @blocks[block].is_bad
+    tear = @begin_write(block)
+    @bytes_programmed += bytes.size
+    if was_bad { return @end_write(block) }
 
     edit target = @blocks[block]
     if page < target.next_page {
@@ -99,8 +121,6 @@ pub Chip is Flash {
     }
 
     target.next_page = page + 1
-    @bytes_programmed += bytes.size
-
     release_pages(edit target.pages, page, edit @pool)
     target.pages.grow_to(page, none)
     slot = @pool.store(bytes)
@@ -112,11 +132,11 @@ pub Chip is Flash {
       :finished => {}
     }
 
-    if not @has_power { fail Fault {} }
+    @end_write(block)
   }
 
   fn erase(edit self, block: Size) {
-    tear = @begin_write()
+    tear = @begin_write(block)
 
     edit target = @blocks[block]
     target.erases += 1
@@ -134,7 +154,7 @@ pub Chip is Flash {
 
     // A block whose erase failed has to be erased again, even if it looks blank.
     target.next_page = if @has_power { 0 } else { @layout.pages_per_block }
-    if not @has_power { fail Fault {} }
+    @end_write(block)
   }
 }
 
@@ -145,17 +165,32 @@ fn release_pages(edit pages: List<Slot?>, first: Size, edit pool: Pool) {
   }
 }
 
-// Returns how far this write will get, and turns off the power if its time has come.
-fn Chip.begin_write(edit self) -> Tear {
+// Returns how far this write will get. The power goes off, or the block goes bad, if its time has
+// come.
+fn Chip.begin_write(edit self, block: Size) -> Tear {
   if not @has_power { fail Fault {} }
-  edit cut = @cut else return :finished
-  if cut.writes_left == 0 {
-    @has_power = false
-    return cut.tear
-  }
+  cut = count_write(edit @cut)
+  if cut is not none { @has_power = false }
 
-  cut.writes_left -= 1
-  :finished
+  edit target = @blocks[block]
+  if target.is_bad { return :not_begun }
+  decay = count_write(edit target.decay)
+  if decay is not none { target.is_bad = true }
+  cut else decay else :finished
+}
+
+// A chip without power can't say that a block is bad.
+fn Chip.end_write(self, block: Size) {
+  if not @has_power { fail Fault {} }
+  if @blocks[block].is_bad { fail BadBlock {} }
+}
+
+// Returns the tear if this is the write that fails.
+fn count_write(edit countdown: Countdown?) -> Tear? {
+  edit failure = countdown else return none
+  if failure.writes_left == 0 { return failure.tear }
+  failure.writes_left -= 1
+  none
 }
 
 // Programming lowers bits and erasing raises them, so either one leaves extra ones if it's torn.

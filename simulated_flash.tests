@@ -32,6 +32,16 @@ test "an erase blanks a block and wears it" {
   expect chip.erase_counts() == [0, 1, 0, 0, 0, 0, 0, 0]
 }
 
+// Whether a page of zeros was programmed this far.
+fn is_torn(page: [u8], tear: Tear) -> Bool {
+  match tear {
+    :not_begun => page == page_of(erased)
+    :scrambled => page.count(byte => byte != 0 and byte != erased) > 100
+    :half_done => page == page_of(0)[..64] + page_of(erased)[64..]
+    :finished => page == page_of(0)
+  }
+}
+
 test "a power cut tears one program, and nothing works until the power is back" {
   tear = each(Tear.all)
   var chip = Chip.new(geometry), out = [u8(0)]
@@ -45,14 +55,7 @@ test "a power cut tears one program, and nothing works until the power is back" 
 
   chip.restore_power()
   bytes = contents(edit chip, 0)
-  torn = bytes[128..256]
-  expect bytes[..128] == page_of(7)
-  expect match tear {
-    :not_begun => torn == page_of(erased)
-    :scrambled => torn.count(byte => byte != 0 and byte != erased) > 100
-    :half_done => torn == page_of(0)[..64] + page_of(erased)[64..]
-    :finished => torn == page_of(0)
-  }
+  expect bytes[..128] == page_of(7) and is_torn(bytes[128..256], tear)
 }
 
 test "a torn erase leaves some of the block's old bytes" {
@@ -71,4 +74,39 @@ test "a flipped bit changes nothing else" {
   var chip = Chip.new(geometry)
   chip.flip_bit(5, 8 * 128 + 1)
   expect contents(edit chip, 5) == page_of(erased) + [0xfd] + List.filled(383, erased)
+}
+
+test "a block that goes bad tears one write and fails the later ones, which are counted" {
+  tear = each(Tear.all)
+  var chip = Chip.new(geometry)
+  chip.make_bad(2, after_writes: 2, tear)
+  with Flash = edit chip {
+    Flash.erase(2)
+    Flash.erase(3)
+    Flash.program(2, 0, page_of(7))
+    expect Flash.program(2, 1, page_of(0)) fails BadBlock {}
+    expect Flash.erase(2) fails BadBlock {}
+    expect Flash.program(2, 0, page_of(0)) fails BadBlock {}
+    Flash.program(3, 0, page_of(7))
+  }
+
+  bytes = contents(edit chip, 2)
+  expect bytes[..128] == page_of(7) and is_torn(bytes[128..256], tear)
+  expect chip.erase_counts() == [0, 0, 2, 1, 0, 0, 0, 0] and chip.bytes_programmed == 4 * 128
+}
+
+test "a power cut hides that a block is bad, until the power is back" {
+  var chip = Chip.new(geometry)
+  chip.make_bad(2)
+  chip.cut_power(0)
+  with Flash = edit chip { expect Flash.erase(2) fails Fault {} }
+  chip.restore_power()
+  with Flash = edit chip { expect Flash.erase(2) fails BadBlock {} }
+}
+
+test "an unreadable block fails every read, and no other does" {
+  var chip = Chip.new(geometry)
+  chip.make_unreadable(2)
+  for _ in 0..2 { expect contents(edit chip, 2) fails Fault {} }
+  expect contents(edit chip, 3).all(byte => byte == erased)
 }
