@@ -40,6 +40,10 @@ pub data Options {
   // sooner if the flash is short of space. With none, only a call of `checkpoint` makes one, so
   // that a group of changes survives whole or not at all.
   checkpoint_every: Positive? = 250_000,
+
+  // Free blocks are held back to replace those that go bad, up to this many bad ones in all. With
+  // none, it's one in 50 of the chip's blocks.
+  max_bad_blocks: Size? = none,
 }
 
 // What an index has done since it was created or opened.
@@ -52,6 +56,7 @@ pub data Stats {
   cached_nodes: Size,       // This includes the memory that new changes take.
   peak_cached_nodes: Size,  // This includes what a call holds beyond the cache's limit.
   levels: Size,
+  replacements_left: Size,  // These aren't in `free_blocks`.
 }
 
 // Every call has to have the same provider of Flash. An Index can't be copied, since two of them
@@ -207,6 +212,7 @@ pub fn create(options: Options = Options {}) -> Index fails Error uses Flash {
   leaf = cache.adopt(Node {})
   var root = cache.adopt(Node { level: 1, children: [:cached(leaf)] })
   prove root.is_sound() and every key: u64 { root.value_of(key) is none }
+  hold_replacements(options, root, edit cache)
   cache.checkpoint(edit root, 0)
   cache.trim(edit root, options.cache_nodes)
   Index.of(options, cache, root, 0)
@@ -235,7 +241,14 @@ fn recover(options: Options, saved: ProofOnly<Node>) -> Index fails Error {
   var cache = Cache.new(Store.new())
   last = cache.store.last_record() else fail :no_index
   root = cache.recover(last, saved)
+  hold_replacements(options, root, edit cache)
   Index.of(options, cache, root, last.changes)
+}
+
+// Holds back as many as leave the blocks that deletions and checkpoints need.
+fn hold_replacements(options: Options, root: Node, edit cache: Cache) {
+  max_bad_blocks = options.max_bad_blocks else cache.store.geometry.blocks / 50
+  cache.hold_replacements(max_bad_blocks, needed: space_policy.step_budget(Int(root.level) + 1))
 }
 
 fn Index.of(options: Options, take cache: Cache, take root: Node, changes: Size) -> Index {
@@ -510,6 +523,7 @@ pub fn Index.stats(self) -> Stats {
     cached_nodes: @cache.node_count + @cache.inbox_nodes,
     peak_cached_nodes: @cache.peak_node_count,
     levels: @levels(),
+    replacements_left: @cache.store.space.replacements,
   }
 }
 

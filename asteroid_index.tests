@@ -339,10 +339,10 @@ test "only the node that stops a pour is given up with the blocks that are kept 
 
   // This is just enough for the least pour.
   with Flash = Chip.new(Geometry { blocks: 2035, page_size: 128, pages_per_block: 33 }) {
-    var index = create()
+    var index = create(Options { max_bad_blocks: 0 })
     for key in 0..200_000 { index.insert(u64(key), 0) }
     index.checkpoint()
-    index = open(Options { cache_nodes: 7 })
+    index = open(Options { cache_nodes: 7, max_bad_blocks: 0 })
     for key in 0..250 { index.insert(u64(key), 1) }
 
     // The pour needs the first leaf, and not the third.

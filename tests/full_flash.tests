@@ -2,7 +2,7 @@ import splitmix
 import ../asteroid_index { Index, Options, create, open }
 import ../flash { Flash }
 import ../simulated_flash { Chip }
-import ./model { Change, Model, Workload, apply, changes_for, everything, tiny_blocks }
+import ./model { Model, Workload, apply_with_checkpoints, changes_for, everything, tiny_blocks }
 
 // About 30 of these are held back for the tree's own work.
 with Flash = Chip.new(tiny_blocks(90))
@@ -47,22 +47,6 @@ test "the few entries that deletions spare are packed together" {
   }
 
   expect everything(edit index).size == 198 + 100
-}
-
-// Returns false if the flash is full.
-fn apply_with_checkpoints(edit index: Index, change: Change) -> Bool {
-  for _ in 0..100 {
-    apply(edit index, change) catch e {
-      expect e is :needs_checkpoint or (e is :full and change is :insert(_, _))
-      if e is :full { return false }
-      index.checkpoint()
-      continue
-    }
-
-    return true
-  }
-
-  panic("checkpoints don't make room")
 }
 
 test "on a small flash, only inserts are refused, and a refusal changes nothing" (seed: u16) {
@@ -112,10 +96,11 @@ fn fill_scattered(edit index: Index) -> Int {
 test "a flash that pours have filled keeps what it has, and gets all of its space back" {
   set_time_limit(120s)
   with Flash = Chip.new(tiny_blocks(400)) {
-    var index = create()
+    options = Options { max_bad_blocks: 0 }
+    var index = create(options)
     count = fill_scattered(edit index)
     index.checkpoint()
-    index = open()
+    index = open(options)
     expect count > 3500 and everything(edit index).size == count
 
     index.delete_range(0, u64.max_value())

@@ -38,6 +38,22 @@ pub fn apply(edit index: Index, change: Change) {
   }
 }
 
+// Returns false if the flash is full.
+pub fn apply_with_checkpoints(edit index: Index, change: Change) -> Bool {
+  for _ in 0..100 {
+    apply(edit index, change) catch e {
+      expect e is :needs_checkpoint or (e is :full and change is :insert(_, _))
+      if e is :full { return false }
+      index.checkpoint()
+      continue
+    }
+
+    return true
+  }
+
+  panic("checkpoints don't make room")
+}
+
 // Few enough that changes often meet.
 pub const key_count = 1000
 

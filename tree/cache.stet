@@ -228,6 +228,15 @@ pub fn Cache.recover(edit self, last: Record, saved: ProofOnly<Node>) -> Node {
   root
 }
 
+// Holds back replacements for bad blocks, but not out of the last `needed` spare ones.
+pub fn Cache.hold_replacements(edit self, max_bad_blocks: Size, needed: Int) {
+  require needed >= 0
+  claim @spare_blocks() >= min((old self).spare_blocks(), needed)
+  claim @counts_same(old self) and @is_trusted() == (old self).is_trusted()
+
+  @store.hold_replacements(max_bad_blocks, @spare_blocks() - needed)
+}
+
 // What some subtrees take up.
 pub data Tally {
   blocks: List<Size> = [],

@@ -9,12 +9,16 @@ pub type Use =
 
 pub type Space {
   pub readonly blocks: List<Use>,
-  pub readonly free_count: Size,
+  pub readonly free_count: Size,  // This leaves out those that are held back.
   pub readonly retired_count: Size = 0,
+
+  // How many free blocks are held back for those that go bad. They're no particular ones, so all
+  // the blocks still wear evenly.
+  pub readonly replacements: Size = 0,
   next: Size = 0,
 }
   claim @next <= @blocks.size
-  claim @free_count == @blocks.count(use => use == :free)
+  claim @free_count + @replacements == @blocks.count(use => use == :free)
   claim @retired_count == @blocks.count(use => use == :retired)
 
 pub fn Space.new(block_count: Size) -> Space {
@@ -48,6 +52,16 @@ pub fn Space.restore(edit self, block: Size) -> Bool {
   @free_count -= 1
   @next = block + 1
   true
+}
+
+// Holds back as many of the wanted replacements as it can, if it takes at most `room` free blocks.
+pub fn Space.hold_replacements(edit self, wanted: Int, room: Int) {
+  require room <= @free_count
+  claim @blocks == old @blocks and @free_count >= old @free_count - max(room, 0)
+
+  count = max(min(wanted, room), 0)
+  @replacements += count
+  @free_count -= count
 }
 
 // Hands out the free blocks in turn, so that they wear evenly.

@@ -101,6 +101,11 @@ pub fn Store.restore(edit self, last: Record, blocks: [Size]) {
   @sequence = last.sequence
 }
 
+// Holds back enough replacements for this many bad blocks in all, or what fits in `room` blocks.
+pub fn Store.hold_replacements(edit self, max_bad_blocks: Size, room: Int) {
+  @space.hold_replacements(max_bad_blocks, room)
+}
+
 // A block's last page is left for a checkpoint's record.
 pub fn max_node_size(geometry: Geometry) -> Int { geometry.block_size() - geometry.page_size }
 
