@@ -48,6 +48,7 @@ pub data Options {
 
 // What an index has done since it was created or opened.
 pub data Stats {
+  // These two include the attempts on bad blocks.
   bytes_written: Size,  // This includes the padding of each node's last page.
   blocks_erased: Size,
   // This is how many will be free after the next checkpoint, less any that buffered changes fill.
@@ -122,7 +123,7 @@ pub unique type Index {
   claim every method {
     if succeeds { @cache.no_write_failed(old @cache) }
   }
-  claim every pub method except [stats] {
+  claim every pub method except [stats, bad_blocks] {
     if succeeds { not @cache.store.has_failed }
   }
 
@@ -136,7 +137,7 @@ pub unique type Index {
   }
 
   // A change that fails keeps to it too, unless the chip has failed, since an eviction may write.
-  claim every pub method except [checkpoint, get, scan, each, stats] {
+  claim every pub method except [checkpoint, get, scan, each, stats, bad_blocks] {
     @is_within_cache() or not @is_trusted() or fails Error.flash_fault
   }
 
@@ -526,6 +527,9 @@ pub fn Index.stats(self) -> Stats {
     replacements_left: @cache.store.space.replacements,
   }
 }
+
+// Returns the blocks that have been set aside, in rising order.
+pub fn Index.bad_blocks(self) -> List<Size> { @cache.store.space.bad_blocks() }
 
 fn Index.begin_call(edit self) {
   claim if succeeds { @is_within_cache() and not @cache.store.has_failed }

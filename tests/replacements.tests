@@ -3,6 +3,7 @@
 import ../asteroid_index { Index, Options, create, open }
 import ../flash { Flash, Geometry }
 import ../simulated_flash { Chip }
+import ./aging { aging }
 import ./model { Model, Workload, apply_with_checkpoints, changes_for, everything, tiny_blocks }
 
 with Flash = Chip.new(Geometry { blocks: 256 })
@@ -39,6 +40,19 @@ fn replace_oldest_keys(edit index: Index) {
   index.checkpoint()
 }
 
+test "even a full flash survives a bad block for each replacement" {
+  set_time_limit(120s)
+  with Flash = aging(Geometry { blocks: 256 }) {
+    var index = create()
+    expect fill(edit index) >= 1_600_000
+
+    Flash.bad_erases = 5
+    replace_oldest_keys(edit index)
+    expect Flash.known_bad.size == 5 and index.bad_blocks() == Flash.known_bad.sorted()
+    expect index.stats().replacements_left == 0
+  }
+}
+
 test "a chip that was filled with no replacements opens with the default options, and carries on" {
   set_time_limit(120s)
   var index = create(no_replacements)
@@ -50,7 +64,8 @@ test "a chip that was filled with no replacements opens with the default options
   for at, entry in entries { expect entry.key == u64(at) and entry.value == entry.key }
 
   replace_oldest_keys(edit index)
-  expect open().stats().replacements_left == 5
+  index = open()
+  expect index.bad_blocks().is_empty() and index.stats().replacements_left == 5
 }
 
 test "a full flash has all of its replacements after reopening" {

@@ -9,6 +9,9 @@ pub type Error =
   | full
   // There's no room until the last checkpoint's blocks are freed, and periodic checkpoints are off.
   | needs_checkpoint
+  // A block went bad with no replacement left, so the index has to be opened again. Or else
+  // `create` was left too few good blocks.
+  | worn_out
   // `open` found no checkpoint on the flash.
   | no_index
   // `create` found one.
@@ -22,6 +25,7 @@ Error is Shown {
       :damaged(block) => "block {block} of the flash is damaged"
       :full => "the flash is full"
       :needs_checkpoint => "the flash has no room until a checkpoint is made"
+      :worn_out => "the flash has too many bad blocks"
       :no_index => "the flash has no index"
       :already_exists => "the flash already has an index"
     }

@@ -6,6 +6,7 @@ pub type Use =
   | fresh    // Only the working tree uses it.
   | common   // The working tree and the last checkpoint both use it.
   | retired  // Only the last checkpoint uses it.
+  | bad      // It has been set aside for good.
 
 pub type Space {
   pub readonly blocks: List<Use>,
@@ -36,6 +37,19 @@ pub spec fn Space.protects(self, block: Int) -> Bool {
 // Whether the working tree needs a block.
 pub spec fn Space.holds_node(self, block: Int) -> Bool {
   0 <= block < @blocks.size and @blocks[block] is :fresh | :common
+}
+
+pub spec fn Space.is_bad(self, block: Int) -> Bool {
+  0 <= block < @blocks.size and @blocks[block] is :bad
+}
+
+pub fn Space.bad_blocks(self) -> List<Size> {
+  var found = List<Size>()
+  for block, use in @blocks {
+    if use is :bad { found.push(block) }
+  }
+
+  found
 }
 
 // Notes that a checkpoint which has just been recovered uses a block. Returns false if there's no
@@ -85,6 +99,18 @@ pub fn Space.allocate(edit self) -> Size {
   block
 }
 
+// Sets aside a block that went bad as it was written, and puts a replacement in its place. Returns
+// false if there's none left.
+pub fn Space.set_aside(edit self, block: Size) -> Bool {
+  require @blocks[block] is :fresh
+
+  @blocks[block] = :bad
+  if @replacements == 0 { return false }
+  @replacements -= 1
+  @free_count += 1
+  true
+}
+
 // Notes that the working tree is done with a block.
 pub fn Space.release(edit self, block: Size) {
   require @blocks[block] is :fresh | :common
@@ -118,4 +144,5 @@ pub fn Space.commit(edit self) {
 table after_checkpoint(use: Use) -> Use {
   :fresh or :common => :common
   :free or :retired => :free
+  :bad              => :bad
 }

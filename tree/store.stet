@@ -2,7 +2,7 @@
 // writes to the flash.
 
 import crc
-import ../flash { Flash, Geometry, erased }
+import ../flash { BadBlock, Fault, Flash, Geometry, erased }
 import ./errors { Error }
 import ./layout { Image }
 import ./record { Link, Record }
@@ -15,8 +15,8 @@ pub type Store {
   pub readonly blocks_erased: Size = 0,
   sequence: Size = 0,
 
-  // A record whose write failed may still have landed. Then it's unknown which checkpoint has to be
-  // protected, so nothing more is written.
+  // A write has failed, and couldn't be done elsewhere. If that was a record's, it may still have
+  // landed. Then it's unknown which checkpoint has to be protected, so nothing more is written.
   pub readonly has_failed: Bool = false,
 
   // All the bytes that have passed a checksum were the ones that had been written, and the record
@@ -109,9 +109,19 @@ pub fn Store.hold_replacements(edit self, max_bad_blocks: Size, room: Int) {
 // A block's last page is left for a checkpoint's record.
 pub fn max_node_size(geometry: Geometry) -> Int { geometry.block_size() - geometry.page_size }
 
-// Neither the last checkpoint nor the working tree needs the block, and no write has failed.
+// Neither the last checkpoint nor the working tree needs the block, it hasn't been set aside, and
+// no write has failed.
 spec fn Store.may_write(self, block: Int) -> Bool {
-  not @space.protects(block) and not @space.holds_node(block) and not @has_failed
+  not @space.protects(block)
+    and not @space.holds_node(block)
+    and not @space.is_bad(block)
+    and not @has_failed
+}
+
+// Every write that has failed so far did so because its block is bad, and that has been set aside.
+spec fn has_set_aside_failures(space: Space) -> Bool {
+  (every Flash.erase(block) failed e { e is BadBlock(_) and space.is_bad(block) })
+    and every Flash.program(block, _, _) failed e { e is BadBlock(_) and space.is_bad(block) }
 }
 
 spec fn is_page_of(node: [u8], start: Int, page: [u8]) -> Bool {
@@ -120,7 +130,7 @@ spec fn is_page_of(node: [u8], start: Int, page: [u8]) -> Bool {
   }
 }
 
-// Writes a node to a free block.
+// Writes a node to a free block, and to another if that one goes bad.
 pub fn Store.write(edit self, node: Image) -> Link {
   require node.bytes.size <= max_node_size(@geometry)
   proved require if @is_trusted() { @space.free_count > 0 }
@@ -144,32 +154,46 @@ pub fn Store.write(edit self, node: Image) -> Link {
     @space.holds_node(result.block) and result.size == node.outline_size
   }
 
-  // It succeeds only if the chip did all that it was asked to, starting with the erase.
-  claim before Flash.program(block, _, _) { Flash.erase(block) returned _ }
-  claim if succeeds { Flash.erase never failed and Flash.program never failed }
-
-  // The node's bytes are programmed into that block, a page at a time.
-  claim before Flash.program(_, page, bytes) {
-    page == Flash.program.calls.size
-      and is_page_of(node.bytes, page * old @geometry.page_size, bytes)
-      and bytes.size == old @geometry.page_size
-  }
-
+  // It succeeds only once a block has taken all of the node's bytes.
   claim if succeeds {
-    Flash.program.calls.size * @geometry.page_size >= node.bytes.size
-      and every Flash.program(block, _, _) returned _ { block == result.block }
+    last Store.fill(_, block, bytes) returned _ and block == result.block and bytes == node.bytes
   }
 
+  claim if succeeds { has_set_aside_failures(@space) }
   claim if succeeds {
     @bytes_written == old @bytes_written + Flash.program.calls.sum(call => call.args.bytes.size)
   }
 
   if @has_failed { fail Error.must_reopen }
-  block = @space.allocate()
-  Flash.erase(block) catch _ { fail @stop() }
-  @blocks_erased += 1
+  loop {
+    block = @space.allocate()
+    @fill(block, node.bytes) catch BadBlock(_) {
+      @set_aside(block)
+      continue
+    }
 
-  (bytes, page_size) = (node.bytes[..], @geometry.page_size)
+    outline = node.bytes[..node.outline_size]
+    return Link { block: u32(block), size: u32(outline.size), checksum: crc.crc32c(0, outline) }
+  }
+}
+
+// Erases a block, and programs some bytes at its start.
+fn Store.fill(edit self, block: Size, bytes: [u8]) {
+  // It succeeds only if the chip did all that it was asked to, starting with the erase.
+  claim before Flash.program(target, _, _) { target == block and Flash.erase(block) returned _ }
+  claim if succeeds { Flash.erase never failed and Flash.program never failed }
+
+  // The bytes are programmed a page at a time.
+  claim before Flash.program(_, page, part) {
+    page == Flash.program.calls.size
+      and is_page_of(bytes, page * old @geometry.page_size, part)
+      and part.size == old @geometry.page_size
+  }
+
+  claim if succeeds { Flash.program.calls.size * @geometry.page_size >= bytes.size }
+
+  @erase(block)
+  page_size = @geometry.page_size
   whole_pages = bytes.size / page_size
   for page in 0..whole_pages { @program(block, page, bytes.chunk(page, page_size)) }
   if whole_pages * page_size < bytes.size {
@@ -177,9 +201,6 @@ pub fn Store.write(edit self, node: Image) -> Link {
     padded.grow_to(page_size, erased)
     @program(block, whole_pages, padded)
   }
-
-  outline = bytes[..node.outline_size]
-  Link { block: u32(block), size: u32(outline.size), checksum: crc.crc32c(0, outline) }
 }
 
 // Writes a root whose children are all on the flash, and then the record that makes it the last
@@ -200,19 +221,19 @@ pub fn Store.commit(edit self, root_node: Image, changes: Size) -> Link {
   }
 
   claim if succeeds {
-    result.size == root_node.outline_size and @sequence == old @sequence + 1
+    result.size == root_node.outline_size and @sequence > old @sequence
   }
 
   claim before Flash.erase(block) { (old self).may_write(block) }
   claim before Flash.program(block, _, _) { (old self).may_write(block) }
   claim if fails { @has_failed }
-  claim if succeeds { Flash.erase never failed and Flash.program never failed }
+  claim if succeeds { has_set_aside_failures(@space) }
   claim @is_trusted() == (succeeds and (old self).is_trusted())
 
   // The new checkpoint's blocks take the place of the old one's, but only once it has a record.
   claim if succeeds {
     last Flash.program(block, page, bytes) returned _
-      and record.decode(bytes) == Record { sequence: old @sequence + 1, changes, root: result }
+      and record.decode(bytes) == Record { sequence: @sequence, changes, root: result }
       and block == result.block
       and page == @geometry.pages_per_block - 1
   }
@@ -226,22 +247,53 @@ pub fn Store.commit(edit self, root_node: Image, changes: Size) -> Link {
       }
   }
 
-  root = @write(root_node)
-  page = record.encode(Record { sequence: @sequence + 1, changes, root }, @geometry.page_size)
-  @program(root.block, @geometry.pages_per_block - 1, page)
+  loop {
+    root = @write(root_node)
+    @write_record(root.block, root, changes) catch BadBlock(_) {
+      @set_aside(root.block)
+      continue
+    }
+
+    @space.commit()
+    return root
+  }
+}
+
+// A record may land though its block goes bad, so each attempt takes a higher number.
+fn Store.write_record(edit self, block: Size, root: Link, changes: Size) {
   @sequence += 1
-  @space.commit()
-  root
+  page = record.encode(Record { sequence: @sequence, changes, root }, @geometry.page_size)
+  @program(block, @geometry.pages_per_block - 1, page)
+}
+
+// These two count an attempt on a bad block, as the chip does.
+fn Store.erase(edit self, block: Size) {
+  Flash.erase(block) catch e {
+    if e is Fault(_) { fail @stop(:flash_fault) }
+    @blocks_erased += 1
+    fail BadBlock {}
+  }
+
+  @blocks_erased += 1
 }
 
 fn Store.program(edit self, block: Size, page: Size, bytes: [u8]) {
-  Flash.program(block, page, bytes) catch _ { fail @stop() }
+  Flash.program(block, page, bytes) catch e {
+    if e is Fault(_) { fail @stop(:flash_fault) }
+    @bytes_written += bytes.size
+    fail BadBlock {}
+  }
+
   @bytes_written += bytes.size
 }
 
-fn Store.stop(edit self) -> Error {
+fn Store.set_aside(edit self, block: Size) {
+  if not @space.set_aside(block) { fail @stop(:worn_out) }
+}
+
+fn Store.stop(edit self, error: Error) -> Error {
   @has_failed = true
-  :flash_fault
+  error
 }
 
 // Notes that the working tree no longer has the node in a block.

@@ -1,0 +1,90 @@
+import ../asteroid_index { Entry, Index, Options, create, open }
+import ../flash { Flash, Geometry }
+import ../simulated_flash { Tear }
+import ./aging { aging }
+import ./model { everything, tiny_blocks }
+
+fn detection(number: Int, value: Int) -> Entry {
+  Entry { key: u64(number) *% 0x9e37_79b9_7f4a_7c15, value: u64(value) }
+}
+
+// Each detection's value is its number, plus `extra`.
+fn observe(edit index: Index, count: Size, extra: Int = 0) {
+  for number in 0..count {
+    entry = detection(number, number + extra)
+    index.insert(entry.key, entry.value)
+  }
+}
+
+fn detections(count: Size) -> List<Entry> {
+  List.filled_by(count, number => detection(number, number)).sorted_by(entry => entry.key)
+}
+
+const cloud_end: u64 = 1 << 62
+const small_options = Options { cache_nodes: 4, checkpoint_every: 50 }
+
+fn short_night() -> Index {
+  var index = create(small_options)
+  observe(edit index, 300)
+  index.delete_range(0, cloud_end - 1)
+  index.checkpoint()
+  index
+}
+
+test "a block can go bad at any write, and no call fails" {
+  set_time_limit(120s)
+  tear = each(Tear.all)
+  writes = with Flash = aging(tiny_blocks(128)) {
+    _ = short_night()
+    Flash.writes
+  }
+
+  expected = detections(300).filter(entry => entry.key >= cloud_end)
+  expect expected.size == 224
+  for write in 0..writes {
+    with Flash = aging(tiny_blocks(128)) {
+      (Flash.bad_writes, Flash.tear) = ([write], tear)
+      var index = short_night()
+      expect index.stats().bytes_written == Flash.chip.bytes_programmed
+      expect index.stats().blocks_erased == Flash.chip.erase_counts().sum()
+      expect Flash.known_bad.size == 1 and index.bad_blocks() == Flash.known_bad
+      expect index.stats().replacements_left == 1
+
+      index = open(small_options)
+      expect everything(edit index) == expected and index.changes == 301
+    }
+  }
+}
+
+test "with no replacement left, a bad block wears the index out until it's opened with more" {
+  set_time_limit(120s)
+  with Flash = aging(Geometry { blocks: 256 }) {
+    var index = create(Options { max_bad_blocks: 2 })
+    for key in 0..100_000 { index.insert(u64(key), u64(key)) }
+    index.checkpoint()
+
+    Flash.bad_erases = 3
+    index.insert(100_000, 100_000)
+    expect index.checkpoint() fails :worn_out
+    expect index.stats().replacements_left == 0 and index.bad_blocks() == Flash.known_bad
+    expect index.stats().blocks_erased == Flash.chip.erase_counts().sum()
+    expect index.get(0) fails :must_reopen
+
+    Flash.known_bad = []  // No checkpoint saved them.
+    index = open(Options { max_bad_blocks: 10 })
+    expect everything(edit index).size == 100_000 and index.changes == 100_000
+    index.insert(100_000, 100_000)
+    index.checkpoint()
+    expect index.bad_blocks().size == 3 and index.stats().replacements_left == 7
+  }
+}
+
+test "a query carries on past a bad block too" {
+  with Flash = aging(tiny_blocks(128)) {
+    var index = create(Options { cache_nodes: 4, checkpoint_every: none })
+    observe(edit index, 300)
+    Flash.bad_erases = 2
+    expect everything(edit index) == detections(300)
+    expect index.bad_blocks().size == 2 and index.changes == 300
+  }
+}
