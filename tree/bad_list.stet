@@ -1,0 +1,42 @@
+// How the list of bad blocks is laid out on the flash. It's all little-endian u32s:
+//
+//     counts  the number of blocks, twice
+//     copies  twice, the blocks and then their checksum
+//
+// The first copy is read by the first count and the second by the second, so a flipped bit spoils
+// only one of them.
+
+import crc
+
+// The most blocks that a list of this many bytes can have.
+pub fn capacity(size: Size) -> Int { (size - 16) / 8 }
+
+pub fn encode(blocks: [Size]) -> List<u8> {
+  claim result.size == 16 + 8 * blocks.size
+
+  var numbers = List<u8>()
+  for block in blocks { numbers.put_le32(u32(block)) }
+
+  var bytes = List<u8>()
+  for _ in 0..2 { bytes.put_le32(u32(blocks.size)) }
+  for _ in 0..2 {
+    bytes.extend(numbers)
+    bytes.put_le32(checksum(numbers))
+  }
+
+  bytes
+}
+
+// Anything may follow the list.
+pub fn decode(bytes: [u8]) -> List<Size>? { decode_copy(bytes, 0) else decode_copy(bytes, 1) }
+
+fn decode_copy(bytes: [u8], which: Size) -> List<Size>? {
+  count = Size(try bytes.le32(4 * which))
+  start = 8 + which * (4 * count + 4)
+  numbers = try bytes.slice(start, start + 4 * count)
+  if bytes.le32(start + numbers.size) != checksum(numbers) { return none }
+  List.filled_by(count, at => Size(numbers.load_le32(4 * at)))
+}
+
+// It starts from the size. Otherwise a count that flipped to 0 would pass if block 0 came next.
+fn checksum(numbers: [u8]) -> u32 { crc.crc32c(~u32(numbers.size), numbers) }
