@@ -208,7 +208,7 @@ pub fn create(options: Options = Options {}) -> Index fails Error uses Flash {
   }
 
   var cache = Cache.new(Store.new())
-  if cache.store.last_record() is not none { fail :already_exists }
+  if cache.store.last_checkpoint() is not none { fail :already_exists }
 
   leaf = cache.adopt(Node {})
   var root = cache.adopt(Node { level: 1, children: [:cached(leaf)] })
@@ -239,11 +239,13 @@ fn recover(options: Options, saved: ProofOnly<Node>) -> Index fails Error {
     }
   }
 
-  var cache = Cache.new(Store.new())
-  last = cache.store.last_record() else fail :no_index
-  root = cache.recover(last, saved)
+  var store = Store.new()
+  last = store.last_checkpoint() else fail :no_index
+  store.restore_list(last)
+  var cache = Cache.new(store)
+  root = cache.recover(last.record, saved)
   hold_replacements(options, root, edit cache)
-  Index.of(options, cache, root, last.changes)
+  Index.of(options, cache, root, last.record.changes)
 }
 
 // Holds back as many as leave the blocks that deletions and checkpoints need.

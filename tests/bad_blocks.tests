@@ -20,6 +20,25 @@ fn detections(count: Size) -> List<Entry> {
   List.filled_by(count, number => detection(number, number)).sorted_by(entry => entry.key)
 }
 
+test "a night carries on past ten blocks that won't erase, and tries each just once" {
+  set_time_limit(120s)
+  bad: List<Size> = List.filled_by(10, at => 50 * (at + 1))
+  with Flash = aging(Geometry { blocks: 1024 }) {
+    for block in bad { Flash.chip.make_bad(block) }
+    var index = create()
+    observe(edit index, 2_000_000)
+    index.checkpoint()
+
+    index = open()
+    expect index.changes == 2_000_000 and everything(edit index) == detections(2_000_000)
+    expect index.bad_blocks() == bad and index.stats().replacements_left == 10
+
+    observe(edit index, 2_000_000, extra: 1)
+    index.checkpoint()
+    expect Flash.known_bad == bad and bad.all(block => Flash.chip.erase_counts()[block] == 1)
+  }
+}
+
 const cloud_end: u64 = 1 << 62
 const small_options = Options { cache_nodes: 4, checkpoint_every: 50 }
 
@@ -52,7 +71,33 @@ test "a block can go bad at any write, and no call fails" {
 
       index = open(small_options)
       expect everything(edit index) == expected and index.changes == 301
+      expect index.bad_blocks() == Flash.known_bad and index.stats().replacements_left == 1
     }
+  }
+}
+
+test "a record that lands as its block goes bad counts, whenever the power fails after it" {
+  tear = each(Tear.all)
+  var writes: Size = 3, has_returned = false  // Two make the root, and the record comes next.
+  while not has_returned {
+    with Flash = aging(Geometry { blocks: 64 }) {
+      var index = create(Options { checkpoint_every: none })
+      index.insert(1, 10)
+      index.checkpoint()
+      index.insert(2, 20)
+      (Flash.bad_records, Flash.tear) = (1, :finished)
+      Flash.chip.cut_power(writes, tear)
+      index.checkpoint() catch :flash_fault {}
+      has_returned = Flash.chip.has_power
+
+      Flash.chip.restore_power()
+      index = open()
+      expect everything(edit index) == [Entry { key: 1, value: 10 }, Entry { key: 2, value: 20 }]
+      expect index.changes == 2 and Flash.known_bad.size == 1
+      if has_returned { expect index.bad_blocks() == Flash.known_bad and writes > 3 }
+    }
+
+    writes += 1
   }
 }
 

@@ -81,9 +81,9 @@ fn recovered(edit chip: Chip) -> Model? {
 }
 
 fn checkpoint_nodes() -> List<Written> {
-  last = Store.new().last_record() else panic("a record has just been written")
+  last = Store.new().last_checkpoint() else panic("a record has just been written")
   var store = Store.new()
-  nodes_under(edit store, last.root)
+  nodes_under(edit store, last.record.root)
 }
 
 fn nodes_under(edit store: Store, link: Link) -> List<Written> {

@@ -11,11 +11,12 @@ with Flash = Chip.new(Geometry { blocks: 256 })
 const no_replacements = Options { max_bad_blocks: 0 }
 
 test "one block in 50 is held back, and isn't counted as free" {
-  (blocks, replacements) = each((49, 0), (50, 1), (149, 2), (256, 5))
+  // Two more are held for the list, unless nothing can go on it.
+  (blocks, replacements, held) = each((49, 0, 0), (50, 1, 3), (149, 2, 4), (256, 5, 7))
   with Flash = Chip.new(tiny_blocks(blocks)) {
     for stats in [create().stats(), open().stats()] {
       expect stats.replacements_left == replacements
-      expect stats.free_blocks == blocks - 2 - replacements
+      expect stats.free_blocks == blocks - 2 - held
     }
 
     expect open(no_replacements).stats().free_blocks == blocks - 2
@@ -49,7 +50,7 @@ test "even a full flash survives a bad block for each replacement" {
     Flash.bad_erases = 5
     replace_oldest_keys(edit index)
     expect Flash.known_bad.size == 5 and index.bad_blocks() == Flash.known_bad.sorted()
-    expect index.stats().replacements_left == 0
+    expect index.stats().replacements_left == 0 and open().bad_blocks() == index.bad_blocks()
   }
 }
 
@@ -94,5 +95,19 @@ test "however many replacements are asked for, only inserts are refused" (seed: 
 
       if apply_with_checkpoints(edit index, change) { model.apply(change) }
     }
+  }
+}
+
+test "there are no more replacements than the list can hold" {
+  with Flash = aging(tiny_blocks(200)) {
+    options = Options { max_bad_blocks: 100 }
+    Flash.bad_erases = 46
+    expect create(options).stats().replacements_left == 0
+
+    var index = open(options)
+    expect index.bad_blocks() == Flash.known_bad and index.stats().replacements_left == 0
+    Flash.bad_erases = 1
+    index.insert(1, 10)
+    expect index.checkpoint() fails :worn_out
   }
 }

@@ -24,8 +24,8 @@ pub fn Saved.chunk_bit(self, index: Size) -> Size { 8 * @chunk_starts[index] }
 // A parent comes before its children.
 pub fn saved_nodes() -> List<Saved> {
   var store = Store.new()
-  last = store.last_record() else panic("the chip has an index")
-  nodes_under(edit store, last.root, all_keys, [])
+  last = store.last_checkpoint() else panic("the chip has an index")
+  nodes_under(edit store, last.record.root, all_keys, [])
 }
 
 fn nodes_under(edit store: Store, link: Link, span: Span, above: [u64]) -> List<Saved> {

@@ -70,7 +70,7 @@ test "a checkpoint that leaves no block for the next one is damaged" {
 
   cache.checkpoint(edit root, 0)
   var reopened = Cache.new(Store.new())
-  last = try reopened.store.last_record()
+  last = (try reopened.store.last_checkpoint()).record
   if leaves == 7 {
     expect reopened.recover(last, Node.unknown()) fails :damaged(7)
   } else {

@@ -1,6 +1,6 @@
-// A checkpoint's record, which goes in the last page of its root's block. Nodes never reach that
-// page, so no key or value can be mistaken for a record. And since a record moves with the root,
-// there's no fixed block for checkpoints to wear out.
+// A checkpoint's record, which goes in the last page of its root's block, or of its list's if there
+// are bad blocks. Nothing else reaches that page, so no key or value can be mistaken for a record.
+// And since a record moves with each checkpoint, there's no fixed block for them to wear out.
 
 import crc
 import ../flash { PageSize, erased }

@@ -1,26 +1,35 @@
-// Tracks which erase blocks may be written. It's never saved, since a checkpoint's tree shows which
-// blocks it uses.
+// Tracks which erase blocks may be written. Only the bad ones are saved, since a checkpoint's tree
+// shows which blocks it uses.
 
 pub type Use =
   | free
-  | fresh    // Only the working tree uses it.
-  | common   // The working tree and the last checkpoint both use it.
-  | retired  // Only the last checkpoint uses it.
-  | bad      // It has been set aside for good.
+  | fresh       // Only the working tree uses it.
+  | common      // The working tree and the last checkpoint both use it.
+  | retired     // Only the last checkpoint uses it.
+  | bad         // It has been set aside for good.
+  | new_list    // The next checkpoint's list of bad blocks is being written to it.
+  | saved_list  // It has the last checkpoint's.
+
+// The last checkpoint's list has to stay until the next one's is durable.
+const list_blocks = 2
 
 pub type Space {
   pub readonly blocks: List<Use>,
   pub readonly free_count: Size,  // This leaves out those that are held back.
   pub readonly retired_count: Size = 0,
 
-  // How many free blocks are held back for those that go bad. They're no particular ones, so all
-  // the blocks still wear evenly.
+  pub readonly bad_count: Size = 0,
+
+  // How many free blocks are held back for those that go bad, and for the list of them. They're no
+  // particular ones, so all the blocks still wear evenly.
   pub readonly replacements: Size = 0,
+  held_for_lists: Size = 0,
   next: Size = 0,
 }
   claim @next <= @blocks.size
-  claim @free_count + @replacements == @blocks.count(use => use == :free)
+  claim @free_count + @replacements + @held_for_lists == @blocks.count(use => use == :free)
   claim @retired_count == @blocks.count(use => use == :retired)
+  claim @bad_count == @blocks.count(use => use == :bad)
 
 pub fn Space.new(block_count: Size) -> Space {
   claim every use in result.blocks { use == :free }
@@ -52,19 +61,41 @@ pub fn Space.bad_blocks(self) -> List<Size> {
   found
 }
 
+// Sets aside blocks that are known to be bad, and notes which has the saved list of them, if any.
+// Returns false if that leaves no room for the next list.
+pub fn Space.exclude(edit self, bad_blocks: [Size], list_block: Size?) -> Bool {
+  for block in bad_blocks {
+    if @mark(block, :bad) { @bad_count += 1 }
+  }
+
+  if @bad_count == 0 { return true }
+  if list_block is some(block) and not @mark(block, :saved_list) { return false }
+  needed = list_blocks - Int(list_block is not none)
+  if @free_count < needed { return false }
+  @held_for_lists += needed
+  @free_count -= needed
+  true
+}
+
 // Notes that a checkpoint which has just been recovered uses a block. Returns false if there's no
-// such block, or it's already in use. Allocation will go on from the last block that's noted.
+// such block, or it's already in use, or only held-back blocks are left. Allocation will go on from
+// the last block that's noted.
 pub fn Space.restore(edit self, block: Size) -> Bool {
-  claim result == (block < old @blocks.size and old @blocks[block] == :free)
+  claim result == (block < old @blocks.size and old @blocks[block] == :free and old @free_count > 0)
   claim every other: Int {
     @protects(other) == ((result and other == block) or (old self).protects(other))
       and @holds_node(other) == ((result and other == block) or (old self).holds_node(other))
   }
 
-  if @blocks.get(block) != :free { return false }
-  @blocks[block] = :common
-  @free_count -= 1
+  if not @mark(block, :common) { return false }
   @next = block + 1
+  true
+}
+
+fn Space.mark(edit self, block: Size, use: Use) -> Bool {
+  if @blocks.get(block) != :free or @free_count == 0 { return false }
+  @blocks[block] = use
+  @free_count -= 1
   true
 }
 
@@ -73,12 +104,15 @@ pub fn Space.hold_replacements(edit self, wanted: Int, room: Int) {
   require room <= @free_count
   claim @blocks == old @blocks and @free_count >= old @free_count - max(room, 0)
 
-  count = max(min(wanted, room), 0)
+  // A replacement is no use unless the list can be saved.
+  for_lists = if @held_for_lists > 0 { 0 } else { list_blocks }
+  count = min(wanted, room - for_lists)
+  if count <= 0 { return }
   @replacements += count
-  @free_count -= count
+  @held_for_lists += for_lists
+  @free_count -= count + for_lists
 }
 
-// Hands out the free blocks in turn, so that they wear evenly.
 pub fn Space.allocate(edit self) -> Size {
   require @free_count > 0
   claim not (old self).protects(result) and not (old self).holds_node(result)
@@ -87,27 +121,39 @@ pub fn Space.allocate(edit self) -> Size {
       and @holds_node(block) == (block == result or (old self).holds_node(block))
   }
 
-  block = if @blocks[@next..].find(:free) is some(offset) {
-    @next + offset
-  } else {
-    @blocks.find(:free) else panic("a block is free if the count says so")
-  }
-
+  block = @next_free()
   @blocks[block] = :fresh
   @free_count -= 1
   @next = block + 1
   block
 }
 
+pub fn Space.allocate_for_list(edit self) -> Size {
+  require @held_for_lists > 0
+
+  block = @next_free()
+  @blocks[block] = :new_list
+  @held_for_lists -= 1
+  @next = block + 1
+  block
+}
+
+// The free blocks are handed out in turn, so that they wear evenly.
+fn Space.next_free(self) -> Size {
+  if @blocks[@next..].find(:free) is some(offset) { return @next + offset }
+  @blocks.find(:free) else panic("a block is free if the count says so")
+}
+
 // Sets aside a block that went bad as it was written, and puts a replacement in its place. Returns
 // false if there's none left.
 pub fn Space.set_aside(edit self, block: Size) -> Bool {
-  require @blocks[block] is :fresh
+  require @blocks[block] is :fresh | :new_list
 
-  @blocks[block] = :bad
+  was = replace(edit @blocks[block], :bad)
+  @bad_count += 1
   if @replacements == 0 { return false }
   @replacements -= 1
-  @free_count += 1
+  if was is :fresh { @free_count += 1 } else { @held_for_lists += 1 }
   true
 }
 
@@ -136,13 +182,15 @@ pub fn Space.commit(edit self) {
       and @holds_node(block) == (old self).holds_node(block)
   }
 
+  @held_for_lists += @blocks.count(use => use == :saved_list)
   @blocks = @blocks.map(use => after_checkpoint(use))
   @free_count += @retired_count
   @retired_count = 0
 }
 
 table after_checkpoint(use: Use) -> Use {
-  :fresh or :common => :common
-  :free or :retired => :free
-  :bad              => :bad
+  :fresh or :common                => :common
+  :free or :retired or :saved_list => :free
+  :new_list                        => :saved_list
+  :bad                             => :bad
 }

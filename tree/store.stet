@@ -3,6 +3,7 @@
 
 import crc
 import ../flash { BadBlock, Fault, Flash, Geometry, erased }
+import ./bad_list
 import ./errors { Error }
 import ./layout { Image }
 import ./record { Link, Record }
@@ -68,6 +69,11 @@ pub fn Store.new() -> Store {
   Store { geometry, space: Space.new(geometry.blocks) }
 }
 
+// Sets aside the blocks that a checkpoint lists, and protects that list.
+pub fn Store.restore_list(edit self, last: Checkpoint) {
+  if not @space.exclude(last.bad_blocks, last.block) { fail @stop(:damaged(last.block)) }
+}
+
 // Carries on from a checkpoint, given the blocks of the nodes under its root.
 pub fn Store.restore(edit self, last: Record, blocks: [Size]) {
   claim if succeeds { @sequence == last.sequence }
@@ -103,8 +109,10 @@ pub fn Store.restore(edit self, last: Record, blocks: [Size]) {
 
 // Holds back enough replacements for this many bad blocks in all, or what fits in `room` blocks.
 pub fn Store.hold_replacements(edit self, max_bad_blocks: Size, room: Int) {
-  @space.hold_replacements(max_bad_blocks, room)
+  @space.hold_replacements(min(max_bad_blocks, @list_capacity()) - @space.bad_count, room)
 }
+
+fn Store.list_capacity(self) -> Int { bad_list.capacity(max_node_size(@geometry)) }
 
 // A block's last page is left for a checkpoint's record.
 pub fn max_node_size(geometry: Geometry) -> Int { geometry.block_size() - geometry.page_size }
@@ -234,7 +242,7 @@ pub fn Store.commit(edit self, root_node: Image, changes: Size) -> Link {
   claim if succeeds {
     last Flash.program(block, page, bytes) returned _
       and record.decode(bytes) == Record { sequence: @sequence, changes, root: result }
-      and block == result.block
+      and (block == result.block) == (@space.bad_count == 0)
       and page == @geometry.pages_per_block - 1
   }
 
@@ -247,15 +255,37 @@ pub fn Store.commit(edit self, root_node: Image, changes: Size) -> Link {
       }
   }
 
-  loop {
-    root = @write(root_node)
+  var root = @write(root_node)
+  if @space.bad_count == 0 {
     @write_record(root.block, root, changes) catch BadBlock(_) {
       @set_aside(root.block)
+      root = @write(root_node)
+    }
+  }
+
+  if @space.bad_count > 0 { @write_list_and_record(root, changes) }
+  @space.commit()
+  root
+}
+
+// These share a block. So if that goes bad, one replacement does for both, and a record that landed
+// in it all the same keeps its list.
+fn Store.write_list_and_record(edit self, root: Link, changes: Size) {
+  loop {
+    if @space.bad_count > @list_capacity() {
+      panic("replacements are limited to what a list holds")
+    }
+
+    block = @space.allocate_for_list()
+    {
+      @fill(block, bad_list.encode(@space.bad_blocks()))
+      @write_record(block, root, changes)
+    } catch BadBlock(_) {
+      @set_aside(block)
       continue
     }
 
-    @space.commit()
-    return root
+    return
   }
 }
 
@@ -364,8 +394,23 @@ pub fn Store.read_unchecked(self, block: Size, offset: Size, edit out: [u8]) {
   Flash.read(block, offset, edit out) catch _ { fail Error.flash_fault }
 }
 
+// `block` is the one that has the record.
+pub data Checkpoint { record: Record, block: Size, bad_blocks: List<Size> = [] }
+
+pub fn Store.last_checkpoint(self) -> Checkpoint? {
+  var last = try @last_record()
+  if last.block != last.record.root.block { last.bad_blocks = @read_list(last.block) }
+  last
+}
+
+fn Store.read_list(self, block: Size) -> List<Size> {
+  var bytes = List.filled(max_node_size(@geometry), u8(0))
+  @read_unchecked(block, 0, edit bytes)
+  bad_list.decode(bytes) else fail Error.damaged(block)
+}
+
 // Reads the last page of every block, to find the record of the last checkpoint.
-pub fn Store.last_record(self) -> Record? {
+fn Store.last_record(self) -> Checkpoint? {
   claim if succeeds { Flash.read.calls.size == @geometry.blocks }
   claim before Flash.read(block, offset, _) {
     block == Flash.read.calls.size and offset == max_node_size(@geometry)
@@ -373,24 +418,24 @@ pub fn Store.last_record(self) -> Record? {
 
   claim if succeeds {
     every Flash.read(_, _, page) returned _ {
-      (record.decode(page)?.sequence else 0) <= (result?.sequence else 0)
+      (record.decode(page)?.sequence else 0) <= (result?.record.sequence else 0)
     }
   }
 
   claim if succeeds and result is some(found) {
-    any Flash.read(_, _, page) returned _ { record.decode(page) == found }
+    any Flash.read(_, _, page) returned _ { record.decode(page) == found.record }
   }
 
-  var page = List.filled(@geometry.page_size, u8(0)), last: Record? = none
+  var page = List.filled(@geometry.page_size, u8(0)), last: Checkpoint? = none
   for block in 0..@geometry.blocks {
     Flash.read(block, max_node_size(@geometry), edit page) catch _ { fail Error.flash_fault }
     found = record.decode(page) else continue
-    highest = last?.sequence else 0
+    highest = last?.record.sequence else 0
 
     // Earlier versions passed over a record that needs mending, and used its number again.
     wins_tie =
       last is not none and found.sequence == highest and record.decode_intact(page) is not none
-    if found.sequence > highest or wins_tie { last = found }
+    if found.sequence > highest or wins_tie { last = Checkpoint { record: found, block } }
   }
 
   last

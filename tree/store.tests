@@ -24,10 +24,10 @@ test "a flipped bit in a node is reported" {
 
 test "the last record is found wherever it is" {
   var store = Store.new()
-  expect store.last_record() is none
+  expect store.last_checkpoint() is none
   for changes in 0..20 {
     root = store.commit(image("root {changes}"), changes)
-    expect store.last_record() == Record { sequence: changes + 1, changes, root }
+    expect store.last_checkpoint()?.record == Record { sequence: changes + 1, changes, root }
     store.release(root.block)
   }
 }
@@ -43,7 +43,8 @@ test "a commit that's cut off counts only if its record landed" {
   Flash.restore_power()
   expect store.write(image("more")) fails :must_reopen
   has_landed = writes == 2 and tear is :half_done | :finished
-  expect store.read((try store.last_record()).root).utf8() == if has_landed { "new" } else { "old" }
+  expect store.read((try store.last_checkpoint()).record.root).utf8()
+    == if has_landed { "new" } else { "old" }
 }
 
 test "an intact record wins over a mended one with the same number" {
@@ -54,5 +55,5 @@ test "an intact record wins over a mended one with the same number" {
   }
 
   for start in [384, 448] { Flash.flip_bit(stale, 8 * start) }
-  expect Store.new().last_record()?.root.block == u32(current)
+  expect Store.new().last_checkpoint()?.record.root.block == u32(current)
 }
