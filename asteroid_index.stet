@@ -201,15 +201,23 @@ pub spec fn Index.lists(self, entries: [Entry], first: Int, end: Int) -> Bool {
 }
 
 // Makes an empty index, which is its first checkpoint. It writes over anything but another index.
-pub fn create(options: Options = Options {}) -> Index fails Error uses Flash {
+// `bad_blocks` is the maker's list of those to set aside from the start.
+pub fn create(options: Options = Options {}, bad_blocks: [Size] = []) -> Index fails Error
+    uses Flash {
   claim if succeeds { result.is_within_cache() }
   claim if succeeds {
     result.is_trusted() and every key: u64 { result.value_of(key) is none }
   }
 
-  var cache = Cache.new(Store.new())
-  if cache.store.last_checkpoint() is not none { fail :already_exists }
+  var store = Store.new()
+  last = store.last_checkpoint(bad_blocks) catch :damaged(_) { fail :already_exists }
+  if last is not none { fail :already_exists }
 
+  // It needs a leaf and a root, and the blocks for deletions and checkpoints.
+  store.exclude(bad_blocks)
+  if store.space.free_count < 2 + space_policy.step_budget(2) { fail :worn_out }
+
+  var cache = Cache.new(store)
   leaf = cache.adopt(Node {})
   var root = cache.adopt(Node { level: 1, children: [:cached(leaf)] })
   prove root.is_sound() and every key: u64 { root.value_of(key) is none }

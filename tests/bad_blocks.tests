@@ -2,23 +2,8 @@ import ../asteroid_index { Entry, Index, Options, create, open }
 import ../flash { Flash, Geometry }
 import ../simulated_flash { Tear }
 import ./aging { aging }
+import ./night { detections, observe }
 import ./model { everything, tiny_blocks }
-
-fn detection(number: Int, value: Int) -> Entry {
-  Entry { key: u64(number) *% 0x9e37_79b9_7f4a_7c15, value: u64(value) }
-}
-
-// Each detection's value is its number, plus `extra`.
-fn observe(edit index: Index, count: Size, extra: Int = 0) {
-  for number in 0..count {
-    entry = detection(number, number + extra)
-    index.insert(entry.key, entry.value)
-  }
-}
-
-fn detections(count: Size) -> List<Entry> {
-  List.filled_by(count, number => detection(number, number)).sorted_by(entry => entry.key)
-}
 
 test "a night carries on past ten blocks that won't erase, and tries each just once" {
   set_time_limit(120s)

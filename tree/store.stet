@@ -69,6 +69,13 @@ pub fn Store.new() -> Store {
   Store { geometry, space: Space.new(geometry.blocks) }
 }
 
+// Sets aside the blocks on the maker's list.
+pub fn Store.exclude(edit self, bad_blocks: [Size]) {
+  if not @space.exclude(bad_blocks, none) or @space.bad_count > @list_capacity() {
+    fail @stop(:worn_out)
+  }
+}
+
 // Sets aside the blocks that a checkpoint lists, and protects that list.
 pub fn Store.restore_list(edit self, last: Checkpoint) {
   if not @space.exclude(last.bad_blocks, last.block) { fail @stop(:damaged(last.block)) }
@@ -397,20 +404,32 @@ pub fn Store.read_unchecked(self, block: Size, offset: Size, edit out: [u8]) {
 // `block` is the one that has the record.
 pub data Checkpoint { record: Record, block: Size, bad_blocks: List<Size> = [] }
 
-pub fn Store.last_checkpoint(self) -> Checkpoint? {
-  var last = try @last_record()
-  if last.block != last.record.root.block { last.bad_blocks = @read_list(last.block) }
-  last
+// A block that can't be read might have a newer checkpoint, unless it's one that is never written.
+// Those are the ones on the saved list, or in `known_bad`.
+pub fn Store.last_checkpoint(self, known_bad: [Size] = []) -> Checkpoint? {
+  var unread = List<Size>()
+  last = @last_record(edit unread)
+  listed = if last is some(found) { @read_list(found) } else { none }
+
+  var excused = Set.of(known_bad)
+  if listed is some(blocks) { excused.extend(blocks) }
+  if unread.any(block => not excused.has(block)) { fail Error.flash_fault }
+
+  checkpoint = try last
+  Checkpoint { ..checkpoint, bad_blocks: listed else fail Error.damaged(checkpoint.block) }
 }
 
-fn Store.read_list(self, block: Size) -> List<Size> {
+// Returns none if the list is damaged.
+fn Store.read_list(self, last: Checkpoint) -> List<Size>? {
+  if last.block == last.record.root.block { return [] }
   var bytes = List.filled(max_node_size(@geometry), u8(0))
-  @read_unchecked(block, 0, edit bytes)
-  bad_list.decode(bytes) else fail Error.damaged(block)
+  @read_unchecked(last.block, 0, edit bytes)
+  bad_list.decode(bytes)
 }
 
-// Reads the last page of every block, to find the record of the last checkpoint.
-fn Store.last_record(self) -> Checkpoint? {
+// Reads the last page of every block, to find the record of the last checkpoint. It adds those that
+// it can't read to `unread`.
+fn Store.last_record(self, edit unread: List<Size>) -> Checkpoint? {
   claim if succeeds { Flash.read.calls.size == @geometry.blocks }
   claim before Flash.read(block, offset, _) {
     block == Flash.read.calls.size and offset == max_node_size(@geometry)
@@ -428,7 +447,11 @@ fn Store.last_record(self) -> Checkpoint? {
 
   var page = List.filled(@geometry.page_size, u8(0)), last: Checkpoint? = none
   for block in 0..@geometry.blocks {
-    Flash.read(block, max_node_size(@geometry), edit page) catch _ { fail Error.flash_fault }
+    Flash.read(block, max_node_size(@geometry), edit page) catch _ {
+      unread.push(block)
+      continue
+    }
+
     found = record.decode(page) else continue
     highest = last?.record.sequence else 0
 
