@@ -1,9 +1,10 @@
+import random
 import ../asteroid_index { Entry, Index, Options, create, open }
 import ../flash { Flash, Geometry }
 import ../simulated_flash { Tear }
 import ./aging { aging }
 import ./night { detections, observe }
-import ./model { everything, tiny_blocks }
+import ./model { Model, Workload, apply_with_checkpoints, changes_for, everything, tiny_blocks }
 
 test "a night carries on past ten blocks that won't erase, and tries each just once" {
   set_time_limit(120s)
@@ -116,5 +117,69 @@ test "a query carries on past a bad block too" {
     Flash.bad_erases = 2
     expect everything(edit index) == detections(300)
     expect index.bad_blocks().size == 2 and index.changes == 300
+  }
+}
+
+// Returns whether each change was accepted, and how many blocks were free after it.
+fn feed_with_reopenings(options: Options, seed: Int) -> List<(Bool, Size)> {
+  var index = create(options), model = Model {}, outcomes = List<(Bool, Size)>()
+  for step, change in changes_for(Workload.all[seed % 5], 800, seed) {
+    is_accepted = apply_with_checkpoints(edit index, change)
+    if is_accepted { model.apply(change) }
+    outcomes.push((is_accepted, index.stats().free_blocks))
+    if step % 200 == 199 {
+      index.checkpoint()
+      index = open(options)
+      expect everything(edit index) == model.entries
+    }
+  }
+
+  outcomes
+}
+
+test "with replacements left, bad blocks change no answer and no refusal" (seed: u16) {
+  set_time_limit(120s)
+  var rng = random.new(seed)
+
+  // These are too full to flush, too full to pour, and roomy.
+  shape = tiny_blocks([16, 55, 100, 400][rng.below(4)])
+  checkpoint_every = if rng.chance(0.5) { some(60) } else { none }
+  options = Options { cache_nodes: [1, 3, 12][rng.below(3)], checkpoint_every, max_bad_blocks: 8 }
+  (healthy, writes) = with Flash = aging(shape) {
+    (feed_with_reopenings(options, seed), Flash.writes)
+  }
+
+  with Flash = aging(shape) {
+    // Some come so close together that a replacement goes bad too.
+    for _ in 0..4 {
+      write = rng.below(writes)
+      Flash.bad_writes.extend([write, write + 1 + rng.below(6)])
+    }
+
+    Flash.tear = Tear.all[rng.below(Tear.all.size)]
+    expect feed_with_reopenings(options, seed) == healthy
+    index = open(options)
+    expect index.bad_blocks() == Flash.known_bad.sorted()
+    expect index.stats().replacements_left == 8 - Flash.known_bad.size
+  }
+}
+
+test "wherever the index wears out, its last checkpoint opens" {
+  set_time_limit(120s)
+  tear = each(Tear.all)
+  options = Options { ..small_options, max_bad_blocks: 1 }
+  for write in 0..150 {
+    with Flash = aging(tiny_blocks(128)) {
+      var index = create(options)
+      (Flash.bad_writes, Flash.tear) = ([Flash.writes + write / 2, Flash.writes + write + 1], tear)
+      expect observe(edit index, 1000) fails :worn_out
+      expect index.checkpoint() fails :must_reopen
+      expect index.stats().bytes_written == Flash.chip.bytes_programmed
+
+      // The record may have landed in the block that went bad.
+      possible = [index.durable_changes, index.changes]
+      index = open(options)
+      expect possible.has(index.changes) and everything(edit index) == detections(index.changes)
+    }
   }
 }

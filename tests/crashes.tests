@@ -1,7 +1,7 @@
 import random
 import splitmix
-import ../asteroid_index { Options, create, open }
-import ../flash { Flash, Geometry }
+import ../asteroid_index { Entry, Options, Positive, create, open }
+import ../flash { BadBlock, Flash, Geometry }
 import ../simulated_flash { Chip, Tear }
 import ../tree/record { Link }
 import ../tree/store { Store }
@@ -23,10 +23,20 @@ type Saboteur {
   shape: Geometry,
   chip: Chip,
   current: Model = Model {},  // The test keeps this up to date.
-  durable: Model? = none,
+  durable: Recovery? = none,
   durable_nodes: List<Written> = [],
+  record_block: Size? = none,
   packed_levels: Set<u32> = Set(),  // Those at which any checkpoint has had a packed node.
+
+  // The chance that a block goes bad at a record's write, and at any other, until `max_bad` have.
+  rng: random.Rng = random.new(0),
+  bad_record_chance: F64 = 0.0,
+  bad_write_chance: F64 = 0.0,
+  max_bad: Size = 0,
+  bad_blocks: List<Size> = [],
 }
+
+data Recovery { entries: List<Entry>, bad_blocks: List<Size> }
 
 data Written { block: Size, level: u32, is_packed: Bool }
 
@@ -45,7 +55,9 @@ Saboteur is Flash {
 }
 
 fn Saboteur.intercept(edit self, block: Size, write: Write, is_record: Bool) {
-  expect @durable_nodes.all(node => node.block != block)
+  expect @durable_nodes.all(node => node.block != block) and @record_block != block
+  expect not @bad_blocks.has(block)
+  next = Recovery { entries: @current.entries, bad_blocks: @bad_blocks.sorted() }
   for tear in Tear.all {
     var torn = copy @chip
     torn.cut_power(0, tear)
@@ -53,12 +65,16 @@ fn Saboteur.intercept(edit self, block: Size, write: Write, is_record: Bool) {
     torn.restore_power()
 
     has_completed = is_record and tear is :half_done | :finished
-    expect recovered(edit torn) == if has_completed { some(@current) } else { @durable }
+    expect recovered(edit torn) == if has_completed { some(next) } else { @durable }
   }
 
-  with Flash = edit @chip { perform(write) }
-  if is_record {
-    @durable = @current
+  chance = if is_record { @bad_record_chance } else { @bad_write_chance }
+  goes_bad = @bad_blocks.size < @max_bad and @rng.chance(chance)
+  tear = if goes_bad { Tear.all[@rng.below(Tear.all.size)] } else { :finished }
+  if goes_bad { @chip.make_bad(block, after_writes: 0, tear) }
+  with Flash = edit @chip { perform(write) } catch BadBlock(_) { @bad_blocks.push(block) }
+  if is_record and tear is :half_done | :finished {
+    (@durable, @record_block) = (next, block)
     @durable_nodes = with Flash = edit @chip {
       checkpoint_nodes() catch e { panic("{e}") }
     }
@@ -67,13 +83,15 @@ fn Saboteur.intercept(edit self, block: Size, write: Write, is_record: Bool) {
       if node.is_packed { @packed_levels.add(node.level) }
     }
   }
+
+  if goes_bad { fail BadBlock {} }
 }
 
-fn recovered(edit chip: Chip) -> Model? {
+fn recovered(edit chip: Chip) -> Recovery? {
   with Flash = edit chip {
     {
       var index = open() catch :no_index { return none }
-      Model { entries: everything(edit index) }
+      Recovery { entries: everything(edit index), bad_blocks: index.bad_blocks() }
     } catch e {
       panic("recovery failed: {e}")
     }
@@ -184,6 +202,39 @@ test "a crash at any write of a pour recovers the last completed checkpoint too"
     index.checkpoint()
     expect index.stats().levels >= 3
   }
+}
+
+test "a crash at any write recovers the last checkpoint and its list, whichever blocks go bad" {
+  set_time_limit(120s)
+  seed = each(0..5)
+
+  // The first flushes, on a chip whose blocks are reused, and the second pours.
+  (blocks, cache_nodes, period) = each((70, 3, Positive(20)), (290, 12, 130))
+  shape = tiny_blocks(blocks)
+  with Flash = Saboteur { shape, chip: Chip.new(shape), rng: random.new(seed), max_bad: 20 } {
+    (Flash.bad_record_chance, Flash.bad_write_chance) = (0.4, 0.02)
+    var index = create(Options { cache_nodes, checkpoint_every: period, max_bad_blocks: 20 })
+    for change in changes_for(Workload.all[seed], 400, seed) {
+      apply(edit index, change) catch :full { continue }
+      Flash.current.apply(change)
+    }
+
+    index.checkpoint()
+    expect Flash.bad_blocks.size >= 3 and open().bad_blocks() == Flash.bad_blocks.sorted()
+  }
+}
+
+test "a feed also resumes after crashes that forget bad blocks" (seed: u16) {
+  set_time_limit(120s)
+  var rng = random.new(seed), chip = Chip.new(tiny_blocks(170))
+  for _ in 0..20 {
+    chip.make_bad(rng.below(170), rng.below(8), Tear.all[rng.below(Tear.all.size)])
+  }
+
+  feed = changes_for(Workload.all[rng.below(Workload.all.size)], 600, seed)
+  options = Options { cache_nodes: 1 + rng.below(6), checkpoint_every: 25, max_bad_blocks: 20 }
+  expect crashes_to_finish(feed, options, 0.02, edit chip, edit rng) > 0
+  with Flash = edit chip { expect open().bad_blocks().size > 0 }
 }
 
 // A node here has up to 170 messages and 13 children, and is packed if it has over 128 entries. Its
