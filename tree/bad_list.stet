@@ -13,18 +13,18 @@ pub fn capacity(size: Size) -> Int { (size - 16) / 8 }
 
 pub fn encode(blocks: [Size]) -> List<u8> {
   claim result.size == 16 + 8 * blocks.size
+  claim decode(result) == blocks
 
   var numbers = List<u8>()
-  for block in blocks { numbers.put_le32(u32(block)) }
+  for done, block in blocks {
+    invariant numbers.size == 4 * done
+    invariant every at in 0..done { numbers.load_le32(4 * at) == blocks[at] }
 
-  var bytes = List<u8>()
-  for _ in 0..2 { bytes.put_le32(u32(blocks.size)) }
-  for _ in 0..2 {
-    bytes.extend(numbers)
-    bytes.put_le32(checksum(numbers))
+    numbers.put_le32(u32(block))
   }
 
-  bytes
+  (count, sum) = (u32(blocks.size).le_bytes(), checksum(numbers).le_bytes())
+  concat([count, count, numbers, sum, numbers, sum])
 }
 
 // Anything may follow the list.
@@ -39,4 +39,4 @@ fn decode_copy(bytes: [u8], which: Size) -> List<Size>? {
 }
 
 // It starts from the size. Otherwise a count that flipped to 0 would pass if block 0 came next.
-fn checksum(numbers: [u8]) -> u32 { crc.crc32c(~u32(numbers.size), numbers) }
+fn checksum(numbers: [u8]) -> u32 { crc.crc32c(~u32.wrap(numbers.size), numbers) }

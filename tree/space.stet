@@ -17,7 +17,6 @@ pub type Space {
   pub readonly blocks: List<Use>,
   pub readonly free_count: Size,  // This leaves out those that are held back.
   pub readonly retired_count: Size = 0,
-
   pub readonly bad_count: Size = 0,
 
   // How many free blocks are held back for those that go bad, and for the list of them. They're no
@@ -30,6 +29,18 @@ pub type Space {
   claim @free_count + @replacements + @held_for_lists == @blocks.count(use => use == :free)
   claim @retired_count == @blocks.count(use => use == :retired)
   claim @bad_count == @blocks.count(use => use == :bad)
+
+  // A block that's set aside stays so, and only a commit lets go of the saved list.
+  claim every method {
+    every block: Int {
+      if (old self).is_bad(block) { @is_bad(block) }
+    }
+  }
+  claim every method except [commit] {
+    every block: Int {
+      if (old self).has_saved_list(block) { @has_saved_list(block) }
+    }
+  }
 
 pub fn Space.new(block_count: Size) -> Space {
   claim every use in result.blocks { use == :free }
@@ -52,7 +63,19 @@ pub spec fn Space.is_bad(self, block: Int) -> Bool {
   0 <= block < @blocks.size and @blocks[block] is :bad
 }
 
+pub spec fn Space.has_saved_list(self, block: Int) -> Bool {
+  0 <= block < @blocks.size and @blocks[block] is :saved_list
+}
+
+// Whether nothing needs a block, and it hasn't been set aside.
+pub spec fn Space.is_free(self, block: Int) -> Bool {
+  0 <= block < @blocks.size and @blocks[block] is :free
+}
+
 pub fn Space.bad_blocks(self) -> List<Size> {
+  claim every block: Size { result.has(block) == @is_bad(block) }
+  claim every at in 1..result.size { result[at - 1] < result[at] }
+
   var found = List<Size>()
   for block, use in @blocks {
     if use is :bad { found.push(block) }
@@ -64,10 +87,12 @@ pub fn Space.bad_blocks(self) -> List<Size> {
 // Sets aside blocks that are known to be bad, and notes which has the saved list of them, if any.
 // Returns false if that leaves no room for the next list.
 pub fn Space.exclude(edit self, bad_blocks: [Size], list_block: Size?) -> Bool {
-  for block in bad_blocks {
-    if @mark(block, :bad) { @bad_count += 1 }
+  claim every block: Int {
+    @protects(block) == (old self).protects(block)
+      and @holds_node(block) == (old self).holds_node(block)
   }
 
+  for block in bad_blocks { _ = @mark(block, :bad) }
   if @bad_count == 0 { return true }
   if list_block is some(block) and not @mark(block, :saved_list) { return false }
   needed = list_blocks - Int(list_block is not none)
@@ -93,9 +118,12 @@ pub fn Space.restore(edit self, block: Size) -> Bool {
 }
 
 fn Space.mark(edit self, block: Size, use: Use) -> Bool {
+  proved require use is :common | :bad | :saved_list
+
   if @blocks.get(block) != :free or @free_count == 0 { return false }
   @blocks[block] = use
   @free_count -= 1
+  if use is :bad { @bad_count += 1 }
   true
 }
 
@@ -115,7 +143,7 @@ pub fn Space.hold_replacements(edit self, wanted: Int, room: Int) {
 
 pub fn Space.allocate(edit self) -> Size {
   require @free_count > 0
-  claim not (old self).protects(result) and not (old self).holds_node(result)
+  claim (old self).is_free(result)
   claim every block: Int {
     @protects(block) == (old self).protects(block)
       and @holds_node(block) == (block == result or (old self).holds_node(block))
@@ -130,6 +158,10 @@ pub fn Space.allocate(edit self) -> Size {
 
 pub fn Space.allocate_for_list(edit self) -> Size {
   require @held_for_lists > 0
+  claim (old self).is_free(result) and @blocks[result] is :new_list
+  claim every block: Int {
+    block == result or @blocks.get(block) == (old @blocks).get(block)
+  }
 
   block = @next_free()
   @blocks[block] = :new_list

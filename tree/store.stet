@@ -1,6 +1,8 @@
 // Puts each node in an erase block of its own, and makes checkpoints durable. No other module
 // writes to the flash.
 
+part proofs/store
+
 import crc
 import ../flash { BadBlock, Fault, Flash, Geometry, erased }
 import ./bad_list
@@ -125,18 +127,44 @@ fn Store.list_capacity(self) -> Int { bad_list.capacity(max_node_size(@geometry)
 pub fn max_node_size(geometry: Geometry) -> Int { geometry.block_size() - geometry.page_size }
 
 // Neither the last checkpoint nor the working tree needs the block, it hasn't been set aside, and
-// no write has failed.
+// the store hasn't failed. Nor has the block gone bad in this call.
 spec fn Store.may_write(self, block: Int) -> Bool {
-  not @space.protects(block)
-    and not @space.holds_node(block)
-    and not @space.is_bad(block)
+  @space.is_free(block)
     and not @has_failed
+    and (every Flash.erase(other) failed _ { other != block })
+    and every Flash.program(other, _, _) failed _ { other != block }
+}
+
+// Whether there's a reason to fail, other than a bad block that had a replacement.
+spec fn Store.may_fail(self, before: Store) -> Bool {
+  before.has_failed
+    or Flash.erase failed Fault(_)
+    or Flash.program failed Fault(_)
+    or @space.bad_count > before.space.bad_count + before.space.replacements
 }
 
 // Every write that has failed so far did so because its block is bad, and that has been set aside.
 spec fn has_set_aside_failures(space: Space) -> Bool {
   (every Flash.erase(block) failed e { e is BadBlock(_) and space.is_bad(block) })
     and every Flash.program(block, _, _) failed e { e is BadBlock(_) and space.is_bad(block) }
+}
+
+spec fn has_no_failures() -> Bool { Flash.erase never failed and Flash.program never failed }
+
+spec fn is_record(page: [u8], expected: Record) -> Bool {
+  opaque
+
+  record.decode(page) == expected
+}
+
+spec fn lists_bad_blocks(bytes: [u8], space: Space) -> Bool {
+  every block: Size { is_listed(bytes, block) == space.is_bad(block) }
+}
+
+spec fn is_listed(bytes: [u8], block: Size) -> Bool {
+  opaque
+
+  bad_list.decode(bytes) is some(listed) and listed.has(block)
 }
 
 spec fn is_page_of(node: [u8], start: Int, page: [u8]) -> Bool {
@@ -165,8 +193,11 @@ pub fn Store.write(edit self, node: Image) -> Link {
   claim before Flash.erase(block) { (old self).may_write(block) }
   claim before Flash.program(block, _, _) { (old self).may_write(block) }
   claim if fails { @has_failed }
+  claim if fails { @may_fail(old self) }
   claim if succeeds {
-    @space.holds_node(result.block) and result.size == node.outline_size
+    @space.holds_node(result.block)
+      and (old @space).is_free(result.block)
+      and result.size == node.outline_size
   }
 
   // It succeeds only once a block has taken all of the node's bytes.
@@ -174,6 +205,7 @@ pub fn Store.write(edit self, node: Image) -> Link {
     last Store.fill(_, block, bytes) returned _ and block == result.block and bytes == node.bytes
   }
 
+  claim if succeeds { @carries_on_from(old self) }
   claim if succeeds { has_set_aside_failures(@space) }
   claim if succeeds {
     @bytes_written == old @bytes_written + Flash.program.calls.sum(call => call.args.bytes.size)
@@ -181,22 +213,54 @@ pub fn Store.write(edit self, node: Image) -> Link {
 
   if @has_failed { fail Error.must_reopen }
   loop {
-    block = @space.allocate()
-    @fill(block, node.bytes) catch BadBlock(_) {
-      @set_aside(block)
-      continue
-    }
+    invariant @carries_on_from(old self) and @space.free_count == old @space.free_count
+    invariant has_set_aside_failures(@space)
+    invariant every other: Int { @space.holds_node(other) == (old @space).holds_node(other) }
+    invariant @bytes_written
+      == old @bytes_written + Flash.program.calls.sum(call => call.args.bytes.size)
 
+    block = @space.allocate()
+    if not @try_fill(block, node.bytes) { continue }
     outline = node.bytes[..node.outline_size]
     return Link { block: u32(block), size: u32(outline.size), checksum: crc.crc32c(0, outline) }
   }
 }
 
+// Returns false if the block goes bad, and is set aside.
+fn Store.try_fill(edit self, block: Size, bytes: [u8]) -> Bool {
+  proved require @is_writing(block)
+  claim before Flash.erase(target) { target == block and has_no_failures() }
+  claim before Flash.program(target, _, _) { target == block and has_no_failures() }
+  claim if succeeds { @has_tried(block, result, old self) } else { @has_stopped(old self) }
+  claim if fails { @may_fail(old self) }
+
+  claim if succeeds {
+    if result { has_no_failures() } else { has_only_gone_bad(block) }
+  }
+
+  claim if succeeds and result {
+    last Store.fill(_, target, written) returned _ and target == block and written == bytes
+  }
+
+  claim if succeeds {
+    @bytes_written == old @bytes_written + Flash.program.calls.sum(call => call.args.bytes.size)
+  }
+
+  @fill(block, bytes) catch BadBlock(_) {
+    @set_aside(block)
+    return false
+  }
+
+  true
+}
+
 // Erases a block, and programs some bytes at its start.
 fn Store.fill(edit self, block: Size, bytes: [u8]) {
+  require bytes.size <= max_node_size(@geometry)
+
   // It succeeds only if the chip did all that it was asked to, starting with the erase.
   claim before Flash.program(target, _, _) { target == block and Flash.erase(block) returned _ }
-  claim if succeeds { Flash.erase never failed and Flash.program never failed }
+  claim if succeeds { has_no_failures() }
 
   // The bytes are programmed a page at a time.
   claim before Flash.program(_, page, part) {
@@ -206,6 +270,19 @@ fn Store.fill(edit self, block: Size, bytes: [u8]) {
   }
 
   claim if succeeds { Flash.program.calls.size * @geometry.page_size >= bytes.size }
+
+  // It stops at the first write that fails, and only a bad block leaves the store usable.
+  claim before Flash.erase(target) {
+    target == block and Flash.erase never called and Flash.program never called
+  }
+
+  claim before Flash.program(_, _, _) { has_no_failures() }
+  claim @has_failed == (old @has_failed or fails Error(_))
+  claim if fails Error(_) { Flash.erase failed Fault(_) or Flash.program failed Fault(_) }
+  claim if fails BadBlock(_) { has_only_gone_bad(block) }
+  claim if not fails Error(_) {
+    @bytes_written == old @bytes_written + Flash.program.calls.sum(call => call.args.bytes.size)
+  }
 
   @erase(block)
   page_size = @geometry.page_size
@@ -242,15 +319,24 @@ pub fn Store.commit(edit self, root_node: Image, changes: Size) -> Link {
   claim before Flash.erase(block) { (old self).may_write(block) }
   claim before Flash.program(block, _, _) { (old self).may_write(block) }
   claim if fails { @has_failed }
+  claim if fails { @may_fail(old self) }
   claim if succeeds { has_set_aside_failures(@space) }
   claim @is_trusted() == (succeeds and (old self).is_trusted())
 
   // The new checkpoint's blocks take the place of the old one's, but only once it has a record.
   claim if succeeds {
     last Flash.program(block, page, bytes) returned _
-      and record.decode(bytes) == Record { sequence: @sequence, changes, root: result }
+      and is_record(bytes, Record { sequence: @sequence, changes, root: result })
       and (block == result.block) == (@space.bad_count == 0)
       and page == @geometry.pages_per_block - 1
+  }
+
+  // That record's block lists every bad one, including any that this call has found.
+  claim if succeeds and @space.bad_count > 0 {
+    last Store.fill(_, block, bytes) returned _
+      and lists_bad_blocks(bytes, @space)
+      and @space.has_saved_list(block)
+      and last Flash.program(block: block) returned _
   }
 
   claim every block: Int {
@@ -263,11 +349,8 @@ pub fn Store.commit(edit self, root_node: Image, changes: Size) -> Link {
   }
 
   var root = @write(root_node)
-  if @space.bad_count == 0 {
-    @write_record(root.block, root, changes) catch BadBlock(_) {
-      @set_aside(root.block)
-      root = @write(root_node)
-    }
+  if @space.bad_count == 0 and not @try_record(root.block, root, changes) {
+    root = @write(root_node)
   }
 
   if @space.bad_count > 0 { @write_list_and_record(root, changes) }
@@ -278,29 +361,75 @@ pub fn Store.commit(edit self, root_node: Image, changes: Size) -> Link {
 // These share a block. So if that goes bad, one replacement does for both, and a record that landed
 // in it all the same keeps its list.
 fn Store.write_list_and_record(edit self, root: Link, changes: Size) {
+  proved require not @has_failed
+  claim before Flash.erase(block) { (old self).may_write(block) }
+  claim before Flash.program(block, _, _) { (old self).may_write(block) }
+  claim if fails { @has_stopped(old self) }
+  claim if fails { @may_fail(old self) }
+  claim if succeeds { has_set_aside_failures(@space) }
+  claim if succeeds {
+    @carries_on_from(old self)
+      and @space.free_count == old @space.free_count
+      and @sequence > old @sequence
+      and every block: Int { @space.holds_node(block) == (old @space).holds_node(block) }
+  }
+
+  claim if succeeds {
+    last Flash.program(block, page, bytes) returned _
+      and is_record(bytes, Record { sequence: @sequence, changes, root })
+      and (old @space).is_free(block)
+      and page == @geometry.pages_per_block - 1
+  }
+
+  claim if succeeds {
+    last Store.fill(_, block, bytes) returned _
+      and lists_bad_blocks(bytes, @space)
+      and @space.blocks.get(block) == :new_list
+      and last Flash.program(block: block) returned _
+  }
+
   loop {
-    if @space.bad_count > @list_capacity() {
-      panic("replacements are limited to what a list holds")
-    }
+    invariant @carries_on_from(old self)
+    invariant has_set_aside_failures(@space)
+    invariant @space.free_count == old @space.free_count and @sequence >= old @sequence
+    invariant every other: Int { @space.holds_node(other) == (old @space).holds_node(other) }
 
     block = @space.allocate_for_list()
-    {
-      @fill(block, bad_list.encode(@space.bad_blocks()))
-      @write_record(block, root, changes)
-    } catch BadBlock(_) {
-      @set_aside(block)
-      continue
-    }
-
-    return
+    prove @carries_on_from(old self) and (old @space).is_free(block)
+    list = bad_list.encode(@space.bad_blocks())
+    prove lists_bad_blocks(list, @space)
+    if @try_fill(block, list) and @try_record(block, root, changes) { return }
   }
 }
 
-// A record may land though its block goes bad, so each attempt takes a higher number.
-fn Store.write_record(edit self, block: Size, root: Link, changes: Size) {
+// Returns false if the block goes bad, and is set aside. The record may land all the same, so each
+// attempt takes a higher number.
+fn Store.try_record(edit self, block: Size, root: Link, changes: Size) -> Bool {
+  proved require @is_writing(block)
+  claim before Flash.program(target, _, _) { target == block and has_no_failures() }
+  claim if succeeds { @has_tried(block, result, old self) } else { @has_stopped(old self) }
+  claim if fails { @may_fail(old self) }
+
+  claim if succeeds {
+    if result { has_no_failures() } else { has_only_gone_bad(block) }
+  }
+
+  claim @sequence == old @sequence + 1
+  claim if succeeds and result {
+    last Flash.program(target, page, bytes) returned _
+      and is_record(bytes, Record { sequence: @sequence, changes, root })
+      and target == block
+      and page == @geometry.pages_per_block - 1
+  }
+
   @sequence += 1
-  page = record.encode(Record { sequence: @sequence, changes, root }, @geometry.page_size)
-  @program(block, @geometry.pages_per_block - 1, page)
+  encoded = record.encode(Record { sequence: @sequence, changes, root }, @geometry.page_size)
+  @program(block, @geometry.pages_per_block - 1, encoded) catch BadBlock(_) {
+    @set_aside(block)
+    return false
+  }
+
+  true
 }
 
 // These two count an attempt on a bad block, as the chip does.
@@ -407,6 +536,12 @@ pub data Checkpoint { record: Record, block: Size, bad_blocks: List<Size> = [] }
 // A block that can't be read might have a newer checkpoint, unless it's one that is never written.
 // Those are the ones on the saved list, or in `known_bad`.
 pub fn Store.last_checkpoint(self, known_bad: [Size] = []) -> Checkpoint? {
+  claim if succeeds {
+    every Flash.read(block, _, _) failed _ {
+      known_bad.has(block) or (result is some(found) and found.bad_blocks.has(block))
+    }
+  }
+
   var unread = List<Size>()
   last = @last_record(edit unread)
   listed = if last is some(found) { @read_list(found) } else { none }
@@ -430,6 +565,7 @@ fn Store.read_list(self, last: Checkpoint) -> List<Size>? {
 // Reads the last page of every block, to find the record of the last checkpoint. It adds those that
 // it can't read to `unread`.
 fn Store.last_record(self, edit unread: List<Size>) -> Checkpoint? {
+  claim every Flash.read(block, _, _) failed _ { unread.has(block) }
   claim if succeeds { Flash.read.calls.size == @geometry.blocks }
   claim before Flash.read(block, offset, _) {
     block == Flash.read.calls.size and offset == max_node_size(@geometry)
