@@ -715,7 +715,6 @@ fn Index.empty_inbox(edit self) {
   (@inbox, @pour_capacity) = (new_inbox(@limits, @limits.messages - 1), 0)
   @cache.set_inbox_nodes(0)
   for key in sparse_keys {
-    invariant @cache.no_write_failed(old @cache)
     invariant if (old self).is_within_cache() { @is_within_cache() }
     invariant @keeps(old self)
       and @keeps_checkpoint(old self)

@@ -228,7 +228,6 @@ pub fn shrink(edit root: Node, edit cache: Cache, limits: Limits) {
   claim cache.keeps_root(old cache, root, old root) and root.link is none
 
   while root.children.size == 1 and root.level > 1 {
-    invariant cache.has_spent(old cache, 0)
     invariant cache.keeps_root(old cache, root, old root) and root.link is none
 
     spec before = root

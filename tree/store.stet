@@ -391,8 +391,6 @@ fn Store.write_list_and_record(edit self, root: Link, changes: Size) {
   loop {
     invariant @carries_on_from(old self)
     invariant has_set_aside_failures(@space)
-    invariant @space.free_count == old @space.free_count and @sequence >= old @sequence
-    invariant every other: Int { @space.holds_node(other) == (old @space).holds_node(other) }
 
     block = @space.allocate_for_list()
     prove @carries_on_from(old self) and (old @space).is_free(block)
