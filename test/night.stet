@@ -81,7 +81,7 @@ fn report_cost(stats: Stats, chip: Chip, geometry: Geometry, count: Size) -> Boo
       a half-full leaf for each insert would be {megabytes(leaf_per_insert)}
       a single page for each insert would be {megabytes(count * geometry.page_size)}
     Erased {stats.blocks_erased.with_commas()} blocks, and each of the {geometry.blocks} at most {erases.max() else 0} times
-    The tree has {geometry.blocks - stats.free_blocks} nodes in {stats.levels} levels, and at most {stats.peak_cached_nodes} were in memory
+    The tree's {stats.levels} levels leave {stats.free_blocks} blocks free, and at most {stats.peak_cached_nodes} nodes were in memory
     """)
   stats.bytes_written * 100 < leaf_per_insert
     and stats.bytes_written == chip.bytes_programmed
