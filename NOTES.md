@@ -8,7 +8,8 @@
 - **Is the block that causes `worn_out` set aside?** Here `bad_blocks()` lists it, so that I know of
   it. No checkpoint can save it, so it's found again after reopening.
 - **Should `create` ignore a record in a block on the maker's list?** Here it fails with
-  `already_exists` if it can read one, since that may be the last checkpoint of a live index.
+  `already_exists` if it can read one, since that may be the last checkpoint of a live index. So to
+  reuse a chip whose old record won't erase, the provider has to fail that block's reads.
 
 ## Rules that must always hold
 1. Every lookup and scan gives what a plain sorted map would, after the same changes. Giving up a
@@ -41,8 +42,7 @@
 - Only a failed erase or program gets a block set aside. A failed read never does.
 - `create` holds back as many replacements as it can, as `open` does. Neither adds any later, when
   deletions free some space.
-- Two more blocks are held back for the saved list, if there's a replacement or a bad block.
-- With a maker's list, `create` needs 8 good blocks.
+- The two blocks for the saved list are only held back if there's a replacement or a bad block.
 - `create` also passes over a block that it can't read if an index on the chip has it on its saved
   list, and so fails with `already_exists`.
 - If the saved list is damaged and some block can't be read, `open` fails with `flash_fault`.
@@ -82,8 +82,8 @@
   `needs_checkpoint` instead, and may do so again after one.
 - A deleted span's space comes back when its deletion reaches the leaves, or when space is short.
   While the flash is full, each deletion may write a leaf.
-- Some blocks are held back so that deletions and checkpoints always fit: 10 for a tree of 2 levels,
-  24 for 4 and 34 for 5. A tree whose root is about to split counts as a level taller.
+- Inserts leave some blocks free so that deletions and checkpoints always fit: 10 for a tree of 2
+  levels, 24 for 4 and 34 for 5. A tree whose root is about to split counts as a level taller.
 - Leaves are seldom full, so allow 40 bytes for an entry of 16. A leaf that deletions leave under
   half full is merged with a neighbor if they fit. Packing saves writes and not blocks, and just how
   many entries fit depends on how they arrived.

@@ -33,7 +33,7 @@ fn main() {
 
 | Call | What it does |
 |-|-|
-| `create(options)`, `open(options)` | Makes an empty index, or recovers the last checkpoint. Use one index at a time on a chip. |
+| `create(options, bad_blocks)`, `open(options)` | Makes an empty index, or recovers the last checkpoint. Use one index at a time on a chip. |
 | `insert(key, value)` | Sets a key's value. |
 | `delete_range(first, last)` | Deletes a span of keys, with one message. |
 | `get(key)` | Returns a key's value, or none. |
@@ -42,16 +42,58 @@ fn main() {
 | `checkpoint()` | Makes every change so far durable. |
 | `give_up(block)` | Drops a damaged node, and returns the `Span` of keys that it covered, or none. |
 | `changes`, `durable_changes` | Count the changes so far, and those in the last checkpoint. After `open`, resume your feed from `changes`. |
-| `stats()` | Reports bytes written, blocks erased, free blocks and the cache's size. |
+| `bad_blocks()` | Returns the blocks that have been set aside, in rising order. |
+| `stats()` | Reports bytes written, blocks erased, free blocks, replacements left and the cache's size. |
 
-`Options` has `cache_nodes` (64, about 8 MiB) and `checkpoint_every` (250,000 changes, or none to
-checkpoint only when you ask). A change that fails wasn't made. tree/errors.stet lists the failures.
+`Options` has `cache_nodes` (64, about 8 MiB), `checkpoint_every` (250,000 changes, or none to
+checkpoint only when you ask) and `max_bad_blocks` (one in 50 of the chip's). A change that fails
+wasn't made. tree/errors.stet lists the failures.
 
 `Flash` is a port with NAND's rules, so you can provide your own. `Chip` simulates one, and can
-count erases, flip bits and lose power in the middle of a write. demo/main.stet shows a night with
-a cloud and a power cut:
+count erases, flip bits, have bad blocks and lose power in the middle of a write. demo/main.stet
+shows a night with a cloud and a power cut:
 
     stet build demo/main.stet -o tmp/demo && tmp/demo
+
+## Bad blocks
+When an erase or a program fails because its block is bad, have your provider `fail BadBlock {}`,
+from the `flash` module, and not `Fault {}`. The index sets that block aside and does the write
+elsewhere, and your call carries on. Give `create` the maker's list, if you have one:
+
+```stet
+var chip = Chip.new(Geometry { blocks: 256 })
+chip.make_unreadable(7)  // The maker knows of this one.
+chip.make_bad(2, after_writes: 1, tear: :half_done)  // This one erases, and then fails.
+
+with Flash = edit chip {
+  var index = create(Options { max_bad_blocks: 8 }, bad_blocks: [7])
+  index.insert(1, 10)
+  index.checkpoint()
+
+  index = open(Options { max_bad_blocks: 8 })
+  expect index.bad_blocks() == [2, 7] and index.stats().replacements_left == 6
+}
+```
+
+- **Replacements.** `max_bad_blocks`, less the blocks already set aside, are held back, so even a
+  full flash survives that many. The option isn't saved, so give it to `open` too. If the flash is
+  too full, fewer are held, as `replacements_left` shows. `free_blocks` leaves them out, along with
+  two blocks for the list of bad ones.
+- **The saved list.** Each checkpoint saves the list, and a listed block is never written again. A
+  crash may forget those found since, which are then found again. Once there's a list, each
+  checkpoint erases one more block to write it. It survives a flipped bit. Worse may stop `open`.
+- **Blocks that can't be read** don't stop `open` if they're on the saved list, or `create` if
+  they're on the maker's. Any other is a `flash_fault`, since it might hold a newer checkpoint. So
+  to tell whether such a chip is blank, try `create` and catch `already_exists`.
+- **`worn_out`** means that a block went bad with no replacement left. `stats` and `bad_blocks`
+  still work, and other calls fail with `must_reopen`. The last checkpoint is safe. To carry on,
+  open it with a larger `max_bad_blocks`, and resume your feed from `changes`. If that shows no
+  replacements left, the flash has no room for any. `create` also fails this way if the maker's
+  list leaves under 8 good blocks.
+
+**The list has to fit in one block,** twice over. That's (block size − page size − 16) / 8 bad
+blocks: 16,126 with the default geometry, and 46 with four pages of 128 bytes. A larger
+`max_bad_blocks` counts as that many, and a longer maker's list fails with `worn_out`.
 
 ## Carrying on after `damaged`
 A call that needs a damaged node fails with `damaged(block)`. That loses nothing, and trying it
@@ -122,14 +164,14 @@ way, and checks the recovered index against a plain list:
   allows. The values above are row numbers, and random ones would take half as much again.
 - A query reads only a node's outline and the chunks that it needs, until that node is busy enough
   to cache.
-- Free blocks are used in turn, and a checkpoint's record goes in its root's block, so no fixed
-  block wears out first. Nodes that never change aren't moved, and `open` reads one page of every
-  block.
+- Free blocks are used in turn, and a checkpoint's record goes in its root's block, or with its list
+  of bad blocks, so no fixed block wears out first. Nodes that never change aren't moved, and `open`
+  reads one page of every block.
 
 ## What's proved, and what's tested
 The proofs are about calls that return or fail, so they don't rule out a panic. Nor do they say that
-a call succeeds, which is only tested. Those about what the index holds last until a write fails,
-and take two things on trust:
+a call succeeds, which is only tested. Those about what the index holds last until a write fails
+for good, with `flash_fault` or `worn_out`, and take two things on trust:
 - Bytes that are read from a node's block, and pass their checksum, are the ones written there.
 - The record that `open` finds is the last checkpoint's.
 
@@ -155,12 +197,19 @@ Proved:
 - **Checkpoints come when they should.** No insert or deletion leaves more than `checkpoint_every`
   changes waiting for one, though `give_up` may. With that turned off, only a call of `checkpoint`
   makes one.
-- **A failed write is never hidden.** If an erase or a program fails, so does that call, and every
-  later one on that index but `stats`.
+- **A failed write is never hidden.** If an erase or a program fails, either its block is bad, and
+  is set aside while the write is done elsewhere, or that call fails, and so does every later one on
+  that index but `stats` and `bad_blocks`.
+- **A write only fails for a `Fault`, or for a bad block with no replacement left.** Going round a
+  bad block changes no value, and takes none of the free blocks.
+- **A block that's set aside stays so, and that index never erases or programs it again.** A
+  checkpoint that writes a record puts the whole list in the same block first, with any that it
+  found itself, and that index doesn't write over it before its next record. `open` passes over no
+  failed read of a record's page, unless its block is on the list that it found.
 - **The last checkpoint's blocks are never erased or programmed.** The marked blocks are exactly
   those of its tree, after `open` too, and any that `give_up` has had to strand (see NOTES.md). The
-  marks are lifted only once the write of a new record has succeeded. After a write fails, that
-  index writes nothing more. `open` writes nothing.
+  marks are lifted only once the write of a new record has succeeded. After a write fails for
+  good, that index writes nothing more. `open` writes nothing.
 - **An eviction or a checkpoint always has a free block for each node that it writes.** A flush, a
   reclaiming step and the merges after a pour each keep to their budget. A pour's own budget isn't
   proved.
@@ -172,6 +221,11 @@ Proved:
 Only tested:
 - A crash recovers exactly the last completed checkpoint. Tests tear every write of several runs in
   four ways, with plain nodes and with packed ones at every level, and recover from each.
+- So it does whichever blocks go bad, even if a record lands whole in one. `open` then sets aside
+  the blocks on that checkpoint's list, and protects the list. `create` sets aside the maker's.
+- The right number of replacements is held back, the list always has a block and fits it, and a
+  flipped bit in it is harmless. With replacements left, a chip with bad blocks accepts and refuses
+  the same changes as a healthy one.
 - A pour never needs more blocks than were kept for it, even into a tree whose every node is full.
   That needs the count of nodes at each level to be right, which is also only tested. So is
   its having enough left after `give_up` has used some, for a node that stopped it.
@@ -182,11 +236,12 @@ Only tested:
 - Once the nodes that failures name have been given up, a checkpoint succeeds, and saves every
   change since the damage. The blocks under those nodes come back.
 - The wear, including that of an insert which has to reclaim space and of retries after `damaged`,
-  and that `bytes_written` equals the chip's own count.
+  and that `bytes_written` and `blocks_erased` equal the chip's own counts, with bad blocks too.
 - An index in the first format still opens.
 
 Checked at run time:
-- Each outline's and chunk's checksum as it's read, a node's level, the order of the keys that are
-  read, and that a recovered tree uses no block twice and leaves one free. These fail as `damaged`.
+- Each outline's, chunk's and list's checksum as it's read, a node's level, the order of the keys
+  that are read, and that a recovered tree uses no block twice and leaves one free. These fail as
+  `damaged`.
 - That a node fits its block, that a pour leaves a block for the root, and any index or sum that the
   compiler couldn't prove safe. These panic, and the last checkpoint is still there to open.

@@ -126,3 +126,18 @@ test "eight good blocks make an index that refuses only inserts" {
     expect everything(edit index) == model.entries and index.bad_blocks() == first_blocks(bad)
   }
 }
+
+test "the README's example" {
+  var chip = Chip.new(Geometry { blocks: 256 })
+  chip.make_unreadable(7)                              // The maker knows of this one.
+  chip.make_bad(2, after_writes: 1, tear: :half_done)  // This one erases, and then fails.
+
+  with Flash = edit chip {
+    var index = create(Options { max_bad_blocks: 8 }, bad_blocks: [7])
+    index.insert(1, 10)
+    index.checkpoint()
+
+    index = open(Options { max_bad_blocks: 8 })
+    expect index.bad_blocks() == [2, 7] and index.stats().replacements_left == 6
+  }
+}
