@@ -535,6 +535,10 @@ pub data Checkpoint { record: Record, block: Size, bad_blocks: List<Size> = [] }
 // Those are the ones on the saved list, or in `known_bad`.
 pub fn Store.last_checkpoint(self, known_bad: [Size] = []) -> Checkpoint? {
   claim if succeeds {
+    last Store.last_record returned found and found?.record == result?.record
+  }
+
+  claim if succeeds {
     every Flash.read(block, _, _) failed _ {
       known_bad.has(block) or (result is some(found) and found.bad_blocks.has(block))
     }
