@@ -1,15 +1,14 @@
 # Notes
 
 ## Open questions about the spec
-- **Which blocks do "deletions and checkpoints need"?** Here `open` leaves the least with which they
-  always work: 4 for a tree of 2 levels, 14 for 4 and 22 for 5. So even a chip that was filled with
-  no replacements gets some. The price is that, until space comes back, each deletion there may take
-  a checkpoint.
-- **Is the block that causes `worn_out` set aside?** Here `bad_blocks()` lists it, so that I know of
-  it. No checkpoint can save it, so it's found again after reopening.
-- **Should `create` ignore a record in a block on the maker's list?** Here it fails with
-  `already_exists` if it can read one, since that may be the last checkpoint of a live index. So to
-  reuse a chip whose old record won't erase, the provider has to fail that block's reads.
+- **Should `replace` go ahead if the saved list of bad blocks is damaged?** Here it fails as
+  `damaged`, naming the list's block, since it couldn't keep rule 12. If I put that block on the
+  maker's list, it goes ahead, with my list in place of the lost one.
+- **Should `replace` write over the old index if the maker's list leaves no room beside it?** Here
+  it keeps rule 4, and fails with `worn_out`. That's with fewer than four good blocks to spare.
+- **Are the nodes under a damaged outline still "the last checkpoint's space"?** Nothing says where
+  they are, and the ticket wants `replace` to work there. So it takes blocks that are blank or have
+  an older record, and only if those run out, others that may hold such a node.
 
 ## Rules that must always hold
 1. Every lookup and scan gives what a plain sorted map would, after the same changes. Giving up a
@@ -17,7 +16,8 @@
 2. A range deletion hides all that I inserted there before it, and nothing that I insert after it.
 3. After a crash at any point, I get back exactly the last completed checkpoint. One has completed
    once its record is on the flash, even if the power fails before the call returns.
-4. The last checkpoint's space isn't erased or written until another checkpoint is durable.
+4. The last checkpoint's space isn't erased or written until another checkpoint is durable, even by
+   `replace`, as far as that space can be found.
 5. The cache stays within its bound, however large the index grows, and after a refused change too.
 6. Scattered inserts write far fewer bytes than a leaf each would, and the count that I'm told is
    true.
@@ -35,6 +35,8 @@
 13. Whichever blocks go bad, and whenever the power fails, I get back exactly the last completed
     checkpoint. A record that lands whole counts, even if its block went bad at that write.
 14. `open` never passes over a block that it can't read, unless that's on the saved list.
+15. Once an index has been replaced, none of its entries ever appears again.
+16. Without `replace`, `create` never harms an index.
 
 ## Other rules that a user would notice
 - A detection is a 64-bit key and a 64-bit value, such as its row in a catalog. The survey lays out
@@ -42,9 +44,14 @@
 - Only a failed erase or program gets a block set aside. A failed read never does.
 - `create` holds back as many replacements as it can, as `open` does. Neither adds any later, when
   deletions free some space.
+- `open` leaves the least with which deletions and checkpoints always work: 4 blocks for a tree of
+  2 levels, 14 for 4 and 22 for 5. So even a chip that was filled with no replacements gets some.
+  Until space comes back, each deletion there may take a checkpoint.
+- `bad_blocks()` lists the block that caused `worn_out`. No checkpoint can save it, so it's found
+  again after reopening.
 - The two blocks for the saved list are only held back if there's a replacement or a bad block.
 - `create` also passes over a block that it can't read if an index on the chip has it on its saved
-  list, and so fails with `already_exists`.
+  list.
 - If the saved list is damaged and some block can't be read, `open` fails with `flash_fault`.
 - A range whose first key is above its last is empty. Deleting it still counts as a change.
 - A call may hold a few nodes beyond `cache_nodes`, at most the square of the tree's levels. While
@@ -89,4 +96,8 @@
   many entries fit depends on how they arrived.
 - After `worn_out`, or a write that fails for another reason than a bad block, every call but
   `stats` and `bad_blocks` fails with `must_reopen`. After a failed read, the index carries on.
-- `create` refuses a chip that has an index, and writes over anything else.
+- Without `replace`, `create` refuses a chip that has an index, and writes over anything else. A
+  record that it can read counts even in a block on the maker's list, since that may be the last
+  checkpoint of a live index. `replace` is the way to reuse a chip whose old record won't erase.
+- A new index keeps the saved list of the one that it replaces, and adds the maker's list to it.
+- A crash during `replace` leaves the old index's last checkpoint, or the new empty one.
