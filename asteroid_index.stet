@@ -16,6 +16,7 @@ import ./tree/inbox { Inbox }
 import ./tree/layout
 import ./tree/messages { all_keys }
 import ./tree/node { Limits, Node }
+import ./tree/outgoing
 import ./tree/pour { pour }
 import ./tree/query
 import ./tree/reclaim
@@ -200,22 +201,31 @@ pub spec fn Index.lists(self, entries: [Entry], first: Int, end: Int) -> Bool {
     }
 }
 
-// Makes an empty index, which is its first checkpoint. It writes over anything but another index.
+// Makes an empty index, which is its first checkpoint. It writes over anything but another index,
+// unless `replace` is on. Even then, a crash leaves the old one whole until the new one is durable.
 // `bad_blocks` is the maker's list of those to set aside from the start.
-pub fn create(options: Options = Options {}, bad_blocks: [Size] = []) -> Index fails Error
-    uses Flash {
+pub fn create(
+  options: Options = Options {},
+  bad_blocks: [Size] = [],
+  replace: Bool = false,
+) -> Index fails Error uses Flash {
   claim if succeeds { result.is_within_cache() }
   claim if succeeds {
     result.is_trusted() and every key: u64 { result.value_of(key) is none }
   }
 
   var store = Store.new()
-  last = store.last_checkpoint(bad_blocks) catch :damaged(_) { fail :already_exists }
-  if last is not none { fail :already_exists }
+  last = store.last_checkpoint(bad_blocks) catch :damaged(block) {
+    fail if replace { Error.damaged(block) } else { Error.already_exists }
+  }
+
+  if last is not none and not replace { fail :already_exists }
 
   // It needs a leaf and a root, and the blocks for deletions and checkpoints.
-  store.exclude(bad_blocks)
+  store.exclude(bad_blocks + (last?.bad_blocks else []))
   if store.space.free_count < 2 + space_policy.step_budget(2) { fail :worn_out }
+  if last is some(found) { outgoing.supersede(found, edit store) }
+  if store.space.free_count < 2 { fail :worn_out }
 
   var cache = Cache.new(store)
   leaf = cache.adopt(Node {})
@@ -223,6 +233,10 @@ pub fn create(options: Options = Options {}, bad_blocks: [Size] = []) -> Index f
   prove root.is_sound() and every key: u64 { root.value_of(key) is none }
   hold_replacements(options, root, edit cache)
   cache.checkpoint(edit root, 0)
+  if last is not none {
+    hold_replacements(options, root, edit cache)  // The old index may have left no room for some.
+  }
+
   cache.trim(edit root, options.cache_nodes)
   Index.of(options, cache, root, 0)
 }
@@ -256,10 +270,12 @@ fn recover(options: Options, saved: ProofOnly<Node>) -> Index fails Error {
   Index.of(options, cache, root, last.record.changes)
 }
 
-// Holds back as many as leave the blocks that deletions and checkpoints need.
+// Holds back as many as leave the blocks that deletions and checkpoints need. An outgoing index's
+// blocks count toward those, since they'll be free by then.
 fn hold_replacements(options: Options, root: Node, edit cache: Cache) {
   max_bad_blocks = options.max_bad_blocks else cache.store.geometry.blocks / 50
-  cache.hold_replacements(max_bad_blocks, needed: space_policy.step_budget(Int(root.level) + 1))
+  needed = space_policy.step_budget(Int(root.level) + 1) - cache.store.space.retired_count
+  cache.hold_replacements(max_bad_blocks, max(needed, 1))
 }
 
 fn Index.of(options: Options, take cache: Cache, take root: Node, changes: Size) -> Index {

@@ -6,6 +6,7 @@ pub type Use =
   | fresh       // Only the working tree uses it.
   | common      // The working tree and the last checkpoint both use it.
   | retired     // Only the last checkpoint uses it.
+  | outgoing    // The last checkpoint of an index that's being replaced uses it.
   | bad         // It has been set aside for good.
   | new_list    // The next checkpoint's list of bad blocks is being written to it.
   | saved_list  // It has the last checkpoint's.
@@ -15,8 +16,8 @@ const list_blocks = 2
 
 pub type Space {
   pub readonly blocks: List<Use>,
-  pub readonly free_count: Size,  // This leaves out those that are held back.
-  pub readonly retired_count: Size = 0,
+  pub readonly free_count: Size,         // This leaves out those that are held back.
+  pub readonly retired_count: Size = 0,  // This includes the outgoing ones.
   pub readonly bad_count: Size = 0,
 
   // How many free blocks are held back for those that go bad, and for the list of them. They're no
@@ -27,10 +28,11 @@ pub type Space {
 }
   claim @next <= @blocks.size
   claim @free_count + @replacements + @held_for_lists == @blocks.count(use => use == :free)
-  claim @retired_count == @blocks.count(use => use == :retired)
+  claim @retired_count == @blocks.count(use => use == :retired or use == :outgoing)
   claim @bad_count == @blocks.count(use => use == :bad)
 
-  // A block that's set aside stays so, and only a commit lets go of the saved list.
+  // A block that's set aside stays so, and only a commit lets go of the saved list, or of an
+  // index that's being replaced.
   claim every method {
     every block: Int {
       if (old self).is_bad(block) { @is_bad(block) }
@@ -39,6 +41,11 @@ pub type Space {
   claim every method except [commit] {
     every block: Int {
       if (old self).has_saved_list(block) { @has_saved_list(block) }
+    }
+  }
+  claim every method except [commit] {
+    every block: Int {
+      if (old self).is_outgoing(block) { @is_outgoing(block) }
     }
   }
 
@@ -65,6 +72,10 @@ pub spec fn Space.is_bad(self, block: Int) -> Bool {
 
 pub spec fn Space.has_saved_list(self, block: Int) -> Bool {
   0 <= block < @blocks.size and @blocks[block] is :saved_list
+}
+
+pub spec fn Space.is_outgoing(self, block: Int) -> Bool {
+  0 <= block < @blocks.size and @blocks[block] is :outgoing
 }
 
 // Whether nothing needs a block, and it hasn't been set aside.
@@ -117,13 +128,27 @@ pub fn Space.restore(edit self, block: Size) -> Bool {
   true
 }
 
+// Keeps the blocks of an index that's being replaced from being written until the next commit.
+// Returns false if they don't fit beside those that are held back. Allocation will go on from the
+// last of them.
+pub fn Space.keep_outgoing(edit self, blocks: [Size]) -> Bool {
+  for block in blocks {
+    if @blocks.get(block) != :free { continue }
+    if not @mark(block, :outgoing) { return false }
+    @next = block + 1
+  }
+
+  true
+}
+
 fn Space.mark(edit self, block: Size, use: Use) -> Bool {
-  proved require use is :common | :bad | :saved_list
+  proved require use is :common | :outgoing | :bad | :saved_list
 
   if @blocks.get(block) != :free or @free_count == 0 { return false }
   @blocks[block] = use
   @free_count -= 1
   if use is :bad { @bad_count += 1 }
+  if use is :outgoing { @retired_count += 1 }
   true
 }
 
@@ -221,8 +246,8 @@ pub fn Space.commit(edit self) {
 }
 
 table after_checkpoint(use: Use) -> Use {
-  :fresh or :common                => :common
-  :free or :retired or :saved_list => :free
-  :new_list                        => :saved_list
-  :bad                             => :bad
+  :fresh or :common => :common
+  :free or :retired or :outgoing or :saved_list => :free
+  :new_list         => :saved_list
+  :bad              => :bad
 }

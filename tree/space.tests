@@ -20,3 +20,12 @@ test "a checkpoint's block comes free only at the next checkpoint" {
   space.commit()
   expect space.allocate() == first
 }
+
+test "an outgoing index's blocks come free at the first checkpoint, and not before" {
+  var space = Space.new(5)
+  expect space.keep_outgoing([3, 0, 2, 2]) and space.free_count == 2
+  expect space.allocate() == 4 and space.allocate() == 1
+
+  space.commit()
+  expect space.free_count == 3 and space.allocate() == 2
+}

@@ -116,9 +116,17 @@ pub fn Store.restore(edit self, last: Record, blocks: [Size]) {
   @sequence = last.sequence
 }
 
+// Readies a new index to replace the one whose last checkpoint is in these blocks. Its records
+// stay on the flash, so the new ones have to take higher numbers.
+pub fn Store.supersede(edit self, last: Record, blocks: [Size]) {
+  if not @space.keep_outgoing(blocks) { fail @stop(:worn_out) }
+  @sequence = last.sequence
+}
+
 // Holds back enough replacements for this many bad blocks in all, or what fits in `room` blocks.
 pub fn Store.hold_replacements(edit self, max_bad_blocks: Size, room: Int) {
-  @space.hold_replacements(min(max_bad_blocks, @list_capacity()) - @space.bad_count, room)
+  wanted = min(max_bad_blocks, @list_capacity()) - @space.bad_count - @space.replacements
+  @space.hold_replacements(wanted, room)
 }
 
 fn Store.list_capacity(self) -> Int { bad_list.capacity(max_node_size(@geometry)) }

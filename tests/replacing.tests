@@ -1,0 +1,140 @@
+// Starting afresh on a chip that has an index.
+
+import ../asteroid_index { Entry, Index, Options, create, open }
+import ../flash { Flash, Geometry }
+import ../simulated_flash { Chip }
+import ../tree/store { Store }
+import ./model { everything, tiny_blocks }
+import ./night { observe }
+
+with Flash = Chip.new(Geometry { blocks: 256 })
+
+fn expect_empty(edit index: Index, free_blocks: Size, replacements_left: Size) {
+  expect everything(edit index).is_empty() and index.changes == 0 and index.durable_changes == 0
+  expect index.stats().free_blocks == free_blocks
+  expect index.stats().replacements_left == replacements_left
+}
+
+fn expect_only(key: u64, value: u64) {
+  var index = open()
+  expect everything(edit index) == [Entry { key, value }] and index.changes == 1
+}
+
+test "a night's index is replaced only on request, and for a few erases" {
+  set_time_limit(120s)
+  var index = create()
+  observe(edit index, 800_000)
+  index.checkpoint()
+
+  (erases, bytes) = (Flash.erase_counts().sum(), Flash.bytes_programmed)
+  expect create() fails :already_exists
+  expect Flash.erase_counts().sum() == erases and Flash.bytes_programmed == bytes
+
+  index = create(replace: true)
+  expect Flash.erase_counts().sum() - erases <= 6
+  expect index.stats().blocks_erased == Flash.erase_counts().sum() - erases
+  expect index.stats().bytes_written == Flash.bytes_programmed - bytes
+  expect_empty(edit index, 247, 5)
+  index = open()
+  expect_empty(edit index, 247, 5)
+}
+
+test "none of the old index's many records is taken for the new one's" {
+  with Flash = Chip.new(Geometry { blocks: 64 }) {
+    var index = create()
+    for key in 0..200 {
+      index.insert(u64(key), u64(key))
+      index.checkpoint()
+    }
+
+    index = create(replace: true)
+    index.insert(7, 70)
+    index.checkpoint()
+    index.insert(8, 80)
+    expect_only(7, 70)
+  }
+}
+
+// Inserts keys from 0 up, each its own value if none is given, and saves as many as fit.
+fn fill(edit index: Index, value: u64? = none) {
+  loop {
+    key = u64(index.changes)
+    index.insert(key, value else key) catch :full { break }
+  }
+
+  index.checkpoint()
+}
+
+test "a full chip takes as much again" {
+  set_time_limit(120s)
+  var index = create()
+  fill(edit index)
+  expect index.changes == 1_616_812
+
+  index = create(replace: true)
+  fill(edit index, 1)
+  expect index.changes == 1_616_812
+
+  index = open()
+  entries = everything(edit index)
+  expect entries.size == 1_616_812 and entries.all(entry => entry.value == 1)
+}
+
+test "an index whose root is damaged can be replaced" {
+  var index = create()
+  for key in 0..100_000 { index.insert(u64(key), u64(key)) }
+  index.checkpoint()
+  Flash.flip_bit(15, 80)
+  expect open() fails :damaged(15)
+
+  index = create(replace: true)
+  index.insert(1, 10)
+  index.checkpoint()
+  expect_only(1, 10)
+}
+
+test "on a blank chip, replace makes no difference" {
+  with Flash = Chip.new(Geometry { blocks: 64 }) {
+    var index = create(replace: true)
+    expect index.stats().blocks_erased == 2
+    expect_empty(edit index, 59, 1)
+  }
+}
+
+test "an index whose record is in a block on the maker's list can be replaced" {
+  with Flash = Chip.new(Geometry { blocks: 64 }) {
+    var index = create()
+    index.insert(1, 10)
+    index.checkpoint()
+    expect Store.new().last_checkpoint()?.block == 2
+    expect create(bad_blocks: [2]) fails :already_exists
+
+    index = create(bad_blocks: [2], replace: true)
+    index.insert(5, 50)
+    index.checkpoint()
+    expect_only(5, 50)
+    expect open().bad_blocks() == [2]
+  }
+}
+
+test "whatever the options, the new index has the room of one on a blank chip" {
+  set_time_limit(120s)
+  (blocks, is_full) = (each(8, 9, 12, 30, 90), each(false, true))
+  options = Options { cache_nodes: 1, max_bad_blocks: each(0, 3, 1000) }
+  blank = with Flash = Chip.new(tiny_blocks(blocks)) { create(options).stats() }
+  with Flash = Chip.new(tiny_blocks(blocks)) {
+    var index = create(Options { max_bad_blocks: each(0, 1000) })
+    if is_full { fill(edit index) }
+    index = create(options, replace: true)
+    expect index.stats().blocks_erased <= 6 and index.stats().cached_nodes == 1
+    expect_empty(edit index, blank.free_blocks, blank.replacements_left)
+  }
+}
+
+test "replacing again and again wears the blocks evenly" {
+  with Flash = Chip.new(tiny_blocks(16)) {
+    for _ in 0..160 { _ = create(replace: true) }
+    erases = Flash.erase_counts()
+    expect (try erases.max()) - (try erases.min()) <= 1
+  }
+}

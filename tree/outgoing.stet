@@ -1,0 +1,30 @@
+// Finds the blocks of an index that's being replaced, which a crash has to leave as they were.
+
+import ./record { Link }
+import ./store { Checkpoint, Store }
+import ./stored { read_outline }
+
+// Readies a new store to make the checkpoint that comes after another index's last.
+pub fn supersede(last: Checkpoint, edit store: Store) {
+  var search = Search { reader: Store.new() }
+  search.add_below(last.record.root)
+
+  // These two come last, so that wear goes on from where it had got to.
+  store.supersede(last.record, search.found.keys() + [Size(last.record.root.block), last.block])
+}
+
+type Search {
+  reader: Store,  // What this reads goes into no tree, so the new index needn't trust it.
+  found: Set<Size> = Set(),
+}
+
+// Adds the blocks of the nodes under an interior one, but for those under a damaged outline.
+fn Search.add_below(edit self, link: Link) {
+  outline = read_outline(edit @reader, link) catch :damaged(_) { return }
+  for index in 0..outline.child_count {
+    child = outline.child(index)
+
+    // allow(may-not-terminate): each call is for a block that hadn't been found.
+    if @found.add(child.link.block) and child.level > 0 { @add_below(child.link) }
+  }
+}
