@@ -274,3 +274,45 @@ test "so does a feed of packed nodes that resumes after each of many crashes" (s
   expect crashes_to_finish(detections(3000), options, 0.001, edit chip, edit rng) > 0
   with Flash = edit chip { expect checkpoint_nodes().any(node => node.is_packed) }
 }
+
+test "a crash at any write of a replacement leaves the old checkpoint, or else an empty index" {
+  set_time_limit(120s)
+
+  // The first two chips fill up, and the blocks of all three are reused.
+  (blocks, seed, has_bad_blocks) = (each(20, 40, 80), each(0..4), each(false, true))
+  shape = tiny_blocks(blocks)
+  options = Options { cache_nodes: 3, checkpoint_every: 40, max_bad_blocks: 6 }
+  var chip = Chip.new(shape)
+  with Flash = edit chip {
+    var index = create(options, if seed % 2 == 0 { [] } else { [5] })
+    for change in changes_for(Workload.all[seed], 600, seed) {
+      apply(edit index, change) catch :full { continue }
+    }
+
+    index.checkpoint()
+    expect index.stats().blocks_erased > blocks
+  }
+
+  durable = try recovered(edit chip)
+  (durable_nodes, last) = with Flash = edit chip {
+    (checkpoint_nodes(), try Store.new().last_checkpoint())
+  }
+
+  with Flash = Saboteur { shape, chip, durable, durable_nodes, record_block: last.block } {
+    (Flash.bad_blocks, Flash.rng) = (durable.bad_blocks, random.new(seed))
+    if has_bad_blocks {
+      (Flash.max_bad, Flash.bad_record_chance, Flash.bad_write_chance) = (6, 0.7, 0.3)
+    }
+
+    var index = create(options, replace: true)
+    expect index.bad_blocks() == Flash.bad_blocks.sorted()
+    expect index.stats().replacements_left == 6 - Flash.bad_blocks.size
+
+    for change in changes_for(:scattered, 60, 9) {
+      apply(edit index, change) catch :full { continue }
+      Flash.current.apply(change)
+    }
+
+    index.checkpoint()
+  }
+}
