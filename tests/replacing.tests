@@ -4,8 +4,10 @@ import ../asteroid_index { Entry, Index, Options, create, open }
 import ../flash { Flash, Geometry }
 import ../simulated_flash { Chip }
 import ../tree/store { Store }
+import ./aging { aging }
 import ./model { everything, tiny_blocks }
-import ./night { observe }
+import ./night { detections, observe }
+import ./saved_tree { saved_nodes }
 
 with Flash = Chip.new(Geometry { blocks: 256 })
 
@@ -136,5 +138,115 @@ test "replacing again and again wears the blocks evenly" {
     for _ in 0..160 { _ = create(replace: true) }
     erases = Flash.erase_counts()
     expect (try erases.max()) - (try erases.min()) <= 1
+  }
+}
+
+test "the old index's bad blocks stay set aside, beside the maker's" {
+  with Flash = aging(tiny_blocks(64)) {
+    options = Options { checkpoint_every: 20, max_bad_blocks: 6 }
+    Flash.chip.make_unreadable(7)
+    var index = create(options, [7])
+    Flash.bad_erases = 2
+    fill(edit index)
+
+    // The chip fails the test if any of these is written.
+    Flash.known_bad.extend([7, 30])
+    index = create(options, [30], replace: true)
+    expect index.bad_blocks() == Flash.known_bad.sorted()
+    expect_empty(edit index, 54, 2)
+    fill(edit index)
+    expect open().bad_blocks() == Flash.known_bad.sorted()
+  }
+}
+
+test "a full chip can be replaced though a block goes bad for each replacement, but no more" {
+  with Flash = aging(tiny_blocks(40)) {
+    options = Options { max_bad_blocks: 4 }
+    var index = create(options)
+    fill(edit index)
+    entries = everything(edit index)
+
+    Flash.bad_erases = each(4, 5)
+    if Flash.bad_erases == 4 {
+      index = create(options, replace: true)
+      expect_empty(edit index, 32, 0)
+    } else {
+      expect create(options, replace: true) fails :worn_out
+      index = open()
+      expect everything(edit index) == entries
+    }
+  }
+}
+
+test "any of the old nodes may be unreadable, but only if its block is on the maker's list" {
+  with Flash = Chip.new(tiny_blocks(80)) {
+    var index = create()
+    observe(edit index, 200)
+    index.checkpoint()
+    expect index.stats().levels >= 3
+
+    level = u32(each(0..index.stats().levels))
+    block = (try saved_nodes().first_where(node => node.level == level)).block
+    Flash.make_unreadable(block)
+    erases = Flash.erase_counts()
+    expect create(replace: true) fails :flash_fault
+    expect Flash.erase_counts() == erases
+
+    _ = create(bad_blocks: [block], replace: true)
+    index = open()
+    expect_empty(edit index, 75, 0)
+  }
+}
+
+test "a damaged list stops a replacement, unless the maker's list names its block" {
+  with Flash = Chip.new(tiny_blocks(16)) {
+    _ = create(bad_blocks: [3])
+    block = (try Store.new().last_checkpoint()).block
+    for bit in [0, 32] { Flash.flip_bit(block, bit) }
+    erases = Flash.erase_counts()
+    expect create(replace: true) fails :damaged(block)
+    expect create(bad_blocks: [block]) fails :already_exists
+    expect Flash.erase_counts() == erases
+
+    _ = create(bad_blocks: [3, block], replace: true)
+    expect open().bad_blocks() == [block, 3]
+  }
+}
+
+test "a chip that was wiped by hand can be reused, though its last record wouldn't erase" {
+  with Flash = Chip.new(tiny_blocks(40)) {
+    var index = create(bad_blocks: each(List<Size>(), [39]))
+    observe(edit index, 100)
+    index.checkpoint()
+    stuck = (try Store.new().last_checkpoint()).block
+    Flash.make_bad(stuck, tear: each(:not_begun, :half_done))
+    for block in 0..39 {
+      Flash.erase(block) catch _ { expect block == stuck }
+    }
+
+    expect create(bad_blocks: [stuck, 39]) fails :already_exists
+
+    index = create(bad_blocks: [stuck, 39], replace: true)
+    index.insert(5, 50)
+    index.checkpoint()
+    expect_only(5, 50)
+  }
+}
+
+test "if the maker's list leaves under four blocks beside the old index, that's left alone" {
+  with Flash = Chip.new(tiny_blocks(40)) {
+    var index = create()
+    observe(edit index, 100)
+    index.checkpoint()
+    used = saved_nodes().map(node => node.block)
+    unused = List.filled_by(40, block => Size(block)).filter(block => not used.has(block))
+
+    erases = Flash.erase_counts()
+    expect create(bad_blocks: unused[each(0..4)..], replace: true) fails :worn_out
+    index = open()
+    expect Flash.erase_counts() == erases and everything(edit index) == detections(100)
+
+    index = create(bad_blocks: unused[4..], replace: true)
+    expect_empty(edit index, used.size, 0)
   }
 }

@@ -6,7 +6,7 @@ import ./stored { read_outline }
 
 // Readies a new store to make the checkpoint that comes after another index's last.
 pub fn supersede(last: Checkpoint, edit store: Store) {
-  var search = Search { reader: Store.new() }
+  var search = Search { reader: Store.new(), bad_blocks: Set.of(store.space.bad_blocks()) }
   search.add_below(last.record.root)
 
   // These two come last, so that wear goes on from where it had got to.
@@ -15,12 +15,18 @@ pub fn supersede(last: Checkpoint, edit store: Store) {
 
 type Search {
   reader: Store,  // What this reads goes into no tree, so the new index needn't trust it.
+  bad_blocks: Set<Size>,
   found: Set<Size> = Set(),
 }
 
 // Adds the blocks of the nodes under an interior one, but for those under a damaged outline.
 fn Search.add_below(edit self, link: Link) {
-  outline = read_outline(edit @reader, link) catch :damaged(_) { return }
+  outline = read_outline(edit @reader, link) catch e {
+    // A bad block may fail its reads, and is then no better than a damaged one.
+    if e is :damaged(_) or @bad_blocks.has(link.block) { return }
+    fail e
+  }
+
   for index in 0..outline.child_count {
     child = outline.child(index)
 

@@ -540,7 +540,8 @@ pub fn Store.read_unchecked(self, block: Size, offset: Size, edit out: [u8]) {
 pub data Checkpoint { record: Record, block: Size, bad_blocks: List<Size> = [] }
 
 // A block that can't be read might have a newer checkpoint, unless it's one that is never written.
-// Those are the ones on the saved list, or in `known_bad`.
+// Those are the ones on the saved list, or in `known_bad`. A damaged list is only passed over in
+// one of the latter, where an erase that failed may have spoiled it.
 pub fn Store.last_checkpoint(self, known_bad: [Size] = []) -> Checkpoint? {
   claim if succeeds {
     last Store.last_record returned found and found?.record == result?.record
@@ -561,7 +562,8 @@ pub fn Store.last_checkpoint(self, known_bad: [Size] = []) -> Checkpoint? {
   if unread.any(block => not excused.has(block)) { fail Error.flash_fault }
 
   checkpoint = try last
-  Checkpoint { ..checkpoint, bad_blocks: listed else fail Error.damaged(checkpoint.block) }
+  if listed is none and not known_bad.has(checkpoint.block) { fail Error.damaged(checkpoint.block) }
+  Checkpoint { ..checkpoint, bad_blocks: listed else [] }
 }
 
 // Returns none if the list is damaged.
