@@ -214,8 +214,8 @@ pub fn create(
     result.is_trusted() and every key: u64 { result.value_of(key) is none }
   }
 
-  var store = Store.new()
-  last = store.last_checkpoint(bad_blocks) catch :damaged(block) {
+  var store = Store.new(), unread = List<Size>()
+  last = store.find_checkpoint(bad_blocks, edit unread) catch :damaged(block) {
     fail if replace { Error.damaged(block) } else { Error.already_exists }
   }
 
@@ -224,6 +224,7 @@ pub fn create(
   // It needs a leaf and a root, and the blocks for deletions and checkpoints.
   store.exclude(bad_blocks + (last?.bad_blocks else []))
   if store.space.free_count < 2 + space_policy.step_budget(2) { fail :worn_out }
+  if replace and not unread.is_empty() { store.outnumber_bad_blocks() }
   if last is some(found) { outgoing.supersede(found, edit store) }
   if store.space.free_count < 2 { fail :worn_out }
 
@@ -235,6 +236,9 @@ pub fn create(
   cache.checkpoint(edit root, 0)
   if last is not none {
     hold_replacements(options, root, edit cache)  // The old index may have left no room for some.
+
+    // A spoiled record may pass for a torn write, so the one before it mustn't be the old index's.
+    cache.checkpoint(edit root, 0)
   }
 
   cache.trim(edit root, options.cache_nodes)

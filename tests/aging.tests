@@ -1,6 +1,6 @@
 // A chip whose blocks go bad at chosen writes, wherever the index sends those.
 
-import ../flash { BadBlock, Flash, Geometry }
+import ../flash { BadBlock, Fault, Flash, Geometry }
 import ../simulated_flash { Chip, Tear }
 
 // It also checks that nothing is written to a block once that's known to be bad.
@@ -13,6 +13,7 @@ pub data Aging {
   bad_records: Size = 0,        // and those of this many more records.
   tear: Tear = :scrambled,
   known_bad: List<Size> = [],
+  unreadable: List<Size> = [],  // These fail their reads only while they're listed here.
 }
 
 pub fn aging(shape: Geometry) -> Aging { Aging { shape, chip: Chip.new(shape) } }
@@ -21,6 +22,7 @@ pub Aging is Flash {
   fn geometry(self) -> Geometry { @shape }
 
   fn read(edit self, block: Size, offset: Size, edit out: [u8]) {
+    if @unreadable.has(block) { fail Fault {} }
     with Flash = edit @chip { Flash.read(block, offset, edit out) }
   }
 

@@ -250,3 +250,44 @@ test "if the maker's list leaves under four blocks beside the old index, that's 
     expect_empty(edit index, used.size, 0)
   }
 }
+
+test "a new record that passes for a torn write doesn't bring the old index back" {
+  with Flash = Chip.new(tiny_blocks(40)) {
+    var index = create(bad_blocks: each(List<Size>(), [39]))
+    observe(edit index, 100)
+    index.checkpoint()
+
+    index = create(replace: true)
+    if each(false, true) {
+      index.insert(1, 10)
+      index.checkpoint()
+    }
+
+    // Two bits flip in each copy.
+    block = (try Store.new().last_checkpoint()).block
+    for bit in [0, 70, 512, 582] { Flash.flip_bit(block, 8 * 384 + bit) }
+    index = open()
+    expect everything(edit index).is_empty() and index.changes == 0
+  }
+}
+
+test "nor do old records that couldn't be read at the time, and later can" {
+  with Flash = aging(tiny_blocks(40)) {
+    // This may hide every record, and the old index may itself have started from a high number.
+    Flash.unreadable = [39]
+    var index = create(bad_blocks: [39], replace: each(false, true)), records = List<Size>()
+    for key in 0..6 {
+      index.checkpoint()
+      records.push((try Store.new().last_checkpoint()).block)
+      index.insert(u64(key), 1)
+    }
+
+    Flash.unreadable.extend(records[each(0..records.size)..])
+    listed = copy Flash.unreadable
+    _ = create(bad_blocks: listed, replace: true)
+
+    Flash.unreadable = []
+    index = open()
+    expect everything(edit index).is_empty() and index.changes == 0
+  }
+}

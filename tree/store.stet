@@ -120,8 +120,12 @@ pub fn Store.restore(edit self, last: Record, blocks: [Size]) {
 // stay on the flash, so the new ones have to take higher numbers.
 pub fn Store.supersede(edit self, last: Record, blocks: [Size]) {
   if not @space.keep_outgoing(blocks) { fail @stop(:worn_out) }
-  @sequence = last.sequence
+  @sequence = max(@sequence, last.sequence)
 }
+
+// A bad block that can't be read may hide a record, and read well later. That record's index hadn't
+// set the block aside, so it had fewer than this one, and started from a far lower number.
+pub fn Store.outnumber_bad_blocks(edit self) { @sequence = max(@sequence, @space.bad_count << 32) }
 
 // Holds back enough replacements for this many bad blocks in all, or what fits in `room` blocks.
 pub fn Store.hold_replacements(edit self, max_bad_blocks: Size, room: Int) {
@@ -554,6 +558,11 @@ pub fn Store.last_checkpoint(self, known_bad: [Size] = []) -> Checkpoint? {
   }
 
   var unread = List<Size>()
+  @find_checkpoint(known_bad, edit unread)
+}
+
+// This also adds the blocks that it passes over to `unread`.
+pub fn Store.find_checkpoint(self, known_bad: [Size], edit unread: List<Size>) -> Checkpoint? {
   last = @last_record(edit unread)
   listed = if last is some(found) { @read_list(found) } else { none }
 
