@@ -225,7 +225,7 @@ pub fn create(
   store.exclude(bad_blocks + (last?.bad_blocks else []))
   if store.space.free_count < 2 + space_policy.step_budget(2) { fail :worn_out }
   if replace and not unread.is_empty() { store.outnumber_bad_blocks() }
-  if last is some(found) { outgoing.supersede(found, edit store) }
+  if last is some(found) { outgoing.supersede(found, unread, edit store) }
   if store.space.free_count < 2 { fail :worn_out }
 
   var cache = Cache.new(store)

@@ -4,7 +4,7 @@ import ../asteroid_index { Entry, Index, Options, create, open }
 import ../flash { Flash, Geometry }
 import ../simulated_flash { Chip }
 import ../tree/store { Store }
-import ./aging { aging }
+import ./aging { Aging, aging }
 import ./model { everything, tiny_blocks }
 import ./night { detections, observe }
 import ./saved_tree { saved_nodes }
@@ -289,5 +289,57 @@ test "nor do old records that couldn't be read at the time, and later can" {
     Flash.unreadable = []
     index = open()
     expect everything(edit index).is_empty() and index.changes == 0
+  }
+}
+
+test "nodes that can't be found are spared, so a crash harms no index that reads well again" {
+  set_time_limit(120s)
+  (count, level, is_unreadable) = (each(200, 230, 260, 290), u32(each(1..4)), each(false, true))
+  var used = Chip.new(tiny_blocks(80))
+  (block, nodes) = with Flash = edit used {
+    var index = create(Options { cache_nodes: 3, checkpoint_every: 3 })
+    observe(edit index, count)
+    index.checkpoint()
+    expect index.stats().blocks_erased > 80 and index.stats().levels == 4
+    ((try saved_nodes().first_where(node => node.level == level)).block, saved_nodes())
+  }
+
+  // The leaf takes two writes, and so does the root. The record comes after those.
+  for writes in 0..=4 {
+    with Flash = Aging { shape: tiny_blocks(80), chip: used } {
+      if is_unreadable { Flash.unreadable = [block] } else { Flash.chip.flip_bit(block, 80) }
+      Flash.chip.cut_power(writes, :scrambled)
+      listed = copy Flash.unreadable
+      expect create(bad_blocks: listed, replace: true) fails :flash_fault
+      Flash.chip.restore_power()
+      if not is_unreadable { expect open() fails :damaged(block) }
+
+      if is_unreadable { Flash.unreadable = [] } else { Flash.chip.flip_bit(block, 80) }
+      var index = open()
+      expect saved_nodes() == nodes and everything(edit index) == detections(count)
+    }
+  }
+}
+
+test "a full chip with a damaged root can be replaced, whether or not any block is plainly unused" {
+  blocks = each(8, 20, 40, 80)
+  with Flash = Chip.new(tiny_blocks(blocks)) {
+    var index = create(Options { cache_nodes: 2 })
+    blank = index.stats()
+    fill(edit index)
+    used = saved_nodes().map(node => node.block)
+    if each(false, true) {
+      for block in 0..blocks {
+        if used.has(block) { continue }
+        Flash.erase(block)
+        Flash.program(block, 0, [u8(0); 128])
+      }
+    }
+
+    Flash.flip_bit(used[0], 80)
+    expect open() fails :damaged(_)
+    index = create(replace: true)
+    expect_empty(edit index, blank.free_blocks, blank.replacements_left)
+    expect open().changes == 0
   }
 }

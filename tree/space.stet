@@ -25,6 +25,8 @@ pub type Space {
   pub readonly replacements: Size = 0,
   held_for_lists: Size = 0,
   next: Size = 0,
+  // Until the next commit, these are handed out first, if they're free.
+  preferred: List<Size> = [],
 }
   claim @next <= @blocks.size
   claim @free_count + @replacements + @held_for_lists == @blocks.count(use => use == :free)
@@ -141,6 +143,8 @@ pub fn Space.keep_outgoing(edit self, blocks: [Size]) -> Bool {
   true
 }
 
+pub fn Space.prefer(edit self, take blocks: List<Size>) { @preferred = blocks }
+
 fn Space.mark(edit self, block: Size, use: Use) -> Bool {
   proved require use is :common | :outgoing | :bad | :saved_list
 
@@ -197,6 +201,7 @@ pub fn Space.allocate_for_list(edit self) -> Size {
 
 // The free blocks are handed out in turn, so that they wear evenly.
 fn Space.next_free(self) -> Size {
+  if @preferred.first_where(block => @blocks.get(block) == :free) is some(block) { return block }
   if @blocks[@next..].find(:free) is some(offset) { return @next + offset }
   @blocks.find(:free) else panic("a block is free if the count says so")
 }
@@ -243,6 +248,7 @@ pub fn Space.commit(edit self) {
   @blocks = @blocks.map(use => after_checkpoint(use))
   @free_count += @retired_count
   @retired_count = 0
+  @preferred = []
 }
 
 table after_checkpoint(use: Use) -> Use {

@@ -123,6 +123,21 @@ pub fn Store.supersede(edit self, last: Record, blocks: [Size]) {
   @sequence = max(@sequence, last.sequence)
 }
 
+// For an outgoing index whose nodes can't all be found. None is in a block that's blank, or that
+// has an earlier checkpoint's record, so the first writes go there.
+pub fn Store.prefer_unused_blocks(edit self) {
+  var unused = List<Size>(), page = List.filled(@geometry.page_size, u8(0))
+  for block, use in @space.blocks {
+    if use is not :free { continue }
+    Flash.read(block, 0, edit page) catch _ { fail Error.flash_fault }
+    is_blank = page.all(byte => byte == erased)
+    Flash.read(block, max_node_size(@geometry), edit page) catch _ { fail Error.flash_fault }
+    if is_blank or record.decode(page) is not none { unused.push(block) }
+  }
+
+  @space.prefer(unused)
+}
+
 // A bad block that can't be read may hide a record, and read well later. That record's index hadn't
 // set the block aside, so it had fewer than this one, and started from a far lower number.
 pub fn Store.outnumber_bad_blocks(edit self) { @sequence = max(@sequence, @space.bad_count << 32) }
