@@ -214,6 +214,46 @@ pub fn create(
     result.is_trusted() and every key: u64 { result.value_of(key) is none }
   }
 
+  claim if succeeds { result.changes == 0 and result.durable_changes == 0 }
+  claim if succeeds {
+    every key: u64 { result.saved_value_of(key) is none }
+  }
+
+  // Without `replace`, it writes only if no page that it could read has a record.
+  claim before Cache.checkpoint(_, _, _) { replace or Store.find_checkpoint returned none }
+  claim never uses Flash except [Cache.checkpoint, Cache.trim, Flash.read, Flash.geometry]
+  claim before Cache.trim(_, _, _) { Cache.checkpoint returned _ }
+
+  (store, is_replacing) = store_for_new_index(bad_blocks, replace)
+  var cache = Cache.new(store)
+  leaf = cache.adopt(Node {})
+  var root = cache.adopt(Node { level: 1, children: [:cached(leaf)] })
+  prove root.is_sound() and every key: u64 { root.value_of(key) is none }
+  hold_replacements(options, root, edit cache)
+  cache.checkpoint(edit root, 0)
+  if is_replacing {
+    hold_replacements(options, root, edit cache)  // The old index may have left no room for some.
+
+    // A spoiled record may pass for a torn write, so the one before it mustn't be the old index's.
+    cache.checkpoint(edit root, 0)
+  }
+
+  cache.trim(edit root, options.cache_nodes)
+  Index.of(options, cache, root, 0)
+}
+
+// Returns a store that a new index can write to, and whether that replaces an old one.
+fn store_for_new_index(bad_blocks: [Size], replace: Bool) -> (Store, Bool) fails Error {
+  claim if succeeds {
+    result.0.is_trusted()
+      and result.0.space.free_count >= 2
+      and result.0.space.free_count + result.0.space.retired_count
+        >= 2 + space_policy.step_budget(2)
+      and every block: Int {
+        not result.0.space.holds_node(block) and not result.0.space.protects(block)
+      }
+  }
+
   var store = Store.new(), unread = List<Size>()
   last = store.find_checkpoint(bad_blocks, edit unread) catch :damaged(block) {
     fail if replace { Error.damaged(block) } else { Error.already_exists }
@@ -226,23 +266,11 @@ pub fn create(
   if store.space.free_count < 2 + space_policy.step_budget(2) { fail :worn_out }
   if replace and not unread.is_empty() { store.outnumber_bad_blocks() }
   if last is some(found) { outgoing.supersede(found, unread, edit store) }
+
+  // The leaf and the root have to fit beside the old index.
   if store.space.free_count < 2 { fail :worn_out }
 
-  var cache = Cache.new(store)
-  leaf = cache.adopt(Node {})
-  var root = cache.adopt(Node { level: 1, children: [:cached(leaf)] })
-  prove root.is_sound() and every key: u64 { root.value_of(key) is none }
-  hold_replacements(options, root, edit cache)
-  cache.checkpoint(edit root, 0)
-  if last is not none {
-    hold_replacements(options, root, edit cache)  // The old index may have left no room for some.
-
-    // A spoiled record may pass for a torn write, so the one before it mustn't be the old index's.
-    cache.checkpoint(edit root, 0)
-  }
-
-  cache.trim(edit root, options.cache_nodes)
-  Index.of(options, cache, root, 0)
+  (store, last is not none)
 }
 
 // Recovers the last completed checkpoint. It writes nothing.

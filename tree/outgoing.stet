@@ -7,6 +7,14 @@ import ./stored { read_outline }
 // Readies a new store to make the checkpoint that comes after another index's last. The blocks in
 // `unread` failed the search for that one.
 pub fn supersede(last: Checkpoint, unread: [Size], edit store: Store) {
+  claim if succeeds { store.is_trusted() == (old store).is_trusted() }
+  claim store.space.free_count + store.space.retired_count
+    == old store.space.free_count + old store.space.retired_count
+  claim every block: Int {
+    store.space.protects(block) == (old store.space).protects(block)
+      and store.space.holds_node(block) == (old store.space).holds_node(block)
+  }
+
   var search = Search { reader: Store.new(), bad_blocks: Set.of(store.space.bad_blocks()) }
   search.add_below(last.record.root)
 

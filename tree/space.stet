@@ -25,6 +25,7 @@ pub type Space {
   pub readonly replacements: Size = 0,
   held_for_lists: Size = 0,
   next: Size = 0,
+
   // Until the next commit, these are handed out first, if they're free.
   preferred: List<Size> = [],
 }
@@ -134,7 +135,19 @@ pub fn Space.restore(edit self, block: Size) -> Bool {
 // Returns false if they don't fit beside those that are held back. Allocation will go on from the
 // last of them.
 pub fn Space.keep_outgoing(edit self, blocks: [Size]) -> Bool {
-  for block in blocks {
+  claim if result {
+    every block in blocks { not @is_free(block) }
+  }
+
+  claim @free_count + @retired_count == old @free_count + old @retired_count
+  claim every block: Int {
+    @protects(block) == (old self).protects(block)
+      and @holds_node(block) == (old self).holds_node(block)
+  }
+
+  for done, block in blocks {
+    invariant every other in blocks[..done] { not @is_free(other) }
+
     if @blocks.get(block) != :free { continue }
     if not @mark(block, :outgoing) { return false }
     @next = block + 1
@@ -252,8 +265,9 @@ pub fn Space.commit(edit self) {
 }
 
 table after_checkpoint(use: Use) -> Use {
-  :fresh or :common => :common
-  :free or :retired or :outgoing or :saved_list => :free
-  :new_list         => :saved_list
-  :bad              => :bad
+  :fresh or :common                => :common
+  :free or :retired or :saved_list => :free
+  :outgoing                        => :free
+  :new_list                        => :saved_list
+  :bad                             => :bad
 }

@@ -119,6 +119,11 @@ pub fn Store.restore(edit self, last: Record, blocks: [Size]) {
 // Readies a new index to replace the one whose last checkpoint is in these blocks. Its records
 // stay on the flash, so the new ones have to take higher numbers.
 pub fn Store.supersede(edit self, last: Record, blocks: [Size]) {
+  claim if succeeds { @sequence >= last.sequence and @sequence >= old @sequence }
+  claim if succeeds {
+    every block in blocks { not @space.is_free(block) }
+  }
+
   if not @space.keep_outgoing(blocks) { fail @stop(:worn_out) }
   @sequence = max(@sequence, last.sequence)
 }
@@ -578,6 +583,16 @@ pub fn Store.last_checkpoint(self, known_bad: [Size] = []) -> Checkpoint? {
 
 // This also adds the blocks that it passes over to `unread`.
 pub fn Store.find_checkpoint(self, known_bad: [Size], edit unread: List<Size>) -> Checkpoint? {
+  claim if succeeds {
+    last Store.last_record returned found and found?.record == result?.record
+  }
+
+  claim if succeeds {
+    every Flash.read(block, _, _) failed _ {
+      known_bad.has(block) or (result is some(found) and found.bad_blocks.has(block))
+    }
+  }
+
   last = @last_record(edit unread)
   listed = if last is some(found) { @read_list(found) } else { none }
 
