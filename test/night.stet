@@ -1,5 +1,6 @@
 // Indexes a night of scattered detections, and reports the time and the wear. It then recovers the
-// index and compares it with a plain list, and exits with 1 if they differ or it cost too much.
+// index and compares it with a plain list, and replaces it. It exits with 1 if they differ, or the
+// new one isn't empty, or either cost too much.
 //
 // Its one optional argument is the number of detections.
 
@@ -69,6 +70,13 @@ fn is_recovered_exactly(count: Size) -> Bool {
       == sample.map(number => if survives(number, count) { some(u64(number)) } else { none })
 }
 
+fn is_replaced_cheaply() -> Bool {
+  stats = timed("Replaced it", () => create(options, replace: true)).stats()
+  Console.print("That erased {stats.blocks_erased} blocks, and left {stats.free_blocks} free")
+  var index = open(options)
+  stats.blocks_erased <= 6 and index.scan(0, u64.max_value()).is_empty()
+}
+
 fn megabytes(bytes: Int) -> Text { "{(F64(bytes) / 1e6).to_fixed(1)} MB" }
 
 // Returns whether the index wrote under a hundredth of what a leaf for each insert would, counted
@@ -114,5 +122,6 @@ fn main() -> u8 {
   Console.print(
     if is_exact { "It agrees with a plain list" } else { "It DIFFERS from a plain list" }
   )
-  if is_exact and is_cheap { 0 } else { 1 }
+  is_replaced = with Flash = edit chip { is_replaced_cheaply() }
+  if is_exact and is_cheap and is_replaced { 0 } else { 1 }
 }
