@@ -8,7 +8,10 @@
   it keeps rule 4, and fails with `worn_out`. That's with fewer than four good blocks to spare.
 - **Are the nodes under a damaged outline still "the last checkpoint's space"?** Nothing says where
   they are, and the ticket wants `replace` to work there. So it takes blocks that are blank or have
-  an older record, and only if those run out, others that may hold such a node.
+  an older record, and only if those run out, others that may hold such a node. Rule 4 now says so.
+- **Does rule 7's exception reach rule 15?** Six erases can't remove every old record. So `open`
+  could give an old one if every record of the new index were spoiled or erased. `replace` writes
+  two, so just after it returns, that takes two spoiled records.
 
 ## Rules that must always hold
 1. Every lookup and scan gives what a plain sorted map would, after the same changes. Giving up a
@@ -99,5 +102,7 @@
 - Without `replace`, `create` refuses a chip that has an index, and writes over anything else. A
   record that it can read counts even in a block on the maker's list, since that may be the last
   checkpoint of a live index. `replace` is the way to reuse a chip whose old record won't erase.
-- A new index keeps the saved list of the one that it replaces, and adds the maker's list to it.
-- A crash during `replace` leaves the old index's last checkpoint, or the new empty one.
+- If the old index's last record is in a listed block that can't be read, `replace` keeps the saved
+  list of the latest one that can.
+- Until its first record is durable, `replace` has only the replacements that fit beside the old
+  index. So with a larger `max_bad_blocks` than a full chip had, it may wear out sooner.

@@ -33,7 +33,7 @@ fn main() {
 
 | Call | What it does |
 |-|-|
-| `create(options, bad_blocks)`, `open(options)` | Makes an empty index, or recovers the last checkpoint. Use one index at a time on a chip. |
+| `create(options, bad_blocks, replace)`, `open(options)` | Makes an empty index, or recovers the last checkpoint. Use one index at a time on a chip. |
 | `insert(key, value)` | Sets a key's value. |
 | `delete_range(first, last)` | Deletes a span of keys, with one message. |
 | `get(key)` | Returns a key's value, or none. |
@@ -54,6 +54,30 @@ count erases, flip bits, have bad blocks and lose power in the middle of a write
 shows a night with a cloud and a power cut:
 
     stet build demo/main.stet -o tmp/demo && tmp/demo
+
+## Starting afresh
+`create` fails with `already_exists` if the chip has an index. For a new season, or when `open`
+fails because a node is damaged, pass `replace: true`:
+
+```stet
+with Flash = edit chip {
+  var index = create(replace: true)
+  expect index.changes == 0 and index.scan(0, u64.max_value()).is_empty()
+}
+```
+
+The old entries are gone for good, and all their space comes back, even on a full chip. However
+large the old index was, that erases three blocks, or five if there's a list of bad ones. The old
+bytes aren't wiped. Don't use the old `Index` again. On a chip with no index, it's a plain `create`.
+
+- **If it fails, or the power does,** the chip has the old index's last checkpoint or the new empty
+  one, so you can just call it again. Nodes under a damaged outline can't be found, so it writes
+  to blocks that are blank or have an earlier record, and only risks those nodes if it runs out.
+- **The old index's bad blocks stay set aside,** along with any on the maker's list that you give.
+  If the saved list is damaged, it fails with `damaged(block)`. To go ahead without that list, give
+  a maker's list with that block and all the bad ones that you know of.
+- **The new index has to fit beside the old one** at first, and so do its replacements. Even a full
+  chip has room, unless the maker's list takes all but three of the spare blocks. That's `worn_out`.
 
 ## Bad blocks
 When an erase or a program fails because its block is bad, have your provider `fail BadBlock {}`,
@@ -131,10 +155,13 @@ note each one before your next change. On a full flash it may need a checkpoint,
 There are two limits:
 - **Some damage stops `open`,** and then there's no index to call `give_up` on. That's damage to the
   root, or to the outline of any other interior node, which is its list of children, deletions and
-  chunks, or all of it if it isn't packed. A checkpoint doesn't look for such damage.
+  chunks, or all of it if it isn't packed. A checkpoint doesn't look for such damage. You can start
+  afresh with `replace`.
 - **A badly spoiled record may pass for a torn write.** A checkpoint survives one flipped bit in
   each copy of its record that was written whole. With two or more in every such copy, `open` may
-  give the checkpoint before, and only `changes` shows it.
+  give the checkpoint before, and only `changes` shows it. `replace` writes its record twice, so
+  that the one before is the new index's too. A replaced index could only come back if none of the
+  new one's records could be read.
 
 ## Speed and wear
     stet build test/survey.stet -o tmp/survey && tmp/survey
@@ -146,7 +173,7 @@ of which is the simulated chip. It writes 51 bytes an insert. bench/unusual.stet
     stet build test/night.stet -o tmp/night && tmp/night
 
 That indexes two million scattered detections with the default options, discards 100 spans on the
-way, and checks the recovered index against a plain list:
+way, checks the recovered index against a plain list, and replaces it:
 
 | | 2 million | 50 million |
 |-|-:|-:|
@@ -184,6 +211,8 @@ Proved:
   and `scan` just the entries in its span, in order, up to its limit. That covers the inbox, the
   vector sort and merge, pours, flushes, splits, joins, reclaiming and eviction. `each` takes its
   entries from the same proved function as `scan`, but its own loop is only tested.
+- **`create` makes an empty checkpoint,** with both counts of changes at 0, even with `replace`.
+  Without that, it writes nothing if it can read a record in any block.
 - **`give_up` loses only keys in the span that it returns.** Each of those is as it was or absent,
   so no old value comes back. It counts as one change, and if it fails or returns none, no value has
   changed. That it picks the right node, that the span is no wider than that node's, and that the
@@ -223,6 +252,10 @@ Only tested:
   four ways, with plain nodes and with packed ones at every level, and recover from each.
 - So it does whichever blocks go bad, even if a record lands whole in one. `open` then sets aside
   the blocks on that checkpoint's list, and protects the list. `create` sets aside the maker's.
+- `replace` finds the old checkpoint's blocks and leaves them alone until its own record is durable,
+  keeps the old bad blocks, gives all the space back, and erases at most six blocks. `open` then
+  gives the new index, even if one of its records is spoiled, or old ones that couldn't be read can
+  be again.
 - The right number of replacements is held back, the list always has a block and fits it, and a
   flipped bit in it is harmless. With replacements left, a chip with bad blocks accepts and refuses
   the same changes as a healthy one.

@@ -343,3 +343,14 @@ test "a full chip with a damaged root can be replaced, whether or not any block 
     expect open().changes == 0
   }
 }
+
+test "the README's example, and its count of erases" {
+  (bad_blocks, erases) = each((List<Size>(), 3), ([7], 5))
+  var used = create(bad_blocks: bad_blocks)
+  used.insert(1, 10)
+  used.checkpoint()
+
+  var index = create(replace: true)
+  expect index.changes == 0 and index.scan(0, u64.max_value()).is_empty()
+  expect index.stats().blocks_erased == erases
+}

@@ -14,7 +14,7 @@ pub type Error =
   | worn_out
   // `open` found no checkpoint on the flash.
   | no_index
-  // `create` found one.
+  // `create` found one, and `replace` was off.
   | already_exists
 
 Error is Shown {
