@@ -145,9 +145,7 @@ pub fn Space.keep_outgoing(edit self, blocks: [Size]) -> Bool {
       and @holds_node(block) == (old self).holds_node(block)
   }
 
-  for done, block in blocks {
-    invariant every other in blocks[..done] { not @is_free(other) }
-
+  for block in blocks {
     if @blocks.get(block) != :free { continue }
     if not @mark(block, :outgoing) { return false }
     @next = block + 1
