@@ -11,7 +11,9 @@
   an older record, and only if those run out, others that may hold such a node. Rule 4 now says so.
 - **Does rule 7's exception reach rule 15?** Six erases can't remove every old record. So `open`
   could give an old one if every record of the new index were spoiled or erased. `replace` writes
-  two, so just after it returns, that takes two spoiled records.
+  two, so just after it returns, that takes two spoiled records. An old record could also win if
+  none could be read during `replace`, one reads well later, and the maker's list was no longer than
+  the list that the old index started with.
 
 ## Rules that must always hold
 1. Every lookup and scan gives what a plain sorted map would, after the same changes. Giving up a

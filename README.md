@@ -160,8 +160,8 @@ There are two limits:
 - **A badly spoiled record may pass for a torn write.** A checkpoint survives one flipped bit in
   each copy of its record that was written whole. With two or more in every such copy, `open` may
   give the checkpoint before, and only `changes` shows it. `replace` writes its record twice, so
-  that the one before is the new index's too. A replaced index could only come back if none of the
-  new one's records could be read.
+  that the one before is the new index's too. NOTES.md says what it would take for a replaced
+  index to come back.
 
 ## Speed and wear
     stet build test/survey.stet -o tmp/survey && tmp/survey
@@ -238,7 +238,8 @@ Proved:
 - **The last checkpoint's blocks are never erased or programmed.** The marked blocks are exactly
   those of its tree, after `open` too, and any that `give_up` has had to strand (see NOTES.md). The
   marks are lifted only once the write of a new record has succeeded. After a write fails for
-  good, that index writes nothing more. `open` writes nothing.
+  good, that index writes nothing more. `open` writes nothing. That `replace` spares the old index's
+  blocks is only tested.
 - **An eviction or a checkpoint always has a free block for each node that it writes.** A flush, a
   reclaiming step and the merges after a pour each keep to their budget. A pour's own budget isn't
   proved.
