@@ -197,12 +197,16 @@ way, checks the recovered index against a plain list, and replaces it:
 
 ## What's proved, and what's tested
 The proofs are about calls that return or fail, so they don't rule out a panic. Nor do they say that
-a call succeeds, which is only tested. Those about what the index holds last until a write fails
-for good, with `flash_fault` or `worn_out`, and take two things on trust:
-- Bytes that are read from a node's block, and pass their checksum, are the ones written there.
-- The record that `open` finds is the last checkpoint's.
+a call succeeds, which is only tested. The proofs about an index's entries say nothing once a write
+has failed with `flash_fault` or `worn_out`. They also take two things on trust:
+- Bytes that are read from a node's block, and pass their checksum, are that node's. That depends on
+  the flash, and on the index passing a node's bytes to the write unchanged, which is only tested.
+- The record that `open` finds is the last checkpoint's. A record that's badly spoiled can make that
+  false, and so can an old one in a block that couldn't be read during `create`. See REVIEWS.md.
 
-The main claims are in asteroid_index.stet, and tree/meaning.stet defines their terms.
+A *record* is the page that completes a checkpoint, and says where its root is. New changes collect
+in memory, in the *inbox*, and a *pour* sends them all down the tree. The main claims are in
+asteroid_index.stet, and tree/meaning.stet defines their terms.
 
 Proved:
 - **It's a sorted map.** A new index is empty. An insert sets its key, and a range deletion removes
@@ -212,17 +216,18 @@ Proved:
   vector sort and merge, pours, flushes, splits, joins, reclaiming and eviction. `each` takes its
   entries from the same proved function as `scan`, but its own loop is only tested.
 - **`create` makes an empty checkpoint,** with both counts of changes at 0, even with `replace`.
-  Without that, it writes nothing if it can read a record in any block.
+  Without `replace`, it writes nothing if it can read a record in any block. It does write over an
+  index whose records are all spoiled, or in unreadable blocks on the maker's list.
 - **`give_up` loses only keys in the span that it returns.** Each of those is as it was or absent,
   so no old value comes back. It counts as one change, and if it fails or returns none, no value has
   changed. That it picks the right node, that the span is no wider than that node's, and that the
   changes above it are kept, are only tested.
-- **A node reads back as it was written,** packed or plain, whole or a chunk at a time. That leaves
-  out its hint that there are deletions below it, which affects only when space comes back.
-- **A checkpoint saves what the index holds,** and `open` gives those values back. Any other call
-  leaves the last checkpoint alone, or makes one of the index as that call found it. A record reads
-  back as it was written, and `open` takes the one with the highest number. What a crash leaves on
-  the chip, and that `changes` is recovered, are only tested.
+- **A node's bytes decode to the same node,** packed or plain, whole or a chunk at a time. That
+  leaves out its hint that there are deletions below it, which affects only when space comes back.
+- **A checkpoint saves what the index holds,** and `open` gives those values back. Any other call on
+  the index leaves the last checkpoint alone, or makes one of the index as that call found it. A
+  record reads back as it was written, and `open` takes the one with the highest number. What a
+  crash leaves on the chip, and that `changes` is recovered, are only tested.
 - **Checkpoints come when they should.** No insert or deletion leaves more than `checkpoint_every`
   changes waiting for one, though `give_up` may. With that turned off, only a call of `checkpoint`
   makes one.
@@ -231,15 +236,16 @@ Proved:
   that index but `stats` and `bad_blocks`.
 - **A write only fails for a `Fault`, or for a bad block with no replacement left.** Going round a
   bad block changes no value, and takes none of the free blocks.
-- **A block that's set aside stays so, and that index never erases or programs it again.** A
-  checkpoint that writes a record puts the whole list in the same block first, with any that it
-  found itself, and that index doesn't write over it before its next record. `open` passes over no
-  failed read of a record's page, unless its block is on the list that it found.
-- **The last checkpoint's blocks are never erased or programmed.** The marked blocks are exactly
-  those of its tree, after `open` too, and any that `give_up` has had to strand (see NOTES.md). The
-  marks are lifted only once the write of a new record has succeeded. After a write fails for
-  good, that index writes nothing more. `open` writes nothing. That `replace` spares the old index's
-  blocks is only tested.
+- **A block that's set aside stays so, and that index never erases or programs it again.** Each
+  checkpoint saves the whole list of them with its record, even those that it finds itself, and that
+  index doesn't write over the list before its next record. That they're still set aside after
+  `open` or `replace` is only tested.
+- **`open` fails if it can't read a page that may have a record,** unless that block is on the saved
+  list of bad ones.
+- **An index never erases or programs its last checkpoint's blocks,** after `open` too, until a new
+  record has been written. It keeps no other blocks for that checkpoint, except any that `give_up`
+  couldn't find (see NOTES.md). After a write fails for good, that index writes nothing more. `open`
+  writes nothing. That `replace` spares the old index's blocks is only tested.
 - **An eviction or a checkpoint always has a free block for each node that it writes.** A flush, a
   reclaiming step and the merges after a pour each keep to their budget. A pour's own budget isn't
   proved.
