@@ -1,9 +1,11 @@
 // A checkpoint that succeeds can be opened, whichever bits had flipped before it.
 
-import ../asteroid_index { Entry, Index, Span, create, open }
+import random
+import ../asteroid_index { Entry, Error, Index, Options, Span, create, open }
 import ../flash { Flash, Geometry }
 import ../simulated_flash { Chip }
-import ./model { everything }
+import ../tree/store { Store }
+import ./model { Change, Workload, apply, changes_for, everything, tiny_blocks }
 
 // Each key is its own value.
 fn entries_between(first: Int, end: Int) -> List<Entry> {
@@ -50,5 +52,92 @@ test "a checkpoint with nothing new writes a damaged root afresh" {
     index.checkpoint()
     index = open()
     expect index.changes == 100_000 and everything(edit index) == entries_between(0, 100_000)
+  }
+}
+
+// How many changes `open` gives, or none if it fails.
+fn recovered_changes() -> Size? {
+  index = open() catch _ { return none }
+  index.changes
+}
+
+type Call = change(Change) | checkpoint | give_up(Size)
+
+fn attempt(edit index: Index, call: Call) {
+  match call {
+    :change(change) => apply(edit index, change)
+    :checkpoint => index.checkpoint()
+    :give_up(block) => _ = index.give_up(block)
+  }
+}
+
+// Makes a call, after any that its failures ask for. All that's said to be durable has to open,
+// and no call may spoil a chip that could be opened.
+fn get_through(edit index: Index, call: Call, edit could_open: Bool) {
+  var calls: List<Call> = [call]
+  for _ in 0..1000 {
+    next = calls.last() else return
+    durable = index.durable_changes
+    var failure: Error? = none
+    attempt(edit index, next) catch e { failure = e }
+
+    has_saved = index.durable_changes > durable or (next is :checkpoint and failure is none)
+    could_open = could_open or has_saved
+    if could_open and (has_saved or failure is not none or next is :give_up(_)) {
+      expect recovered_changes() == index.durable_changes
+    }
+
+    match failure {
+      none => _ = calls.pop()
+      some(:damaged(block)) => calls.push(:give_up(block))
+      some(:needs_checkpoint) => calls.push(:checkpoint)
+      some(:full) if next is :change(:insert(_, _)) => return
+      some(e) => panic("{e}")
+    }
+  }
+
+  panic("the call never gets through")
+}
+
+// Chooses blocks and bits that spoil some nodes, or the last checkpoint's root, list or record.
+fn bits_to_flip(edit rng: random.Rng, blocks: Size) -> List<(Size, Size)> {
+  last = Store.new().last_checkpoint() catch _ { none }
+  match (rng.below(6), last) {
+    (0, some(found)) => [(Size(found.record.root.block), rng.below(8 * 64))]
+    (1, some(found)) => [0, 32].map(bit => (found.block, Size(bit)))
+    (2, some(found)) => [0, 70, 512, 582].map(bit => (found.block, Size(8 * 384 + bit)))
+    else => {
+      chance = [0.02, 0.1, 0.5][rng.below(3)]
+      List
+        .filled_by(blocks, block => (Size(block), Size(rng.below(8 * 64))))
+        .filter(_ => rng.chance(chance))
+    }
+  }
+}
+
+test "whichever bits have flipped, a checkpoint opens, or names a node to give up" (seed: u16) {
+  set_time_limit(120s)
+  var rng = random.new(seed)
+
+  // These are too full to flush, too full to pour, and roomy.
+  blocks = [30, 45, 90, 300][seed % 4]
+  with Flash = Chip.new(tiny_blocks(blocks)) {
+    checkpoint_every = if rng.chance(0.5) { some(60) } else { none }
+    options = Options { cache_nodes: [1, 3, 12, 64][rng.below(4)], checkpoint_every }
+    var index = create(options, if rng.chance(0.5) { [7] } else { [] }), could_open = true
+    for step, change in changes_for(Workload.all[rng.below(Workload.all.size)], 700, seed) {
+      get_through(edit index, :change(change), edit could_open)
+      if step < 300 or step % 40 != 0 { continue }
+
+      // The bits flip with changes waiting or with none, and the next checkpoint may be periodic.
+      if rng.chance(0.5) { get_through(edit index, :checkpoint, edit could_open) }
+      for (block, bit) in bits_to_flip(edit rng, blocks) { Flash.flip_bit(block, bit) }
+      could_open = recovered_changes() == index.durable_changes
+      for _ in 0..rng.below(2) * 20 {
+        get_through(edit index, :give_up(rng.below(blocks)), edit could_open)
+      }
+
+      if rng.chance(0.5) { get_through(edit index, :checkpoint, edit could_open) }
+    }
   }
 }
