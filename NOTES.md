@@ -1,6 +1,12 @@
 # Notes
 
 ## Open questions about the spec
+- **May a checkpoint that fails as `damaged` still write a record?** On a full flash, giving up many
+  damaged outlines can take more blocks than are spare, and by rule 4 only a new record frees any.
+  To keep rule 8, a checkpoint that finds a damaged outline with under a block a level spare writes
+  one that can't be opened. It still fails, and `durable_changes` stays. `give_up` holds back that
+  many blocks, so the checkpoint that this replaces nearly always has a damaged outline itself. If
+  it hasn't, a crash before the next good checkpoint loses the index, against rule 3.
 - **Should `replace` go ahead if the saved list of bad blocks is damaged?** Here it fails as
   `damaged`, naming the list's block, since it couldn't keep rule 12. If I put that block on the
   maker's list, it goes ahead, with my list in place of the lost one.
@@ -42,6 +48,8 @@
 14. `open` never passes over a block that it can't read, unless that's on the saved list.
 15. Once an index has been replaced, none of its entries ever appears again.
 16. Without `replace`, `create` never harms an index.
+17. If a checkpoint succeeds, or `durable_changes` rises, no bit that had already flipped stops
+    `open` from giving that checkpoint.
 
 ## Other rules that a user would notice
 - A detection is a 64-bit key and a 64-bit value, such as its row in a catalog. The survey lays out
@@ -66,8 +74,12 @@
 - New changes count against `cache_nodes`, and in `cached_nodes`, by the memory that they take.
 - An eviction looks at every cached node, and a pour empties the cache. With tens of thousands of
   nodes cached, that takes seconds.
-- A query may write, since it can evict a changed node. A checkpoint may read, since it can flush,
-  so it can fail on a damaged node. That loses no change.
+- A query may write, since it can evict a changed node. A checkpoint may flush, so it can fail on a
+  damaged leaf too. That loses no change.
+- A checkpoint judges an outline by what's on the flash, even if its node is cached or a deletion
+  hides it. It fails with `flash_fault` if it can't read one, or with nothing new, the root, the
+  record or the list.
+- A checkpoint with nothing new writes its record afresh once neither copy is perfect.
 - `free_blocks` doesn't allow for the blocks that changes still in memory will fill.
 - Damage is reported by the first call that reads it. `open` reads the root, and only the outlines
   of the other interior nodes. It also reports a tree that leaves no block for another checkpoint.
@@ -78,9 +90,10 @@
   block under a damaged outline, since it's that outline which calls fail on. It reads the outline
   of every interior node.
 - `give_up` may fail as `damaged`, naming another node to go first. That's a damaged node above it,
-  or one that stops a pour when dozens of give-ups have left only the blocks that the pour needs.
+  or one that stops a pour when dozens of give-ups have left only the blocks that the pour needs. On
+  a full flash, a damaged outline also goes before a leaf, once under two blocks a level are spare.
 - `give_up` returns none for the root's block, since the root is always in memory. The next
-  checkpoint with a change writes it afresh. Until then `open` would fail.
+  checkpoint writes it afresh. Until then `open` would fail.
 - A node that's given up leaves an empty one in its place. If blocks are short, a neighbor takes its
   span instead.
 - The blocks under a damaged outline come back when it's given up. If another interior outline is

@@ -120,7 +120,8 @@ blocks: 16,126 with the default geometry, and 46 with four pages of 128 bytes. A
 `max_bad_blocks` counts as that many, and a longer maker's list fails with `worn_out`.
 
 ## Carrying on after `damaged`
-A call that needs a damaged node fails with `damaged(block)`. That loses nothing, and trying it
+A call that needs a damaged node fails with `damaged(block)`. So does any checkpoint, periodic or
+not, that such a node would keep from opening. That loses nothing, and trying it
 again doesn't wear the flash. Don't reopen, which would lose the changes since the last checkpoint.
 Give up the block, and make the call again, whether it's a checkpoint, a change or a query:
 
@@ -153,10 +154,12 @@ checkpoint, and a crash before then brings back the damage. The index keeps no l
 note each one before your next change. On a full flash it may need a checkpoint, as a deletion may.
 
 There are two limits:
-- **Some damage stops `open`,** and then there's no index to call `give_up` on. That's damage to the
-  root, or to the outline of any other interior node, which is its list of children, deletions and
-  chunks, or all of it if it isn't packed. A checkpoint doesn't look for such damage. You can start
-  afresh with `replace`.
+- **Some damage after the last checkpoint stops `open`,** and then there's no index to call
+  `give_up` on. That's one flipped bit in the root, or in the outline of any other interior node,
+  which is its list of children, deletions and chunks, or all of it if it isn't packed. So is one in
+  each copy of the list of bad blocks. You can start afresh with `replace`. A checkpoint finds any
+  such damage that came before it, and names the node or writes the root, list and record afresh. So
+  make one before you shut down, even with nothing new.
 - **A badly spoiled record may pass for a torn write.** A checkpoint survives one flipped bit in
   each copy of its record that was written whole. With two or more in every such copy, `open` may
   give the checkpoint before, and only `changes` shows it. `replace` writes its record twice, so

@@ -101,7 +101,7 @@ pub unique type Index {
   }
 
   // A call leaves the last checkpoint as it was, or else makes one of the index as the call found
-  // it.
+  // it. Only then can its changes be said to be durable.
   claim every method { @keeps_checkpoint(old self) }
 
   // With periodic checkpoints, no insert or deletion leaves more than a period's changes waiting
@@ -114,7 +114,10 @@ pub unique type Index {
     }
   }
   claim every method except [checkpoint] {
-    if @options.checkpoint_every is none { @durable_changes == old @durable_changes }
+    if @options.checkpoint_every is none {
+      @durable_changes == old @durable_changes
+        and (@cache.saved == old @cache.saved or not @is_trusted())
+    }
   }
   claim every method { @durable_changes >= old @durable_changes }
 
@@ -154,7 +157,7 @@ pub spec fn Index.saved_value_of(self, key: u64) -> u64? { @cache.saved.value_of
 pub spec fn Index.keeps_checkpoint(self, before: Index) -> Bool {
   if not @is_trusted() { return true }
   (@durable_changes == before.durable_changes and @cache.saved == before.cache.saved)
-    or (@durable_changes == before.changes
+    or ((@durable_changes == before.changes or @durable_changes == before.durable_changes)
       and every key: u64 { @saved_value_of(key) == before.value_of(key) })
 }
 
@@ -399,7 +402,7 @@ pub fn Index.give_up(edit self, block: Size) -> Span? fails Error uses Flash {
 
   // A periodic checkpoint has to wait, since this node may be what stops it.
   if @unreserved_blocks() < @levels() {
-    @free_blocks_to_give_up(block) catch e { fail @refusal(e) }
+    @free_blocks_to_give_up(block, site) catch e { fail @refusal(e) }
     site = try damage.find(@root, block, edit @cache)
   }
 
@@ -411,15 +414,16 @@ pub fn Index.give_up(edit self, block: Size) -> Span? fails Error uses Flash {
   span
 }
 
-// The spare blocks that aren't being kept for the inbox's pour.
+// The spare blocks that aren't being kept for the inbox's pour, or else for giving up a damaged
+// outline. No checkpoint succeeds until that's gone, so it shouldn't have to wait for one.
 fn Index.unreserved_blocks(self) -> Int {
-  if @pour_capacity == 0 { return @cache.spare_blocks() }
+  if @pour_capacity == 0 { return @cache.spare_blocks() - @levels() }
   level_sizes = @cache.level_sizes[..@levels()]
   @cache.spare_blocks() - space_policy.pour_budget(@pour_capacity, level_sizes, @limits)
 }
 
 // Finds a block for each level, as a deletion would.
-fn Index.free_blocks_to_give_up(edit self, block: Size) {
+fn Index.free_blocks_to_give_up(edit self, block: Size, site: damage.Site) {
   proved require @ready_until == 0 and not @cache.store.has_failed
   claim @ready_until == 0
   claim if succeeds { @cache.spare_blocks() >= @levels() }
@@ -435,7 +439,16 @@ fn Index.free_blocks_to_give_up(edit self, block: Size) {
   }
 
   @begin_call()  // This carries on from that failure as a new call would.
-  if @cache.spare_blocks() < @levels() { @checkpoint_for_space() }
+  if @cache.spare_blocks() < 2 * @levels() and @cache.store.space.retired_count > 0 {
+    match damage.find_outline(@root, edit @cache) {
+      none => @checkpoint_for_space()
+      some(outline) if site.level == 0 => fail Error.damaged(outline)
+      some(_) => if @cache.spare_blocks() < @levels() {
+        @checkpoint_for_space() catch :damaged(_) { @begin_call() }  // It still frees the blocks.
+      }
+    }
+  }
+
   if @cache.spare_blocks() < @levels() { fail Error.full }
 }
 
@@ -445,12 +458,14 @@ fn Index.vacancy(self) -> damage.Vacancy {
     @unreserved_blocks() < space_policy.pour_headroom / 2
   } else {
     @stats().free_blocks < space_policy.step_budget(@levels()) + @levels()
+      or @unreserved_blocks() < @levels()
   }
 
   if is_short { :closed } else { :kept }
 }
 
-// Makes every change so far durable. Buffered messages are flushed only if they don't fit.
+// Makes every change so far durable. Buffered messages are flushed only if they don't fit. It reads
+// the outline of every interior node, and fails as `damaged` if one of them would stop `open`.
 pub fn Index.checkpoint(edit self) fails Error uses Flash {
   claim @ready_until == 0
   claim if succeeds { @durable_changes == @changes }
@@ -459,8 +474,22 @@ pub fn Index.checkpoint(edit self) fails Error uses Flash {
   }
 
   @begin_call()
-  if @durable_changes == @changes and @root.link is not none { return }
+  if @durable_changes == @changes and damage.has_intact_top(@root, edit @cache) {
+    if damage.find_outline(@root, edit @cache) is some(block) { fail Error.damaged(block) }
+    return
+  }
+
   @empty_inbox()
+  if damage.find_outline(@root, edit @cache) is some(block) {
+    // On a full flash, giving up several such nodes can take more blocks than are spare, and only
+    // a new record frees any. That one can't be opened, so it makes no change durable.
+    if @cache.spare_blocks() < @levels() and @cache.store.space.retired_count > 0 {
+      @cache.checkpoint(edit @root, @changes)
+    }
+
+    fail Error.damaged(block)
+  }
+
   @cache.checkpoint(edit @root, @changes)
   @durable_changes = @changes
   @plan_inbox()

@@ -404,7 +404,7 @@ fn Survey.carry_on(edit self, edit index: Index, call: Call) {
 
       match e {
         :damaged(block) => @give_up(edit index, block)
-        :needs_checkpoint => index.checkpoint()
+        :needs_checkpoint => @carry_on(edit index, :checkpoint)
         :full if call is :change(:insert(_, _)) => return
         else => panic("{e}")
       }
@@ -422,7 +422,7 @@ fn Survey.give_up(edit self, edit index: Index, block: Size) {
   span = index.give_up(block) catch e {
     if e is :damaged(above) { return @give_up(edit index, above) }
     expect e is :needs_checkpoint
-    index.checkpoint()
+    index.checkpoint() catch :damaged(outline) { return @give_up(edit index, outline) }
     index.give_up(block)
   }
 
@@ -466,7 +466,8 @@ test "past any damage, every later change is saved, and all that's lost is in a 
     survey.carry_on(edit index, :scan(0, all_keys.last))
     survey.carry_on(edit index, :checkpoint)
 
-    // Any damage that's left is hidden by a deletion, but may still stop `open`.
+    // Any damage that's left is hidden by a deletion, and doesn't stop `open`. The audit reads it.
+    expect open().changes == survey.changes
     for block in 0..blocks {
       if damage.find(index.root, block, edit index.cache) is not none {
         survey.give_up(edit index, block)

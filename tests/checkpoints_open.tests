@@ -1,11 +1,12 @@
 // A checkpoint that succeeds can be opened, whichever bits had flipped before it.
 
 import random
-import ../asteroid_index { Entry, Error, Index, Options, Span, create, open }
+import ../asteroid_index { Entry, Error, Index, Options, Positive, Span, create, open }
 import ../flash { Flash, Geometry }
 import ../simulated_flash { Chip }
-import ../tree/store { Store }
+import ../tree/store { Checkpoint, Store }
 import ./model { Change, Workload, apply, changes_for, everything, tiny_blocks }
+import ./saved_tree { saved_nodes }
 
 // Each key is its own value.
 fn entries_between(first: Int, end: Int) -> List<Entry> {
@@ -55,10 +56,69 @@ test "a checkpoint with nothing new writes a damaged root afresh" {
   }
 }
 
+test "a checkpoint goes by an outline on the flash, though its node is cached and nothing is new" {
+  with Flash = Chip.new(tiny_blocks(300)) {
+    _ = save_keys(200)
+    var index = open()
+    _ = everything(edit index)
+    node = saved_nodes()[1]
+    Flash.flip_bit(node.block, 0)
+    expect index.checkpoint() fails :damaged(node.block)
+    expect index.stats().blocks_erased == 0 and index.give_up(node.block) == node.span
+  }
+}
+
+test "a checkpoint with nothing new reads the root's chunks too" {
+  with Flash = Chip.new(Geometry { blocks: 16 }) {
+    var index = save_keys(1000)
+    root = saved_nodes()[0]
+    Flash.flip_bit(root.block, root.chunk_bit(5))
+    index.checkpoint()
+    index = open()
+    expect everything(edit index) == entries_between(0, 1000)
+  }
+}
+
+test "a full flash gets past every outline being damaged, and nothing is durable until then" {
+  set_time_limit(120s)
+  checkpoint_every = each(some(Positive(1)), none)
+  with Flash = Chip.new(tiny_blocks(400)) {
+    var index = create(Options { checkpoint_every: 10 })
+    loop {
+      index.insert(u64(index.changes), 1) catch :full { break }
+    }
+
+    index.checkpoint()
+    index = open(Options { checkpoint_every })
+    nodes = saved_nodes().filter(node => node.level == 1)
+    expected = everything(edit index).filter(entry => nodes.all(node => node.spares(entry.key)))
+    (durable, sequence) = (index.durable_changes, last_checkpoint()?.record.sequence)
+    for node in nodes { Flash.flip_bit(node.block, 0) }
+
+    for node in nodes {
+      expect index.checkpoint() fails :damaged(node.block)
+      erased = index.stats().blocks_erased
+      expect index.checkpoint() fails :damaged(node.block)
+      expect index.stats().blocks_erased == erased
+      expect index.give_up(node.block) is not none and index.durable_changes == durable
+    }
+
+    // That took more blocks than were spare.
+    expect last_checkpoint()?.record.sequence != sequence
+    index.checkpoint()
+    index = open()
+    expect everything(edit index) == expected
+  }
+}
+
 // How many changes `open` gives, or none if it fails.
 fn recovered_changes() -> Size? {
   index = open() catch _ { return none }
   index.changes
+}
+
+fn last_checkpoint() -> Checkpoint? {
+  Store.new().last_checkpoint() catch _ { none }
 }
 
 type Call = change(Change) | checkpoint | give_up(Size)
@@ -101,8 +161,7 @@ fn get_through(edit index: Index, call: Call, edit could_open: Bool) {
 
 // Chooses blocks and bits that spoil some nodes, or the last checkpoint's root, list or record.
 fn bits_to_flip(edit rng: random.Rng, blocks: Size) -> List<(Size, Size)> {
-  last = Store.new().last_checkpoint() catch _ { none }
-  match (rng.below(6), last) {
+  match (rng.below(6), last_checkpoint()) {
     (0, some(found)) => [(Size(found.record.root.block), rng.below(8 * 64))]
     (1, some(found)) => [0, 32].map(bit => (found.block, Size(bit)))
     (2, some(found)) => [0, 70, 512, 582].map(bit => (found.block, Size(8 * 384 + bit)))
@@ -131,8 +190,9 @@ test "whichever bits have flipped, a checkpoint opens, or names a node to give u
 
       // The bits flip with changes waiting or with none, and the next checkpoint may be periodic.
       if rng.chance(0.5) { get_through(edit index, :checkpoint, edit could_open) }
+      before = last_checkpoint()
       for (block, bit) in bits_to_flip(edit rng, blocks) { Flash.flip_bit(block, bit) }
-      could_open = recovered_changes() == index.durable_changes
+      could_open = could_open and last_checkpoint() == before and recovered_changes() is not none
       for _ in 0..rng.below(2) * 20 {
         get_through(edit index, :give_up(rng.below(blocks)), edit could_open)
       }

@@ -164,7 +164,7 @@ test "the blocks under damaged outlines come back once they've all been given up
     nodes = saved_nodes().filter(node => node.level == 1).first_items(each(1, 2, 5))
     for node in nodes { Flash.flip_bit(node.block, 0) }
     for node in nodes {
-      index.checkpoint()
+      expect index.checkpoint() fails :damaged(node.block)
       expect index.give_up(node.block) == node.span
     }
 

@@ -1,10 +1,11 @@
-// Finds a damaged node from its block, and takes it out of the tree.
+// Finds damaged nodes, and takes them out of the tree.
 
 part proofs/damage
 
 import ./cache { Cache, Tally, load }
 import ./messages { Span, all_keys }
 import ./node { Child, Cost, Node, Stub }
+import ./record { Link }
 
 // The node at this level on the way to this key.
 pub data Site { key: u64, level: u32 }
@@ -27,8 +28,7 @@ fn find_below(parent: Node, first: u64, block: Size, edit cache: Cache) -> Site?
     found = match child {
       :stored(stub) => find_stored(stub, key, block, edit cache)
       :cached(node) if node.link is some(link) and link.block == block => {
-        stub = Stub { link, level: node.level, node: proof_only(node) }
-        find_stored(stub, key, block, edit cache)
+        find_stored(stub_of(node, link), key, block, edit cache)
       }
       :cached(node) => find_below(node, key, block, edit cache)
     }
@@ -43,11 +43,7 @@ fn find_stored(stub: Stub, first: u64, block: Size, edit cache: Cache) -> Site? 
   claim cache.has_only_read(old cache)
 
   if stub.link.block == block {
-    _ = cache.read_node(cache.read_outline(stub)) catch :damaged(_) {
-      return Site { key: first, level: stub.level }
-    }
-
-    return none
+    return if is_intact(stub, edit cache) { none } else { Site { key: first, level: stub.level } }
   }
 
   if stub.level == 0 { return none }
@@ -66,6 +62,56 @@ fn find_stored(stub: Stub, first: u64, block: Size, edit cache: Cache) -> Site? 
   }
 
   none
+}
+
+// Stands for what the flash has of a cached node.
+fn stub_of(node: Node, link: Link) -> Stub {
+  Stub { link, level: node.level, node: proof_only(node) }
+}
+
+// Whether a node reads back whole.
+fn is_intact(stub: Stub, edit cache: Cache) -> Bool {
+  claim cache.has_only_read(old cache)
+
+  _ = cache.read_node(cache.read_outline(stub)) catch :damaged(_) { return false }
+  true
+}
+
+// Whether the root is as the last checkpoint wrote it, and that, its record and its list of bad
+// blocks all read back. With the outlines below, they're all that `open` needs.
+pub fn has_intact_top(root: Node, edit cache: Cache) -> Bool {
+  claim cache.has_only_read(old cache)
+
+  link = root.link else return false
+  is_intact(stub_of(root, link), edit cache) and cache.store.has_intact_record(link)
+}
+
+// Returns the block of an interior node under `parent` whose outline would stop `open`. It goes by
+// what's on the flash, even for a node that's cached, unless that's still to be written.
+pub fn find_outline(parent: Node, edit cache: Cache) -> Size? {
+  claim cache.has_only_read(old cache)
+
+  for child in parent.children {
+    found = match child {
+      :stored(stub) => find_stored_outline(stub, edit cache)
+      :cached(node) if node.link is some(link) =>
+        find_stored_outline(stub_of(node, link), edit cache)
+      :cached(node) => find_outline(node, edit cache)
+    }
+
+    if found is not none { return found }
+  }
+
+  none
+}
+
+// This reads a subtree just as `open` does.
+fn find_stored_outline(stub: Stub, edit cache: Cache) -> Size? {
+  claim cache.has_only_read(old cache)
+
+  var tally = Tally {}
+  cache.add_up(:stored(stub), edit tally)
+  tally.unread.first().map(unread => Size(unread.link.block))
 }
 
 // What becomes of a dropped node's place.

@@ -605,6 +605,15 @@ pub fn Store.find_checkpoint(self, known_bad: [Size], edit unread: List<Size>) -
   Checkpoint { ..checkpoint, bad_blocks: listed else [] }
 }
 
+// Whether the last checkpoint's record and list still read back, given its root's link.
+pub fn Store.has_intact_record(self, root: Link) -> Bool {
+  block = @space.blocks.find(:saved_list) else Size(root.block)
+  var page = List.filled(@geometry.page_size, u8(0))
+  Flash.read(block, max_node_size(@geometry), edit page) catch _ { fail Error.flash_fault }
+  found = record.decode_intact(page) else return false
+  @read_list(Checkpoint { record: found, block }) is not none
+}
+
 // Returns none if the list is damaged.
 fn Store.read_list(self, last: Checkpoint) -> List<Size>? {
   if last.block == last.record.root.block { return [] }
