@@ -1,10 +1,12 @@
 // Old records in listed blocks that can't be read during `create`, and later can.
 
-import ../asteroid_index { Entry, create, open }
+import random
+import ../asteroid_index { Entry, Options, create, open }
 import ../flash { Flash, Geometry }
+import ../tree/record
 import ../tree/store { Store }
 import ./aging { aging }
-import ./model { everything }
+import ./model { everything, tiny_blocks }
 
 with Flash = aging(Geometry { blocks: 64 })
 
@@ -43,4 +45,36 @@ test "a plain create goes ahead if every record is hidden, and those don't come 
   Flash.unreadable = []
   index = open()
   expect everything(edit index).is_empty() and index.changes == 0 and index.bad_blocks() == [1, 2]
+}
+
+fn has_record(block: Size) -> Bool {
+  var page = [u8(0); 128]
+  Flash.read(block, 384, edit page)
+  record.decode(page) is not none
+}
+
+test "whichever records are hidden, open gives the index that was created last" (seed: u16) {
+  var rng = random.new(seed)
+  with Flash = aging(tiny_blocks(46)) {
+    // Each season's list has those of the seasons before it.
+    var listed = List.filled_by(rng.below(3), at => Size(45 - at))
+    for season in 0..3 {
+      records = List.filled_by(46, block => Size(block)).filter(block => has_record(block))
+      hidden = if rng.chance(0.7) { copy records } else { records.filter(_ => rng.chance(0.5)) }
+      for block in hidden { listed.push_unique(block) }
+
+      // Only `replace` goes ahead if a record can be read.
+      Flash.unreadable = listed
+      replace = hidden != records or rng.chance(0.3)
+      var index = create(Options { checkpoint_every: 1 }, listed, replace)
+      count = rng.below(6)
+      for key in 0..count { index.insert(u64(key), u64(season)) }
+      index.checkpoint()
+
+      Flash.unreadable = []
+      index = open()
+      expect everything(edit index).map(entry => entry.value) == List.filled(count, u64(season))
+      expect index.changes == count and index.bad_blocks() == listed.sorted()
+    }
+  }
 }
