@@ -47,7 +47,9 @@
     checkpoint. A record that lands whole counts, even if its block went bad at that write.
 14. `open` never passes over a block that it can't read, unless that's on the saved list.
 15. Once an index has been replaced, none of its entries ever appears again.
-16. Without `replace`, `create` never harms an index.
+16. Without `replace`, `create` never harms an index, unless its records are all spoiled, or in
+    listed blocks that can't be read. After it, an older record can only win where it could after
+    `replace`.
 17. If a checkpoint succeeds, or `durable_changes` rises, no bit that had already flipped stops
     `open` from giving that checkpoint.
 

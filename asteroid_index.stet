@@ -267,7 +267,7 @@ fn store_for_new_index(bad_blocks: [Size], replace: Bool) -> (Store, Bool) fails
   // It needs a leaf and a root, and the blocks for deletions and checkpoints.
   store.exclude(bad_blocks + (last?.bad_blocks else []))
   if store.space.free_count < 2 + space_policy.step_budget(2) { fail :worn_out }
-  if replace and not unread.is_empty() { store.outnumber_bad_blocks() }
+  if not unread.is_empty() { store.outnumber_bad_blocks() }
   if last is some(found) { outgoing.supersede(found, unread, edit store) }
 
   // The leaf and the root have to fit beside the old index.
