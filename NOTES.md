@@ -36,7 +36,8 @@
    record with two or more flipped bits in every copy that was written whole, which may pass for a
    torn write.
 8. Once I've given up the damaged nodes that I'm told of, a checkpoint succeeds, and saves every
-   change accepted since the damage happened. Until then, retrying doesn't wear the flash.
+   change accepted since the damage happened. While a node stays damaged or unreadable, retrying a
+   call that it stopped doesn't wear the flash.
 9. I never lose an entry to a damaged node without being told a span that holds its key.
 10. One flipped bit never makes `open` give an older checkpoint in place of one with a whole copy of
     its record.
@@ -56,7 +57,8 @@
 ## Other rules that a user would notice
 - A detection is a 64-bit key and a 64-bit value, such as its row in a catalog. The survey lays out
   its keys so that an exposure is one span of them.
-- Only a failed erase or program gets a block set aside. A failed read never does.
+- Only a failed erase or program gets a block set aside. A failed read never does, and nor does it
+  let `give_up` drop a node.
 - `create` holds back as many replacements as it can, as `open` does. Neither adds any later, when
   deletions free some space.
 - `open` leaves the least with which deletions and checkpoints always work: 4 blocks for a tree of
@@ -71,8 +73,8 @@
 - A range whose first key is above its last is empty. Deleting it still counts as a change.
 - A call may hold a few nodes beyond `cache_nodes`, at most the square of the tree's levels. While
   it reclaims space, the cache counts as at least three nodes a level. The extra ones are evicted
-  before it returns, even if it's a change that's refused. After `flash_fault`, or a query or
-  checkpoint that fails, the next call evicts them.
+  before it returns, even if it's a change or a checkpoint that fails. After a query that fails, the
+  next call evicts them.
 - New changes count against `cache_nodes`, and in `cached_nodes`, by the memory that they take.
 - An eviction looks at every cached node, and a pour empties the cache. With tens of thousands of
   nodes cached, that takes seconds.
@@ -85,9 +87,10 @@
 - `free_blocks` doesn't allow for the blocks that changes still in memory will fill.
 - Damage is reported by the first call that reads it. `open` reads the root, and only the outlines
   of the other interior nodes. It also reports a tree that leaves no block for another checkpoint.
-- Once a damaged node has stopped a batch, no batch moves until that node is given up or reads well
-  again. Until then, a call that needs one moved fails as `damaged`.
-- Damaged nodes are found one at a time, and each may cost the writes of one unfinished pour.
+- Once a damaged or unreadable node has stopped a batch, no batch moves until that node is given up
+  or reads well again. Until then, a call that needs one moved fails as it did.
+- Such nodes are found one at a time, and each may cost the writes of one unfinished pour. If one
+  only stopped a merge after a pour, the retry goes on without that merge, and so may write.
 - `give_up` judges a block by what's on the flash, even if its node is cached. It returns none for a
   block under a damaged outline, since it's that outline which calls fail on. It reads the outline
   of every interior node.

@@ -15,7 +15,7 @@ import ./tree/flush
 import ./tree/inbox { Inbox }
 import ./tree/layout
 import ./tree/messages { all_keys }
-import ./tree/node { Limits, Node }
+import ./tree/node { Limits, Node, Stub }
 import ./tree/outgoing
 import ./tree/pour { pour }
 import ./tree/query
@@ -61,6 +61,9 @@ pub data Stats {
   replacements_left: Size,  // These aren't in `free_blocks`.
 }
 
+// A node that has stopped a pour, a flush or reclaiming.
+type Obstacle = damaged(Size) | unreadable(Stub)
+
 // Every call has to have the same provider of Flash. An Index can't be copied, since two of them
 // would write over each other's blocks.
 pub unique type Index {
@@ -77,8 +80,7 @@ pub unique type Index {
   // While `changes` is below this, an insert needs no checkpoint, eviction or flush before it.
   ready_until: Size = 0,
 
-  // The block of the damaged node that last stopped a pour, a flush or reclaiming.
-  obstacle: Size? = none,
+  obstacle: Obstacle? = none,
 
   // The number of inserts, range deletions and nodes given up since the index was created, and how
   // many of them the last checkpoint has. After a crash, that says where to resume their feed.
@@ -140,9 +142,9 @@ pub unique type Index {
     if succeeds { @is_within_cache() }
   }
 
-  // A change that fails keeps to it too, unless the chip has failed, since an eviction may write.
-  claim every pub method except [checkpoint, get, scan, each, stats, bad_blocks] {
-    @is_within_cache() or not @is_trusted() or fails Error.flash_fault
+  // A change or a checkpoint that fails keeps to it too, unless a write has failed.
+  claim every pub method except [get, scan, each, stats, bad_blocks] {
+    @is_within_cache() or not @is_trusted()
   }
 
   // Nothing but an insert, a deletion or `give_up` changes a value, even if it fails partway.
@@ -356,7 +358,7 @@ pub inline fn Index.insert(edit self, key: u64, value: u64) fails Error uses Fla
 
 fn Index.prepare_and_insert(edit self, entry: Entry) {
   claim if succeeds { @is_within_cache() }
-  claim @is_within_cache() or not @is_trusted() or fails Error.flash_fault
+  claim @is_within_cache() or not @is_trusted()
   claim if succeeds {
     @has_set(entry.key, entry.key, entry.value, old self) and @changes == old @changes + 1
   } else {
@@ -406,6 +408,7 @@ pub fn Index.give_up(edit self, block: Size) -> Span? fails Error uses Flash {
     site = try damage.find(@root, block, edit @cache)
   }
 
+  damage.read_outlines(@root, edit @cache)
   span = damage.drop(edit @root, site, @vacancy(), edit @cache) catch e { fail @refusal(e) }
 
   // This only fails if a write does, and then the drop can never become durable.
@@ -479,7 +482,7 @@ pub fn Index.checkpoint(edit self) fails Error uses Flash {
     return
   }
 
-  @empty_inbox()
+  @empty_inbox() catch e { fail @refusal(e) }
   if damage.find_outline(@root, edit @cache) is some(block) {
     // On a full flash, giving up several such nodes can take more blocks than are spare, and only
     // a new record frees any. That one can't be opened, so it makes no change durable.
@@ -620,6 +623,7 @@ pub fn Index.bad_blocks(self) -> List<Size> { @cache.store.space.bad_blocks() }
 
 fn Index.begin_call(edit self) {
   claim if succeeds { @is_within_cache() and not @cache.store.has_failed }
+  claim if fails { not @is_trusted() }
   claim @ready_until == 0
 
   @ready_until = 0
@@ -634,14 +638,14 @@ fn Index.trim_cache(edit self) {
   @cache.trim(edit @root, @options.cache_nodes - @cache.inbox_nodes)
 }
 
-// Evicts what a failed change has left over the cache's bound, and returns its failure. The next
-// call would begin by evicting the same nodes, so this adds no wear.
+// Evicts what a failed call has left over the cache's bound, and returns its failure. Otherwise a
+// retry would begin by writing those nodes.
 fn Index.refusal(edit self, error: Error) -> Error {
   proved require @ready_until == 0
   claim if succeeds { result == error }
-  claim @is_within_cache() or not @is_trusted() or (succeeds and error is :flash_fault)
+  claim @is_within_cache() or not @is_trusted()
 
-  if error is not :flash_fault and not @cache.store.has_failed { @trim_cache() }
+  if not @cache.store.has_failed { @trim_cache() }
   error
 }
 
@@ -716,18 +720,31 @@ fn Index.checkpoint_for_space(edit self) {
   @checkpoint()
 }
 
-// Remembers the damaged node, if that's why some messages couldn't be moved.
+// Remembers a node that's damaged or unreadable, if that's why some messages couldn't be moved.
 fn Index.noted(edit self, error: Error) -> Error {
-  if error is :damaged(block) { @obstacle = block }
+  if error is :damaged(block) { @obstacle = :damaged(block) }
+  if error is :flash_fault and @cache.failed_read is some(stub) { @obstacle = :unreadable(stub) }
   error
 }
 
-// Fails for as long as that node is in the tree and damaged. Otherwise each retry would write the
-// nodes on the way to it again.
+// Fails for as long as that node is in the tree, and damaged or unreadable. Otherwise each retry
+// would write the nodes on the way to it again.
 fn Index.check_obstacle(edit self) {
-  block = @obstacle else return
-  if damage.find(@root, block, edit @cache) is not none { fail Error.damaged(block) }
+  match @obstacle {
+    none => return
+    some(:damaged(block)) => @check_block(block)
+    some(:unreadable(stub)) => {
+      // A search reads many nodes, so a flash that often fails a read would seldom get through one.
+      reads_again = damage.is_intact(stub, edit @cache) catch _ { false }
+      if not reads_again { @check_block(stub.link.block) }
+    }
+  }
+
   @obstacle = none
+}
+
+fn Index.check_block(edit self, block: Size) {
+  if damage.find(@root, block, edit @cache) is not none { fail Error.damaged(block) }
 }
 
 fn Index.supply(self) -> Supply {

@@ -89,3 +89,23 @@ test "nor does one during a pour, or the merges after it" (seed: u16) {
     }
   }
 }
+
+test "where one read in five fails, retries get every change through" {
+  with Flash = Chip.new(tiny_blocks(400)) {
+    var flaky = FlakyReads { rng: random.new(1), chance: 0.2 }
+    var index = create(Options { cache_nodes: 2 }), failures = 0
+    for change in changes_for(:scattered, 1500, 1) {
+      loop {
+        with Flash = edit flaky { apply(edit index, change) } catch :flash_fault {
+          failures += 1
+          expect failures < 20_000
+          continue
+        }
+
+        break
+      }
+    }
+
+    expect failures > 0 and index.stats().levels >= 4
+  }
+}

@@ -23,6 +23,10 @@ pub type Cache {
   pub readonly level_sizes: List<Size> = [],
   clock: Size = 0,
 
+  // The last node that was damaged or couldn't be read, until another one is changed. Meanwhile
+  // clean nodes are evicted first, so that retrying a query makes no writes.
+  pub readonly failed_read: Stub? = none,
+
   // The tree of the last checkpoint.
   pub readonly saved: ProofOnly<Node> = proof_only(Node {}),
 
@@ -303,7 +307,7 @@ pub fn Cache.add_up(edit self, child: Child, edit tally: Tally) {
   }
 }
 
-fn Cache.add_up_row(edit self, node: Node, edit tally: Tally) {
+pub fn Cache.add_up_row(edit self, node: Node, edit tally: Tally) {
   claim @node_count == old @node_count
     and @dirty_count == old @dirty_count
     and @store.space == old @store.space
@@ -433,7 +437,11 @@ pub fn Cache.read_outline(edit self, stub: Stub) -> Outline {
 
   claim if succeeds and @is_trusted() and Child.stored(stub).is_whole() { result.is_true() }
 
-  outline = stored.read_child_outline(edit @store, stub)
+  outline = stored.read_child_outline(edit @store, stub) catch e {
+    @failed_read = stub
+    fail e
+  }
+
   @nodes_read += 1
   outline
 }
@@ -450,7 +458,7 @@ pub fn Cache.read_node(edit self, outline: Outline) -> Node {
     }
   }
 
-  node = stored.read_node(edit @store, outline)
+  node = stored.read_node(edit @store, outline) catch e { fail @failure_in(outline, e) }
   prove if @is_trusted() and outline.is_true() and outline.node.is_whole() {
     every index, child in outline.node.children { node.children[index].is_like(child) }
   }
@@ -480,7 +488,7 @@ pub fn Cache.read_messages(edit self, outline: Outline, span: Span) -> Messages 
     }
   }
 
-  stored.read_messages(edit @store, outline, span)
+  stored.read_messages(edit @store, outline, span) catch e { fail @failure_in(outline, e) }
 }
 
 pub fn Cache.read_answer(edit self, outline: Outline, key: u64) -> Answer {
@@ -488,7 +496,13 @@ pub fn Cache.read_answer(edit self, outline: Outline, key: u64) -> Answer {
     result == outline.node.messages.says(key)
   }
 
-  stored.answer(edit @store, outline, key)
+  stored.answer(edit @store, outline, key) catch e { fail @failure_in(outline, e) }
+}
+
+// Notes the node that a read has failed on, and returns that failure.
+fn Cache.failure_in(edit self, outline: Outline, error: Error) -> Error {
+  @failed_read = Stub { link: outline.link, level: outline.level, node: outline.node }
+  error
 }
 
 fn Cache.encode(self, node: Node, links: [Link]) -> Image {
@@ -616,6 +630,7 @@ pub fn Cache.make_dirty(edit self, edit node: Node) {
   claim @follows(old self, node, old node)
   claim node == Node { ..old node, link: none } and @keeps(old self, node, old node)
 
+  @failed_read = none
   link = node.link.take() else return
   @store.release(link.block)
   @dirty_count += 1
@@ -640,7 +655,8 @@ fn Cache.evict_below(edit self, edit parent: Node) {
   claim @is_trusted() == (succeeds and (old self).is_trusted())
   claim @keeps(old self, parent, old parent) and parent.link == old parent.link
 
-  (index, _) = oldest_below(parent) else panic("every cached node is under the root")
+  (index, _) = oldest_below(parent, spares_dirty: @failed_read is not none)
+    else panic("every cached node is under the root")
   @evict_from(edit parent.children[index])
 }
 
@@ -669,12 +685,13 @@ fn Cache.evict_from(edit self, edit child: Child) {
 }
 
 // Finds the least recently used of the nodes that have no cached children. Returns the child that
-// leads to it, and when it was used.
-fn oldest_below(parent: Node) -> (Size, Size)? {
+// leads to it, and when it was used. With `spares_dirty`, a dirty one counts as the most recent.
+fn oldest_below(parent: Node, spares_dirty: Bool) -> (Size, Size)? {
   var oldest: (Size, Size)? = none
   for index, child in parent.children {
     :cached(node) = child else continue
-    (_, used) = oldest_below(node) else (index, node.last_used)
+    own = if spares_dirty and node.link is none { Size.largest() } else { node.last_used }
+    (_, used) = oldest_below(node, spares_dirty) else (index, own)
     if oldest is some((_, earliest)) and earliest <= used { continue }
     oldest = (index, used)
   }

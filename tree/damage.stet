@@ -70,7 +70,7 @@ fn stub_of(node: Node, link: Link) -> Stub {
 }
 
 // Whether a node reads back whole.
-fn is_intact(stub: Stub, edit cache: Cache) -> Bool {
+pub fn is_intact(stub: Stub, edit cache: Cache) -> Bool {
   claim cache.has_only_read(old cache)
 
   _ = cache.read_node(cache.read_outline(stub)) catch :damaged(_) { return false }
@@ -112,6 +112,15 @@ fn find_stored_outline(stub: Stub, edit cache: Cache) -> Size? {
   var tally = Tally {}
   cache.add_up(:stored(stub), edit tally)
   tally.unread.first().map(unread => Size(unread.link.block))
+}
+
+// Reads the outlines that `drop` will. If one can't be read, it's better to fail here, since `drop`
+// would have dirtied a path by then.
+pub fn read_outlines(root: Node, edit cache: Cache) {
+  claim cache.has_only_read(old cache)
+
+  var tally = Tally {}
+  cache.add_up_row(root, edit tally)
 }
 
 // What becomes of a dropped node's place.
