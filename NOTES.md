@@ -75,6 +75,8 @@
   it reclaims space, the cache counts as at least three nodes a level. The extra ones are evicted
   before it returns, even if it's a change or a checkpoint that fails. After a query that fails, the
   next call evicts them.
+- Scans remember up to about 1,024 spans that they found to be all deleted. Those take some 20 KB,
+  which isn't counted in `cache_nodes`.
 - New changes count against `cache_nodes`, and in `cached_nodes`, by the memory that they take.
 - An eviction looks at every cached node, and a pour empties the cache. With tens of thousands of
   nodes cached, that takes seconds.

@@ -12,6 +12,7 @@ import ./tree/damage
 import ./tree/entries { Entries }
 import ./tree/errors
 import ./tree/flush
+import ./tree/gaps { Gaps }
 import ./tree/inbox { Inbox }
 import ./tree/layout
 import ./tree/messages { all_keys }
@@ -72,6 +73,7 @@ pub unique type Index {
   cache: Cache,
   root: Node,    // This is never a leaf, so that it always has a buffer.
   inbox: Inbox,  // This is the newest part of the root's buffer.
+  gaps: Gaps = Gaps.new(),
 
   // How many messages the inbox may hold, since the flash has room to pour them. With 0, it only
   // takes what fits in the root, which makes room by one small flush at a time.
@@ -89,6 +91,13 @@ pub unique type Index {
 }
   // The tree is valid, and the cache's counts and the blocks' marks are true of it.
   claim if @cache.is_trusted() { @root.is_sound() and @cache.matches(@root) }
+
+  // Only the inbox can give a value to a key in a gap.
+  claim if @cache.is_trusted() {
+    every key: u64 {
+      if @gaps.has(key) and @inbox.says(key) is :unknown { @root.value_of(key) is none }
+    }
+  }
 
   // There are always blocks for a checkpoint.
   claim @cache.can_checkpoint(@root)
@@ -521,7 +530,7 @@ pub fn Index.scan(edit self, first: u64, last: u64, limit: Size? = none) -> List
   }
 
   @begin_call()
-  var found = List<Entry>(), next = first
+  var found = List<Entry>(), next = first, extra: Size = 0
   while next <= last and found.size != limit {
     invariant not @cache.store.has_failed
     invariant @keeps(old self)
@@ -534,10 +543,13 @@ pub fn Index.scan(edit self, first: u64, last: u64, limit: Size? = none) -> List
     }
 
     left = if limit is some(most) { most - found.size } else { Size.largest() }
-    (run, reached) = @first_run(Span { first: next, last }, left)
+    (run, reached) = @first_run(Span { first: next, last }, max(left, extra))
     append_first(run, min(run.size(), left), edit found)
     if reached == last { break }
     next = reached + 1
+
+    // While all that it finds has been deleted, it looks twice as far each time.
+    extra = if run.size() == 0 { min(2 * extra + 1, @limits.messages) } else { 0 }
   }
 
   found
@@ -583,7 +595,7 @@ pub fn Index.each<E>(edit self, first: u64, last: u64, visit: fn(Entry) fails E)
 // about a leaf of entries with what waits above it, and may be fewer once there are `count`.
 fn Index.first_run(edit self, span: Span, count: Size) -> (Entries, u64) {
   proved require @ready_until == 0
-  claim if succeeds { @is_within_cache() }
+  claim if succeeds and (old self).is_within_cache() { @is_within_cache() }
   claim if succeeds { result.0.is_in_order() and span.has(result.1) }
   claim if succeeds and @is_trusted() {
     every entry: Entry {
@@ -593,6 +605,13 @@ fn Index.first_run(edit self, span: Span, count: Size) -> (Entries, u64) {
   }
 
   wanted = @inbox.narrowed(span, min(count, @limits.messages))
+  if @gaps.start_of(wanted) is some(gap) {
+    query.touch(edit @root, gap, edit @cache)  // Evicting those would add wear, if they're dirty.
+    newest = @inbox.entries_within(gap)
+    proof newest.says_its_entries()
+    return (newest.into_entries(), gap.last)
+  }
+
   var run = query.hidden_run(@inbox.deleted, wanted)
     else query.first_run(edit @root, wanted, count, edit @cache)
   covered = Span { first: span.first, last: run.last }
@@ -601,6 +620,7 @@ fn Index.first_run(edit self, span: Span, count: Size) -> (Entries, u64) {
   @trim_cache()
 
   found = run.outcome()
+  @gaps.note(covered, found)
   proof found.says_its_entries()
   (found.into_entries(), covered.last)
 }
@@ -795,6 +815,7 @@ fn Index.empty_inbox(edit self) {
     every key: u64 { @inbox.says(key) is :unknown }
   }
 
+  @gaps.forget_filled(@inbox)
   var sparse_keys = List<u64>()
   if @pour_capacity > 0
       and @inbox.size() > 0

@@ -140,6 +140,34 @@ test "a scan doesn't read the leaves of a span that's waiting to be deleted" {
   }
 }
 
+test "scans that pass the same deletions again and again agree with a sorted map" (seed: u16) {
+  set_time_limit(120s)
+  var rng = random.new(seed), model = Model {}, has_had_gap = false
+
+  // A gap takes more deletions than a tiny node holds.
+  with Flash =
+      Chip.new(Geometry { blocks: [30, 300][seed % 2], page_size: 128, pages_per_block: 64 }) {
+    var index = create(Options { cache_nodes: [1, 3, 12][rng.below(3)] })
+    for step in 0..1800 {
+      // New entries land among those that were taken, and are poured, flushed or saved there.
+      var change = Change.insert(u64(rng.below(100_000)), u64(step))
+      if step >= 800 and rng.chance(0.7) {
+        (first, limit) = (u64(50_000 * rng.below(2)), if rng.chance(0.9) { 1 } else { 3 })
+        taken = index.scan(first, all_keys.last, limit)
+        expect taken == model.scan(first, all_keys.last).first_items(limit)
+        if taken.last() is some(entry) { change = :delete(entry.key, entry.key) }
+        if index.gaps != Gaps.new() { has_had_gap = true }
+      }
+
+      apply(edit index, change)
+      model.apply(change)
+      if step == 700 or rng.chance(0.01) { index.checkpoint() }
+    }
+
+    expect everything(edit index) == model.entries and has_had_gap
+  }
+}
+
 data Enough {}
 
 test "each visits entries in order, until its closure fails" {
@@ -297,6 +325,7 @@ test "a pour changes no answer, and keeps to its budget of blocks" (seed: u16) {
     index.cache.trim(edit index.root, 1)
     erased = index.stats().blocks_erased
 
+    index.gaps.forget_filled(index.inbox)
     _ = pour(index.inbox, edit index.root, edit index.cache, index.limits)
     index.plan_inbox()
     taken = index.stats().blocks_erased - erased + 1  // The root is still to be written.

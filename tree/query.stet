@@ -150,6 +150,29 @@ fn first_stored_run(outline: Outline, wanted: Span, count: Size, edit cache: Cac
   run
 }
 
+// Counts the cached nodes of a span as used, as a scan through it would.
+pub fn touch(edit node: Node, span: Span, edit cache: Cache) {
+  claim cache.has_spent(old cache, 0) and cache.node_count == old cache.node_count
+  claim cache.keeps(old cache, node, old node) and node.link == old node.link
+
+  if node.is_leaf() { return }
+  for index in node.child_index(span.first)..node.child_index(span.last) + 1 {
+    invariant cache.has_spent(old cache, 0) and cache.node_count == old cache.node_count
+    invariant cache.keeps(old cache, node, old node) and node.link == old node.link
+
+    spec (before, cache_before) = (node, cache)
+    touch_child(edit node.children[index], span, edit cache)
+    prove cache.keeps(cache_before, node, before)
+  }
+}
+
+fn touch_child(edit child: Child, span: Span, edit cache: Cache) {
+  claim cache.only_moves(old cache, child, old child) and cache.node_count == old cache.node_count
+
+  // allow(may-not-terminate): each call is one level lower.
+  if child is :cached(_) { touch(edit load(edit child, edit cache), span, edit cache) }
+}
+
 // If a buffer deletes the start of `wanted`, returns the empty run that's left of all below it. So
 // a scan doesn't read the leaves of a span that's waiting to be deleted.
 pub fn hidden_run(buffer: Messages, wanted: Span) -> Run? {
