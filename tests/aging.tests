@@ -14,6 +14,7 @@ pub data Aging {
   tear: Tear = :scrambled,
   known_bad: List<Size> = [],
   unreadable: List<Size> = [],  // These fail their reads only while they're listed here.
+  worn_pages: List<(Size, Size)> = [],  // So does any read that touches one of these blocks' pages.
 }
 
 pub fn aging(shape: Geometry) -> Aging { Aging { shape, chip: Chip.new(shape) } }
@@ -22,7 +23,9 @@ pub Aging is Flash {
   fn geometry(self) -> Geometry { @shape }
 
   fn read(edit self, block: Size, offset: Size, edit out: [u8]) {
-    if @unreadable.has(block) { fail Fault {} }
+    (first, last) = (offset / @shape.page_size, (offset + out.size - 1) / @shape.page_size)
+    is_worn = @worn_pages.any(((worn, page)) => worn == block and first <= page <= last)
+    if is_worn or @unreadable.has(block) { fail Fault {} }
     with Flash = edit @chip { Flash.read(block, offset, edit out) }
   }
 

@@ -213,6 +213,28 @@ test "a damaged list stops a replacement, unless the maker's list names its bloc
   }
 }
 
+test "so does a list with a page that can't be read" {
+  with Flash = aging(Geometry { blocks: 64 }) {
+    var index = create(bad_blocks: [7])
+    index.insert(1, 10)
+    index.checkpoint()
+    expect Store.new().last_checkpoint()?.block == 4
+
+    Flash.worn_pages = [(4, 0)]
+    writes = Flash.writes
+    expect open() fails :flash_fault
+    expect create(bad_blocks: [7], replace: true) fails :flash_fault
+    expect create(bad_blocks: [7, 4]) fails :already_exists
+    expect Flash.writes == writes
+
+    index = create(bad_blocks: [7, 4], replace: true)
+    index.insert(5, 50)
+    index.checkpoint()
+    expect_only(5, 50)
+    expect open().bad_blocks() == [4, 7]
+  }
+}
+
 test "a chip that was wiped by hand can be reused, though its last record wouldn't erase" {
   with Flash = Chip.new(tiny_blocks(40)) {
     var index = create(bad_blocks: each(List<Size>(), [39]))
