@@ -235,6 +235,34 @@ test "so does a list with a page that can't be read" {
   }
 }
 
+test "whichever pages of a listed block can't be read, replace goes ahead" {
+  set_time_limit(120s)
+  var used = aging(tiny_blocks(40))
+  list_block = with Flash = edit used {
+    var index = create(bad_blocks: [39])
+    observe(edit index, 100)
+    index.checkpoint()
+    (try Store.new().last_checkpoint()).block
+  }
+
+  for block in 0..39 {
+    for worn in 1..16 {
+      pages = [0, 1, 2, 3].filter(page => (worn >> page) % 2 == 1)
+      with Flash = Aging { ..used, worn_pages: pages.map(page => (Size(block), Size(page))) } {
+        var index = create(bad_blocks: [block], replace: true)
+        index.insert(5, 50)
+        index.checkpoint()
+        expect_only(5, 50)
+
+        // The old list is in its block's first page, and is kept unless that's lost. If the last
+        // page is, so is the record, and an earlier checkpoint's list is kept.
+        is_lost = block == list_block and pages.has(0) and not pages.has(3)
+        expect open().bad_blocks() == if is_lost { [block] } else { [block, 39] }
+      }
+    }
+  }
+}
+
 test "a chip that was wiped by hand can be reused, though its last record wouldn't erase" {
   with Flash = Chip.new(tiny_blocks(40)) {
     var index = create(bad_blocks: each(List<Size>(), [39]))
