@@ -13,7 +13,7 @@ pub data Aging {
   bad_records: Size = 0,        // and those of this many more records.
   tear: Tear = :scrambled,
   known_bad: List<Size> = [],
-  unreadable: List<Size> = [],  // These fail their reads only while they're listed here.
+  unreadable: List<Size> = [],          // These fail their reads only while they're listed here.
   worn_pages: List<(Size, Size)> = [],  // So does any read that touches one of these blocks' pages.
 }
 

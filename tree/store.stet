@@ -594,7 +594,7 @@ pub fn Store.find_checkpoint(self, known_bad: [Size], edit unread: List<Size>) -
   }
 
   last = @last_record(edit unread)
-  listed = if last is some(found) { @read_list(found) } else { none }
+  listed = if last is some(found) { @read_list(found, known_bad) } else { none }
 
   var excused = Set.of(known_bad)
   if listed is some(blocks) { excused.extend(blocks) }
@@ -614,11 +614,25 @@ pub fn Store.has_intact_record(self, root: Link) -> Bool {
   @read_list(Checkpoint { record: found, block }) is not none
 }
 
-// Returns none if the list is damaged.
-fn Store.read_list(self, last: Checkpoint) -> List<Size>? {
+// Returns none if the list is damaged. In a block that's known to be bad, a page that can't be read
+// counts as a damaged one.
+fn Store.read_list(self, last: Checkpoint, known_bad: [Size] = []) -> List<Size>? {
+  claim if succeeds {
+    every Flash.read(block, _, _) failed _ { known_bad.has(block) }
+  }
+
   if last.block == last.record.root.block { return [] }
   var bytes = List.filled(max_node_size(@geometry), u8(0))
-  @read_unchecked(last.block, 0, edit bytes)
+  @read_unchecked(last.block, 0, edit bytes) catch e {
+    if not known_bad.has(last.block) { fail e }
+
+    // The list may well be whole in the other pages.
+    for start in 0..bytes.size by @geometry.page_size {
+      edit page = bytes[start..][..@geometry.page_size]
+      Flash.read(last.block, start, edit page) catch _ { page.fill(erased) }
+    }
+  }
+
   bad_list.decode(bytes)
 }
 
