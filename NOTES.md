@@ -7,52 +7,51 @@
   one that can't be opened. It still fails, and `durable_changes` stays. `give_up` holds back that
   many blocks, so the checkpoint that this replaces nearly always has a damaged outline itself. If
   it hasn't, a crash before the next good checkpoint loses the index, against rule 3.
-- **Should `replace` go ahead if the saved list of bad blocks is damaged?** Here it fails as
-  `damaged`, naming the list's block, since it couldn't keep rule 12. If I put that block on the
-  maker's list, it goes ahead, with my list in place of the lost one.
-- **Should `replace` write over the old index if the maker's list leaves no room beside it?** Here
-  it keeps rule 4, and fails with `worn_out`. That's with fewer than four good blocks to spare.
-- **Are the nodes under a damaged outline still "the last checkpoint's space"?** Nothing says where
-  they are, and the ticket wants `replace` to work there. So it takes blocks that are blank or have
-  an older record, and only if those run out, others that may hold such a node. Rule 4 now says so.
-- **Does rule 7's exception reach rule 15?** Six erases can't remove every old record. So `open`
-  could give an old one if every record of the new index were spoiled or erased. `replace` writes
-  two, so just after it returns, that takes two spoiled records. An old record could also win if
-  none could be read during `replace`, one reads well later, and the maker's list was no longer than
-  the list that the old index started with.
 
 ## Rules that must always hold
+These suppose that I use only the `Index` that was last created or opened on a chip.
+
 1. Every lookup and scan gives what a plain sorted map would, after the same changes. Giving up a
    node is a change, and never brings back a deleted or overwritten value.
 2. A range deletion hides all that I inserted there before it, and nothing that I insert after it.
 3. After a crash at any point, I get back exactly the last completed checkpoint. One has completed
    once its record is on the flash, even if the power fails before the call returns.
 4. The last checkpoint's space isn't erased or written until another checkpoint is durable, even by
-   `replace`, as far as that space can be found.
+   `replace`, as far as that space can be found. Nothing says where the nodes under a damaged
+   outline are, so `replace` takes blocks that are blank or have an older record, and only if those
+   run out, others that may hold such a node. If the maker's list leaves under four good blocks
+   beside the old index, it fails with `worn_out`.
 5. The cache stays within its bound, however large the index grows, and after a refused change too.
-6. Scattered inserts write far fewer bytes than a leaf each would, and the count that I'm told is
-   true.
-7. A full or damaged flash gives me a failure, and never a wrong answer. The one exception is a
-   record with two or more flipped bits in every copy that was written whole, which may pass for a
-   torn write.
-8. Once I've given up the damaged nodes that I'm told of, a checkpoint succeeds, and saves every
-   change accepted since the damage happened. While a node stays damaged or unreadable, retrying a
-   call that it stopped doesn't wear the flash.
+6. With blocks of 4 KiB or more, and a flash that isn't nearly full, scattered inserts write far
+   fewer bytes than a leaf each would. The count that I'm told is always true.
+7. A full or damaged flash gives me a failure, and never a wrong answer. There are two exceptions,
+   and rules 3, 12 and 13 have them too. A record with two or more flipped bits in every copy that
+   was written whole may pass for a torn write, and a hidden record may win as rule 15 says.
+8. Once I've given up the damaged nodes that I'm told of, a checkpoint succeeds if it can read what
+   it needs, and saves every change accepted since the damage happened. While a node stays damaged
+   or unreadable, retrying a call that it stopped doesn't wear the flash.
 9. I never lose an entry to a damaged node without being told a span that holds its key.
 10. One flipped bit never makes `open` give an older checkpoint in place of one with a whole copy of
     its record.
 11. While there's a replacement left, a block going bad fails no call and loses no change.
 12. A block that's set aside is never erased or programmed again, nor after reopening, once a
-    checkpoint has saved it. A checkpoint saves them all, even those that it finds itself.
+    checkpoint has saved it. A checkpoint saves them all, even those that it finds itself. So
+    `replace` fails if the saved list is damaged or can't be read, unless I put its block on the
+    maker's list. Then my list takes the place of the lost one.
 13. Whichever blocks go bad, and whenever the power fails, I get back exactly the last completed
     checkpoint. A record that lands whole counts, even if its block went bad at that write.
 14. `open` never passes over a block that it can't read, unless that's on the saved list.
-15. Once an index has been replaced, none of its entries ever appears again.
+15. Once an index has been replaced, none of its entries ever appears again, with two exceptions,
+    since six erases can't remove every old record.
+    - Every record of the new index is spoiled or erased. `replace` writes two if it finds an old
+      one, but the earlier is soon erased, and then one spoiled record is enough.
+    - No old record could be read during `create`, with or without `replace`, one reads well later,
+      and the maker's list was no longer than the list that the old index started with.
 16. Without `replace`, `create` never harms an index, unless its records are all spoiled, or in
     listed blocks that can't be read. After it, an older record can only win where it could after
     `replace`.
-17. If a checkpoint succeeds, or `durable_changes` rises, no bit that had already flipped stops
-    `open` from giving that checkpoint.
+17. If a checkpoint succeeds, or `durable_changes` rises, no bit that had flipped before that call
+    stops `open` from giving that checkpoint.
 
 ## Other rules that a user would notice
 - A detection is a 64-bit key and a 64-bit value, such as its row in a catalog. The survey lays out
@@ -78,8 +77,8 @@
 - Scans remember up to about 1,024 spans that they found to be all deleted. Those take some 20 KB,
   which isn't counted in `cache_nodes`.
 - New changes count against `cache_nodes`, and in `cached_nodes`, by the memory that they take.
-- An eviction looks at every cached node, and a pour empties the cache. With tens of thousands of
-  nodes cached, that takes seconds.
+- An eviction looks at every cached node, and a pour empties the cache. With thousands of nodes
+  cached, a load of seconds can take minutes.
 - A query may write, since it can evict a changed node. A checkpoint may flush, so it can fail on a
   damaged leaf too. That loses no change.
 - A checkpoint judges an outline by what's on the flash, even if its node is cached or a deletion
@@ -125,6 +124,7 @@
   record that it can read counts even in a block on the maker's list, since that may be the last
   checkpoint of a live index. `replace` is the way to reuse a chip whose old record won't erase.
 - If the old index's last record is in a listed block that can't be read, `replace` keeps the saved
-  list of the latest one that can.
+  list of the latest one that can. If it's another page there that can't be read, it keeps the last
+  list if it can make that out from the rest, and otherwise goes ahead without it.
 - Until its first record is durable, `replace` has only the replacements that fit beside the old
   index. So with a larger `max_bad_blocks` than a full chip had, it may wear out sooner.

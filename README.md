@@ -39,7 +39,7 @@ fn main() {
 | `get(key)` | Returns a key's value, or none. |
 | `scan(first, last, limit)` | Returns a span's entries in order. The limit is optional. |
 | `each(first, last, visit)` | Visits them without holding them all in memory. |
-| `checkpoint()` | Makes every change so far durable. |
+| `checkpoint()` | Makes every change so far durable, and checks that no flipped bit would stop `open`. |
 | `give_up(block)` | Drops a damaged node, and returns the `Span` of keys that it covered, or none. |
 | `changes`, `durable_changes` | Count the changes so far, and those in the last checkpoint. After `open`, resume your feed from `changes`. |
 | `bad_blocks()` | Returns the blocks that have been set aside, in rising order. |
@@ -74,8 +74,9 @@ bytes aren't wiped. Don't use the old `Index` again. On a chip with no index, it
   one, so you can just call it again. Nodes under a damaged outline can't be found, so it writes
   to blocks that are blank or have an earlier record, and only risks those nodes if it runs out.
 - **The old index's bad blocks stay set aside,** along with any on the maker's list that you give.
-  If the saved list is damaged, it fails with `damaged(block)`. To go ahead without that list, give
-  a maker's list with that block and all the bad ones that you know of.
+  If the saved list is damaged, it fails with `damaged(block)`, and if any page of that block can't
+  be read, with `flash_fault`. To go ahead without that list, give a maker's list with that block and
+  all the bad ones that you know of.
 - **The new index has to fit beside the old one** at first, and so do its replacements. Even a full
   chip has room, unless the maker's list takes all but three of the spare blocks. That's `worn_out`.
 
@@ -109,6 +110,8 @@ with Flash = edit chip {
 - **Blocks that can't be read** don't stop `open` if they're on the saved list, or `create` if
   they're on the maker's. Any other is a `flash_fault`, since it might hold a newer checkpoint. So
   to tell whether such a chip is blank, try `create` and catch `already_exists`.
+- **A node that can't be read** fails each call that needs it with `flash_fault`. Trying again
+  doesn't wear the flash, and once it reads, the index carries on with nothing lost.
 - **`worn_out`** means that a block went bad with no replacement left. `stats` and `bad_blocks`
   still work, and other calls fail with `must_reopen`. The last checkpoint is safe. To carry on,
   open it with a larger `max_bad_blocks`, and resume your feed from `changes`. If that shows no
@@ -121,9 +124,9 @@ blocks: 16,126 with the default geometry, and 46 with four pages of 128 bytes. A
 
 ## Carrying on after `damaged`
 A call that needs a damaged node fails with `damaged(block)`. So does any checkpoint, periodic or
-not, that such a node would keep from opening. That loses nothing, and trying it
-again doesn't wear the flash. Don't reopen, which would lose the changes since the last checkpoint.
-Give up the block, and make the call again, whether it's a checkpoint, a change or a query:
+not, that such a node would keep from opening. That loses nothing, and trying it again doesn't wear
+the flash. Don't reopen, which would lose the changes since the last checkpoint. Give up the block,
+and make the call again, whether it's a checkpoint, a change or a query:
 
 ```stet
 // Adds to `lost` each span that has to be fed again.
@@ -140,7 +143,7 @@ fn checkpoint_past_damage(edit index: Index, edit lost: List<Span>) {
 
 // `give_up` may itself name another node, which has to go first.
 fn give_up_named(edit index: Index, block: Size) -> Span? {
-  // allow(may-not-terminate): it names a node above this one, or the one that stops a pour.
+  // allow(may-not-terminate): it names a node above this one, or one that stops a checkpoint.
   index.give_up(block) catch :damaged(other) { give_up_named(edit index, other) }
 }
 ```
@@ -152,8 +155,9 @@ again from your catalog. It returns none, and changes nothing, if the block has 
 It counts in `changes`, so allow for that when you resume a feed. It's durable with the next
 checkpoint, and a crash before then brings back the damage. The index keeps no list of the spans, so
 note each one before your next change. On a full flash it may need a checkpoint, as a deletion may.
+If that fails as `damaged`, give up the block that it names first.
 
-There are two limits:
+## Limits
 - **Some damage after the last checkpoint stops `open`,** and then there's no index to call
   `give_up` on. That's one flipped bit in the root, or in the outline of any other interior node,
   which is its list of children, deletions and chunks, or all of it if it isn't packed. So is one in
@@ -162,9 +166,30 @@ There are two limits:
   make one before you shut down, even with nothing new.
 - **A badly spoiled record may pass for a torn write.** A checkpoint survives one flipped bit in
   each copy of its record that was written whole. With two or more in every such copy, `open` may
-  give the checkpoint before, and only `changes` shows it. `replace` writes its record twice, so
-  that the one before is the new index's too. NOTES.md says what it would take for a replaced
-  index to come back.
+  give any earlier checkpoint whose record is left, even a replaced index's, and only `changes`
+  shows it. If none is left, it fails with `no_index`.
+- **A plain `create` writes over an index whose records it can't read,** because they're all
+  spoiled, or in unreadable blocks on the maker's list.
+- **A hidden record may come back.** If `create`, with or without `replace`, can read none of the
+  old records, and one reads well later, it may win over the new index. That takes a maker's list no
+  longer than the one that the old index started with.
+- **One unreadable block can cost the whole index.** Unless it's on the saved list, `open` fails
+  without naming it, even if it's unused. In an open index, its node can't be given up, so changes
+  that need it can't be saved. If it's an interior node's, no checkpoint succeeds.
+- **`give_up` can drop far more than was damaged.** One flipped bit in a buffer just under the root
+  costs everything below it, which can be half the index.
+- **On a full flash, a crash while you give up several nodes may leave an index that won't open.**
+  To free blocks for them, a checkpoint that fails as `damaged` may still replace the last one,
+  which is nearly always past opening already. See NOTES.md.
+- **Nothing stops you from using an old `Index`.** After another `open` or `create` on its chip, its
+  calls still succeed, and can destroy or undo what the newer one saved.
+- **A nearly full flash wears fast.** Each deletion by key may write a leaf or more, even with a
+  fifth of the blocks free. Deleting 4 million entries from a full 4,096 blocks writes 156 GB, and
+  deleting one and inserting another there erases about four blocks.
+- **The smallest blocks save no wear.** With blocks of 512 bytes, or of 1 KiB and a small cache, a
+  scattered insert can write a leaf's worth or more, up to 2,855 bytes with a cache of 1.
+- **A cache of thousands of nodes is slow.** With 4 KiB blocks, 8 million inserts take 139 s with
+  32,768 nodes, against 3.6 s with 64, and lookups with 8,192 take about 20 times as long.
 
 ## Speed and wear
     stet build test/survey.stet -o tmp/survey && tmp/survey
@@ -194,6 +219,13 @@ way, checks the recovered index against a plain list, and replaces it:
   allows. The values above are row numbers, and random ones would take half as much again.
 - A query reads only a node's outline and the chunks that it needs, until that node is busy enough
   to cache.
+- **A checkpoint reads the outline of every interior node,** even with nothing new to save. That's
+  usually a page each, and at most a block. For the two indexes above it's about 35 and 760 outlines,
+  or 8 µs and 0.25 ms on the simulated chip. With nothing new, it also reads the root, the record's
+  page and any list's block, and writes nothing unless one of them is spoiled.
+- Scans remember the deleted spans that they've passed, so the index can be worked through as a
+  queue. Taking the first of two million entries and deleting it, 30,000 times, takes under 0.1 s.
+  test/queue.stet times that, and other such loads.
 - Free blocks are used in turn, and a checkpoint's record goes in its root's block, or with its list
   of bad blocks, so no fixed block wears out first. Nodes that never change aren't moved, and `open`
   reads one page of every block.
@@ -205,7 +237,7 @@ has failed with `flash_fault` or `worn_out`. They also take two things on trust:
 - Bytes that are read from a node's block, and pass their checksum, are that node's. That depends on
   the flash, and on the index passing a node's bytes to the write unchanged, which is only tested.
 - The record that `open` finds is the last checkpoint's. A record that's badly spoiled can make that
-  false, and so can an old one in a block that couldn't be read during `create`. See REVIEWS.md.
+  false, and so can an old one in a block that couldn't be read during `create`. See Limits.
 
 A *record* is the page that completes a checkpoint, and says where its root is. New changes collect
 in memory, in the *inbox*, and a *pour* sends them all down the tree. The main claims are in
@@ -216,8 +248,9 @@ Proved:
   the keys that are in its span then, so it spares later inserts. Nothing else but `give_up` changes
   a value, and nor does a change that's refused or can't read a node. `get` returns a key's value,
   and `scan` just the entries in its span, in order, up to its limit. That covers the inbox, the
-  vector sort and merge, pours, flushes, splits, joins, reclaiming and eviction. `each` takes its
-  entries from the same proved function as `scan`, but its own loop is only tested.
+  vector sort and merge, pours, flushes, splits, joins, reclaiming, eviction and the spans that
+  scans skip. `each` takes its entries from the same proved function as `scan`, but its own loop is
+  only tested.
 - **`create` makes an empty checkpoint,** with both counts of changes at 0, even with `replace`.
   Without `replace`, it writes nothing if it can read a record in any block. It does write over an
   index whose records are all spoiled, or in unreadable blocks on the maker's list.
@@ -227,10 +260,11 @@ Proved:
   changes above it are kept, are only tested.
 - **A node's bytes decode to the same node,** packed or plain, whole or a chunk at a time. That
   leaves out its hint that there are deletions below it, which affects only when space comes back.
-- **A checkpoint saves what the index holds,** and `open` gives those values back. Any other call on
-  the index leaves the last checkpoint alone, or makes one of the index as that call found it. A
-  record reads back as it was written, and `open` takes the one with the highest number. What a
-  crash leaves on the chip, and that `changes` is recovered, are only tested.
+- **A checkpoint saves what the index holds,** and if `open` succeeds, it gives those values back.
+  Any other call on the index, and a checkpoint that fails, leaves the last checkpoint alone, or
+  makes one of the index as that call found it. A record reads back as it was written, and `open`
+  takes the one with the highest number. What a crash leaves on the chip, and that `changes` is
+  recovered and matches `durable_changes`, are only tested.
 - **Checkpoints come when they should.** No insert or deletion leaves more than `checkpoint_every`
   changes waiting for one, though `give_up` may. With that turned off, only a call of `checkpoint`
   makes one.
@@ -252,10 +286,10 @@ Proved:
 - **An eviction or a checkpoint always has a free block for each node that it writes.** A flush, a
   reclaiming step and the merges after a pour each keep to their budget. A pour's own budget isn't
   proved.
-- **The cache is within `cache_nodes` after every call that succeeds,** and after a change that
-  fails, unless a read or a write did. That counts the nodes that really are in memory, and the
-  memory that the inbox has for entries, rounded down to whole nodes. It leaves out the inbox's
-  deletions, and how large a node is.
+- **The cache is within `cache_nodes` after every call that succeeds,** and after a change or a
+  checkpoint that fails, unless a write did. That counts the nodes that really are in memory, and
+  the memory that the inbox has for entries, rounded down to whole nodes. It leaves out the inbox's
+  deletions, the spans that scans remember, and how large a node is.
 
 Only tested:
 - A crash recovers exactly the last completed checkpoint. Tests tear every write of several runs in
@@ -265,7 +299,8 @@ Only tested:
 - `replace` finds the old checkpoint's blocks and leaves them alone until its own record is durable,
   keeps the old bad blocks, gives all the space back, and erases at most six blocks. `open` then
   gives the new index, even if one of its records is spoiled, or old ones that couldn't be read can
-  be again.
+  be again. Those don't win after a plain `create` either. Any pages of a listed block may be
+  unreadable.
 - The right number of replacements is held back, the list always has a block and fits it, and a
   flipped bit in it is harmless. With replacements left, a chip with bad blocks accepts and refuses
   the same changes as a healthy one.
@@ -276,10 +311,13 @@ Only tested:
   holds only about a path's worth of entries.
 - A full flash refuses only inserts, and deleted spans give their space back, even narrow ones.
 - A flipped bit is harmless or reported, and a record survives one in each of its whole copies.
+- A checkpoint that succeeds can be opened, whichever bits had flipped before it.
 - Once the nodes that failures name have been given up, a checkpoint succeeds, and saves every
   change since the damage. The blocks under those nodes come back.
-- The wear, including that of an insert which has to reclaim space and of retries after `damaged`,
-  and that `bytes_written` and `blocks_erased` equal the chip's own counts, with bad blocks too.
+- The wear, including that of an insert which has to reclaim space and of retries past a damaged or
+  unreadable node, and that `bytes_written` and `blocks_erased` equal the chip's own counts, with
+  bad blocks too.
+- The time that it takes to work through a queue.
 - An index in the first format still opens.
 
 Checked at run time:

@@ -215,8 +215,9 @@ pub spec fn Index.lists(self, entries: [Entry], first: Int, end: Int) -> Bool {
     }
 }
 
-// Makes an empty index, which is its first checkpoint. It writes over anything but another index,
-// unless `replace` is on. Even then, a crash leaves the old one whole until the new one is durable.
+// Makes an empty index, which is its first checkpoint. It writes over anything but an index with a
+// record that it can read. With `replace` it takes that one's place too, but a crash leaves the old
+// one whole until the new one is durable.
 // `bad_blocks` is the maker's list of those to set aside from the start.
 pub fn create(
   options: Options = Options {},
@@ -434,7 +435,8 @@ fn Index.unreserved_blocks(self) -> Int {
   @cache.spare_blocks() - space_policy.pour_budget(@pour_capacity, level_sizes, @limits)
 }
 
-// Finds a block for each level, as a deletion would.
+// Finds a block for each level, as a deletion would. If a damaged outline stops that checkpoint,
+// a leaf has to wait for it, and only an interior node may use the blocks that are kept.
 fn Index.free_blocks_to_give_up(edit self, block: Size, site: damage.Site) {
   proved require @ready_until == 0 and not @cache.store.has_failed
   claim @ready_until == 0

@@ -250,7 +250,7 @@ fn checkpoint_past_damage(edit index: Index, edit lost: List<Span>) {
 
 // `give_up` may itself name another node, which has to go first.
 fn give_up_named(edit index: Index, block: Size) -> Span? {
-  // allow(may-not-terminate): it names a node above this one, or the one that stops a pour.
+  // allow(may-not-terminate): it names a node above this one, or one that stops a checkpoint.
   index.give_up(block) catch :damaged(other) { give_up_named(edit index, other) }
 }
 

@@ -1,5 +1,5 @@
 pub type Error =
-  // The flash didn't finish an operation.
+  // The flash didn't finish an operation. If that was a read, the call can be made again.
   | flash_fault
   // An earlier write failed, so the index has to be opened again.
   | must_reopen
