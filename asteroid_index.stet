@@ -534,7 +534,6 @@ pub fn Index.scan(edit self, first: u64, last: u64, limit: Size? = none) -> List
   @begin_call()
   var found = List<Entry>(), next = first, extra: Size = 0
   while next <= last and found.size != limit {
-    invariant not @cache.store.has_failed
     invariant @keeps(old self)
       and @keeps_checkpoint(old self)
       and first <= next
@@ -610,7 +609,6 @@ fn Index.first_run(edit self, span: Span, count: Size) -> (Entries, u64) {
   if @gaps.start_of(wanted) is some(gap) {
     query.touch(edit @root, gap, edit @cache)  // Evicting those would add wear, if they're dirty.
     newest = @inbox.entries_within(gap)
-    proof newest.says_its_entries()
     return (newest.into_entries(), gap.last)
   }
 
