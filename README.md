@@ -75,8 +75,8 @@ bytes aren't wiped. Don't use the old `Index` again. On a chip with no index, it
   to blocks that are blank or have an earlier record, and only risks those nodes if it runs out.
 - **The old index's bad blocks stay set aside,** along with any on the maker's list that you give.
   If the saved list is damaged, it fails with `damaged(block)`, and if any page of that block can't
-  be read, with `flash_fault`. To go ahead without that list, give a maker's list with that block and
-  all the bad ones that you know of.
+  be read, with `flash_fault`. To go ahead without that list, give a maker's list with that block
+  and all the bad ones that you know of.
 - **The new index has to fit beside the old one** at first, and so do its replacements. Even a full
   chip has room, unless the maker's list takes all but three of the spare blocks. That's `worn_out`.
 
@@ -220,9 +220,9 @@ way, checks the recovered index against a plain list, and replaces it:
 - A query reads only a node's outline and the chunks that it needs, until that node is busy enough
   to cache.
 - **A checkpoint reads the outline of every interior node,** even with nothing new to save. That's
-  usually a page each, and at most a block. For the two indexes above it's about 35 and 760 outlines,
-  or 8 µs and 0.25 ms on the simulated chip. With nothing new, it also reads the root, the record's
-  page and any list's block, and writes nothing unless one of them is spoiled.
+  usually a page each, and at most a block. For the two indexes above it's about 35 and 760 of
+  them, or 8 µs and 0.25 ms on the simulated chip. With nothing new, it also reads the root, the
+  record's page and any list's block, and writes nothing unless one of them is spoiled.
 - Scans remember the deleted spans that they've passed, so the index can be worked through as a
   queue. Taking the first of two million entries and deleting it, 30,000 times, takes under 0.1 s.
   test/queue.stet times that, and other such loads.
