@@ -1,12 +1,7 @@
 # Notes
 
 ## Open questions about the spec
-- **May a checkpoint that fails as `damaged` still write a record?** On a full flash, giving up many
-  damaged outlines can take more blocks than are spare, and by rule 4 only a new record frees any.
-  To keep rule 8, a checkpoint that finds a damaged outline with under a block a level spare writes
-  one that can't be opened. It still fails, and `durable_changes` stays. `give_up` holds back that
-  many blocks, so the checkpoint that this replaces nearly always has a damaged outline itself. If
-  it hasn't, a crash before the next good checkpoint loses the index, against rule 3.
+None.
 
 ## Rules that must always hold
 These suppose that I use only the `Index` that was last created or opened on a chip.
@@ -15,7 +10,10 @@ These suppose that I use only the `Index` that was last created or opened on a c
    node is a change, and never brings back a deleted or overwritten value.
 2. A range deletion hides all that I inserted there before it, and nothing that I insert after it.
 3. After a crash at any point, I get back exactly the last completed checkpoint. One has completed
-   once its record is on the flash, even if the power fails before the call returns.
+   once its record is on the flash, even if the power fails before the call returns. There's one
+   exception. On a full flash, giving up many damaged outlines can take more blocks than are spare,
+   and only a new record frees any. So a checkpoint that fails as `damaged` there may still write
+   one that can't be opened, and a crash before the next good checkpoint then loses the index.
 4. The last checkpoint's space isn't erased or written until another checkpoint is durable, even by
    `replace`, as far as that space can be found. Nothing says where the nodes under a damaged
    outline are, so `replace` takes blocks that are blank or have an older record, and only if those
