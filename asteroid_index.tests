@@ -4,6 +4,7 @@ import ./simulated_flash { Chip }
 import ./tests/model {
   Change, Model, Workload, apply, changes_for, everything, key_at, key_count, tiny_blocks,
 }
+import ./tests/night { observe }
 import ./tests/saved_tree { saved_nodes }
 import ./tree/messages { all_keys }
 import ./tree/record { Link }
@@ -168,6 +169,34 @@ test "scans that pass the same deletions again and again agree with a sorted map
   }
 }
 
+test "a key that's saved among those that scans have passed is found, after reopening too" {
+  set_time_limit(120s)
+  with Flash = Chip.new(Geometry { blocks: 256 }) {
+    var index = create()
+    observe(edit index, 100_000)
+    index.checkpoint()
+    for _ in 0..1000 {
+      key = first_entry(edit index).key
+      index.delete_range(key, key)
+    }
+
+    index.insert(1, 7)
+    index.checkpoint()
+    expect first_entry(edit index) == Entry { key: 1, value: 7 }
+    index.delete_range(1, 1)
+    expect first_entry(edit index) == Entry { key: 184_458_148_311_410_768, value: 35_600 }
+
+    index = open()
+    expect first_entry(edit index) == Entry { key: 1, value: 7 }
+    expect everything(edit index).size == 99_001 and index.changes == 101_001
+  }
+}
+
+fn first_entry(edit index: Index) -> Entry {
+  [entry] = index.scan(0, u64.max_value(), limit: 1) else panic("the scan gives one entry")
+  entry
+}
+
 data Enough {}
 
 test "each visits entries in order, until its closure fails" {
@@ -253,6 +282,26 @@ test "checkpoints come periodically, unless they're turned off" {
   for key in 0..120 { index.insert(u64(key), 0) }
   var reopened = open()
   expect index.durable_changes == durable and everything(edit reopened).size == durable
+}
+
+test "an empty deletion counts toward a periodic checkpoint, which comes before the next change" {
+  with Flash = Chip.new(Geometry { blocks: 16 }) {
+    largest = u64.max_value()
+    var index = create(Options { checkpoint_every: 3 })
+    index.insert(0, 1)
+    index.insert(largest, 2)
+    index.delete_range(6, 4)
+    expect index.changes == 3 and index.durable_changes == 0
+    expect index.scan(0, largest, limit: 0).is_empty() and index.scan(largest, 0).is_empty()
+
+    index.delete_range(largest, largest)
+    expect everything(edit index) == [Entry { key: 0, value: 1 }]
+    expect index.changes == 4 and index.durable_changes == 3
+
+    index = open()
+    expect everything(edit index) == [Entry { key: 0, value: 1 }, Entry { key: largest, value: 2 }]
+    expect index.changes == 3
+  }
 }
 
 test "a checkpoint with nothing new writes nothing" {

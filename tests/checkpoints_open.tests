@@ -20,6 +20,20 @@ fn save_keys(count: Size) -> Index {
   index
 }
 
+data Wear { erases: Size, bytes: Size }
+
+const no_wear = Wear { erases: 0, bytes: 0 }
+
+fn wear_of_checkpoint(edit index: Index) -> Wear {
+  before = index.stats()
+  index.checkpoint()
+  after = index.stats()
+  Wear {
+    erases: after.blocks_erased - before.blocks_erased,
+    bytes: after.bytes_written - before.bytes_written,
+  }
+}
+
 test "a checkpoint names a damaged outline that no change has needed" {
   set_time_limit(120s)
   with Flash = Chip.new(Geometry { blocks: 1024 }) {
@@ -76,6 +90,41 @@ test "a checkpoint with nothing new reads the root's chunks too" {
     index.checkpoint()
     index = open()
     expect everything(edit index) == entries_between(0, 1000)
+  }
+}
+
+test "a checkpoint with nothing new writes its record afresh once neither copy is perfect" {
+  with Flash = Chip.new(Geometry { blocks: 16 }) {
+    var index = create()
+    index.insert(1, 10)
+    index.checkpoint()
+    expect last_checkpoint()?.block == 2
+
+    Flash.flip_bit(2, 1_032_192)
+    expect wear_of_checkpoint(edit index) == no_wear
+    Flash.flip_bit(2, 1_040_384)
+    expect wear_of_checkpoint(edit index) == Wear { erases: 1, bytes: 4096 }
+    expect wear_of_checkpoint(edit index) == no_wear
+
+    index = open()
+    expect everything(edit index) == [Entry { key: 1, value: 10 }] and index.changes == 1
+  }
+}
+
+test "a checkpoint with nothing new writes the saved list afresh once both copies are spoiled" {
+  with Flash = Chip.new(Geometry { blocks: 64 }) {
+    var index = create(bad_blocks: [7])
+    index.insert(1, 10)
+    index.checkpoint()
+    expect last_checkpoint()?.block == 4
+
+    Flash.flip_bit(4, 0)
+    expect wear_of_checkpoint(edit index) == no_wear
+    Flash.flip_bit(4, 32)
+    expect wear_of_checkpoint(edit index).erases == 2
+
+    index = open()
+    expect everything(edit index) == [Entry { key: 1, value: 10 }] and index.bad_blocks() == [7]
   }
 }
 

@@ -34,6 +34,23 @@ test "only a damaged node is given up, and the changes that wait above it are ke
   }
 }
 
+test "the root isn't given up, and the next checkpoint writes it afresh" {
+  with Flash = Chip.new(Geometry { blocks: 256 }) {
+    var index = create()
+    for key in 0..100_000 { index.insert(u64(key), u64(key)) }
+    index.checkpoint()
+    Flash.flip_bit(15, 80)
+    expect index.give_up(15) is none and index.changes == 100_000 and index.get(99_999) == 99_999
+    expect open() fails :damaged(15)
+
+    index.insert(100_000, 100_000)
+    index.checkpoint()
+    index = open()
+    expect everything(edit index)
+      == List.filled_by(100_001, key => Entry { key: u64(key), value: u64(key) })
+  }
+}
+
 test "a crash recovers the damage, until the next checkpoint has its record" {
   set_time_limit(120s)
   tear = each(Tear.all)

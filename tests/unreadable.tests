@@ -37,6 +37,28 @@ test "retrying past an unreadable leaf writes nothing, and carries on once it re
   }
 }
 
+test "an unreadable interior node stops just the calls that need it, and nothing is written" {
+  set_time_limit(120s)
+  with Flash = aging(Geometry { blocks: 1024 }) {
+    var index = create()
+    for key in 0..500_000 { index.insert(u64(key), u64(key)) }
+    index.checkpoint()
+    index = open()
+    writes = Flash.writes
+
+    Flash.unreadable = [23]
+    expect index.checkpoint() fails :flash_fault
+    expect index.give_up(23) fails :flash_fault
+    expect index.get(80_389) fails :flash_fault
+    expect index.get(80_390) == 80_390
+
+    Flash.unreadable = []
+    index.checkpoint()
+    expect index.get(80_389) == 80_389
+    expect Flash.writes == writes and index.bad_blocks().is_empty()
+  }
+}
+
 type Call = change(Change) | checkpoint | get(u64) | scan(u64) | give_up(Size)
 
 fn attempt(edit index: Index, call: Call) -> Error? {
