@@ -5,6 +5,8 @@
 
 pub module
 
+part index/inbox_size, index/starting
+
 import ./flash { Flash }
 import ./tree/bucket
 import ./tree/cache { Cache }
@@ -257,97 +259,12 @@ pub fn create(
   Index.of(options, cache, root, 0)
 }
 
-// Returns a store that a new index can write to, and whether that replaces an old one.
-fn store_for_new_index(bad_blocks: [Size], replace: Bool) -> (Store, Bool) fails Error {
-  claim if succeeds {
-    result.0.is_trusted()
-      and result.0.space.free_count >= 2
-      and result.0.space.free_count + result.0.space.retired_count
-        >= 2 + space_policy.step_budget(2)
-      and every block: Int {
-        not result.0.space.holds_node(block) and not result.0.space.protects(block)
-      }
-  }
-
-  var store = Store.new(), unread = List<Size>()
-  last = store.find_checkpoint(bad_blocks, edit unread) catch :damaged(block) {
-    fail if replace { Error.damaged(block) } else { Error.already_exists }
-  }
-
-  if last is not none and not replace { fail :already_exists }
-
-  // It needs a leaf and a root, and the blocks for deletions and checkpoints.
-  store.exclude(bad_blocks + (last?.bad_blocks else []))
-  if store.space.free_count < 2 + space_policy.step_budget(2) { fail :worn_out }
-  if not unread.is_empty() { store.outnumber_bad_blocks() }
-  if last is some(found) { outgoing.supersede(found, unread, edit store) }
-
-  // The leaf and the root have to fit beside the old index.
-  if store.space.free_count < 2 { fail :worn_out }
-
-  (store, last is not none)
-}
-
 // Recovers the last completed checkpoint. It writes nothing.
 pub fn open(options: Options = Options {}) -> Index fails Error uses Flash {
   claim if succeeds { result.is_within_cache() }
   claim never uses Flash except [Flash.read, Flash.geometry]
 
   recover(options, Node.unknown())
-}
-
-// `saved` is the tree of the last checkpoint. Only proofs can read it, so the code does the same
-// whatever it's given, and this claim covers `open` for any tree that the flash may hold.
-fn recover(options: Options, saved: ProofOnly<Node>) -> Index fails Error {
-  proved require saved.is_sound()
-  claim if succeeds { result.is_within_cache() }
-  claim if succeeds and result.is_trusted() {
-    every key: u64 {
-      result.value_of(key) == saved.value_of(key)
-        and result.saved_value_of(key) == saved.value_of(key)
-    }
-  }
-
-  var store = Store.new()
-  last = store.last_checkpoint() else fail :no_index
-  store.restore_list(last)
-  var cache = Cache.new(store)
-  root = cache.recover(last.record, saved)
-  hold_replacements(options, root, edit cache)
-  Index.of(options, cache, root, last.record.changes)
-}
-
-// Holds back as many as leave the blocks that deletions and checkpoints need. An outgoing index's
-// blocks count toward those, since they'll be free by then.
-fn hold_replacements(options: Options, root: Node, edit cache: Cache) {
-  max_bad_blocks = options.max_bad_blocks else cache.store.geometry.blocks / 50
-  needed = space_policy.step_budget(Int(root.level) + 1) - cache.store.space.retired_count
-  cache.hold_replacements(max_bad_blocks, max(needed, 1))
-}
-
-fn Index.of(options: Options, take cache: Cache, take root: Node, changes: Size) -> Index {
-  proved require if cache.is_trusted() { root.is_sound() and cache.matches(root) }
-  proved require if cache.is_trusted() {
-    cache.saved.is_sound() and every key: u64 { cache.saved.value_of(key) == root.value_of(key) }
-  }
-
-  proved require cache.can_checkpoint(root)
-  claim result.options == options
-    and result.cache == cache
-    and every key: u64 { result.value_of(key) == root.value_of(key) }
-
-  limits = layout.limits_for(store.max_node_size(cache.store.geometry))
-  inbox = new_inbox(limits, limits.messages - 1)
-  var index = Index { options, limits, cache, root, inbox, changes, durable_changes: changes }
-  index.plan_inbox()
-  index
-}
-
-fn new_inbox(limits: Limits, max_footprint: Size) -> Inbox {
-  claim result.footprint == 0 and result.is_within_memory()
-  claim every key: u64 { result.says(key) is :unknown }
-
-  Inbox.new(min(limits.messages / 4, bucket.max_size), max_footprint)
 }
 
 // Sets a key's value, in place of any that it had. If this fails, the change wasn't made.
@@ -690,19 +607,6 @@ fn Index.prepare_change(edit self, slots: Size) {
   @reserve_inbox_memory()
 }
 
-// Evicts nodes to make way for what the next change may add to the inbox.
-fn Index.reserve_inbox_memory(edit self) {
-  proved require @ready_until == 0
-  claim if succeeds { @is_within_cache() }
-  claim if succeeds {
-    @inbox.next_footprint() < (@cache.inbox_nodes + 1) * @limits.messages
-  }
-
-  inbox_nodes = @inbox.next_footprint() / @limits.messages
-  @cache.trim(edit @root, @options.cache_nodes - inbox_nodes)
-  @cache.set_inbox_nodes(inbox_nodes)
-}
-
 // Flushes until the root's buffer can take this many more messages.
 fn Index.make_room(edit self, slots: Size) {
   proved require @ready_until == 0
@@ -778,35 +682,6 @@ fn Index.supply(self) -> Supply {
 }
 
 fn Index.levels(self) -> Size { Int(@root.level) + 1 }
-
-// How many more messages the inbox can take.
-fn Index.room(self) -> Int {
-  max(@pour_capacity, @limits.messages - @root.messages.size()) - @inbox.size()
-}
-
-// Beyond this, an inbox has too many buckets for a processor's caches.
-const largest_useful_inbox = 1 << 19
-
-// The inbox leaves this much of the cache for the nodes that a pour is working on.
-const nodes_for_pouring = 6
-
-// Sizes an empty inbox. Nothing may take a spare block until it has been emptied again.
-fn Index.plan_inbox(edit self) {
-  proved require every key: u64 { @inbox.says(key) is :unknown }
-  claim every key: u64 { @inbox.says(key) is :unknown }
-
-  // The root's own allowance covers anything short of a whole node. The upper bound is far beyond
-  // any use, and only keeps the product in range.
-  nodes = min(@options.cache_nodes * 2 / 3, @options.cache_nodes - nodes_for_pouring)
-  memory = (nodes.clamp(0, largest_useful_inbox) + 1) * @limits.messages - 1
-
-  // Buckets of scattered keys can be about three quarters full before many of them split.
-  wanted =
-    min(memory / 4 * 3, min((@options.checkpoint_every else memory) + 1, largest_useful_inbox))
-  level_sizes = @cache.level_sizes[..@levels()]
-  @pour_capacity = space_policy.pour_capacity(wanted, @cache.spare_blocks(), level_sizes, @limits)
-  @inbox = new_inbox(@limits, min(memory, @pour_capacity / 3 * 4 + @limits.messages - 1))
-}
 
 fn Index.empty_inbox(edit self) {
   proved require @ready_until == 0

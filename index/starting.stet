@@ -1,0 +1,81 @@
+// Makes an Index of a new tree, or of the last checkpoint's.
+
+part of asteroid_index
+
+// Returns a store that a new index can write to, and whether that replaces an old one.
+fn store_for_new_index(bad_blocks: [Size], replace: Bool) -> (Store, Bool) fails Error {
+  claim if succeeds {
+    result.0.is_trusted()
+      and result.0.space.free_count >= 2
+      and result.0.space.free_count + result.0.space.retired_count
+        >= 2 + space_policy.step_budget(2)
+      and every block: Int {
+        not result.0.space.holds_node(block) and not result.0.space.protects(block)
+      }
+  }
+
+  var store = Store.new(), unread = List<Size>()
+  last = store.find_checkpoint(bad_blocks, edit unread) catch :damaged(block) {
+    fail if replace { Error.damaged(block) } else { Error.already_exists }
+  }
+
+  if last is not none and not replace { fail :already_exists }
+
+  // It needs a leaf and a root, and the blocks for deletions and checkpoints.
+  store.exclude(bad_blocks + (last?.bad_blocks else []))
+  if store.space.free_count < 2 + space_policy.step_budget(2) { fail :worn_out }
+  if not unread.is_empty() { store.outnumber_bad_blocks() }
+  if last is some(found) { outgoing.supersede(found, unread, edit store) }
+
+  // The leaf and the root have to fit beside the old index.
+  if store.space.free_count < 2 { fail :worn_out }
+
+  (store, last is not none)
+}
+
+// `saved` is the tree of the last checkpoint. Only proofs can read it, so the code does the same
+// whatever it's given, and this claim covers `open` for any tree that the flash may hold.
+fn recover(options: Options, saved: ProofOnly<Node>) -> Index fails Error {
+  proved require saved.is_sound()
+  claim if succeeds { result.is_within_cache() }
+  claim if succeeds and result.is_trusted() {
+    every key: u64 {
+      result.value_of(key) == saved.value_of(key)
+        and result.saved_value_of(key) == saved.value_of(key)
+    }
+  }
+
+  var store = Store.new()
+  last = store.last_checkpoint() else fail :no_index
+  store.restore_list(last)
+  var cache = Cache.new(store)
+  root = cache.recover(last.record, saved)
+  hold_replacements(options, root, edit cache)
+  Index.of(options, cache, root, last.record.changes)
+}
+
+// Holds back as many as leave the blocks that deletions and checkpoints need. An outgoing index's
+// blocks count toward those, since they'll be free by then.
+fn hold_replacements(options: Options, root: Node, edit cache: Cache) {
+  max_bad_blocks = options.max_bad_blocks else cache.store.geometry.blocks / 50
+  needed = space_policy.step_budget(Int(root.level) + 1) - cache.store.space.retired_count
+  cache.hold_replacements(max_bad_blocks, max(needed, 1))
+}
+
+fn Index.of(options: Options, take cache: Cache, take root: Node, changes: Size) -> Index {
+  proved require if cache.is_trusted() { root.is_sound() and cache.matches(root) }
+  proved require if cache.is_trusted() {
+    cache.saved.is_sound() and every key: u64 { cache.saved.value_of(key) == root.value_of(key) }
+  }
+
+  proved require cache.can_checkpoint(root)
+  claim result.options == options
+    and result.cache == cache
+    and every key: u64 { result.value_of(key) == root.value_of(key) }
+
+  limits = layout.limits_for(store.max_node_size(cache.store.geometry))
+  inbox = new_inbox(limits, limits.messages - 1)
+  var index = Index { options, limits, cache, root, inbox, changes, durable_changes: changes }
+  index.plan_inbox()
+  index
+}
