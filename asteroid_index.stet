@@ -2,10 +2,14 @@
 //
 // It's a B-epsilon tree. Inserts and range deletions wait in the buffers of interior nodes, and
 // move down in batches, so that hundreds of changes share each write of a node.
+//
+// This file has the public calls and their claims. The parts in index/ have the steps that they
+// take.
 
 pub module
 
-part index/inbox_size, index/starting
+part index/calls, index/giving_up, index/inbox_size, index/making_room, index/scanning
+part index/starting
 
 import ./flash { Flash }
 import ./tree/bucket
@@ -283,25 +287,6 @@ pub inline fn Index.insert(edit self, key: u64, value: u64) fails Error uses Fla
   }
 }
 
-fn Index.prepare_and_insert(edit self, entry: Entry) {
-  claim if succeeds { @is_within_cache() }
-  claim @is_within_cache() or not @is_trusted()
-  claim if succeeds {
-    @has_set(entry.key, entry.key, entry.value, old self) and @changes == old @changes + 1
-  } else {
-    @keeps(old self)
-  }
-
-  // An insert never takes the root's last slot. So a full root has a deletion in it, which can be
-  // reclaimed to make way for the next one, even if the flash is too full for a flush.
-  @prepare_change(slots: 2) catch e { fail @refusal(e) }
-  @inbox.insert(entry)
-  @changes += 1
-
-  period = @options.checkpoint_every else Size.largest()
-  @ready_until = min(@changes - 1 + @room(), @durable_changes + period)
-}
-
 // Deletes the keys from `first` to `last`, both included. It takes one message, however many keys
 // that is. If this fails, the change wasn't made.
 pub fn Index.delete_range(edit self, first: u64, last: u64) fails Error uses Flash {
@@ -342,57 +327,6 @@ pub fn Index.give_up(edit self, block: Size) -> Span? fails Error uses Flash {
   @cache.trim(edit @root, @options.cache_nodes - @cache.inbox_nodes)
   @changes += 1
   span
-}
-
-// The spare blocks that aren't being kept for the inbox's pour, or else for giving up a damaged
-// outline. No checkpoint succeeds until that's gone, so it shouldn't have to wait for one.
-fn Index.unreserved_blocks(self) -> Int {
-  if @pour_capacity == 0 { return @cache.spare_blocks() - @levels() }
-  level_sizes = @cache.level_sizes[..@levels()]
-  @cache.spare_blocks() - space_policy.pour_budget(@pour_capacity, level_sizes, @limits)
-}
-
-// Finds a block for each level, as a deletion would. If a damaged outline stops that checkpoint,
-// a leaf has to wait for it, and only an interior node may use the blocks that are kept.
-fn Index.free_blocks_to_give_up(edit self, block: Size, site: damage.Site) {
-  proved require @ready_until == 0 and not @cache.store.has_failed
-  claim @ready_until == 0
-  claim if succeeds { @cache.spare_blocks() >= @levels() }
-  claim if succeeds { @is_within_cache() }
-
-  @empty_inbox() catch :damaged(obstacle) {
-    // If it was only a merge after the pour that failed, nothing is reserved any more.
-    if @pour_capacity > 0 {
-      // Only a node that stops the pour may use its blocks, and then the inbox can't grow.
-      if obstacle != block { fail Error.damaged(obstacle) }
-      @pour_capacity = @inbox.size()
-    }
-  }
-
-  @begin_call()  // This carries on from that failure as a new call would.
-  if @cache.spare_blocks() < 2 * @levels() and @cache.store.space.retired_count > 0 {
-    match damage.find_outline(@root, edit @cache) {
-      none => @checkpoint_for_space()
-      some(outline) if site.level == 0 => fail Error.damaged(outline)
-      some(_) => if @cache.spare_blocks() < @levels() {
-        @checkpoint_for_space() catch :damaged(_) { @begin_call() }  // It still frees the blocks.
-      }
-    }
-  }
-
-  if @cache.spare_blocks() < @levels() { fail Error.full }
-}
-
-// An empty subtree takes blocks, so none is made near to those that a pour or a deletion needs.
-fn Index.vacancy(self) -> damage.Vacancy {
-  is_short = if @pour_capacity > 0 {
-    @unreserved_blocks() < space_policy.pour_headroom / 2
-  } else {
-    @stats().free_blocks < space_policy.step_budget(@levels()) + @levels()
-      or @unreserved_blocks() < @levels()
-  }
-
-  if is_short { :closed } else { :kept }
 }
 
 // Makes every change so far durable. Buffered messages are flushed only if they don't fit. It reads
@@ -478,23 +412,6 @@ pub spec fn end_of(entries: [Entry], otherwise: Int) -> Int {
   if entries.last() is some(entry) { entry.key + 1 } else { otherwise }
 }
 
-fn append_first(run: Entries, count: Size, edit found: List<Entry>) {
-  proved require run.is_in_order() and count <= run.keys.size
-  claim found.size == old found.size + count and found[..old found.size] == old found
-  claim every at in 0..count {
-    found[old found.size + at] == Entry { key: run.keys[at], value: run.values[at] }
-  }
-
-  claim every entry: Entry {
-    found.has(entry)
-      == ((old found).has(entry)
-        or (run.has(entry) and count > 0 and entry.key <= run.keys[count - 1]))
-  }
-
-  found.reserve(count)
-  for index in 0..count { found.push(run.at(index)) }
-}
-
 // Visits the same entries as `scan`, but holds only about a leaf of them at a time. It stops if
 // `visit` fails.
 pub fn Index.each<E>(edit self, first: u64, last: u64, visit: fn(Entry) fails E) fails Error | E
@@ -507,39 +424,6 @@ pub fn Index.each<E>(edit self, first: u64, last: u64, visit: fn(Entry) fails E)
     if reached == last { return }
     next = reached + 1
   }
-}
-
-// Returns the entries of some first keys of a span, and the last of those keys. That's at most
-// about a leaf of entries with what waits above it, and may be fewer once there are `count`.
-fn Index.first_run(edit self, span: Span, count: Size) -> (Entries, u64) {
-  proved require @ready_until == 0
-  claim if succeeds and (old self).is_within_cache() { @is_within_cache() }
-  claim if succeeds { result.0.is_in_order() and span.has(result.1) }
-  claim if succeeds and @is_trusted() {
-    every entry: Entry {
-      result.0.has(entry)
-        == (span.first <= entry.key <= result.1 and @value_of(entry.key) == entry.value)
-    }
-  }
-
-  wanted = @inbox.narrowed(span, min(count, @limits.messages))
-  if @gaps.start_of(wanted) is some(gap) {
-    query.touch(edit @root, gap, edit @cache)  // Evicting those would add wear, if they're dirty.
-    newest = @inbox.entries_within(gap)
-    return (newest.into_entries(), gap.last)
-  }
-
-  var run = query.hidden_run(@inbox.deleted, wanted)
-    else query.first_run(edit @root, wanted, count, edit @cache)
-  covered = Span { first: span.first, last: run.last }
-  run.apply(@inbox.within(covered))
-
-  @trim_cache()
-
-  found = run.outcome()
-  @gaps.note(covered, found)
-  proof found.says_its_entries()
-  (found.into_entries(), covered.last)
 }
 
 pub fn Index.stats(self) -> Stats {
@@ -558,160 +442,4 @@ pub fn Index.stats(self) -> Stats {
 // Returns the blocks that have been set aside, in rising order.
 pub fn Index.bad_blocks(self) -> List<Size> { @cache.store.space.bad_blocks() }
 
-fn Index.begin_call(edit self) {
-  claim if succeeds { @is_within_cache() and not @cache.store.has_failed }
-  claim if fails { not @is_trusted() }
-  claim @ready_until == 0
-
-  @ready_until = 0
-  if @cache.store.has_failed { fail Error.must_reopen }
-  @trim_cache()  // An earlier call may have failed before it could.
-}
-
-fn Index.trim_cache(edit self) {
-  proved require @ready_until == 0
-  claim if succeeds { @is_within_cache() }
-
-  @cache.trim(edit @root, @options.cache_nodes - @cache.inbox_nodes)
-}
-
-// Evicts what a failed call has left over the cache's bound, and returns its failure. Otherwise a
-// retry would begin by writing those nodes.
-fn Index.refusal(edit self, error: Error) -> Error {
-  proved require @ready_until == 0
-  claim if succeeds { result == error }
-  claim @is_within_cache() or not @is_trusted()
-
-  if not @cache.store.has_failed { @trim_cache() }
-  error
-}
-
-// Does all the work of a change that can fail, so that a failure leaves the change unmade.
-fn Index.prepare_change(edit self, slots: Size) {
-  claim @ready_until == 0
-  claim if succeeds { @is_within_cache() and not @cache.store.has_failed }
-  claim if succeeds and @options.checkpoint_every is some(period) {
-    @changes < @durable_changes + period
-  }
-
-  claim if succeeds {
-    @inbox.next_footprint() < (@cache.inbox_nodes + 1) * @limits.messages
-  }
-
-  @begin_call()
-  if @options.checkpoint_every is some(period) and @changes - @durable_changes >= period {
-    @checkpoint()
-  }
-
-  if @inbox.is_full() or @room() < slots { @make_room(slots) }
-  @reserve_inbox_memory()
-}
-
-// Flushes until the root's buffer can take this many more messages.
-fn Index.make_room(edit self, slots: Size) {
-  proved require @ready_until == 0
-  claim @ready_until == 0
-
-  // Pours that small would write more than flushes that stay in the cache.
-  is_worth_pouring = not @inbox.is_dense_with_deletions()
-  @empty_inbox()
-  if is_worth_pouring { @plan_inbox() }
-  while @room() < slots {
-    invariant @keeps(old self) and @keeps_checkpoint(old self)
-
-    @check_obstacle()
-    step = space_policy.next_step(@supply())
-    match step {
-      :flush => flush.step(edit @root, edit @cache, @limits) catch e { fail @noted(e) }
-      :reclaim => reclaim.step(edit @root, edit @cache, @limits) catch e { fail @noted(e) }
-      :checkpoint => @checkpoint_for_space()
-      :refuse => fail Error.full
-    }
-
-    // The next deletion is often for the same leaf. So however small the cache is, it keeps a path
-    // and the neighbors on both sides, or that leaf would be written again for each one.
-    least = if step is :reclaim { 3 * @levels() } else { 1 }
-    @cache.trim(edit @root, max(@options.cache_nodes - @cache.inbox_nodes, least))
-  }
-}
-
-// Frees the blocks that only the last checkpoint uses.
-fn Index.checkpoint_for_space(edit self) {
-  proved require @ready_until == 0
-  claim @ready_until == 0 and if succeeds { @is_within_cache() }
-
-  if @options.checkpoint_every is none { fail Error.needs_checkpoint }
-  @checkpoint()
-}
-
-// Remembers a node that's damaged or unreadable, if that's why some messages couldn't be moved.
-fn Index.noted(edit self, error: Error) -> Error {
-  if error is :damaged(block) { @obstacle = :damaged(block) }
-  if error is :flash_fault and @cache.failed_read is some(stub) { @obstacle = :unreadable(stub) }
-  error
-}
-
-// Fails for as long as that node is in the tree, and damaged or unreadable. Otherwise each retry
-// would write the nodes on the way to it again.
-fn Index.check_obstacle(edit self) {
-  match @obstacle {
-    none => return
-    some(:damaged(block)) => @check_block(block)
-    some(:unreadable(stub)) => {
-      // A search reads many nodes, so a flash that often fails a read would seldom get through one.
-      reads_again = damage.is_intact(stub, edit @cache) catch _ { false }
-      if not reads_again { @check_block(stub.link.block) }
-    }
-  }
-
-  @obstacle = none
-}
-
-fn Index.check_block(edit self, block: Size) {
-  if damage.find(@root, block, edit @cache) is not none { fail Error.damaged(block) }
-}
-
-fn Index.supply(self) -> Supply {
-  Supply {
-    levels: @levels(),
-    spare_blocks: @cache.spare_blocks(),
-    retired_blocks: @cache.store.space.retired_count,
-    has_deletions: @root.has_deletions(),
-    must_grow: flush.must_grow(@root, @limits),
-  }
-}
-
 fn Index.levels(self) -> Size { Int(@root.level) + 1 }
-
-fn Index.empty_inbox(edit self) {
-  proved require @ready_until == 0
-  claim if succeeds and (old self).is_within_cache() { @is_within_cache() }
-  claim if succeeds {
-    every key: u64 { @inbox.says(key) is :unknown }
-  }
-
-  @gaps.forget_filled(@inbox)
-  var sparse_keys = List<u64>()
-  if @pour_capacity > 0
-      and @inbox.size() > 0
-      and @root.messages.size() + @inbox.size() >= @limits.messages {
-    @check_obstacle()
-    sparse_keys = pour(@inbox, edit @root, edit @cache, @limits) catch e { fail @noted(e) }
-  } else if @inbox.size() > 0 {
-    @cache.make_dirty(edit @root)
-    @root.messages.absorb(@inbox.within(all_keys))
-  }
-
-  (@inbox, @pour_capacity) = (new_inbox(@limits, @limits.messages - 1), 0)
-  @cache.set_inbox_nodes(0)
-  for key in sparse_keys {
-    invariant if (old self).is_within_cache() { @is_within_cache() }
-    invariant @keeps(old self)
-      and @keeps_checkpoint(old self)
-      and every other: u64 { @inbox.says(other) is :unknown }
-
-    if space_policy.next_step(@supply()) is not :flush { return }
-    shape.tidy(edit @root, key, edit @cache, @limits)
-    @trim_cache()
-  }
-}
