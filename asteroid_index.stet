@@ -28,7 +28,7 @@ import ./tree/pour { pour }
 import ./tree/query
 import ./tree/reclaim
 import ./tree/shape
-import ./tree/space_policy { Supply }
+import ./tree/space_policy { Leeway, Supply }
 import ./tree/store { Store }
 
 // With this, the claims of the store's two writing functions cover every erase and program.
@@ -315,7 +315,7 @@ pub fn Index.give_up(edit self, block: Size) -> Span? fails Error uses Flash {
   var site = try damage.find(@root, block, edit @cache)
 
   // A periodic checkpoint has to wait, since this node may be what stops it.
-  if @unreserved_blocks() < @levels() {
+  if not @leeway().fits_beside_reserve() {
     @free_blocks_to_give_up(block, site) catch e { fail @refusal(e) }
     site = try damage.find(@root, block, edit @cache)
   }
@@ -348,9 +348,7 @@ pub fn Index.checkpoint(edit self) fails Error uses Flash {
   if damage.find_outline(@root, edit @cache) is some(block) {
     // On a full flash, giving up several such nodes can take more blocks than are spare, and only
     // a new record frees any. That one can't be opened, so it makes no change durable.
-    if @cache.spare_blocks() < @levels() and @cache.store.space.retired_count > 0 {
-      @cache.checkpoint(edit @root, @changes)
-    }
+    if @leeway().needs_record() { @cache.checkpoint(edit @root, @changes) }
 
     fail Error.damaged(block)
   }

@@ -431,7 +431,7 @@ test "only the node that stops a pour is given up with the blocks that are kept 
     for at in first_damaged + 8..leaves.size by 8 {
       span = index.give_up(leaves[at]) catch :damaged(other) {
         named.push(other)
-        expect index.unreserved_blocks() >= 0 and index.give_up(other) is not none
+        expect index.leeway().unreserved_blocks() >= 0 and index.give_up(other) is not none
         index.give_up(leaves[at])
       }
 

@@ -8,8 +8,18 @@ fn Index.begin_call(edit self) {
   claim @ready_until == 0
 
   @ready_until = 0
+  @resume_after_failure()  // The last call may have failed.
+}
+
+// Nothing carries on after a failed write. Any other failure may have left the cache over its
+// bound.
+fn Index.resume_after_failure(edit self) {
+  proved require @ready_until == 0
+  claim if succeeds { @is_within_cache() and not @cache.store.has_failed }
+  claim if fails { not @is_trusted() }
+
   if @cache.store.has_failed { fail Error.must_reopen }
-  @trim_cache()  // An earlier call may have failed before it could.
+  @trim_cache()
 }
 
 fn Index.trim_cache(edit self) {

@@ -1,54 +1,65 @@
-// Finds the blocks that it takes to give up a damaged node.
+// Finds the blocks that it takes to give up a damaged node. space_policy says how many that is.
 
 part of asteroid_index
 
-// The spare blocks that aren't being kept for the inbox's pour, or else for giving up a damaged
-// outline. No checkpoint succeeds until that's gone, so it shouldn't have to wait for one.
-fn Index.unreserved_blocks(self) -> Int {
-  if @pour_capacity == 0 { return @cache.spare_blocks() - @levels() }
-  level_sizes = @cache.level_sizes[..@levels()]
-  @cache.spare_blocks() - space_policy.pour_budget(@pour_capacity, level_sizes, @limits)
+fn Index.leeway(self) -> Leeway {
+  kept_for_pour = if @pour_capacity == 0 {
+    none
+  } else {
+    some(space_policy.pour_budget(@pour_capacity, @cache.level_sizes[..@levels()], @limits))
+  }
+
+  Leeway {
+    levels: @levels(),
+    spare_blocks: @cache.spare_blocks(),
+    retired_blocks: @cache.store.space.retired_count,
+    kept_for_pour,
+  }
 }
 
-// Finds a block for each level, as a deletion would. If a damaged outline stops that checkpoint,
-// a leaf has to wait for it, and only an interior node may use the blocks that are kept.
+// For a give-up that doesn't fit beside the reserve. It gets the blocks as a deletion would, by
+// emptying the inbox and then by a checkpoint, but damage may stop either of those.
 fn Index.free_blocks_to_give_up(edit self, block: Size, site: damage.Site) {
-  proved require @ready_until == 0 and not @cache.store.has_failed
+  proved require @ready_until == 0 and not @cache.store.has_failed and @is_within_cache()
   claim @ready_until == 0
   claim if succeeds { @cache.spare_blocks() >= @levels() }
   claim if succeeds { @is_within_cache() }
 
-  @empty_inbox() catch :damaged(obstacle) {
-    // If it was only a merge after the pour that failed, nothing is reserved any more.
-    if @pour_capacity > 0 {
-      // Only a node that stops the pour may use its blocks, and then the inbox can't grow.
-      if obstacle != block { fail Error.damaged(obstacle) }
-      @pour_capacity = @inbox.size()
-    }
-  }
-
-  @begin_call()  // This carries on from that failure as a new call would.
-  if @cache.spare_blocks() < 2 * @levels() and @cache.store.space.retired_count > 0 {
-    match damage.find_outline(@root, edit @cache) {
-      none => @checkpoint_for_space()
-      some(outline) if site.level == 0 => fail Error.damaged(outline)
-      some(_) => if @cache.spare_blocks() < @levels() {
-        @checkpoint_for_space() catch :damaged(_) { @begin_call() }  // It still frees the blocks.
-      }
-    }
-  }
-
-  if @cache.spare_blocks() < @levels() { fail Error.full }
+  @release_pour_reserve(block)
+  if @leeway().wants_checkpoint() { @checkpoint_before_giving_up(site) }
+  if not @leeway().fits_using_reserve() { fail Error.full }
 }
 
-// An empty subtree takes blocks, so none is made near to those that a pour or a deletion needs.
-fn Index.vacancy(self) -> damage.Vacancy {
-  is_short = if @pour_capacity > 0 {
-    @unreserved_blocks() < space_policy.pour_headroom / 2
-  } else {
-    @stats().free_blocks < space_policy.step_budget(@levels()) + @levels()
-      or @unreserved_blocks() < @levels()
-  }
+// Empties the inbox, so that no blocks are kept for its pour. If the node in `block` stops that
+// pour, it may use them anyway. Any other node that does has to be given up first.
+fn Index.release_pour_reserve(edit self, block: Size) {
+  proved require @ready_until == 0 and not @cache.store.has_failed and @is_within_cache()
+  claim @ready_until == 0 and if succeeds { @is_within_cache() }
 
-  if is_short { :closed } else { :kept }
+  @empty_inbox() catch :damaged(other) {
+    // If it was only a merge after the pour that failed, nothing is reserved any more.
+    if @pour_capacity > 0 {
+      if other != block { fail Error.damaged(other) }
+      @pour_capacity = @inbox.size()  // With fewer blocks for its pour, the inbox mustn't grow.
+    }
+
+    @resume_after_failure()
+  }
+}
+
+// A damaged outline would make this checkpoint fail. Then a leaf has to wait until that's given up,
+// and an interior node, which may be the one, uses the reserve for as long as it lasts.
+fn Index.checkpoint_before_giving_up(edit self, site: damage.Site) {
+  proved require @ready_until == 0 and not @cache.store.has_failed and @is_within_cache()
+  claim @ready_until == 0 and if succeeds { @is_within_cache() }
+
+  outline = damage.find_outline(@root, edit @cache) else return @checkpoint_for_space()
+  if site.level == 0 { fail Error.damaged(outline) }
+  if @leeway().needs_record() {
+    @checkpoint_for_space() catch :damaged(_) { @resume_after_failure() }  // It still frees blocks.
+  }
+}
+
+fn Index.vacancy(self) -> damage.Vacancy {
+  if @leeway().affords_empty_subtree() { :kept } else { :closed }
 }

@@ -1,5 +1,6 @@
-// Decides how to make room in the root. Work only starts if the flash has blocks for all that it
-// may dirty, so a write never runs out of space, and a checkpoint always fits.
+// Budgets the blocks for making room in the root, and for giving up a damaged node. Work only
+// starts if the flash has blocks for all that it may dirty, so a write never runs out of space, and
+// a checkpoint always fits.
 
 import ./node { Limits }
 
@@ -100,4 +101,41 @@ pub fn pour_capacity(wanted: Size, spare_blocks: Int, level_sizes: [Size], limit
   }
 
   0
+}
+
+// Giving up a node dirties the path to it, and may put an empty subtree in its place. That's at
+// most one node at each level.
+pub fn give_up_budget(levels: Size) -> Size { levels }
+
+// The blocks that a give-up can draw on.
+pub data Leeway {
+  levels: Size,
+  spare_blocks: Int,
+  retired_blocks: Size,  // The next checkpoint frees these.
+  kept_for_pour: Size?,  // This is the budget of the inbox's pour, if one is planned.
+}
+
+// The spare blocks, less the reserve. That's kept for the inbox's pour, or else for giving up a
+// damaged outline. No checkpoint succeeds until that's gone, so it shouldn't have to wait for one.
+pub fn Leeway.unreserved_blocks(self) -> Int {
+  @spare_blocks - (@kept_for_pour else give_up_budget(@levels))
+}
+
+pub fn Leeway.fits_beside_reserve(self) -> Bool { @unreserved_blocks() >= give_up_budget(@levels) }
+
+pub fn Leeway.fits_using_reserve(self) -> Bool { @spare_blocks >= give_up_budget(@levels) }
+
+// Whether a give-up would leave too few blocks for another, and a checkpoint would free some.
+pub fn Leeway.wants_checkpoint(self) -> Bool {
+  @spare_blocks - give_up_budget(@levels) < give_up_budget(@levels) and @retired_blocks > 0
+}
+
+// Whether no node at all can be given up until a new record has freed some blocks.
+pub fn Leeway.needs_record(self) -> Bool { not @fits_using_reserve() and @retired_blocks > 0 }
+
+// An empty subtree keeps its blocks, so none is made near to those that a pour or a deletion needs.
+pub fn Leeway.affords_empty_subtree(self) -> Bool {
+  if @kept_for_pour is not none { return @unreserved_blocks() >= pour_headroom / 2 }
+  left_after_checkpoint = @spare_blocks + @retired_blocks - give_up_budget(@levels)
+  @fits_beside_reserve() and left_after_checkpoint >= step_budget(@levels)
 }
