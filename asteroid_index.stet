@@ -111,6 +111,9 @@ pub unique type Index {
   // If every change is said to be durable, the last checkpoint has them all.
   claim if @cache.is_trusted() { @cache.saved.is_sound() }
   claim @durable_changes <= @changes
+  claim if @durable_changes == @changes {
+    every key: u64 { @inbox.says(key) is :unknown }
+  }
   claim if @cache.is_trusted() and @durable_changes == @changes {
     every key: u64 {
       @cache.saved.value_of(key) == @inbox.says(key).value(@root.value_of(key))
@@ -130,7 +133,7 @@ pub unique type Index {
       @changes == old @changes or @changes <= @durable_changes + period
     }
   }
-  claim every method except [checkpoint] {
+  claim every method except [checkpoint, check_outlines] {
     if @options.checkpoint_every is none {
       @durable_changes == old @durable_changes
         and (@cache.saved == old @cache.saved or not @is_trusted())
@@ -339,19 +342,13 @@ pub fn Index.checkpoint(edit self) fails Error uses Flash {
   }
 
   @begin_call()
-  if @durable_changes == @changes and damage.has_intact_top(@root, edit @cache) {
-    if damage.find_outline(@root, edit @cache) is some(block) { fail Error.damaged(block) }
-    return
+  is_saved = @durable_changes == @changes and damage.has_intact_top(@root, edit @cache)
+  if not is_saved {
+    @empty_inbox() catch e { fail @refusal(e) }
   }
 
-  @empty_inbox() catch e { fail @refusal(e) }
-  if damage.find_outline(@root, edit @cache) is some(block) {
-    // On a full flash, giving up several such nodes can take more blocks than are spare, and only
-    // a new record frees any. That one can't be opened, so it makes no change durable.
-    if @leeway().needs_record() { @cache.checkpoint(edit @root, @changes) }
-
-    fail Error.damaged(block)
-  }
+  @check_outlines()
+  if is_saved { return }
 
   @cache.checkpoint(edit @root, @changes)
   @durable_changes = @changes

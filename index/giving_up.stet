@@ -1,4 +1,5 @@
-// Finds the blocks that it takes to give up a damaged node. space_policy says how many that is.
+// Names the damaged outlines that have to be given up, and finds the blocks that a give-up takes.
+// space_policy says how many that is.
 
 part of asteroid_index
 
@@ -62,4 +63,17 @@ fn Index.checkpoint_before_giving_up(edit self, site: damage.Site) {
 
 fn Index.vacancy(self) -> damage.Vacancy {
   if @leeway().affords_empty_subtree() { :kept } else { :closed }
+}
+
+// Fails a checkpoint as `damaged` if an outline would stop `open`.
+fn Index.check_outlines(edit self) {
+  proved require @ready_until == 0 and every key: u64 { @inbox.says(key) is :unknown }
+  claim if succeeds { @cache.saved == old @cache.saved }
+
+  block = damage.find_outline(@root, edit @cache) else return
+
+  // On a full flash, giving up several such nodes can take more blocks than are spare, and only a
+  // new record frees any. That one can't be opened, so it makes no change durable.
+  if @leeway().needs_record() { @cache.checkpoint(edit @root, @changes) }
+  fail Error.damaged(block)
 }
