@@ -1,5 +1,10 @@
-// Moves nodes between memory and the flash. The cached nodes are the top of the tree, since each is
-// owned by its parent, so this holds only the counts.
+// Moves the tree's nodes between memory and the flash, and accounts for the memory and the blocks
+// that they take. The cached nodes are the top of the tree, and each is owned by its parent, so a
+// Cache is handed the nodes that it works on.
+//
+// This file loads, counts and evicts single nodes. Its parts walk, checkpoint and recover the tree.
+
+part cache/checkpoints, cache/subtrees
 
 import ./errors { Error }
 import ./layout { Image, Outline }
@@ -198,40 +203,6 @@ pub spec fn Cache.can_checkpoint(self, root: Node) -> Bool {
   }
 }
 
-// Returns a checkpoint's root, and marks the blocks of its tree as in use.
-pub fn Cache.recover(edit self, last: Record, saved: ProofOnly<Node>) -> Node {
-  proved require saved.is_whole() and @node_count == 0 and @dirty_count == 0
-  proved require @abandoned.is_empty()
-  proved require every block: Int {
-    not @store.space.protects(block) and not @store.space.holds_node(block)
-  }
-
-  claim if succeeds { @can_checkpoint(result) }
-  claim if succeeds { @node_count == 1 and @inbox_nodes == old @inbox_nodes }
-  claim if succeeds and @is_trusted() {
-    result.is_like(saved) and @matches(result) and @saved == saved
-  }
-
-  @nodes_read += 1
-  @store.trust_record(last, proof_only(saved.link))
-  outline = stored.read_outline(edit @store, last.root, saved)
-  root = @read_node(outline)
-  if root.is_leaf() { fail Error.damaged(last.root.block) }
-  var tally = Tally {}
-  @add_up_row(root, edit tally)
-  tally.check_complete()
-  @store.restore(last, tally.blocks)
-  (@saved, @saved_abandoned) = (saved, @abandoned)
-
-  for level in tally.levels { @join_level(level) }
-  @join_level(root.level)
-  @count_node()
-
-  // No checkpoint is made that would leave no block for the next one.
-  if @spare_blocks() < 1 { fail Error.damaged(last.root.block) }
-  root
-}
-
 // Holds back replacements for bad blocks, but not out of the last `needed` spare ones.
 pub fn Cache.hold_replacements(edit self, max_bad_blocks: Size, needed: Int) {
   require needed >= 0
@@ -239,148 +210,6 @@ pub fn Cache.hold_replacements(edit self, max_bad_blocks: Size, needed: Int) {
   claim @counts_same(old self) and @is_trusted() == (old self).is_trusted()
 
   @store.hold_replacements(max_bad_blocks, @spare_blocks() - needed)
-}
-
-// What some subtrees take up.
-pub data Tally {
-  blocks: List<Size> = [],
-  levels: List<u32> = [],
-  cached: Size = 0,
-  dirty: Size = 0,
-  unread: List<Stub> = [],  // These have damaged outlines, so the nodes under them are left out.
-}
-
-fn Tally.check_complete(self) {
-  if @unread.first() is some(stub) { fail Error.damaged(stub.link.block) }
-}
-
-pub spec fn Tally.count(self, cost: Cost) -> Int {
-  match cost {
-    :cached => @cached
-    :dirty => @dirty
-    :block(block) => @blocks.count(each => each == block) + uses_below(@unread, block)
-  }
-}
-
-// This caches nothing, and has no need to read a leaf or a chunk.
-pub fn Cache.add_up(edit self, child: Child, edit tally: Tally) {
-  claim @node_count == old @node_count
-    and @dirty_count == old @dirty_count
-    and @store.space == old @store.space
-    and if @is_trusted() { (old self).is_trusted() }
-  claim if succeeds and @is_trusted() and child.is_whole() {
-    every cost: Cost {
-      tally.count(cost) == (old tally).count(cost) + child.count(cost)
-    }
-  }
-
-  match child {
-    :stored(stub) => {
-      tally.blocks.push(stub.link.block)
-      tally.levels.push(stub.level)
-      if stub.level == 0 { return }
-      outline = @read_outline(stub) catch :damaged(_) { return tally.unread.push(stub) }
-      spec before = tally
-      for index in 0..outline.child_count {
-        invariant if @is_trusted() and child.is_whole() {
-          outline.is_true() and every cost: Cost {
-            tally.count(cost)
-              == before.count(cost)
-                + if cost is :block(_) {
-                  stub.node.children[..index].sum(below => below.count(cost))
-                } else {
-                  0
-                }
-          }
-        }
-
-        // allow(may-not-terminate): each call is one level lower.
-        @add_up(:stored(outline.child(index)), edit tally)
-      }
-    }
-    :cached(node) => {
-      tally.cached += 1
-      tally.levels.push(node.level)
-      if node.link is some(link) { tally.blocks.push(link.block) } else { tally.dirty += 1 }
-      @add_up_row(node, edit tally)
-    }
-  }
-}
-
-pub fn Cache.add_up_row(edit self, node: Node, edit tally: Tally) {
-  claim @node_count == old @node_count
-    and @dirty_count == old @dirty_count
-    and @store.space == old @store.space
-    and if @is_trusted() { (old self).is_trusted() }
-  claim if succeeds and @is_trusted() and node.is_whole() {
-    every cost: Cost {
-      tally.count(cost) == (old tally).count(cost) + node.row().count(cost)
-    }
-  }
-
-  for child in node.children {
-    // allow(may-not-terminate): each call is one level lower.
-    @add_up(child, edit tally)
-  }
-}
-
-// Gives up a whole subtree that's about to be removed. If this fails, it has given up nothing.
-pub fn Cache.discard(edit self, child: Child) {
-  claim @has_spent(old self, 0)
-  claim if fails { @counts_same(old self) }
-  claim if succeeds and @is_trusted() and child.is_whole() {
-    every cost: Cost { @count(cost) == (old self).count(cost) - child.count(cost) }
-  }
-
-  var tally = Tally {}
-  @add_up(child, edit tally)
-  tally.check_complete()
-  @release(tally)
-}
-
-// The same for one whose outlines may be damaged. The blocks under those can only be told by not
-// being in `rest`, which is all the rest of the tree. If that has a damaged outline too, they're
-// stranded until it's abandoned in its turn.
-pub fn Cache.abandon(edit self, child: Child, rest: Tally) {
-  claim @has_spent(old self, 0)
-  claim if fails { @counts_same(old self) }
-  claim if succeeds and @is_trusted() and child.is_whole() and every cost: Cost {
-    cost is not :block(_) or (old self).count(cost) == rest.count(cost) + child.count(cost)
-  } {
-    every cost: Cost { @count(cost) == (old self).count(cost) - child.count(cost) }
-  }
-
-  var tally = Tally {}
-  @add_up(child, edit tally)
-  @release(tally)
-  if rest.unread.is_empty() { @keep_only(rest) }
-}
-
-// Frees every block that isn't in a tally of the whole tree, and counts its levels afresh.
-fn Cache.keep_only(edit self, tree: Tally) {
-  proved require tree.unread.is_empty()
-  claim @has_spent(old self, 0)
-  claim every cost: Cost {
-    if cost is not :block(_) or (old self).count(cost) == tree.count(cost) {
-      @count(cost) == (old self).count(cost)
-    }
-  }
-
-  @level_sizes.fill(0)
-  for level in tree.levels { @join_level(level) }
-  @store.release_all_but(Set.of(tree.blocks))
-  @abandoned = proof_only([])
-}
-
-fn Cache.release(edit self, tally: Tally) {
-  claim @has_spent(old self, 0)
-  claim every cost: Cost { @count(cost) == (old self).count(cost) - tally.count(cost) }
-
-  @store.release_all(tally.blocks)
-  @abandoned = proof_only(@abandoned + tally.unread)
-  for level in tally.levels { @level_sizes[level] -= 1 }
-  @node_count -= tally.cached
-  @dirty_count -= tally.dirty
 }
 
 // Returns the outline of a child that a query should consult on the flash, or else caches it. A
@@ -697,102 +526,4 @@ fn oldest_below(parent: Node, spares_dirty: Bool) -> (Size, Size)? {
   }
 
   oldest
-}
-
-// Writes every dirty node, and makes the tree the last checkpoint.
-pub fn Cache.checkpoint(edit self, edit root: Node, changes: Size) {
-  proved require if @is_trusted() { root.is_whole() and @matches(root) }
-  proved require @can_checkpoint(root)
-  claim @can_checkpoint(root)
-  claim if succeeds { @saved == root } else { @saved == old @saved }
-  claim @is_trusted() == (succeeds and (old self).is_trusted())
-  claim @keeps(old self, root, old root)
-  claim if succeeds { root.link is not none }
-
-  @make_dirty(edit root)  // The record needs a fresh block, even if the root hasn't changed.
-  links = @write_children(edit root)
-  image = @encode(root, links)
-  link = @store.commit(image, changes)
-  mark_written(edit root, link, image)
-  @dirty_count -= 1
-  (@saved, @saved_abandoned) = (proof_only(root), @abandoned)
-}
-
-fn mark_written(edit node: Node, link: Link, image: Image) {
-  claim node == Node { ..old node, link, bytes: node.bytes }
-  claim if layout.spells(image.bytes, link.size, (old node).contents())
-      and every child in node.children { child.node().link is not none } {
-    node.is_like(old node)
-  }
-
-  (node.link, node.bytes) = (link, proof_only(image.bytes))
-}
-
-// Writes a node if it's dirty, after its dirty descendants.
-fn Cache.write_back(edit self, edit node: Node) -> Link {
-  proved require @can_write(node)
-  claim @has_spent(old self, 0)
-  claim node.children.size == old node.children.size and every index, child in node.children {
-    (child is :stored(_)) == ((old node).children[index] is :stored(_))
-  }
-
-  claim @is_trusted() == (succeeds and (old self).is_trusted())
-  claim @keeps(old self, node, old node)
-  claim if succeeds { node.link == result }
-  claim if old node.link is not none { succeeds and node == old node }
-
-  if node.link is some(link) { return link }
-
-  // allow(may-not-terminate): each call is one level lower.
-  links = @write_children(edit node)
-  image = @encode(node, links)
-  link = @store.write(image)
-  mark_written(edit node, link, image)
-  @dirty_count -= 1
-  link
-}
-
-fn Cache.write_children(edit self, edit parent: Node) -> List<Link> {
-  proved require parent.link is none
-  proved require @can_write(parent)
-  claim @has_spent(old self, 0)
-  claim parent.children.size == old parent.children.size and every index, child in parent.children {
-    (child is :stored(_)) == ((old parent).children[index] is :stored(_))
-  }
-
-  claim @is_trusted() == (succeeds and (old self).is_trusted())
-  claim @keeps(old self, parent, old parent) and parent.link is none
-  claim if succeeds and @is_trusted() and (old parent).is_whole() {
-    layout.has_links(parent, result)
-  }
-
-  var links = List<Link>()
-  for index in 0..parent.children.size {
-    invariant @has_spent(old self, 0) and @can_write(parent)
-
-    invariant links.size == index and parent.children.size == old parent.children.size
-
-    prove parent.children[index].count(:dirty) <= parent.row().count(:dirty)
-    prove if @is_trusted() { parent.children[index].is_whole() }
-    spec before = parent
-    spec cache_before = self
-    links.push(@write_child(edit parent.children[index]))
-    prove @keeps(cache_before, parent, before)
-  }
-
-  links
-}
-
-fn Cache.write_child(edit self, edit child: Child) -> Link {
-  proved require if child is :cached(node) { @can_write(node) }
-  claim @has_spent(old self, 0)
-  claim @keeps_child(old self, child, old child)
-    and (child is :stored(_)) == (old child is :stored(_))
-  claim @is_trusted() == (succeeds and (old self).is_trusted())
-  claim if succeeds and (old child).is_whole() { child.node().link == result }
-
-  match edit child {
-    :stored(stub) => stub.link
-    :cached(node) => @write_back(edit node)
-  }
 }
