@@ -315,15 +315,15 @@ pub fn Index.give_up(edit self, block: Size) -> Span? fails Error uses Flash {
   }
 
   @begin_call()
-  var site = try damage.find(@root, block, edit @cache)
+  var site = try damage.find_damaged_node(@root, block, edit @cache)
 
   // A periodic checkpoint has to wait, since this node may be what stops it.
   if not @leeway().fits_beside_reserve() {
     @free_blocks_to_give_up(block, site) catch e { fail @refusal(e) }
-    site = try damage.find(@root, block, edit @cache)
+    site = try damage.find_damaged_node(@root, block, edit @cache)
   }
 
-  damage.read_outlines(@root, edit @cache)
+  damage.check_outlines_readable(@root, edit @cache)
   span = damage.drop(edit @root, site, @vacancy(), edit @cache) catch e { fail @refusal(e) }
 
   // This only fails if a write does, and then the drop can never become durable.
@@ -425,7 +425,7 @@ pub fn Index.stats(self) -> Stats {
   Stats {
     bytes_written: @cache.store.bytes_written,
     blocks_erased: @cache.store.blocks_erased,
-    free_blocks: @cache.spare_blocks() + @cache.store.space.retired_count,
+    free_blocks: @cache.spare_blocks() + @cache.store.space.pending_free_count,
     nodes_read: @cache.nodes_read,
     cached_nodes: @cache.node_count + @cache.inbox_nodes,
     peak_cached_nodes: @cache.peak_node_count,

@@ -547,7 +547,7 @@ test "past any damage, every later change is saved, and all that's lost is in a 
     // Any damage that's left is hidden by a deletion, and doesn't stop `open`. The audit reads it.
     expect open().changes == survey.changes
     for block in 0..blocks {
-      if damage.find(index.root, block, edit index.cache) is not none {
+      if damage.find_damaged_node(index.root, block, edit index.cache) is not none {
         survey.give_up(edit index, block)
       }
     }

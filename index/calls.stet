@@ -64,5 +64,5 @@ fn Index.check_obstacle(edit self) {
 }
 
 fn Index.check_block(edit self, block: Size) {
-  if damage.find(@root, block, edit @cache) is not none { fail Error.damaged(block) }
+  if damage.find_damaged_node(@root, block, edit @cache) is not none { fail Error.damaged(block) }
 }

@@ -13,7 +13,7 @@ fn Index.leeway(self) -> Leeway {
   Leeway {
     levels: @levels(),
     spare_blocks: @cache.spare_blocks(),
-    retired_blocks: @cache.store.space.retired_count,
+    pending_free_blocks: @cache.store.space.pending_free_count,
     kept_for_pour,
   }
 }
@@ -54,7 +54,7 @@ fn Index.checkpoint_before_giving_up(edit self, site: damage.Site) {
   proved require @ready_until == 0 and not @cache.store.has_failed and @is_within_cache()
   claim @ready_until == 0 and if succeeds { @is_within_cache() }
 
-  outline = damage.find_outline(@root, edit @cache) else return @checkpoint_for_space()
+  outline = damage.find_damaged_outline(@root, edit @cache) else return @checkpoint_for_space()
   if site.level == 0 { fail Error.damaged(outline) }
   if @leeway().needs_record() {
     @checkpoint_for_space() catch :damaged(_) { @resume_after_failure() }  // It still frees blocks.
@@ -70,7 +70,7 @@ fn Index.check_outlines(edit self) {
   proved require @ready_until == 0 and every key: u64 { @inbox.says(key) is :unknown }
   claim if succeeds { @cache.saved == old @cache.saved }
 
-  block = damage.find_outline(@root, edit @cache) else return
+  block = damage.find_damaged_outline(@root, edit @cache) else return
 
   // On a full flash, giving up several such nodes can take more blocks than are spare, and only a
   // new record frees any. That one can't be opened, so it makes no change durable.

@@ -98,7 +98,7 @@ fn Index.empty_inbox(edit self) {
       and every other: u64 { @inbox.says(other) is :unknown }
 
     if space_policy.next_step(@supply()) is not :flush { return }
-    shape.tidy(edit @root, key, edit @cache, @limits)
+    shape.merge_sparse_on_path(edit @root, key, edit @cache, @limits)
     @trim_cache()
   }
 }
@@ -116,7 +116,7 @@ fn Index.supply(self) -> Supply {
   Supply {
     levels: @levels(),
     spare_blocks: @cache.spare_blocks(),
-    retired_blocks: @cache.store.space.retired_count,
+    pending_free_blocks: @cache.store.space.pending_free_count,
     has_deletions: @root.has_deletions(),
     must_grow: flush.must_grow(@root, @limits),
   }

@@ -7,7 +7,7 @@ fn store_for_new_index(bad_blocks: [Size], replace: Bool) -> (Store, Bool) fails
   claim if succeeds {
     result.0.is_trusted()
       and result.0.space.free_count >= 2
-      and result.0.space.free_count + result.0.space.retired_count
+      and result.0.space.free_count + result.0.space.pending_free_count
         >= 2 + space_policy.step_budget(2)
       and every block: Int {
         not result.0.space.holds_node(block) and not result.0.space.protects(block)
@@ -58,7 +58,7 @@ fn recover(options: Options, saved: ProofOnly<Node>) -> Index fails Error {
 // blocks count toward those, since they'll be free by then.
 fn hold_replacements(options: Options, root: Node, edit cache: Cache) {
   max_bad_blocks = options.max_bad_blocks else cache.store.geometry.blocks / 50
-  needed = space_policy.step_budget(Int(root.level) + 1) - cache.store.space.retired_count
+  needed = space_policy.step_budget(Int(root.level) + 1) - cache.store.space.pending_free_count
   cache.hold_replacements(max_bad_blocks, max(needed, 1))
 }
 

@@ -168,7 +168,7 @@ pub fn Cache.new(take store: Store) -> Cache {
 pub fn Cache.spare_blocks(self) -> Int { @store.space.free_count - @dirty_count }
 
 // How many there would be after a checkpoint.
-pub spec fn Cache.unused_blocks(self) -> Int { @spare_blocks() + @store.space.retired_count }
+pub spec fn Cache.unused_blocks(self) -> Int { @spare_blocks() + @store.space.pending_free_count }
 
 // Whether at most so many spare blocks have been taken, all of which a checkpoint would give back.
 pub spec fn Cache.has_spent(self, before: Cache, blocks: Int) -> Bool {

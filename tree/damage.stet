@@ -13,24 +13,24 @@ pub data Site { key: u64, level: u32 }
 // Returns none unless a block holds a node under the root that can't be read back whole. Nothing
 // under a damaged outline can be found, since only that says where its children are. This fails if
 // a node above it is damaged too, since `drop` couldn't rewrite that.
-pub fn find(root: Node, block: Size, edit cache: Cache) -> Site? {
+pub fn find_damaged_node(root: Node, block: Size, edit cache: Cache) -> Site? {
   claim cache.has_only_read(old cache)
 
-  find_below(root, 0, block, edit cache)
+  find_damaged_below(root, 0, block, edit cache)
 }
 
 // In each of these, `first` is the subtree's first key.
-fn find_below(parent: Node, first: u64, block: Size, edit cache: Cache) -> Site? {
+fn find_damaged_below(parent: Node, first: u64, block: Size, edit cache: Cache) -> Site? {
   claim cache.has_only_read(old cache)
 
   for index, child in parent.children {
     key = if index == 0 { first } else { parent.pivots[index - 1] }
     found = match child {
-      :stored(stub) => find_stored(stub, key, block, edit cache)
+      :stored(stub) => find_damaged_stored(stub, key, block, edit cache)
       :cached(node) if node.link is some(link) and link.block == block => {
-        find_stored(stub_of(node, link), key, block, edit cache)
+        find_damaged_stored(stub_of(node, link), key, block, edit cache)
       }
-      :cached(node) => find_below(node, key, block, edit cache)
+      :cached(node) => find_damaged_below(node, key, block, edit cache)
     }
 
     if found is not none { return found }
@@ -39,7 +39,7 @@ fn find_below(parent: Node, first: u64, block: Size, edit cache: Cache) -> Site?
   none
 }
 
-fn find_stored(stub: Stub, first: u64, block: Size, edit cache: Cache) -> Site? {
+fn find_damaged_stored(stub: Stub, first: u64, block: Size, edit cache: Cache) -> Site? {
   claim cache.has_only_read(old cache)
 
   if stub.link.block == block {
@@ -52,7 +52,12 @@ fn find_stored(stub: Stub, first: u64, block: Size, edit cache: Cache) -> Site? 
     key = if index == 0 { first } else { outline.child_start(index) }
 
     // allow(may-not-terminate): each call is one level lower.
-    found = find_stored(outline.child(index), key, block, edit cache) catch :damaged(below) {
+    found = find_damaged_stored(
+      outline.child(index),
+      key,
+      block,
+      edit cache,
+    ) catch :damaged(below) {
       fail cache.highest_damage(outline, below)
     }
 
@@ -88,15 +93,15 @@ pub fn has_intact_top(root: Node, edit cache: Cache) -> Bool {
 
 // Returns the block of an interior node under `parent` whose outline would stop `open`. It goes by
 // what's on the flash, even for a node that's cached, unless that's still to be written.
-pub fn find_outline(parent: Node, edit cache: Cache) -> Size? {
+pub fn find_damaged_outline(parent: Node, edit cache: Cache) -> Size? {
   claim cache.has_only_read(old cache)
 
   for child in parent.children {
     found = match child {
-      :stored(stub) => find_stored_outline(stub, edit cache)
+      :stored(stub) => find_damaged_stored_outline(stub, edit cache)
       :cached(node) if node.link is some(link) =>
-        find_stored_outline(stub_of(node, link), edit cache)
-      :cached(node) => find_outline(node, edit cache)
+        find_damaged_stored_outline(stub_of(node, link), edit cache)
+      :cached(node) => find_damaged_outline(node, edit cache)
     }
 
     if found is not none { return found }
@@ -106,7 +111,7 @@ pub fn find_outline(parent: Node, edit cache: Cache) -> Size? {
 }
 
 // This reads a subtree just as `open` does.
-fn find_stored_outline(stub: Stub, edit cache: Cache) -> Size? {
+fn find_damaged_stored_outline(stub: Stub, edit cache: Cache) -> Size? {
   claim cache.has_only_read(old cache)
 
   var tally = Tally {}
@@ -114,9 +119,9 @@ fn find_stored_outline(stub: Stub, edit cache: Cache) -> Size? {
   tally.unread.first().map(unread => Size(unread.link.block))
 }
 
-// Reads the outlines that `drop` will. If one can't be read, it's better to fail here, since `drop`
-// would have dirtied a path by then.
-pub fn read_outlines(root: Node, edit cache: Cache) {
+// Fails if one of the outlines that `drop` needs can't be read. `drop` would fail too, but only
+// after it had dirtied a path. A damaged outline stops neither.
+pub fn check_outlines_readable(root: Node, edit cache: Cache) {
   claim cache.has_only_read(old cache)
 
   var tally = Tally {}

@@ -8,8 +8,8 @@ import ./stored { read_outline }
 // `unread` failed the search for that one.
 pub fn supersede(last: Checkpoint, unread: [Size], edit store: Store) {
   claim if succeeds { store.is_trusted() == (old store).is_trusted() }
-  claim store.space.free_count + store.space.retired_count
-    == old store.space.free_count + old store.space.retired_count
+  claim store.space.free_count + store.space.pending_free_count
+    == old store.space.free_count + old store.space.pending_free_count
   claim every block: Int {
     store.space.protects(block) == (old store.space).protects(block)
       and store.space.holds_node(block) == (old store.space).holds_node(block)

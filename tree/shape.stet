@@ -66,7 +66,7 @@ pub fn merge_if_sparse(edit parent: Node, index: Size, edit cache: Cache, limits
 }
 
 // Merges each sparse node on the way to a key. This dirties no more nodes than a flush does.
-pub fn tidy(edit root: Node, key: u64, edit cache: Cache, limits: Limits) {
+pub fn merge_sparse_on_path(edit root: Node, key: u64, edit cache: Cache, limits: Limits) {
   claim if (old root).is_whole() {
     cache.has_spent(old cache, 1 + 2 * path_budget(old root.level))
   }
@@ -74,11 +74,11 @@ pub fn tidy(edit root: Node, key: u64, edit cache: Cache, limits: Limits) {
   claim root.link is none
   claim cache.keeps_root(old cache, root, old root)
 
-  tidy_below(edit root, key, edit cache, limits)
+  merge_sparse_below(edit root, key, edit cache, limits)
   shrink(edit root, edit cache, limits)
 }
 
-fn tidy_below(edit parent: Node, key: u64, edit cache: Cache, limits: Limits) {
+fn merge_sparse_below(edit parent: Node, key: u64, edit cache: Cache, limits: Limits) {
   claim if (old parent).is_whole() {
     cache.has_spent(old cache, 1 + 2 * path_budget(old parent.level))
   }
@@ -89,7 +89,7 @@ fn tidy_below(edit parent: Node, key: u64, edit cache: Cache, limits: Limits) {
   index = parent.child_index(key)
   if parent.level > 1 {
     // allow(may-not-terminate): each call is one level lower.
-    tidy_below(edit load(edit parent.children[index], edit cache), key, edit cache, limits)
+    merge_sparse_below(edit load(edit parent.children[index], edit cache), key, edit cache, limits)
   }
 
   merge_if_sparse(edit parent, index, edit cache, limits)

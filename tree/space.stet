@@ -16,8 +16,8 @@ const list_blocks = 2
 
 pub type Space {
   pub readonly blocks: List<Use>,
-  pub readonly free_count: Size,         // This leaves out those that are held back.
-  pub readonly retired_count: Size = 0,  // This includes the outgoing ones.
+  pub readonly free_count: Size,              // This leaves out those that are held back.
+  pub readonly pending_free_count: Size = 0,  // The next commit frees these, retired or outgoing.
   pub readonly bad_count: Size = 0,
 
   // How many free blocks are held back for those that go bad, and for the list of them. They're no
@@ -31,7 +31,7 @@ pub type Space {
 }
   claim @next <= @blocks.size
   claim @free_count + @replacements + @held_for_lists == @blocks.count(use => use == :free)
-  claim @retired_count == @blocks.count(use => use == :retired or use == :outgoing)
+  claim @pending_free_count == @blocks.count(use => use == :retired or use == :outgoing)
   claim @bad_count == @blocks.count(use => use == :bad)
 
   // A block that's set aside stays so, and only a commit lets go of the saved list, or of an
@@ -139,7 +139,7 @@ pub fn Space.keep_outgoing(edit self, blocks: [Size]) -> Bool {
     every block in blocks { not @is_free(block) }
   }
 
-  claim @free_count + @retired_count == old @free_count + old @retired_count
+  claim @free_count + @pending_free_count == old @free_count + old @pending_free_count
   claim every block: Int {
     @protects(block) == (old self).protects(block)
       and @holds_node(block) == (old self).holds_node(block)
@@ -163,7 +163,7 @@ fn Space.mark(edit self, block: Size, use: Use) -> Bool {
   @blocks[block] = use
   @free_count -= 1
   if use is :bad { @bad_count += 1 }
-  if use is :outgoing { @retired_count += 1 }
+  if use is :outgoing { @pending_free_count += 1 }
   true
 }
 
@@ -243,13 +243,13 @@ pub fn Space.release(edit self, block: Size) {
     @free_count += 1
   } else {
     @blocks[block] = :retired
-    @retired_count += 1
+    @pending_free_count += 1
   }
 }
 
 // Notes that the working tree has become the last checkpoint.
 pub fn Space.commit(edit self) {
-  claim @free_count == old @free_count + old @retired_count
+  claim @free_count == old @free_count + old @pending_free_count
   claim every block: Int {
     @protects(block) == (old self).holds_node(block)
       and @holds_node(block) == (old self).holds_node(block)
@@ -257,8 +257,8 @@ pub fn Space.commit(edit self) {
 
   @held_for_lists += @blocks.count(use => use == :saved_list)
   @blocks = @blocks.map(use => after_checkpoint(use))
-  @free_count += @retired_count
-  @retired_count = 0
+  @free_count += @pending_free_count
+  @pending_free_count = 0
   @preferred = []
 }
 

@@ -15,7 +15,7 @@ test "a checkpoint's block comes free only at the next checkpoint" {
   space.commit()
   space.release(first)
   second = space.allocate()
-  expect second != first and space.free_count == 0 and space.retired_count == 1
+  expect second != first and space.free_count == 0 and space.pending_free_count == 1
 
   space.commit()
   expect space.allocate() == first

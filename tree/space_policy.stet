@@ -7,7 +7,7 @@ import ./node { Limits }
 pub data Supply {
   levels: Size,
   spare_blocks: Int,
-  retired_blocks: Size,  // The next checkpoint frees these.
+  pending_free_blocks: Size,  // The next checkpoint frees these.
   has_deletions: Bool,
   must_grow: Bool,  // The next flush would add a level.
 }
@@ -45,7 +45,7 @@ pub fn next_step(supply: Supply) -> Step {
     :flush
   } else if supply.has_deletions and supply.spare_blocks >= step_budget(supply.levels) {
     :reclaim
-  } else if supply.retired_blocks > 0 {
+  } else if supply.pending_free_blocks > 0 {
     :checkpoint
   } else {
     :refuse
@@ -111,8 +111,8 @@ pub fn give_up_budget(levels: Size) -> Size { levels }
 pub data Leeway {
   levels: Size,
   spare_blocks: Int,
-  retired_blocks: Size,  // The next checkpoint frees these.
-  kept_for_pour: Size?,  // This is the budget of the inbox's pour, if one is planned.
+  pending_free_blocks: Size,  // The next checkpoint frees these.
+  kept_for_pour: Size?,       // This is the budget of the inbox's pour, if one is planned.
 }
 
 // The spare blocks, less the reserve. That's kept for the inbox's pour, or else for giving up a
@@ -127,15 +127,15 @@ pub fn Leeway.fits_using_reserve(self) -> Bool { @spare_blocks >= give_up_budget
 
 // Whether a give-up would leave too few blocks for another, and a checkpoint would free some.
 pub fn Leeway.wants_checkpoint(self) -> Bool {
-  @spare_blocks - give_up_budget(@levels) < give_up_budget(@levels) and @retired_blocks > 0
+  @spare_blocks - give_up_budget(@levels) < give_up_budget(@levels) and @pending_free_blocks > 0
 }
 
 // Whether no node at all can be given up until a new record has freed some blocks.
-pub fn Leeway.needs_record(self) -> Bool { not @fits_using_reserve() and @retired_blocks > 0 }
+pub fn Leeway.needs_record(self) -> Bool { not @fits_using_reserve() and @pending_free_blocks > 0 }
 
 // An empty subtree keeps its blocks, so none is made near to those that a pour or a deletion needs.
 pub fn Leeway.affords_empty_subtree(self) -> Bool {
   if @kept_for_pour is not none { return @unreserved_blocks() >= pour_headroom / 2 }
-  left_after_checkpoint = @spare_blocks + @retired_blocks - give_up_budget(@levels)
+  left_after_checkpoint = @spare_blocks + @pending_free_blocks - give_up_budget(@levels)
   @fits_beside_reserve() and left_after_checkpoint >= step_budget(@levels)
 }

@@ -211,7 +211,7 @@ pub fn Store.write(edit self, node: Image) -> Link {
   proved require if @is_trusted() { @space.free_count > 0 }
   claim if succeeds {
     @space.free_count == old @space.free_count - 1
-      and @space.retired_count == old @space.retired_count
+      and @space.pending_free_count == old @space.pending_free_count
   }
 
   claim every block: Int {
@@ -333,8 +333,8 @@ pub fn Store.commit(edit self, root_node: Image, changes: Size) -> Link {
   require root_node.bytes.size <= max_node_size(@geometry)
   proved require if @is_trusted() { @space.free_count > 0 }
   claim if succeeds {
-    @space.free_count == old @space.free_count - 1 + old @space.retired_count
-      and @space.retired_count == 0
+    @space.free_count == old @space.free_count - 1 + old @space.pending_free_count
+      and @space.pending_free_count == 0
   }
 
   claim every block: Int {
@@ -497,7 +497,7 @@ pub fn Store.release(edit self, block: Size) { @space.release(block) }
 
 pub fn Store.release_all(edit self, blocks: [Size]) {
   claim @space.free_count >= old @space.free_count
-    and @space.retired_count >= old @space.retired_count
+    and @space.pending_free_count >= old @space.pending_free_count
   claim every block: Int {
     @space.protects(block) == (old @space).protects(block)
       and Int(@space.holds_node(block))
@@ -506,7 +506,7 @@ pub fn Store.release_all(edit self, blocks: [Size]) {
 
   for block in blocks {
     invariant @space.free_count >= old @space.free_count
-      and @space.retired_count >= old @space.retired_count
+      and @space.pending_free_count >= old @space.pending_free_count
 
     @space.release(block)
   }
@@ -515,7 +515,7 @@ pub fn Store.release_all(edit self, blocks: [Size]) {
 // Notes that the working tree has no nodes in any other blocks.
 pub fn Store.release_all_but(edit self, kept: Set<Size>) {
   claim @space.free_count >= old @space.free_count
-    and @space.retired_count >= old @space.retired_count
+    and @space.pending_free_count >= old @space.pending_free_count
   claim every block: Int {
     @space.protects(block) == (old @space).protects(block)
       and @space.holds_node(block) == ((old @space).holds_node(block) and kept.has(block))

@@ -18,7 +18,7 @@ spec fn Store.has_tried(self, block: Size, is_good: Bool, before: Store) -> Bool
   @space.is_bad(block)
     and @space.bad_count == before.space.bad_count + 1
     and @space.replacements == before.space.replacements - 1
-    and @space.retired_count == before.space.retired_count
+    and @space.pending_free_count == before.space.pending_free_count
     and @space.free_count == before.space.free_count + Int(before.space.holds_node(block))
     and every other: Int {
       other == block or @space.blocks.get(other) == before.space.blocks.get(other)
@@ -34,7 +34,7 @@ spec fn Store.carries_on_from(self, before: Store) -> Bool {
   not @has_failed
     and @is_intact == before.is_intact
     and @geometry == before.geometry
-    and @space.retired_count == before.space.retired_count
+    and @space.pending_free_count == before.space.pending_free_count
     and @space.bad_count >= before.space.bad_count
     and @space.bad_count + @space.replacements == before.space.bad_count + before.space.replacements
     and every block: Int {
