@@ -253,10 +253,11 @@ pub fn create(
   leaf = cache.adopt(Node {})
   var root = cache.adopt(Node { level: 1, children: [:cached(leaf)] })
   prove root.is_sound() and every key: u64 { root.value_of(key) is none }
-  hold_replacements(options, root, edit cache)
+  reserve_replacements(options, root, edit cache)
   cache.checkpoint(edit root, 0)
   if is_replacing {
-    hold_replacements(options, root, edit cache)  // The old index may have left no room for some.
+    // The old index may have left no room for some.
+    reserve_replacements(options, root, edit cache)
 
     // A spoiled record may pass for a torn write, so the one before it mustn't be the old index's.
     cache.checkpoint(edit root, 0)

@@ -50,16 +50,20 @@ fn recover(options: Options, saved: ProofOnly<Node>) -> Index fails Error {
   store.restore_list(last)
   var cache = Cache.new(store)
   root = cache.recover(last.record, saved)
-  hold_replacements(options, root, edit cache)
+  reserve_replacements(options, root, edit cache)
   Index.of(options, cache, root, last.record.changes)
 }
 
-// Holds back as many as leave the blocks that deletions and checkpoints need. An outgoing index's
-// blocks count toward those, since they'll be free by then.
-fn hold_replacements(options: Options, root: Node, edit cache: Cache) {
+// Holds back a replacement for each block that may yet go bad, as far as that leaves the blocks
+// that deletions and checkpoints need. An outgoing index's blocks count toward those, since they'll
+// be free by then.
+fn reserve_replacements(options: Options, root: Node, edit cache: Cache) {
+  space = cache.store.space
   max_bad_blocks = options.max_bad_blocks else cache.store.geometry.blocks / 50
-  needed = space_policy.step_budget(Int(root.level) + 1) - cache.store.space.pending_free_count
-  cache.hold_replacements(max_bad_blocks, max(needed, 1))
+  wanted = min(max_bad_blocks, cache.store.list_capacity()) - space.bad_count - space.replacements
+  needed = space_policy.step_budget(Int(root.level) + 1) - space.pending_free_count
+  room = cache.spare_blocks() - max(needed, 1)
+  cache.hold_back(wanted, room)
 }
 
 fn Index.of(options: Options, take cache: Cache, take root: Node, changes: Size) -> Index {

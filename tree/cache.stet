@@ -203,13 +203,13 @@ pub spec fn Cache.can_checkpoint(self, root: Node) -> Bool {
   }
 }
 
-// Holds back replacements for bad blocks, but not out of the last `needed` spare ones.
-pub fn Cache.hold_replacements(edit self, max_bad_blocks: Size, needed: Int) {
-  require needed >= 0
-  claim @spare_blocks() >= min((old self).spare_blocks(), needed)
+// See Space.hold_back.
+pub fn Cache.hold_back(edit self, replacements: Int, room: Int) {
+  require room <= @spare_blocks()
+  claim @spare_blocks() >= (old self).spare_blocks() - max(room, 0)
   claim @counts_same(old self) and @is_trusted() == (old self).is_trusted()
 
-  @store.hold_replacements(max_bad_blocks, @spare_blocks() - needed)
+  @store.hold_back(replacements, room)
 }
 
 // Returns the outline of a child that a query should consult on the flash, or else caches it. A

@@ -167,14 +167,14 @@ fn Space.mark(edit self, block: Size, use: Use) -> Bool {
   true
 }
 
-// Holds back as many of the wanted replacements as it can, if it takes at most `room` free blocks.
-pub fn Space.hold_replacements(edit self, wanted: Int, room: Int) {
+// Holds back up to this many more replacements, out of at most `room` free blocks.
+pub fn Space.hold_back(edit self, replacements: Int, room: Int) {
   require room <= @free_count
   claim @blocks == old @blocks and @free_count >= old @free_count - max(room, 0)
 
   // A replacement is no use unless the list can be saved.
   for_lists = if @held_for_lists > 0 { 0 } else { list_blocks }
-  count = min(wanted, room - for_lists)
+  count = min(replacements, room - for_lists)
   if count <= 0 { return }
   @replacements += count
   @held_for_lists += for_lists

@@ -147,13 +147,13 @@ pub fn Store.prefer_unused_blocks(edit self) {
 // set the block aside, so it had fewer than this one, and started from a far lower number.
 pub fn Store.outnumber_bad_blocks(edit self) { @sequence = max(@sequence, @space.bad_count << 32) }
 
-// Holds back enough replacements for this many bad blocks in all, or what fits in `room` blocks.
-pub fn Store.hold_replacements(edit self, max_bad_blocks: Size, room: Int) {
-  wanted = min(max_bad_blocks, @list_capacity()) - @space.bad_count - @space.replacements
-  @space.hold_replacements(wanted, room)
+// See Space.hold_back.
+pub fn Store.hold_back(edit self, replacements: Int, room: Int) {
+  @space.hold_back(replacements, room)
 }
 
-fn Store.list_capacity(self) -> Int { bad_list.capacity(max_node_size(@geometry)) }
+// The most bad blocks that a checkpoint can list.
+pub fn Store.list_capacity(self) -> Int { bad_list.capacity(max_node_size(@geometry)) }
 
 // A block's last page is left for a checkpoint's record.
 pub fn max_node_size(geometry: Geometry) -> Int { geometry.block_size() - geometry.page_size }
