@@ -22,7 +22,7 @@ import ./tree/gaps { Gaps }
 import ./tree/inbox { Inbox }
 import ./tree/layout
 import ./tree/messages { all_keys }
-import ./tree/node { Limits, Node, Stub }
+import ./tree/node { Limits, Node }
 import ./tree/outgoing
 import ./tree/pour { pour }
 import ./tree/query
@@ -68,9 +68,6 @@ pub data Stats {
   replacements_left: Size,  // These aren't in `free_blocks`.
 }
 
-// A node that has stopped a pour, a flush or reclaiming.
-type Obstacle = damaged(Size) | unreadable(Stub)
-
 // Every call has to have the same provider of Flash. An Index can't be copied, since two of them
 // would write over each other's blocks.
 pub unique type Index {
@@ -87,8 +84,6 @@ pub unique type Index {
 
   // While `changes` is below this, an insert needs no checkpoint, eviction or flush before it.
   ready_until: Size = 0,
-
-  obstacle: Obstacle? = none,
 
   // The number of inserts, range deletions and nodes given up since the index was created, and how
   // many of them the last checkpoint has. After a crash, that says where to resume their feed.
@@ -300,7 +295,11 @@ pub fn Index.delete_range(edit self, first: u64, last: u64) fails Error uses Fla
     @keeps(old self)
   }
 
-  @prepare_change(slots: 1) catch e { fail @refusal(e) }
+  @prepare_change(slots: 1) catch e {
+    @evict_after_failure()
+    fail e
+  }
+
   if first <= last { @inbox.delete(Span { first, last }) }
   @changes += 1
 }
@@ -320,12 +319,19 @@ pub fn Index.give_up(edit self, block: Size) -> Span? fails Error uses Flash {
 
   // A periodic checkpoint has to wait, since this node may be what stops it.
   if not @leeway().fits_beside_reserve() {
-    @free_blocks_to_give_up(block, site) catch e { fail @refusal(e) }
+    @free_blocks_to_give_up(block, site) catch e {
+      @evict_after_failure()
+      fail e
+    }
+
     site = try damage.find_damaged_node(@root, block, edit @cache)
   }
 
   damage.check_outlines_readable(@root, edit @cache)
-  span = damage.drop(edit @root, site, @vacancy(), edit @cache) catch e { fail @refusal(e) }
+  span = damage.drop(edit @root, site, @vacancy(), edit @cache) catch e {
+    @evict_after_failure()
+    fail e
+  }
 
   // This only fails if a write does, and then the drop can never become durable.
   @cache.trim(edit @root, @options.cache_nodes - @cache.inbox_nodes)
@@ -345,7 +351,10 @@ pub fn Index.checkpoint(edit self) fails Error uses Flash {
   @begin_call()
   is_saved = @durable_changes == @changes and damage.has_intact_top(@root, edit @cache)
   if not is_saved {
-    @empty_inbox() catch e { fail @refusal(e) }
+    @empty_inbox() catch e {
+      @evict_after_failure()
+      fail e
+    }
   }
 
   @check_outlines()

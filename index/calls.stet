@@ -29,40 +29,12 @@ fn Index.trim_cache(edit self) {
   @cache.trim(edit @root, @options.cache_nodes - @cache.inbox_nodes)
 }
 
-// Evicts what a failed call has left over the cache's bound, and returns its failure. Otherwise a
-// retry would begin by writing those nodes.
-fn Index.refusal(edit self, error: Error) -> Error {
+// Evicts what a failing call has left over the cache's bound. tree/cache/retrying.stet says why
+// that isn't left to the next call.
+fn Index.evict_after_failure(edit self) {
   proved require @ready_until == 0
-  claim if succeeds { result == error }
   claim @is_within_cache() or not @is_trusted()
+  claim if fails { not @is_trusted() }
 
   if not @cache.store.has_failed { @trim_cache() }
-  error
-}
-
-// Remembers a node that's damaged or unreadable, if that's why some messages couldn't be moved.
-fn Index.noted(edit self, error: Error) -> Error {
-  if error is :damaged(block) { @obstacle = :damaged(block) }
-  if error is :flash_fault and @cache.failed_read is some(stub) { @obstacle = :unreadable(stub) }
-  error
-}
-
-// Fails for as long as that node is in the tree, and damaged or unreadable. Otherwise each retry
-// would write the nodes on the way to it again.
-fn Index.check_obstacle(edit self) {
-  match @obstacle {
-    none => return
-    some(:damaged(block)) => @check_block(block)
-    some(:unreadable(stub)) => {
-      // A search reads many nodes, so a flash that often fails a read would seldom get through one.
-      reads_again = damage.is_intact(stub, edit @cache) catch _ { false }
-      if not reads_again { @check_block(stub.link.block) }
-    }
-  }
-
-  @obstacle = none
-}
-
-fn Index.check_block(edit self, block: Size) {
-  if damage.find_damaged_node(@root, block, edit @cache) is not none { fail Error.damaged(block) }
 }

@@ -13,7 +13,11 @@ fn Index.prepare_and_insert(edit self, entry: Entry) {
 
   // An insert never takes the root's last slot. So a full root has a deletion in it, which can be
   // reclaimed to make way for the next one, even if the flash is too full for a flush.
-  @prepare_change(slots: 2) catch e { fail @refusal(e) }
+  @prepare_change(slots: 2) catch e {
+    @evict_after_failure()
+    fail e
+  }
+
   @inbox.insert(entry)
   @changes += 1
 
@@ -54,11 +58,17 @@ fn Index.make_room(edit self, slots: Size) {
   while @room() < slots {
     invariant @keeps(old self) and @keeps_checkpoint(old self)
 
-    @check_obstacle()
+    @cache.check_obstacle(@root)
     step = space_policy.next_step(@supply())
     match step {
-      :flush => flush.step(edit @root, edit @cache, @limits) catch e { fail @noted(e) }
-      :reclaim => reclaim.step(edit @root, edit @cache, @limits) catch e { fail @noted(e) }
+      :flush => flush.step(edit @root, edit @cache, @limits) catch e {
+        @cache.note_stopped_batch()
+        fail e
+      }
+      :reclaim => reclaim.step(edit @root, edit @cache, @limits) catch e {
+        @cache.note_stopped_batch()
+        fail e
+      }
       :checkpoint => @checkpoint_for_space()
       :refuse => fail Error.full
     }
@@ -82,8 +92,11 @@ fn Index.empty_inbox(edit self) {
   if @pour_capacity > 0
       and @inbox.size() > 0
       and @root.messages.size() + @inbox.size() >= @limits.messages {
-    @check_obstacle()
-    sparse_keys = pour(@inbox, edit @root, edit @cache, @limits) catch e { fail @noted(e) }
+    @cache.check_obstacle(@root)
+    sparse_keys = pour(@inbox, edit @root, edit @cache, @limits) catch e {
+      @cache.note_stopped_batch()
+      fail e
+    }
   } else if @inbox.size() > 0 {
     @cache.make_dirty(edit @root)
     @root.messages.absorb(@inbox.within(all_keys))

@@ -2,10 +2,12 @@
 // that they take. The cached nodes are the top of the tree, and each is owned by its parent, so a
 // Cache is handed the nodes that it works on.
 //
-// This file loads, counts and evicts single nodes. Its parts walk, checkpoint and recover the tree.
+// This file loads, counts and evicts single nodes. Its parts walk, checkpoint and recover the tree,
+// and keep retries from wearing the flash.
 
-part cache/checkpoints, cache/subtrees
+part cache/checkpoints, cache/retrying, cache/subtrees
 
+import ./damage
 import ./errors { Error }
 import ./layout { Image, Outline }
 import ./messages { Answer, Messages, Span, all_keys }
@@ -27,10 +29,7 @@ pub type Cache {
   // How many nodes the tree has at each level, whether or not they're cached.
   pub readonly level_sizes: List<Size> = [],
   clock: Size = 0,
-
-  // The last node that was damaged or couldn't be read, until another one is changed. Meanwhile
-  // clean nodes are evicted first, so that retrying a query makes no writes.
-  pub readonly failed_read: Stub? = none,
+  obstacles: Obstacles = Obstacles {},
 
   // The tree of the last checkpoint.
   pub readonly saved: ProofOnly<Node> = proof_only(Node {}),
@@ -267,7 +266,7 @@ pub fn Cache.read_outline(edit self, stub: Stub) -> Outline {
   claim if succeeds and @is_trusted() and Child.stored(stub).is_whole() { result.is_true() }
 
   outline = stored.read_child_outline(edit @store, stub) catch e {
-    @failed_read = stub
+    @note_failed_read(stub, e)
     fail e
   }
 
@@ -287,7 +286,11 @@ pub fn Cache.read_node(edit self, outline: Outline) -> Node {
     }
   }
 
-  node = stored.read_node(edit @store, outline) catch e { fail @failure_in(outline, e) }
+  node = stored.read_node(edit @store, outline) catch e {
+    @note_failed_read(stub_of(outline), e)
+    fail e
+  }
+
   prove if @is_trusted() and outline.is_true() and outline.node.is_whole() {
     every index, child in outline.node.children { node.children[index].is_like(child) }
   }
@@ -317,7 +320,10 @@ pub fn Cache.read_messages(edit self, outline: Outline, span: Span) -> Messages 
     }
   }
 
-  stored.read_messages(edit @store, outline, span) catch e { fail @failure_in(outline, e) }
+  stored.read_messages(edit @store, outline, span) catch e {
+    @note_failed_read(stub_of(outline), e)
+    fail e
+  }
 }
 
 pub fn Cache.read_answer(edit self, outline: Outline, key: u64) -> Answer {
@@ -325,13 +331,14 @@ pub fn Cache.read_answer(edit self, outline: Outline, key: u64) -> Answer {
     result == outline.node.messages.says(key)
   }
 
-  stored.answer(edit @store, outline, key) catch e { fail @failure_in(outline, e) }
+  stored.answer(edit @store, outline, key) catch e {
+    @note_failed_read(stub_of(outline), e)
+    fail e
+  }
 }
 
-// Notes the node that a read has failed on, and returns that failure.
-fn Cache.failure_in(edit self, outline: Outline, error: Error) -> Error {
-  @failed_read = Stub { link: outline.link, level: outline.level, node: outline.node }
-  error
+fn stub_of(outline: Outline) -> Stub {
+  Stub { link: outline.link, level: outline.level, node: outline.node }
 }
 
 fn Cache.encode(self, node: Node, links: [Link]) -> Image {
@@ -459,7 +466,7 @@ pub fn Cache.make_dirty(edit self, edit node: Node) {
   claim @follows(old self, node, old node)
   claim node == Node { ..old node, link: none } and @keeps(old self, node, old node)
 
-  @failed_read = none
+  @forget_failed_read()
   link = node.link.take() else return
   @store.release(link.block)
   @dirty_count += 1
@@ -484,7 +491,7 @@ fn Cache.evict_below(edit self, edit parent: Node) {
   claim @is_trusted() == (succeeds and (old self).is_trusted())
   claim @keeps(old self, parent, old parent) and parent.link == old parent.link
 
-  (index, _) = oldest_below(parent, spares_dirty: @failed_read is not none)
+  (index, _) = oldest_below(parent, spares_dirty: @spares_dirty_nodes())
     else panic("every cached node is under the root")
   @evict_from(edit parent.children[index])
 }

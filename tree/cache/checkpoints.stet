@@ -42,7 +42,7 @@ pub fn Cache.recover(edit self, last: Record, saved: ProofOnly<Node>) -> Node {
   if root.is_leaf() { fail Error.damaged(last.root.block) }
   var tally = Tally {}
   @add_up_row(root, edit tally)
-  tally.check_complete()
+  @check_complete(tally)
   @store.restore(last, tally.blocks)
   (@saved, @saved_abandoned) = (saved, @abandoned)
 

@@ -11,8 +11,12 @@ pub data Tally {
   unread: List<Stub> = [],  // These have damaged outlines, so the nodes under them are left out.
 }
 
-fn Tally.check_complete(self) {
-  if @unread.first() is some(stub) { fail Error.damaged(stub.link.block) }
+// Fails on the first damaged outline that a tally has passed over.
+fn Cache.check_complete(edit self, tally: Tally) {
+  stub = tally.unread.first() else return
+  error = Error.damaged(stub.link.block)
+  @note_failed_read(stub, error)
+  fail error
 }
 
 pub spec fn Tally.count(self, cost: Cost) -> Int {
@@ -95,7 +99,7 @@ pub fn Cache.discard(edit self, child: Child) {
 
   var tally = Tally {}
   @add_up(child, edit tally)
-  tally.check_complete()
+  @check_complete(tally)
   @release(tally)
 }
 
