@@ -14,6 +14,7 @@ part index/starting
 import ./flash { Flash }
 import ./tree/bucket
 import ./tree/cache { Cache }
+import ./tree/checkpoint_search { Findings }
 import ./tree/damage
 import ./tree/entries { Entries }
 import ./tree/errors
@@ -239,7 +240,10 @@ pub fn create(
   }
 
   // Without `replace`, it writes only if no page that it could read has a record.
-  claim before Cache.checkpoint(_, _, _) { replace or Store.find_checkpoint returned none }
+  claim before Cache.checkpoint(_, _, _) {
+    replace or (last checkpoint_search.find_last returned found and found.last is none)
+  }
+
   claim never uses Flash except [Cache.checkpoint, Cache.trim, Flash.read, Flash.geometry]
   claim before Cache.trim(_, _, _) { Cache.checkpoint returned _ }
 

@@ -14,8 +14,10 @@ fn store_for_new_index(bad_blocks: [Size], replace: Bool) -> (Store, Bool) fails
       }
   }
 
-  var store = Store.new(), unread = List<Size>()
-  last = store.find_checkpoint(bad_blocks, edit unread) catch :damaged(block) {
+  var store = Store.new()
+  Findings { last, unread } = checkpoint_search.find_last(
+    store.geometry, bad_blocks,
+  ) catch :damaged(block) {
     fail if replace { Error.damaged(block) } else { Error.already_exists }
   }
 
@@ -46,8 +48,8 @@ fn recover(options: Options, saved: ProofOnly<Node>) -> Index fails Error {
   }
 
   var store = Store.new()
-  last = store.last_checkpoint() else fail :no_index
-  store.restore_list(last)
+  last = checkpoint_search.find_last(store.geometry).last else fail :no_index
+  store.restore_list(last.bad_blocks, last.block)
   var cache = Cache.new(store)
   root = cache.recover(last.record, saved)
   reserve_replacements(options, root, edit cache)

@@ -4,9 +4,9 @@ import random
 import ../asteroid_index { Entry, Error, Index, Options, Positive, Span, create, open }
 import ../flash { Flash, Geometry }
 import ../simulated_flash { Chip }
-import ../tree/store { Checkpoint, Store }
+import ../tree/checkpoint_search { Checkpoint }
 import ./model { Change, Workload, apply, changes_for, everything, tiny_blocks }
-import ./saved_tree { saved_nodes }
+import ./saved_tree { last_checkpoint, saved_nodes }
 
 // Each key is its own value.
 fn entries_between(first: Int, end: Int) -> List<Entry> {
@@ -166,8 +166,9 @@ fn recovered_changes() -> Size? {
   index.changes
 }
 
-fn last_checkpoint() -> Checkpoint? {
-  Store.new().last_checkpoint() catch _ { none }
+// The last checkpoint, or none if the search for it fails.
+fn found_checkpoint() -> Checkpoint? {
+  last_checkpoint() catch _ { none }
 }
 
 type Call = change(Change) | checkpoint | give_up(Size)
@@ -210,7 +211,7 @@ fn get_through(edit index: Index, call: Call, edit could_open: Bool) {
 
 // Chooses blocks and bits that spoil some nodes, or the last checkpoint's root, list or record.
 fn bits_to_flip(edit rng: random.Rng, blocks: Size) -> List<(Size, Size)> {
-  match (rng.below(6), last_checkpoint()) {
+  match (rng.below(6), found_checkpoint()) {
     (0, some(found)) => [(Size(found.record.root.block), rng.below(8 * 64))]
     (1, some(found)) => [0, 32].map(bit => (found.block, Size(bit)))
     (2, some(found)) => [0, 70, 512, 582].map(bit => (found.block, Size(8 * 384 + bit)))
@@ -239,9 +240,9 @@ test "whichever bits have flipped, a checkpoint opens, or names a node to give u
 
       // The bits flip with changes waiting or with none, and the next checkpoint may be periodic.
       if rng.chance(0.5) { get_through(edit index, :checkpoint, edit could_open) }
-      before = last_checkpoint()
+      before = found_checkpoint()
       for (block, bit) in bits_to_flip(edit rng, blocks) { Flash.flip_bit(block, bit) }
-      could_open = could_open and last_checkpoint() == before and recovered_changes() is not none
+      could_open = could_open and found_checkpoint() == before and recovered_changes() is not none
       for _ in 0..rng.below(2) * 20 {
         get_through(edit index, :give_up(rng.below(blocks)), edit could_open)
       }

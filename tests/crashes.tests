@@ -7,6 +7,7 @@ import ../tree/record { Link }
 import ../tree/store { Store }
 import ../tree/stored { read_node, read_outline }
 import ./model { Change, Model, Workload, apply, changes_for, everything, tiny_blocks }
+import ./saved_tree { last_checkpoint }
 
 type Write = erase(Size) | program(Size, Size, List<u8>)
 
@@ -99,7 +100,7 @@ fn recovered(edit chip: Chip) -> Recovery? {
 }
 
 fn checkpoint_nodes() -> List<Written> {
-  last = Store.new().last_checkpoint() else panic("a record has just been written")
+  last = last_checkpoint() else panic("a record has just been written")
   var store = Store.new()
   nodes_under(edit store, last.record.root)
 }
@@ -294,9 +295,7 @@ test "a crash at any write of a replacement leaves the old checkpoint, or else a
   }
 
   durable = try recovered(edit chip)
-  (durable_nodes, last) = with Flash = edit chip {
-    (checkpoint_nodes(), try Store.new().last_checkpoint())
-  }
+  (durable_nodes, last) = with Flash = edit chip { (checkpoint_nodes(), try last_checkpoint()) }
 
   with Flash = Saboteur { shape, chip, durable, durable_nodes, record_block: last.block } {
     (Flash.bad_blocks, Flash.rng) = (durable.bad_blocks, random.new(seed))

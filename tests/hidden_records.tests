@@ -4,9 +4,9 @@ import random
 import ../asteroid_index { Entry, Options, create, open }
 import ../flash { Flash, Geometry }
 import ../tree/record
-import ../tree/store { Store }
 import ./aging { aging }
 import ./model { everything, tiny_blocks }
+import ./saved_tree { last_checkpoint }
 
 with Flash = aging(Geometry { blocks: 64 })
 
@@ -17,7 +17,7 @@ test "a record that wouldn't erase doesn't win over a plain create's checkpoint"
     index.checkpoint()
   }
 
-  expect Store.new().last_checkpoint()?.block == 11
+  expect last_checkpoint()?.block == 11
   Flash.chip.make_bad(11, tear: :not_begun)
   for block in 0..64 {
     Flash.erase(block) catch _ { expect block == 11 }

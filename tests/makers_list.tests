@@ -3,11 +3,10 @@
 import ../asteroid_index { Options, create, open }
 import ../flash { Flash, Geometry }
 import ../simulated_flash { Chip }
-import ../tree/store { Store }
 import ./aging { Aging, aging }
 import ./model { Model, apply_with_checkpoints, changes_for, everything, tiny_blocks }
 import ./night { detections, observe }
-import ./saved_tree { saved_nodes }
+import ./saved_tree { last_checkpoint, saved_nodes }
 
 const unreadable: List<Size> = [0, 7, 255]
 
@@ -45,10 +44,10 @@ test "listed blocks may fail every read, but no other may" {
 test "the saved list survives any one flipped bit, and worse is reported" {
   set_time_limit(120s)
   with Flash = chip_with_a_night() {
-    last = try Store.new().last_checkpoint()
+    last = try last_checkpoint()
     for bit in 0..8 * 64 {
       Flash.chip.flip_bit(last.block, bit)
-      expect Store.new().last_checkpoint() == last and open().bad_blocks() == unreadable
+      expect last_checkpoint() == last and open().bad_blocks() == unreadable
       Flash.chip.flip_bit(last.block, bit)
     }
 
@@ -64,7 +63,7 @@ test "the saved list survives any one flipped bit, and worse is reported" {
 test "a list that's damaged in both copies is named, and isn't written over" {
   with Flash = Chip.new(tiny_blocks(16)) {
     _ = create(bad_blocks: [3])
-    block = (try Store.new().last_checkpoint()).block
+    block = (try last_checkpoint()).block
     for bit in [0, 32] { Flash.flip_bit(block, bit) }
     expect open() fails :damaged(block)
     expect create() fails :already_exists
@@ -78,7 +77,7 @@ test "giving up a leaf frees neither the bad blocks nor their list" {
     Flash.chip.flip_bit(leaf.block, 0)
     var index = open()
     expect index.give_up(leaf.block) == leaf.span and index.give_up(7) is none
-    expect index.give_up((try Store.new().last_checkpoint()).block) is none
+    expect index.give_up((try last_checkpoint()).block) is none
     observe(edit index, 800_000)
     index.checkpoint()
     expect_whole_night()

@@ -3,11 +3,10 @@
 import ../asteroid_index { Entry, Index, Options, create, open }
 import ../flash { Flash, Geometry }
 import ../simulated_flash { Chip }
-import ../tree/store { Store }
 import ./aging { Aging, aging }
 import ./model { everything, tiny_blocks }
 import ./night { detections, observe }
-import ./saved_tree { saved_nodes }
+import ./saved_tree { last_checkpoint, saved_nodes }
 
 with Flash = Chip.new(Geometry { blocks: 256 })
 
@@ -108,7 +107,7 @@ test "an index whose record is in a block on the maker's list can be replaced" {
     var index = create()
     index.insert(1, 10)
     index.checkpoint()
-    expect Store.new().last_checkpoint()?.block == 2
+    expect last_checkpoint()?.block == 2
     expect create(bad_blocks: [2]) fails :already_exists
 
     index = create(bad_blocks: [2], replace: true)
@@ -201,7 +200,7 @@ test "any of the old nodes may be unreadable, but only if its block is on the ma
 test "a damaged list stops a replacement, unless the maker's list names its block" {
   with Flash = Chip.new(tiny_blocks(16)) {
     _ = create(bad_blocks: [3])
-    block = (try Store.new().last_checkpoint()).block
+    block = (try last_checkpoint()).block
     for bit in [0, 32] { Flash.flip_bit(block, bit) }
     erases = Flash.erase_counts()
     expect create(replace: true) fails :damaged(block)
@@ -218,7 +217,7 @@ test "so does a list with a page that can't be read" {
     var index = create(bad_blocks: [7])
     index.insert(1, 10)
     index.checkpoint()
-    expect Store.new().last_checkpoint()?.block == 4
+    expect last_checkpoint()?.block == 4
 
     Flash.worn_pages = [(4, 0)]
     writes = Flash.writes
@@ -242,7 +241,7 @@ test "whichever pages of a listed block can't be read, replace goes ahead" {
     var index = create(bad_blocks: [39])
     observe(edit index, 100)
     index.checkpoint()
-    (try Store.new().last_checkpoint()).block
+    (try last_checkpoint()).block
   }
 
   for block in 0..39 {
@@ -268,7 +267,7 @@ test "a chip that was wiped by hand can be reused, though its last record wouldn
     var index = create(bad_blocks: each(List<Size>(), [39]))
     observe(edit index, 100)
     index.checkpoint()
-    stuck = (try Store.new().last_checkpoint()).block
+    stuck = (try last_checkpoint()).block
     Flash.make_bad(stuck, tear: each(:not_begun, :half_done))
     for block in 0..39 {
       Flash.erase(block) catch _ { expect block == stuck }
@@ -314,7 +313,7 @@ test "a new record that passes for a torn write doesn't bring the old index back
     }
 
     // Two bits flip in each copy.
-    block = (try Store.new().last_checkpoint()).block
+    block = (try last_checkpoint()).block
     for bit in [0, 70, 512, 582] { Flash.flip_bit(block, 8 * 384 + bit) }
     index = open()
     expect everything(edit index).is_empty() and index.changes == 0
@@ -328,7 +327,7 @@ test "nor do old records that couldn't be read at the time, and later can" {
     var index = create(bad_blocks: [39], replace: each(false, true)), records = List<Size>()
     for key in 0..6 {
       index.checkpoint()
-      records.push((try Store.new().last_checkpoint()).block)
+      records.push((try last_checkpoint()).block)
       index.insert(u64(key), 1)
     }
 

@@ -1,6 +1,8 @@
 // Reads the last checkpoint's tree, so that a test can choose a node to damage, and know what
 // giving it up should do.
 
+import ../flash { Flash }
+import ../tree/checkpoint_search { Checkpoint }
 import ../tree/messages { Messages, Span, all_keys }
 import ../tree/record { Link }
 import ../tree/store { Store }
@@ -21,10 +23,12 @@ pub fn Saved.spares(self, key: u64) -> Bool { not @span.has(key) or @waiting.has
 // The first bit of one of a packed node's chunks, which `open` doesn't read.
 pub fn Saved.chunk_bit(self, index: Size) -> Size { 8 * @chunk_starts[index] }
 
+pub fn last_checkpoint() -> Checkpoint? { checkpoint_search.find_last(Flash.geometry()).last }
+
 // A parent comes before its children.
 pub fn saved_nodes() -> List<Saved> {
   var store = Store.new()
-  last = store.last_checkpoint() else panic("the chip has an index")
+  last = last_checkpoint() else panic("the chip has an index")
   nodes_under(edit store, last.record.root, all_keys, [])
 }
 

@@ -1,5 +1,6 @@
 import ../flash { Flash, Geometry }
 import ../simulated_flash { Chip }
+import ../tests/saved_tree { last_checkpoint }
 import ./entries { Entry }
 
 with Flash = Chip.new(Geometry { blocks: 8, page_size: 128, pages_per_block: 4 })
@@ -70,7 +71,7 @@ test "a checkpoint that leaves no block for the next one is damaged" {
 
   cache.checkpoint(edit root, 0)
   var reopened = Cache.new(Store.new())
-  last = (try reopened.store.last_checkpoint()).record
+  last = (try last_checkpoint()).record
   if leaves == 7 {
     expect reopened.recover(last, Node.unknown()) fails :damaged(7)
   } else {

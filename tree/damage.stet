@@ -3,6 +3,7 @@
 part proofs/damage
 
 import ./cache { Cache, Tally, load }
+import ./checkpoint_search
 import ./messages { Span, all_keys }
 import ./node { Child, Cost, Node, Stub }
 import ./record { Link }
@@ -88,7 +89,8 @@ pub fn has_intact_top(root: Node, edit cache: Cache) -> Bool {
   claim cache.has_only_read(old cache)
 
   link = root.link else return false
-  is_intact(stub_of(root, link), edit cache) and cache.store.has_intact_record(link)
+  is_intact(stub_of(root, link), edit cache)
+    and checkpoint_search.has_intact_record(cache.store, link)
 }
 
 // Returns the block of an interior node under `parent` whose outline would stop `open`. It goes by

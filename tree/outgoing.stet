@@ -1,7 +1,8 @@
 // Finds the blocks of an index that's being replaced, which a crash has to leave as they were.
 
+import ./checkpoint_search { Checkpoint }
 import ./record { Link }
-import ./store { Checkpoint, Store }
+import ./store { Store }
 import ./stored { read_outline }
 
 // Readies a new store to make the checkpoint that comes after another index's last. The blocks in

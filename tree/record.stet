@@ -3,7 +3,7 @@
 // And since a record moves with each checkpoint, there's no fixed block for them to wear out.
 
 import crc
-import ../flash { PageSize, erased }
+import ../flash { Geometry, PageSize, erased }
 
 // Where a node is, and enough to tell whether its outline is still intact.
 pub data Link { block: u32, size: u32, checksum: u32 }
@@ -13,6 +13,9 @@ pub data Record {
   changes: Size,
   root: Link,
 }
+
+// Where a block's last page starts.
+pub fn offset(geometry: Geometry) -> Int { geometry.block_size() - geometry.page_size }
 
 const magic = "asteroid index 1"
 const checked_size = 44  // The record's own checksum follows these bytes.

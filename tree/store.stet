@@ -78,9 +78,9 @@ pub fn Store.exclude(edit self, bad_blocks: [Size]) {
   }
 }
 
-// Sets aside the blocks that a checkpoint lists, and protects that list.
-pub fn Store.restore_list(edit self, last: Checkpoint) {
-  if not @space.exclude(last.bad_blocks, last.block) { fail @stop(:damaged(last.block)) }
+// Sets aside the blocks that a checkpoint lists, and protects the block that has that list.
+pub fn Store.restore_list(edit self, bad_blocks: [Size], list_block: Size) {
+  if not @space.exclude(bad_blocks, list_block) { fail @stop(:damaged(list_block)) }
 }
 
 // Carries on from a checkpoint, given the blocks of the nodes under its root.
@@ -136,7 +136,7 @@ pub fn Store.prefer_unused_blocks(edit self) {
     if use is not :free { continue }
     Flash.read(block, 0, edit page) catch _ { fail Error.flash_fault }
     is_blank = page.all(byte => byte == erased)
-    Flash.read(block, max_node_size(@geometry), edit page) catch _ { fail Error.flash_fault }
+    Flash.read(block, record.offset(@geometry), edit page) catch _ { fail Error.flash_fault }
     if is_blank or record.decode(page) is not none { unused.push(block) }
   }
 
@@ -155,8 +155,8 @@ pub fn Store.hold_back(edit self, replacements: Int, room: Int) {
 // The most bad blocks that a checkpoint can list.
 pub fn Store.list_capacity(self) -> Int { bad_list.capacity(max_node_size(@geometry)) }
 
-// A block's last page is left for a checkpoint's record.
-pub fn max_node_size(geometry: Geometry) -> Int { geometry.block_size() - geometry.page_size }
+// A node has all of its block that comes before the record's page.
+pub fn max_node_size(geometry: Geometry) -> Int { record.offset(geometry) }
 
 // Neither the last checkpoint nor the working tree needs the block, it hasn't been set aside, and
 // the store hasn't failed. Nor has the block gone bad in this call.
@@ -558,118 +558,4 @@ pub fn Store.read(self, link: Link) -> List<u8> {
 pub fn Store.read_unchecked(self, block: Size, offset: Size, edit out: [u8]) {
   if offset + out.size > max_node_size(@geometry) { fail Error.damaged(block) }
   Flash.read(block, offset, edit out) catch _ { fail Error.flash_fault }
-}
-
-// `block` is the one that has the record.
-pub data Checkpoint { record: Record, block: Size, bad_blocks: List<Size> = [] }
-
-// A block that can't be read might have a newer checkpoint, unless it's one that is never written.
-// Those are the ones on the saved list, or in `known_bad`. A damaged list is only passed over in
-// one of the latter, where an erase that failed may have spoiled it.
-pub fn Store.last_checkpoint(self, known_bad: [Size] = []) -> Checkpoint? {
-  claim if succeeds {
-    last Store.last_record returned found and found?.record == result?.record
-  }
-
-  claim if succeeds {
-    every Flash.read(block, _, _) failed _ {
-      known_bad.has(block) or (result is some(found) and found.bad_blocks.has(block))
-    }
-  }
-
-  var unread = List<Size>()
-  @find_checkpoint(known_bad, edit unread)
-}
-
-// This also adds the blocks that it passes over to `unread`.
-pub fn Store.find_checkpoint(self, known_bad: [Size], edit unread: List<Size>) -> Checkpoint? {
-  claim if succeeds {
-    last Store.last_record returned found and found?.record == result?.record
-  }
-
-  claim if succeeds {
-    every Flash.read(block, _, _) failed _ {
-      known_bad.has(block) or (result is some(found) and found.bad_blocks.has(block))
-    }
-  }
-
-  last = @last_record(edit unread)
-  listed = if last is some(found) { @read_list(found, known_bad) } else { none }
-
-  var excused = Set.of(known_bad)
-  if listed is some(blocks) { excused.extend(blocks) }
-  if unread.any(block => not excused.has(block)) { fail Error.flash_fault }
-
-  checkpoint = try last
-  if listed is none and not known_bad.has(checkpoint.block) { fail Error.damaged(checkpoint.block) }
-  Checkpoint { ..checkpoint, bad_blocks: listed else [] }
-}
-
-// Whether the last checkpoint's record and list still read back, given its root's link.
-pub fn Store.has_intact_record(self, root: Link) -> Bool {
-  block = @space.blocks.find(:saved_list) else Size(root.block)
-  var page = List.filled(@geometry.page_size, u8(0))
-  Flash.read(block, max_node_size(@geometry), edit page) catch _ { fail Error.flash_fault }
-  found = record.decode_intact(page) else return false
-  @read_list(Checkpoint { record: found, block }) is not none
-}
-
-// Returns none if the list is damaged. In a block that's known to be bad, a page that can't be read
-// counts as a damaged one.
-fn Store.read_list(self, last: Checkpoint, known_bad: [Size] = []) -> List<Size>? {
-  claim if succeeds {
-    every Flash.read(block, _, _) failed _ { known_bad.has(block) }
-  }
-
-  if last.block == last.record.root.block { return [] }
-  var bytes = List.filled(max_node_size(@geometry), u8(0))
-  @read_unchecked(last.block, 0, edit bytes) catch e {
-    if not known_bad.has(last.block) { fail e }
-
-    // The list may well be whole in the other pages.
-    for start in 0..bytes.size by @geometry.page_size {
-      edit page = bytes[start..][..@geometry.page_size]
-      Flash.read(last.block, start, edit page) catch _ { page.fill(erased) }
-    }
-  }
-
-  bad_list.decode(bytes)
-}
-
-// Reads the last page of every block, to find the record of the last checkpoint. It adds those that
-// it can't read to `unread`.
-fn Store.last_record(self, edit unread: List<Size>) -> Checkpoint? {
-  claim every Flash.read(block, _, _) failed _ { unread.has(block) }
-  claim if succeeds { Flash.read.calls.size == @geometry.blocks }
-  claim before Flash.read(block, offset, _) {
-    block == Flash.read.calls.size and offset == max_node_size(@geometry)
-  }
-
-  claim if succeeds {
-    every Flash.read(_, _, page) returned _ {
-      (record.decode(page)?.sequence else 0) <= (result?.record.sequence else 0)
-    }
-  }
-
-  claim if succeeds and result is some(found) {
-    any Flash.read(_, _, page) returned _ { record.decode(page) == found.record }
-  }
-
-  var page = List.filled(@geometry.page_size, u8(0)), last: Checkpoint? = none
-  for block in 0..@geometry.blocks {
-    Flash.read(block, max_node_size(@geometry), edit page) catch _ {
-      unread.push(block)
-      continue
-    }
-
-    found = record.decode(page) else continue
-    highest = last?.record.sequence else 0
-
-    // Earlier versions passed over a record that needs mending, and used its number again.
-    wins_tie =
-      last is not none and found.sequence == highest and record.decode_intact(page) is not none
-    if found.sequence > highest or wins_tie { last = Checkpoint { record: found, block } }
-  }
-
-  last
 }

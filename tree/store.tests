@@ -1,4 +1,5 @@
 import ../simulated_flash { Chip, Tear }
+import ../tests/saved_tree { last_checkpoint }
 
 const geometry = Geometry { blocks: 8, page_size: 128, pages_per_block: 4 }
 
@@ -24,10 +25,10 @@ test "a flipped bit in a node is reported" {
 
 test "the last record is found wherever it is" {
   var store = Store.new()
-  expect store.last_checkpoint() is none
+  expect last_checkpoint() is none
   for changes in 0..20 {
     root = store.commit(image("root {changes}"), changes)
-    expect store.last_checkpoint()?.record == Record { sequence: changes + 1, changes, root }
+    expect last_checkpoint()?.record == Record { sequence: changes + 1, changes, root }
     store.release(root.block)
   }
 }
@@ -43,17 +44,6 @@ test "a commit that's cut off counts only if its record landed" {
   Flash.restore_power()
   expect store.write(image("more")) fails :must_reopen
   has_landed = writes == 2 and tear is :half_done | :finished
-  expect store.read((try store.last_checkpoint()).record.root).utf8()
+  expect store.read((try last_checkpoint()).record.root).utf8()
     == if has_landed { "new" } else { "old" }
-}
-
-test "an intact record wins over a mended one with the same number" {
-  (stale, current) = each((2, 5), (5, 2))
-  for block in [stale, current] {
-    root = Link { block: u32(block), size: 0, checksum: 0 }
-    Flash.program(block, 3, record.encode(Record { sequence: 9, changes: 0, root }, 128))
-  }
-
-  for start in [384, 448] { Flash.flip_bit(stale, 8 * start) }
-  expect Store.new().last_checkpoint()?.record.root.block == u32(current)
 }
