@@ -14,17 +14,17 @@ part index/starting
 import ./flash { Flash }
 import ./tree/bucket
 import ./tree/cache { Cache }
-import ./tree/checkpoint_search { Findings }
+import ./tree/checkpoint_search
 import ./tree/damage
 import ./tree/entries { Entries }
 import ./tree/errors
 import ./tree/flush
+import ./tree/fresh_start
 import ./tree/gaps { Gaps }
 import ./tree/inbox { Inbox }
 import ./tree/layout
 import ./tree/messages { all_keys }
 import ./tree/node { Limits, Node }
-import ./tree/outgoing
 import ./tree/pour { pour }
 import ./tree/query
 import ./tree/reclaim
@@ -247,7 +247,7 @@ pub fn create(
   claim never uses Flash except [Cache.checkpoint, Cache.trim, Flash.read, Flash.geometry]
   claim before Cache.trim(_, _, _) { Cache.checkpoint returned _ }
 
-  (store, is_replacing) = store_for_new_index(bad_blocks, replace)
+  (store, is_replacing) = fresh_start.new_store(bad_blocks, replace)
   var cache = Cache.new(store)
   leaf = cache.adopt(Node {})
   var root = cache.adopt(Node { level: 1, children: [:cached(leaf)] })

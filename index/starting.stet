@@ -2,39 +2,6 @@
 
 part of asteroid_index
 
-// Returns a store that a new index can write to, and whether that replaces an old one.
-fn store_for_new_index(bad_blocks: [Size], replace: Bool) -> (Store, Bool) fails Error {
-  claim if succeeds {
-    result.0.is_trusted()
-      and result.0.space.free_count >= 2
-      and result.0.space.free_count + result.0.space.pending_free_count
-        >= 2 + space_policy.step_budget(2)
-      and every block: Int {
-        not result.0.space.holds_node(block) and not result.0.space.protects(block)
-      }
-  }
-
-  var store = Store.new()
-  Findings { last, unread } = checkpoint_search.find_last(
-    store.geometry, bad_blocks,
-  ) catch :damaged(block) {
-    fail if replace { Error.damaged(block) } else { Error.already_exists }
-  }
-
-  if last is not none and not replace { fail :already_exists }
-
-  // It needs a leaf and a root, and the blocks for deletions and checkpoints.
-  store.exclude(bad_blocks + (last?.bad_blocks else []))
-  if store.space.free_count < 2 + space_policy.step_budget(2) { fail :worn_out }
-  if not unread.is_empty() { store.outnumber_bad_blocks() }
-  if last is some(found) { outgoing.supersede(found, unread, edit store) }
-
-  // The leaf and the root have to fit beside the old index.
-  if store.space.free_count < 2 { fail :worn_out }
-
-  (store, last is not none)
-}
-
 // `saved` is the tree of the last checkpoint. Only proofs can read it, so the code does the same
 // whatever it's given, and this claim covers `open` for any tree that the flash may hold.
 fn recover(options: Options, saved: ProofOnly<Node>) -> Index fails Error {

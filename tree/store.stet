@@ -1,5 +1,5 @@
-// Puts each node in an erase block of its own, and makes checkpoints durable. No other module
-// writes to the flash.
+// Writes each node to an erase block of its own, reads it back, and makes checkpoints durable. It
+// keeps the Space that says which blocks it may use. No other module writes to the flash.
 
 part proofs/store
 
@@ -16,7 +16,7 @@ pub type Store {
   pub readonly space: Space,
   pub readonly bytes_written: Size = 0,
   pub readonly blocks_erased: Size = 0,
-  sequence: Size = 0,
+  pub readonly sequence: Size = 0,  // The next record takes a higher number than this.
 
   // A write has failed, and couldn't be done elsewhere. If that was a record's, it may still have
   // landed. Then it's unknown which checkpoint has to be protected, so nothing more is written.
@@ -116,36 +116,23 @@ pub fn Store.restore(edit self, last: Record, blocks: [Size]) {
   @sequence = last.sequence
 }
 
-// Readies a new index to replace the one whose last checkpoint is in these blocks. Its records
-// stay on the flash, so the new ones have to take higher numbers.
-pub fn Store.supersede(edit self, last: Record, blocks: [Size]) {
-  claim if succeeds { @sequence >= last.sequence and @sequence >= old @sequence }
+pub fn Store.number_records_above(edit self, sequence: Size) {
+  claim @sequence == max(old @sequence, sequence)
+
+  @sequence = max(@sequence, sequence)
+}
+
+// Keeps the blocks of an index that's being replaced from being written until the next commit.
+pub fn Store.keep_outgoing(edit self, blocks: [Size]) {
   claim if succeeds {
     every block in blocks { not @space.is_free(block) }
   }
 
   if not @space.keep_outgoing(blocks) { fail @stop(:worn_out) }
-  @sequence = max(@sequence, last.sequence)
 }
 
-// For an outgoing index whose nodes can't all be found. None is in a block that's blank, or that
-// has an earlier checkpoint's record, so the first writes go there.
-pub fn Store.prefer_unused_blocks(edit self) {
-  var unused = List<Size>(), page = List.filled(@geometry.page_size, u8(0))
-  for block, use in @space.blocks {
-    if use is not :free { continue }
-    Flash.read(block, 0, edit page) catch _ { fail Error.flash_fault }
-    is_blank = page.all(byte => byte == erased)
-    Flash.read(block, record.offset(@geometry), edit page) catch _ { fail Error.flash_fault }
-    if is_blank or record.decode(page) is not none { unused.push(block) }
-  }
-
-  @space.prefer(unused)
-}
-
-// A bad block that can't be read may hide a record, and read well later. That record's index hadn't
-// set the block aside, so it had fewer than this one, and started from a far lower number.
-pub fn Store.outnumber_bad_blocks(edit self) { @sequence = max(@sequence, @space.bad_count << 32) }
+// Until the next commit, these blocks are written first.
+pub fn Store.prefer(edit self, take blocks: List<Size>) { @space.prefer(blocks) }
 
 // See Space.hold_back.
 pub fn Store.hold_back(edit self, replacements: Int, room: Int) {
