@@ -120,6 +120,16 @@ pub unique type Index {
   // it. Only then can its changes be said to be durable.
   claim every method { @keeps_checkpoint(old self) }
 
+  // If it makes one, `durable_changes` counts them. The exception is the record that a checkpoint
+  // may write as it fails as `damaged`, which `give_up` carries on from. Of the private methods
+  // here, two are its steps, and `plan_inbox` can't fail.
+  claim every method except [
+    give_up,
+    free_blocks_to_give_up,
+    checkpoint_before_giving_up,
+    plan_inbox,
+  ] { fails :damaged(_) or @keeps_checkpoint_and_count(old self) }
+
   // With periodic checkpoints, no insert or deletion leaves more than a period's changes waiting
   // for one. Without, only `checkpoint` makes one, so that none can fall in the middle of a group
   // of changes.
@@ -174,6 +184,13 @@ pub spec fn Index.keeps_checkpoint(self, before: Index) -> Bool {
   if not @is_trusted() { return true }
   (@durable_changes == before.durable_changes and @cache.saved == before.cache.saved)
     or ((@durable_changes == before.changes or @durable_changes == before.durable_changes)
+      and every key: u64 { @saved_value_of(key) == before.value_of(key) })
+}
+
+pub spec fn Index.keeps_checkpoint_and_count(self, before: Index) -> Bool {
+  if not @is_trusted() { return true }
+  (@durable_changes == before.durable_changes and @cache.saved == before.cache.saved)
+    or (@durable_changes == before.changes
       and every key: u64 { @saved_value_of(key) == before.value_of(key) })
 }
 
@@ -395,7 +412,7 @@ pub fn Index.scan(edit self, first: u64, last: u64, limit: Size? = none) -> List
   var found = List<Entry>(), next = first, extra: Size = 0
   while next <= last and found.size != limit {
     invariant @keeps(old self)
-      and @keeps_checkpoint(old self)
+      and @keeps_checkpoint_and_count(old self)
       and first <= next
       and found.size <= (limit else found.size)
     invariant if @is_trusted() {

@@ -56,7 +56,7 @@ fn Index.make_room(edit self, slots: Size) {
   @empty_inbox()
   if is_worth_pouring { @plan_inbox() }
   while @room() < slots {
-    invariant @keeps(old self) and @keeps_checkpoint(old self)
+    invariant @keeps(old self) and @keeps_checkpoint_and_count(old self)
 
     @cache.check_obstacle(@root)
     step = space_policy.next_step(@supply())
@@ -107,7 +107,7 @@ fn Index.empty_inbox(edit self) {
   for key in sparse_keys {
     invariant if (old self).is_within_cache() { @is_within_cache() }
     invariant @keeps(old self)
-      and @keeps_checkpoint(old self)
+      and @keeps_checkpoint_and_count(old self)
       and every other: u64 { @inbox.says(other) is :unknown }
 
     if space_policy.next_step(@supply()) is not :flush { return }
