@@ -1,11 +1,11 @@
 import random
 import ./flash { Geometry }
 import ./simulated_flash { Chip }
-import ./tests/model {
+import ./tests/helpers/model {
   Change, Model, Workload, apply, changes_for, everything, key_at, key_count, tiny_blocks,
 }
-import ./tests/night { observe }
-import ./tests/saved_tree { saved_nodes }
+import ./tests/helpers/night { observe }
+import ./tests/helpers/saved_tree { saved_nodes }
 import ./tree/messages { all_keys }
 import ./tree/record { Link }
 import ./tree/stored { read_node, read_outline }

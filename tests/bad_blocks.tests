@@ -2,9 +2,11 @@ import random
 import ../asteroid_index { Entry, Index, Options, create, open }
 import ../flash { Flash, Geometry }
 import ../simulated_flash { Tear }
-import ./aging { aging }
-import ./night { detections, observe }
-import ./model { Model, Workload, apply_with_checkpoints, changes_for, everything, tiny_blocks }
+import ./helpers/aging { aging }
+import ./helpers/night { detections, observe }
+import ./helpers/model {
+  Model, Workload, apply_with_checkpoints, changes_for, everything, tiny_blocks,
+}
 
 test "a night carries on past ten blocks that won't erase, and tries each just once" {
   set_time_limit(120s)

@@ -5,8 +5,8 @@ import ../asteroid_index { Entry, Error, Index, Options, Positive, Span, create,
 import ../flash { Flash, Geometry }
 import ../simulated_flash { Chip }
 import ../tree/checkpoint_search { Checkpoint }
-import ./model { Change, Workload, apply, changes_for, everything, tiny_blocks }
-import ./saved_tree { last_checkpoint, saved_nodes }
+import ./helpers/model { Change, Workload, apply, changes_for, everything, tiny_blocks }
+import ./helpers/saved_tree { last_checkpoint, saved_nodes }
 
 // Each key is its own value.
 fn entries_between(first: Int, end: Int) -> List<Entry> {

@@ -6,8 +6,8 @@ import ../simulated_flash { Chip, Tear }
 import ../tree/record { Link }
 import ../tree/store { Store }
 import ../tree/stored { read_node, read_outline }
-import ./model { Change, Model, Workload, apply, changes_for, everything, tiny_blocks }
-import ./saved_tree { last_checkpoint }
+import ./helpers/model { Change, Model, Workload, apply, changes_for, everything, tiny_blocks }
+import ./helpers/saved_tree { last_checkpoint }
 
 type Write = erase(Size) | program(Size, Size, List<u8>)
 

@@ -2,7 +2,7 @@ import random
 import ../asteroid_index { Options, create, open }
 import ../flash { Fault, Flash }
 import ../simulated_flash { Chip }
-import ./model { Model, Workload, apply, changes_for, everything, tiny_blocks }
+import ./helpers/model { Model, Workload, apply, changes_for, everything, tiny_blocks }
 
 const geometry = tiny_blocks(100)
 

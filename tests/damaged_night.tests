@@ -3,8 +3,8 @@
 import ../asteroid_index { Entry, Index, Span, create, open }
 import ../flash { Flash, Geometry }
 import ../simulated_flash { Chip }
-import ./model { everything }
-import ./saved_tree { Saved, saved_nodes }
+import ./helpers/model { everything }
+import ./helpers/saved_tree { Saved, saved_nodes }
 
 with Flash = Chip.new(Geometry { blocks: 1024 })
 

@@ -1,7 +1,7 @@
 import ../asteroid_index { Entry, Index, Options, create, open }
 import ../flash { Flash, Geometry }
 import ../simulated_flash { Chip }
-import ./model { everything }
+import ./helpers/model { everything }
 
 with Flash = Chip.new(Geometry { blocks: 16 })
 

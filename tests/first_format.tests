@@ -6,7 +6,7 @@ import splitmix
 import ../asteroid_index { create, open }
 import ../flash { Flash, Geometry }
 import ../simulated_flash { Chip }
-import ./model { Change, Model, apply, everything }
+import ./helpers/model { Change, Model, apply, everything }
 
 const pages: [u8] = embed "golden/first_format.pages"
 

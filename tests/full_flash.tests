@@ -2,7 +2,9 @@ import splitmix
 import ../asteroid_index { Index, Options, create, open }
 import ../flash { Flash }
 import ../simulated_flash { Chip }
-import ./model { Model, Workload, apply_with_checkpoints, changes_for, everything, tiny_blocks }
+import ./helpers/model {
+  Model, Workload, apply_with_checkpoints, changes_for, everything, tiny_blocks,
+}
 
 // About 30 of these are held back for the tree's own work.
 with Flash = Chip.new(tiny_blocks(90))

@@ -1,8 +1,8 @@
 import ../asteroid_index { Entry, Index, Options, Positive, Span, create, open }
 import ../flash { Fault, Flash, Geometry }
 import ../simulated_flash { Chip, Tear }
-import ./model { everything, tiny_blocks }
-import ./saved_tree { Saved, saved_nodes }
+import ./helpers/model { everything, tiny_blocks }
+import ./helpers/saved_tree { Saved, saved_nodes }
 
 // Each key is its own value.
 fn save_keys(count: Size, options: Options = Options {}) {

@@ -4,9 +4,9 @@ import random
 import ../asteroid_index { Entry, Options, create, open }
 import ../flash { Flash, Geometry }
 import ../tree/record
-import ./aging { aging }
-import ./model { everything, tiny_blocks }
-import ./saved_tree { last_checkpoint }
+import ./helpers/aging { aging }
+import ./helpers/model { everything, tiny_blocks }
+import ./helpers/saved_tree { last_checkpoint }
 
 with Flash = aging(Geometry { blocks: 64 })
 

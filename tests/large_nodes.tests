@@ -5,7 +5,7 @@ import splitmix
 import ../asteroid_index { Entry, Index, Options, create, open }
 import ../flash { Fault, Flash, Geometry }
 import ../simulated_flash { Chip }
-import ./model { everything }
+import ./helpers/model { everything }
 
 const geometry = Geometry { blocks: 500, page_size: 128, pages_per_block: 64 }
 const slot_count = 1 << 14

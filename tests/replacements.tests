@@ -3,8 +3,10 @@
 import ../asteroid_index { Index, Options, create, open }
 import ../flash { Flash, Geometry }
 import ../simulated_flash { Chip }
-import ./aging { aging }
-import ./model { Model, Workload, apply_with_checkpoints, changes_for, everything, tiny_blocks }
+import ./helpers/aging { aging }
+import ./helpers/model {
+  Model, Workload, apply_with_checkpoints, changes_for, everything, tiny_blocks,
+}
 
 with Flash = Chip.new(Geometry { blocks: 256 })
 

@@ -3,10 +3,10 @@
 import ../asteroid_index { Entry, Index, Options, create, open }
 import ../flash { Flash, Geometry }
 import ../simulated_flash { Chip }
-import ./aging { Aging, aging }
-import ./model { everything, tiny_blocks }
-import ./night { detections, observe }
-import ./saved_tree { last_checkpoint, saved_nodes }
+import ./helpers/aging { Aging, aging }
+import ./helpers/model { everything, tiny_blocks }
+import ./helpers/night { detections, observe }
+import ./helpers/saved_tree { last_checkpoint, saved_nodes }
 
 with Flash = Chip.new(Geometry { blocks: 256 })
 

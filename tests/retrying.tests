@@ -4,7 +4,7 @@ import random
 import ../asteroid_index { Index, Options, create }
 import ../flash { Flash }
 import ../simulated_flash { Chip }
-import ./model { Change, Workload, apply, changes_for, tiny_blocks }
+import ./helpers/model { Change, Workload, apply, changes_for, tiny_blocks }
 
 // Tries a change and a checkpoint, and returns whether either met damage.
 fn meets_damage(edit index: Index, change: Change) -> Bool {

@@ -5,7 +5,7 @@ import random
 import ../asteroid_index { Index, Options, create }
 import ../flash { Flash, Geometry }
 import ../simulated_flash { Chip }
-import ./model { everything }
+import ./helpers/model { everything }
 
 // A leaf here holds up to 479 entries.
 const geometry = Geometry { blocks: 120, page_size: 128, pages_per_block: 64 }

@@ -3,9 +3,11 @@
 import random
 import ../asteroid_index { Error, Index, Options, create, open }
 import ../flash { Flash, Geometry }
-import ./aging { aging }
-import ./model { Change, Model, Workload, apply, changes_for, everything, key_at, tiny_blocks }
-import ./night { detections, observe }
+import ./helpers/aging { aging }
+import ./helpers/model {
+  Change, Model, Workload, apply, changes_for, everything, key_at, tiny_blocks,
+}
+import ./helpers/night { detections, observe }
 
 fn key_of(number: Int) -> u64 { u64(number) *% 0x9e37_79b9_7f4a_7c15 }
 

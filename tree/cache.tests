@@ -1,6 +1,6 @@
 import ../flash { Flash, Geometry }
 import ../simulated_flash { Chip }
-import ../tests/saved_tree { last_checkpoint }
+import ../tests/helpers/saved_tree { last_checkpoint }
 import ./entries { Entry }
 
 with Flash = Chip.new(Geometry { blocks: 8, page_size: 128, pages_per_block: 4 })

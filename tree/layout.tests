@@ -1,7 +1,7 @@
 import splitmix
 import ../flash { Flash, Geometry }
 import ../simulated_flash { Chip }
-import ../tests/nodes { Fields, fields }
+import ../tests/helpers/nodes { Fields, fields }
 import ./entries { Entry }
 import ./store { Store, max_node_size }
 import ./stored { read_node, read_outline }

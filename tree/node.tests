@@ -1,4 +1,4 @@
-import ../tests/nodes { fields, stubs }
+import ../tests/helpers/nodes { fields, stubs }
 import ./entries { Entry }
 
 fn node_with(pivots: [u64], keys: [u64]) -> Node {

@@ -1,5 +1,5 @@
 import ../simulated_flash { Chip, Tear }
-import ../tests/saved_tree { last_checkpoint }
+import ../tests/helpers/saved_tree { last_checkpoint }
 
 const geometry = Geometry { blocks: 8, page_size: 128, pages_per_block: 4 }
 

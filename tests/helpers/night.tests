@@ -1,6 +1,6 @@
 // Scattered detections, with row numbers for values.
 
-import ../asteroid_index { Entry, Index }
+import ../../asteroid_index { Entry, Index }
 
 fn detection(number: Int, value: Int) -> Entry {
   Entry { key: u64(number) *% 0x9e37_79b9_7f4a_7c15, value: u64(value) }

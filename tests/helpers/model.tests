@@ -1,8 +1,8 @@
 // The simple sorted map that an index has to agree with, and random changes to try on both.
 
 import random
-import ../asteroid_index { Entry, Index }
-import ../flash { BlockCount, Geometry }
+import ../../asteroid_index { Entry, Index }
+import ../../flash { BlockCount, Geometry }
 
 // A node here has at most 17 messages and 4 children, so a few hundred entries make a tall tree.
 pub fn tiny_blocks(blocks: BlockCount) -> Geometry {

@@ -1,7 +1,7 @@
 // A chip whose blocks go bad at chosen writes, wherever the index sends those.
 
-import ../flash { BadBlock, Fault, Flash, Geometry }
-import ../simulated_flash { Chip, Tear }
+import ../../flash { BadBlock, Fault, Flash, Geometry }
+import ../../simulated_flash { Chip, Tear }
 
 // It also checks that nothing is written to a block once that's known to be bad.
 pub data Aging {

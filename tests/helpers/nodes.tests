@@ -1,8 +1,8 @@
 // A node holds values that only proofs can read, so it has no `==`. This gives all of the others.
 
-import ../tree/messages { Messages }
-import ../tree/node { Child, Node }
-import ../tree/record { Link }
+import ../../tree/messages { Messages }
+import ../../tree/node { Child, Node }
+import ../../tree/record { Link }
 
 pub data StubFields { link: Link, level: u32, has_deletions: Bool, peeks: Size }
 

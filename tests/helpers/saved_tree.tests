@@ -1,12 +1,12 @@
 // Reads the last checkpoint's tree, so that a test can choose a node to damage, and know what
 // giving it up should do.
 
-import ../flash { Flash }
-import ../tree/checkpoint_search { Checkpoint }
-import ../tree/messages { Messages, Span, all_keys }
-import ../tree/record { Link }
-import ../tree/store { Store }
-import ../tree/stored { read_node, read_outline }
+import ../../flash { Flash }
+import ../../tree/checkpoint_search { Checkpoint }
+import ../../tree/messages { Messages, Span, all_keys }
+import ../../tree/record { Link }
+import ../../tree/store { Store }
+import ../../tree/stored { read_node, read_outline }
 
 pub data Saved {
   block: Size,
