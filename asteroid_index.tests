@@ -4,7 +4,7 @@ import ./simulated_flash { Chip }
 import ./tests/helpers/model {
   Change, Model, Workload, apply, changes_for, everything, key_at, key_count, tiny_blocks,
 }
-import ./tests/helpers/night { observe }
+import ./tests/helpers/feeds { observe }
 import ./tests/helpers/saved_tree { saved_nodes }
 import ./tree/messages { all_keys }
 import ./tree/record { Link }

@@ -3,7 +3,7 @@ import ../asteroid_index { Entry, Index, Options, create, open }
 import ../flash { Flash, Geometry }
 import ../simulated_flash { Tear }
 import ./helpers/aging { aging }
-import ./helpers/night { detections, observe }
+import ./helpers/feeds { detections, observe }
 import ./helpers/model {
   Model, Workload, apply_with_checkpoints, changes_for, everything, tiny_blocks,
 }

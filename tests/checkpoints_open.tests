@@ -5,20 +5,9 @@ import ../asteroid_index { Entry, Error, Index, Options, Positive, Span, create,
 import ../flash { Flash, Geometry }
 import ../simulated_flash { Chip }
 import ../tree/checkpoint_search { Checkpoint }
+import ./helpers/feeds { entries_between, fill_and_save, save_keys }
 import ./helpers/model { Change, Workload, apply, changes_for, everything, tiny_blocks }
 import ./helpers/saved_tree { last_checkpoint, saved_nodes }
-
-// Each key is its own value.
-fn entries_between(first: Int, end: Int) -> List<Entry> {
-  List.filled_by(end - first, at => Entry { key: u64(first + at), value: u64(first + at) })
-}
-
-fn save_keys(count: Size) -> Index {
-  var index = create()
-  for key in 0..count { index.insert(u64(key), u64(key)) }
-  index.checkpoint()
-  index
-}
 
 data Wear { erases: Size, bytes: Size }
 
@@ -133,11 +122,7 @@ test "a full flash gets past every outline being damaged, and nothing is durable
   checkpoint_every = each(some(Positive(1)), none)
   with Flash = Chip.new(tiny_blocks(400)) {
     var index = create(Options { checkpoint_every: 10 })
-    loop {
-      index.insert(u64(index.changes), 1) catch :full { break }
-    }
-
-    index.checkpoint()
+    fill_and_save(edit index, value: 1)
     index = open(Options { checkpoint_every })
     nodes = saved_nodes().filter(node => node.level == 1)
     expected = everything(edit index).filter(entry => nodes.all(node => node.spares(entry.key)))

@@ -3,11 +3,8 @@ import splitmix
 import ../asteroid_index { Entry, Options, Positive, create, open }
 import ../flash { BadBlock, Flash, Geometry }
 import ../simulated_flash { Chip, Tear }
-import ../tree/record { Link }
-import ../tree/store { Store }
-import ../tree/stored { read_node, read_outline }
 import ./helpers/model { Change, Model, Workload, apply, changes_for, everything, tiny_blocks }
-import ./helpers/saved_tree { last_checkpoint }
+import ./helpers/saved_tree { Saved, last_checkpoint, saved_nodes }
 
 type Write = erase(Size) | program(Size, Size, List<u8>)
 
@@ -25,7 +22,7 @@ type Saboteur {
   chip: Chip,
   current: Model = Model {},  // The test keeps this up to date.
   durable: Recovery? = none,
-  durable_nodes: List<Written> = [],
+  durable_nodes: List<Saved> = [],
   record_block: Size? = none,
   packed_levels: Set<u32> = Set(),  // Those at which any checkpoint has had a packed node.
 
@@ -38,8 +35,6 @@ type Saboteur {
 }
 
 data Recovery { entries: List<Entry>, bad_blocks: List<Size> }
-
-data Written { block: Size, level: u32, is_packed: Bool }
 
 Saboteur is Flash {
   fn geometry(self) -> Geometry { @shape }
@@ -77,11 +72,11 @@ fn Saboteur.intercept(edit self, block: Size, write: Write, is_record: Bool) {
   if is_record and tear is :half_done | :finished {
     (@durable, @record_block) = (next, block)
     @durable_nodes = with Flash = edit @chip {
-      checkpoint_nodes() catch e { panic("{e}") }
+      saved_nodes() catch e { panic("{e}") }
     }
 
     for node in @durable_nodes {
-      if node.is_packed { @packed_levels.add(node.level) }
+      if node.is_packed() { @packed_levels.add(node.level) }
     }
   }
 
@@ -97,28 +92,6 @@ fn recovered(edit chip: Chip) -> Recovery? {
       panic("recovery failed: {e}")
     }
   }
-}
-
-fn checkpoint_nodes() -> List<Written> {
-  last = last_checkpoint() else panic("a record has just been written")
-  var store = Store.new()
-  nodes_under(edit store, last.record.root)
-}
-
-fn nodes_under(edit store: Store, link: Link) -> List<Written> {
-  outline = read_outline(edit store, link)
-  var nodes: List<Written> = []
-  nodes.push(Written {
-    block: link.block,
-    level: outline.level,
-    is_packed: outline.chunk_count > 0,
-  })
-
-  for child in read_node(edit store, outline).children {
-    if child is :stored(below) { nodes.append(nodes_under(edit store, below.link)) }
-  }
-
-  nodes
 }
 
 test "a crash at any write recovers the last completed checkpoint, whose blocks are untouched" {
@@ -243,7 +216,7 @@ test "a feed also resumes after crashes that forget bad blocks" (seed: u16) {
 const packing_blocks = Geometry { blocks: 200, page_size: 1024, pages_per_block: 4 }
 
 // Scattered keys, with row numbers for values, and now and then a cloud.
-fn detections(count: Size) -> List<Change> {
+fn cloudy_night(count: Size) -> List<Change> {
   List.filled_by(count, number => {
     key = splitmix.mix(u64(number)) >> 24
     if number % 200 == 199 { :delete(key, key + (1 << 33)) } else { :insert(key, u64(number)) }
@@ -257,7 +230,7 @@ test "a crash at any write of a packed node recovers the last completed checkpoi
   cache_nodes = each(4, 9)
   with Flash = Saboteur { shape: packing_blocks, chip: Chip.new(packing_blocks) } {
     var index = create(Options { cache_nodes, checkpoint_every: 330 })
-    for change in detections(3000) {
+    for change in cloudy_night(3000) {
       apply(edit index, change)
       Flash.current.apply(change)
     }
@@ -272,8 +245,8 @@ test "so does a feed of packed nodes that resumes after each of many crashes" (s
   var rng = random.new(seed)
   var chip = Chip.new(Geometry { ..packing_blocks, blocks: [80, 160][seed % 2] })
   options = Options { cache_nodes: 1 + rng.below(12), checkpoint_every: 300 }
-  expect crashes_to_finish(detections(3000), options, 0.001, edit chip, edit rng) > 0
-  with Flash = edit chip { expect checkpoint_nodes().any(node => node.is_packed) }
+  expect crashes_to_finish(cloudy_night(3000), options, 0.001, edit chip, edit rng) > 0
+  with Flash = edit chip { expect saved_nodes().any(node => node.is_packed()) }
 }
 
 test "a crash at any write of a replacement leaves the old checkpoint, or else an empty index" {
@@ -295,7 +268,7 @@ test "a crash at any write of a replacement leaves the old checkpoint, or else a
   }
 
   durable = try recovered(edit chip)
-  (durable_nodes, last) = with Flash = edit chip { (checkpoint_nodes(), try last_checkpoint()) }
+  (durable_nodes, last) = with Flash = edit chip { (saved_nodes(), try last_checkpoint()) }
 
   with Flash = Saboteur { shape, chip, durable, durable_nodes, record_block: last.block } {
     (Flash.bad_blocks, Flash.rng) = (durable.bad_blocks, random.new(seed))

@@ -3,24 +3,16 @@
 import ../asteroid_index { Entry, Index, Span, create, open }
 import ../flash { Flash, Geometry }
 import ../simulated_flash { Chip }
+import ./helpers/feeds { detection, observe, observe_one }
 import ./helpers/model { everything }
 import ./helpers/saved_tree { Saved, saved_nodes }
 
 with Flash = Chip.new(Geometry { blocks: 1024 })
 
-fn detection(number: Int) -> Entry {
-  Entry { key: u64(number) *% 0x9e37_79b9_7f4a_7c15, value: u64(number) }
-}
-
-fn observe(edit index: Index, number: Int) {
-  entry = detection(number)
-  index.insert(entry.key, entry.value)
-}
-
 // Saves the first 300,000 detections, and returns the nodes in some blocks.
 fn save_evening(blocks: [Size]) -> List<Saved> {
   var index = create()
-  for number in 0..300_000 { observe(edit index, number) }
+  observe(edit index, 300_000)
   index.checkpoint()
   saved_nodes().filter(node => blocks.has(node.block))
 }
@@ -37,7 +29,7 @@ test "retrying a checkpoint doesn't wear the flash, and giving up the leaf saves
   leaf = save_evening([10])[0]
   Flash.flip_bit(10, 99_999)
   var index = open()
-  for number in 300_000..500_000 { observe(edit index, number) }
+  for number in 300_000..500_000 { observe_one(edit index, number) }
   expect index.checkpoint() fails :damaged(10)
 
   erased = Flash.erase_counts().sum()
@@ -50,7 +42,7 @@ test "retrying a checkpoint doesn't wear the flash, and giving up the leaf saves
   expect index.changes == 500_001 and everything(edit index) == survivors(500_000, [leaf])
 
   for number in 0..300_000 {
-    if leaf.span.has(detection(number).key) { observe(edit index, number) }
+    if leaf.span.has(detection(number).key) { observe_one(edit index, number) }
   }
 
   expect everything(edit index) == survivors(500_000, [])
@@ -63,7 +55,7 @@ test "a night carries on past three damaged leaves, though a periodic checkpoint
   var index = open(), spans = List<Span>(), number = 300_000
   while number <= 900_000 {
     {
-      if number < 900_000 { observe(edit index, number) } else { index.checkpoint() }
+      if number < 900_000 { observe_one(edit index, number) } else { index.checkpoint() }
       number += 1
     } catch :damaged(block) {
       spans.push(try index.give_up(block))

@@ -2,6 +2,7 @@ import splitmix
 import ../asteroid_index { Index, Options, create, open }
 import ../flash { Flash }
 import ../simulated_flash { Chip }
+import ./helpers/feeds { fill }
 import ./helpers/model {
   Model, Workload, apply_with_checkpoints, changes_for, everything, tiny_blocks,
 }
@@ -9,18 +10,9 @@ import ./helpers/model {
 // About 30 of these are held back for the tree's own work.
 with Flash = Chip.new(tiny_blocks(90))
 
-// Inserts rising keys until the flash is full, and returns how many fitted.
-fn fill(edit index: Index, first: u64) -> Int {
-  var count = 0
-  loop {
-    index.insert(first + u64(count), 1) catch :full { return count }
-    count += 1
-  }
-}
-
 test "a full flash keeps what it has, and takes as much again once that's deleted" {
   var index = create()
-  count = fill(edit index, 0)
+  count = fill(edit index, value: 1)
   expect count > 400 and everything(edit index).size == count
 
   index.checkpoint()
@@ -28,7 +20,7 @@ test "a full flash keeps what it has, and takes as much again once that's delete
   expect everything(edit index).size == count
 
   index.delete_range(0, u64(count))
-  expect fill(edit index, 10_000) >= count
+  expect fill(edit index, first: 10_000, value: 1) >= count
 }
 
 test "a window of keys can slide on for ever, though no flush goes near the old ones" {

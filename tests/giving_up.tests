@@ -1,20 +1,14 @@
 import ../asteroid_index { Entry, Index, Options, Positive, Span, create, open }
 import ../flash { Fault, Flash, Geometry }
 import ../simulated_flash { Chip, Tear }
+import ./helpers/feeds { entries_between, save_keys }
 import ./helpers/model { everything, tiny_blocks }
 import ./helpers/saved_tree { Saved, saved_nodes }
-
-// Each key is its own value.
-fn save_keys(count: Size, options: Options = Options {}) {
-  var index = create(options)
-  for key in 0..count { index.insert(u64(key), u64(key)) }
-  index.checkpoint()
-}
 
 // The leaf is in block 3, and has the keys from 8,039 to 16,077.
 fn chip_with_damaged_leaf() -> Chip {
   var chip = Chip.new(Geometry { blocks: 256 })
-  with Flash = edit chip { save_keys(100_000) }
+  with Flash = edit chip { _ = save_keys(100_000) }
   chip.flip_bit(3, 80)
   chip
 }
@@ -36,9 +30,7 @@ test "only a damaged node is given up, and the changes that wait above it are ke
 
 test "the root isn't given up, and the next checkpoint writes it afresh" {
   with Flash = Chip.new(Geometry { blocks: 256 }) {
-    var index = create()
-    for key in 0..100_000 { index.insert(u64(key), u64(key)) }
-    index.checkpoint()
+    var index = save_keys(100_000)
     Flash.flip_bit(15, 80)
     expect index.give_up(15) is none and index.changes == 100_000 and index.get(99_999) == 99_999
     expect open() fails :damaged(15)
@@ -46,8 +38,7 @@ test "the root isn't given up, and the next checkpoint writes it afresh" {
     index.insert(100_000, 100_000)
     index.checkpoint()
     index = open()
-    expect everything(edit index)
-      == List.filled_by(100_001, key => Entry { key: u64(key), value: u64(key) })
+    expect everything(edit index) == entries_between(0, 100_001)
   }
 }
 
@@ -126,7 +117,7 @@ const packing_blocks = Geometry { blocks: 500, page_size: 128, pages_per_block: 
 // Saves a tree whose first leaf has keys 1 and 2, under a packed node that deletes 1 and sets 2.
 // Returns that node.
 fn save_with_changes_waiting() -> Saved {
-  save_keys(12_000)
+  _ = save_keys(12_000)
   var index = open()
   index.delete_range(1, 1)
   index.insert(2, 99)
@@ -176,7 +167,7 @@ test "whichever read fails, nothing is given up" {
 
 test "the blocks under damaged outlines come back once they've all been given up" {
   with Flash = Chip.new(tiny_blocks(300)) {
-    save_keys(600)
+    _ = save_keys(600)
     var index = open()
     nodes = saved_nodes().filter(node => node.level == 1).first_items(each(1, 2, 5))
     for node in nodes { Flash.flip_bit(node.block, 0) }
@@ -210,7 +201,7 @@ test "of two damaged nodes on one path, a query names the upper, which can be gi
 
 test "a block is judged by what's on the flash, even if its node is cached" {
   with Flash = Chip.new(tiny_blocks(300)) {
-    save_keys(200)
+    _ = save_keys(200)
     var index = open()
     entries = everything(edit index)
     node = saved_nodes()[each(1, 2)]

@@ -5,7 +5,7 @@ import ../flash { Flash, Geometry }
 import ../simulated_flash { Chip }
 import ./helpers/aging { Aging, aging }
 import ./helpers/model { Model, apply_with_checkpoints, changes_for, everything, tiny_blocks }
-import ./helpers/night { detections, observe }
+import ./helpers/feeds { detections, observe }
 import ./helpers/saved_tree { last_checkpoint, saved_nodes }
 
 const unreadable: List<Size> = [0, 7, 255]

@@ -4,6 +4,7 @@ import ../asteroid_index { Index, Options, create, open }
 import ../flash { Flash, Geometry }
 import ../simulated_flash { Chip }
 import ./helpers/aging { aging }
+import ./helpers/feeds { fill_and_save }
 import ./helpers/model {
   Model, Workload, apply_with_checkpoints, changes_for, everything, tiny_blocks,
 }
@@ -25,17 +26,6 @@ test "one block in 50 is held back, and isn't counted as free" {
   }
 }
 
-// Inserts keys from 0 up, each its own value, and saves them. Returns how many fitted.
-fn fill(edit index: Index) -> Size {
-  loop {
-    key = u64(index.changes)
-    index.insert(key, key) catch :full { break }
-  }
-
-  index.checkpoint()
-  index.changes
-}
-
 fn replace_oldest_keys(edit index: Index) {
   index.delete_range(0, 499_999)
   index.checkpoint()
@@ -47,7 +37,7 @@ test "even a full flash survives a bad block for each replacement" {
   set_time_limit(120s)
   with Flash = aging(Geometry { blocks: 256 }) {
     var index = create()
-    expect fill(edit index) >= 1_600_000
+    expect fill_and_save(edit index) >= 1_600_000
 
     Flash.bad_erases = 5
     replace_oldest_keys(edit index)
@@ -59,7 +49,7 @@ test "even a full flash survives a bad block for each replacement" {
 test "a chip that was filled with no replacements opens with the default options, and carries on" {
   set_time_limit(120s)
   var index = create(no_replacements)
-  expect fill(edit index) == 1_662_404
+  expect fill_and_save(edit index) == 1_662_404
 
   index = open()
   entries = everything(edit index)
@@ -77,7 +67,7 @@ test "a full flash has all of its replacements after reopening" {
   with Flash = Chip.new(tiny_blocks(blocks)) {
     options = Options { max_bad_blocks: 4 }
     var index = create(options)
-    _ = fill(edit index)
+    fill_and_save(edit index)
     expect open(options).stats().replacements_left == 4
   }
 }

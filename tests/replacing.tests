@@ -5,7 +5,7 @@ import ../flash { Flash, Geometry }
 import ../simulated_flash { Chip }
 import ./helpers/aging { Aging, aging }
 import ./helpers/model { everything, tiny_blocks }
-import ./helpers/night { detections, observe }
+import ./helpers/feeds { detections, fill_and_save, observe, save_keys }
 import ./helpers/saved_tree { last_checkpoint, saved_nodes }
 
 with Flash = Chip.new(Geometry { blocks: 256 })
@@ -56,24 +56,14 @@ test "none of the old index's many records is taken for the new one's" {
   }
 }
 
-// Inserts keys from 0 up, each its own value if none is given, and saves as many as fit.
-fn fill(edit index: Index, value: u64? = none) {
-  loop {
-    key = u64(index.changes)
-    index.insert(key, value else key) catch :full { break }
-  }
-
-  index.checkpoint()
-}
-
 test "a full chip takes as much again" {
   set_time_limit(120s)
   var index = create()
-  fill(edit index)
+  fill_and_save(edit index)
   expect index.changes == 1_616_812
 
   index = create(replace: true)
-  fill(edit index, 1)
+  fill_and_save(edit index, value: 1)
   expect index.changes == 1_616_812
 
   index = open()
@@ -82,9 +72,7 @@ test "a full chip takes as much again" {
 }
 
 test "an index whose root is damaged can be replaced" {
-  var index = create()
-  for key in 0..100_000 { index.insert(u64(key), u64(key)) }
-  index.checkpoint()
+  var index = save_keys(100_000)
   Flash.flip_bit(15, 80)
   expect open() fails :damaged(15)
 
@@ -125,7 +113,7 @@ test "whatever the options, the new index has the room of one on a blank chip" {
   blank = with Flash = Chip.new(tiny_blocks(blocks)) { create(options).stats() }
   with Flash = Chip.new(tiny_blocks(blocks)) {
     var index = create(Options { max_bad_blocks: each(0, 1000) })
-    if is_full { fill(edit index) }
+    if is_full { fill_and_save(edit index) }
     index = create(options, replace: true)
     expect index.stats().blocks_erased <= 6 and index.stats().cached_nodes == 1
     expect_empty(edit index, blank.free_blocks, blank.replacements_left)
@@ -146,14 +134,14 @@ test "the old index's bad blocks stay set aside, beside the maker's" {
     Flash.chip.make_unreadable(7)
     var index = create(options, [7])
     Flash.bad_erases = 2
-    fill(edit index)
+    fill_and_save(edit index)
 
     // The chip fails the test if any of these is written.
     Flash.known_bad.extend([7, 30])
     index = create(options, [30], replace: true)
     expect index.bad_blocks() == Flash.known_bad.sorted()
     expect_empty(edit index, 54, 2)
-    fill(edit index)
+    fill_and_save(edit index)
     expect open().bad_blocks() == Flash.known_bad.sorted()
   }
 }
@@ -162,7 +150,7 @@ test "a full chip can be replaced though a block goes bad for each replacement, 
   with Flash = aging(tiny_blocks(40)) {
     options = Options { max_bad_blocks: 4 }
     var index = create(options)
-    fill(edit index)
+    fill_and_save(edit index)
     entries = everything(edit index)
 
     Flash.bad_erases = each(4, 5)
@@ -375,7 +363,7 @@ test "a full chip with a damaged root can be replaced, whether or not any block 
   with Flash = Chip.new(tiny_blocks(blocks)) {
     var index = create(Options { cache_nodes: 2 })
     blank = index.stats()
-    fill(edit index)
+    fill_and_save(edit index)
     used = saved_nodes().map(node => node.block)
     if each(false, true) {
       for block in 0..blocks {

@@ -5,6 +5,7 @@ import random
 import ../asteroid_index { Index, Options, create }
 import ../flash { Flash, Geometry }
 import ../simulated_flash { Chip }
+import ./helpers/feeds { fill }
 import ./helpers/model { everything }
 
 // A leaf here holds up to 479 entries.
@@ -16,15 +17,6 @@ const exposure_size = 100
 const promised_entries = (geometry.blocks - 16) * geometry.block_size() / 40
 
 with Flash = Chip.new(geometry)
-
-// Inserts rising keys until the flash is full, and returns the first that didn't fit.
-fn fill(edit index: Index, first: Int) -> Int {
-  var key = first
-  loop {
-    index.insert(u64(key), 1) catch :full { return key }
-    key += 1
-  }
-}
 
 // Deletes all but some last keys of an exposure.
 fn spoil(edit index: Index, exposure: Int, kept: Int) {
@@ -38,15 +30,15 @@ test "leaves that waiting deletions thin are merged when space is short" {
   var index = create()
   for key in 0..36_000 { index.insert(u64(key), 1) }
   for exposure in 0..360 { spoil(edit index, exposure, kept: 20) }
-  _ = fill(edit index, 36_000)
+  fill(edit index, first: 36_000, value: 1)
   expect everything(edit index).size >= promised_entries
 }
 
 test "a full flash takes inserts again once most of each exposure is discarded" {
   var index = create()
-  end = fill(edit index, 0)
+  end = fill(edit index, value: 1)
   for exposure in 0..end / exposure_size { spoil(edit index, exposure, kept: 35) }
-  _ = fill(edit index, end)
+  fill(edit index, first: end, value: 1)
   expect everything(edit index).size >= promised_entries
 }
 
@@ -79,6 +71,6 @@ test "however keys arrive and are discarded, a full flash holds what was promise
     }
   }
 
-  _ = fill(edit index, exposures * exposure_size)
+  fill(edit index, first: exposures * exposure_size, value: 1)
   expect everything(edit index).size >= promised_entries
 }

@@ -7,9 +7,7 @@ import ./helpers/aging { aging }
 import ./helpers/model {
   Change, Model, Workload, apply, changes_for, everything, key_at, tiny_blocks,
 }
-import ./helpers/night { detections, observe }
-
-fn key_of(number: Int) -> u64 { u64(number) *% 0x9e37_79b9_7f4a_7c15 }
+import ./helpers/feeds { detections, observe, observe_one, save_keys }
 
 test "retrying past an unreadable leaf writes nothing, and carries on once it reads again" {
   set_time_limit(120s)
@@ -19,12 +17,12 @@ test "retrying past an unreadable leaf writes nothing, and carries on once it re
     index.checkpoint()
     index = open()
     Flash.unreadable = [14]
-    for number in 500_000..750_000 { index.insert(key_of(number), u64(number)) }
-    expect index.insert(key_of(750_000), 750_000) fails :flash_fault
+    for number in 500_000..750_000 { observe_one(edit index, number) }
+    expect observe_one(edit index, 750_000) fails :flash_fault
 
     writes = Flash.writes
     for _ in 0..1000 {
-      expect index.insert(key_of(750_000), 750_000) fails :flash_fault
+      expect observe_one(edit index, 750_000) fails :flash_fault
       expect Flash.writes == writes
     }
 
@@ -32,7 +30,7 @@ test "retrying past an unreadable leaf writes nothing, and carries on once it re
     expect Flash.writes == writes
 
     Flash.unreadable = []
-    index.insert(key_of(750_000), 750_000)
+    observe_one(edit index, 750_000)
     index.checkpoint()
     index = open()
     expect everything(edit index) == detections(750_001) and index.bad_blocks().is_empty()
@@ -42,9 +40,7 @@ test "retrying past an unreadable leaf writes nothing, and carries on once it re
 test "an unreadable interior node stops just the calls that need it, and nothing is written" {
   set_time_limit(120s)
   with Flash = aging(Geometry { blocks: 1024 }) {
-    var index = create()
-    for key in 0..500_000 { index.insert(u64(key), u64(key)) }
-    index.checkpoint()
+    var index = save_keys(500_000)
     index = open()
     writes = Flash.writes
 

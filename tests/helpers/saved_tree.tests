@@ -20,6 +20,8 @@ pub data Saved {
 // Whether a key keeps its value when this node is given up.
 pub fn Saved.spares(self, key: u64) -> Bool { not @span.has(key) or @waiting.has(key) }
 
+pub fn Saved.is_packed(self) -> Bool { not @chunk_starts.is_empty() }
+
 // The first bit of one of a packed node's chunks, which `open` doesn't read.
 pub fn Saved.chunk_bit(self, index: Size) -> Size { 8 * @chunk_starts[index] }
 
