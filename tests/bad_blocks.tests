@@ -2,7 +2,7 @@ import random
 import ../asteroid_index { Entry, Index, Options, create, open }
 import ../flash { Flash, Geometry }
 import ../simulated_flash { Tear }
-import ./helpers/aging { aging }
+import ./helpers/faulty_chip { faulty_chip }
 import ./helpers/feeds { detections, observe }
 import ./helpers/model {
   Model, Workload, apply_with_checkpoints, changes_for, everything, tiny_blocks,
@@ -11,7 +11,7 @@ import ./helpers/model {
 test "a night carries on past ten blocks that won't erase, and tries each just once" {
   set_time_limit(120s)
   bad: List<Size> = List.filled_by(10, at => 50 * (at + 1))
-  with Flash = aging(Geometry { blocks: 1024 }) {
+  with Flash = faulty_chip(Geometry { blocks: 1024 }) {
     for block in bad { Flash.chip.make_bad(block) }
     var index = create()
     observe(edit index, 2_000_000)
@@ -41,7 +41,7 @@ fn short_night() -> Index {
 test "a block can go bad at any write, and no call fails" {
   set_time_limit(120s)
   tear = each(Tear.all)
-  writes = with Flash = aging(tiny_blocks(128)) {
+  writes = with Flash = faulty_chip(tiny_blocks(128)) {
     _ = short_night()
     Flash.writes
   }
@@ -49,7 +49,7 @@ test "a block can go bad at any write, and no call fails" {
   expected = detections(300).filter(entry => entry.key >= cloud_end)
   expect expected.size == 224
   for write in 0..writes {
-    with Flash = aging(tiny_blocks(128)) {
+    with Flash = faulty_chip(tiny_blocks(128)) {
       (Flash.bad_writes, Flash.tear) = ([write], tear)
       var index = short_night()
       expect index.stats().bytes_written == Flash.chip.bytes_programmed
@@ -68,7 +68,7 @@ test "a record that lands as its block goes bad counts, whenever the power fails
   tear = each(Tear.all)
   var writes: Size = 3, has_returned = false  // Two make the root, and the record comes next.
   while not has_returned {
-    with Flash = aging(Geometry { blocks: 64 }) {
+    with Flash = faulty_chip(Geometry { blocks: 64 }) {
       var index = create(Options { checkpoint_every: none })
       index.insert(1, 10)
       index.checkpoint()
@@ -91,7 +91,7 @@ test "a record that lands as its block goes bad counts, whenever the power fails
 
 test "with no replacement left, a bad block wears the index out until it's opened with more" {
   set_time_limit(120s)
-  with Flash = aging(Geometry { blocks: 256 }) {
+  with Flash = faulty_chip(Geometry { blocks: 256 }) {
     var index = create(Options { max_bad_blocks: 2 })
     for key in 0..100_000 { index.insert(u64(key), u64(key)) }
     index.checkpoint()
@@ -113,7 +113,7 @@ test "with no replacement left, a bad block wears the index out until it's opene
 }
 
 test "a query carries on past a bad block too" {
-  with Flash = aging(tiny_blocks(128)) {
+  with Flash = faulty_chip(tiny_blocks(128)) {
     var index = create(Options { cache_nodes: 4, checkpoint_every: none })
     observe(edit index, 300)
     Flash.bad_erases = 2
@@ -147,11 +147,11 @@ test "with replacements left, bad blocks change no answer and no refusal" (seed:
   shape = tiny_blocks([16, 55, 100, 400][rng.below(4)])
   checkpoint_every = if rng.chance(0.5) { some(60) } else { none }
   options = Options { cache_nodes: [1, 3, 12][rng.below(3)], checkpoint_every, max_bad_blocks: 8 }
-  (healthy, writes) = with Flash = aging(shape) {
+  (healthy, writes) = with Flash = faulty_chip(shape) {
     (feed_with_reopenings(options, seed), Flash.writes)
   }
 
-  with Flash = aging(shape) {
+  with Flash = faulty_chip(shape) {
     // Some come so close together that a replacement goes bad too.
     for _ in 0..4 {
       write = rng.below(writes)
@@ -171,7 +171,7 @@ test "wherever the index wears out, its last checkpoint opens" {
   tear = each(Tear.all)
   options = Options { ..small_options, max_bad_blocks: 1 }
   for write in 0..150 {
-    with Flash = aging(tiny_blocks(128)) {
+    with Flash = faulty_chip(tiny_blocks(128)) {
       var index = create(options)
       (Flash.bad_writes, Flash.tear) = ([Flash.writes + write / 2, Flash.writes + write + 1], tear)
       expect observe(edit index, 1000) fails :worn_out

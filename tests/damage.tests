@@ -1,7 +1,8 @@
 import random
 import ../asteroid_index { Options, create, open }
-import ../flash { Fault, Flash }
+import ../flash { Flash }
 import ../simulated_flash { Chip }
+import ./helpers/faulty_chip { faulty_chip }
 import ./helpers/model { Model, Workload, apply, changes_for, everything, tiny_blocks }
 
 const geometry = tiny_blocks(100)
@@ -43,60 +44,54 @@ test "a flipped bit anywhere is either harmless or reported" {
   expect reports > 100
 }
 
-// Fails some of the reads that pass through it.
-type FlakyReads { rng: random.Rng, chance: F64 }
-
-FlakyReads is Flash {
-  forward geometry, program, erase
-
-  fn read(edit self, block: Size, offset: Size, edit out: [u8]) {
-    if @rng.chance(@chance) { fail Fault {} }
-    Flash.read(block, offset, edit out)
-  }
-}
-
 test "a failed read changes no answer, and the index carries on" (seed: u16) {
   set_time_limit(120s)
-  var flaky = FlakyReads { rng: random.new(seed), chance: 0.2 }, failures = 0
-  var index = create(Options { cache_nodes: 2 }), model = Model {}
-  for step, change in changes_for(:scattered, 1500, seed) {
-    {
-      with Flash = edit flaky { apply(edit index, change) }
-      model.apply(change)
-    } catch e {
-      expect e is :flash_fault | :full
-      if e is :flash_fault { failures += 1 }
+  with Flash = faulty_chip(tiny_blocks(100)) {
+    Flash.rng = random.new(seed)
+    var index = create(Options { cache_nodes: 2 }), model = Model {}, failures = 0
+    for step, change in changes_for(:scattered, 1500, seed) {
+      Flash.read_failure_chance = 0.2
+      {
+        apply(edit index, change)
+        model.apply(change)
+      } catch e {
+        expect e is :flash_fault | :full
+        if e is :flash_fault { failures += 1 }
+      }
+
+      Flash.read_failure_chance = 0.0
+      if step % 10 == 0 { expect everything(edit index) == model.entries }
     }
 
-    if step % 10 == 0 { expect everything(edit index) == model.entries }
+    expect failures > 0
   }
-
-  expect failures > 0
 }
 
 test "nor does one during a pour, or the merges after it" (seed: u16) {
   set_time_limit(120s)
-  with Flash = Chip.new(tiny_blocks(600)) {
-    var flaky = FlakyReads { rng: random.new(seed), chance: 0.1 }
+  with Flash = faulty_chip(tiny_blocks(600)) {
+    Flash.rng = random.new(seed)
     var index = create(Options { cache_nodes: 10 }), model = Model {}
     for step, change in changes_for(Workload.all[seed % 5], 1000, seed) {
+      Flash.read_failure_chance = 0.1
       {
-        with Flash = edit flaky { apply(edit index, change) }
+        apply(edit index, change)
         model.apply(change)
       } catch :flash_fault {}
 
+      Flash.read_failure_chance = 0.0
       if step % 25 == 0 { expect everything(edit index) == model.entries }
     }
   }
 }
 
 test "where one read in five fails, retries get every change through" {
-  with Flash = Chip.new(tiny_blocks(400)) {
-    var flaky = FlakyReads { rng: random.new(1), chance: 0.2 }
+  with Flash = faulty_chip(tiny_blocks(400)) {
     var index = create(Options { cache_nodes: 2 }), failures = 0
+    (Flash.rng, Flash.read_failure_chance) = (random.new(1), 0.2)
     for change in changes_for(:scattered, 1500, 1) {
       loop {
-        with Flash = edit flaky { apply(edit index, change) } catch :flash_fault {
+        apply(edit index, change) catch :flash_fault {
           failures += 1
           expect failures < 20_000
           continue

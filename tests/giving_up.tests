@@ -1,6 +1,7 @@
 import ../asteroid_index { Entry, Index, Options, Positive, Span, create, open }
-import ../flash { Fault, Flash, Geometry }
+import ../flash { Flash, Geometry }
 import ../simulated_flash { Chip, Tear }
+import ./helpers/faulty_chip { faulty_chip }
 import ./helpers/feeds { entries_between, save_keys }
 import ./helpers/model { everything, tiny_blocks }
 import ./helpers/saved_tree { Saved, saved_nodes }
@@ -98,19 +99,6 @@ test "every leaf of a full flash can be given up, with checkpoints as a deletion
   }
 }
 
-// Fails every read after the first few.
-type FailingReads { left: Size }
-
-FailingReads is Flash {
-  forward geometry, program, erase
-
-  fn read(edit self, block: Size, offset: Size, edit out: [u8]) {
-    if @left == 0 { fail Fault {} }
-    @left -= 1
-    Flash.read(block, offset, edit out)
-  }
-}
-
 // A node here holds up to 479 messages, and is packed if it has over 128 entries.
 const packing_blocks = Geometry { blocks: 500, page_size: 128, pages_per_block: 64 }
 
@@ -143,16 +131,17 @@ test "what a lost buffer had deleted or overwritten doesn't come back" {
 }
 
 test "whichever read fails, nothing is given up" {
-  with Flash = Chip.new(packing_blocks) {
+  with Flash = faulty_chip(packing_blocks) {
     middle = save_with_changes_waiting()
     node = each(middle, saved_nodes()[2])
     var index = open(Options { cache_nodes: 1 })
     (changes, entries) = (index.changes, everything(edit index))
     for left in 0..100 {
-      Flash.flip_bit(node.block, node.chunk_bit(0))
-      var reads = FailingReads { left }
-      span = with Flash = edit reads { index.give_up(node.block) } catch :flash_fault {
-        Flash.flip_bit(node.block, node.chunk_bit(0))
+      Flash.chip.flip_bit(node.block, node.chunk_bit(0))
+      Flash.reads_left = left
+      span = index.give_up(node.block) catch :flash_fault {
+        Flash.reads_left = none
+        Flash.chip.flip_bit(node.block, node.chunk_bit(0))
         expect index.changes == changes and everything(edit index) == entries
         continue
       }

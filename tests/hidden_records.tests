@@ -4,11 +4,11 @@ import random
 import ../asteroid_index { Entry, Options, create, open }
 import ../flash { Flash, Geometry }
 import ../tree/record
-import ./helpers/aging { aging }
+import ./helpers/faulty_chip { faulty_chip }
 import ./helpers/model { everything, tiny_blocks }
 import ./helpers/saved_tree { last_checkpoint }
 
-with Flash = aging(Geometry { blocks: 64 })
+with Flash = faulty_chip(Geometry { blocks: 64 })
 
 test "a record that wouldn't erase doesn't win over a plain create's checkpoint" {
   var index = create()
@@ -55,7 +55,7 @@ fn has_record(block: Size) -> Bool {
 
 test "whichever records are hidden, open gives the index that was created last" (seed: u16) {
   var rng = random.new(seed)
-  with Flash = aging(tiny_blocks(46)) {
+  with Flash = faulty_chip(tiny_blocks(46)) {
     // Each season's list has those of the seasons before it.
     var listed = List.filled_by(rng.below(3), at => Size(45 - at))
     for season in 0..3 {

@@ -3,8 +3,9 @@
 import random
 import splitmix
 import ../asteroid_index { Entry, Index, Options, create, open }
-import ../flash { Fault, Flash, Geometry }
+import ../flash { Flash, Geometry }
 import ../simulated_flash { Chip }
+import ./helpers/faulty_chip { faulty_chip }
 import ./helpers/model { everything }
 
 const geometry = Geometry { blocks: 500, page_size: 128, pages_per_block: 64 }
@@ -132,25 +133,15 @@ test "a flipped bit in a packed node is either harmless or reported" {
   expect reports > 50
 }
 
-// Passes on the read of a node's outline, and fails that of its chunks.
-type UnreadableChunks {}
-
-UnreadableChunks is Flash {
-  forward geometry, program, erase
-
-  fn read(self, block: Size, offset: Size, edit out: [u8]) {
-    if offset > 0 { fail Fault {} }
-    Flash.read(block, offset, edit out)
-  }
-}
-
 test "a failed read of a chunk is reported, and the index carries on" {
-  expected = written_slots(4000).everything()
-  var index = open()
-  with Flash = UnreadableChunks {} {
+  with Flash = faulty_chip(geometry) {
+    expected = written_slots(4000).everything()
+    var index = open()
+    Flash.hides_chunks = true
     expect index.get(expected[1000].key) fails :flash_fault
     expect everything(edit index) fails :flash_fault
-  }
 
-  expect everything(edit index) == expected
+    Flash.hides_chunks = false
+    expect everything(edit index) == expected
+  }
 }

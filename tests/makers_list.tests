@@ -3,7 +3,7 @@
 import ../asteroid_index { Options, create, open }
 import ../flash { Flash, Geometry }
 import ../simulated_flash { Chip }
-import ./helpers/aging { Aging, aging }
+import ./helpers/faulty_chip { FaultyChip, faulty_chip }
 import ./helpers/model { Model, apply_with_checkpoints, changes_for, everything, tiny_blocks }
 import ./helpers/feeds { detections, observe }
 import ./helpers/saved_tree { last_checkpoint, saved_nodes }
@@ -11,8 +11,8 @@ import ./helpers/saved_tree { last_checkpoint, saved_nodes }
 const unreadable: List<Size> = [0, 7, 255]
 
 // It fails the test if one of those three is ever written.
-fn chip_with_a_night() -> Aging {
-  var flash = aging(Geometry { blocks: 256 })
+fn chip_with_a_night() -> FaultyChip {
+  var flash = faulty_chip(Geometry { blocks: 256 })
   for block in unreadable { flash.chip.make_unreadable(block) }
   flash.known_bad = unreadable
   with Flash = edit flash {

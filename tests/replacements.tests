@@ -3,7 +3,7 @@
 import ../asteroid_index { Index, Options, create, open }
 import ../flash { Flash, Geometry }
 import ../simulated_flash { Chip }
-import ./helpers/aging { aging }
+import ./helpers/faulty_chip { faulty_chip }
 import ./helpers/feeds { fill_and_save }
 import ./helpers/model {
   Model, Workload, apply_with_checkpoints, changes_for, everything, tiny_blocks,
@@ -35,7 +35,7 @@ fn replace_oldest_keys(edit index: Index) {
 
 test "even a full flash survives a bad block for each replacement" {
   set_time_limit(120s)
-  with Flash = aging(Geometry { blocks: 256 }) {
+  with Flash = faulty_chip(Geometry { blocks: 256 }) {
     var index = create()
     expect fill_and_save(edit index) >= 1_600_000
 
@@ -91,7 +91,7 @@ test "however many replacements are asked for, only inserts are refused" (seed: 
 }
 
 test "there are no more replacements than the list can hold" {
-  with Flash = aging(tiny_blocks(200)) {
+  with Flash = faulty_chip(tiny_blocks(200)) {
     options = Options { max_bad_blocks: 100 }
     Flash.bad_erases = 46
     expect create(options).stats().replacements_left == 0

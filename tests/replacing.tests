@@ -3,7 +3,7 @@
 import ../asteroid_index { Entry, Index, Options, create, open }
 import ../flash { Flash, Geometry }
 import ../simulated_flash { Chip }
-import ./helpers/aging { Aging, aging }
+import ./helpers/faulty_chip { FaultyChip, faulty_chip }
 import ./helpers/model { everything, tiny_blocks }
 import ./helpers/feeds { detections, fill_and_save, observe, save_keys }
 import ./helpers/saved_tree { last_checkpoint, saved_nodes }
@@ -129,7 +129,7 @@ test "replacing again and again wears the blocks evenly" {
 }
 
 test "the old index's bad blocks stay set aside, beside the maker's" {
-  with Flash = aging(tiny_blocks(64)) {
+  with Flash = faulty_chip(tiny_blocks(64)) {
     options = Options { checkpoint_every: 20, max_bad_blocks: 6 }
     Flash.chip.make_unreadable(7)
     var index = create(options, [7])
@@ -147,7 +147,7 @@ test "the old index's bad blocks stay set aside, beside the maker's" {
 }
 
 test "a full chip can be replaced though a block goes bad for each replacement, but no more" {
-  with Flash = aging(tiny_blocks(40)) {
+  with Flash = faulty_chip(tiny_blocks(40)) {
     options = Options { max_bad_blocks: 4 }
     var index = create(options)
     fill_and_save(edit index)
@@ -201,7 +201,7 @@ test "a damaged list stops a replacement, unless the maker's list names its bloc
 }
 
 test "so does a list with a page that can't be read" {
-  with Flash = aging(Geometry { blocks: 64 }) {
+  with Flash = faulty_chip(Geometry { blocks: 64 }) {
     var index = create(bad_blocks: [7])
     index.insert(1, 10)
     index.checkpoint()
@@ -224,7 +224,7 @@ test "so does a list with a page that can't be read" {
 
 test "whichever pages of a listed block can't be read, replace goes ahead" {
   set_time_limit(120s)
-  var used = aging(tiny_blocks(40))
+  var used = faulty_chip(tiny_blocks(40))
   list_block = with Flash = edit used {
     var index = create(bad_blocks: [39])
     observe(edit index, 100)
@@ -235,7 +235,7 @@ test "whichever pages of a listed block can't be read, replace goes ahead" {
   for block in 0..39 {
     for worn in 1..16 {
       pages = [0, 1, 2, 3].filter(page => (worn >> page) % 2 == 1)
-      with Flash = Aging { ..used, worn_pages: pages.map(page => (Size(block), Size(page))) } {
+      with Flash = FaultyChip { ..used, worn_pages: pages.map(page => (Size(block), Size(page))) } {
         var index = create(bad_blocks: [block], replace: true)
         index.insert(5, 50)
         index.checkpoint()
@@ -309,7 +309,7 @@ test "a new record that passes for a torn write doesn't bring the old index back
 }
 
 test "nor do old records that couldn't be read at the time, and later can" {
-  with Flash = aging(tiny_blocks(40)) {
+  with Flash = faulty_chip(tiny_blocks(40)) {
     // This may hide every record, and the old index may itself have started from a high number.
     Flash.unreadable = [39]
     var index = create(bad_blocks: [39], replace: each(false, true)), records = List<Size>()
@@ -343,7 +343,7 @@ test "nodes that can't be found are spared, so a crash harms no index that reads
 
   // The leaf takes two writes, and so does the root. The record comes after those.
   for writes in 0..=4 {
-    with Flash = Aging { shape: tiny_blocks(80), chip: used } {
+    with Flash = FaultyChip { shape: tiny_blocks(80), chip: used } {
       if is_unreadable { Flash.unreadable = [block] } else { Flash.chip.flip_bit(block, 80) }
       Flash.chip.cut_power(writes, :scrambled)
       listed = copy Flash.unreadable

@@ -3,7 +3,7 @@
 import random
 import ../asteroid_index { Error, Index, Options, create, open }
 import ../flash { Flash, Geometry }
-import ./helpers/aging { aging }
+import ./helpers/faulty_chip { faulty_chip }
 import ./helpers/model {
   Change, Model, Workload, apply, changes_for, everything, key_at, tiny_blocks,
 }
@@ -11,7 +11,7 @@ import ./helpers/feeds { detections, observe, observe_one, save_keys }
 
 test "retrying past an unreadable leaf writes nothing, and carries on once it reads again" {
   set_time_limit(120s)
-  with Flash = aging(Geometry { blocks: 1024 }) {
+  with Flash = faulty_chip(Geometry { blocks: 1024 }) {
     var index = create()
     observe(edit index, 500_000)
     index.checkpoint()
@@ -39,7 +39,7 @@ test "retrying past an unreadable leaf writes nothing, and carries on once it re
 
 test "an unreadable interior node stops just the calls that need it, and nothing is written" {
   set_time_limit(120s)
-  with Flash = aging(Geometry { blocks: 1024 }) {
+  with Flash = faulty_chip(Geometry { blocks: 1024 }) {
     var index = save_keys(500_000)
     index = open()
     writes = Flash.writes
@@ -95,7 +95,7 @@ test "whichever call an unreadable or damaged node stops, retrying writes nothin
 
   // These are too full to flush, too full to pour, and roomy.
   blocks = [45, 90, 300][seed % 3]
-  with Flash = aging(tiny_blocks(blocks)) {
+  with Flash = faulty_chip(tiny_blocks(blocks)) {
     checkpoint_every = if rng.chance(0.5) { some(100) } else { none }
     var index = create(Options { cache_nodes: [1, 3, 6, 12][rng.below(4)], checkpoint_every })
     var model = Model {}, flipped = List<Size>()

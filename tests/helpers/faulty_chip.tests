@@ -1,10 +1,12 @@
-// A chip whose blocks go bad at chosen writes, wherever the index sends those.
+// A chip whose chosen reads fail, and whose blocks go bad at chosen writes, wherever the index
+// sends those. A test sets its fields to turn each fault on and off.
 
+import random
 import ../../flash { BadBlock, Fault, Flash, Geometry }
 import ../../simulated_flash { Chip, Tear }
 
 // It also checks that nothing is written to a block once that's known to be bad.
-pub data Aging {
+pub data FaultyChip {
   shape: Geometry,
   chip: Chip,
   writes: Size = 0,
@@ -13,19 +15,23 @@ pub data Aging {
   bad_records: Size = 0,        // and those of this many more records.
   tear: Tear = :scrambled,
   known_bad: List<Size> = [],
-  unreadable: List<Size> = [],          // These fail their reads only while they're listed here.
-  worn_pages: List<(Size, Size)> = [],  // So does any read that touches one of these blocks' pages.
+
+  // A read fails if any of these says so.
+  unreadable: List<Size> = [],          // It's of one of these blocks.
+  worn_pages: List<(Size, Size)> = [],  // It touches one of these blocks' pages.
+  hides_chunks: Bool = false,           // It starts past a node's outline.
+  reads_left: Size? = none,             // This many have been let through.
+  read_failure_chance: F64 = 0.0,
+  rng: random.Rng = random.new(0),
 }
 
-pub fn aging(shape: Geometry) -> Aging { Aging { shape, chip: Chip.new(shape) } }
+pub fn faulty_chip(shape: Geometry) -> FaultyChip { FaultyChip { shape, chip: Chip.new(shape) } }
 
-pub Aging is Flash {
+pub FaultyChip is Flash {
   fn geometry(self) -> Geometry { @shape }
 
   fn read(edit self, block: Size, offset: Size, edit out: [u8]) {
-    (first, last) = (offset / @shape.page_size, (offset + out.size - 1) / @shape.page_size)
-    is_worn = @worn_pages.any(((worn, page)) => worn == block and first <= page <= last)
-    if is_worn or @unreadable.has(block) { fail Fault {} }
+    if @fails_read(block, offset, out.size) { fail Fault {} }
     with Flash = edit @chip { Flash.read(block, offset, edit out) }
   }
 
@@ -46,7 +52,16 @@ pub Aging is Flash {
   }
 }
 
-fn Aging.begin_write(edit self, block: Size, goes_bad: Bool) {
+fn FaultyChip.fails_read(edit self, block: Size, offset: Size, size: Size) -> Bool {
+  (first, last) = (offset / @shape.page_size, (offset + size - 1) / @shape.page_size)
+  @unreadable.has(block)
+    or @worn_pages.any(((worn, page)) => worn == block and first <= page <= last)
+    or (@hides_chunks and offset > 0)
+    or (edit @reads_left is some(left) and not count_down(edit left))
+    or (@read_failure_chance > 0.0 and @rng.chance(@read_failure_chance))
+}
+
+fn FaultyChip.begin_write(edit self, block: Size, goes_bad: Bool) {
   expect not @known_bad.has(block)
   if goes_bad or @bad_writes.has(@writes) { @chip.make_bad(block, after_writes: 0, @tear) }
   @writes += 1
