@@ -1,6 +1,7 @@
 import random
 import ./flash { Geometry }
 import ./simulated_flash { Chip }
+import ./tests/helpers/calls { Call, Outcome, get_through }
 import ./tests/helpers/model {
   Change, Model, Workload, apply, changes_for, everything, key_at, key_count, tiny_blocks,
 }
@@ -451,61 +452,40 @@ data Survey {
   recent: Model = Model {},  // Those since the damage happened.
   lost: List<Span> = [],
   changes: Size = 0,
+  named: Size? = none,  // The last block that a failure named, until a node is given up.
+  has_just_saved: Bool = false,
 }
 
-type Call = change(Change) | scan(u64, u64) | checkpoint
-
-fn Survey.attempt(edit self, edit index: Index, call: Call) {
-  match call {
-    :change(change) => {
-      apply(edit index, change)
+fn Survey.check(edit self, index: Index, call: Call, outcome: Outcome) {
+  match (call, outcome) {
+    (:change(change), :done) => {
       @model.apply(change)
       @recent.apply(change)
       @changes += 1
     }
-    :scan(first, last) => {
-      found = index.scan(first, last)
+    (:change(_), _) => expect index.stats().cached_nodes <= index.options.cache_nodes
+    (:scan(first, last), :scanned(found)) => {
       expect found == @model.scan(first, last).filter(entry => {
         found.has(entry) or @recent.entries.has(entry) or not @lost.any(span => span.has(entry.key))
       })
     }
-    :checkpoint => index.checkpoint()
+    (:give_up(_), :lost(span)) => {
+      @lost.push(span)
+      @changes += 1
+      @named = none
+    }
+
+    // A named block has a damaged node, and one checkpoint is all that giving it up may need.
+    (:give_up(block), _) if @named == block => expect outcome is :failed(_) and not @has_just_saved
+    else => {}
   }
+
+  if outcome is :failed(:damaged(block)) { @named = block }
+  @has_just_saved = call is :checkpoint and outcome is :done
 }
 
 fn Survey.carry_on(edit self, edit index: Index, call: Call) {
-  for _ in 0..1000 {
-    @attempt(edit index, call) catch e {
-      if call is :change(_) {
-        expect index.stats().cached_nodes <= index.options.cache_nodes
-      }
-
-      match e {
-        :damaged(block) => @give_up(edit index, block)
-        :needs_checkpoint => @carry_on(edit index, :checkpoint)
-        :full if call is :change(:insert(_, _)) => return
-        else => panic("{e}")
-      }
-
-      continue
-    }
-
-    return
-  }
-
-  panic("the call never gets through")
-}
-
-fn Survey.give_up(edit self, edit index: Index, block: Size) {
-  span = index.give_up(block) catch e {
-    if e is :damaged(above) { return @give_up(edit index, above) }
-    expect e is :needs_checkpoint
-    index.checkpoint() catch :damaged(outline) { return @give_up(edit index, outline) }
-    index.give_up(block)
-  }
-
-  @lost.push(span else panic("a failure named block {block}"))
-  @changes += 1
+  get_through(edit index, call, (after, made, outcome) => @check(after, made, outcome))
 }
 
 test "past any damage, every later change is saved, and all that's lost is in a span" (seed: u16) {
@@ -548,14 +528,16 @@ test "past any damage, every later change is saved, and all that's lost is in a 
     expect open().changes == survey.changes
     for block in 0..blocks {
       if damage.find_damaged_node(index.root, block, edit index.cache) is not none {
-        survey.give_up(edit index, block)
+        survey.named = block
+        survey.carry_on(edit index, :give_up(block))
       }
     }
 
     index.checkpoint()
     index.audit()
     index = open()
-    survey.attempt(edit index, :scan(0, all_keys.last))
+    found = everything(edit index)
+    survey.check(index, :scan(0, all_keys.last), :scanned(found))
     expect index.changes == survey.changes
   }
 }

@@ -1,12 +1,13 @@
 // A checkpoint that succeeds can be opened, whichever bits had flipped before it.
 
 import random
-import ../asteroid_index { Entry, Error, Index, Options, Positive, Span, create, open }
+import ../asteroid_index { Entry, Index, Options, Positive, Span, create, open }
 import ../flash { Flash, Geometry }
 import ../simulated_flash { Chip }
 import ../tree/checkpoint_search { Checkpoint }
+import ./helpers/calls { Call, get_through }
 import ./helpers/feeds { entries_between, fill_and_save, save_keys }
-import ./helpers/model { Change, Workload, apply, changes_for, everything, tiny_blocks }
+import ./helpers/model { Workload, changes_for, everything, tiny_blocks }
 import ./helpers/saved_tree { last_checkpoint, saved_nodes }
 
 data Wear { erases: Size, bytes: Size }
@@ -156,42 +157,18 @@ fn found_checkpoint() -> Checkpoint? {
   last_checkpoint() catch _ { none }
 }
 
-type Call = change(Change) | checkpoint | give_up(Size)
-
-fn attempt(edit index: Index, call: Call) {
-  match call {
-    :change(change) => apply(edit index, change)
-    :checkpoint => index.checkpoint()
-    :give_up(block) => _ = index.give_up(block)
-  }
-}
-
-// Makes a call, after any that its failures ask for. All that's said to be durable has to open,
-// and no call may spoil a chip that could be opened.
-fn get_through(edit index: Index, call: Call, edit could_open: Bool) {
-  var calls: List<Call> = [call]
-  for _ in 0..1000 {
-    next = calls.last() else return
-    durable = index.durable_changes
-    var failure: Error? = none
-    attempt(edit index, next) catch e { failure = e }
-
-    has_saved = index.durable_changes > durable or (next is :checkpoint and failure is none)
+// Gets a call through. All that's said to be durable has to open, and no attempt may spoil a chip
+// that could be opened.
+fn call_and_open(edit index: Index, call: Call, edit could_open: Bool) {
+  var durable = index.durable_changes
+  get_through(edit index, call, (after, made, outcome) => {
+    has_saved = after.durable_changes > durable or (made is :checkpoint and outcome is :done)
+    durable = after.durable_changes
     could_open = could_open or has_saved
-    if could_open and (has_saved or failure is not none or next is :give_up(_)) {
-      expect recovered_changes() == index.durable_changes
+    if could_open and (has_saved or outcome is :failed(_) or made is :give_up(_)) {
+      expect recovered_changes() == durable
     }
-
-    match failure {
-      none => _ = calls.pop()
-      some(:damaged(block)) => calls.push(:give_up(block))
-      some(:needs_checkpoint) => calls.push(:checkpoint)
-      some(:full) if next is :change(:insert(_, _)) => return
-      some(e) => panic("{e}")
-    }
-  }
-
-  panic("the call never gets through")
+  })
 }
 
 // Chooses blocks and bits that spoil some nodes, or the last checkpoint's root, list or record.
@@ -220,19 +197,19 @@ test "whichever bits have flipped, a checkpoint opens, or names a node to give u
     options = Options { cache_nodes: [1, 3, 12, 64][rng.below(4)], checkpoint_every }
     var index = create(options, if rng.chance(0.5) { [7] } else { [] }), could_open = true
     for step, change in changes_for(Workload.all[rng.below(Workload.all.size)], 700, seed) {
-      get_through(edit index, :change(change), edit could_open)
+      call_and_open(edit index, :change(change), edit could_open)
       if step < 300 or step % 40 != 0 { continue }
 
       // The bits flip with changes waiting or with none, and the next checkpoint may be periodic.
-      if rng.chance(0.5) { get_through(edit index, :checkpoint, edit could_open) }
+      if rng.chance(0.5) { call_and_open(edit index, :checkpoint, edit could_open) }
       before = found_checkpoint()
       for (block, bit) in bits_to_flip(edit rng, blocks) { Flash.flip_bit(block, bit) }
       could_open = could_open and found_checkpoint() == before and recovered_changes() is not none
       for _ in 0..rng.below(2) * 20 {
-        get_through(edit index, :give_up(rng.below(blocks)), edit could_open)
+        call_and_open(edit index, :give_up(rng.below(blocks)), edit could_open)
       }
 
-      if rng.chance(0.5) { get_through(edit index, :checkpoint, edit could_open) }
+      if rng.chance(0.5) { call_and_open(edit index, :checkpoint, edit could_open) }
     }
   }
 }

@@ -1,12 +1,11 @@
 // A node whose block can't be read for a while.
 
 import random
-import ../asteroid_index { Error, Index, Options, create, open }
+import ../asteroid_index { Index, Options, create, open }
 import ../flash { Flash, Geometry }
+import ./helpers/calls { Call, Outcome, attempt }
 import ./helpers/faulty_chip { faulty_chip }
-import ./helpers/model {
-  Change, Model, Workload, apply, changes_for, everything, key_at, tiny_blocks,
-}
+import ./helpers/model { Model, Workload, apply, changes_for, everything, key_at, tiny_blocks }
 import ./helpers/feeds { detections, observe, observe_one, save_keys }
 
 test "retrying past an unreadable leaf writes nothing, and carries on once it reads again" {
@@ -57,36 +56,20 @@ test "an unreadable interior node stops just the calls that need it, and nothing
   }
 }
 
-type Call = change(Change) | checkpoint | get(u64) | scan(u64) | give_up(Size)
-
-fn attempt(edit index: Index, call: Call) -> Error? {
-  match call {
-    :change(change) => apply(edit index, change)
-    :checkpoint => index.checkpoint()
-    :get(key) => _ = index.get(key)
-    :scan(first) => _ = index.scan(first, u64.max_value())
-    :give_up(block) => _ = index.give_up(block)
-  } catch e {
-    return e
-  }
-
-  none
-}
-
 // Makes a call, and tries it again while a node stops it. Only a retry that gets further, to the
 // end or to a checkpoint, may write.
-fn retry(edit index: Index, call: Call) -> Error? {
-  var failure = attempt(edit index, call)
+fn retry(edit index: Index, call: Call) -> Outcome {
+  var outcome = attempt(edit index, call)
   for _ in 0..4 {
-    if failure is not some(:flash_fault | :damaged(_)) { break }
+    if outcome is not :failed(:flash_fault | :damaged(_)) { break }
     (erased, durable) = (index.stats().blocks_erased, index.durable_changes)
-    failure = attempt(edit index, call)
-    if failure is some(:flash_fault | :damaged(_)) and index.durable_changes == durable {
+    outcome = attempt(edit index, call)
+    if outcome is :failed(:flash_fault | :damaged(_)) and index.durable_changes == durable {
       expect index.stats().blocks_erased == erased
     }
   }
 
-  failure
+  outcome
 }
 
 test "whichever call an unreadable or damaged node stops, retrying writes nothing" (seed: u16) {
@@ -109,12 +92,15 @@ test "whichever call an unreadable or damaged node stops, retrying writes nothin
         for block in flipped { Flash.chip.flip_bit(block, rng.below(128)) }
       }
 
-      failure = retry(edit index, :change(change))
-      if failure is none { model.apply(change) }
-      if failure is some(:needs_checkpoint) or step % 70 == 0 { _ = retry(edit index, :checkpoint) }
+      outcome = retry(edit index, :change(change))
+      if outcome is :done { model.apply(change) }
+      if outcome is :failed(:needs_checkpoint) or step % 70 == 0 {
+        _ = retry(edit index, :checkpoint)
+      }
+
       key = key_at(rng.below(1000))
       if step % 5 == 0 {
-        _ = retry(edit index, if rng.chance(0.5) { :get(key) } else { :scan(key) })
+        _ = retry(edit index, if rng.chance(0.5) { :get(key) } else { :scan(key, u64.max_value()) })
       }
 
       if step % 5 == 1 and flipped.pop() is some(block) { _ = retry(edit index, :give_up(block)) }
