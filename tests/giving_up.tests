@@ -1,8 +1,9 @@
-import ../asteroid_index { Entry, Index, Options, Positive, Span, create, open }
+import ../asteroid_index { Index, Options, Positive, Span, open }
 import ../flash { Flash, Geometry }
 import ../simulated_flash { Chip, Tear }
+import ./helpers/damaged_night { save_evening, survivors }
 import ./helpers/faulty_chip { faulty_chip }
-import ./helpers/feeds { entries_between, save_keys }
+import ./helpers/feeds { entries_between, observe_one, save_keys }
 import ./helpers/model { everything, tiny_blocks }
 import ./helpers/saved_tree { Saved, saved_nodes }
 
@@ -261,5 +262,26 @@ test "the README's loop saves the changes, and lists each damaged neighbor's own
     expect lost == [Span { first: 16_078, last: 24_116 }, Span { first: 8039, last: 16_077 }]
     index = open()
     expect everything(edit index).map(entry => entry.value) == List.filled(100_000, u64(1))
+  }
+}
+
+test "a night carries on past three damaged leaves, though a periodic checkpoint is due" {
+  set_time_limit(120s)
+  with Flash = Chip.new(Geometry { blocks: 1024 }) {
+    leaves = save_evening([10, 46, 58])
+    for leaf in leaves { Flash.flip_bit(leaf.block, 99_999) }
+    var index = open(), spans = List<Span>(), number = 300_000
+    while number <= 900_000 {
+      {
+        if number < 900_000 { observe_one(edit index, number) } else { index.checkpoint() }
+        number += 1
+      } catch :damaged(block) {
+        spans.push(try index.give_up(block))
+      }
+    }
+
+    expect spans.sorted_by(span => span.first) == leaves.map(leaf => leaf.span)
+    index = open()
+    expect index.changes == 900_003 and everything(edit index) == survivors(900_000, leaves)
   }
 }

@@ -78,3 +78,24 @@ test "whichever records are hidden, open gives the index that was created last" 
     }
   }
 }
+
+test "hidden records don't bring a replaced index back" {
+  with Flash = faulty_chip(tiny_blocks(40)) {
+    // This may hide every record, and the old index may itself have started from a high number.
+    Flash.unreadable = [39]
+    var index = create(bad_blocks: [39], replace: each(false, true)), records = List<Size>()
+    for key in 0..6 {
+      index.checkpoint()
+      records.push((try last_checkpoint()).block)
+      index.insert(u64(key), 1)
+    }
+
+    Flash.unreadable.extend(records[each(0..records.size)..])
+    listed = copy Flash.unreadable
+    _ = create(bad_blocks: listed, replace: true)
+
+    Flash.unreadable = []
+    index = open()
+    expect everything(edit index).is_empty() and index.changes == 0
+  }
+}

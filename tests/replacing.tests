@@ -4,8 +4,8 @@ import ../asteroid_index { Entry, Index, Options, create, open }
 import ../flash { Flash, Geometry }
 import ../simulated_flash { Chip }
 import ./helpers/faulty_chip { FaultyChip, faulty_chip }
-import ./helpers/model { everything, tiny_blocks }
 import ./helpers/feeds { detections, fill_and_save, observe, save_keys }
+import ./helpers/model { everything, tiny_blocks }
 import ./helpers/saved_tree { last_checkpoint, saved_nodes }
 
 with Flash = Chip.new(Geometry { blocks: 256 })
@@ -303,27 +303,6 @@ test "a new record that passes for a torn write doesn't bring the old index back
     // Two bits flip in each copy.
     block = (try last_checkpoint()).block
     for bit in [0, 70, 512, 582] { Flash.flip_bit(block, 8 * 384 + bit) }
-    index = open()
-    expect everything(edit index).is_empty() and index.changes == 0
-  }
-}
-
-test "nor do old records that couldn't be read at the time, and later can" {
-  with Flash = faulty_chip(tiny_blocks(40)) {
-    // This may hide every record, and the old index may itself have started from a high number.
-    Flash.unreadable = [39]
-    var index = create(bad_blocks: [39], replace: each(false, true)), records = List<Size>()
-    for key in 0..6 {
-      index.checkpoint()
-      records.push((try last_checkpoint()).block)
-      index.insert(u64(key), 1)
-    }
-
-    Flash.unreadable.extend(records[each(0..records.size)..])
-    listed = copy Flash.unreadable
-    _ = create(bad_blocks: listed, replace: true)
-
-    Flash.unreadable = []
     index = open()
     expect everything(edit index).is_empty() and index.changes == 0
   }
