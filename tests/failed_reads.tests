@@ -6,6 +6,7 @@ import ../flash { Flash, Geometry }
 import ./helpers/faulty_chip { faulty_chip }
 import ./helpers/feeds { save_keys }
 import ./helpers/model { Model, Workload, apply, changes_for, everything, tiny_blocks }
+import ./helpers/slots { written_slots, packing_blocks }
 
 test "an unreadable interior node stops just the calls that need it, and nothing is written" {
   set_time_limit(120s)
@@ -65,5 +66,18 @@ test "nor does one during a pour, or the merges after it" (seed: u16) {
       Flash.read_failure_chance = 0.0
       if step % 25 == 0 { expect everything(edit index) == model.entries }
     }
+  }
+}
+
+test "a failed read of a chunk is reported, and the index carries on" {
+  with Flash = faulty_chip(packing_blocks) {
+    expected = written_slots(4000).everything()
+    var index = open()
+    Flash.hides_chunks = true
+    expect index.get(expected[1000].key) fails :flash_fault
+    expect everything(edit index) fails :flash_fault
+
+    Flash.hides_chunks = false
+    expect everything(edit index) == expected
   }
 }

@@ -6,6 +6,7 @@ import ./helpers/faulty_chip { faulty_chip }
 import ./helpers/feeds { entries_between, observe_one, save_keys }
 import ./helpers/model { everything, tiny_blocks }
 import ./helpers/saved_tree { Saved, saved_nodes }
+import ./helpers/slots { packing_blocks }
 
 // The leaf is in block 3, and has the keys from 8,039 to 16,077.
 fn chip_with_damaged_leaf() -> Chip {
@@ -99,9 +100,6 @@ test "every leaf of a full flash can be given up, with checkpoints as a deletion
     expect (refusals > 0) == (checkpoint_every is none)
   }
 }
-
-// A node here holds up to 479 messages, and is packed if it has over 128 entries.
-const packing_blocks = Geometry { blocks: 500, page_size: 128, pages_per_block: 64 }
 
 // Saves a tree whose first leaf has keys 1 and 2, under a packed node that deletes 1 and sets 2.
 // Returns that node.
