@@ -2,12 +2,11 @@ import random
 import ./flash { Geometry }
 import ./simulated_flash { Chip }
 import ./tests/helpers/calls { Call, Outcome, get_through }
+import ./tests/helpers/feeds { observe }
 import ./tests/helpers/model {
   Change, Model, Workload, apply, changes_for, everything, key_at, key_count, tiny_blocks,
 }
-import ./tests/helpers/feeds { observe }
 import ./tests/helpers/saved_tree { saved_nodes }
-import ./tree/messages { all_keys }
 import ./tree/record { Link }
 import ./tree/stored { read_node, read_outline }
 
@@ -249,79 +248,6 @@ test "each agrees with a sorted map, and holds only a path's worth of entries" (
       expect seen == model.scan(first, last)
     }
   }
-}
-
-test "wear is spread over the blocks, even with a checkpoint and a restart at every change" {
-  _ = create()
-  for step in 0..1200 {
-    var index = open()
-    index.insert(u64(step % 5), 0)
-    index.checkpoint()
-  }
-
-  erases = Flash.erase_counts()
-  expect erases.max() == 4 and erases.count(count => count < 3) == 1  // That one has the only leaf.
-}
-
-test "opening gives the last checkpoint, without the changes after it" {
-  var index = create()
-  index.insert(1, 10)
-  index.insert(2, 20)
-  index.checkpoint()
-  index.delete_range(1, 1)
-  index.insert(3, 30)
-  expect index.changes == 4 and index.durable_changes == 2
-
-  var reopened = open()
-  expect everything(edit reopened) == [Entry { key: 1, value: 10 }, Entry { key: 2, value: 20 }]
-  expect reopened.changes == 2
-}
-
-test "checkpoints come periodically, unless they're turned off" {
-  (checkpoint_every, durable) = each((some(Positive(40)), 80), (none, 0))
-  var index = create(Options { checkpoint_every })
-  for key in 0..120 { index.insert(u64(key), 0) }
-  var reopened = open()
-  expect index.durable_changes == durable and everything(edit reopened).size == durable
-}
-
-test "an empty deletion counts toward a periodic checkpoint, which comes before the next change" {
-  with Flash = Chip.new(Geometry { blocks: 16 }) {
-    largest = u64.max_value()
-    var index = create(Options { checkpoint_every: 3 })
-    index.insert(0, 1)
-    index.insert(largest, 2)
-    index.delete_range(6, 4)
-    expect index.changes == 3 and index.durable_changes == 0
-    expect index.scan(0, largest, limit: 0).is_empty() and index.scan(largest, 0).is_empty()
-
-    index.delete_range(largest, largest)
-    expect everything(edit index) == [Entry { key: 0, value: 1 }]
-    expect index.changes == 4 and index.durable_changes == 3
-
-    index = open()
-    expect everything(edit index) == [Entry { key: 0, value: 1 }, Entry { key: largest, value: 2 }]
-    expect index.changes == 3
-  }
-}
-
-test "a checkpoint with nothing new writes nothing" {
-  var index = create()
-  index.insert(1, 10)
-  index.checkpoint()
-  written = Flash.bytes_programmed
-  index.checkpoint()
-  var reopened = open()
-  reopened.checkpoint()
-  expect Flash.bytes_programmed == written
-}
-
-test "a blank chip can't be opened, and an index can't be created over another" {
-  expect open() fails :no_index
-  _ = create()
-  expect create() fails :already_exists
-  var index = open()
-  expect everything(edit index).is_empty()
 }
 
 test "queries agree with a sorted map" (seed: u16) {

@@ -1,9 +1,11 @@
-// When a flash fills, one insert may have to carry out every deletion that's waiting in the tree.
+// How a healthy flash wears. When it fills, one insert may have to carry out every deletion that's
+// waiting in the tree.
 
 import splitmix
-import ../asteroid_index { Options, create }
+import ../asteroid_index { Options, create, open }
 import ../flash { BlockCount, Flash, Geometry }
 import ../simulated_flash { Chip }
+import ./helpers/model { tiny_blocks }
 
 // Inserts scattered keys, and deletes every fourth one singly, until the flash is full. No insert
 // may erase more than a path of nodes for each block.
@@ -38,4 +40,20 @@ test "on a flash of any size, and with any cache, no insert wears it out" {
   set_time_limit(120s)
   cache_nodes = each(1, 2, 3, 64)
   for blocks in 8..48 { fill_with_deletions_waiting(blocks, Options { cache_nodes }) }
+}
+
+test "wear is spread over the blocks, even with a checkpoint and a restart at every change" {
+  with Flash = Chip.new(tiny_blocks(400)) {
+    _ = create()
+    for step in 0..1200 {
+      var index = open()
+      index.insert(u64(step % 5), 0)
+      index.checkpoint()
+    }
+
+    erases = Flash.erase_counts()
+
+    // That one has the only leaf.
+    expect erases.max() == 4 and erases.count(count => count < 3) == 1
+  }
 }

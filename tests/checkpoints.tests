@@ -1,4 +1,5 @@
-// A checkpoint that succeeds can be opened, whichever bits had flipped before it.
+// When checkpoints come, and that one which succeeds can be opened, whichever bits had flipped
+// before it.
 
 import random
 import ../asteroid_index { Entry, Index, Options, Positive, Span, create, open }
@@ -9,6 +10,8 @@ import ./helpers/calls { Call, get_through }
 import ./helpers/feeds { entries_between, fill_and_save, save_keys }
 import ./helpers/model { Workload, changes_for, everything, tiny_blocks }
 import ./helpers/saved_tree { last_checkpoint, saved_nodes }
+
+with Flash = Chip.new(tiny_blocks(400))
 
 data Wear { erases: Size, bytes: Size }
 
@@ -22,6 +25,107 @@ fn wear_of_checkpoint(edit index: Index) -> Wear {
     erases: after.blocks_erased - before.blocks_erased,
     bytes: after.bytes_written - before.bytes_written,
   }
+}
+
+// How many changes `open` gives, or none if it fails.
+fn recovered_changes() -> Size? {
+  index = open() catch _ { return none }
+  index.changes
+}
+
+// The last checkpoint, or none if the search for it fails.
+fn found_checkpoint() -> Checkpoint? {
+  last_checkpoint() catch _ { none }
+}
+
+// Gets a call through. All that's said to be durable has to open, and no attempt may spoil a chip
+// that could be opened.
+fn call_and_open(edit index: Index, call: Call, edit could_open: Bool) {
+  var durable = index.durable_changes
+  get_through(edit index, call, (after, made, outcome) => {
+    has_saved = after.durable_changes > durable or (made is :checkpoint and outcome is :done)
+    durable = after.durable_changes
+    could_open = could_open or has_saved
+    if could_open and (has_saved or outcome is :failed(_) or made is :give_up(_)) {
+      expect recovered_changes() == durable
+    }
+  })
+}
+
+// Chooses blocks and bits that spoil some nodes, or the last checkpoint's root, list or record.
+fn bits_to_flip(edit rng: random.Rng, blocks: Size) -> List<(Size, Size)> {
+  match (rng.below(6), found_checkpoint()) {
+    (0, some(found)) => [(Size(found.record.root.block), rng.below(8 * 64))]
+    (1, some(found)) => [0, 32].map(bit => (found.block, Size(bit)))
+    (2, some(found)) => [0, 70, 512, 582].map(bit => (found.block, Size(8 * 384 + bit)))
+    else => {
+      chance = [0.02, 0.1, 0.5][rng.below(3)]
+      List
+        .filled_by(blocks, block => (Size(block), Size(rng.below(8 * 64))))
+        .filter(_ => rng.chance(chance))
+    }
+  }
+}
+
+test "a blank chip can't be opened, and an index can't be created over another" {
+  expect open() fails :no_index
+  _ = create()
+  expect create() fails :already_exists
+  var index = open()
+  expect everything(edit index).is_empty()
+}
+
+test "opening gives the last checkpoint, without the changes after it" {
+  var index = create()
+  index.insert(1, 10)
+  index.insert(2, 20)
+  index.checkpoint()
+  index.delete_range(1, 1)
+  index.insert(3, 30)
+  expect index.changes == 4 and index.durable_changes == 2
+
+  var reopened = open()
+  expect everything(edit reopened) == [Entry { key: 1, value: 10 }, Entry { key: 2, value: 20 }]
+  expect reopened.changes == 2
+}
+
+test "checkpoints come periodically, unless they're turned off" {
+  (checkpoint_every, durable) = each((some(Positive(40)), 80), (none, 0))
+  var index = create(Options { checkpoint_every })
+  for key in 0..120 { index.insert(u64(key), 0) }
+  var reopened = open()
+  expect index.durable_changes == durable and everything(edit reopened).size == durable
+}
+
+test "an empty deletion counts toward a periodic checkpoint, which comes before the next change" {
+  with Flash = Chip.new(Geometry { blocks: 16 }) {
+    largest = u64.max_value()
+    var index = create(Options { checkpoint_every: 3 })
+    index.insert(0, 1)
+    index.insert(largest, 2)
+    index.delete_range(6, 4)
+    expect index.changes == 3 and index.durable_changes == 0
+    expect index.scan(0, largest, limit: 0).is_empty() and index.scan(largest, 0).is_empty()
+
+    index.delete_range(largest, largest)
+    expect everything(edit index) == [Entry { key: 0, value: 1 }]
+    expect index.changes == 4 and index.durable_changes == 3
+
+    index = open()
+    expect everything(edit index) == [Entry { key: 0, value: 1 }, Entry { key: largest, value: 2 }]
+    expect index.changes == 3
+  }
+}
+
+test "a checkpoint with nothing new writes nothing" {
+  var index = create()
+  index.insert(1, 10)
+  index.checkpoint()
+  written = Flash.bytes_programmed
+  index.checkpoint()
+  var reopened = open()
+  reopened.checkpoint()
+  expect Flash.bytes_programmed == written
 }
 
 test "a checkpoint names a damaged outline that no change has needed" {
@@ -143,46 +247,6 @@ test "a full flash gets past every outline being damaged, and nothing is durable
     index.checkpoint()
     index = open()
     expect everything(edit index) == expected
-  }
-}
-
-// How many changes `open` gives, or none if it fails.
-fn recovered_changes() -> Size? {
-  index = open() catch _ { return none }
-  index.changes
-}
-
-// The last checkpoint, or none if the search for it fails.
-fn found_checkpoint() -> Checkpoint? {
-  last_checkpoint() catch _ { none }
-}
-
-// Gets a call through. All that's said to be durable has to open, and no attempt may spoil a chip
-// that could be opened.
-fn call_and_open(edit index: Index, call: Call, edit could_open: Bool) {
-  var durable = index.durable_changes
-  get_through(edit index, call, (after, made, outcome) => {
-    has_saved = after.durable_changes > durable or (made is :checkpoint and outcome is :done)
-    durable = after.durable_changes
-    could_open = could_open or has_saved
-    if could_open and (has_saved or outcome is :failed(_) or made is :give_up(_)) {
-      expect recovered_changes() == durable
-    }
-  })
-}
-
-// Chooses blocks and bits that spoil some nodes, or the last checkpoint's root, list or record.
-fn bits_to_flip(edit rng: random.Rng, blocks: Size) -> List<(Size, Size)> {
-  match (rng.below(6), found_checkpoint()) {
-    (0, some(found)) => [(Size(found.record.root.block), rng.below(8 * 64))]
-    (1, some(found)) => [0, 32].map(bit => (found.block, Size(bit)))
-    (2, some(found)) => [0, 70, 512, 582].map(bit => (found.block, Size(8 * 384 + bit)))
-    else => {
-      chance = [0.02, 0.1, 0.5][rng.below(3)]
-      List
-        .filled_by(blocks, block => (Size(block), Size(rng.below(8 * 64))))
-        .filter(_ => rng.chance(chance))
-    }
   }
 }
 
