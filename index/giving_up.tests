@@ -1,12 +1,15 @@
-import ../asteroid_index { Index, Options, Positive, Span, open }
-import ../flash { Flash, Geometry }
+// Carrying on past a damaged node, by giving it up.
+
+import random
+import ../flash { Geometry }
 import ../simulated_flash { Chip, Tear }
-import ./helpers/damaged_night { save_evening, survivors }
-import ./helpers/faulty_chip { faulty_chip }
-import ./helpers/feeds { entries_between, observe_one, save_keys }
-import ./helpers/model { everything, tiny_blocks }
-import ./helpers/saved_tree { Saved, saved_nodes }
-import ./helpers/slots { packing_blocks }
+import ../tests/helpers/calls { Call, Outcome, get_through }
+import ../tests/helpers/damaged_night { save_evening, survivors }
+import ../tests/helpers/faulty_chip { faulty_chip }
+import ../tests/helpers/feeds { entries_between, observe_one, save_keys }
+import ../tests/helpers/model { Model, Workload, changes_for, everything, key_at, tiny_blocks }
+import ../tests/helpers/saved_tree { Saved, saved_nodes }
+import ../tests/helpers/slots { packing_blocks }
 
 // The leaf is in block 3, and has the keys from 8,039 to 16,077.
 fn chip_with_damaged_leaf() -> Chip {
@@ -14,6 +17,83 @@ fn chip_with_damaged_leaf() -> Chip {
   with Flash = edit chip { _ = save_keys(100_000) }
   chip.flip_bit(3, 80)
   chip
+}
+
+// Saves a tree whose first leaf has keys 1 and 2, under a packed node that deletes 1 and sets 2.
+// Returns that node.
+fn save_with_changes_waiting() -> Saved {
+  _ = save_keys(12_000)
+  var index = open()
+  index.delete_range(1, 1)
+  index.insert(2, 99)
+  for key in 1000..1250 { index.insert(u64(key), 99) }
+  for key in 11_000..11_240 { index.insert(u64(key), 99) }
+  index.checkpoint()
+
+  [_, middle, leaf, ..] = saved_nodes() else panic("the tree has three levels")
+  expect middle.messages.answer(1) is :deleted and middle.messages.answer(2) == :found(99)
+  expect leaf.messages.answer(1) == :found(1) and leaf.messages.answer(2) == :found(2)
+  middle
+}
+
+// These two are README.md's example.
+fn checkpoint_past_damage(edit index: Index, edit lost: List<Span>) {
+  loop {
+    index.checkpoint() catch :damaged(block) {
+      if give_up_named(edit index, block) is some(span) { lost.push(span) }
+      continue
+    }
+
+    return
+  }
+}
+
+// `give_up` may itself name another node, which has to go first.
+fn give_up_named(edit index: Index, block: Size) -> Span? {
+  // allow(may-not-terminate): it names a node above this one, or one that stops a checkpoint.
+  index.give_up(block) catch :damaged(other) { give_up_named(edit index, other) }
+}
+
+// A feed that gives up each node that it's told of.
+data Survey {
+  model: Model = Model {},   // Every change that was accepted.
+  recent: Model = Model {},  // Those since the damage happened.
+  lost: List<Span> = [],
+  changes: Size = 0,
+  named: Size? = none,  // The last block that a failure named, until a node is given up.
+  has_just_saved: Bool = false,
+}
+
+fn Survey.check(edit self, index: Index, call: Call, outcome: Outcome) {
+  match (call, outcome) {
+    (:change(change), :done) => {
+      @model.apply(change)
+      @recent.apply(change)
+      @changes += 1
+    }
+    (:change(_), _) => expect index.stats().cached_nodes <= index.options.cache_nodes
+    (:scan(first, last), :scanned(found)) => {
+      expect found == @model.scan(first, last).filter(entry => {
+        found.has(entry) or @recent.entries.has(entry) or not @lost.any(span => span.has(entry.key))
+      })
+    }
+    (:give_up(_), :lost(span)) => {
+      @lost.push(span)
+      @changes += 1
+      @named = none
+    }
+
+    // A named block has a damaged node, and one checkpoint is all that giving it up may need.
+    (:give_up(block), _) if @named == block => expect outcome is :failed(_) and not @has_just_saved
+    else => {}
+  }
+
+  if outcome is :failed(:damaged(block)) { @named = block }
+  @has_just_saved = call is :checkpoint and outcome is :done
+}
+
+fn Survey.carry_on(edit self, edit index: Index, call: Call) {
+  get_through(edit index, call, (after, made, outcome) => @check(after, made, outcome))
 }
 
 test "only a damaged node is given up, and the changes that wait above it are kept" {
@@ -99,23 +179,6 @@ test "every leaf of a full flash can be given up, with checkpoints as a deletion
 
     expect (refusals > 0) == (checkpoint_every is none)
   }
-}
-
-// Saves a tree whose first leaf has keys 1 and 2, under a packed node that deletes 1 and sets 2.
-// Returns that node.
-fn save_with_changes_waiting() -> Saved {
-  _ = save_keys(12_000)
-  var index = open()
-  index.delete_range(1, 1)
-  index.insert(2, 99)
-  for key in 1000..1250 { index.insert(u64(key), 99) }
-  for key in 11_000..11_240 { index.insert(u64(key), 99) }
-  index.checkpoint()
-
-  [_, middle, leaf, ..] = saved_nodes() else panic("the tree has three levels")
-  expect middle.messages.answer(1) is :deleted and middle.messages.answer(2) == :found(99)
-  expect leaf.messages.answer(1) == :found(1) and leaf.messages.answer(2) == :found(2)
-  middle
 }
 
 test "what a lost buffer had deleted or overwritten doesn't come back" {
@@ -232,24 +295,6 @@ test "a give-up whose eviction fails isn't counted" {
   }
 }
 
-// These two are README.md's example.
-fn checkpoint_past_damage(edit index: Index, edit lost: List<Span>) {
-  loop {
-    index.checkpoint() catch :damaged(block) {
-      if give_up_named(edit index, block) is some(span) { lost.push(span) }
-      continue
-    }
-
-    return
-  }
-}
-
-// `give_up` may itself name another node, which has to go first.
-fn give_up_named(edit index: Index, block: Size) -> Span? {
-  // allow(may-not-terminate): it names a node above this one, or one that stops a checkpoint.
-  index.give_up(block) catch :damaged(other) { give_up_named(edit index, other) }
-}
-
 test "the README's loop saves the changes, and lists each damaged neighbor's own span" {
   var chip = chip_with_damaged_leaf()
   chip.flip_bit(4, 80)
@@ -281,5 +326,92 @@ test "a night carries on past three damaged leaves, though a periodic checkpoint
     expect spans.sorted_by(span => span.first) == leaves.map(leaf => leaf.span)
     index = open()
     expect index.changes == 900_003 and everything(edit index) == survivors(900_000, leaves)
+  }
+}
+
+test "only the node that stops a pour is given up with the blocks that are kept for it" {
+  set_time_limit(120s)
+
+  // This is just enough for the least pour.
+  with Flash = Chip.new(Geometry { blocks: 2035, page_size: 128, pages_per_block: 33 }) {
+    var index = create(Options { max_bad_blocks: 0 })
+    for key in 0..200_000 { index.insert(u64(key), 0) }
+    index.checkpoint()
+    index = open(Options { cache_nodes: 7, max_bad_blocks: 0 })
+    for key in 0..250 { index.insert(u64(key), 1) }
+
+    // The pour needs the first leaf, and not the third.
+    leaves = saved_nodes().filter(node => node.level == 0).map(node => node.block)
+    first_damaged = each(0, 2)
+    var named = List<Size>()
+    for at in first_damaged..leaves.size by 8 { Flash.flip_bit(leaves[at], 0) }
+    for at in first_damaged + 8..leaves.size by 8 {
+      span = index.give_up(leaves[at]) catch :damaged(other) {
+        named.push(other)
+        expect index.leeway().unreserved_blocks() >= 0 and index.give_up(other) is not none
+        index.give_up(leaves[at])
+      }
+
+      expect span is not none
+    }
+
+    expect named == if first_damaged == 0 { leaves[..1] } else { [] }
+    index.checkpoint()
+    index = open()
+    expect index.scan(0, 249).map(entry => entry.value) == List.filled(250, u64(1))
+  }
+}
+
+test "past any damage, every later change is saved, and all that's lost is in a span" (seed: u16) {
+  set_time_limit(120s)
+  var rng = random.new(seed)
+
+  // These are too full to flush, too full to pour, and roomy.
+  blocks = [45, 90, 400][seed % 3]
+  with Flash = Chip.new(tiny_blocks(blocks)) {
+    checkpoint_every = if rng.chance(0.5) { some(60) } else { none }
+    var index = create(Options { cache_nodes: [1, 3, 12][rng.below(3)], checkpoint_every })
+    var survey = Survey {}
+    for step, change in changes_for(Workload.all[rng.below(Workload.all.size)], 700, seed) {
+      if step == 400 {
+        // Damage to a cached node's block may never be read, and so never told of.
+        index.begin_call()
+        index.cache.trim(edit index.root, 1)
+        chance = [0.05, 0.2, 0.9][rng.below(3)]
+        for block in 0..blocks {
+          if rng.chance(chance) and index.root.link?.block != u32(block) {
+            Flash.flip_bit(block, rng.below(128))
+          }
+        }
+
+        survey.recent = Model {}
+      }
+
+      survey.carry_on(edit index, :change(change))
+      if step % 50 == 0 {
+        survey.carry_on(edit index, :scan(key_at(step), key_at(step + 40)))
+      }
+
+      if step % 130 == 0 { survey.carry_on(edit index, :checkpoint) }
+    }
+
+    survey.carry_on(edit index, :scan(0, all_keys.last))
+    survey.carry_on(edit index, :checkpoint)
+
+    // Any damage that's left is hidden by a deletion, and doesn't stop `open`. The audit reads it.
+    expect open().changes == survey.changes
+    for block in 0..blocks {
+      if damage.find_damaged_node(index.root, block, edit index.cache) is not none {
+        survey.named = block
+        survey.carry_on(edit index, :give_up(block))
+      }
+    }
+
+    index.checkpoint()
+    index.audit()
+    index = open()
+    found = everything(edit index)
+    survey.check(index, :scan(0, all_keys.last), :scanned(found))
+    expect index.changes == survey.changes
   }
 }
