@@ -8,6 +8,34 @@ import ./helpers/model {
   Model, Workload, apply_with_checkpoints, changes_for, everything, tiny_blocks,
 }
 
+const cloud_end: u64 = 1 << 62
+const small_options = Options { cache_nodes: 4, checkpoint_every: 50 }
+
+fn short_night() -> Index {
+  var index = create(small_options)
+  observe(edit index, 300)
+  index.delete_range(0, cloud_end - 1)
+  index.checkpoint()
+  index
+}
+
+// Returns whether each change was accepted, and how many blocks were free after it.
+fn feed_with_reopenings(options: Options, seed: Int) -> List<(Bool, Size)> {
+  var index = create(options), model = Model {}, outcomes = List<(Bool, Size)>()
+  for step, change in changes_for(Workload.all[seed % 5], 800, seed) {
+    is_accepted = apply_with_checkpoints(edit index, change)
+    if is_accepted { model.apply(change) }
+    outcomes.push((is_accepted, index.stats().free_blocks))
+    if step % 200 == 199 {
+      index.checkpoint()
+      index = open(options)
+      expect everything(edit index) == model.entries
+    }
+  }
+
+  outcomes
+}
+
 test "a night carries on past ten blocks that won't erase, and tries each just once" {
   set_time_limit(120s)
   bad: List<Size> = List.filled_by(10, at => 50 * (at + 1))
@@ -25,17 +53,6 @@ test "a night carries on past ten blocks that won't erase, and tries each just o
     index.checkpoint()
     expect Flash.known_bad == bad and bad.all(block => Flash.chip.erase_counts()[block] == 1)
   }
-}
-
-const cloud_end: u64 = 1 << 62
-const small_options = Options { cache_nodes: 4, checkpoint_every: 50 }
-
-fn short_night() -> Index {
-  var index = create(small_options)
-  observe(edit index, 300)
-  index.delete_range(0, cloud_end - 1)
-  index.checkpoint()
-  index
 }
 
 test "a block can go bad at any write, and no call fails" {
@@ -120,23 +137,6 @@ test "a query carries on past a bad block too" {
     expect everything(edit index) == detections(300)
     expect index.bad_blocks().size == 2 and index.changes == 300
   }
-}
-
-// Returns whether each change was accepted, and how many blocks were free after it.
-fn feed_with_reopenings(options: Options, seed: Int) -> List<(Bool, Size)> {
-  var index = create(options), model = Model {}, outcomes = List<(Bool, Size)>()
-  for step, change in changes_for(Workload.all[seed % 5], 800, seed) {
-    is_accepted = apply_with_checkpoints(edit index, change)
-    if is_accepted { model.apply(change) }
-    outcomes.push((is_accepted, index.stats().free_blocks))
-    if step % 200 == 199 {
-      index.checkpoint()
-      index = open(options)
-      expect everything(edit index) == model.entries
-    }
-  }
-
-  outcomes
 }
 
 test "with replacements left, bad blocks change no answer and no refusal" (seed: u16) {

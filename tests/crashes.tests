@@ -94,23 +94,6 @@ fn recovered(edit chip: Chip) -> Recovery? {
   }
 }
 
-test "a crash at any write recovers the last completed checkpoint, whose blocks are untouched" {
-  set_time_limit(120s)
-  workload = each(Workload.all)
-  shape = tiny_blocks(80)
-  with Flash = Saboteur { shape, chip: Chip.new(shape) } {
-    var index = create(Options { cache_nodes: 3, checkpoint_every: 40 })
-    for step, change in changes_for(workload, 700, 1) {
-      apply(edit index, change) catch :full { continue }
-      Flash.current.apply(change)
-      if step % 97 == 0 { index.checkpoint() }
-    }
-
-    // The blocks have been reused, and the tree has interior nodes under its root.
-    expect index.stats().blocks_erased > shape.blocks and index.stats().levels >= 3
-  }
-}
-
 // Cuts the power at random until a whole feed is durable, and checks each recovery.
 fn crashes_to_finish(
   feed: [Change],
@@ -151,6 +134,35 @@ fn crashes_to_finish(
   }
 
   crashes
+}
+
+// A node here has up to 170 messages and 13 children, and is packed if it has over 128 entries. Its
+// chunks start and end in the middle of pages.
+const packing_blocks = Geometry { blocks: 200, page_size: 1024, pages_per_block: 4 }
+
+// Scattered keys, with row numbers for values, and now and then a cloud.
+fn cloudy_night(count: Size) -> List<Change> {
+  List.filled_by(count, number => {
+    key = splitmix.mix(u64(number)) >> 24
+    if number % 200 == 199 { :delete(key, key + (1 << 33)) } else { :insert(key, u64(number)) }
+  })
+}
+
+test "a crash at any write recovers the last completed checkpoint, whose blocks are untouched" {
+  set_time_limit(120s)
+  workload = each(Workload.all)
+  shape = tiny_blocks(80)
+  with Flash = Saboteur { shape, chip: Chip.new(shape) } {
+    var index = create(Options { cache_nodes: 3, checkpoint_every: 40 })
+    for step, change in changes_for(workload, 700, 1) {
+      apply(edit index, change) catch :full { continue }
+      Flash.current.apply(change)
+      if step % 97 == 0 { index.checkpoint() }
+    }
+
+    // The blocks have been reused, and the tree has interior nodes under its root.
+    expect index.stats().blocks_erased > shape.blocks and index.stats().levels >= 3
+  }
 }
 
 test "a feed that resumes after each of many crashes ends as if there were none" (seed: u16) {
@@ -209,18 +221,6 @@ test "a feed also resumes after crashes that forget bad blocks" (seed: u16) {
   options = Options { cache_nodes: 1 + rng.below(6), checkpoint_every: 25, max_bad_blocks: 20 }
   expect crashes_to_finish(feed, options, 0.02, edit chip, edit rng) > 0
   with Flash = edit chip { expect open().bad_blocks().size > 0 }
-}
-
-// A node here has up to 170 messages and 13 children, and is packed if it has over 128 entries. Its
-// chunks start and end in the middle of pages.
-const packing_blocks = Geometry { blocks: 200, page_size: 1024, pages_per_block: 4 }
-
-// Scattered keys, with row numbers for values, and now and then a cloud.
-fn cloudy_night(count: Size) -> List<Change> {
-  List.filled_by(count, number => {
-    key = splitmix.mix(u64(number)) >> 24
-    if number % 200 == 199 { :delete(key, key + (1 << 33)) } else { :insert(key, u64(number)) }
-  })
 }
 
 test "a crash at any write of a packed node recovers the last completed checkpoint too" {

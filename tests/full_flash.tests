@@ -10,6 +10,18 @@ import ./helpers/model {
 // About 30 of these are held back for the tree's own work.
 with Flash = Chip.new(tiny_blocks(90))
 
+fn set_500_keys(edit index: Index, value: u64) {
+  for key in 0..500 { index.insert(u64(key), value) }
+}
+
+fn fill_scattered(edit index: Index) -> Int {
+  var count = 0
+  loop {
+    index.insert(splitmix.mix(u64(count)), 1) catch :full { return count }
+    count += 1
+  }
+}
+
 test "a full flash keeps what it has, and takes as much again once that's deleted" {
   var index = create()
   count = fill(edit index, value: 1)
@@ -65,10 +77,6 @@ test "on a small flash, only inserts are refused, and a refusal changes nothing"
   expect refusals > 0
 }
 
-fn set_500_keys(edit index: Index, value: u64) {
-  for key in 0..500 { index.insert(u64(key), value) }
-}
-
 test "with periodic checkpoints off, a shortage of space doesn't make one" {
   var index = create(Options { checkpoint_every: none })
   set_500_keys(edit index, 1)
@@ -77,14 +85,6 @@ test "with periodic checkpoints off, a shortage of space doesn't make one" {
 
   var reopened = open()
   expect everything(edit reopened).map(entry => entry.value) == List.filled(500, u64(1))
-}
-
-fn fill_scattered(edit index: Index) -> Int {
-  var count = 0
-  loop {
-    index.insert(splitmix.mix(u64(count)), 1) catch :full { return count }
-    count += 1
-  }
 }
 
 test "a flash that pours have filled keeps what it has, and gets all of its space back" {

@@ -10,6 +10,12 @@ import ./helpers/saved_tree { last_checkpoint }
 
 with Flash = faulty_chip(Geometry { blocks: 64 })
 
+fn has_record(block: Size) -> Bool {
+  var page = [u8(0); 128]
+  Flash.read(block, 384, edit page)
+  record.decode(page) is not none
+}
+
 test "a record that wouldn't erase doesn't win over a plain create's checkpoint" {
   var index = create()
   for key in 0..10 {
@@ -45,12 +51,6 @@ test "a plain create goes ahead if every record is hidden, and those don't come 
   Flash.unreadable = []
   index = open()
   expect everything(edit index).is_empty() and index.changes == 0 and index.bad_blocks() == [1, 2]
-}
-
-fn has_record(block: Size) -> Bool {
-  var page = [u8(0); 128]
-  Flash.read(block, 384, edit page)
-  record.decode(page) is not none
 }
 
 test "whichever records are hidden, open gives the index that was created last" (seed: u16) {

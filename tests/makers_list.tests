@@ -30,6 +30,8 @@ fn expect_whole_night() {
   expect everything(edit index) == detections(800_000) and index.bad_blocks() == unreadable
 }
 
+fn first_blocks(count: Size) -> List<Size> { List.filled_by(count, block => block) }
+
 test "listed blocks may fail every read, but no other may" {
   set_time_limit(120s)
   with Flash = chip_with_a_night() {
@@ -99,8 +101,6 @@ test "listing the block of its record doesn't get an index written over" {
     expect create(bad_blocks: [saved_nodes()[0].block]) fails :already_exists
   }
 }
-
-fn first_blocks(count: Size) -> List<Size> { List.filled_by(count, block => block) }
 
 test "with under eight good blocks, or more bad ones than a list holds, create writes nothing" {
   (blocks, bad) = each((8, 7), (8, 8), (8, 1), (20, 13), (200, 47))

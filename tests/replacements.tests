@@ -13,6 +13,13 @@ with Flash = Chip.new(Geometry { blocks: 256 })
 
 const no_replacements = Options { max_bad_blocks: 0 }
 
+fn replace_oldest_keys(edit index: Index) {
+  index.delete_range(0, 499_999)
+  index.checkpoint()
+  for key in 2_000_000..2_100_000 { index.insert(u64(key), u64(key)) }
+  index.checkpoint()
+}
+
 test "one block in 50 is held back, and isn't counted as free" {
   // Two more are held for the list, unless nothing can go on it.
   (blocks, replacements, held) = each((49, 0, 0), (50, 1, 3), (149, 2, 4), (256, 5, 7))
@@ -24,13 +31,6 @@ test "one block in 50 is held back, and isn't counted as free" {
 
     expect open(no_replacements).stats().free_blocks == blocks - 2
   }
-}
-
-fn replace_oldest_keys(edit index: Index) {
-  index.delete_range(0, 499_999)
-  index.checkpoint()
-  for key in 2_000_000..2_100_000 { index.insert(u64(key), u64(key)) }
-  index.checkpoint()
 }
 
 test "even a full flash survives a bad block for each replacement" {

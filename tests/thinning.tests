@@ -24,6 +24,19 @@ fn spoil(edit index: Index, exposure: Int, kept: Int) {
   index.delete_range(u64(first), u64(first + exposure_size - kept - 1))
 }
 
+type Order = rising | falling | shuffled
+
+fn Order.of(self, count: Size, edit rng: random.Rng) -> List<Int> {
+  var numbers = List.filled_by(count, number => number)
+  match self {
+    :rising => {}
+    :falling => numbers.reverse()
+    :shuffled => rng.shuffle(edit numbers)
+  }
+
+  numbers
+}
+
 // Reclaiming takes a buffer's deletions from the highest down, so each leaf's left neighbor is
 // still full when that leaf is thinned.
 test "leaves that waiting deletions thin are merged when space is short" {
@@ -40,19 +53,6 @@ test "a full flash takes inserts again once most of each exposure is discarded" 
   for exposure in 0..end / exposure_size { spoil(edit index, exposure, kept: 35) }
   fill(edit index, first: end, value: 1)
   expect everything(edit index).size >= promised_entries
-}
-
-type Order = rising | falling | shuffled
-
-fn Order.of(self, count: Size, edit rng: random.Rng) -> List<Int> {
-  var numbers = List.filled_by(count, number => number)
-  match self {
-    :rising => {}
-    :falling => numbers.reverse()
-    :shuffled => rng.shuffle(edit numbers)
-  }
-
-  numbers
 }
 
 test "however keys arrive and are discarded, a full flash holds what was promised" (seed: u16) {
