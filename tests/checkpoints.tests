@@ -67,6 +67,24 @@ fn bits_to_flip(edit rng: random.Rng, blocks: Size) -> List<(Size, Size)> {
   }
 }
 
+fn key_in(exposure: Int, spot: Int) -> u64 { (u64(exposure) << 32) | u64(spot) }
+
+test "the README's night is recovered as its checkpoint left it" {
+  set_time_limit(120s)
+  with Flash = Chip.new(Geometry { blocks: 256 }) {
+    var index = create()
+    for row in 0..300_000 { index.insert(key_in(row / 1000, row % 1000), u64(row)) }
+    index.delete_range(key_in(7, 0), key_in(7, 999))
+    index.insert(key_in(7, 5), 300_000)
+    index.checkpoint()
+    index.insert(key_in(7, 6), 300_001)
+
+    index = open()
+    rows = index.scan(key_in(6, 999), key_in(8, 0)).map(entry => entry.value)
+    expect rows == [6999, 300_000, 8000] and index.changes == 300_002
+  }
+}
+
 test "a blank chip can't be opened, and an index can't be created over another" {
   expect open() fails :no_index
   _ = create()

@@ -6,7 +6,7 @@ import ../flash { Flash, Geometry }
 import ./helpers/faulty_chip { faulty_chip }
 import ./helpers/feeds { save_keys }
 import ./helpers/model { Model, Workload, apply, changes_for, everything, tiny_blocks }
-import ./helpers/slots { written_slots, packing_blocks }
+import ./helpers/slots { packing_blocks, written_slots }
 
 test "an unreadable interior node stops just the calls that need it, and nothing is written" {
   set_time_limit(120s)

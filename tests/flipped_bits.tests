@@ -4,7 +4,7 @@ import ../asteroid_index { Entry, Index, Options, create, open }
 import ../flash { Flash, Geometry }
 import ../simulated_flash { Chip }
 import ./helpers/model { Model, apply, changes_for, everything, tiny_blocks }
-import ./helpers/slots { written_slots, packing_blocks }
+import ./helpers/slots { packing_blocks, written_slots }
 
 with Flash = Chip.new(Geometry { blocks: 16 })
 

@@ -126,7 +126,7 @@ test "eight good blocks make an index that refuses only inserts" {
   }
 }
 
-test "the README's example" {
+test "a block that goes bad is saved beside the maker's, and each uses up a replacement" {
   var chip = Chip.new(Geometry { blocks: 256 })
   chip.make_unreadable(7)                              // The maker knows of this one.
   chip.make_bad(2, after_writes: 1, tear: :half_done)  // This one erases, and then fails.

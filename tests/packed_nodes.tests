@@ -5,7 +5,7 @@ import ../asteroid_index { Index, Options, create, open }
 import ../flash { Flash }
 import ../simulated_flash { Chip }
 import ./helpers/model { everything }
-import ./helpers/slots { Slots, Spread, change_both, slot_count, written_slots, packing_blocks }
+import ./helpers/slots { Slots, Spread, change_both, slot_count, packing_blocks, written_slots }
 
 with Flash = Chip.new(packing_blocks)
 

@@ -360,7 +360,7 @@ test "a full chip with a damaged root can be replaced, whether or not any block 
   }
 }
 
-test "the README's example, and its count of erases" {
+test "replacing an index erases three blocks, or five with a saved list" {
   (bad_blocks, erases) = each((List<Size>(), 3), ([7], 5))
   var used = create(bad_blocks: bad_blocks)
   used.insert(1, 10)
