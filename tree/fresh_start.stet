@@ -4,7 +4,7 @@
 // higher numbers.
 
 import ../flash { Flash, erased }
-import ./checkpoint_search { Checkpoint, Findings, read_record_page }
+import ./checkpoint_search { Checkpoint, Findings, find_last, read_record_page }
 import ./errors { Error }
 import ./record { Link }
 import ./space_policy { step_budget }
@@ -26,9 +26,7 @@ pub fn new_store(bad_blocks: [Size], replace: Bool) -> (Store, Bool) fails Error
   }
 
   var store = Store.new()
-  Findings { last, unread } = checkpoint_search.find_last(
-    store.geometry, bad_blocks,
-  ) catch :damaged(block) {
+  Findings { last, unread } = find_last(store.geometry, bad_blocks) catch :damaged(block) {
     fail if replace { Error.damaged(block) } else { Error.already_exists }
   }
 
